@@ -1,0 +1,42 @@
+// One visit to a gauge, and what was read there.
+import time { Date }
+
+// Errors, tolerances and drift are all in percent of the gauge's span, so that gauges with
+// different ranges can be compared.
+pub type Percent = Decimal(2)
+pub type Deviation = Percent where -100 <= it <= 100, "must be from -100 to 100"
+pub type Tolerance = Percent where 0 < it <= 100, "must be above 0, and at most 100"
+
+// The error at one test point, before anything was touched and after any adjustment.
+pub data Reading { found: Deviation, left: Deviation }
+
+// There's a reading for each test point, in order.
+pub data Check { day: Date, readings: List<Reading>, technician: Text = "", note: Text = "" }
+
+// An error that's exactly at the limit is still in tolerance.
+pub fn is_outside(error: Percent, tolerance: Tolerance) -> Bool {
+  error > tolerance or error < -tolerance
+}
+
+pub fn Check.was_found_out(self, tolerance: Tolerance) -> Bool {
+  claim result == any reading in @readings { reading.found.units.abs() > tolerance.units }
+
+  @readings.any(reading => is_outside(reading.found, tolerance))
+}
+
+pub fn Check.was_left_out(self, tolerance: Tolerance) -> Bool {
+  claim result == any reading in @readings { reading.left.units.abs() > tolerance.units }
+
+  @readings.any(reading => is_outside(reading.left, tolerance))
+}
+
+// The size of the largest error that the gauge was left with, in either direction.
+pub fn Check.worst_left(self) -> Percent { largest(@readings.map(reading => reading.left)).abs() }
+
+// Returns the value that's farthest from zero, with its sign.
+pub fn largest(values: [Percent]) -> Percent {
+  claim every value in values { value.units.abs() <= result.units.abs() }
+  claim result == 0 or values.has(result)
+
+  values.max_by(value => value.units.abs()) else 0
+}

@@ -1,0 +1,23 @@
+import ./examples { check_on, history_of, zeroed }
+
+test "drift goes from how a gauge was left to how it was next found" {
+  measured = runs(history_of([
+    check_on("2025-01-01", [0.9, 0.8, 0.7], [0.1, 0, -0.1]),
+    check_on("2026-01-01", [0.3, -0.4, 0.2], [0.05, 0.05, 0.05]),
+    check_on("2026-07-01", [0.05, 0.1, 0.15], [0, 0, 0]),
+  ]))
+
+  expect measured.map(run => run.drift) == [[0.2, -0.4, 0.3], [0, 0.05, 0.1]]
+  expect measured.map(run => run.days()) == [365, 181]
+  expect measured.map(run => run.worst()) == [-0.4, 0.1]
+  expect measured.map(run => run.rate()) == [0.4, 0.21]
+}
+
+test "it takes two checks to measure any drift" {
+  expect runs(history_of([])).is_empty()
+  expect runs(history_of([zeroed("2026-01-01", 0.4)])).is_empty()
+}
+
+test "a recheck on the next day is rated over 30 days" {
+  expect runs(history_of([zeroed("2026-01-01", 0), zeroed("2026-01-02", 0.03)]))[0].rate() == 0.37
+}

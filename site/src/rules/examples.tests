@@ -1,0 +1,26 @@
+// Short ways to write the data for a test.
+import time { Date }
+import ./check { Check, Deviation, Reading }
+import ./history { History }
+
+// This is also the day on which a page test's clock starts.
+pub const today = Date { year: 2027, month: 3, day: 1 }
+
+pub fn date(text: Str) -> Date { Date.parse(text) else panic("that isn't a date") }
+
+pub fn check_on(day: Str, found: [Deviation], left: [Deviation]) -> Check {
+  readings = List.filled_by(found.size, i => Reading { found: found[i], left: left[i] })
+  Check { day: date(day), readings, technician: "Ana" }
+}
+
+// A check of three points that finds an error only at the top one, and takes it all out.
+pub fn zeroed(day: Str, found: Deviation) -> Check { check_on(day, [0, 0, found], [0, 0, 0]) }
+
+pub fn history_of(checks: [Check]) -> History {
+  var made = History(:three)
+  for check in checks {
+    made.add(check, today) catch _ { panic("the check was refused") }
+  }
+
+  made
+}

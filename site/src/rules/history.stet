@@ -1,0 +1,71 @@
+// A gauge's checks, in the order of their dates, whatever order they were entered in.
+import json { Json }
+import time { Date }
+import ./check { Check }
+
+// The test points, in percent of span. A round trip reads them going up and then coming down.
+pub table Pattern | label: Str                   | count: Size {
+  three           | "3 points: 0, 50 and 100%"   | 3
+  five            | "5 points: every 25%"        | 5
+  round_trip      | "9 points: up and back down" | 9
+}
+
+pub fn Pattern.points(self) -> List<Text> {
+  claim result.size == @count
+
+  match self {
+    :three => ["0%", "50%", "100%"]
+    :five => ["0%", "25%", "50%", "75%", "100%"]
+    :round_trip => ["0%↑", "25%↑", "50%↑", "75%↑", "100%", "75%↓", "50%↓", "25%↓", "0%↓"]
+  }
+}
+
+pub table CheckRefusal | message: Str {
+  in_the_future        | "A check can't be dated after today."
+  day_taken            | "This gauge already has a check on that day. Correct that one instead."
+  wrong_points         | "A check needs a reading at each of the gauge's test points, and at no others."
+  not_there            | "That check has since been corrected or struck out."
+}
+
+pub type History { pub readonly pattern: Pattern, pub readonly checks: List<Check> }
+  // allow(slow-guard): A gauge is checked some dozens of times in its life.
+  claim every later in 0..@checks.size {
+    every earlier in 0..later {
+      @checks[earlier].day.day_number() < @checks[later].day.day_number()
+    }
+  }
+  claim every check in @checks { check.readings.size == @pattern.count }
+
+pub History is Json
+
+pub fn History.new(pattern: Pattern) -> History { History { pattern, checks: [] } }
+
+pub fn History.add(edit self, check: Check, today: Date) {
+  spec is_day_free = every other in old @checks { other.day.day_number() != check.day.day_number() }
+  claim succeeds == (check.day <= today and is_day_free and check.readings.size == @pattern.count)
+  claim if fails {
+    identical(self, old self)
+  } else {
+    is_permutation(@checks, old @checks + [check])
+  }
+
+  day = check.day.day_number()
+  if check.day > today { fail CheckRefusal.in_the_future }
+  if check.readings.size != @pattern.count { fail CheckRefusal.wrong_points }
+  if @checks.any(other => other.day.day_number() == day) { fail CheckRefusal.day_taken }
+
+  place = @checks.find_where(other => other.day.day_number() > day) else @checks.size
+  @checks.insert(place, check)
+}
+
+pub fn History.remove(edit self, check: Check) {
+  claim succeeds == (old @checks).has(check)
+  claim if fails {
+    identical(self, old self)
+  } else {
+    is_permutation(@checks + [check], old @checks)
+  }
+
+  place = @checks.find(check) else fail CheckRefusal.not_there
+  _ = @checks.remove(place)
+}
