@@ -1,0 +1,61 @@
+// When a gauge might leave its tolerance, supposing that it drifts in a straight line.
+import time { Date }
+import ./check { Check, Percent, Tolerance }
+import ./drift { Run, days_a_year }
+import ./history { History }
+
+// A gauge changes as it ages, so only its latest runs say what it will do next.
+pub const runs_projected_from = 4
+
+// A straight line says nothing useful beyond ten years.
+pub const horizon_days = 3653
+
+pub fn recent_runs(history: History) -> List<Run> {
+  runs = drift.runs(history)
+  runs[max(runs.size - runs_projected_from, 0)..]
+}
+
+pub fn fastest_rate(history: History) -> Percent? {
+  recent_runs(history).map(run => run.rate()).max()
+}
+
+// The average drift a year at one test point, with its sign.
+pub fn trend(runs: [Run], point: Size) -> Percent {
+  days = runs.sum(run => run.rated_days())
+  if days <= 0 { return 0 }
+  (runs.sum(run => run.drift[point]) * days_a_year).div(days, :half_even)
+}
+
+// Returns how many whole days a margin lasts at this rate, or none if it outlasts the horizon.
+pub fn days_covered(margin: Percent, rate: Percent) -> Size? {
+  require margin >= 0 and rate >= 0
+  spec allowance = margin.units * 365
+  claim if result is some(days) { rate.units * days <= allowance < rate.units * (days + 1) }
+  claim (result is none) == (rate.units * horizon_days <= allowance)
+
+  if rate == 0 { return none }
+  days = margin.units * days_a_year / rate.units
+  if days < horizon_days { days } else { none }
+}
+
+// The cautious date. The point that was left nearest to a limit heads straight for it at `rate`.
+pub fn earliest_exit(last: Check, tolerance: Tolerance, rate: Percent) -> Date? {
+  if last.was_left_out(tolerance) { return last.day }
+  last.day.plus_days(try days_covered(tolerance - last.worst_left(), rate))
+}
+
+// The likely date. Each point follows its own trend, until the first of them reaches a limit.
+pub fn likely_exit(history: History, tolerance: Tolerance) -> Date? {
+  last = try history.checks.last()
+  if last.was_left_out(tolerance) { return last.day }
+
+  runs = recent_runs(history)
+  var lifetimes = List<Size>()
+  for point, reading in last.readings {
+    rate = trend(runs, point)
+    margin = if rate > 0 { tolerance - reading.left } else { tolerance + reading.left }
+    if days_covered(margin, rate.abs()) is some(days) { lifetimes.push(days) }
+  }
+
+  last.day.plus_days(try lifetimes.min())
+}
