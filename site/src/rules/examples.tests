@@ -1,6 +1,7 @@
 // Short ways to write the data for a test.
 import time { Date }
 import ./check { Check, Deviation, Reading }
+import ./gauge { Description, Gauge, Months, Signature }
 import ./history { History }
 
 // This is also the day on which a page test's clock starts.
@@ -23,4 +24,27 @@ pub fn history_of(checks: [Check]) -> History {
   }
 
   made
+}
+
+pub fn signed(name: Str) -> Signature { Signature { name, day: today } }
+
+// A gauge with a tolerance of 1%.
+pub fn gauge_of(
+  checks: [Check],
+  months: Months = 12,
+  tag: Str = "PI-1",
+  model: Str = "Acme",
+) -> Gauge {
+  description = Description { service: "Pump discharge", system: "Cooling", model }
+  var made = Gauge(tag, description, 1, :three, months)
+  for check in checks {
+    made.log(check, today) catch _ { panic("the check was refused") }
+  }
+
+  made
+}
+
+// A check on each June 1 up to 2026, which finds these errors in turn.
+pub fn yearly(found: [Deviation]) -> List<Check> {
+  List.filled_by(found.size, i => zeroed("{2027 - found.size + i}-06-01", found[i]))
 }

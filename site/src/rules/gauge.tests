@@ -1,0 +1,31 @@
+import ./drift
+import ./examples { date, gauge_of, signed, yearly, zeroed }
+
+test "a gauge is due one interval after its latest check, or at the end of a shorter month" {
+  expect gauge_of(yearly([0, 0])).due() == date("2027-06-01")
+  expect gauge_of([zeroed("2026-08-31", 0)], months: 6).due() == date("2027-02-28")
+  expect gauge_of([]).due() is none
+}
+
+test "a correction changes the drift, and keeps what was first entered" {
+  checks = yearly([0, 3, 0.2])
+  var gauge = gauge_of(checks)
+  gauge.correct(checks[1], zeroed("2025-06-01", 0.3), signed("Bo"))
+  expect drift.runs(gauge.history).map(run => run.worst()) == [0.3, 0.2]
+  expect gauge.struck.map(struck => struck.check) == [checks[1]]
+}
+
+test "a correction that's refused leaves the check in place" {
+  checks = yearly([0, 3])
+  var gauge = gauge_of(checks)
+  expect gauge.correct(checks[1], zeroed("2025-06-01", 0.3), signed("Bo")) fails :day_taken
+  expect gauge == gauge_of(checks)
+}
+
+test "a check can be struck out only once" {
+  checks = yearly([0, 0.1])
+  var gauge = gauge_of(checks)
+  gauge.strike(checks[1], signed("Bo"))
+  expect gauge.due() == date("2026-06-01")
+  expect gauge.strike(checks[1], signed("Bo")) fails :not_there
+}
