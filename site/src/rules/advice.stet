@@ -1,0 +1,138 @@
+// What a gauge's record says about its interval. Advice is worked out afresh from the record, and
+// is never saved, so it can't outlive the evidence for it.
+import time { Date }
+import ./check { Check, Percent }
+import ./drift
+import ./gauge { Gauge, Months }
+import ./projection
+
+// The intervals that can be proposed, in months.
+pub const ladder: List<Months> = [1, 2, 3, 4, 6, 9, 12, 18, 24, 36, 48]
+
+pub const recent_checks = 3
+pub const recent_days = 731
+pub const least_runs = 3
+
+// A longer interval has to leave room for a check that's this much late.
+pub const grace_percent = 25
+
+pub type Advice = shorten(Months) | lengthen(Months) | keep | repair
+
+pub fn Advice.proposed(self) -> Months? {
+  match self {
+    :shorten(months) | :lengthen(months) => months
+    :keep | :repair => none
+  }
+}
+
+// A longer interval is proposed only if the gauge meets all of these.
+pub type Condition = in_tolerance | enough_runs | interval_tried | room_to_drift
+
+// `model_rate` is the rate that nine in ten runs of the same model kept to.
+pub fn advise(gauge: Gauge, model_rate: Percent) -> Advice {
+  spec checks = gauge.history.checks
+
+  // A gauge recently found out of tolerance is never proposed for a longer interval.
+  claim if result.proposed() is some(months) and months > gauge.months() {
+    has_clean_recent_record(gauge)
+  }
+
+  claim if result is :shorten(months) { months < gauge.months() }
+  claim if result is :lengthen(months) { gauge.months() < months <= 2 * gauge.months() }
+  claim if result is :lengthen(_) { checks.size >= 4 }
+
+  last = gauge.history.checks.last() else return :keep
+  if gauge.is_retired { return :keep }
+  if last.was_left_out(gauge.tolerance) { return :repair }
+  if shorter_interval(gauge) is some(months) { return :shorten(months) }
+
+  longer = next_longer(gauge.months()) else return :keep
+  if Condition.all.all(condition => meets(gauge, condition, model_rate)) {
+    :lengthen(longer)
+  } else {
+    :keep
+  }
+}
+
+// None of the last three checks found any point out of tolerance, and nor did any check in the two
+// years before the latest. This shares no code and no constant with the functions that it judges.
+pub spec fn has_clean_recent_record(gauge: Gauge) -> Bool {
+  checks = gauge.history.checks
+  every i, check in checks {
+    if i >= checks.size - 3
+        or checks[checks.size - 1].day.day_number() - check.day.day_number() <= 731 {
+      every reading in check.readings { reading.found.units.abs() <= gauge.tolerance.units }
+    }
+  }
+}
+
+pub fn meets(gauge: Gauge, condition: Condition, model_rate: Percent) -> Bool {
+  match condition {
+    :in_tolerance => recent_failure(gauge) is none
+    :enough_runs => gauge.history.checks.size > least_runs
+    :interval_tried => has_tried_interval(gauge)
+    :room_to_drift => error_if_longer(gauge, model_rate) is some(error) and error <= gauge.tolerance
+  }
+}
+
+// The latest day on which a recent check found the gauge out of tolerance. Time is counted back
+// from the latest check and not from today, so only good checks clear a failure, and waiting can't.
+pub fn recent_failure(gauge: Gauge) -> Date? {
+  claim (result is none) == has_clean_recent_record(gauge)
+
+  checks = gauge.history.checks
+  place = try checks.find_last_where(check => check.was_found_out(gauge.tolerance))
+  days_since = time.days_between(checks[place].day, checks[checks.size - 1].day)
+  if place >= checks.size - recent_checks or days_since <= recent_days {
+    checks[place].day
+  } else {
+    none
+  }
+}
+
+// Checks are often made a little early, so nine tenths of the interval counts as all of it.
+fn has_tried_interval(gauge: Gauge) -> Bool {
+  least_days = gauge.months() * drift.days_a_year * 9 / 120
+  projection.recent_runs(gauge.history).any(run => run.days() >= least_days)
+}
+
+pub fn next_longer(months: Months) -> Months? { ladder.first_where(step => step > months) }
+
+// The error at the end of the next longer interval and its grace, at the faster of the gauge's own
+// rate and its model's.
+pub fn error_if_longer(gauge: Gauge, model_rate: Percent) -> Percent? {
+  rate = max(try projection.fastest_rate(gauge.history), model_rate)
+  error_after(try gauge.history.checks.last(), rate, try next_longer(gauge.months()), grace_percent)
+}
+
+// The error at the end of an interval, at the gauge's own fastest recent rate.
+pub fn error_at(gauge: Gauge, months: Months) -> Percent? {
+  error_after(
+    try gauge.history.checks.last(),
+    try projection.fastest_rate(gauge.history),
+    months,
+    0,
+  )
+}
+
+fn error_after(last: Check, rate: Percent, months: Months, percent_late: Int) -> Percent {
+  last.worst_left() + Percent.units((rate.units * months * (100 + percent_late)).ceil_div(1200))
+}
+
+// If the present interval is too long, this is the longest shorter one that the gauge would last,
+// or else the shortest that there is.
+fn shorter_interval(gauge: Gauge) -> Months? {
+  if gauge.history.checks.size < 2 { return none }
+  if lasts(gauge, gauge.months()) and not has_just_failed(gauge) { return none }
+
+  shorter = ladder.filter(step => step < gauge.months())
+  shorter.last_where(step => lasts(gauge, step)) else try shorter.first()
+}
+
+fn lasts(gauge: Gauge, months: Months) -> Bool {
+  error_at(gauge, months) is some(error) and error <= gauge.tolerance
+}
+
+pub fn has_just_failed(gauge: Gauge) -> Bool {
+  gauge.history.checks.last() is some(last) and last.was_found_out(gauge.tolerance)
+}

@@ -1,0 +1,64 @@
+import ./examples { check_on, date, gauge_of, yearly, zeroed }
+
+test "a steady gauge is proposed for the next longer interval, once it has three runs" {
+  expect advise(gauge_of(yearly([0, 0.1, 0.1, 0.1])), 0.1) == :lengthen(18)
+  expect advise(gauge_of(yearly([0, 0.1, 0.1])), 0.1) == :keep
+  expect advise(gauge_of([]), 0) == :keep
+}
+
+test "a longer interval needs room for a late check, at the gauge's rate and at its model's" {
+  // Eighteen months and a quarter more is 1.875 years, in which 0.53 a year is just under 1.
+  expect advise(gauge_of(yearly([0, 0.1, 0.53, 0.1])), 0.53) == :lengthen(18)
+  expect advise(gauge_of(yearly([0, 0.1, 0.54, 0.1])), 0.1) == :keep
+  expect advise(gauge_of(yearly([0, 0.1, 0.1, 0.1])), 0.54) == :keep
+}
+
+test "the error that a gauge was left with counts against its room" {
+  checks = yearly([0, 0.1, 0.1, 0.1]) + [check_on("2027-02-01", [0, 0, 0], [-0.82, 0, 0])]
+  expect error_if_longer(gauge_of(checks), 0) == some(1.01)
+  expect advise(gauge_of(checks), 0) == :keep
+}
+
+test "a failure blocks a longer interval for two years, however many good checks follow" {
+  good = ["2025-06-01", "2026-04-01", "2026-05-01", "2026-06-01"].map(day => zeroed(day, 0))
+  expect advise(gauge_of([zeroed("2024-05-31", -1.2)] + good), 0) == :keep
+  expect advise(gauge_of([zeroed("2024-05-30", -1.2)] + good), 0) == :lengthen(18)
+}
+
+test "a failure is recent until three good checks follow, however long ago it was" {
+  checks = [zeroed("2010-01-01", 1.2), zeroed("2015-01-01", 0), zeroed("2020-01-01", 0)]
+  expect recent_failure(gauge_of(checks)) == date("2010-01-01")
+  expect recent_failure(gauge_of(checks + [zeroed("2021-01-01", 0)])) is none
+}
+
+test "yearly checks are no evidence for going beyond two years" {
+  expect advise(gauge_of(yearly([0, 0, 0, 0]), months: 24), 0) == :keep
+}
+
+test "a gauge that drifts too fast is proposed for the longest interval that it would last" {
+  expect advise(gauge_of(yearly([0, 1])), 0) == :keep
+  expect advise(gauge_of(yearly([0, 0.7]), months: 24), 0) == :shorten(12)
+  expect advise(gauge_of(yearly([0, -2])), 0) == :shorten(6)
+  expect advise(gauge_of(yearly([0, 50])), 0) == :shorten(1)
+  expect advise(gauge_of(yearly([0, 50]), months: 1), 0) == :keep
+}
+
+test "a gauge that has just been found out is proposed for a shorter interval, even if it's slow" {
+  checks = [check_on("2025-06-01", [0, 0, 0.9], [0, 0, 0.9]), zeroed("2026-06-01", 1.1)]
+  expect advise(gauge_of(checks), 0) == :shorten(9)
+}
+
+test "a first check says nothing about the interval, even if it finds the gauge out" {
+  expect advise(gauge_of(yearly([5])), 0) == :keep
+}
+
+test "no interval suits a gauge that was left out of tolerance" {
+  checks = yearly([0, 0, 0, 0]) + [check_on("2027-01-01", [0, 0, 0], [0, 1.01, 0])]
+  expect advise(gauge_of(checks), 0) == :repair
+}
+
+test "nothing is proposed for a retired gauge" {
+  var retired = gauge_of(yearly([0, 2]))
+  retired.is_retired = true
+  expect advise(retired, 0) == :keep
+}
