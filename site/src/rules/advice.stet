@@ -92,6 +92,7 @@ pub fn recent_failure(gauge: Gauge) -> Date? {
 
 // Checks are often made a little early, so nine tenths of the interval counts as all of it.
 fn has_tried_interval(gauge: Gauge) -> Bool {
+  if gauge.last_approval() is some(change) and gauge.is_unchecked_since(change) { return false }
   least_days = gauge.months() * drift.days_a_year * 9 / 120
   projection.recent_runs(gauge.history).any(run => run.days() >= least_days)
 }
@@ -123,7 +124,7 @@ fn error_after(last: Check, rate: Percent, months: Months, percent_late: Int) ->
 // or else the shortest that there is.
 fn shorter_interval(gauge: Gauge) -> Months? {
   if gauge.history.checks.size < 2 { return none }
-  if lasts(gauge, gauge.months()) and not has_just_failed(gauge) { return none }
+  if lasts(gauge, gauge.months()) and not has_unanswered_failure(gauge) { return none }
 
   shorter = ladder.filter(step => step < gauge.months())
   shorter.last_where(step => lasts(gauge, step)) else try shorter.first()
@@ -133,6 +134,13 @@ fn lasts(gauge: Gauge, months: Months) -> Bool {
   error_at(gauge, months) is some(error) and error <= gauge.tolerance
 }
 
-pub fn has_just_failed(gauge: Gauge) -> Bool {
+// A failure at the latest check calls for a shorter interval, but only once.
+pub fn has_unanswered_failure(gauge: Gauge) -> Bool {
+  if gauge.last_approval() is some(change)
+      and change.to < change.from
+      and gauge.is_unchecked_since(change) {
+    return false
+  }
+
   gauge.history.checks.last() is some(last) and last.was_found_out(gauge.tolerance)
 }

@@ -59,6 +59,6 @@ test "no interval suits a gauge that was left out of tolerance" {
 
 test "nothing is proposed for a retired gauge" {
   var retired = gauge_of(yearly([0, 2]))
-  retired.is_retired = true
+  retired.set_retired(true)
   expect advise(retired, 0) == :keep
 }

@@ -2,8 +2,10 @@
 // they can only be changed by the methods here.
 import json { Json }
 import time { Date }
-import ./check { Check, Tolerance }
+import ./advice
+import ./check { Check, Percent, Tolerance }
 import ./history { History, Pattern }
+import ./projection
 
 pub type Months = Int where 1 <= it <= 120, "must be from 1 to 120 months"
 
@@ -15,15 +17,40 @@ pub data Signature { name: Text, day: Date, reason: Text = "" }
 // A mistaken entry no longer counts, but it stays in the record for a reviewer to see.
 pub data StruckCheck { check: Check, signature: Signature }
 
+// What the record showed when a decision was made, since later checks will change that.
+pub data Grounds { checks: Size, last_checked: Date?, own_rate: Percent?, model_rate: Percent }
+
+pub type Verdict = approved | declined
+
+pub data Decision {
+  verdict: Verdict,
+  from: Months,
+  to: Months,
+  signature: Signature,
+  grounds: Grounds,
+}
+
+pub table DecisionRefusal | message: Str {
+  unsigned                | "A decision needs the name of the engineer who made it."
+  unchanged               | "That is already this gauge's interval."
+  not_proposed            | "The evidence has changed, and that interval is no longer proposed."
+  already_declined        | "This proposal has already been declined."
+}
+
 pub type Gauge {
   pub readonly tag: Text,
-  pub description: Description,
+  pub readonly description: Description,
   pub readonly tolerance: Tolerance,
   pub readonly first_months: Months,
   pub readonly history: History,
   pub readonly struck: List<StruckCheck> = [],
-  pub is_retired: Bool = false,
+  pub readonly decisions: List<Decision> = [],
+  pub readonly is_retired: Bool = false,
 }
+  // Nothing but an approval changes the interval, and that includes any method that's added later.
+  claim every method except [approve] { @months() == (old self).months() }
+  // The tolerance can't be widened to make a failure go away.
+  claim every method { @tolerance == old @tolerance }
 
 pub Gauge is Json
 
@@ -37,15 +64,28 @@ pub fn Gauge.new(
   Gauge { tag, description, tolerance, first_months: months, history: History(pattern) }
 }
 
-pub fn Gauge.months(self) -> Months { @first_months }
+pub fn Gauge.last_approval(self) -> Decision? {
+  @decisions.last_where(decision => decision.verdict == :approved)
+}
+
+// The interval in force. It's read from the approvals, so it can't change without one on record.
+pub fn Gauge.months(self) -> Months { @last_approval()?.to else @first_months }
 
 pub fn Gauge.last_checked(self) -> Date? { @history.checks.last()?.day }
 
 // A gauge that's retired, or has never been checked, has no due date.
 pub fn Gauge.due(self) -> Date? {
+  claim if not @is_retired and @history.checks.last() is some(last) {
+    result == last.day.plus_months(@months())
+  }
+
   if @is_retired { return none }
   (try @last_checked()).plus_months(@months())
 }
+
+pub fn Gauge.describe(edit self, description: Description) { @description = description }
+
+pub fn Gauge.set_retired(edit self, is_retired: Bool) { @is_retired = is_retired }
 
 pub fn Gauge.log(edit self, check: Check, today: Date) { @history.add(check, today) }
 
@@ -70,4 +110,64 @@ pub fn Gauge.correct(edit self, mistaken: Check, corrected: Check, signature: Si
   revised.add(corrected, signature.day)
   @history = revised
   @struck.push(StruckCheck { check: mistaken, signature })
+}
+
+// An engineer may always shorten an interval, but may lengthen it only as far as is proposed.
+pub fn Gauge.approve(edit self, months: Months, signature: Signature, model_rate: Percent) {
+  spec was = old self
+  spec is_proposed =
+    advice.advise(was, model_rate) is :lengthen(most) and was.months() < months <= most
+  claim succeeds == (not signature.name.is_blank() and (months < was.months() or is_proposed))
+  claim if fails { identical(self, was) }
+  claim if succeeds {
+    @months() == months and @last_approval()?.signature == signature
+  }
+
+  claim if @months() > was.months() { advice.has_clean_recent_record(was) }
+
+  if signature.name.is_blank() { fail DecisionRefusal.unsigned }
+  if months == @months() { fail DecisionRefusal.unchanged }
+  if months > @longest_allowed(model_rate) { fail DecisionRefusal.not_proposed }
+  @decisions.push(@decision(:approved, months, signature, model_rate))
+}
+
+pub fn Gauge.longest_allowed(self, model_rate: Percent) -> Months {
+  if advice.advise(self, model_rate) is :lengthen(months) { months } else { @months() }
+}
+
+pub fn Gauge.decline(edit self, months: Months, signature: Signature, model_rate: Percent) {
+  claim @due() == (old self).due()
+
+  if signature.name.is_blank() { fail DecisionRefusal.unsigned }
+  if advice.advise(self, model_rate).proposed() != months { fail DecisionRefusal.not_proposed }
+  if @has_declined(months) { fail DecisionRefusal.already_declined }
+  @decisions.push(@decision(:declined, months, signature, model_rate))
+}
+
+// A proposal that was declined stays declined until the gauge is next checked.
+pub fn Gauge.has_declined(self, months: Months) -> Bool {
+  latest = @decisions.last() else return false
+  latest.verdict == :declined and latest.to == months and @is_unchecked_since(latest)
+}
+
+pub fn Gauge.is_unchecked_since(self, decision: Decision) -> Bool {
+  latest = @last_checked() else return true
+  decision.grounds.last_checked is some(seen) and latest <= seen
+}
+
+fn Gauge.decision(
+  self,
+  verdict: Verdict,
+  to: Months,
+  signature: Signature,
+  model_rate: Percent,
+) -> Decision {
+  grounds = Grounds {
+    checks: @history.checks.size,
+    last_checked: @last_checked(),
+    own_rate: projection.fastest_rate(@history),
+    model_rate,
+  }
+
+  Decision { verdict, from: @months(), to, signature, grounds }
 }

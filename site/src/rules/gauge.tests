@@ -1,5 +1,5 @@
 import ./drift
-import ./examples { date, gauge_of, signed, yearly, zeroed }
+import ./examples { date, gauge_of, signed, today, yearly, zeroed }
 
 test "a gauge is due one interval after its latest check, or at the end of a shorter month" {
   expect gauge_of(yearly([0, 0])).due() == date("2027-06-01")
@@ -28,4 +28,42 @@ test "a check can be struck out only once" {
   gauge.strike(checks[1], signed("Bo"))
   expect gauge.due() == date("2026-06-01")
   expect gauge.strike(checks[1], signed("Bo")) fails :not_there
+}
+
+test "a proposal moves the due date only once it's approved" {
+  var gauge = gauge_of(yearly([0, 0.1, 0.1, 0.1]))
+  expect advice.advise(gauge, 0.1) == :lengthen(18) and gauge.due() == date("2027-06-01")
+  expect gauge.approve(18, signed("  "), 0.1) fails :unsigned
+  expect gauge.approve(24, signed("Bo"), 0.1) fails :not_proposed
+  gauge.approve(18, signed("Bo"), 0.1)
+  expect gauge.due() == date("2027-12-01")
+  expect gauge.approve(18, signed("Bo"), 0.1) fails :unchanged
+}
+
+test "the same checks can't lengthen an interval twice" {
+  var gauge = gauge_of(yearly([0, 0, 0, 0]), months: 6)
+  gauge.approve(9, signed("Bo"), 0)
+  expect advice.advise(gauge, 0) == :keep
+}
+
+test "the same failure doesn't shorten an interval twice" {
+  var gauge = gauge_of(yearly([0, 1.2]))
+  gauge.approve(9, signed("Bo"), 0)
+  expect advice.advise(gauge, 0) == :keep
+}
+
+test "a failure withdraws a proposal that was waiting" {
+  var gauge = gauge_of(yearly([0, 0.1, 0.1, 0.1]))
+  gauge.log(zeroed("2027-03-01", 1.1), today)
+  expect gauge.approve(18, signed("Bo"), 0.1) fails :not_proposed
+  expect gauge.decline(18, signed("Bo"), 0.1) fails :not_proposed
+}
+
+test "a proposal stays declined until the next check" {
+  var gauge = gauge_of(yearly([0, 0.1, 0.1, 0.1]))
+  gauge.decline(18, signed("Bo"), 0.1)
+  expect gauge.has_declined(18) and gauge.months() == 12
+  expect gauge.decline(18, signed("Bo"), 0.1) fails :already_declined
+  gauge.log(zeroed("2027-03-01", 0.1), today)
+  expect not gauge.has_declined(18)
 }
