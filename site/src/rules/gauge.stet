@@ -83,6 +83,10 @@ pub fn Gauge.due(self) -> Date? {
   (try @last_checked()).plus_months(@months())
 }
 
+pub fn Gauge.failure_count(self) -> Size {
+  @history.checks.count(check => check.was_found_out(@tolerance))
+}
+
 pub fn Gauge.describe(edit self, description: Description) { @description = description }
 
 pub fn Gauge.set_retired(edit self, is_retired: Bool) { @is_retired = is_retired }

@@ -1,0 +1,124 @@
+// All that the page works out about a plant's gauges, each seen beside the others of its model.
+import time { Date }
+import unicode
+import ./advice { Advice }
+import ./check { Percent }
+import ./drift
+import ./gauge { Gauge }
+import ./peers
+import ./projection
+
+pub const soon_days = 30
+
+pub type Timing = overdue | due_soon | later | never_checked | retired
+
+// A gauge is at risk if it might leave its tolerance before anyone looks at it again.
+pub type Health = left_out | at_risk | holding | unknown
+
+pub data Model {
+  name: Text,
+  gauge_count: Size,
+  run_count: Size,
+  check_count: Int,
+  failure_count: Int,
+  median_rate: Percent?,
+  high_rate: Percent?,
+  outlier_limit: Percent?,
+}
+
+pub data Outlook {
+  gauge: Gauge,
+  model: Model,
+  average_rate: Percent?,
+  // This is the gauge's fastest recent rate, or its model's until it has a run of its own.
+  cautious_rate: Percent?,
+  earliest_exit: Date?,
+  likely_exit: Date?,
+  advice: Advice,
+}
+
+pub data Fleet { models: List<Model> = [], outlooks: List<Outlook> = [] }
+
+pub fn survey(gauges: [Gauge]) -> Fleet {
+  var families = Map<Text, List<Gauge>>()
+  for gauge in gauges.sorted_by(it => it.tag) {
+    families.get_or_insert(unicode.name_key(gauge.description.model), []).push(gauge)
+  }
+
+  var fleet = Fleet {}
+  for _, family in families {
+    model = summarize(family)
+    for gauge in family { fleet.outlooks.push(outlook_of(gauge, model)) }
+    fleet.models.push(model)
+  }
+
+  fleet
+}
+
+fn summarize(family: [Gauge]) -> Model {
+  runs = family.flat_map(gauge => drift.runs(gauge.history))
+  averages = family.filter_map(gauge => peers.average_rate(drift.runs(gauge.history)))
+  Model {
+    name: family[0].description.model,
+    gauge_count: family.size,
+    run_count: runs.size,
+    check_count: family.sum(gauge => gauge.history.checks.size),
+    failure_count: family.sum(gauge => gauge.failure_count()),
+    median_rate: peers.percentile(averages, 50),
+    high_rate: peers.model_rate(runs),
+    outlier_limit: peers.outlier_limit(averages),
+  }
+}
+
+fn outlook_of(gauge: Gauge, model: Model) -> Outlook {
+  own_rate = projection.fastest_rate(gauge.history)
+  cautious_rate = if own_rate is none { model.high_rate } else { own_rate }
+  Outlook {
+    gauge,
+    model,
+    average_rate: peers.average_rate(drift.runs(gauge.history)),
+    cautious_rate,
+    earliest_exit: earliest_exit(gauge, cautious_rate),
+    likely_exit: projection.likely_exit(gauge.history, gauge.tolerance),
+    advice: advice.advise(gauge, model.rate_for_advice()),
+  }
+}
+
+fn earliest_exit(gauge: Gauge, rate: Percent?) -> Date? {
+  // With no rate to go by, there's a date only if the gauge was left out of tolerance.
+  projection.earliest_exit(try gauge.history.checks.last(), gauge.tolerance, rate else 0)
+}
+
+// A model with no runs has no gauge that could be lengthened, so its rate makes no difference.
+pub fn Model.rate_for_advice(self) -> Percent { @high_rate else 0 }
+
+pub fn Outlook.timing(self, today: Date) -> Timing {
+  if @gauge.is_retired { return :retired }
+  days = time.days_between(today, @gauge.due() else return :never_checked)
+  if days < 0 { :overdue } else if days <= soon_days { :due_soon } else { :later }
+}
+
+pub fn Outlook.health(self, today: Date) -> Health {
+  due = @gauge.due() else return :unknown
+  if @advice == :repair { return :left_out }
+  if @cautious_rate is none { return :unknown }
+
+  // An overdue gauge won't be looked at before today.
+  if @earliest_exit is some(exit) and exit < max(due, today) { :at_risk } else { :holding }
+}
+
+pub fn Outlook.awaits_review(self) -> Bool {
+  @advice.proposed() is some(months) and not @gauge.has_declined(months)
+}
+
+pub fn Outlook.stands_out(self) -> Bool {
+  @average_rate is some(rate) and @model.outlier_limit is some(limit) and rate > limit
+}
+
+pub fn Fleet.find(self, tag: Str) -> read Outlook? {
+  @outlooks.first_where(it => it.gauge.tag == tag)
+}
+
+pub fn Fleet.of_model(self, name: Str) -> List<Outlook> {
+  @outlooks.filter(it => it.model.name == name)
+}
