@@ -46,6 +46,7 @@ pub type Gauge {
   pub readonly struck: List<StruckCheck> = [],
   pub readonly decisions: List<Decision> = [],
   pub readonly is_retired: Bool = false,
+  pub readonly is_sample: Bool = false,
 }
   // Nothing but an approval changes the interval, and that includes any method that's added later.
   claim every method except [approve] { @months() == (old self).months() }
@@ -60,8 +61,9 @@ pub fn Gauge.new(
   tolerance: Tolerance,
   pattern: Pattern,
   months: Months,
+  is_sample: Bool = false,
 ) -> Gauge {
-  Gauge { tag, description, tolerance, first_months: months, history: History(pattern) }
+  Gauge { tag, description, tolerance, first_months: months, history: History(pattern), is_sample }
 }
 
 pub fn Gauge.last_approval(self) -> Decision? {

@@ -1,0 +1,144 @@
+// A made-up plant for a first visit. Its gauges drift from a fixed seed, and everything that the
+// page says about them is worked out from their checks.
+import random { Rng }
+import time { Date }
+import ./rules/check { Check, Deviation, Percent, Reading, Tolerance }
+import ./rules/fleet
+import ./rules/gauge { Description, Gauge, Months, Signature }
+import ./rules/history { Pattern }
+
+// `wear` is how much of its tolerance a typical gauge of this make drifts in a year.
+table Make | model: Str | count: Size | pattern: Pattern | limit: Tolerance | months: Months
+    | wear: F64 {
+  bourdon | "Halden B40"   | 52 | :five       | 1   | 12 | 0.36
+  precise | "Corvane 700"  | 22 | :round_trip | 0.5 | 12 | 0.2
+  bellows | "Tessel DP-2"  | 34 | :five       | 1.5 | 18 | 0.25
+  bimetal | "Norwick T5"   | 44 | :three      | 2   | 24 | 0.19
+  float   | "Aldous VA-12" | 26 | :five       | 2   | 12 | 0.52
+  sealed  | "Brandt 88S"   | 24 | :five       | 1   | 18 | 0.29
+  gas     | "Kestrel GX"   | 14 | :three      | 1   | 18 | 0.1
+}
+
+// The letters that a tag begins with, and what they stand for.
+table purpose(make: Make) -> (Str, Str) {
+  :bourdon or :precise or :sealed => ("PI", "pressure")
+  :bellows                        => ("PDI", "pressure drop")
+  :bimetal or :gas                => ("TI", "temperature")
+  :float                          => ("FI", "flow")
+}
+
+const systems: List<Text> = [
+  "Service water", "Component cooling", "Condensate", "Instrument air", "Turbine lube oil",
+  "Chilled water",
+]
+
+const places: List<Text> = ["supply", "return", "filter", "cooler inlet", "cooler outlet", "bypass"]
+const trains: List<Text> = ["A", "B", "C", "D"]
+const technicians: List<Text> = ["M. Okafor", "J. Lindqvist", "R. Tanaka", "S. Duarte", "P. Novak"]
+
+pub fn plant(today: Date) -> List<Gauge> {
+  var rng = random.new(11), gauges = List<Gauge>()
+  for make in Make.all {
+    for _ in 0..make.count {
+      var gauge = install(make, gauges.size + 1, edit rng)
+      age(edit gauge, make, today, edit rng) catch _ { panic("a sample check was refused") }
+      gauges.push(gauge)
+    }
+  }
+
+  review_some(gauges) catch _ { panic("a sample decision was refused") }
+}
+
+fn install(make: Make, number: Int, edit rng: Rng) -> Gauge {
+  (letters, measured) = purpose(make)
+  system = rng.below(systems.size)
+  train = pick(trains, edit rng)
+  service = "Train {train} {pick(places, edit rng)} {measured}"
+  description = Description { service, system: systems[system], model: make.model }
+  tag = "{letters}-{system + 1}{number.zero_pad(3)}"
+  Gauge(tag, description, make.limit, make.pattern, make.months, is_sample: true)
+}
+
+// Gives a gauge some years of checks. One gauge in twenty is much worse than its make.
+fn age(edit gauge: Gauge, make: Make, today: Date, edit rng: Rng) {
+  limit = F64(make.limit)
+  severity = if rng.chance(0.05) { 2.6 } else { 0.55 + 0.7 * rng.float() }
+  direction = if rng.chance(0.65) { 1.0 } else { -1.0 }
+  daily_drift = direction * severity * make.wear * limit / 365.0
+  zero_share = rng.float()
+
+  var errors = List.filled(make.pattern.count, 0.0)
+  for day in visit_days(make.months, today, edit rng) {
+    days = if gauge.last_checked() is some(last) { time.days_between(last, day) } else { 200 }
+    moved = daily_drift * F64(days) * (1.0 + 0.25 * rng.normal())
+    for point in 0..errors.size {
+      share = zero_share + (1.0 - zero_share) * height(make.pattern, point)
+      errors[point] += moved * share + 0.025 * limit * rng.normal()
+    }
+
+    check = visit(day, errors, limit, edit rng)
+    errors = check.readings.map(reading => F64(reading.left))
+    gauge.log(check, today)
+  }
+}
+
+// How far up the scale a test point is, from 0 to 1.
+fn height(pattern: Pattern, point: Size) -> F64 {
+  along = F64(point) / F64(pattern.count - 1)
+  if pattern == :round_trip { 1.0 - (2.0 * along - 1.0).abs() } else { along }
+}
+
+fn visit_days(months: Months, today: Date, edit rng: Rng) -> List<Date> {
+  interval = months * 365 / 12
+  count = if rng.chance(0.15) { 1 + rng.below(3) } else { 5 + rng.below(3) }
+  var ago = 3 + rng.below(interval * 102 / 100), days = List<Date>()
+  for _ in 0..count {
+    days.push(today.plus_days(-ago) else break)
+    ago += interval - 25 + rng.below(45)
+  }
+
+  days.reversed()
+}
+
+// The technician adjusts a gauge once it has used two fifths of its tolerance.
+fn visit(day: Date, errors: [F64], limit: F64, edit rng: Rng) -> Check {
+  is_adjusted = errors.any(error => error.abs() > 0.4 * limit)
+  var readings = List<Reading>()
+  for error in errors {
+    left = if is_adjusted { 0.04 * limit * rng.normal() } else { error }
+    readings.push(Reading { found: rounded(error), left: rounded(left) })
+  }
+
+  is_out = readings.any(reading => F64(reading.found).abs() > limit)
+  note = if is_out { "Condition report raised." } else { "" }
+  Check { day, readings, technician: pick(technicians, edit rng), note }
+}
+
+// Decides a few of the proposals, so that there are decisions to look at.
+fn review_some(gauges: [Gauge]) -> List<Gauge> {
+  var reviewed = List<Gauge>(), seen = 0
+  for outlook in fleet.survey(gauges).outlooks {
+    var gauge = outlook.gauge
+    if outlook.advice.proposed() is some(months) and gauge.last_checked() is some(day) {
+      seen += 1
+      rate = outlook.model.rate_for_advice()
+      if seen % 5 == 0 {
+        reason = "The record supports it."
+        gauge.approve(months, Signature { name: "E. Marsh", day, reason }, rate)
+      } else if seen % 13 == 0 {
+        reason = "To be replaced at the next outage."
+        gauge.decline(months, Signature { name: "K. Adeyemi", day, reason }, rate)
+      }
+    }
+
+    reviewed.push(gauge)
+  }
+
+  reviewed
+}
+
+fn rounded(error: F64) -> Deviation {
+  Percent.units((error * 100.0).round().to_int_clamped(-10_000, 10_000))
+}
+
+fn pick(choices: [Text], edit rng: Rng) -> Text { choices[rng.below(choices.size)] }
