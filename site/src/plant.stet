@@ -1,0 +1,51 @@
+// The plant's gauges, which are saved in the browser under their tags. Other files can read them,
+// and can change them only through the functions here.
+import locale
+import storage
+import time { Date }
+import ./rules/fleet
+import ./rules/gauge { Gauge }
+import ./sample
+
+live records = storage.records<Gauge>("gauges")
+live has_visited = storage.slot("has_visited", false)
+
+pub var today = local_today()
+
+pub live is_loading = @records.is_loading
+pub live is_unavailable = @records.is_unavailable
+pub live unreadable_tags = @records.unreadable
+pub live gauges = @records.all
+pub live survey = fleet.survey(@gauges.values())
+pub live has_sample = @gauges.any((_, gauge) => gauge.is_sample)
+
+fn local_today() -> Date { locale.local_date(Clock.now()) else time.date(Clock.now()) }
+
+// A planner's tab may stay open for days.
+task follow_the_date {
+  loop {
+    await sleep(1m)
+    if local_today() != @today { @today = local_today() }
+  }
+}
+
+task greet_first_visit {
+  run while not @is_loading and not @has_visited.value
+
+  if @gauges.is_empty() { add_sample() }
+  @has_visited.set(true)
+}
+
+// A record that can't be read keeps its tag, so that nothing is saved over it.
+pub fn is_taken(tag: Str) -> Bool { @gauges.has(tag) or @unreadable_tags.has(tag) }
+
+pub fn add_sample() {
+  missing = sample.plant(@today).filter(gauge => not is_taken(gauge.tag))
+  for gauge in missing { @records.set(gauge.tag, gauge) }
+}
+
+pub fn remove_sample() {
+  for gauge in @gauges.values() {
+    if gauge.is_sample { @records.remove(gauge.tag) }
+  }
+}

@@ -1,0 +1,173 @@
+// Every gauge by its due date, and how many of them need attention.
+import fields
+import time { Date }
+import extra/data_table { DataTable, FilterOption, Query, column }
+import ../layout { Layout }
+import ../parts/badges { HealthStatus }
+import ../plant
+import ../rules/fleet { Health, Outlook, Timing }
+import ../words
+
+data Row {
+  tag: Text,
+  service: Text,
+  system: Text,
+  model: Text,
+  months: Int,
+  proposed: Int?,
+  due: Date?,
+  timing: Timing,
+  exit: Date?,
+  exit_text: Text,
+  health: Health,
+}
+
+Row is fields.Fields
+
+fn row_of(outlook: Outlook, today: Date) -> Row {
+  gauge = outlook.gauge
+  Row {
+    tag: gauge.tag,
+    service: gauge.description.service,
+    system: gauge.description.system,
+    model: outlook.model.name,
+    months: gauge.months(),
+    proposed: if outlook.awaits_review() { outlook.advice.proposed() } else { none },
+    due: gauge.due(),
+    timing: outlook.timing(today),
+    exit: if gauge.is_retired { none } else { outlook.earliest_exit },
+    exit_text: words.earliest_exit(outlook),
+    health: outlook.health(today),
+  }
+}
+
+fn columns() -> List<data_table.Column> {
+  timings = Timing.all.map(it => FilterOption { value: it.name, label: words.timing(it) })
+  healths = Health.all.map(it => FilterOption { value: it.name, label: words.health(it) })
+  [
+    column("tag", "Gauge", also_shows: ["service"]),
+    column("system", "System", filter: true, cell_class: "wide-only"),
+    column("model", "Model", filter: true, cell_class: "wide-only"),
+    column("months", "Interval", searchable: false),
+    column("due", "Due", searchable: false),
+    column("timing", "When", options: timings),
+    column("exit", "Could be out by", searchable: false),
+    column("health", "Outlook", options: healths),
+  ]
+}
+
+view Schedule(
+  edit search: Text = "",
+  edit filter: Text = "",
+  edit sort: Text = "",
+  edit page: Int = 1,
+  edit page_size: Int = 25,
+) at "/" in Layout {
+  live rows = plant.survey.outlooks.map(outlook => row_of(outlook, plant.today))
+  live query = Query {
+    search: @search,
+    filter: @filter,
+    sort: @sort,
+    page: @page,
+    page_size: @page_size,
+  }
+
+  live table = data_table.table(
+    @rows,
+    row => row.tag,
+    columns(),
+    @query,
+    default_sort: "due",
+    on.query: (@search, @filter, @sort, @page, @page_size) = value.parts(),
+  )
+
+  <title>"Schedule · Instrument Drift History"</title>
+  <header>
+    <hgroup>
+      <h1>"Calibration schedule"</h1>
+      in_service = @rows.count(row => row.timing != :retired).with_noun("gauge", "gauges")
+      <p>"{in_service} in service on {words.day(plant.today)}"</p>
+    </hgroup>
+  </header>
+  if @rows.is_empty() {
+    <div class="empty">
+      <h2>"No gauges yet"</h2>
+      <p>"Add a gauge and log how it was found and left. Its second check will show its drift."</p>
+    </div>
+  } else {
+    <Totals rows={@rows}/>
+    <DataTable table={@table} label="Gauges">
+      view cell(row, field) { <Cell row={row} field={field}/> }
+    </DataTable>
+  }
+}
+
+view Totals(rows: [Row]) {
+  live unchecked = rows.count(row => row.timing == :never_checked)
+  live left_out = rows.count(row => row.health == :left_out)
+
+  <div class="totals">
+    <Total
+      label="Overdue"
+      count={rows.count(row => row.timing == :overdue)}
+      tone="bad"
+      to="/?filter=timing:overdue"
+    />
+    <Total
+      label="Due in 30 days"
+      count={rows.count(row => row.timing == :due_soon)}
+      to="/?filter=timing:due_soon"
+    />
+    <Total
+      label="At risk before the next check"
+      count={rows.count(row => row.health == :at_risk)}
+      tone="wary"
+      to="/?filter=health:at_risk"
+    />
+    if @left_out > 0 {
+      <Total
+        label="Left out of tolerance"
+        count={@left_out}
+        tone="bad"
+        to="/?filter=health:left_out"
+      />
+    }
+    if @unchecked > 0 {
+      <Total
+        label="Never checked"
+        count={@unchecked}
+        tone="wary"
+        to="/?filter=timing:never_checked"
+      />
+    }
+  </div>
+}
+
+view Total(label: Str, count: Size, to: Href, tone: Literal = "calm") {
+  <a class="total {tone}" class.zero={count == 0} href={to}><strong>"{count} "</strong>{label}</a>
+}
+
+view Cell(row: Row, field: Str) {
+  match field {
+    "tag" => <div class="two-lines">
+      <strong class="tag">{row.tag}</strong>
+      <small>{row.service}</small>
+    </div>
+    "system" => "{row.system}"
+    "model" => "{row.model}"
+    "months" => <div class="two-lines">
+      {words.months(row.months)}
+      if row.proposed is some(months) { <small class="primary">"{months} proposed"</small> }
+    </div>
+    "due" => "{words.day(row.due)}"
+    "timing" => <span class.danger={row.timing == :overdue} class.muted={row.timing == :later}>
+      if row.due is some(due) {
+        {words.countdown(due, plant.today)}
+      } else {
+        {words.timing(row.timing)}
+      }
+    </span>
+    "exit" => "{row.exit_text}"
+    else => <HealthStatus health={row.health}/>
+  }
+}

@@ -1,0 +1,29 @@
+// Opens the page on a log that a test has made.
+import json
+import test_tabs { BrowserTab, css, open_blank_tab }
+import ../rules/examples { gauge_of, yearly, zeroed }
+import ../rules/gauge { Gauge }
+
+pub fn open_with(gauges: [Gauge], address: Str = "/", browser: Str = "tab") -> BrowserTab {
+  tab = open_blank_tab(browser)
+  tab.store(:local, "has_visited", "true")
+  tab.visit(address)
+  for gauge in gauges {
+    tab.store_file("gauges/{gauge.tag}", json.encode(gauge).bytes)
+  }
+
+  tab.reload()
+  tab
+}
+
+pub fn rows(tab: BrowserTab) -> List<Text> { tab.texts(css("tbody tr")) }
+
+// PI-1 has earned a longer interval, PI-2 has just failed, TI-3 is overdue and TI-4 is nearly due.
+pub fn small_plant() -> List<Gauge> {
+  [
+    gauge_of(yearly([0, 0.1, 0.2, 0.1]), tag: "PI-1", model: "Acme"),
+    gauge_of(yearly([0, -2]), tag: "PI-2", model: "Bolt"),
+    gauge_of([zeroed("2025-02-20", 0), zeroed("2026-02-20", 0.5)], tag: "TI-3", model: "Bolt"),
+    gauge_of([zeroed("2026-09-11", 0)], months: 6, tag: "TI-4", model: "Crux"),
+  ]
+}

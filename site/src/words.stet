@@ -1,0 +1,37 @@
+// How the page words its figures and its findings.
+import locale
+import time { Date }
+import ./rules/fleet { Health, Outlook, Timing }
+
+pub fn months(count: Int) -> Text { count.with_noun("month", "months") }
+
+pub fn day(date: Date?) -> Text {
+  if date is some(known) { locale.date(known) } else { "—" }
+}
+
+pub fn countdown(due: Date, today: Date) -> Text {
+  days = time.days_between(today, due)
+  span = days.abs().with_noun("day", "days")
+  if days < 0 { "{span} overdue" } else if days == 0 { "today" } else { "in {span}" }
+}
+
+pub fn earliest_exit(outlook: Outlook) -> Text {
+  if outlook.gauge.is_retired { return "—" }
+  if outlook.earliest_exit is some(date) { return locale.date(date) }
+  if outlook.cautious_rate is none or outlook.gauge.due() is none { "—" } else { "Over 10 years" }
+}
+
+pub table timing(of: Timing) -> Str {
+  :overdue       => "Overdue"
+  :due_soon      => "Due in 30 days"
+  :later         => "Due later"
+  :never_checked => "Needs a first check"
+  :retired       => "Retired"
+}
+
+pub table health(of: Health) -> Str {
+  :left_out => "Left out of tolerance"
+  :at_risk  => "At risk"
+  :holding  => "Holding"
+  :unknown  => "No projection"
+}
