@@ -7,8 +7,7 @@
   --font-tag: ui-monospace, "SF Mono", "Cascadia Mono", Menlo, Consolas, monospace;
 }
 
-main.flow { max-width: 80rem; font-variant-numeric: tabular-nums }
-.brand svg { color: var(--primary-text) }
+main.flow { font-variant-numeric: tabular-nums }
 .tag { font-family: var(--font-tag); font-weight: 600 }
 .two-lines { display: grid; line-height: 1.35 }
 .two-lines small:not(.primary) { color: var(--muted-foreground); font-weight: 400 }
@@ -42,3 +41,9 @@ main.flow { max-width: 80rem; font-variant-numeric: tabular-nums }
 .total strong { color: var(--foreground); font-size: 1.875rem; line-height: 1.2 }
 .total.bad:not(.zero) strong { color: var(--destructive) }
 .total.wary:not(.zero) strong { color: var(--warning) }
+
+/* A gauge's checks, with three lines to each test point. */
+.readings { display: grid; line-height: 1.5 }
+.drift { color: var(--primary-text); font-weight: 600 }
+.out { color: var(--destructive); font-weight: 700 }
+.result { justify-items: start; gap: 0.2rem }

@@ -1,6 +1,7 @@
 // How the page words its figures and its findings.
 import locale
 import time { Date }
+import ./rules/check { Percent }
 import ./rules/fleet { Health, Outlook, Timing }
 
 pub fn months(count: Int) -> Text { count.with_noun("month", "months") }
@@ -9,10 +10,20 @@ pub fn day(date: Date?) -> Text {
   if date is some(known) { locale.date(known) } else { "—" }
 }
 
-pub fn countdown(due: Date, today: Date) -> Text {
-  days = time.days_between(today, due)
-  span = days.abs().with_noun("day", "days")
-  if days < 0 { "{span} overdue" } else if days == 0 { "today" } else { "in {span}" }
+pub fn days(count: Int) -> Text { count.with_noun("day", "days") }
+
+pub fn signed(value: Percent) -> Text {
+  if value > 0 { "+{value}" } else if value < 0 { "−{value.abs()}" } else { "{value}" }
+}
+
+pub fn rate(a_year: Percent?) -> Text {
+  if a_year is some(known) { "{known}%/yr" } else { "—" }
+}
+
+pub fn countdown(outlook: Outlook, today: Date) -> Text {
+  due = outlook.gauge.due() else return timing(outlook.timing(today))
+  left = time.days_between(today, due)
+  if left < 0 { "{days(-left)} overdue" } else if left == 0 { "today" } else { "in {days(left)}" }
 }
 
 pub fn earliest_exit(outlook: Outlook) -> Text {

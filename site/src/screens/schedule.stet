@@ -17,6 +17,7 @@ data Row {
   proposed: Int?,
   due: Date?,
   timing: Timing,
+  countdown: Text,
   exit: Date?,
   exit_text: Text,
   health: Health,
@@ -35,6 +36,7 @@ fn row_of(outlook: Outlook, today: Date) -> Row {
     proposed: if outlook.awaits_review() { outlook.advice.proposed() } else { none },
     due: gauge.due(),
     timing: outlook.timing(today),
+    countdown: words.countdown(outlook, today),
     exit: if gauge.is_retired { none } else { outlook.earliest_exit },
     exit_text: words.earliest_exit(outlook),
     health: outlook.health(today),
@@ -150,7 +152,7 @@ view Total(label: Str, count: Size, to: Href, tone: Literal = "calm") {
 view Cell(row: Row, field: Str) {
   match field {
     "tag" => <div class="two-lines">
-      <strong class="tag">{row.tag}</strong>
+      <a class="tag row-link" href="/gauges/{row.tag}">{row.tag}</a>
       <small>{row.service}</small>
     </div>
     "system" => "{row.system}"
@@ -161,11 +163,7 @@ view Cell(row: Row, field: Str) {
     </div>
     "due" => "{words.day(row.due)}"
     "timing" => <span class.danger={row.timing == :overdue} class.muted={row.timing == :later}>
-      if row.due is some(due) {
-        {words.countdown(due, plant.today)}
-      } else {
-        {words.timing(row.timing)}
-      }
+      {row.countdown}
     </span>
     "exit" => "{row.exit_text}"
     else => <HealthStatus health={row.health}/>

@@ -1,0 +1,103 @@
+// Every reading in a gauge's history, with the drift from each check to the next.
+import fields
+import time { Date }
+import extra/data_table { Column, Query, column }
+import ../rules/check { Check, Percent, Tolerance, is_outside }
+import ../rules/drift { Run }
+import ../rules/gauge { Gauge }
+import ../words
+
+data Row { day: Date, check: Check, run: Run? }
+Row is fields.Fields
+
+fn rows_of(gauge: Gauge) -> List<Row> {
+  runs = drift.runs(gauge.history)
+  gauge.history.checks.reversed()
+    .map(check => Row { day: check.day, check, run: runs.first_where(run => run.to == check.day) })
+}
+
+// A test point's column is named by its position.
+fn columns(gauge: Gauge) -> List<Column> {
+  var all: List<Column> = [
+    column("day", "Checked", sortable: false),
+    column("legend", "% of span", has_data: false),
+  ]
+
+  for point, label in gauge.history.pattern.points() {
+    all.push(column("{point}", label, numeric: true, has_data: false))
+  }
+
+  all.push(column("rate", "Worst drift", numeric: true, has_data: false))
+  all.push(column("result", "Result", cell_class: "wrap", has_data: false))
+  all
+}
+
+pub view ChecksTable(gauge: Gauge) {
+  live rows = rows_of(gauge)
+  live table =
+    data_table.table(@rows, row => "{row.day}", columns(gauge), Query { page_size: @rows.size })
+
+  <data_table.Table
+    table={@table}
+    label="Checks"
+    empty="No checks have been logged."
+    cards={false}
+    class="checks"
+  >
+    view cell(row, field) {
+      <Cell row={row} field={field} tolerance={gauge.tolerance}/>
+    }
+  </data_table.Table>
+}
+
+view Cell(row: Row, field: Str, tolerance: Tolerance) {
+  match field {
+    "day" => <div class="two-lines">
+      <strong>{words.day(row.day)}</strong>
+      <small>{row.check.technician}</small>
+    </div>
+    "legend" => <div class="readings muted">
+      <span>"Found"</span>
+      <span>"Left"</span>
+      <span>"Drift"</span>
+    </div>
+    "rate" => if row.run is some(run) {
+      <div class="two-lines">
+        {words.rate(run.rate())}
+        <small>"{words.signed(run.worst())} in {words.days(run.days())}"</small>
+      </div>
+    } else {
+      <span class="muted">"First check"</span>
+    }
+    "result" => <Result check={row.check} tolerance={tolerance}/>
+    else => {
+      point = field.to_int() else return
+      reading = row.check.readings[point]
+      <div class="readings">
+        <Error error={reading.found} tolerance={tolerance}/>
+        <Error error={reading.left} tolerance={tolerance}/>
+        <span class="drift">
+          if row.run is some(run) { {words.signed(run.drift[point])} } else { "—" }
+        </span>
+      </div>
+    }
+  }
+}
+
+view Error(error: Percent, tolerance: Tolerance) {
+  <span class.out={is_outside(error, tolerance)}>{words.signed(error)}</span>
+}
+
+view Result(check: Check, tolerance: Tolerance) {
+  live was_found_out = check.was_found_out(tolerance)
+  live was_left_out = check.was_left_out(tolerance)
+
+  <div class="two-lines result">
+    if @was_found_out { <span class="badge danger">"Found out"</span> }
+    if @was_left_out { <span class="badge danger">"Left out"</span> }
+    if not @was_found_out and not @was_left_out {
+      <span class="status success">"In tolerance"</span>
+    }
+    if not check.note.is_empty() { <small>{check.note}</small> }
+  </div>
+}

@@ -1,0 +1,36 @@
+// One gauge: where it stands, how it has drifted, and every check that it has had.
+import ../layout { Layout, NotFound }
+import ../parts/checks_table { ChecksTable }
+import ../parts/facts { Facts }
+import ../plant
+import ../rules/fleet { Outlook }
+
+view GaugeScreen(tag: Text) at "/gauges/{tag}" in Layout {
+  if plant.survey.find(tag) is some(outlook) {
+    <Record outlook={outlook}/>
+  } else {
+    <NotFound what="gauge"/>
+  }
+}
+
+view Record(outlook: Outlook) {
+  live gauge = outlook.gauge
+
+  <title>"{@gauge.tag} · Instrument Drift History"</title>
+  <header>
+    <hgroup>
+      <h1><span class="tag">{@gauge.tag}</span>" {@gauge.description.service}"</h1>
+      <p>
+        "{@gauge.description.system} · {outlook.model.name} · Tolerance ±{@gauge.tolerance}% of span"
+      </p>
+    </hgroup>
+  </header>
+  <Facts outlook={outlook}/>
+  <section>
+    <hgroup>
+      <h2>"Checks"</h2>
+      <p>"Drift is the error that was found, less the error that was left at the check before."</p>
+    </hgroup>
+    <ChecksTable gauge={@gauge}/>
+  </section>
+}
