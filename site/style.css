@@ -47,3 +47,16 @@ main.flow { font-variant-numeric: tabular-nums }
 .drift { color: var(--primary-text); font-weight: 600 }
 .out { color: var(--destructive); font-weight: 700 }
 .result { justify-items: start; gap: 0.2rem }
+
+/* What a chart's marks stand for. Each chart colors its own keys. */
+.legend {
+  display: flex;
+  flex-wrap: wrap;
+  gap: 0.25rem 1.25rem;
+  padding: 0;
+  color: var(--muted-foreground);
+  font-size: 0.8125rem;
+}
+
+.legend li { display: flex; align-items: center; gap: 0.4rem; margin: 0 }
+.key { width: 0.7rem; height: 0.7rem; border-radius: 50%; print-color-adjust: exact }

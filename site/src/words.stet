@@ -32,6 +32,33 @@ pub fn earliest_exit(outlook: Outlook) -> Text {
   if outlook.cautious_rate is none or outlook.gauge.due() is none { "—" } else { "Over 10 years" }
 }
 
+pub fn projection(outlook: Outlook) -> Text {
+  if outlook.gauge.is_retired { return "Nothing is projected for a retired gauge." }
+  if outlook.advice == :repair {
+    return "It was already out of tolerance when it was last left."
+  }
+
+  cautious = outlook.cautious_rate else return "A second check will show how it drifts."
+
+  fate = if outlook.earliest_exit is some(date) {
+    "could be out of tolerance by {day(date)}"
+  } else {
+    "would stay in tolerance for over 10 years"
+  }
+
+  if outlook.average_rate is none {
+    return "It has had only one check. At its model's rate, {rate(cautious)}, it {fate}."
+  }
+
+  likely = if outlook.likely_exit is some(date) {
+    "reach a limit around {locale.date(date, :month_and_year)}"
+  } else {
+    "reach no limit in 10 years"
+  }
+
+  "At its fastest recent rate, {rate(cautious)}, it {fate}. On its trend, it would {likely}."
+}
+
 pub table timing(of: Timing) -> Str {
   :overdue       => "Overdue"
   :due_soon      => "Due in 30 days"

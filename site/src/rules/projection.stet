@@ -50,12 +50,13 @@ pub fn likely_exit(history: History, tolerance: Tolerance) -> Date? {
   if last.was_left_out(tolerance) { return last.day }
 
   runs = recent_runs(history)
-  var lifetimes = List<Size>()
-  for point, reading in last.readings {
-    rate = trend(runs, point)
-    margin = if rate > 0 { tolerance - reading.left } else { tolerance + reading.left }
-    if days_covered(margin, rate.abs()) is some(days) { lifetimes.push(days) }
-  }
+  exits = List.filled_by(last.readings.size, point => point_exit(last, runs, point, tolerance))
+  exits.filter_map(exit => exit).min()
+}
 
-  last.day.plus_days(try lifetimes.min())
+// When one point's trend takes it to a limit. It has to have been left in tolerance.
+pub fn point_exit(last: Check, runs: [Run], point: Size, tolerance: Tolerance) -> Date? {
+  (rate, left) = (trend(runs, point), last.readings[point].left)
+  margin = if rate > 0 { tolerance - left } else { tolerance + left }
+  last.day.plus_days(try days_covered(margin, rate.abs()))
 }

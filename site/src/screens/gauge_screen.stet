@@ -1,4 +1,5 @@
 // One gauge: where it stands, how it has drifted, and every check that it has had.
+import ../charts/drift_chart { DriftChart }
 import ../layout { Layout, NotFound }
 import ../parts/checks_table { ChecksTable }
 import ../parts/facts { Facts }
@@ -26,6 +27,7 @@ view Record(outlook: Outlook) {
     </hgroup>
   </header>
   <Facts outlook={outlook}/>
+  <DriftChart outlook={outlook}/>
   <section>
     <hgroup>
       <h2>"Checks"</h2>
