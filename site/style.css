@@ -60,3 +60,8 @@ main.flow { font-variant-numeric: tabular-nums }
 
 .legend li { display: flex; align-items: center; gap: 0.4rem; margin: 0 }
 .key { width: 0.7rem; height: 0.7rem; border-radius: 50%; print-color-adjust: exact }
+
+.form-dialog { width: min(34rem, 100vw - 1.5rem) }
+.pair { display: grid; grid-template-columns: repeat(auto-fit, minmax(9rem, 1fr)); align-items: start; gap: 1rem }
+.pair :is(input, select) { width: 100%; min-width: 0 }
+input:user-invalid { border-color: var(--destructive) }

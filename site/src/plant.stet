@@ -3,6 +3,7 @@
 import locale
 import storage
 import time { Date }
+import ./rules/check { Check }
 import ./rules/fleet
 import ./rules/gauge { Gauge }
 import ./sample
@@ -48,4 +49,9 @@ pub fn remove_sample() {
   for gauge in @gauges.values() {
     if gauge.is_sample { @records.remove(gauge.tag) }
   }
+}
+
+pub fn log(tag: Str, check: Check) {
+  day = @today
+  @records.change(tag, gauge => gauge.log(check, day))
 }

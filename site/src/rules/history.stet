@@ -20,8 +20,12 @@ pub fn Pattern.points(self) -> List<Text> {
   }
 }
 
+// No plant is older than this, so an earlier date is a slip, such as 0026 for 2026.
+const first_year = 1950
+
 pub table CheckRefusal | message: Str {
   in_the_future        | "A check can't be dated after today."
+  too_old              | "That date is too long ago. Check the year."
   day_taken            | "This gauge already has a check on that day. Correct that one instead."
   wrong_points         | "A check needs a reading at each of the gauge's test points, and at no others."
   not_there            | "That check has since been corrected or struck out."
@@ -42,7 +46,8 @@ pub fn History.new(pattern: Pattern) -> History { History { pattern, checks: [] 
 
 pub fn History.add(edit self, check: Check, today: Date) {
   spec is_day_free = every other in old @checks { other.day.day_number() != check.day.day_number() }
-  claim succeeds == (check.day <= today and is_day_free and check.readings.size == @pattern.count)
+  spec is_day_possible = check.day.year >= first_year and check.day <= today
+  claim succeeds == (is_day_possible and is_day_free and check.readings.size == @pattern.count)
   claim if fails {
     identical(self, old self)
   } else {
@@ -51,6 +56,7 @@ pub fn History.add(edit self, check: Check, today: Date) {
 
   day = check.day.day_number()
   if check.day > today { fail CheckRefusal.in_the_future }
+  if check.day.year < first_year { fail CheckRefusal.too_old }
   if check.readings.size != @pattern.count { fail CheckRefusal.wrong_points }
   if @checks.any(other => other.day.day_number() == day) { fail CheckRefusal.day_taken }
 

@@ -6,9 +6,10 @@ test "a check that's entered late takes its place by date" {
   expect made.checks.map(check => check.day.year) == [2024, 2025, 2026]
 }
 
-test "a check is refused for tomorrow, for a day that has one, or with a point missing" {
+test "a check is refused for an impossible day, for one that is taken, or with a point missing" {
   var made = history_of([zeroed("2027-03-01", 0)])
   expect made.add(zeroed("2027-03-02", 0), today) fails :in_the_future
+  expect made.add(zeroed("0026-03-01", 0), today) fails :too_old
   expect made.add(zeroed("2027-03-01", 0.5), today) fails :day_taken
   expect made.add(check_on("2027-01-01", [0, 0], [0, 0]), today) fails :wrong_points
 }

@@ -1,5 +1,7 @@
 // One gauge: where it stands, how it has drifted, and every check that it has had.
+import icons { Icon }
 import ../charts/drift_chart { DriftChart }
+import ../forms/check_form { CheckForm }
 import ../layout { Layout, NotFound }
 import ../parts/checks_table { ChecksTable }
 import ../parts/facts { Facts }
@@ -15,6 +17,7 @@ view GaugeScreen(tag: Text) at "/gauges/{tag}" in Layout {
 }
 
 view Record(outlook: Outlook) {
+  var is_logging = false
   live gauge = outlook.gauge
 
   <title>"{@gauge.tag} · Instrument Drift History"</title>
@@ -25,7 +28,13 @@ view Record(outlook: Outlook) {
         "{@gauge.description.system} · {outlook.model.name} · Tolerance ±{@gauge.tolerance}% of span"
       </p>
     </hgroup>
+    <button class="primary" on.click={@is_logging = true}>
+      <Icon name={icons.plus}/>"Log a check"
+    </button>
   </header>
+  if @is_logging {
+    <CheckForm gauge={@gauge} on.close={@is_logging = false}/>
+  }
   <Facts outlook={outlook}/>
   <DriftChart outlook={outlook}/>
   <section>

@@ -27,3 +27,8 @@ pub fn small_plant() -> List<Gauge> {
     gauge_of([zeroed("2026-09-11", 0)], months: 6, tag: "TI-4", model: "Crux"),
   ]
 }
+
+// `side` is "Found" or "Left".
+pub fn type_errors(tab: BrowserTab, side: Str, errors: [Str]) {
+  for i, point in ["0%", "50%", "100%"] { tab.type("{side} at {point}", errors[i]) }
+}

@@ -1,0 +1,73 @@
+import test_tabs { BrowserTab, css, role }
+import ../rules/examples { check_on, gauge_of }
+import ../screens/setup { open_with, rows, type_errors }
+
+with test_tabs
+
+fn open_form() -> BrowserTab {
+  gauge = gauge_of([
+    check_on("2025-03-01", [0, 0, 0], [0.2, 0.2, 0.2]),
+    check_on("2026-03-01", [0.5, 0.6, 0.7], [0.1, 0, -0.1]),
+  ])
+
+  tab = open_with([gauge], address: "/gauges/PI-1")
+  tab.click("Log a check")
+  tab
+}
+
+test "a check shows its drift as it's typed, is saved, and moves the due date" {
+  tab = open_form()
+  type_errors(tab, "Found", ["+0.3", "-0.25", "1.1"])
+  expect tab.texts(css("dialog .drift")) == ["+0.20", "−0.25", "+1.20"]
+  expect tab.is_visible("This will be logged as found out of tolerance.")
+  type_errors(tab, "Left", ["0", ".05", "0"])
+  tab.click("Save check")
+  tab.reload()
+  expect rows(tab)[0].contains("+0.30 0.00 +0.20 −0.25 +0.05 −0.25 +1.10 0.00 +1.20 1.20%/yr")
+  expect tab.texts(css(".stats dd"))[0] == "Mar 1, 2028"
+}
+
+test "a check that's entered late is measured from the one before it, and the next from it" {
+  tab = open_form()
+  tab.type("Date", "2025-09-01")
+  type_errors(tab, "Left", ["0.9", "0.9", "0.9"])
+  tab.click("Not adjusted, so left as found")
+  type_errors(tab, "Found", ["0.3", "0.3", "0.3"])
+  expect tab.texts(css("dialog .drift")) == ["+0.10", "+0.10", "+0.10"]
+  tab.click("Save check")
+  expect tab.texts(css("tbody .drift"))[..6]
+    == ["+0.20", "+0.30", "+0.40", "+0.10", "+0.10", "+0.10"]
+}
+
+test "a half-filled form or a wrong date is refused, and keeps what was typed" {
+  tab = open_form()
+  type_errors(tab, "Found", ["0.1", "0.2", "0.3"])
+  tab.click("Save check")
+  expect tab.has_text(role(:alert), "at every test point")
+
+  tab.click("Not adjusted, so left as found")
+  for (day, problem) in [
+    ("2027-03-02", "after today"),
+    ("2026-03-01", "already has a check"),
+    ("1026-03-01", "Check the year"),
+    ("", "Give the date"),
+  ] {
+    tab.type("Date", day)
+    tab.click("Save check")
+    expect tab.has_text(role(:alert), problem)
+  }
+
+  expect tab.value("Found at 50%").starts_with("0.2")
+  tab.click("Cancel")
+  expect rows(tab).size == 2
+}
+
+test "a reading that isn't a number, or is too fine or too large, isn't saved" {
+  typed = each("abc", "0.125", "101")
+  tab = open_form()
+  tab.click("Not adjusted, so left as found")
+  type_errors(tab, "Found", ["0", "0", typed])
+  tab.click("Save check")
+  tab.click("Cancel")
+  expect rows(tab).size == 2
+}
