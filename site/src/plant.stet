@@ -5,7 +5,7 @@ import storage
 import time { Date }
 import ./rules/check { Check }
 import ./rules/fleet
-import ./rules/gauge { Gauge }
+import ./rules/gauge { Gauge, Signature }
 import ./sample
 
 live records = storage.records<Gauge>("gauges")
@@ -54,4 +54,12 @@ pub fn remove_sample() {
 pub fn log(tag: Str, check: Check) {
   day = @today
   @records.change(tag, gauge => gauge.log(check, day))
+}
+
+pub fn correct(tag: Str, mistaken: Check, corrected: Check, signature: Signature) {
+  @records.change(tag, gauge => gauge.correct(mistaken, corrected, signature))
+}
+
+pub fn strike(tag: Str, mistaken: Check, signature: Signature) {
+  @records.change(tag, gauge => gauge.strike(mistaken, signature))
 }

@@ -1,45 +1,60 @@
-// The form that logs a check.
+// The forms that log a check, correct one and strike one out.
 import time { Date }
 import unicode
 import widgets/toasts
 import ../plant
 import ../rules/check { Check }
 import ../rules/gauge { Gauge }
-import ./form_dialog { FormDialog }
+import ../words
+import ./form_dialog { FormDialog, Incomplete }
 import ./readings_grid { Entries, ReadingsGrid }
 
-pub view CheckForm(gauge: Gauge, on.close) {
-  var day: Date? = plant.today
-  var technician = ""
-  var note = ""
-  var entries = Entries.blank(gauge.history.pattern.count)
+// With a `mistaken` check, the form starts from that and replaces it.
+pub view CheckForm(gauge: Gauge, mistaken: Check? = none, on.close) {
+  var day: Date? = mistaken?.day else plant.today
+  var technician: Text = mistaken?.technician else ""
+  var note: Text = mistaken?.note else ""
+  var entries = if mistaken is some(check) {
+    Entries.of(check)
+  } else {
+    Entries.blank(gauge.history.pattern.count)
+  }
+
+  var name = ""
+  var reason = ""
   var problem: Text? = none
 
-  live previous = gauge.history.checks.last_where(check => check.day < (@day else plant.today))
+  live previous = gauge.history.checks.last_where(
+    check => check != mistaken and check.day < (@day else plant.today)
+  )
 
   fn save() {
-    checked_on = @day else return refuse("Give the date of the check.")
-    readings = @entries.readings()
-      else return refuse("Enter the error found and the error left at every test point.")
     check = Check {
-      day: checked_on,
-      readings,
+      day: @day else fail Incomplete { message: "Give the date of the check." },
+      readings: @entries.readings()
+        else fail Incomplete { message: "Enter the error found and left at every test point." },
       technician: unicode.trim(@technician),
       note: unicode.trim(@note),
     }
 
-    plant.log(gauge.tag, check) catch refusal { return refuse(refusal.message) }
+    if mistaken is some(original) {
+      if check == original { fail Incomplete { message: "Nothing has been changed." } }
+      plant.correct(gauge.tag, original, check, form_dialog.sign(@name, @reason))
+    } else {
+      plant.log(gauge.tag, check)
+    }
+
     toasts.show("Check saved for {gauge.tag}.", kind: :success)
     on.close()
   }
 
-  fn refuse(message: Str) { @problem = message }
+  verb = if mistaken is none { "Log" } else { "Correct" }
 
   <FormDialog
-    title="Log a check of {gauge.tag}"
+    title="{verb} a check of {gauge.tag}"
     action_label="Save check"
     problem={@problem}
-    on.save={save()}
+    on.save={save() catch refusal { @problem = "{refusal}" }}
     on.close={on.close()}
   >
     <div class="pair">
@@ -48,5 +63,40 @@ pub view CheckForm(gauge: Gauge, on.close) {
     </div>
     <ReadingsGrid gauge={gauge} previous={@previous} entries={edit @entries}/>
     <label>"Note" <input value={edit @note}/></label>
+    if mistaken is not none {
+      <SignatureFields name={edit @name} reason={edit @reason}/>
+    }
   </FormDialog>
+}
+
+pub view StrikeForm(gauge: Gauge, mistaken: Check, on.close) {
+  var name = ""
+  var reason = ""
+  var problem: Text? = none
+
+  fn save() {
+    plant.strike(gauge.tag, mistaken, form_dialog.sign(@name, @reason))
+    on.close()
+  }
+
+  <FormDialog
+    title="Strike out the check of {words.day(mistaken.day)}?"
+    action_label="Strike it out"
+    problem={@problem}
+    on.save={save() catch refusal { @problem = "{refusal}" }}
+    on.close={on.close()}
+  >
+    <p>
+      "This is for a visit that never happened to this gauge. It will no longer count toward drift "
+      "or the due date, but reviewers will still see it."
+    </p>
+    <SignatureFields name={edit @name} reason={edit @reason}/>
+  </FormDialog>
+}
+
+view SignatureFields(edit name: Text, edit reason: Text) {
+  <div class="pair">
+    <label>"Your name" <input value={edit @name}/></label>
+    <label>"Reason" <input value={edit @reason}/></label>
+  </div>
 }

@@ -1,6 +1,6 @@
-import test_tabs { BrowserTab, css, role }
+import test_tabs { BrowserTab, css, open_tab, role }
 import ../rules/examples { check_on, gauge_of }
-import ../screens/setup { open_with, rows, type_errors }
+import ../screens/setup { open_with, rows, small_plant, type_errors }
 
 with test_tabs
 
@@ -70,4 +70,40 @@ test "a reading that isn't a number, or is too fine or too large, isn't saved" {
   tab.click("Save check")
   tab.click("Cancel")
   expect rows(tab).size == 2
+}
+
+fn start_change(tab: BrowserTab, choice: Str) {
+  tab.click("Change the check of Jun 1, 2026")
+  tab.click(choice)
+  tab.type("Your name", "Bo")
+}
+
+test "a correction needs a reason, and the first entry stays in view" {
+  tab = open_with(small_plant(), address: "/gauges/PI-2")
+  start_change(tab, "Correct")
+  tab.type("Found at 100%", "-0.2")
+  tab.click("Save check")
+  expect tab.has_text(role(:alert), "your reason")
+  tab.type("Reason", "Slipped a decimal")
+  tab.click("Save check")
+  expect rows(tab).size == 2 and rows(tab)[0].contains("−0.20 in 365 days In tolerance")
+  expect tab.texts(css(".struck :is(del, small, .badge)")) == [
+    "Jun 1, 2026: found 0.00, 0.00, −2.00; left 0.00, 0.00, 0.00",
+    "Bo, Mar 1, 2027: Slipped a decimal",
+    "Showed a failure",
+  ]
+}
+
+test "two tabs that strike out the same check do it once" {
+  first = open_with(small_plant(), address: "/gauges/PI-2")
+  second = open_tab("/gauges/PI-2")
+  for tab in [first, second] {
+    start_change(tab, "Strike out")
+    tab.type("Reason", "Wrong gauge")
+  }
+
+  for tab in [first, second] { tab.click("Strike it out") }
+  expect second.has_text(role(:alert), "has since been corrected or struck out")
+  expect first.count(css(".struck li")) == 1
+  expect first.texts(css(".stats dd"))[0] == "Jun 1, 2026"
 }

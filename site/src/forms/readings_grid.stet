@@ -11,6 +11,13 @@ pub fn Entries.blank(count: Size) -> Entries {
   Entries { found: blanks, left: blanks }
 }
 
+pub fn Entries.of(check: Check) -> Entries {
+  Entries {
+    found: check.readings.map(it => some(it.found)),
+    left: check.readings.map(it => some(it.left)),
+  }
+}
+
 fn Entries.left_at(self, point: Size) -> Deviation? {
   if @is_unadjusted { @found[point] } else { @left[point] }
 }

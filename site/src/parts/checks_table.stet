@@ -29,10 +29,12 @@ fn columns(gauge: Gauge) -> List<Column> {
 
   all.push(column("rate", "Worst drift", numeric: true, has_data: false))
   all.push(column("result", "Result", cell_class: "wrap", has_data: false))
+  all.push(data_table.actions_column("Actions"))
   all
 }
 
-pub view ChecksTable(gauge: Gauge) {
+// `actions` draws the buttons at the end of a check's row.
+pub view ChecksTable(gauge: Gauge, actions: view(Check)) {
   live rows = rows_of(gauge)
   live table =
     data_table.table(@rows, row => "{row.day}", columns(gauge), Query { page_size: @rows.size })
@@ -45,7 +47,11 @@ pub view ChecksTable(gauge: Gauge) {
     class="checks"
   >
     view cell(row, field) {
-      <Cell row={row} field={field} tolerance={gauge.tolerance}/>
+      if field == "actions" {
+        actions(row.check)
+      } else {
+        <Cell row={row} field={field} tolerance={gauge.tolerance}/>
+      }
     }
   </data_table.Table>
 }

@@ -23,12 +23,16 @@ pub fn Pattern.points(self) -> List<Text> {
 // No plant is older than this, so an earlier date is a slip, such as 0026 for 2026.
 const first_year = 1950
 
-pub table CheckRefusal | message: Str {
+pub table CheckRefusal | message: LogLine {
   in_the_future        | "A check can't be dated after today."
   too_old              | "That date is too long ago. Check the year."
   day_taken            | "This gauge already has a check on that day. Correct that one instead."
   wrong_points         | "A check needs a reading at each of the gauge's test points, and at no others."
   not_there            | "That check has since been corrected or struck out."
+}
+
+pub CheckRefusal is Shown {
+  fn text(self) -> LogLine { @message }
 }
 
 pub type History { pub readonly pattern: Pattern, pub readonly checks: List<Check> }

@@ -1,12 +1,17 @@
 // One gauge: where it stands, how it has drifted, and every check that it has had.
 import icons { Icon }
+import widgets/menus
 import ../charts/drift_chart { DriftChart }
-import ../forms/check_form { CheckForm }
+import ../forms/check_form { CheckForm, StrikeForm }
 import ../layout { Layout, NotFound }
 import ../parts/checks_table { ChecksTable }
 import ../parts/facts { Facts }
+import ../parts/struck_checks { StruckChecks }
 import ../plant
+import ../rules/check { Check }
 import ../rules/fleet { Outlook }
+import ../rules/gauge { Gauge }
+import ../words
 
 view GaugeScreen(tag: Text) at "/gauges/{tag}" in Layout {
   if plant.survey.find(tag) is some(outlook) {
@@ -37,11 +42,33 @@ view Record(outlook: Outlook) {
   }
   <Facts outlook={outlook}/>
   <DriftChart outlook={outlook}/>
-  <section>
+  <Checks gauge={@gauge}/>
+  <StruckChecks gauge={@gauge}/>
+}
+
+view Checks(gauge: Gauge) {
+  var correcting: Check? = none
+  var striking: Check? = none
+
+  <section tabindex="-1">
     <hgroup>
       <h2>"Checks"</h2>
       <p>"Drift is the error that was found, less the error that was left at the check before."</p>
     </hgroup>
-    <ChecksTable gauge={@gauge}/>
+    <ChecksTable gauge={gauge}>
+      view actions(check) {
+        <menus.Menu class="ghost icon" aria-label="Change the check of {words.day(check.day)}">
+          view label() { <Icon name={icons.ellipsis}/> }
+          <menus.MenuItem on.click={@correcting = check}>"Correct"</menus.MenuItem>
+          <menus.MenuItem on.click={@striking = check}>"Strike out"</menus.MenuItem>
+        </menus.Menu>
+      }
+    </ChecksTable>
   </section>
+  if @correcting is some(check) {
+    <CheckForm gauge={gauge} mistaken={check} on.close={@correcting = none}/>
+  }
+  if @striking is some(check) {
+    <StrikeForm gauge={gauge} mistaken={check} on.close={@striking = none}/>
+  }
 }

@@ -1,0 +1,27 @@
+// The entries that were corrected or struck out. A failure among them is pointed out, since taking
+// one away may be what let a longer interval be proposed.
+import ../rules/gauge { Gauge }
+import ../words
+
+pub view StruckChecks(gauge: Gauge) {
+  if gauge.struck.is_empty() { return }
+  <section>
+    <h2>"Entries that no longer count"</h2>
+    <ul class="list struck">
+      for i, struck in gauge.struck key i {
+        (check, signature) = (struck.check, struck.signature)
+        found = check.readings.map(it => words.signed(it.found)).join(", ")
+        left = check.readings.map(it => words.signed(it.left)).join(", ")
+        <li>
+          <div>
+            <del>"{words.day(check.day)}: found {found}; left {left}"</del>
+            <small>"{signature.name}, {words.day(signature.day)}: {signature.reason}"</small>
+          </div>
+          if check.was_found_out(gauge.tolerance) {
+            <span class="badge warning">"Showed a failure"</span>
+          }
+        </li>
+      }
+    </ul>
+  </section>
+}
