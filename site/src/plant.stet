@@ -5,7 +5,7 @@ import storage
 import time { Date }
 import ./rules/check { Check }
 import ./rules/fleet
-import ./rules/gauge { Gauge, Signature }
+import ./rules/gauge { Description, Gauge, Signature }
 import ./sample
 
 live records = storage.records<Gauge>("gauges")
@@ -49,6 +49,21 @@ pub fn remove_sample() {
   for gauge in @gauges.values() {
     if gauge.is_sample { @records.remove(gauge.tag) }
   }
+}
+
+pub fn add(gauge: Gauge) {
+  if is_taken(gauge.tag) { panic("a new gauge would replace another") }
+  @records.set(gauge.tag, gauge)
+}
+
+pub fn delete(tag: Str) { @records.remove(tag) }
+
+pub fn describe(tag: Str, description: Description) {
+  @records.change(tag, gauge => gauge.describe(description))
+}
+
+pub fn set_retired(tag: Str, is_retired: Bool) {
+  @records.change(tag, gauge => gauge.set_retired(is_retired))
 }
 
 pub fn log(tag: Str, check: Check) {

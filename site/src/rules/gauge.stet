@@ -2,6 +2,7 @@
 // they can only be changed by the methods here.
 import json { Json }
 import time { Date }
+import unicode
 import ./advice
 import ./check { Check, Percent, Tolerance }
 import ./history { History, Pattern }
@@ -10,6 +11,20 @@ import ./projection
 pub type Months = Int where 1 <= it <= 120, "must be from 1 to 120 months"
 
 pub data Description { service: Text, system: Text, model: Text }
+
+// Returns none if the system or the model is blank, since gauges are grouped by those.
+pub fn Description.tidied(self) -> Description? {
+  (system, model) = (unicode.trim(@system), unicode.trim(@model))
+  if system.is_empty() or model.is_empty() { return none }
+  Description { service: unicode.trim(@service), system, model }
+}
+
+// A tag is kept in capitals, so that pi-1 and PI-1 are one gauge. It can't be only dots, which
+// wouldn't work in an address.
+pub fn read_tag(typed: Str) -> Text? {
+  tag = unicode.upper(unicode.trim(typed))
+  if tag.bytes.all(byte => byte == '.') { none } else { tag }
+}
 
 // Who did something to the record, when and why.
 pub data Signature { name: Text, day: Date, reason: Text = "" }

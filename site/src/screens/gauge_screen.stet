@@ -6,6 +6,7 @@ import ../forms/check_form { CheckForm, StrikeForm }
 import ../layout { Layout, NotFound }
 import ../parts/checks_table { ChecksTable }
 import ../parts/facts { Facts }
+import ../parts/gauge_menu { GaugeMenu }
 import ../parts/struck_checks { StruckChecks }
 import ../plant
 import ../rules/check { Check }
@@ -36,6 +37,7 @@ view Record(outlook: Outlook) {
     <button class="primary" on.click={@is_logging = true}>
       <Icon name={icons.plus}/>"Log a check"
     </button>
+    <GaugeMenu gauge={@gauge}/>
   </header>
   if @is_logging {
     <CheckForm gauge={@gauge} on.close={@is_logging = false}/>

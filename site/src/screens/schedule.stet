@@ -1,7 +1,9 @@
 // Every gauge by its due date, and how many of them need attention.
 import fields
+import icons { Icon }
 import time { Date }
 import extra/data_table { DataTable, FilterOption, Query, column }
+import ../forms/gauge_form { NewGaugeForm }
 import ../layout { Layout }
 import ../parts/badges { HealthStatus }
 import ../plant
@@ -65,6 +67,7 @@ view Schedule(
   edit page: Int = 1,
   edit page_size: Int = 25,
 ) at "/" in Layout {
+  var is_adding = false
   live rows = plant.survey.outlooks.map(outlook => row_of(outlook, plant.today))
   live query = Query {
     search: @search,
@@ -90,7 +93,11 @@ view Schedule(
       in_service = @rows.count(row => row.timing != :retired).with_noun("gauge", "gauges")
       <p>"{in_service} in service on {words.day(plant.today)}"</p>
     </hgroup>
+    <button class="primary" on.click={@is_adding = true}>
+      <Icon name={icons.plus}/>"Add a gauge"
+    </button>
   </header>
+  if @is_adding { <NewGaugeForm on.close={@is_adding = false}/> }
   if @rows.is_empty() {
     <div class="empty">
       <h2>"No gauges yet"</h2>

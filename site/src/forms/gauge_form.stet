@@ -1,0 +1,107 @@
+// The forms that add a gauge and change its description.
+import router
+import text_search
+import widgets/combobox { Combobox }
+import ../plant
+import ../rules/check { Tolerance }
+import ../rules/gauge { Description, Gauge, Months, read_tag }
+import ../rules/history { Pattern }
+import ./form_dialog { FormDialog, Incomplete }
+
+pub view NewGaugeForm(on.close) {
+  var typed_tag = ""
+  var description = Description { service: "", system: "", model: "" }
+  var tolerance: Tolerance? = none
+  var months: Months? = none
+  var pattern = Pattern.five
+  var problem: Text? = none
+
+  fn save() {
+    tag = read_tag(@typed_tag)
+      else fail Incomplete { message: "Give the gauge a tag, such as PI-101." }
+    if plant.is_taken(tag) { fail Incomplete { message: "Another gauge has that tag." } }
+    described = completed(@description)
+    limit = @tolerance else fail Incomplete { message: "Give the gauge's tolerance." }
+    interval = @months else fail Incomplete { message: "Give the gauge's present interval." }
+
+    plant.add(Gauge(tag, described, limit, @pattern, interval))
+    on.close()
+    router.push("/gauges/{tag}")
+  }
+
+  <FormDialog
+    title="Add a gauge"
+    action_label="Add gauge"
+    problem={@problem}
+    on.save={save() catch refusal { @problem = "{refusal}" }}
+    on.close={on.close()}
+  >
+    <label>"Tag" <input autocomplete="off" value={edit @typed_tag}/></label>
+    <DescriptionFields description={edit @description}/>
+    <div class="pair">
+      <label>"Tolerance, ± % of span" <input inputmode="decimal" value={edit @tolerance}/></label>
+      <label>"Interval in months" <input inputmode="numeric" value={edit @months}/></label>
+    </div>
+    <label>
+      "Test points"
+      <select value={edit @pattern}>
+        for choice in Pattern.all { <option value={choice.name}>{choice.label}</option> }
+      </select>
+    </label>
+    <p class="muted">
+      "The tolerance and the test points can't be changed later, and the interval only by an approval."
+    </p>
+  </FormDialog>
+}
+
+pub view DescriptionForm(gauge: Gauge, on.close) {
+  var description = gauge.description
+  var problem: Text? = none
+
+  fn save() {
+    plant.describe(gauge.tag, completed(@description))
+    on.close()
+  }
+
+  <FormDialog
+    title="Describe {gauge.tag}"
+    action_label="Save"
+    problem={@problem}
+    on.save={save() catch refusal { @problem = "{refusal}" }}
+    on.close={on.close()}
+  >
+    <DescriptionFields description={edit @description}/>
+  </FormDialog>
+}
+
+fn completed(typed: Description) -> Description {
+  typed.tidied() else fail Incomplete { message: "Give the gauge's system and its model." }
+}
+
+view DescriptionFields(edit description: Description) {
+  live systems = plant.survey.outlooks.map(outlook => outlook.gauge.description.system)
+  live models = plant.survey.models.map(model => model.name)
+
+  <label>"What it measures" <input value={edit @description.service}/></label>
+  <div class="pair">
+    <Suggesting label="System" known={@systems} text={edit @description.system}/>
+    <Suggesting label="Model" known={@models} text={edit @description.model}/>
+  </div>
+}
+
+view Suggesting(label: Str, known: [Text], edit text: Text) {
+  live matches = Set.of(known.filter(name => text_search.contains(name, @text))).keys().sorted()
+
+  <label>
+    {label}
+    <Combobox
+      aria-label={label}
+      text={@text}
+      options={@matches}
+      on.input={@text = value}
+      on.pick={@text = value}
+    >
+      view row(name) { {name} }
+    </Combobox>
+  </label>
+}

@@ -1,0 +1,34 @@
+// The things that are seldom done to a gauge.
+import icons { Icon }
+import router
+import widgets/dialog
+import widgets/menus { Menu, MenuItem }
+import ../forms/gauge_form { DescriptionForm }
+import ../plant
+import ../rules/gauge { Gauge }
+
+pub view GaugeMenu(gauge: Gauge) {
+  var is_describing = false
+
+  <Menu class="icon" aria-label="More">
+    view label() { <Icon name={icons.ellipsis}/> }
+    <MenuItem on.click={@is_describing = true}>"Edit description"</MenuItem>
+    <MenuItem on.click={plant.set_retired(gauge.tag, not gauge.is_retired)}>
+      if gauge.is_retired { "Return to service" } else { "Retire" }
+    </MenuItem>
+    <MenuItem class="danger" on.click={ask_to_delete(gauge.tag)}>"Delete gauge"</MenuItem>
+  </Menu>
+  if @is_describing {
+    <DescriptionForm gauge={gauge} on.close={@is_describing = false}/>
+  }
+}
+
+action ask_to_delete(tag: Text) {
+  skip if running
+
+  detail = "Its checks and decisions will be erased. To keep them as evidence, retire it instead."
+  if await dialog.confirm("Delete {tag}?", detail: detail, accept: "Delete", is_destructive: true) {
+    plant.delete(tag)
+    router.replace("/")
+  }
+}
