@@ -15,6 +15,9 @@ pub view Layout(children: view()) {
         <a href="/" aria-current={if @section == "gauges" { "page" }}>
           <Icon name={icons.calendar_clock}/>"Schedule"
         </a>
+        <a href="/models" aria-current={if @section == "models" { "page" }}>
+          <Icon name={icons.chart_scatter}/>"Models"
+        </a>
       </nav>
     </header>
     <main class="flow">

@@ -12,6 +12,8 @@ pub fn day(date: Date?) -> Text {
 
 pub fn days(count: Int) -> Text { count.with_noun("day", "days") }
 
+pub fn checks(count: Int) -> Text { count.with_noun("check", "checks") }
+
 pub fn signed(value: Percent) -> Text {
   if value > 0 { "+{value}" } else if value < 0 { "−{value.abs()}" } else { "{value}" }
 }

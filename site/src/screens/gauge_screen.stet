@@ -2,6 +2,7 @@
 import icons { Icon }
 import widgets/menus
 import ../charts/drift_chart { DriftChart }
+import ../charts/peer_charts { AmongPeers }
 import ../forms/check_form { CheckForm, StrikeForm }
 import ../layout { Layout, NotFound }
 import ../parts/checks_table { ChecksTable }
@@ -46,6 +47,7 @@ view Record(outlook: Outlook) {
   <DriftChart outlook={outlook}/>
   <Checks gauge={@gauge}/>
   <StruckChecks gauge={@gauge}/>
+  <AmongPeers model={outlook.model} tag={@gauge.tag}/>
 }
 
 view Checks(gauge: Gauge) {

@@ -5,7 +5,7 @@ import time { Date }
 import extra/data_table { DataTable, FilterOption, Query, column }
 import ../forms/gauge_form { NewGaugeForm }
 import ../layout { Layout }
-import ../parts/badges { HealthStatus }
+import ../parts/badges { GaugeLink, HealthStatus }
 import ../plant
 import ../rules/fleet { Health, Outlook, Timing }
 import ../words
@@ -158,10 +158,7 @@ view Total(label: Str, count: Size, to: Href, tone: Literal = "calm") {
 
 view Cell(row: Row, field: Str) {
   match field {
-    "tag" => <div class="two-lines">
-      <a class="tag row-link" href="/gauges/{row.tag}">{row.tag}</a>
-      <small>{row.service}</small>
-    </div>
+    "tag" => <GaugeLink tag={row.tag} service={row.service} to="/gauges/{row.tag}"/>
     "system" => "{row.system}"
     "model" => "{row.model}"
     "months" => <div class="two-lines">

@@ -1,0 +1,96 @@
+// Two ways to see the average drift of each of a model's gauges.
+import locale
+import ../rules/check { Percent }
+import ../rules/fleet { Model }
+import ../plant
+import ../words
+import ./scale { Scale }
+
+data Peer { key tag: Text, rate: Percent, stands_out: Bool }
+
+// The gauges of a model that have a rate, slowest first.
+fn peers_of(model: Str) -> List<Peer> {
+  plant.survey.of_model(model)
+    .filter_map(it => Peer {
+      tag: it.gauge.tag,
+      rate: try it.average_rate,
+      stands_out: it.stands_out(),
+    })
+    .sorted_by(peer => peer.rate)
+}
+
+fn headroom(fastest: Percent) -> F64 { max(F64(fastest), 0.05) * 1.05 }
+
+// A dot for each gauge. Strips that are given the same `fastest` can be compared.
+pub view Strip(model: Model, fastest: Percent) {
+  across = Scale { start: 0.0, end: headroom(fastest) }
+
+  <svg class="strip" role="img" aria-label="The drift of each {model.name}">
+    <line class="grid" x2="100%" y1="50%" y2="50%"/>
+    for i, peer in peers_of(model.name) {
+      // The dots are staggered, so that those with the same rate don't hide each other.
+      <circle
+        class.outlier={peer.stands_out}
+        cx="{across.place(F64(peer.rate))}%"
+        cy="{20 + (i * 2 + 2) % 5 * 15}%"
+        r="3.5"
+        data-tip="{peer.tag}: {words.rate(peer.rate)}"
+      />
+    }
+    if model.median_rate is some(median) {
+      x = across.place(F64(median))
+      <line class="median" x1="{x}%" x2="{x}%" y2="100%"/>
+    }
+  </svg>
+}
+
+// A bar for each gauge, which leads to it. The one whose tag is `marked` is picked out.
+pub view Ranking(model: Model, marked: Str = "") {
+  live peers = peers_of(model.name)
+
+  fastest = @peers.last() else return
+  up = Scale { start: 0.0, end: headroom(fastest.rate) }
+
+  <div class="ranking" class.has-mark={not marked.is_empty()}>
+    for i, tick in scale.ticks(up.end) key i {
+      <div class="level" style.bottom="{up.place(tick)}%">
+        <span>"{locale.number(tick)}%"</span>
+      </div>
+    }
+    for peer in @peers {
+      label = "{peer.tag}: {words.rate(peer.rate)}"
+      <a
+        href="/gauges/{peer.tag}"
+        class="bar"
+        class.outlier={peer.stands_out}
+        class.marked={peer.tag == marked}
+        style.height="{up.place(F64(peer.rate))}%"
+        aria-label={label}
+        data-tip={label}
+        tabindex="-1"
+      >
+        if peer.tag == marked { <span class="tag">{peer.tag}</span> }
+      </a>
+    }
+    if model.median_rate is some(median) {
+      <div class="level median" style.bottom="{up.place(F64(median))}%"></div>
+    }
+  </div>
+  <PeerLegend/>
+}
+
+pub view AmongPeers(model: Model, tag: Str) {
+  if model.run_count == 0 { return }
+  <section class="among-peers">
+    <h2>"Among the "<a href="/models/{model.name}">{model.name}</a>" gauges"</h2>
+    <Ranking model={model} marked={tag}/>
+  </section>
+}
+
+pub view PeerLegend() {
+  <ul class="legend">
+    <li><i class="key"></i>"One gauge's average drift a year"</li>
+    <li><i class="key outlier"></i>"Over twice its model's median"</li>
+    <li><i class="key median"></i>"Median"</li>
+  </ul>
+}

@@ -1,0 +1,44 @@
+import test_tabs { css }
+import ../rules/examples { gauge_of, yearly }
+import ../rules/gauge { Gauge }
+import ./setup { open_with, rows }
+
+with test_tabs
+
+fn two_models() -> List<Gauge> {
+  [
+    gauge_of(yearly([0, 0.3]), tag: "A"),
+    gauge_of(yearly([0, -2]), tag: "B"),
+    gauge_of(yearly([0, 0.1]), tag: "C"),
+    gauge_of(yearly([0, 0.22, 0.62]), tag: "D"),
+    gauge_of(yearly([0, 0.84]), tag: "E"),
+    gauge_of(yearly([0]), tag: "F", model: "Bolt 1/2"),
+  ]
+}
+
+test "models are compared by their drift and their failures" {
+  tab = open_with(two_models(), address: "/models")
+  expect rows(tab) == ["Acme 5 0.42%/yr 2.00%/yr 1 of 11 checks", "Bolt 1/2 1 — — 0 of 1 check"]
+  expect tab.attribute(css("line.median"), "x1") == "20%"
+  expect tab.attribute(css("circle.outlier"), "cx") == "95.24%"
+  tab.click("Bolt 1/2")
+  expect tab.is_visible("None of these gauges has been checked twice.")
+}
+
+test "a model's gauges are ranked, and only one that's over twice the median stands out" {
+  tab = open_with(two_models(), address: "/models/Acme")
+  expect tab.texts(css(".stats dd")) == ["5", "6", "0.42%/yr", "2.00%/yr"]
+  expect tab.texts(css("tbody .tag")) == ["B", "E", "D", "A", "C"]
+  expect rows(tab)[..2] == [
+    "B Pump discharge 12 months 1 of 2 checks Stands out 2.00%/yr At risk",
+    "E Pump discharge 12 months 0 of 2 checks 0.84%/yr Holding",
+  ]
+
+  expect (tab.attribute("E: 0.84%/yr", "style") else "").contains("height: 40%")
+  tab.click("E: 0.84%/yr")
+  expect tab.texts(css(".bar.marked")) == ["E"]
+}
+
+test "an empty log has no models" {
+  expect open_with([], address: "/models").is_visible("Models are listed once you add gauges.")
+}
