@@ -65,3 +65,7 @@ main.flow { font-variant-numeric: tabular-nums }
 .pair { display: grid; grid-template-columns: repeat(auto-fit, minmax(9rem, 1fr)); align-items: start; gap: 1rem }
 .pair :is(input, select) { width: 100%; min-width: 0 }
 input:user-invalid { border-color: var(--destructive) }
+
+@media print {
+  .screen-only, .sample-notice button { display: none }
+}

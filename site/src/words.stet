@@ -22,6 +22,13 @@ pub fn rate(a_year: Percent?) -> Text {
   if a_year is some(known) { "{known}%/yr" } else { "—" }
 }
 
+pub fn dotted(parts: [Text]) -> Text { parts.filter(part => not part.is_empty()).join(" · ") }
+
+pub fn particulars(outlook: Outlook) -> Text {
+  gauge = outlook.gauge
+  dotted([gauge.description.system, outlook.model.name, "Tolerance ±{gauge.tolerance}% of span"])
+}
+
 pub fn countdown(outlook: Outlook, today: Date) -> Text {
   due = outlook.gauge.due() else return timing(outlook.timing(today))
   left = time.days_between(today, due)

@@ -91,10 +91,11 @@ pub fn recent_failure(gauge: Gauge) -> Date? {
 }
 
 // Checks are often made a little early, so nine tenths of the interval counts as all of it.
+pub fn trial_days(months: Months) -> Int { months * drift.days_a_year * 9 / (12 * 10) }
+
 fn has_tried_interval(gauge: Gauge) -> Bool {
   if gauge.last_approval() is some(change) and gauge.is_unchecked_since(change) { return false }
-  least_days = gauge.months() * drift.days_a_year * 9 / 120
-  projection.recent_runs(gauge.history).any(run => run.days() >= least_days)
+  projection.recent_runs(gauge.history).any(run => run.days() >= trial_days(gauge.months()))
 }
 
 pub fn next_longer(months: Months) -> Months? { ladder.first_where(step => step > months) }

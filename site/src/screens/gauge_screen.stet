@@ -3,6 +3,7 @@ import icons { Icon }
 import widgets/menus
 import ../charts/drift_chart { DriftChart }
 import ../charts/peer_charts { AmongPeers }
+import ../findings
 import ../forms/check_form { CheckForm, StrikeForm }
 import ../layout { Layout, NotFound }
 import ../parts/checks_table { ChecksTable }
@@ -31,9 +32,7 @@ view Record(outlook: Outlook) {
   <header>
     <hgroup>
       <h1><span class="tag">{@gauge.tag}</span>" {@gauge.description.service}"</h1>
-      <p>
-        "{@gauge.description.system} · {outlook.model.name} · Tolerance ±{@gauge.tolerance}% of span"
-      </p>
+      <p>{words.particulars(outlook)}</p>
     </hgroup>
     <button class="primary" on.click={@is_logging = true}>
       <Icon name={icons.plus}/>"Log a check"
@@ -44,10 +43,23 @@ view Record(outlook: Outlook) {
     <CheckForm gauge={@gauge} on.close={@is_logging = false}/>
   }
   <Facts outlook={outlook}/>
+  <Advice outlook={outlook}/>
   <DriftChart outlook={outlook}/>
   <Checks gauge={@gauge}/>
   <StruckChecks gauge={@gauge}/>
   <AmongPeers model={outlook.model} tag={@gauge.tag}/>
+}
+
+view Advice(outlook: Outlook) {
+  <div class="card row">
+    if outlook.awaits_review() {
+      <span class="badge primary">"Proposed"</span>
+    } else if outlook.advice.proposed() is not none {
+      <span class="badge">"Declined"</span>
+    }
+    <strong class.danger={outlook.advice == :repair}>{findings.headline(outlook)}</strong>
+    <a class="end" href="/reviews/{outlook.gauge.tag}">"See the evidence"</a>
+  </div>
 }
 
 view Checks(gauge: Gauge) {

@@ -1,0 +1,115 @@
+// The case for a gauge's interval, in sentences whose figures an engineer can check by hand.
+import ./rules/advice { Condition }
+import ./rules/drift
+import ./rules/fleet { Outlook }
+import ./rules/gauge { Gauge, Months }
+import ./rules/projection
+import ./words
+
+pub data Finding { key title: Text, detail: Text, is_good: Bool = false }
+
+pub fn headline(outlook: Outlook) -> Text {
+  now = outlook.gauge.months()
+  match outlook.advice {
+    :shorten(months) => "Shorten the interval from {now} to {words.months(months)}"
+    :lengthen(months) => "Lengthen the interval from {now} to {words.months(months)}"
+    :keep if outlook.gauge.is_retired => "Nothing is proposed for a retired gauge"
+    :keep => "Keep the interval at {words.months(now)}"
+    :repair => "Repair or replace this gauge"
+  }
+}
+
+pub fn all(outlook: Outlook) -> List<Finding> {
+  match outlook.advice {
+    :shorten(months) => for_shortening(outlook, months)
+    :keep if outlook.gauge.is_retired => []
+    :lengthen(_) | :keep => Condition.all.map(condition => for_lengthening(outlook, condition))
+    :repair => [
+      Finding {
+        title: "It was left out of tolerance",
+        detail: "No interval is safe until a check leaves it within its limits.",
+      },
+    ]
+  }
+}
+
+fn for_shortening(outlook: Outlook, months: Months) -> List<Finding> {
+  gauge = outlook.gauge
+  forecasts: List<Finding> = [forecast(outlook, gauge.months()), forecast(outlook, months)]
+  if not advice.has_unanswered_failure(gauge) { return forecasts }
+
+  detail = "That was at its latest check, on {words.day(gauge.last_checked())}."
+  [Finding { title: "It was found out of tolerance", detail }] + forecasts
+}
+
+fn forecast(outlook: Outlook, months: Months) -> Finding {
+  gauge = outlook.gauge
+  error = advice.error_at(gauge, months) else panic("a shorter interval needs a run")
+  is_good = error <= gauge.tolerance
+  Finding {
+    title: "It {if is_good { "should" } else { "may not" }} last {words.months(months)}",
+    detail: "{starting_error(gauge)} At {words.rate(outlook.cautious_rate)}, that grows to {error}%.",
+    is_good,
+  }
+}
+
+fn starting_error(gauge: Gauge) -> Text {
+  last = gauge.history.checks.last() else panic("a forecast needs a check")
+  "It was left with an error of up to {last.worst_left()}%."
+}
+
+table title(condition: Condition, is_met: Bool) -> Str {
+  :in_tolerance   | true  => "It has had no recent failure"
+  :in_tolerance   | false => "It was recently found out of tolerance"
+  :enough_runs    | true  => "It has enough history"
+  :enough_runs    | false => "It has too little history"
+  :interval_tried | true  => "It has run its present interval"
+  :interval_tried | false => "It has yet to run its present interval"
+  :room_to_drift  | true  => "It has room to drift for longer"
+  :room_to_drift  | false => "There's no room for a longer interval"
+}
+
+fn for_lengthening(outlook: Outlook, condition: Condition) -> Finding {
+  gauge = outlook.gauge
+  is_good = advice.meets(gauge, condition, outlook.model.rate_for_advice())
+  detail = match condition {
+    :in_tolerance => failure_detail(gauge)
+    :enough_runs => runs_detail(gauge)
+    :interval_tried => trial_detail(gauge)
+    :room_to_drift => room_detail(outlook)
+  }
+
+  Finding { title: title(condition, is_good), detail, is_good }
+}
+
+fn failure_detail(gauge: Gauge) -> Text {
+  if advice.recent_failure(gauge) is some(day) {
+    "That was on {words.day(day)}. It takes three good checks, over more than two years, to clear."
+  } else {
+    "There was none at its last three checks, or in the two years up to the latest."
+  }
+}
+
+fn runs_detail(gauge: Gauge) -> Text {
+  runs = drift.runs(gauge.history).size.with_noun("run", "runs")
+  "Drift has been measured over {runs}, and {advice.least_runs} are needed."
+}
+
+fn trial_detail(gauge: Gauge) -> Text {
+  if gauge.last_approval() is some(change) and gauge.is_unchecked_since(change) {
+    return "It hasn't been checked since its interval was changed."
+  }
+
+  longest = projection.recent_runs(gauge.history).map(run => run.days()).max()
+    else return "It hasn't been checked twice."
+  "Its longest recent run was {words.days(longest)}, and {advice.trial_days(gauge.months())} are needed."
+}
+
+fn room_detail(outlook: Outlook) -> Text {
+  (gauge, model_rate) = (outlook.gauge, outlook.model.rate_for_advice())
+  months = advice.next_longer(gauge.months()) else return "No longer interval is ever proposed."
+  error = advice.error_if_longer(gauge, model_rate) else return "It has no drift to project from."
+  rates = "the faster of its own {words.rate(outlook.cautious_rate)} and its model's {words.rate(model_rate)}"
+  span = "{words.months(months)} plus {advice.grace_percent}% for a late check"
+  "{starting_error(gauge)} At {rates}, over {span}, that grows to {error}%."
+}

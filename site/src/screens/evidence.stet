@@ -1,0 +1,85 @@
+// All that an engineer needs to review a gauge's interval, on a sheet that can be printed.
+import icons { Icon }
+import ../charts/drift_chart { DriftChart }
+import ../charts/peer_charts { AmongPeers }
+import ../findings
+import ../layout { Layout, NotFound }
+import ../parts/checks_table { ChecksTable }
+import ../parts/struck_checks { StruckChecks }
+import ../plant
+import ../rules/fleet { Outlook }
+import ../words
+
+view Evidence(tag: Text) at "/reviews/{tag}" in Layout {
+  if plant.survey.find(tag) is some(outlook) {
+    <Sheet outlook={outlook}/>
+  } else {
+    <NotFound what="gauge"/>
+  }
+}
+
+view Sheet(outlook: Outlook) {
+  live gauge = outlook.gauge
+
+  <title>"Interval review of {@gauge.tag}"</title>
+  <header>
+    <hgroup>
+      <h1>"Interval review of "<a class="tag" href="/gauges/{@gauge.tag}">{@gauge.tag}</a></h1>
+      <p>
+        {words.dotted([
+          @gauge.description.service,
+          words.particulars(outlook),
+          "As of {words.day(plant.today)}",
+        ])}
+      </p>
+    </hgroup>
+    <button class="screen-only" on.click={Window.print()}>
+      <Icon name={icons.printer}/>"Print"
+    </button>
+  </header>
+  <div class="case">
+    <Case outlook={outlook}/>
+  </div>
+  <DriftChart outlook={outlook}/>
+  <AmongPeers model={outlook.model} tag={@gauge.tag}/>
+  <section>
+    <h2>"Checks"</h2>
+    <ChecksTable gauge={@gauge}/>
+  </section>
+  <StruckChecks gauge={@gauge}/>
+}
+
+view Case(outlook: Outlook) {
+  live gauge = outlook.gauge
+
+  <div class="card stack">
+    <hgroup>
+      <h2>{findings.headline(outlook)}</h2>
+      if outlook.proposed_due() is some(day) {
+        <p>
+          "It stays due on {words.day(@gauge.due())}, unless an approval moves that to {words.day(day)}."
+        </p>
+      } else if @gauge.due() is some(day) {
+        <p>"It's due on {words.day(day)}."</p>
+      }
+    </hgroup>
+    <ul class="findings">
+      for finding in findings.all(outlook) {
+        <li class.good={finding.is_good}>
+          if finding.is_good {
+            <Icon name={icons.circle_check}/>
+          } else {
+            <Icon name={icons.circle_x}/>
+          }
+          <strong>{finding.title}</strong>
+          <p>{finding.detail}</p>
+        </li>
+      }
+    </ul>
+    if @gauge.struck.any(struck => struck.check.was_found_out(@gauge.tolerance)) {
+      <p class="alert warning">
+        "An entry that showed a failure was corrected or struck out. It's listed below."
+      </p>
+    }
+  </div>
+}

@@ -1,0 +1,45 @@
+import test_tabs { css }
+import ../rules/examples { gauge_of, signed, yearly, zeroed }
+import ./setup { open_with, small_plant }
+
+with test_tabs
+
+test "the case for a longer interval shows its working" {
+  tab = open_with(small_plant(), address: "/gauges/PI-1")
+  tab.click("See the evidence")
+  expect tab.is_visible("Lengthen the interval from 12 to 18 months")
+  expect tab.is_visible(
+    "It stays due on Jun 1, 2027, unless an approval moves that to Dec 1, 2027."
+  )
+  expect tab.count(css(".findings .good")) == 4
+  expect tab.texts(css(".findings p"))[1..] == [
+    "Drift has been measured over 3 runs, and 3 are needed.",
+    "Its longest recent run was 366 days, and 328 are needed.",
+    "It was left with an error of up to 0.00%. At the faster of its own 0.20%/yr and its model's "
+      + "0.20%/yr, over 18 months plus 25% for a late check, that grows to 0.38%.",
+  ]
+}
+
+test "the case for a shorter interval compares it with the present one" {
+  tab = open_with(small_plant(), address: "/reviews/PI-2")
+  start = "It was left with an error of up to 0.00%. At 2.00%/yr, that grows to"
+  expect tab.texts(css(".findings li")) == [
+    "It was found out of tolerance That was at its latest check, on Jun 1, 2026.",
+    "It may not last 12 months {start} 2.00%.",
+    "It should last 6 months {start} 1.00%.",
+  ]
+}
+
+test "a recent failure is named, and correcting it away doesn't hide it from the reviewer" {
+  failure = zeroed("2024-06-01", 1.1)
+  var gauge = gauge_of([failure, zeroed("2024-07-01", 0)] + yearly([0, 0]))
+  before = open_with([gauge], address: "/reviews/PI-1")
+  expect before.is_visible("Keep the interval at 12 months")
+  expect before.texts(css(".findings li:not(.good) strong"))
+    == ["It was recently found out of tolerance"]
+
+  gauge.correct(failure, zeroed("2024-06-01", 0.11), signed("Bo"))
+  after = open_with([gauge], address: "/reviews/PI-1", browser: "other")
+  expect after.is_visible("Lengthen the interval from 12 to 18 months")
+  expect after.has_text(css(".case .alert"), "An entry that showed a failure")
+}
