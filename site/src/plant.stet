@@ -3,9 +3,9 @@
 import locale
 import storage
 import time { Date }
-import ./rules/check { Check }
+import ./rules/check { Check, Percent }
 import ./rules/fleet
-import ./rules/gauge { Description, Gauge, Signature }
+import ./rules/gauge { DecisionRefusal, Description, Gauge, Months, Signature }
 import ./sample
 
 live records = storage.records<Gauge>("gauges")
@@ -77,4 +77,19 @@ pub fn correct(tag: Str, mistaken: Check, corrected: Check, signature: Signature
 
 pub fn strike(tag: Str, mistaken: Check, signature: Signature) {
   @records.change(tag, gauge => gauge.strike(mistaken, signature))
+}
+
+pub fn approve(tag: Str, months: Months, signature: Signature) {
+  rate = model_rate(tag)
+  @records.change(tag, gauge => gauge.approve(months, signature, rate))
+}
+
+pub fn decline(tag: Str, months: Months, signature: Signature) {
+  rate = model_rate(tag)
+  @records.change(tag, gauge => gauge.decline(months, signature, rate))
+}
+
+fn model_rate(tag: Str) -> Percent {
+  outlook = @survey.find(tag) else fail DecisionRefusal.deleted
+  outlook.model.rate_for_advice()
 }

@@ -6,6 +6,8 @@ import ./rules/fleet { Health, Outlook, Timing }
 
 pub fn months(count: Int) -> Text { count.with_noun("month", "months") }
 
+pub fn change(from: Int, to: Int) -> Text { "{from} → {months(to)}" }
+
 pub fn day(date: Date?) -> Text {
   if date is some(known) { locale.date(known) } else { "—" }
 }

@@ -112,9 +112,7 @@ pub fn Outlook.awaits_review(self) -> Bool {
 }
 
 // What the due date would become if the proposal were approved.
-pub fn Outlook.proposed_due(self) -> Date? {
-  (try @gauge.last_checked()).plus_months(try @advice.proposed())
-}
+pub fn Outlook.proposed_due(self) -> Date? { @gauge.due_after(try @advice.proposed()) }
 
 pub fn Outlook.stands_out(self) -> Bool {
   @average_rate is some(rate) and @model.outlier_limit is some(limit) and rate > limit

@@ -45,11 +45,16 @@ pub data Decision {
   grounds: Grounds,
 }
 
-pub table DecisionRefusal | message: Str {
+pub table DecisionRefusal | message: LogLine {
   unsigned                | "A decision needs the name of the engineer who made it."
   unchanged               | "That is already this gauge's interval."
   not_proposed            | "The evidence has changed, and that interval is no longer proposed."
+  deleted                 | "This gauge has been deleted."
   already_declined        | "This proposal has already been declined."
+}
+
+pub DecisionRefusal is Shown {
+  fn text(self) -> LogLine { @message }
 }
 
 pub type Gauge {
@@ -96,8 +101,12 @@ pub fn Gauge.due(self) -> Date? {
     result == last.day.plus_months(@months())
   }
 
+  @due_after(@months())
+}
+
+pub fn Gauge.due_after(self, months: Months) -> Date? {
   if @is_retired { return none }
-  (try @last_checked()).plus_months(@months())
+  (try @last_checked()).plus_months(months)
 }
 
 pub fn Gauge.failure_count(self) -> Size {

@@ -3,8 +3,10 @@ import icons { Icon }
 import ../charts/drift_chart { DriftChart }
 import ../charts/peer_charts { AmongPeers }
 import ../findings
+import ../forms/decision_form { DecisionForm }
 import ../layout { Layout, NotFound }
 import ../parts/checks_table { ChecksTable }
+import ../parts/decisions { Decisions }
 import ../parts/struck_checks { StruckChecks }
 import ../plant
 import ../rules/fleet { Outlook }
@@ -39,6 +41,8 @@ view Sheet(outlook: Outlook) {
   </header>
   <div class="case">
     <Case outlook={outlook}/>
+    // A reason that was typed for one proposal mustn't be signed for another.
+    <DecisionForm outlook={outlook} key="{findings.headline(outlook)} {@gauge.decisions.size}"/>
   </div>
   <DriftChart outlook={outlook}/>
   <AmongPeers model={outlook.model} tag={@gauge.tag}/>
@@ -47,6 +51,7 @@ view Sheet(outlook: Outlook) {
     <ChecksTable gauge={@gauge}/>
   </section>
   <StruckChecks gauge={@gauge}/>
+  <Decisions gauge={@gauge}/>
 }
 
 view Case(outlook: Outlook) {

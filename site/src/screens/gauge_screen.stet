@@ -7,6 +7,7 @@ import ../findings
 import ../forms/check_form { CheckForm, StrikeForm }
 import ../layout { Layout, NotFound }
 import ../parts/checks_table { ChecksTable }
+import ../parts/decisions { Decisions }
 import ../parts/facts { Facts }
 import ../parts/gauge_menu { GaugeMenu }
 import ../parts/struck_checks { StruckChecks }
@@ -47,6 +48,7 @@ view Record(outlook: Outlook) {
   <DriftChart outlook={outlook}/>
   <Checks gauge={@gauge}/>
   <StruckChecks gauge={@gauge}/>
+  <Decisions gauge={@gauge}/>
   <AmongPeers model={outlook.model} tag={@gauge.tag}/>
 }
 

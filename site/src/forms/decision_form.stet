@@ -1,0 +1,88 @@
+// Where an engineer approves or declines a change of interval.
+import widgets/dialog
+import widgets/toasts
+import ../plant
+import ../rules/advice
+import ../rules/fleet { Outlook }
+import ../rules/gauge { Gauge, Months, Signature }
+import ../words
+import ./form_dialog { Incomplete, sign }
+
+pub view DecisionForm(outlook: Outlook) {
+  var months = outlook.advice.proposed()
+  var name = ""
+  var reason = ""
+  var problem: Text? = none
+
+  live gauge = outlook.gauge
+  live longest = @gauge.longest_allowed(outlook.model.rate_for_advice())
+  live choices = advice.ladder.filter(step => step <= @longest and step != @gauge.months())
+
+  fn approve() {
+    @problem = none
+    chosen = @months else fail Incomplete { message: "Choose the new interval." }
+    ask_to_approve(@gauge, chosen, sign(@name, @reason))
+  }
+
+  fn decline(proposed: Months) {
+    plant.decline(@gauge.tag, proposed, sign(@name, @reason))
+    toasts.show("Declined. The due date is unchanged.")
+  }
+
+  <div class="card stack screen-only" role="group" aria-label="Decision">
+    <h2>"Engineer's decision"</h2>
+    if outlook.advice.proposed() is none {
+      <p class="muted">"Nothing is proposed, but an engineer may always shorten an interval."</p>
+    } else if not outlook.awaits_review() {
+      <p class="muted">"This proposal was declined. It can still be approved."</p>
+    }
+    <div class="pair">
+      <label>
+        "New interval"
+        <select value={edit @months}>
+          <option value="">"Choose…"</option>
+          for step in @choices { <option value="{step}">{words.months(step)}</option> }
+        </select>
+      </label>
+      <label>"Engineer" <input value={edit @name}/></label>
+    </div>
+    <label>"Reason" <textarea value={edit @reason}></textarea></label>
+    if @problem is some(message) { <p class="alert danger" role="alert">{message}</p> }
+    <div class="row">
+      <button class="primary" on.click={approve() catch refusal { @problem = "{refusal}" }}>
+        "Approve"
+      </button>
+      if outlook.awaits_review() and outlook.advice.proposed() is some(proposed) {
+        <button on.click={decline(proposed) catch refusal { @problem = "{refusal}" }}>
+          "Decline the proposal"
+        </button>
+      }
+    </div>
+  </div>
+}
+
+// Another tab may change the evidence while the question is open, so the answer can be refused.
+action ask_to_approve(gauge: Gauge, months: Months, signature: Signature) {
+  skip if running
+
+  question = "Check {gauge.tag} every {words.months(months)}?"
+  if not await dialog.confirm(
+    question,
+    detail: consequence(gauge, months),
+    accept: "Record approval",
+  ) {
+    return
+  }
+
+  plant.approve(gauge.tag, months, signature) catch refusal {
+    return toasts.show("{refusal}", kind: :error, duration: 0s)
+  }
+
+  toasts.show("Approval recorded.", kind: :success)
+}
+
+fn consequence(gauge: Gauge, months: Months) -> Text {
+  warning = "An approval stays on the record."
+  due = gauge.due() else return warning
+  "Its due date will move from {words.day(due)} to {words.day(gauge.due_after(months))}. {warning}"
+}

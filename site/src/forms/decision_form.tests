@@ -1,0 +1,66 @@
+import test_tabs { BrowserTab, css, open_tab, role }
+import ../screens/setup { open_with, sign_as, small_plant, type_errors }
+
+with test_tabs
+
+fn due_date(tab: BrowserTab, tag: Str) -> Text {
+  tab.visit("/gauges/{tag}")
+  tab.texts(css(".stats dd"))[0]
+}
+
+test "a recorded approval moves the due date, and keeps its grounds" {
+  tab = open_with(small_plant(), address: "/reviews/PI-1")
+  sign_as(tab, "Eve")
+  tab.click("Approve")
+  expect tab.has_text(css("dialog"), "from Jun 1, 2027 to Dec 1, 2027")
+  tab.click("Record approval")
+  expect tab.is_visible("Keep the interval at 18 months") and tab.value("Engineer") == ""
+  expect due_date(tab, "PI-1") == "Dec 1, 2027"
+  expect tab.texts(css(".decisions :is(strong, small, .badge)")) == [
+    "12 → 18 months",
+    "Eve, Mar 1, 2027: Reviewed",
+    "Decided on 4 checks up to Jun 1, 2026, at 0.20%/yr for the gauge and 0.20%/yr for its model.",
+    "Approved",
+  ]
+}
+
+test "an approval that's unsigned or canceled moves nothing, and nor does declining" {
+  tab = open_with(small_plant(), address: "/reviews/PI-2")
+  tab.click("Approve")
+  expect tab.has_text(role(:alert), "Give your name")
+  sign_as(tab, "Eve")
+  tab.click("Approve")
+  tab.click("Cancel")
+  tab.click("Decline the proposal")
+  expect not tab.is_visible("Decline the proposal")
+  expect due_date(tab, "PI-2") == "Jun 1, 2027"
+  expect tab.texts(css(".decisions .badge")) == ["Declined"]
+}
+
+test "an engineer can shorten an interval unprompted, and is offered no longer one" {
+  tab = open_with(small_plant(), address: "/reviews/TI-4")
+  expect tab.count(css("option")) == 5
+  sign_as(tab, "Eve")
+  tab.click("Approve")
+  expect tab.has_text(role(:alert), "Choose the new interval.")
+  tab.type("New interval", "4 months")
+  tab.click("Approve")
+  tab.click("Record approval")
+  expect due_date(tab, "TI-4") == "Jan 11, 2027"
+}
+
+test "a failure that's logged in another tab stops an approval that's half made" {
+  engineer = open_with(small_plant(), address: "/reviews/PI-1")
+  sign_as(engineer, "Eve")
+  engineer.click("Approve")
+
+  planner = open_tab("/gauges/PI-1")
+  planner.click("Log a check")
+  type_errors(planner, "Found", ["0", "0", "1.01"])
+  type_errors(planner, "Left", ["0", "0", "0"])
+  planner.click("Save check")
+
+  engineer.click("Record approval")
+  expect engineer.has_text(css(".toast"), "no longer proposed")
+  expect due_date(engineer, "PI-1") == "Mar 1, 2028"
+}
