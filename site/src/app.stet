@@ -6,6 +6,7 @@ import ./screens/evidence
 import ./screens/gauge_screen
 import ./screens/model_screen
 import ./screens/models
+import ./screens/reviews
 import ./screens/schedule
 
 // No screen records an approval without asking first.

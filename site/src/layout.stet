@@ -18,6 +18,9 @@ pub view Layout(children: view()) {
         <a href="/models" aria-current={if @section == "models" { "page" }}>
           <Icon name={icons.chart_scatter}/>"Models"
         </a>
+        <a href="/reviews" aria-current={if @section == "reviews" { "page" }}>
+          <Icon name={icons.clipboard_check}/>"Reviews"
+        </a>
       </nav>
     </header>
     <main class="flow">

@@ -4,7 +4,7 @@ import unicode
 import ./advice { Advice }
 import ./check { Percent }
 import ./drift
-import ./gauge { Gauge }
+import ./gauge { Gauge, Months }
 import ./peers
 import ./projection
 
@@ -107,9 +107,12 @@ pub fn Outlook.health(self, today: Date) -> Health {
   if @earliest_exit is some(exit) and exit < max(due, today) { :at_risk } else { :holding }
 }
 
-pub fn Outlook.awaits_review(self) -> Bool {
-  @advice.proposed() is some(months) and not @gauge.has_declined(months)
+pub fn Outlook.waiting_proposal(self) -> Months? {
+  months = try @advice.proposed()
+  if @gauge.has_declined(months) { none } else { months }
 }
+
+pub fn Outlook.awaits_review(self) -> Bool { @waiting_proposal() is not none }
 
 // What the due date would become if the proposal were approved.
 pub fn Outlook.proposed_due(self) -> Date? { @gauge.due_after(try @advice.proposed()) }
@@ -124,4 +127,15 @@ pub fn Fleet.find(self, tag: Str) -> read Outlook? {
 
 pub fn Fleet.of_model(self, name: Str) -> List<Outlook> {
   @outlooks.filter(it => it.model.name == name)
+}
+
+pub fn Fleet.checks_a_year(self, with_proposals: Bool = false) -> F64 {
+  var total = 0.0
+  for outlook in @outlooks {
+    if outlook.gauge.is_retired { continue }
+    proposed = if with_proposals { outlook.waiting_proposal() } else { none }
+    total += 12.0 / F64(proposed else outlook.gauge.months())
+  }
+
+  total
 }

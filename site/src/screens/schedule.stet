@@ -35,7 +35,7 @@ fn row_of(outlook: Outlook, today: Date) -> Row {
     system: gauge.description.system,
     model: outlook.model.name,
     months: gauge.months(),
-    proposed: if outlook.awaits_review() { outlook.advice.proposed() } else { none },
+    proposed: outlook.waiting_proposal(),
     due: gauge.due(),
     timing: outlook.timing(today),
     countdown: words.countdown(outlook, today),
@@ -132,6 +132,11 @@ view Totals(rows: [Row]) {
       count={rows.count(row => row.health == :at_risk)}
       tone="wary"
       to="/?filter=health:at_risk"
+    />
+    <Total
+      label="Awaiting review"
+      count={rows.count(row => row.proposed is not none)}
+      to="/reviews"
     />
     if @left_out > 0 {
       <Total

@@ -1,0 +1,146 @@
+// The proposals that are waiting for an engineer, and the decisions that have been made.
+import fields
+import time { Date }
+import extra/data_table { DataTable, FilterOption, column }
+import widgets/tabs
+import ../layout { Layout }
+import ../parts/badges { GaugeLink }
+import ../parts/decisions { VerdictBadge }
+import ../plant
+import ../rules/fleet { Outlook }
+import ../rules/gauge { Decision }
+import ../words
+
+table Tab | label: Str {
+  waiting | "Waiting"
+  decided | "Decided"
+}
+
+// Shorter intervals sort first, since those gauges may be out before they're next seen.
+type Direction = shorter | longer
+
+data Proposal {
+  tag: Text,
+  service: Text,
+  model: Text,
+  direction: Direction,
+  change: Text,
+  due: Date?,
+  proposed_due: Date?,
+}
+
+data Decided { id: Text, tag: Text, service: Text, decision: Decision }
+
+Proposal is fields.Fields
+Decided is fields.Fields
+
+fn proposal_of(outlook: Outlook) -> Proposal? {
+  gauge = outlook.gauge
+  months = try outlook.waiting_proposal()
+  Proposal {
+    tag: gauge.tag,
+    service: gauge.description.service,
+    model: outlook.model.name,
+    direction: if months < gauge.months() { :shorter } else { :longer },
+    change: words.change(gauge.months(), months),
+    due: gauge.due(),
+    proposed_due: outlook.proposed_due(),
+  }
+}
+
+fn decisions_of(outlook: Outlook) -> List<Decided> {
+  gauge = outlook.gauge
+  List.filled_by(gauge.decisions.size, i => Decided {
+    id: "{i} {gauge.tag}",
+    tag: gauge.tag,
+    service: gauge.description.service,
+    decision: gauge.decisions[i],
+  })
+}
+
+view Reviews(edit tab: Tab = :waiting) at "/reviews" in Layout {
+  live proposals = plant.survey.outlooks.filter_map(proposal_of)
+
+  <title>"Reviews · Instrument Drift History"</title>
+  <header>
+    <hgroup>
+      <h1>"Interval reviews"</h1>
+      <p>"A proposal changes no due date until an engineer records an approval."</p>
+    </hgroup>
+  </header>
+  <dl class="stats">
+    <div><dt>"To shorten"</dt><dd>"{@proposals.count(it => it.direction == :shorter)}"</dd></div>
+    <div><dt>"To lengthen"</dt><dd>"{@proposals.count(it => it.direction == :longer)}"</dd></div>
+    <div><dt>"Checks a year now"</dt><dd>{plant.survey.checks_a_year().to_fixed(1)}</dd></div>
+    <div>
+      <dt>"If all are approved"</dt>
+      <dd>{plant.survey.checks_a_year(with_proposals: true).to_fixed(1)}</dd>
+    </div>
+  </dl>
+  <tabs.Tabs
+    id="reviews"
+    aria-label="Reviews"
+    items={Tab.all}
+    selected={@tab}
+    on.select={@tab = value}
+  >
+    view label(choice) { {choice.label} }
+  </tabs.Tabs>
+  <tabs.Panel id="reviews">
+    match @tab {
+      :waiting => <Waiting proposals={@proposals}/>
+      :decided => <Register/>
+    }
+  </tabs.Panel>
+}
+
+view Waiting(proposals: List<Proposal>) {
+  live columns = [
+    column("tag", "Gauge", also_shows: ["service"]),
+    column("model", "Model", filter: true),
+    column("direction", "Proposal", filter: true),
+    column("change", "Interval", sortable: false),
+    column("due", "Due"),
+    column("proposed_due", "Due if approved"),
+  ]
+  live table = data_table.table(proposals, row => row.tag, @columns, default_sort: "direction,due")
+
+  <DataTable table={@table} label="Proposals" empty="No proposal is waiting.">
+    view cell(row, field) {
+      match field {
+        "tag" => <GaugeLink tag={row.tag} service={row.service} to="/reviews/{row.tag}"/>
+        "direction" if row.direction == :shorter => <span class="badge warning">"Shorter"</span>
+        "direction" => <span class="badge primary">"Longer"</span>
+        "due" => "{words.day(row.due)}"
+        "proposed_due" => "{words.day(row.proposed_due)}"
+        else => "{@table.cell_text(row, field)}"
+      }
+    }
+  </DataTable>
+}
+
+view Register() {
+  live rows = plant.survey.outlooks.flat_map(decisions_of)
+  live columns = [
+    column("tag", "Gauge", also_shows: ["service"]),
+    column("decision.signature.day", "Date"),
+    column("decision.verdict", "Decision", filter: true),
+    column("change", "Interval", has_data: false),
+    column("decision.signature.name", "Engineer", filter: true),
+    column("decision.signature.reason", "Reason", sortable: false, cell_class: "wrap"),
+  ]
+  live table =
+    data_table.table(@rows, row => row.id, @columns, default_sort: "-decision.signature.day")
+
+  <DataTable table={@table} label="Decisions" empty="No decision has been recorded.">
+    view cell(row, field) {
+      match field {
+        "tag" => <GaugeLink tag={row.tag} service={row.service} to="/reviews/{row.tag}"/>
+        "decision.signature.day" => "{words.day(row.decision.signature.day)}"
+        "decision.verdict" => <VerdictBadge verdict={row.decision.verdict}/>
+        "change" => "{words.change(row.decision.from, row.decision.to)}"
+        else => "{@table.cell_text(row, field)}"
+      }
+    }
+  </DataTable>
+}
