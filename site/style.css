@@ -23,6 +23,12 @@ main.flow { font-variant-numeric: tabular-nums }
   background: var(--selected);
 }
 
+.overview { display: grid; gap: 0.75rem }
+
+@media (min-width: 56rem) {
+  .overview { grid-template-columns: 2fr 3fr }
+}
+
 /* The schedule's totals, each of which is a link to its gauges. */
 .totals { display: grid; grid-template-columns: 1fr 1fr; gap: 0.75rem }
 

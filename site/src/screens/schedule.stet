@@ -1,8 +1,9 @@
 // Every gauge by its due date, and how many of them need attention.
 import fields
 import icons { Icon }
-import time { Date }
+import time { Date, YearMonth }
 import extra/data_table { DataTable, FilterOption, Query, column }
+import ../charts/workload { Workload }
 import ../forms/gauge_form { NewGaugeForm }
 import ../layout { Layout }
 import ../parts/badges { GaugeLink, HealthStatus }
@@ -77,12 +78,14 @@ view Schedule(
     page_size: @page_size,
   }
 
+  live month = YearMonth.parse(@query.filter_value("month"))
   live table = data_table.table(
-    @rows,
+    @rows.filter(row => @month is none or row.due?.year_month() == @month),
     row => row.tag,
     columns(),
     @query,
     default_sort: "due",
+    own_filters: ["month"],
     on.query: (@search, @filter, @sort, @page, @page_size) = value.parts(),
   )
 
@@ -104,7 +107,16 @@ view Schedule(
       <p>"Add a gauge and log how it was found and left. Its second check will show its drift."</p>
     </div>
   } else {
-    <Totals rows={@rows}/>
+    <div class="overview">
+      <Totals rows={@rows}/>
+      <Workload
+        due_dates={@rows.filter_map(row => row.due)}
+        chosen={@month}
+        on.choose={@table.show(
+          @query.unfiltered().with_filter_value("month", value?.text() else "")
+        )}
+      />
+    </div>
     <DataTable table={@table} label="Gauges">
       view cell(row, field) { <Cell row={row} field={field}/> }
     </DataTable>

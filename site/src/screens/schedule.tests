@@ -34,3 +34,12 @@ test "a tab that's left open overnight counts from the new day" {
   wait(16h)
   expect tab.is_visible("10 days overdue")
 }
+
+test "the workload counts due dates by month, and a bar picks out its gauges" {
+  tab = open_with(small_plant())
+  expect tab.texts(css(".months strong")).join(" ") == "1 0 0 2 0 0 0 0 0 0 0 0"
+  tab.click("June 2027: 2 due")
+  expect tab.texts(css("tbody .tag")) == ["PI-1", "PI-2"]
+  tab.click("June 2027: 2 due")
+  expect rows(tab).size == 4
+}
