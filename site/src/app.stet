@@ -2,6 +2,7 @@
 import widgets/dialog
 import ./layout { Layout, NotFound }
 import ./plant
+import ./screens/data_screen
 import ./screens/evidence
 import ./screens/gauge_screen
 import ./screens/model_screen
@@ -9,7 +10,10 @@ import ./screens/models
 import ./screens/reviews
 import ./screens/schedule
 
-// No screen records an approval without asking first.
+// No screen records an approval, or erases gauges, without asking first.
 claim before plant.approve(_, _, _) { dialog.confirm returned true }
+claim before plant.delete(_) { dialog.confirm returned true }
+claim before plant.replace_all(_) { dialog.confirm returned true }
+claim before plant.remove_sample() { dialog.confirm returned true }
 
 view Missing() at else in Layout { <NotFound what="page"/> }

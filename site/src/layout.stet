@@ -21,6 +21,9 @@ pub view Layout(children: view()) {
         <a href="/reviews" aria-current={if @section == "reviews" { "page" }}>
           <Icon name={icons.clipboard_check}/>"Reviews"
         </a>
+        <a href="/data" aria-current={if @section == "data" { "page" }}>
+          <Icon name={icons.database}/>"Data"
+        </a>
       </nav>
     </header>
     <main class="flow">

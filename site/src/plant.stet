@@ -40,9 +40,17 @@ task greet_first_visit {
 // A record that can't be read keeps its tag, so that nothing is saved over it.
 pub fn is_taken(tag: Str) -> Bool { @gauges.has(tag) or @unreadable_tags.has(tag) }
 
+pub fn save_all(changed: [Gauge]) {
+  for gauge in changed { @records.set(gauge.tag, gauge) }
+}
+
+pub fn replace_all(restored: [Gauge]) {
+  for tag in @gauges.keys() { @records.remove(tag) }
+  save_all(restored)
+}
+
 pub fn add_sample() {
-  missing = sample.plant(@today).filter(gauge => not is_taken(gauge.tag))
-  for gauge in missing { @records.set(gauge.tag, gauge) }
+  save_all(sample.plant(@today).filter(gauge => not is_taken(gauge.tag)))
 }
 
 pub fn remove_sample() {

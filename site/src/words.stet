@@ -16,6 +16,8 @@ pub fn days(count: Int) -> Text { count.with_noun("day", "days") }
 
 pub fn checks(count: Int) -> Text { count.with_noun("check", "checks") }
 
+pub fn gauges(count: Int) -> Text { count.with_noun("gauge", "gauges") }
+
 pub fn signed(value: Percent) -> Text {
   if value > 0 { "+{value}" } else if value < 0 { "−{value.abs()}" } else { "{value}" }
 }

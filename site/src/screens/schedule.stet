@@ -93,7 +93,7 @@ view Schedule(
   <header>
     <hgroup>
       <h1>"Calibration schedule"</h1>
-      in_service = @rows.count(row => row.timing != :retired).with_noun("gauge", "gauges")
+      in_service = words.gauges(@rows.count(row => row.timing != :retired))
       <p>"{in_service} in service on {words.day(plant.today)}"</p>
     </hgroup>
     <button class="primary" on.click={@is_adding = true}>
@@ -105,6 +105,7 @@ view Schedule(
     <div class="empty">
       <h2>"No gauges yet"</h2>
       <p>"Add a gauge and log how it was found and left. Its second check will show its drift."</p>
+      <a class="button" href="/data">"Import a spreadsheet"</a>
     </div>
   } else {
     <div class="overview">

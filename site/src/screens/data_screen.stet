@@ -1,0 +1,138 @@
+// Getting the log into and out of this browser.
+import browser
+import icons { Icon }
+import uploads { DropZone, FileButton }
+import widgets/dialog
+import widgets/toasts
+import ../files/backup
+import ../files/spreadsheet
+import ../layout { Layout }
+import ../plant
+import ../words
+
+const most_problems_shown = 10
+
+view DataScreen() at "/data" in Layout {
+  <title>"Data · Instrument Drift History"</title>
+  <header>
+    <hgroup>
+      <h1>"Your data"</h1>
+      <p>"The log is kept only in this browser. Nothing is sent anywhere, so keep a backup."</p>
+    </hgroup>
+  </header>
+  <Spreadsheets/>
+  <section>
+    <h2>"Backup"</h2>
+    <p>"A backup has everything, including the decisions and the entries that were struck out."</p>
+    <div class="row">
+      <button on.click={download(backup.write(plant.gauges.values()), "json")}>
+        <Icon name={icons.download}/>"Download a backup"
+      </button>
+      <FileButton accept=".json" multiple={false} on.files={for file in value { restore(file) }}>
+        "Restore a backup"
+      </FileButton>
+      if plant.gauges.is_empty() {
+        <button on.click={plant.add_sample()}>"Load the sample plant"</button>
+      }
+    </div>
+  </section>
+}
+
+fn download(text: Str, extension: Str) {
+  Files.download(File([text], "drift-history-{plant.today}.{extension}"))
+}
+
+action restore(file: File) {
+  skip if running
+
+  text = await Files.read_text(file) else ""
+  gauges = backup.read(text, plant.today)
+    else return toasts.show("That file isn't a backup that this page can use.", kind: :error)
+  detail = "This log has {words.gauges(plant.gauges.size)}, and the backup has {gauges.size}. Any check or approval that isn't in the backup will be lost."
+  if await dialog.confirm(
+    "Replace the whole log?",
+    detail: detail,
+    accept: "Replace",
+    is_destructive: true,
+  ) {
+    plant.replace_all(gauges)
+    toasts.show("Backup restored.", kind: :success)
+  }
+}
+
+view Spreadsheets() {
+  var opened: Text? = none
+
+  action open(file: File) {
+    restart if running
+
+    @opened = await Files.read_text(file)
+    if @opened is none {
+      toasts.show("Save the file as CSV in UTF-8, and try again.", kind: :error)
+    }
+  }
+
+  <section>
+    <h2>"Spreadsheets"</h2>
+    <p>
+      "Each row is one check, with a "
+      <code>"tag"</code>
+      ", a "
+      <code>"date"</code>
+      ", and errors under "
+      <code>"found_1"</code>", "<code>"left_1"</code>" and so on. A new gauge also needs its "
+      <code>"system"</code>", "
+      <code>"model"</code>", "
+      <code>"tolerance"</code>
+      " and "
+      <code>"months"</code>". "
+      "An import never changes the interval of a gauge that's already here. For a template, export the log."
+    </p>
+    <DropZone class="empty" on.files={if value.first() is some(file) { open(file) }}>
+      <Icon name={icons.file_spreadsheet}/>
+      <p>"Drop a CSV file here. You'll see what it adds before anything is saved."</p>
+      <FileButton accept=".csv" multiple={false} on.files={for file in value { open(file) }}>
+        "Choose a CSV file"
+      </FileButton>
+    </DropZone>
+    if @opened is some(text) { <Preview text={text} on.close={@opened = none}/> }
+    <div class="row">
+      <button on.click={download(spreadsheet.write(plant.gauges.values()), "csv")}>
+        <Icon name={icons.download}/>"Export every check"
+      </button>
+    </div>
+  </section>
+}
+
+view Preview(text: Str, on.close) {
+  // The plan follows the log, so it can't save over what another tab adds while it's showing.
+  live plan = spreadsheet.read(text, plant.gauges, plant.today)
+
+  fn save() {
+    toasts.show("Imported {words.checks(@plan.new_checks)}.", kind: :success)
+    plant.save_all(@plan.changed.values())
+    on.close()
+  }
+
+  <div class="card stack preview" role="status">
+    if @plan.problems.is_empty() {
+      <strong>
+        "This adds {words.checks(@plan.new_checks)} and {words.gauges(@plan.new_gauges)}."
+      </strong>
+      if @plan.repeats > 0 {
+        <p>"It skips {words.checks(@plan.repeats)} that the log has already had."</p>
+      }
+    } else {
+      <strong class="danger">
+        "Nothing can be imported until you fix {@plan.problems.size.with_noun("problem", "problems")}."
+      </strong>
+      <ul>
+        for i, problem in @plan.problems if i < most_problems_shown key i { <li>{problem}</li> }
+      </ul>
+    }
+    <div class="row">
+      <button class="primary" disabled={@plan.new_checks == 0} on.click={save()}>"Import"</button>
+      <button on.click={on.close()}>"Discard"</button>
+    </div>
+  </div>
+}

@@ -1,0 +1,53 @@
+import test_tabs { BrowserTab, css }
+import ../rules/examples { signed }
+import ./setup { open_with, rows, small_plant }
+
+with test_tabs
+
+fn choose_file(tab: BrowserTab, extension: Str, text: Str) {
+  tab.add_file("log.{extension}", "text/plain", text.bytes)
+  tab.type(
+    if extension == "csv" { "Choose a CSV file" } else { "Restore a backup" },
+    "log.{extension}",
+  )
+}
+
+test "an export gives another browser the same schedule, and importing it twice adds nothing" {
+  here = open_with(small_plant(), address: "/data")
+  here.click("Export every check")
+  there = open_with([], address: "/data", browser: "other")
+  choose_file(there, "csv", here.downloads()[0].text())
+  expect there.is_visible("This adds 9 checks and 4 gauges.")
+  there.click("Import")
+
+  there.drop_files(css(".drop-zone"), ["log.csv"])
+  expect there.has_text(css(".preview"), "skips 9 checks") and there.is_disabled("Import")
+  for tab in [here, there] { tab.visit("/") }
+  expect rows(there) == rows(here) and rows(there).size == 4
+}
+
+test "a bad file says what's wrong with it" {
+  tab = open_with([], address: "/data")
+  choose_file(tab, "csv", "tag,date\nA,yesterday")
+  expect tab.is_visible("Line 2: date must be like 2026-03-31.") and tab.is_disabled("Import")
+  choose_file(tab, "json", "[]")
+  expect tab.has_text(css(".toast"), "isn't a backup")
+}
+
+test "a backup replaces the log, with its approvals, but only after a yes" {
+  var gauge = small_plant()[0]
+  gauge.approve(18, signed("Eve"), 0)
+  here = open_with([gauge], address: "/data")
+  here.click("Download a backup")
+
+  there = open_with(small_plant(), browser: "other")
+  for (answer, count) in [("Cancel", 4), ("Replace", 1)] {
+    there.click("Data")
+    choose_file(there, "json", here.downloads()[0].text())
+    there.click(answer)
+    there.visit("/")
+    expect rows(there).size == count
+  }
+
+  expect rows(there)[0].contains("18 months Dec 1, 2027")
+}
