@@ -4,6 +4,7 @@ import time { Date }
 import ../rules/check { Check, Percent, largest }
 import ../rules/drift { days_a_year }
 import ../rules/fleet { Outlook }
+import ../rules/gauge { Gauge }
 import ../rules/history { History }
 import ../rules/projection
 import ./scale { Scale }
@@ -12,11 +13,10 @@ pub data Point { x: F64, y: F64 }
 pub data Segment { from: Point, to: Point }
 pub data Frame { days: Scale, errors: Scale, last_day: Date }
 
-// The frame holds every reading, both limits, today and the due date. It holds the earliest exit
+// The frame holds the whole history, today and the due date. It holds the earliest exit
 // too, unless that's so far off that it would squeeze the history.
 pub fn frame(outlook: Outlook, today: Date) -> Frame? {
   gauge = outlook.gauge
-  first = try gauge.history.checks.first()
   last = try gauge.last_checked()
   far = last.plus_months(2 * gauge.months()) else last
   planned = max(gauge.due() else last, outlook.proposed_due() else last)
@@ -26,6 +26,12 @@ pub fn frame(outlook: Outlook, today: Date) -> Frame? {
     max(max(today, planned), min(outlook.earliest_exit else far, far))
   }
 
+  frame_until(gauge, last_day)
+}
+
+// A frame that holds every reading and both limits.
+pub fn frame_until(gauge: Gauge, last_day: Date) -> Frame? {
+  first = try gauge.history.checks.first()
   margin = max(F64(time.days_between(first.day, last_day)) * 0.04, 10.0)
 
   readings = gauge.history.checks.flat_map(check => check.readings)

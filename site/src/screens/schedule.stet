@@ -3,6 +3,7 @@ import fields
 import icons { Icon }
 import time { Date, YearMonth }
 import extra/data_table { DataTable, FilterOption, Query, column }
+import ../charts/sparkline { Sparkline }
 import ../charts/workload { Workload }
 import ../forms/gauge_form { NewGaugeForm }
 import ../layout { Layout }
@@ -56,6 +57,7 @@ fn columns() -> List<data_table.Column> {
     column("months", "Interval", searchable: false),
     column("due", "Due", searchable: false),
     column("timing", "When", options: timings),
+    column("history", "Drift history", has_data: false),
     column("exit", "Could be out by", searchable: false),
     column("health", "Outlook", options: healths),
   ]
@@ -187,6 +189,7 @@ view Cell(row: Row, field: Str) {
     "timing" => <span class.danger={row.timing == :overdue} class.muted={row.timing == :later}>
       {row.countdown}
     </span>
+    "history" => if plant.gauges.get(row.tag) is some(gauge) { <Sparkline gauge={gauge}/> }
     "exit" => "{row.exit_text}"
     else => <HealthStatus health={row.health}/>
   }

@@ -43,3 +43,10 @@ test "the workload counts due dates by month, and a bar picks out its gauges" {
   tab.click("June 2027: 2 due")
   expect rows(tab).size == 4
 }
+
+test "a row's small chart is of its own gauge" {
+  tab = open_with(small_plant(), address: "/?search=PI-2")
+  expect tab.attribute(css(".sparkline line"), "y1") == "50%"
+  expect tab.attribute(css(".sparkline circle.out"), "cy") == "90%"
+  expect tab.attribute(css(".sparkline rect"), "height") == "40%"
+}
