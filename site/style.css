@@ -8,9 +8,12 @@
 }
 
 main.flow { font-variant-numeric: tabular-nums }
+hgroup p, p.projection { max-width: none }
+.stats dt + dd { font-size: clamp(1.25rem, 4.5vw, 1.875rem) }
+.stats + .card { margin-top: 1.5rem }
 .tag { font-family: var(--font-tag); font-weight: 600 }
 .two-lines { display: grid; line-height: 1.35 }
-.two-lines small:not(.primary) { color: var(--muted-foreground); font-weight: 400 }
+.two-lines small:not(.primary, .danger) { color: var(--muted-foreground); font-weight: 400 }
 
 .sample-notice {
   display: flex;
@@ -18,6 +21,7 @@ main.flow { font-variant-numeric: tabular-nums }
   align-items: center;
   gap: 0.25rem 0.5rem;
   max-width: none;
+  margin-block: -0.5rem 1.25rem;
   padding: 0.5rem 0.875rem;
   border-radius: var(--radius);
   background: var(--selected);
@@ -34,7 +38,7 @@ main.flow { font-variant-numeric: tabular-nums }
 
 .total {
   display: grid;
-  align-content: center;
+  align-content: start;
   padding: 0.75rem 1rem;
   border: 1px solid var(--border);
   border-radius: var(--radius);
@@ -68,10 +72,14 @@ main.flow { font-variant-numeric: tabular-nums }
 .key { width: 0.7rem; height: 0.7rem; border-radius: 50%; print-color-adjust: exact }
 
 .form-dialog { width: min(34rem, 100vw - 1.5rem) }
-.pair { display: grid; grid-template-columns: repeat(auto-fit, minmax(9rem, 1fr)); align-items: start; gap: 1rem }
+.pair { display: grid; grid-template-columns: repeat(auto-fit, minmax(9rem, 1fr)); align-items: end; gap: 1rem }
 .pair :is(input, select) { width: 100%; min-width: 0 }
 input:user-invalid { border-color: var(--destructive) }
 
 @media print {
   .screen-only, .sample-notice button { display: none }
+
+  /* Nine test points have to fit across the paper, which has no use for the buttons' column. */
+  .checks { zoom: 0.8 }
+  .checks :is(th, td):last-child { display: none }
 }

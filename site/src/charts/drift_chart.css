@@ -1,5 +1,5 @@
 .chart { break-inside: avoid }
-.segmented { flex-wrap: wrap }
+.segmented { flex-wrap: wrap; max-width: 100% }
 
 /* The labels are drawn outside the plot, in its margins. */
 .plot {
@@ -16,7 +16,8 @@ line { stroke-linecap: round }
 
 .beyond { fill: var(--destructive-soft); opacity: 0.6 }
 .grid { stroke: var(--border) }
-.limit { stroke: var(--destructive); opacity: 0.7 }
+.tick { stroke: var(--input) }
+line.limit { stroke: var(--destructive); opacity: 0.7 }
 line.run { stroke: var(--chart-1); stroke-width: 2.5 }
 line.other { stroke: var(--input); opacity: 0.45 }
 line.trend { stroke: var(--chart-1); stroke-width: 2; stroke-dasharray: 6 6 }
@@ -30,13 +31,24 @@ circle.left { fill: var(--background); stroke: var(--chart-1); stroke-width: 1.7
 .due { color: var(--foreground) }
 .proposed { color: var(--primary-text); stroke-dasharray: 5 4 }
 g line { stroke: currentColor }
-g text { fill: currentColor; font-weight: 600; text-anchor: end }
+
+g text {
+  fill: currentColor;
+  font-weight: 600;
+  text-anchor: end;
+  paint-order: stroke;
+  stroke: var(--background);
+  stroke-width: 3;
+  stroke-dasharray: none;
+}
+
 .due text { text-anchor: middle }
 
 .key.found { background: var(--chart-1) }
 .key.left { border: 2px solid var(--chart-1) }
-.key:is(.run, .other, .trend) { width: 1.25rem; height: 0; border-radius: 0 }
+.key:is(.run, .other, .trend, .limit) { width: 1.25rem; height: 0; border-radius: 0 }
 .key.run { border-top: 3px solid var(--chart-1) }
 .key.other { border-top: 1px solid var(--input) }
 .key.trend { border-top: 2px dashed var(--chart-1) }
 .key.cone { width: 1.25rem; border-radius: 2px; background: var(--warning-mark); opacity: 0.3 }
+.key.limit { border-top: 1px solid var(--destructive) }

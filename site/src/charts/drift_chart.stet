@@ -33,6 +33,7 @@ pub view DriftChart(outlook: Outlook) {
       <li><i class="key other"></i>"Other test points"</li>
       <li><i class="key trend"></i>"Trend"</li>
       <li><i class="key cone"></i>"Cautious projection"</li>
+      <li><i class="key limit"></i>"Tolerance"</li>
     </ul>
     <p class="projection">{words.projection(outlook)}</p>
   </section>
@@ -78,6 +79,7 @@ view Axes(frame: Frame, tolerance: Percent) {
   <line class="limit" x2="100%" y1="{top}%" y2="{top}%"/>
   <line class="limit" x2="100%" y1="{bottom}%" y2="{bottom}%"/>
   for i, day in frame.date_ticks() key i {
+    <line class="tick" x1="{frame.x(day)}%" x2="{frame.x(day)}%" y1="100%" y2="101.5%"/>
     <text x="{frame.x(day)}%" y="100%" dy="18">
       if day.month == 1 { "{day.year}" } else { {locale.date(day, :short_month)} }
     </text>

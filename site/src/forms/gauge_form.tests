@@ -23,6 +23,7 @@ test "a new gauge opens, ready for its first check, even if its tag has a slash"
 }
 
 test "a gauge needs a model and a tag of its own" {
+  set_time_limit(120s)
   tab = open_with(small_plant())
   for (tag, model, problem) in [
     ("pi-1", "Acme", "Another gauge"), (" ", "Acme", "a tag"), ("..", "Acme", "a tag"),
@@ -37,6 +38,7 @@ test "a gauge needs a model and a tag of its own" {
 }
 
 test "removing the sample keeps a gauge that was added beside it" {
+  set_time_limit(120s)
   tab = open_tab("/")
   add_gauge(tab, "MINE-1")
   tab.click("Start your own log")

@@ -49,7 +49,7 @@ view Comparison(model: Model) {
   live columns = [
     column("tag", "Gauge", also_shows: ["service"]),
     column("months", "Interval"),
-    column("failures", "Found out"),
+    column("failures", "Out of tolerance at"),
     column("rate", "Average drift"),
     column("health", "Outlook"),
   ]

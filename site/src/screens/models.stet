@@ -19,7 +19,7 @@ view Models() at "/models" in Layout {
     column("spread", "Drift, 0 to {words.rate(@fastest)}", has_data: false),
     column("model.median_rate", "Median"),
     column("model.high_rate", "9 in 10 runs within"),
-    column("model.failure_count", "Found out"),
+    column("model.failure_count", "Out of tolerance at"),
   ]
   live table =
     data_table.table(@rows, row => row.model.name, @columns, default_sort: "-model.median_rate")

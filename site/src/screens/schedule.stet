@@ -56,7 +56,7 @@ fn columns() -> List<data_table.Column> {
     column("model", "Model", filter: true, cell_class: "wide-only"),
     column("months", "Interval", searchable: false),
     column("due", "Due", searchable: false),
-    column("timing", "When", options: timings),
+    column("timing", "When", options: timings, hidden: true),
     column("history", "Drift history", has_data: false),
     column("exit", "Could be out by", searchable: false),
     column("health", "Outlook", options: healths),
@@ -185,10 +185,11 @@ view Cell(row: Row, field: Str) {
       {words.months(row.months)}
       if row.proposed is some(months) { <small class="primary">"{months} proposed"</small> }
     </div>
-    "due" => "{words.day(row.due)}"
-    "timing" => <span class.danger={row.timing == :overdue} class.muted={row.timing == :later}>
-      {row.countdown}
-    </span>
+    "due" => <div class="two-lines">
+      {words.day(row.due)}
+      <small class.danger={row.timing == :overdue}>{row.countdown}</small>
+    </div>
+    "timing" => "{words.timing(row.timing)}"
     "history" => if plant.gauges.get(row.tag) is some(gauge) { <Sparkline gauge={gauge}/> }
     "exit" => "{row.exit_text}"
     else => <HealthStatus health={row.health}/>
