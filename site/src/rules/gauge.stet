@@ -33,7 +33,13 @@ pub data Signature { name: Text, day: Date, reason: Text = "" }
 pub data StruckCheck { check: Check, signature: Signature }
 
 // What the record showed when a decision was made, since later checks will change that.
-pub data Grounds { checks: Size, last_checked: Date?, own_rate: Percent?, model_rate: Percent }
+pub data Grounds {
+  checks: Size,
+  failures: Size,
+  last_checked: Date?,
+  own_rate: Percent?,
+  model_rate: Percent,
+}
 
 pub type Verdict = approved | declined
 
@@ -158,7 +164,9 @@ pub fn Gauge.approve(edit self, months: Months, signature: Signature, model_rate
   if signature.name.is_blank() { fail DecisionRefusal.unsigned }
   if months == @months() { fail DecisionRefusal.unchanged }
   if months > @longest_allowed(model_rate) { fail DecisionRefusal.not_proposed }
-  @decisions.push(@decision(:approved, months, signature, model_rate))
+
+  grounds = @grounds(model_rate)
+  @decisions.push(Decision { verdict: :approved, from: @months(), to: months, signature, grounds })
 }
 
 pub fn Gauge.longest_allowed(self, model_rate: Percent) -> Months {
@@ -171,13 +179,17 @@ pub fn Gauge.decline(edit self, months: Months, signature: Signature, model_rate
   if signature.name.is_blank() { fail DecisionRefusal.unsigned }
   if advice.advise(self, model_rate).proposed() != months { fail DecisionRefusal.not_proposed }
   if @has_declined(months) { fail DecisionRefusal.already_declined }
-  @decisions.push(@decision(:declined, months, signature, model_rate))
+
+  grounds = @grounds(model_rate)
+  @decisions.push(Decision { verdict: :declined, from: @months(), to: months, signature, grounds })
 }
 
-// A proposal that was declined stays declined until the gauge is next checked.
+// A proposal that was declined stays declined until the gauge's own evidence changes, whether by a
+// new check, one that's entered late or a correction.
 pub fn Gauge.has_declined(self, months: Months) -> Bool {
   latest = @decisions.last() else return false
-  latest.verdict == :declined and latest.to == months and @is_unchecked_since(latest)
+  has_same_grounds = latest.grounds == @grounds(latest.grounds.model_rate)
+  latest.verdict == :declined and latest.to == months and has_same_grounds
 }
 
 pub fn Gauge.is_unchecked_since(self, decision: Decision) -> Bool {
@@ -185,19 +197,12 @@ pub fn Gauge.is_unchecked_since(self, decision: Decision) -> Bool {
   decision.grounds.last_checked is some(seen) and latest <= seen
 }
 
-fn Gauge.decision(
-  self,
-  verdict: Verdict,
-  to: Months,
-  signature: Signature,
-  model_rate: Percent,
-) -> Decision {
-  grounds = Grounds {
+fn Gauge.grounds(self, model_rate: Percent) -> Grounds {
+  Grounds {
     checks: @history.checks.size,
+    failures: @failure_count(),
     last_checked: @last_checked(),
     own_rate: projection.fastest_rate(@history),
     model_rate,
   }
-
-  Decision { verdict, from: @months(), to, signature, grounds }
 }

@@ -67,3 +67,11 @@ test "a proposal stays declined until the next check" {
   gauge.log(zeroed("2027-03-01", 0.1), today)
   expect not gauge.has_declined(18)
 }
+
+test "a declined proposal comes back if a correction shows a failure" {
+  checks = yearly([0, 0.8])
+  var gauge = gauge_of(checks, months: 18)
+  gauge.decline(12, signed("Bo"), 0)
+  gauge.correct(checks[0], zeroed("2025-06-01", 3), signed("Bo"))
+  expect advice.advise(gauge, 0) == :shorten(12) and not gauge.has_declined(12)
+}
