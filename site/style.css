@@ -56,6 +56,10 @@ hgroup p, p.projection { max-width: none }
 .readings { display: grid; line-height: 1.5 }
 .drift { color: var(--primary-text); font-weight: 600 }
 .out { color: var(--destructive); font-weight: 700 }
+
+/* A line through the readings would hide their minus signs. */
+.struck del { color: var(--muted-foreground); text-decoration: none }
+
 .result { justify-items: start; gap: 0.2rem }
 
 /* What a chart's marks stand for. Each chart colors its own keys. */

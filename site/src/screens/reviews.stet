@@ -1,7 +1,7 @@
 // The proposals that are waiting for an engineer, and the decisions that have been made.
 import fields
 import time { Date }
-import extra/data_table { DataTable, FilterOption, column }
+import extra/data_table { DataTable, FilterOption, Query, column }
 import widgets/tabs
 import ../layout { Layout }
 import ../parts/badges { GaugeLink }
@@ -94,6 +94,9 @@ view Reviews(edit tab: Tab = :waiting) at "/reviews" in Layout {
   </tabs.Panel>
 }
 
+// An engineer works through the list a gauge at a time, so its filters outlast the screen.
+var waiting_query = Query {}
+
 view Waiting(proposals: List<Proposal>) {
   live columns = [
     column("tag", "Gauge", also_shows: ["service"]),
@@ -103,7 +106,14 @@ view Waiting(proposals: List<Proposal>) {
     column("due", "Due"),
     column("proposed_due", "Due if approved"),
   ]
-  live table = data_table.table(proposals, row => row.tag, @columns, default_sort: "direction,due")
+  live table = data_table.table(
+    proposals,
+    row => row.tag,
+    @columns,
+    @waiting_query,
+    default_sort: "direction,due",
+    on.query: @waiting_query = value,
+  )
 
   <DataTable table={@table} label="Proposals" empty="No proposal is waiting.">
     view cell(row, field) {

@@ -1,4 +1,4 @@
-import test_tabs { css }
+import test_tabs { css, wait }
 import ./setup { open_with, rows, sign_as, small_plant }
 
 with test_tabs
@@ -26,4 +26,13 @@ test "a declined proposal moves to the register" {
   expect tab.texts(css("tbody .tag")) == ["PI-2"]
   tab.click("Decided")
   expect rows(tab) == ["PI-1 Pump discharge Mar 1, 2027 Declined 12 → 18 months Eve Reviewed"]
+}
+
+test "the list is still filtered after a look at one gauge" {
+  tab = open_with(small_plant(), address: "/reviews")
+  tab.type("Search", "Acme")
+  wait(1s)
+  tab.click("PI-1")
+  tab.back()
+  expect tab.texts(css("tbody .tag")) == ["PI-1"]
 }
