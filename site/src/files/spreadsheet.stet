@@ -77,7 +77,7 @@ fn Import.add_row(edit self, row: Reader, known: Map<Text, Gauge>, today: Date) 
   tag = read_tag(cell(row, "tag")) else fail BadRow { message: "It has no tag." }
   check = read_check(row)
   var gauge: Gauge =
-    @changed.get(tag) else known.get(tag) else read_gauge(row, tag, check.readings.size)
+    copy @changed.get(tag) else known.get(tag) else read_gauge(row, tag, check.readings.size)
   if has_seen(gauge, check) {
     @repeats += 1
     return

@@ -1,6 +1,7 @@
 // What a gauge's record says about its interval. Advice is worked out afresh from the record, and
 // is never saved, so it can't outlive the evidence for it.
 import time { Date }
+import ./assurances { has_clean_recent_record, room_means_lasting, would_last_at_latest_pace }
 import ./check { Check, Percent }
 import ./drift
 import ./gauge { Gauge, Months }
@@ -41,6 +42,18 @@ pub fn advise(gauge: Gauge, model_rate: Percent) -> Advice {
   claim if result is :lengthen(months) { gauge.months() < months <= 2 * gauge.months() }
   claim if result is :lengthen(_) { checks.size >= 4 }
 
+  // A gauge that goes on drifting as it just did isn't left to leave its tolerance unseen.
+  claim if result is :lengthen(months) { would_last_at_latest_pace(gauge, months) }
+
+  // A failure isn't passed over, unless there's no shorter interval or an engineer has decided.
+  spec has_just_failed = checks.size >= 2 and checks[checks.size - 1].was_found_out(gauge.tolerance)
+  claim if has_just_failed
+      and not gauge.is_retired
+      and gauge.months() > 1
+      and gauge.decisions.is_empty() {
+    result is :shorten(_) | :repair
+  }
+
   last = gauge.history.checks.last() else return :keep
   if gauge.is_retired { return :keep }
   if last.was_left_out(gauge.tolerance) { return :repair }
@@ -48,21 +61,10 @@ pub fn advise(gauge: Gauge, model_rate: Percent) -> Advice {
 
   longer = next_longer(gauge.months()) else return :keep
   if Condition.all.all(condition => meets(gauge, condition, model_rate)) {
+    proof room_means_lasting(gauge, model_rate, longer)
     :lengthen(longer)
   } else {
     :keep
-  }
-}
-
-// None of the last three checks found any point out of tolerance, and nor did any check in the two
-// years before the latest. This shares no code and no constant with the functions that it judges.
-pub spec fn has_clean_recent_record(gauge: Gauge) -> Bool {
-  checks = gauge.history.checks
-  every i, check in checks {
-    if i >= checks.size - 3
-        or checks[checks.size - 1].day.day_number() - check.day.day_number() <= 731 {
-      every reading in check.readings { reading.found.units.abs() <= gauge.tolerance.units }
-    }
   }
 }
 
@@ -117,7 +119,13 @@ pub fn error_at(gauge: Gauge, months: Months) -> Percent? {
   )
 }
 
-fn error_after(last: Check, rate: Percent, months: Months, percent_late: Int) -> Percent {
+fn error_after(last: Check, rate: Percent, months: Months, percent_late: Size) -> Percent {
+  claim if rate >= 0 {
+    every reading in last.readings {
+      rate.units * months <= (result.units - reading.left.units.abs()) * 12
+    }
+  }
+
   last.worst_left() + Percent.units((rate.units * months * (100 + percent_late)).ceil_div(1200))
 }
 

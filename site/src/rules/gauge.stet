@@ -4,6 +4,7 @@ import json { Json }
 import time { Date }
 import unicode
 import ./advice
+import ./assurances
 import ./check { Check, Percent, Tolerance }
 import ./history { History, Pattern }
 import ./projection
@@ -76,6 +77,7 @@ pub type Gauge {
 }
   // Nothing but an approval changes the interval, and that includes any method that's added later.
   claim every method except [approve] { @months() == (old self).months() }
+  claim every method except [approve] { @last_approval() == (old self).last_approval() }
   // The tolerance can't be widened to make a failure go away.
   claim every method { @tolerance == old @tolerance }
 
@@ -97,7 +99,15 @@ pub fn Gauge.last_approval(self) -> Decision? {
 }
 
 // The interval in force. It's read from the approvals, so it can't change without one on record.
-pub fn Gauge.months(self) -> Months { @last_approval()?.to else @first_months }
+pub fn Gauge.months(self) -> Months {
+  claim if @decisions.all(it => it.verdict == :declined) { result == @first_months }
+  claim every i, decision in @decisions {
+    is_latest = every later in i + 1..@decisions.size { @decisions[later].verdict == :declined }
+    if decision.verdict == :approved and is_latest { result == decision.to }
+  }
+
+  @last_approval()?.to else @first_months
+}
 
 pub fn Gauge.last_checked(self) -> Date? { @history.checks.last()?.day }
 
@@ -159,7 +169,7 @@ pub fn Gauge.approve(edit self, months: Months, signature: Signature, model_rate
     @months() == months and @last_approval()?.signature == signature
   }
 
-  claim if @months() > was.months() { advice.has_clean_recent_record(was) }
+  claim if @months() > was.months() { assurances.has_clean_recent_record(was) }
 
   if signature.name.is_blank() { fail DecisionRefusal.unsigned }
   if months == @months() { fail DecisionRefusal.unchanged }

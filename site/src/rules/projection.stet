@@ -16,7 +16,30 @@ pub fn recent_runs(history: History) -> List<Run> {
 }
 
 pub fn fastest_rate(history: History) -> Percent? {
-  recent_runs(history).map(run => run.rate()).max()
+  claim if history.checks.size >= 2 { result is some(rate) and covers_latest_run(history, rate) }
+
+  runs = recent_runs(history)
+  fastest = try runs.map(run => run.rate()).max()
+  spec latest = runs[runs.size - 1]
+  prove fastest >= latest.rate()
+  proof higher_rate_covers(latest, fastest)
+  fastest
+}
+
+proof fn higher_rate_covers(run: Run, rate: Percent) {
+  require rate >= run.rate()
+  claim every moved in run.drift { moved.units.abs() * 365 <= rate.units * run.rated_days() }
+}
+
+// No test point moved faster than `rate` between the last two checks.
+pub spec fn covers_latest_run(history: History, rate: Percent) -> Bool {
+  checks = history.checks
+  if checks.size < 2 { return false }
+  (previous, last) = (checks[checks.size - 2], checks[checks.size - 1])
+  days = max(last.day.day_number() - previous.day.day_number(), 30)
+  rate >= 0 and every point, reading in last.readings {
+    (reading.found.units - previous.readings[point].left.units).abs() * 365 <= rate.units * days
+  }
 }
 
 // The average drift a year at one test point, with its sign.
