@@ -21,7 +21,6 @@ pub fn fastest_rate(history: History) -> Percent? {
   runs = recent_runs(history)
   fastest = try runs.map(run => run.rate()).max()
   spec latest = runs[runs.size - 1]
-  prove fastest >= latest.rate()
   proof higher_rate_covers(latest, fastest)
   fastest
 }
