@@ -22,6 +22,8 @@ test "a run is drawn from where its point was left to where it was next found" {
   tab = open_chart()
   expect ends(tab, "line.run") == ["3.7%", "60%", "50%", "30%"]
   expect ends(tab, "line.trend") == ["50%", "40%", "96.3%", "10%"]
+  expect tab.attribute(css("circle.found[cx='50%']"), "cy") == "30%"
+  expect tab.attribute(css("circle.left[cx='50%']"), "cy") == "40%"
   tab.click("0%")
   expect ends(tab, "line.run") == ["3.7%", "40%", "50%", "60%"]
   expect ends(tab, "line.trend") == ["50%", "50%", "96.3%", "70%"]
@@ -41,4 +43,11 @@ test "the likely date is told apart from the cautious one" {
     css(".projection"),
     "by Aug 31, 2027. On its trend, it would reach a limit around May 2028.",
   )
+}
+
+test "a proposed due date is drawn apart from the one in force" {
+  // December 1 is day 548 of the chart's 730.
+  tab = open_with([gauge_of(yearly([0, -2]))], address: "/gauges/PI-1")
+  expect tab.attribute(css(".proposed line"), "x1") == "73.21%"
+  expect tab.attribute(css(".due line"), "x1") == "96.3%"
 }

@@ -74,3 +74,9 @@ test "any text is read without a panic" (text: Text) {
   expect read(heading + text, Map(), today).new_checks == 0
   expect read(text, Map(), today).new_checks == 0
 }
+
+test "real checks aren't added to a sample gauge, where they'd be removed with it" {
+  made_up = sample.plant(today)[0]
+  plan = read("{heading}{made_up.tag},,,,,2027-03-01,0,0,0,0,0,0", log_of(made_up), today)
+  expect plan.problems == ["Line 2: {made_up.tag} is a sample gauge. Remove the sample first."]
+}

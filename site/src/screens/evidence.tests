@@ -1,6 +1,6 @@
 import test_tabs { css }
-import ../rules/examples { gauge_of, signed, yearly, zeroed }
-import ./setup { open_with, small_plant }
+import ../rules/examples { check_on, gauge_of, signed, yearly, zeroed }
+import ./setup { open_with, sign_as, small_plant }
 
 with test_tabs
 
@@ -42,4 +42,21 @@ test "a recent failure is named, and correcting it away doesn't hide it from the
   after = open_with([gauge], address: "/reviews/PI-1", browser: "other")
   expect after.is_visible("Lengthen the interval from 12 to 18 months")
   expect after.has_text(css(".case .alert"), "An entry that showed a failure")
+}
+
+test "a gauge's average rate, its fastest and its model's are never mixed up" {
+  last = check_on("2026-06-01", [0, 0, 0.2], [0, -0.15, 0.05])
+  gauge = gauge_of(yearly([0, 0.1, 0.3, 0])[..3] + [last])
+  tab = open_with([gauge, gauge_of(yearly([0, 0.4]), tag: "PI-2")], address: "/reviews/PI-1")
+  expect tab.has_text(css(".findings"), "up to 0.15%. At the faster of its own 0.30%/yr")
+  expect tab.has_text(css(".findings"), "its model's 0.40%/yr")
+  expect tab.has_text(css(".findings"), "grows to 0.90%.")
+
+  sign_as(tab, "Eve")
+  tab.click("Approve")
+  tab.click("Record approval")
+  expect tab.has_text(css(".decisions"), "0.30%/yr for the gauge and 0.40%/yr for its model")
+  tab.visit("/gauges/PI-1")
+  expect tab.texts(css(".stats dt + dd"))
+    == ["Dec 1, 2027", "18 months", "Mar 31, 2029", "0.20%/yr"]
 }

@@ -1,5 +1,5 @@
 import test_tabs { css, wait }
-import ../rules/examples { check_on, gauge_of }
+import ../rules/examples { check_on, gauge_of, yearly }
 import ./setup { open_with, rows, small_plant }
 
 with test_tabs
@@ -49,4 +49,21 @@ test "a row's small chart is of its own gauge" {
   expect tab.attribute(css(".sparkline line"), "y1") == "50%"
   expect tab.attribute(css(".sparkline circle.out"), "cy") == "90%"
   expect tab.attribute(css(".sparkline rect"), "height") == "40%"
+}
+
+test "gauges sort by the cautious date that's shown, and not by their trend" {
+  erratic = gauge_of(yearly([0, 0.9, -0.8]), tag: "B")
+  tab = open_with([gauge_of(yearly([0, 0.5, 0.5]), tag: "A"), erratic])
+  tab.click("Could be out by")
+  expect tab.texts(css("tbody .tag")) == ["B", "A"]
+}
+
+test "a retired gauge is listed, but isn't counted as work" {
+  var gauges = small_plant()
+  gauges[2].set_retired(true)
+  tab = open_with(gauges)
+  expect tab.is_visible("3 gauges in service on Mar 1, 2027") and tab.is_visible("0 Overdue")
+  expect rows(tab).size == 4
+  tab.click("Reviews")
+  expect tab.texts(css(".stats dd"))[2] == "4.0"
 }
