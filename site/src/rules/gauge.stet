@@ -80,6 +80,14 @@ pub type Gauge {
   claim every method except [approve] { @last_approval() == (old self).last_approval() }
   // The tolerance can't be widened to make a failure go away.
   claim every method { @tolerance == old @tolerance }
+  // A gauge can't take another's place, or become a sample and be removed with the rest.
+  claim every method { @tag == old @tag and @is_sample == old @is_sample }
+  // Each part of the record is changed only by the methods that are named, which claim just how.
+  claim every method except [log, strike, correct] { @history == old @history }
+  claim every method except [strike, correct] { @struck == old @struck }
+  claim every method except [approve, decline] { @decisions == old @decisions }
+  claim every method except [set_retired] { @is_retired == old @is_retired }
+  claim every method except [describe] { @description == old @description }
 
 pub Gauge is Json
 
@@ -91,6 +99,9 @@ pub fn Gauge.new(
   months: Months,
   is_sample: Bool = false,
 ) -> Gauge {
+  claim result.tag == tag and result.tolerance == tolerance and result.months() == months
+  claim result.history.checks.is_empty() and result.decisions.is_empty()
+
   Gauge { tag, description, tolerance, first_months: months, history: History(pattern), is_sample }
 }
 
@@ -115,6 +126,8 @@ pub fn Gauge.last_checked(self) -> Date? { @history.checks.last()?.day }
 pub fn Gauge.due(self) -> Date? {
   claim if not @is_retired and @history.checks.last() is some(last) {
     result == last.day.plus_months(@months())
+  } else {
+    result is none
   }
 
   @due_after(@months())
@@ -133,10 +146,22 @@ pub fn Gauge.describe(edit self, description: Description) { @description = desc
 
 pub fn Gauge.set_retired(edit self, is_retired: Bool) { @is_retired = is_retired }
 
-pub fn Gauge.log(edit self, check: Check, today: Date) { @history.add(check, today) }
+pub fn Gauge.log(edit self, check: Check, today: Date) {
+  claim if fails { identical(self, old self) }
+  claim if succeeds {
+    is_permutation(@history.checks, old @history.checks + [check])
+  }
+
+  @history.add(check, today)
+}
 
 pub fn Gauge.strike(edit self, mistaken: Check, signature: Signature) {
+  claim succeeds == (old @history.checks).has(mistaken)
   claim if fails { identical(self, old self) }
+  claim if succeeds {
+    is_permutation(@history.checks + [mistaken], old @history.checks)
+  }
+
   claim if succeeds {
     @struck == old @struck + [StruckCheck { check: mistaken, signature }]
   }
@@ -147,6 +172,10 @@ pub fn Gauge.strike(edit self, mistaken: Check, signature: Signature) {
 
 pub fn Gauge.correct(edit self, mistaken: Check, corrected: Check, signature: Signature) {
   claim if fails { identical(self, old self) }
+  claim if succeeds {
+    is_permutation(@history.checks + [mistaken], old @history.checks + [corrected])
+  }
+
   claim if succeeds {
     @struck == old @struck + [StruckCheck { check: mistaken, signature }]
   }
@@ -169,6 +198,7 @@ pub fn Gauge.approve(edit self, months: Months, signature: Signature, model_rate
     @months() == months and @last_approval()?.signature == signature
   }
 
+  claim if succeeds { adds_decision(was, self, :approved, months, signature) }
   claim if @months() > was.months() { assurances.has_clean_recent_record(was) }
 
   if signature.name.is_blank() { fail DecisionRefusal.unsigned }
@@ -179,12 +209,31 @@ pub fn Gauge.approve(edit self, months: Months, signature: Signature, model_rate
   @decisions.push(Decision { verdict: :approved, from: @months(), to: months, signature, grounds })
 }
 
+// The record has one more decision, which is this one, and the earlier ones are as they were.
+spec fn adds_decision(
+  was: Gauge,
+  now: Gauge,
+  verdict: Verdict,
+  months: Months,
+  signature: Signature,
+) -> Bool {
+  latest = now.decisions.last() else return false
+  now.decisions == was.decisions + [latest]
+    and (latest.verdict, latest.signature) == (verdict, signature)
+    and (latest.from, latest.to) == (was.months(), months)
+}
+
 pub fn Gauge.longest_allowed(self, model_rate: Percent) -> Months {
+  claim if result > @months() { assurances.has_clean_recent_record(self) }
+
   if advice.advise(self, model_rate) is :lengthen(months) { months } else { @months() }
 }
 
 pub fn Gauge.decline(edit self, months: Months, signature: Signature, model_rate: Percent) {
   claim @due() == (old self).due()
+  claim if fails { identical(self, old self) }
+  claim if succeeds { adds_decision(old self, self, :declined, months, signature) }
+  claim if succeeds { not signature.name.is_blank() }
 
   if signature.name.is_blank() { fail DecisionRefusal.unsigned }
   if advice.advise(self, model_rate).proposed() != months { fail DecisionRefusal.not_proposed }
