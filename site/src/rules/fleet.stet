@@ -2,6 +2,7 @@
 import time { Date }
 import unicode
 import ./advice { Advice }
+import ./assurances { has_clean_recent_record }
 import ./check { Percent }
 import ./drift
 import ./gauge { Gauge, Months }
@@ -26,34 +27,72 @@ pub data Model {
   outlier_limit: Percent?,
 }
 
-pub data Outlook {
-  gauge: Gauge,
-  model: Model,
-  average_rate: Percent?,
+pub type Outlook {
+  pub readonly gauge: Gauge,
+  pub readonly model: Model,
+  pub readonly average_rate: Percent?,
   // This is the gauge's fastest recent rate, or its model's until it has a run of its own.
-  cautious_rate: Percent?,
-  earliest_exit: Date?,
-  likely_exit: Date?,
-  advice: Advice,
+  pub readonly cautious_rate: Percent?,
+  pub readonly earliest_exit: Date?,
+  pub readonly likely_exit: Date?,
+  pub readonly advice: Advice,
 }
+  // The screens read their advice from here, so the rules have to hold of it here too.
+  claim @advice == advice.advise(@gauge, @model.rate_for_advice())
+  claim if @advice is :shorten(months) { months < @gauge.months() }
+  claim if @advice is :lengthen(months) {
+    months > @gauge.months() and has_clean_recent_record(@gauge)
+  }
 
 pub data Fleet { models: List<Model> = [], outlooks: List<Outlook> = [] }
 
 pub fn survey(gauges: [Gauge]) -> Fleet {
-  var families = Map<Text, List<Gauge>>()
-  for gauge in gauges.sorted_by(it => it.tag) {
-    families.get_or_insert(unicode.name_key(gauge.description.model), []).push(gauge)
+  // No gauge is left off the schedule, and none is shown as anything but what was saved.
+  claim every gauge in gauges {
+    any outlook in result.outlooks { outlook.gauge == gauge }
   }
 
+  claim every outlook in result.outlooks { gauges.has(outlook.gauge) }
+
+  families = by_model(gauges.sorted_by(it => it.tag))
   var fleet = Fleet {}
-  for _, family in families {
+  for i, family in families {
+    invariant fleet.outlooks.map(outlook => outlook.gauge) == families[..i].flat_map(it => it)
+
     model = summarize(family)
-    for gauge in family { fleet.outlooks.push(outlook_of(gauge, model)) }
+    fleet.outlooks.append(family.map(gauge => outlook_of(gauge, model)))
     fleet.models.push(model)
   }
 
   fleet
 }
+
+fn by_model(gauges: [Gauge]) -> List<List<Gauge>> {
+  claim every gauge in gauges {
+    any family in result { family.has(gauge) }
+  }
+
+  claim every family in result {
+    every gauge in family { gauges.has(gauge) }
+  }
+
+  var families = Map<Text, List<Gauge>>()
+  for i, gauge in gauges {
+    invariant every done in gauges[..i] {
+      families.get(model_key(done)) is some(family) and family.has(done)
+    }
+
+    invariant every _, family in families {
+      every member in family { gauges.has(member) }
+    }
+
+    families.get_or_insert(model_key(gauge), []).push(gauge)
+  }
+
+  families.values()
+}
+
+fn model_key(gauge: Gauge) -> Text { unicode.name_key(gauge.description.model) }
 
 fn summarize(family: [Gauge]) -> Model {
   runs = family.flat_map(gauge => drift.runs(gauge.history))
@@ -108,6 +147,17 @@ pub fn Outlook.health(self, today: Date) -> Health {
 }
 
 pub fn Outlook.waiting_proposal(self) -> Months? {
+  // A gauge recently found out of tolerance is never listed for a longer interval.
+  claim if result is some(months) and months > @gauge.months() { has_clean_recent_record(@gauge) }
+
+  // It's just what is advised, unless that was declined, with no check or failure entered since.
+  spec is_declined = @gauge.decisions.last() is some(latest)
+    and latest.verdict == :declined
+    and latest.to == @advice.proposed()
+    and latest.grounds.last_checked == @gauge.last_checked()
+    and latest.grounds.failures == @gauge.failure_count()
+  claim result == @advice.proposed() or (result is none and is_declined)
+
   months = try @advice.proposed()
   if @gauge.has_declined(months) { none } else { months }
 }
@@ -115,13 +165,27 @@ pub fn Outlook.waiting_proposal(self) -> Months? {
 pub fn Outlook.awaits_review(self) -> Bool { @waiting_proposal() is not none }
 
 // What the due date would become if the proposal were approved.
-pub fn Outlook.proposed_due(self) -> Date? { @gauge.due_after(try @advice.proposed()) }
+pub fn Outlook.proposed_due(self) -> Date? {
+  claim if result is not none {
+    @advice.proposed() is some(months)
+      and @gauge.history.checks.last() is some(last)
+      and result == last.day.plus_months(months)
+  }
+
+  @gauge.due_after(try @advice.proposed())
+}
 
 pub fn Outlook.stands_out(self) -> Bool {
   @average_rate is some(rate) and @model.outlier_limit is some(limit) and rate > limit
 }
 
 pub fn Fleet.find(self, tag: Str) -> read Outlook? {
+  claim if result is some(found) {
+    found.gauge.tag == tag and @outlooks.has(found)
+  } else {
+    every outlook in @outlooks { outlook.gauge.tag != tag }
+  }
+
   @outlooks.first_where(it => it.gauge.tag == tag)
 }
 

@@ -7,6 +7,7 @@ import ../layout { Layout }
 import ../parts/badges { GaugeLink }
 import ../parts/decisions { VerdictBadge }
 import ../plant
+import ../rules/assurances { has_clean_recent_record }
 import ../rules/fleet { Outlook }
 import ../rules/gauge { Decision }
 import ../words
@@ -35,6 +36,16 @@ Proposal is fields.Fields
 Decided is fields.Fields
 
 fn proposal_of(outlook: Outlook) -> Proposal? {
+  claim (result is none) == (outlook.waiting_proposal() is none)
+  claim if result is some(row) {
+    row.tag == outlook.gauge.tag
+      and row.due == outlook.gauge.due()
+      and row.proposed_due == outlook.proposed_due()
+  }
+
+  claim if result?.direction == :longer { has_clean_recent_record(outlook.gauge) }
+  claim if result?.direction == :shorter { outlook.advice is :shorten(_) }
+
   gauge = outlook.gauge
   months = try outlook.waiting_proposal()
   Proposal {

@@ -1,4 +1,5 @@
 import test_tabs { css, wait }
+import ../rules/examples { check_on, gauge_of, yearly, zeroed }
 import ./setup { open_with, rows, sign_as, small_plant }
 
 with test_tabs
@@ -35,4 +36,34 @@ test "the list is still filtered after a look at one gauge" {
   tab.click("PI-1")
   tab.back()
   expect tab.texts(css("tbody .tag")) == ["PI-1"]
+}
+
+test "after years without drift, one recent failure keeps a longer interval off every screen" {
+  steady = yearly([0; 9])
+
+  // Both have only crept over the limit, so their rates are low enough for a longer interval.
+  near_limit = check_on("2025-06-01", [0, 0, 0], [0, 0, 1])
+  failed = steady[..7] + [near_limit, zeroed("2026-06-01", 1.01), zeroed("2027-01-01", 0)]
+  broken = steady[..7] + [near_limit, check_on("2026-06-01", [0, 0, 1.01], [0, 0, 1.01])]
+  tab = open_with([
+    gauge_of(steady, tag: "STEADY"),
+    gauge_of(failed, tag: "FAILED"),
+    gauge_of(broken, tag: "BROKEN"),
+  ])
+
+  expect tab.texts(css("tbody .tag")) == ["BROKEN", "STEADY", "FAILED"]
+  expect rows(tab).map(row => row.contains("proposed")) == [false, true, false]
+  tab.click("1 Awaiting review")
+  expect tab.texts(css("tbody .tag")) == ["STEADY"]
+  for (tag, headline, longest) in [
+    ("STEADY", "Lengthen the interval from 12 to 18 months", "18"),
+    ("FAILED", "Keep the interval at 12 months", "9"),
+    ("BROKEN", "Repair or replace this gauge", "9"),
+  ] {
+    tab.visit("/gauges/{tag}")
+    expect tab.is_visible(headline)
+    tab.click("See the evidence")
+    expect tab.is_visible(headline)
+    expect tab.attribute(css("option:last-child"), "value") == longest
+  }
 }
