@@ -58,23 +58,39 @@ pub data Import {
 
 data BadRow { message: Text }
 
-pub fn read(text: Str, known: Map<Text, Gauge>, today: Date) -> Import {
+// `unreadable` has the tags of the gauges that are saved, but are missing from `known`.
+pub fn read(text: Str, known: Map<Text, Gauge>, today: Date, unreadable: [Text] = []) -> Import {
   var plan = Import {}
-  plan.add_rows(text, known, today) catch error { plan.problems.push("This isn't CSV: {error}") }
+  plan.add_rows(text, known, unreadable, today) catch error {
+    plan.problems.push("This isn't CSV: {error}")
+  }
+
   if plan.problems.is_empty() { plan } else { Import { problems: plan.problems } }
 }
 
-fn Import.add_rows(edit self, text: Str, known: Map<Text, Gauge>, today: Date) {
+fn Import.add_rows(edit self, text: Str, known: Map<Text, Gauge>, unreadable: [Text], today: Date) {
   var row = csv.named_reader(text, csv.guess_separator(text))
   row.rename_columns(name => name.trim().lower_ascii())
   while row.next() {
     if row.row.all(it => it.is_blank()) { continue }
-    @add_row(row, known, today) catch bad { @problems.push("Line {row.line}: {bad.message}") }
+    @add_row(row, known, unreadable, today) catch bad {
+      @problems.push("Line {row.line}: {bad.message}")
+    }
   }
 }
 
-fn Import.add_row(edit self, row: Reader, known: Map<Text, Gauge>, today: Date) {
+fn Import.add_row(
+  edit self,
+  row: Reader,
+  known: Map<Text, Gauge>,
+  unreadable: [Text],
+  today: Date,
+) {
   tag = read_tag(cell(row, "tag")) else fail BadRow { message: "It has no tag." }
+  if unreadable.has(tag) {
+    fail BadRow { message: "{tag} is saved here but can't be read, so nothing can be added to it." }
+  }
+
   check = read_check(row)
   var gauge: Gauge =
     copy @changed.get(tag) else known.get(tag) else read_gauge(row, tag, check.readings.size)

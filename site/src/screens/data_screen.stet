@@ -106,7 +106,7 @@ view Spreadsheets() {
 
 view Preview(text: Str, on.close) {
   // The plan follows the log, so it can't save over what another tab adds while it's showing.
-  live plan = spreadsheet.read(text, plant.gauges, plant.today)
+  live plan = spreadsheet.read(text, plant.gauges, plant.today, unreadable: plant.unreadable_tags)
 
   fn save() {
     toasts.show("Imported {words.checks(@plan.new_checks)}.", kind: :success)

@@ -4,6 +4,11 @@ import ./setup { open_with, rows, small_plant }
 
 with test_tabs
 
+const one_new_gauge = """
+  tag,system,model,tolerance,months,date,found_1,found_2,found_3,left_1,left_2,left_3
+  A,Cooling,Acme,1,48,2027-01-01,0,0,0,0,0,0
+  """
+
 fn choose_file(tab: BrowserTab, extension: Str, text: Str) {
   tab.add_file("log.{extension}", "text/plain", text.bytes)
   tab.type(
@@ -50,4 +55,13 @@ test "a backup replaces the log, with its approvals, but only after a yes" {
   }
 
   expect rows(there)[0].contains("18 months Dec 1, 2027")
+}
+
+test "an import isn't saved over a gauge that can't be read" {
+  tab = open_with([], address: "/data")
+  tab.store_file("gauges/A", "damaged".bytes)
+  tab.reload()
+  choose_file(tab, "csv", one_new_gauge)
+  expect tab.is_visible("Line 2: A is saved here but can't be read, so nothing can be added to it.")
+  expect tab.is_disabled("Import")
 }
