@@ -1,7 +1,11 @@
 // A calibration log that measures drift, and prepares the evidence for changing an interval.
 import widgets/dialog
+import ./archive
+import ./forms/decision_form
 import ./layout { Layout, NotFound }
 import ./plant
+import ./rules/gauge { Gauge }
+import ./sample
 import ./screens/data_screen
 import ./screens/evidence
 import ./screens/gauge_screen
@@ -12,8 +16,13 @@ import ./screens/schedule
 
 // No screen records an approval, or erases gauges, without asking first.
 claim before plant.approve(_, _, _) { dialog.confirm returned true }
-claim before plant.delete(_) { dialog.confirm returned true }
-claim before plant.replace_all(_) { dialog.confirm returned true }
-claim before plant.remove_sample() { dialog.confirm returned true }
+claim before archive.delete(_) { dialog.confirm returned true }
+claim before archive.replace_all(_) { dialog.confirm returned true }
+
+// There's no way around the engineer's question, and a yes to another one isn't an approval. The
+// sample's approvals are of made-up gauges, which can't be saved over any other.
+claim never uses archive.save_approved except [plant.approve]
+claim never uses Gauge.approve except [plant.approve, sample.plant]
+claim never uses plant.approve except [decision_form.ask_to_approve]
 
 view Missing() at else in Layout { <NotFound what="page"/> }

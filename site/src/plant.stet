@@ -1,22 +1,22 @@
-// The plant's gauges, which are saved in the browser under their tags. Other files can read them,
-// and can change them only through the functions here.
+// The plant's gauges, and all that the screens can do to them.
 import locale
 import storage
 import time { Date }
+import ./archive
+import ./files/spreadsheet { Import }
 import ./rules/check { Check, Percent }
 import ./rules/fleet
 import ./rules/gauge { DecisionRefusal, Description, Gauge, Months, Signature }
 import ./sample
 
-live records = storage.records<Gauge>("gauges")
 live has_visited = storage.slot("has_visited", false)
 
 pub var today = local_today()
 
-pub live is_loading = @records.is_loading
-pub live is_unavailable = @records.is_unavailable
-pub live unreadable_tags = @records.unreadable
-pub live gauges = @records.all
+pub live is_loading = archive.is_loading
+pub live is_unavailable = archive.is_unavailable
+pub live unreadable_tags = archive.unreadable_tags
+pub live gauges = archive.gauges
 pub live survey = fleet.survey(@gauges.values())
 pub live has_sample = @gauges.any((_, gauge) => gauge.is_sample)
 
@@ -40,61 +40,78 @@ task greet_first_visit {
 // A record that can't be read keeps its tag, so that nothing is saved over it.
 pub fn is_taken(tag: Str) -> Bool { @gauges.has(tag) or @unreadable_tags.has(tag) }
 
-pub fn save_all(changed: [Gauge]) {
-  for gauge in changed { @records.set(gauge.tag, gauge) }
+pub fn plan_import(text: Str) -> Import {
+  spreadsheet.read(text, @gauges, @today, unreadable: @unreadable_tags)
 }
 
-pub fn replace_all(restored: [Gauge]) {
-  for tag in @gauges.keys() { @records.remove(tag) }
-  save_all(restored)
-}
+// The file is read again, so that it can't save over anything that has changed since its preview.
+pub fn import_checks(text: Str) { archive.save_all(plan_import(text).changed) }
+
+pub fn replace_all(restored: [Gauge]) { archive.replace_all(restored) }
 
 pub fn add_sample() {
-  save_all(sample.plant(@today).filter(gauge => not is_taken(gauge.tag)))
+  made_up = sample.plant(@today).filter(gauge => gauge.is_sample and not is_taken(gauge.tag))
+  archive.save_all(Map.of(made_up, gauge => (gauge.tag, gauge)))
 }
 
 pub fn remove_sample() {
-  for gauge in @gauges.values() {
-    if gauge.is_sample { @records.remove(gauge.tag) }
+  spec saved = old @gauges
+  claim before archive.delete(tag) { saved.get(tag)?.is_sample == true }
+
+  for tag, gauge in copy @gauges {
+    if gauge.is_sample { archive.delete(tag) }
   }
 }
 
 pub fn add(gauge: Gauge) {
+  proved require gauge.decisions.is_empty()
+
   if is_taken(gauge.tag) { panic("a new gauge would replace another") }
-  @records.set(gauge.tag, gauge)
+  archive.save(gauge.tag, gauge)
 }
 
-pub fn delete(tag: Str) { @records.remove(tag) }
+pub fn delete(tag: Str) { archive.delete(tag) }
 
 pub fn describe(tag: Str, description: Description) {
-  @records.change(tag, gauge => gauge.describe(description))
+  var gauge = copy @gauges.get(tag) else return
+  gauge.describe(description)
+  archive.save(tag, gauge)
 }
 
 pub fn set_retired(tag: Str, is_retired: Bool) {
-  @records.change(tag, gauge => gauge.set_retired(is_retired))
+  var gauge = copy @gauges.get(tag) else return
+  gauge.set_retired(is_retired)
+  archive.save(tag, gauge)
 }
 
 pub fn log(tag: Str, check: Check) {
-  day = @today
-  @records.change(tag, gauge => gauge.log(check, day))
+  var gauge = copy @gauges.get(tag) else return
+  gauge.log(check, @today)
+  archive.save(tag, gauge)
 }
 
 pub fn correct(tag: Str, mistaken: Check, corrected: Check, signature: Signature) {
-  @records.change(tag, gauge => gauge.correct(mistaken, corrected, signature))
+  var gauge = copy @gauges.get(tag) else return
+  gauge.correct(mistaken, corrected, signature)
+  archive.save(tag, gauge)
 }
 
 pub fn strike(tag: Str, mistaken: Check, signature: Signature) {
-  @records.change(tag, gauge => gauge.strike(mistaken, signature))
+  var gauge = copy @gauges.get(tag) else return
+  gauge.strike(mistaken, signature)
+  archive.save(tag, gauge)
 }
 
 pub fn approve(tag: Str, months: Months, signature: Signature) {
-  rate = model_rate(tag)
-  @records.change(tag, gauge => gauge.approve(months, signature, rate))
+  var gauge = copy @gauges.get(tag) else fail DecisionRefusal.deleted
+  gauge.approve(months, signature, model_rate(tag))
+  archive.save_approved(tag, gauge)
 }
 
 pub fn decline(tag: Str, months: Months, signature: Signature) {
-  rate = model_rate(tag)
-  @records.change(tag, gauge => gauge.decline(months, signature, rate))
+  var gauge = copy @gauges.get(tag) else fail DecisionRefusal.deleted
+  gauge.decline(months, signature, model_rate(tag))
+  archive.save(tag, gauge)
 }
 
 fn model_rate(tag: Str) -> Percent {

@@ -5,6 +5,7 @@ import unicode
 import ../rules/check { Check, Deviation, Percent, Reading, Tolerance }
 import ../rules/gauge { Description, Gauge, Months, read_tag }
 import ../rules/history { Pattern }
+import ../rules/keeping { only_adds_checks }
 
 const most_points = Pattern.round_trip.count
 
@@ -58,8 +59,18 @@ pub data Import {
 
 data BadRow { message: Text }
 
+// An import adds gauges and checks, and leaves all else as it is.
+spec fn only_adds(plan: Import, known: Map<Text, Gauge>, unreadable: [Text]) -> Bool {
+  every tag, gauge in plan.changed {
+    only_adds_checks(known.get(tag), gauge) and not unreadable.has(tag)
+  }
+}
+
 // `unreadable` has the tags of the gauges that are saved, but are missing from `known`.
 pub fn read(text: Str, known: Map<Text, Gauge>, today: Date, unreadable: [Text] = []) -> Import {
+  claim only_adds(result, known, unreadable)
+  claim result.problems.is_empty() or result.changed.is_empty()
+
   var plan = Import {}
   plan.add_rows(text, known, unreadable, today) catch error {
     plan.problems.push("This isn't CSV: {error}")
@@ -69,9 +80,14 @@ pub fn read(text: Str, known: Map<Text, Gauge>, today: Date, unreadable: [Text] 
 }
 
 fn Import.add_rows(edit self, text: Str, known: Map<Text, Gauge>, unreadable: [Text], today: Date) {
+  proved require only_adds(self, known, unreadable)
+  claim only_adds(self, known, unreadable)
+
   var row = csv.named_reader(text, csv.guess_separator(text))
   row.rename_columns(name => name.trim().lower_ascii())
   while row.next() {
+    invariant only_adds(self, known, unreadable)
+
     if row.row.all(it => it.is_blank()) { continue }
     @add_row(row, known, unreadable, today) catch bad {
       @problems.push("Line {row.line}: {bad.message}")
@@ -86,6 +102,9 @@ fn Import.add_row(
   unreadable: [Text],
   today: Date,
 ) {
+  proved require only_adds(self, known, unreadable)
+  claim only_adds(self, known, unreadable)
+
   tag = read_tag(cell(row, "tag")) else fail BadRow { message: "It has no tag." }
   if unreadable.has(tag) {
     fail BadRow { message: "{tag} is saved here but can't be read, so nothing can be added to it." }

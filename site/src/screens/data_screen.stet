@@ -105,12 +105,11 @@ view Spreadsheets() {
 }
 
 view Preview(text: Str, on.close) {
-  // The plan follows the log, so it can't save over what another tab adds while it's showing.
-  live plan = spreadsheet.read(text, plant.gauges, plant.today, unreadable: plant.unreadable_tags)
+  live plan = plant.plan_import(text)
 
   fn save() {
     toasts.show("Imported {words.checks(@plan.new_checks)}.", kind: :success)
-    plant.save_all(@plan.changed.values())
+    plant.import_checks(text)
     on.close()
   }
 

@@ -1,0 +1,37 @@
+// What a change to the log has to keep. These compare a gauge with what was saved under its tag,
+// and are used only in claims.
+import ./gauge { Gauge }
+
+// It's the same gauge, and nothing has gone from its record. A check that no longer counts has been
+// added to the struck entries.
+pub spec fn keeps_record(was: Gauge, now: Gauge) -> Bool {
+  (now.tag, now.tolerance, now.is_sample) == (was.tag, was.tolerance, was.is_sample)
+    and was.decisions.size <= now.decisions.size
+    and was.decisions == now.decisions[..was.decisions.size]
+    and was.struck.size <= now.struck.size
+    and was.struck == now.struck[..was.struck.size]
+    and every check in was.history.checks {
+      now.history.checks.has(check)
+        or any struck in now.struck[was.struck.size..] { struck.check == check }
+    }
+}
+
+// What may be saved with nobody approving. A new gauge has no decisions, unless it's a made-up one.
+pub spec fn needs_no_approval(saved: Gauge?, now: Gauge) -> Bool {
+  was = saved else return now.decisions.is_empty() or now.is_sample
+  keeps_record(was, now)
+    and now.months() == was.months()
+    and now.last_approval() == was.last_approval()
+}
+
+// The gauge is new and has no decisions, or it differs from the saved one only by having more
+// checks.
+pub spec fn only_adds_checks(saved: Gauge?, now: Gauge) -> Bool {
+  was = saved else return now.decisions.is_empty()
+  (now.tag, now.description, now.tolerance) == (was.tag, was.description, was.tolerance)
+    and (now.is_retired, now.is_sample) == (was.is_retired, was.is_sample)
+    and now.months() == was.months()
+    and now.decisions == was.decisions
+    and now.struck == was.struck
+    and every check in was.history.checks { now.history.checks.has(check) }
+}
