@@ -12,6 +12,11 @@ pub live unreadable_tags = @records.unreadable
 pub live is_loading = @records.is_loading
 pub live is_unavailable = @records.is_unavailable
 
+// A change shows at once, and reaches the disk later. If the browser refuses it, it stays in this
+// tab, and the next save tries it again.
+pub live is_saved = @records.is_saved
+pub live has_failed_to_save = @records.has_failed
+
 pub fn save(tag: Str, gauge: Gauge) {
   proved require needs_no_approval(@gauges.get(tag), gauge)
   proved require @gauges.has(tag) or not @unreadable_tags.has(tag)

@@ -3,6 +3,7 @@ import router
 import widgets/dialog
 import widgets/toasts
 import widgets/tooltips
+import ./parts/saving { UnsavedNotice }
 import ./plant
 
 pub view Layout(children: view()) {
@@ -56,6 +57,7 @@ action ask_to_remove_sample() {
 }
 
 view Notices() {
+  <UnsavedNotice/>
   if plant.is_unavailable {
     <p class="alert danger" role="alert">
       "This browser won't keep the log, so it will be lost when the tab closes."

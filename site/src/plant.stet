@@ -15,6 +15,8 @@ pub var today = local_today()
 
 pub live is_loading = archive.is_loading
 pub live is_unavailable = archive.is_unavailable
+pub live is_saved = archive.is_saved
+pub live has_failed_to_save = archive.has_failed_to_save
 pub live unreadable_tags = archive.unreadable_tags
 pub live gauges = archive.gauges
 pub live survey = fleet.survey(@gauges.values())

@@ -1,7 +1,7 @@
 // The forms that log a check, correct one and strike one out.
 import time { Date }
 import unicode
-import widgets/toasts
+import ../parts/saving
 import ../plant
 import ../rules/check { Check }
 import ../rules/gauge { Gauge }
@@ -44,7 +44,7 @@ pub view CheckForm(gauge: Gauge, mistaken: Check? = none, on.close) {
       plant.log(gauge.tag, check)
     }
 
-    toasts.show("Check saved for {gauge.tag}.", kind: :success)
+    saving.announce("Check saved for {gauge.tag}.")
     on.close()
   }
 

@@ -1,6 +1,7 @@
 // Where an engineer approves or declines a change of interval.
 import widgets/dialog
 import widgets/toasts
+import ../parts/saving
 import ../plant
 import ../rules/advice
 import ../rules/fleet { Outlook }
@@ -26,7 +27,7 @@ pub view DecisionForm(outlook: Outlook) {
 
   fn decline(proposed: Months) {
     plant.decline(@gauge.tag, proposed, sign(@name, @reason))
-    toasts.show("Declined. The due date is unchanged.")
+    saving.announce("Declined. The due date is unchanged.", kind: :info)
   }
 
   <div class="card stack screen-only" role="group" aria-label="Decision">
@@ -78,7 +79,7 @@ action ask_to_approve(gauge: Gauge, months: Months, signature: Signature) {
     return toasts.show("{refusal}", kind: :error, duration: 0s)
   }
 
-  toasts.show("Approval recorded.", kind: :success)
+  saving.announce("Approval recorded.")
 }
 
 fn consequence(gauge: Gauge, months: Months) -> Text {

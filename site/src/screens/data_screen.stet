@@ -7,6 +7,7 @@ import widgets/toasts
 import ../files/backup
 import ../files/spreadsheet
 import ../layout { Layout }
+import ../parts/saving
 import ../plant
 import ../words
 
@@ -56,7 +57,7 @@ action restore(file: File) {
     is_destructive: true,
   ) {
     plant.replace_all(gauges)
-    toasts.show("Backup restored.", kind: :success)
+    saving.announce("Backup restored.")
   }
 }
 
@@ -108,8 +109,9 @@ view Preview(text: Str, on.close) {
   live plan = plant.plan_import(text)
 
   fn save() {
-    toasts.show("Imported {words.checks(@plan.new_checks)}.", kind: :success)
+    added = words.checks(@plan.new_checks)
     plant.import_checks(text)
+    saving.announce("Imported {added}.")
     on.close()
   }
 

@@ -1,21 +1,8 @@
-import test_tabs { BrowserTab, css }
+import test_tabs { css }
 import ../rules/examples { signed }
-import ./setup { open_with, rows, small_plant }
+import ./setup { choose_file, one_new_gauge, open_with, rows, small_plant }
 
 with test_tabs
-
-const one_new_gauge = """
-  tag,system,model,tolerance,months,date,found_1,found_2,found_3,left_1,left_2,left_3
-  A,Cooling,Acme,1,48,2027-01-01,0,0,0,0,0,0
-  """
-
-fn choose_file(tab: BrowserTab, extension: Str, text: Str) {
-  tab.add_file("log.{extension}", "text/plain", text.bytes)
-  tab.type(
-    if extension == "csv" { "Choose a CSV file" } else { "Restore a backup" },
-    "log.{extension}",
-  )
-}
 
 test "an export gives another browser the same schedule, and importing it twice adds nothing" {
   here = open_with(small_plant(), address: "/data")

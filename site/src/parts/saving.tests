@@ -1,0 +1,84 @@
+import test_tabs { BrowserTab, css }
+import ../files/backup
+import ../rules/examples { today }
+import ../screens/setup {
+  choose_file, one_new_gauge, open_with, rows, sign_as, small_plant, type_errors,
+}
+
+with test_tabs
+
+table Change  | address: Str    | message: Str {
+  log         | "/gauges/PI-1"  | "Check saved for PI-1."
+  approve     | "/reviews/PI-2" | "Approval recorded."
+  decline     | "/reviews/PI-2" | "Declined. The due date is unchanged."
+  import_file | "/data"         | "Imported 1 check."
+  restore     | "/data"         | "Backup restored."
+}
+
+fn make(tab: BrowserTab, change: Change) {
+  match change {
+    :log => {
+      tab.click("Log a check")
+      for side in ["Found", "Left"] { type_errors(tab, side, ["0", "0", "0"]) }
+      tab.click("Save check")
+    }
+    :approve => {
+      sign_as(tab, "Eve")
+      tab.click("Approve")
+      tab.click("Record approval")
+    }
+    :decline => {
+      sign_as(tab, "Eve")
+      tab.click("Decline the proposal")
+    }
+    :import_file => {
+      choose_file(tab, "csv", one_new_gauge)
+      tab.click("Import")
+    }
+    :restore => {
+      // A person has to press the button, and the dialog asks nothing on a screen that's untouched.
+      tab.click("Restore a backup")
+      choose_file(tab, "json", backup.write(small_plant()[..1]))
+      tab.click("Replace")
+    }
+  }
+}
+
+fn schedule(tab: BrowserTab) -> List<Text> {
+  tab.click("Schedule")
+  rows(tab)
+}
+
+test "a change is called saved only if it outlasts a reload, and a refused one leaves the log whole" {
+  set_time_limit(120s)
+  change = Change.all[each(0..Change.all.size)]
+  is_full = each(false, true)
+  tab = open_with(small_plant())
+  original = rows(tab)
+  tab.visit(change.address)
+  tab.set_storage_full(is_full)
+  make(tab, change)
+  expect tab.is_visible(change.message) == not is_full
+
+  changed = schedule(tab)
+  expect changed != original
+  expect tab.is_visible(css(".unsaved")) == is_full
+  tab.reload()
+  expect rows(tab) == if is_full { original } else { changed }
+}
+
+test "a check that the browser refused is in a backup, and is saved with the next change" {
+  tab = open_with(small_plant(), address: Change.log.address)
+  tab.set_storage_full(true)
+  make(tab, :log)
+  tab.click("Make a backup")
+  tab.click("Download a backup")
+  kept = backup.read(tab.downloads()[0].text(), today) else []
+  expect kept.filter(gauge => gauge.last_checked() == today).map(gauge => gauge.tag) == ["PI-1"]
+
+  tab.set_storage_full(false)
+  make(tab, :import_file)
+  expect tab.is_visible(Change.log.message) and not tab.is_visible(css(".unsaved"))
+  tab.reload()
+  expect schedule(tab).any(row => row.starts_with("PI-1") and row.contains("Mar 1, 2028"))
+}
