@@ -1,7 +1,10 @@
 // What a gauge's record says about its interval. Advice is worked out afresh from the record, and
 // is never saved, so it can't outlive the evidence for it.
 import time { Date }
-import ./assurances { has_clean_recent_record, room_means_lasting, would_last_at_latest_pace }
+import ./assurances {
+  has_clean_recent_record, is_shortened_since_last_check, rate_means_lasting,
+  would_last_at_latest_pace,
+}
 import ./check { Check, Percent }
 import ./drift
 import ./gauge { Gauge, Months }
@@ -45,14 +48,25 @@ pub fn advise(gauge: Gauge, model_rate: Percent) -> Advice {
   // A gauge that goes on drifting as it just did isn't left to leave its tolerance unseen.
   claim if result is :lengthen(months) { would_last_at_latest_pace(gauge, months) }
 
-  // A failure isn't passed over, unless there's no shorter interval or an engineer has decided.
-  spec has_just_failed = checks.size >= 2 and checks[checks.size - 1].was_found_out(gauge.tolerance)
-  claim if has_just_failed
-      and not gauge.is_retired
-      and gauge.months() > 1
-      and gauge.decisions.is_empty() {
-    result is :shorten(_) | :repair
+  // Repair is advised for just those gauges in service that were last left out of tolerance.
+  spec is_left_out = checks.last() is some(latest) and latest.was_left_out(gauge.tolerance)
+  claim (result == :repair) == (is_left_out and not gauge.is_retired)
+
+  // A gauge in service that has just failed keeps its interval only if it has no drift to go by, if
+  // there's no shorter one, or if it would last one that's been shortened since that visit.
+  spec has_just_failed = checks.last() is some(latest) and latest.was_found_out(gauge.tolerance)
+  claim if has_just_failed and not gauge.is_retired and result is not (:shorten(_) | :repair) {
+    checks.size == 1
+      or gauge.months() == 1
+      or (is_shortened_since_last_check(gauge) and would_last_at_latest_pace(gauge, gauge.months()))
   }
+
+  // Whether or not it has failed, a gauge isn't left at an interval that it wouldn't last.
+  claim if result == :keep and not gauge.is_retired and checks.size >= 2 and gauge.months() > 1 {
+    would_last_at_latest_pace(gauge, gauge.months())
+  }
+
+  claim if result is :shorten(months) { months == 1 or would_last_at_latest_pace(gauge, months) }
 
   last = gauge.history.checks.last() else return :keep
   if gauge.is_retired { return :keep }
@@ -61,7 +75,8 @@ pub fn advise(gauge: Gauge, model_rate: Percent) -> Advice {
 
   longer = next_longer(gauge.months()) else return :keep
   if Condition.all.all(condition => meets(gauge, condition, model_rate)) {
-    proof room_means_lasting(gauge, model_rate, longer)
+    spec rate = max(projection.fastest_rate(gauge.history) else 0, model_rate)
+    proof rate_means_lasting(gauge, rate, longer)
     :lengthen(longer)
   } else {
     :keep
@@ -140,6 +155,10 @@ fn shorter_interval(gauge: Gauge) -> Months? {
 }
 
 fn lasts(gauge: Gauge, months: Months) -> Bool {
+  claim if result { would_last_at_latest_pace(gauge, months) } by {
+    rate_means_lasting(gauge, projection.fastest_rate(gauge.history) else 0, months)
+  }
+
   error_at(gauge, months) is some(error) and error <= gauge.tolerance
 }
 

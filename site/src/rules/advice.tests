@@ -1,4 +1,5 @@
-import ./examples { check_on, date, gauge_of, yearly, zeroed }
+import ./check { Deviation }
+import ./examples { check_on, date, gauge_of, signed, today, yearly, zeroed }
 
 test "a steady gauge is proposed for the next longer interval, once it has three runs" {
   expect advise(gauge_of(yearly([0, 0.1, 0.1, 0.1])), 0.1) == :lengthen(18)
@@ -50,6 +51,43 @@ test "a gauge that has just been found out is proposed for a shorter interval, e
 
 test "a first check says nothing about the interval, even if it finds the gauge out" {
   expect advise(gauge_of(yearly([5])), 0) == :keep
+}
+
+test "a monthly gauge that's found out keeps its interval, unless it's left out too" {
+  expect advise(gauge_of(yearly([0, 5]), months: 1), 0) == :keep
+  left_out = check_on("2027-01-01", [0, 0, 5], [0, 0, 5])
+  expect advise(gauge_of(yearly([0]) + [left_out], months: 1), 0) == :repair
+  expect advise(gauge_of([left_out]), 0) == :repair
+}
+
+fn shortened_to_nine_months() -> Gauge {
+  var gauge = gauge_of(yearly([0, 0.5]))
+  gauge.approve(9, signed("Eve"), 0)
+  gauge
+}
+
+test "a check that's corrected into a failure shortens an interval again only if it wouldn't last" {
+  // At 1.33 a year, nine months use just under the whole tolerance.
+  cases: List<(Deviation, Advice)> = [(1.33, :keep), (1.34, :shorten(6))]
+  for (found, expected) in cases {
+    var gauge = shortened_to_nine_months()
+    gauge.correct(zeroed("2026-06-01", 0.5), zeroed("2026-06-01", found), signed("Bo"))
+    expect advise(gauge, 0) == expected
+  }
+}
+
+test "a new failure shortens an interval again, however slowly the gauge drifts" {
+  var gauge = shortened_to_nine_months()
+  gauge.log(check_on("2026-09-01", [0, 0, 0], [0, 0, 1]), today)
+  gauge.log(zeroed("2027-03-01", 1.01), today)
+  expect advise(gauge, 0) == :shorten(6)
+}
+
+test "a lengthened gauge is put up for a shorter interval if a correction shows a failure" {
+  var gauge = gauge_of(yearly([0, 0, 0, 0]))
+  gauge.approve(18, signed("Eve"), 0)
+  gauge.correct(zeroed("2026-06-01", 0), zeroed("2026-06-01", 1.2), signed("Bo"))
+  expect advise(gauge, 0) == :shorten(9)
 }
 
 test "no interval suits a gauge that was left out of tolerance" {

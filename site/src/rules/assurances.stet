@@ -1,6 +1,5 @@
-// What has to be true of any gauge that's proposed for a longer interval, in terms of its raw
-// readings. These are used only in claims and proofs, and never run.
-import ./advice { meets, next_longer }
+// What the advice about a gauge's interval promises, in terms of its raw record. These are used only
+// in claims and proofs, and never run.
 import ./check { Percent }
 import ./gauge { Gauge, Months }
 import ./projection
@@ -31,21 +30,30 @@ pub spec fn would_last_at_latest_pace(gauge: Gauge, months: Months) -> Bool {
   }
 }
 
-pub proof fn room_means_lasting(gauge: Gauge, model_rate: Percent, months: Months) {
-  require gauge.history.checks.size >= 2 and next_longer(gauge.months()) == months
-  require meets(gauge, :room_to_drift, model_rate)
+// The latest approval shortened the interval, and no check is dated after those that it went by. A
+// check that has been corrected since then still has its old date, so it doesn't count as new.
+pub spec fn is_shortened_since_last_check(gauge: Gauge) -> Bool {
+  approval = gauge.last_approval() else return false
+  seen = approval.grounds.last_checked else return false
+  approval.to < approval.from and gauge.history.checks.last() is some(last) and last.day <= seen
+}
+
+pub proof fn rate_means_lasting(gauge: Gauge, rate: Percent, months: Months) {
+  require projection.covers_latest_run(gauge.history, rate)
+  require every reading in gauge.history.checks[gauge.history.checks.size - 1].readings {
+    rate.units * months <= (gauge.tolerance.units - reading.left.units.abs()) * 12
+  }
   claim would_last_at_latest_pace(gauge, months)
 
   checks = gauge.history.checks
   (previous, last) = (checks[checks.size - 2], checks[checks.size - 1])
   days = max(last.day.day_number() - previous.day.day_number(), 30)
-  rate = max(projection.fastest_rate(gauge.history) else 0, model_rate).units
   prove every point, reading in last.readings {
     moved = (reading.found.units - previous.readings[point].left.units).abs()
     moved * 365 * months <= (gauge.tolerance.units - reading.left.units.abs()) * 12 * days
   } by {
     moved = (reading.found.units - previous.readings[point].left.units).abs()
-    rate_cancels(moved, days, rate, months, gauge.tolerance.units - reading.left.units.abs())
+    rate_cancels(moved, days, rate.units, months, gauge.tolerance.units - reading.left.units.abs())
   }
 }
 

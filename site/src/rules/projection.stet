@@ -17,6 +17,7 @@ pub fn recent_runs(history: History) -> List<Run> {
 
 pub fn fastest_rate(history: History) -> Percent? {
   claim if history.checks.size >= 2 { result is some(rate) and covers_latest_run(history, rate) }
+  claim (result is none) == (history.checks.size < 2)
 
   runs = recent_runs(history)
   fastest = try runs.map(run => run.rate()).max()
