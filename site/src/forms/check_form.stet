@@ -24,9 +24,7 @@ pub view CheckForm(gauge: Gauge, mistaken: Check? = none, on.close) {
   var reason = ""
   var problem: Text? = none
 
-  live previous = gauge.history.checks.last_where(
-    check => check != mistaken and check.day < (@day else plant.today)
-  )
+  live previous = gauge.history.check_before(@day else plant.today, mistaken)
 
   fn save() {
     check = Check {

@@ -107,3 +107,12 @@ test "two tabs that strike out the same check do it once" {
   expect first.count(css(".struck li")) == 1
   expect first.texts(css(".stats dd"))[0] == "Jun 1, 2026"
 }
+
+test "a check that's moved to a later day doesn't drift from its own first entry" {
+  tab = open_form()
+  tab.click("Cancel")
+  tab.click("Change the check of Mar 1, 2026")
+  tab.click("Correct")
+  tab.type("Date", "2026-04-01")
+  expect tab.texts(css("dialog .drift")) == ["+0.30", "+0.40", "+0.50"]
+}

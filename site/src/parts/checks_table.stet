@@ -11,6 +11,14 @@ data Row { day: Date, check: Check, run: Run? }
 Row is fields.Fields
 
 fn rows_of(gauge: Gauge) -> List<Row> {
+  // Every check has a row, latest first, with the run that ended at it. The first check has none.
+  spec checks = gauge.history.checks
+  claim result.size == checks.size
+  claim every i, row in result {
+    place = checks.size - 1 - i
+    row.check == checks[place] and row.run == drift.runs(gauge.history).get(place - 1)
+  }
+
   runs = drift.runs(gauge.history)
   gauge.history.checks.reversed()
     .map(check => Row { day: check.day, check, run: runs.first_where(run => run.to == check.day) })

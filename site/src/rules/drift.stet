@@ -49,6 +49,9 @@ fn run_between(previous: Check, next: Check) -> Run {
 
 // The drift at a test point that's now found with this error.
 pub fn since(previous: Check, point: Size, found: Percent) -> Percent {
+  require point < previous.readings.size
+  claim previous.readings[point].left + result == found
+
   found - previous.readings[point].left
 }
 

@@ -48,6 +48,18 @@ pub History is Json
 
 pub fn History.new(pattern: Pattern) -> History { History { pattern, checks: [] } }
 
+// The visit that a check on this day drifts from, leaving out any entry that it's to replace.
+pub fn History.check_before(self, day: Date, replaced: Check?) -> Check? {
+  claim if result is some(found) { @checks.has(found) and found != replaced and found.day < day }
+  claim every check in @checks {
+    if check != replaced and check.day < day {
+      result is some(found) and check.day.day_number() <= found.day.day_number()
+    }
+  }
+
+  @checks.last_where(check => check != replaced and check.day < day)
+}
+
 pub fn History.add(edit self, check: Check, today: Date) {
   spec is_day_free = every other in old @checks { other.day.day_number() != check.day.day_number() }
   spec is_day_possible = check.day.year >= first_year and check.day <= today
