@@ -1,5 +1,5 @@
-// What the advice about a gauge's interval promises, in terms of its raw record. These are used only
-// in claims and proofs, and never run.
+// What the advice about a gauge's interval promises, in terms of its raw record. These are used
+// only in claims and proofs, and never run.
 import ./check { Percent }
 import ./gauge { Gauge, Months }
 import ./projection
@@ -43,6 +43,7 @@ pub proof fn rate_means_lasting(gauge: Gauge, rate: Percent, months: Months) {
   require every reading in gauge.history.checks[gauge.history.checks.size - 1].readings {
     rate.units * months <= (gauge.tolerance.units - reading.left.units.abs()) * 12
   }
+
   claim would_last_at_latest_pace(gauge, months)
 
   checks = gauge.history.checks
