@@ -1,6 +1,6 @@
-import test_tabs { css }
+import test_tabs { css, open_tab }
 import ../rules/examples { signed }
-import ./setup { choose_file, one_new_gauge, open_with, rows, small_plant }
+import ./setup { choose_file, one_new_gauge, open_with, rows, sign_as, small_plant, type_errors }
 
 with test_tabs
 
@@ -51,4 +51,31 @@ test "an import isn't saved over a gauge that can't be read" {
   choose_file(tab, "csv", one_new_gauge)
   expect tab.is_visible("Line 2: A is saved here but can't be read, so nothing can be added to it.")
   expect tab.is_disabled("Import")
+}
+
+test "an import, an approval and a check that overlap in three tabs are all kept" {
+  importer = open_with(small_plant(), address: "/data")
+  heading = "tag,months,date,found_1,found_2,found_3,left_1,left_2,left_3"
+  choose_file(importer, "csv", "{heading}\nPI-2,48,2024-06-01,0,0,0,0,0,0")
+
+  engineer = open_tab("/reviews/PI-2")
+  sign_as(engineer, "Eve")
+  engineer.click("Approve")
+
+  planner = open_tab("/gauges/PI-2")
+  planner.click("Log a check")
+  for side in ["Found", "Left"] { type_errors(planner, side, ["0", "0", "0"]) }
+
+  // Each tab takes a turn at finishing last.
+  last_steps = [(importer, "Import"), (engineer, "Record approval"), (planner, "Save check")]
+  first = each(0..3)
+  for turn in first..first + 3 {
+    (tab, button) = last_steps[turn % 3]
+    tab.click(button)
+  }
+
+  planner.reload()
+  expect planner.texts(css(".checks tbody strong"))
+    == ["Mar 1, 2027", "Jun 1, 2026", "Jun 1, 2025", "Jun 1, 2024"]
+  expect planner.texts(css(".stats dt + dd"))[..2] == ["Sep 1, 2027", "6 months"]
 }
