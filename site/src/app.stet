@@ -3,6 +3,7 @@ import widgets/dialog
 import ./archive
 import ./forms/decision_form
 import ./layout { Layout, NotFound }
+import ./parts/gauge_menu
 import ./plant
 import ./rules/gauge { Gauge }
 import ./sample
@@ -24,5 +25,10 @@ claim before archive.replace_all(_) { dialog.confirm returned true }
 claim never uses archive.save_approved except [plant.approve]
 claim never uses Gauge.approve except [plant.approve, sample.plant]
 claim never uses plant.approve except [decision_form.ask_to_approve]
+
+// Nor can other code get a new interval by replacing a gauge, or by deleting it and adding it
+// again.
+claim never uses archive.replace_all except [data_screen.restore]
+claim never uses archive.delete except [gauge_menu.ask_to_delete, plant.remove_sample]
 
 view Missing() at else in Layout { <NotFound what="page"/> }
