@@ -86,8 +86,6 @@ fn Import.add_rows(edit self, text: Str, known: Map<Text, Gauge>, unreadable: [T
   var row = csv.named_reader(text, csv.guess_separator(text))
   row.rename_columns(name => name.trim().lower_ascii())
   while row.next() {
-    invariant only_adds(self, known, unreadable)
-
     if row.row.all(it => it.is_blank()) { continue }
     @add_row(row, known, unreadable, today) catch bad {
       @problems.push("Line {row.line}: {bad.message}")

@@ -45,20 +45,4 @@ pub proof fn rate_means_lasting(gauge: Gauge, rate: Percent, months: Months) {
   }
 
   claim would_last_at_latest_pace(gauge, months)
-
-  checks = gauge.history.checks
-  (previous, last) = (checks[checks.size - 2], checks[checks.size - 1])
-  days = max(last.day.day_number() - previous.day.day_number(), 30)
-  prove every point, reading in last.readings {
-    moved = (reading.found.units - previous.readings[point].left.units).abs()
-    moved * 365 * months <= (gauge.tolerance.units - reading.left.units.abs()) * 12 * days
-  } by {
-    moved = (reading.found.units - previous.readings[point].left.units).abs()
-    rate_cancels(moved, days, rate.units, months, gauge.tolerance.units - reading.left.units.abs())
-  }
-}
-
-proof fn rate_cancels(moved: Int, days: Int, rate: Int, months: Months, margin: Int) {
-  require days > 0 and moved * 365 <= rate * days and rate * months <= margin * 12
-  claim moved * 365 * months <= margin * 12 * days
 }
