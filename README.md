@@ -38,34 +38,73 @@ The brief leaves these open, so an engineer should confirm the answers before re
   checked, and nor is the truth of a backup.
 - **Does a mistyped failure count?** Once it's corrected or struck out, it doesn't. The first entry
   is kept, and the evidence warns the reviewer of it.
+- **Should every failure go to an engineer?** Three kinds, which are listed below, lead to no
+  proposal, and so aren't in the review list. The gauge's checks and its evidence still show them.
 
 ## The rules, and what's proved
 
-The rules are in site/src/rules. These are proved there, for every input:
+The rules are in site/src/rules. These are proved for every input:
 
 - **Drift is measured from the previous visit's final reading to this visit's first,** at every test
-  point. Checks stay in date order however they're entered, and no run passes over one.
+  point. Checks stay in date order however they're entered, and no run passes over one. Each row of
+  the table of checks has the run that ended at that check.
 - **A gauge recently found out of tolerance is never proposed for a longer interval,** and can't be
-  approved for one.
+  approved for one. That holds of the advice that the screens are given, and of the rows of the
+  schedule and the review list.
 - **Proposals change no due date until someone records an approval.** A gauge in service is due one
-  interval after its latest check, and nothing that's done to a gauge changes that interval, except
-  an approval with a name on it. Restoring a backup is outside this rule, since it replaces the
-  gauges, and so is deleting a gauge and adding it again.
-- An interval can always be shortened, but can be lengthened only as far as is proposed.
-- A longer interval needs four checks, and is at most twice the present one. The gauge would stay in
-  tolerance through it, if each test point kept the rate of its latest run.
-- A gauge in service that's just been found out of tolerance is put up for a shorter interval or
-  for repair. That leaves out a first check, a gauge that's checked monthly, and one that has had
-  any decision, for which it's only tested.
-- A tolerance never changes, and an entry that's corrected or struck out is kept.
+  interval after its latest check, and that's the date in its row of the schedule. Nothing that's
+  done to a gauge changes that interval, except an approval with a name on it.
+- **Nothing goes from a gauge's record.** Logging adds just that check, striking out moves just that
+  check to the struck entries, and correcting does both. A decision is added after the earlier ones.
+  Nothing else touches the checks, the struck entries or the decisions, and a change that's refused
+  changes nothing. A tolerance never changes.
+- **An import only adds gauges and checks,** and adds none if it reports a problem. A gauge that's
+  already there keeps its description, tolerance, interval, checks, struck entries and decisions.
+- An interval can always be shortened, but can be lengthened only as far as is proposed. A longer
+  one needs four checks, and is at most twice the present one.
+- A gauge would stay in tolerance through the interval that it's proposed for or told to keep, if
+  each test point kept the rate of its latest run. That leaves out an interval of one month, a
+  retired gauge, and one that hasn't had two checks.
+- A gauge in service is flagged for repair just when its latest check *left* it out of tolerance.
+- If that check only *found* it out, it's proposed for a shorter interval, except in three cases:
+  - It was the gauge's first check.
+  - The gauge is already checked monthly.
+  - The latest approval shortened the interval, the gauge would last that, and no check is dated
+    after those that the approval went by. That includes a check that's corrected into a failure
+    afterward.
 
-It's also proved, on Stet's experimental model of a page, that the screens ask before they record an
-approval, delete a gauge, remove the sample or restore a backup.
+  In those cases the page says to keep the interval, which is tested.
+
+These are proved of the whole page, on Stet's experimental model of one. They cover screens that are
+added later too, since only site/src/archive.stet may write a gauge.
+
+- Every save keeps the gauge's tolerance, decisions and struck entries, and each of its checks is
+  kept or struck out. Nothing is saved over a gauge that can't be read.
+- No save changes an interval, except by way of the engineer's form, after a yes to its question.
+- Restoring a backup, deleting a gauge and removing the sample are outside those two rules, and each
+  needs a yes first. So a person can still change an interval without an approval, by restoring a
+  backup, or by deleting a gauge and adding it again. The sample comes with made-up approvals.
+
+### Where the proofs stop
+
+- They reach the values that a screen is given, and not its words, markup or charts.
+- They don't say that a form passes on what was typed, or that a change is saved at all.
+- A save is compared with what this tab has read. Open tabs follow each other's changes, but if two
+  save the same gauge in the same instant, the browser keeps only the later save.
+- They don't say that a longer interval is ever proposed, or that a model's rate is right.
+- Most say nothing of a call that panics.
+
+## What's checked as the page runs
+
+A saved gauge or a backup is refused as it's read if its checks are out of order, a test point has no
+reading, or a number is out of range. A gauge that's added, by hand or with the sample, is checked
+for a tag that's already taken.
 
 ## What's only tested
 
-The rest is only tested: the method below, the passing of each gauge to the rules, all that the
-screens show, saving, and the files.
+The rest is only tested: the method below, the forms, all that the screens draw, what the browser
+stores, and the files' formats. The advice and the due date are also compared with a plain version of
+the method, over generated lives of a gauge.
 
 - **A run's rate** is the yearly drift of the test point that moved most, rounded up. A run of under
   30 days is rated as if it took 30. An error exactly at the limit is in tolerance.
@@ -74,20 +113,18 @@ screens show, saving, and the files.
 - **"Could be out by"** is when the smallest margin that was left is used up, at the fastest of the
   gauge's last four runs. A gauge with one check goes by its model's rate. It's *at risk* if that
   date has passed, or comes before it's due.
-- **A shorter interval** is proposed after a failure, or if the gauge wouldn't last its present one
-  at that rate. It's the longest step that the gauge would last, or else one month. The steps are 1,
-  2, 3, 4, 6, 9, 12, 18, 24, 36 and 48 months. A gauge that's left out of tolerance is flagged for
-  repair instead.
+- **A shorter interval** is proposed after a failure, but for the three cases above, or if the gauge
+  wouldn't last its present one at its own rate. It's the longest shorter step that the gauge would
+  last, or else one month. The steps are 1, 2, 3, 4, 6, 9, 12, 18, 24, 36 and 48 months.
 - **A longer interval** goes up one step. One of the last four runs must have lasted nine tenths of
   the present interval, and there must have been a check since that was approved. The gauge has to
   last the new interval and a quarter more, at the faster of its own rate and its model's.
 - **A declined proposal** waits again once the gauge's own evidence changes.
 - **A gauge has one check a day at most,** dated from 1950 to today.
-- **An import** is all or nothing, skips checks that the log has already had, and never changes an
-  existing gauge's interval.
-
-Open tabs follow each other's changes, but if two save the same gauge in the same instant, the
-browser keeps only the later save.
+- **An import** names every bad line, and skips checks that the log has already had.
+- **A change is called saved** only once the browser has stored it. If the browser refuses, as when
+  its storage is full, the change shows in that tab under a warning, and a reload loses it. Until
+  then a backup includes it, and the next change tries to save it again.
 
 ## Stet's parts
 
