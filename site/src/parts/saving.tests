@@ -1,4 +1,4 @@
-import test_tabs { BrowserTab, css }
+import test_tabs { BrowserTab, css, open_tab }
 import ../files/backup
 import ../rules/examples { today }
 import ../screens/setup {
@@ -81,4 +81,28 @@ test "a check that the browser refused is in a backup, and is saved with the nex
   expect tab.is_visible(Change.log.message) and not tab.is_visible(css(".unsaved"))
   tab.reload()
   expect schedule(tab).any(row => row.starts_with("PI-1") and row.contains("Mar 1, 2028"))
+}
+
+fn log_a_failure(tab: BrowserTab) {
+  tab.click("Log a check")
+  type_errors(tab, "Found", ["0", "0", "1.5"])
+  type_errors(tab, "Left", ["0", "0", "0"])
+  tab.click("Save check")
+}
+
+test "a change that the browser refused isn't saved later over another tab's" {
+  stale = open_with(small_plant(), address: "/reviews/PI-1")
+  stale.set_storage_full(true)
+  make(stale, :approve)
+  stale.set_storage_full(false)
+
+  planner = open_tab("/gauges/PI-1")
+  log_a_failure(planner)
+  expect planner.is_visible("Check saved for PI-1.")
+
+  stale.click("Data")
+  make(stale, :import_file)
+  planner.reload()
+  expect planner.texts(css("tbody .out")) == ["+1.50"]
+  expect planner.texts(css(".stats dt + dd"))[1] == "12 months"
 }
