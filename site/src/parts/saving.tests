@@ -7,12 +7,13 @@ import ../screens/setup {
 
 with test_tabs
 
-table Change  | address: Str    | message: Str {
-  log         | "/gauges/PI-1"  | "Check saved for PI-1."
-  approve     | "/reviews/PI-2" | "Approval recorded."
-  decline     | "/reviews/PI-2" | "Declined. The due date is unchanged."
-  import_file | "/data"         | "Imported 1 check."
-  restore     | "/data"         | "Backup restored."
+// `tag` is a gauge that the change saves or removes.
+table Change  | tag: Str | address: Str    | message: Str {
+  log         | "PI-1"   | "/gauges/PI-1"  | "Check saved for PI-1."
+  approve     | "PI-2"   | "/reviews/PI-2" | "Approval recorded."
+  decline     | "PI-2"   | "/reviews/PI-2" | "Declined. The due date is unchanged."
+  import_file | "A"      | "/data"         | "Imported 1 check."
+  restore     | "PI-2"   | "/data"         | "Backup restored."
 }
 
 fn make(tab: BrowserTab, change: Change) {
@@ -38,7 +39,7 @@ fn make(tab: BrowserTab, change: Change) {
     :restore => {
       // A person has to press the button, and the dialog asks nothing on a screen that's untouched.
       tab.click("Restore a backup")
-      choose_file(tab, "json", backup.write(small_plant()[..1]))
+      choose_file(tab, "json", backup.write(small_plant().filter(it => it.tag != change.tag)))
       tab.click("Replace")
     }
   }
@@ -105,4 +106,47 @@ test "a change that the browser refused isn't saved later over another tab's" {
   planner.reload()
   expect planner.texts(css("tbody .out")) == ["+1.50"]
   expect planner.texts(css(".stats dt + dd"))[1] == "12 months"
+}
+
+fn import_failure(tab: BrowserTab, tag: Str) {
+  heading = "tag,system,model,tolerance,months,date,found_1,found_2,found_3,left_1,left_2,left_3"
+  tab.click("Data")
+  choose_file(tab, "csv", "{heading}\n{tag},Cooling,Acme,1,12,2027-02-01,0,0,1.5,0,0,0")
+  tab.click("Import")
+}
+
+// Each of these reaches the browser's storage by another of the archive's functions.
+type LaterChange = retire | shorten | delete | import_file
+
+fn change_another_gauge(tab: BrowserTab, change: LaterChange) {
+  tab.click("Schedule")
+  tab.click("TI-3")
+  match change {
+    :retire => for button in ["More", "Retire"] { tab.click(button) }
+    :delete => for button in ["More", "Delete gauge", "Delete"] { tab.click(button) }
+    :import_file => import_failure(tab, "TI-3")
+    :shorten => {
+      tab.click("See the evidence")
+      tab.type("New interval", "6 months")
+      make(tab, :approve)
+    }
+  }
+}
+
+test "a check that one tab has saved outlasts whatever another was refused, and does next" {
+  set_time_limit(120s)
+  refused = Change.all[each(0..Change.all.size)]
+  later = LaterChange.all[each(0..LaterChange.all.size)]
+  stale = open_with(small_plant(), address: refused.address)
+  stale.set_storage_full(true)
+  make(stale, refused)
+  stale.set_storage_full(false)
+
+  planner = open_tab("/")
+  import_failure(planner, refused.tag)
+  expect planner.is_visible("Imported 1 check.")
+
+  change_another_gauge(stale, later)
+  planner.visit("/gauges/{refused.tag}")
+  expect planner.texts(css("tbody .out")) == ["+1.50"]
 }
