@@ -124,7 +124,8 @@ the method, over generated lives of a gauge.
 - **An import** names every bad line, and skips checks that the log has already had.
 - **A change is called saved** only once the browser has stored it. If the browser refuses, as when
   its storage is full, the change shows in that tab under a warning, and a reload loses it. Until
-  then a backup includes it, and the next change tries to save it again.
+  then a backup includes it, and the next change tries to save it again. But if another tab has
+  saved meanwhile, this one refuses every change until it's reloaded, so as not to erase that tab's.
 
 ## Stet's parts
 

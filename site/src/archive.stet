@@ -17,11 +17,38 @@ pub live is_unavailable = @records.is_unavailable
 pub live is_saved = @records.is_saved
 pub live has_failed_to_save = @records.has_failed
 
+// Whether another tab has saved since this one last had nothing waiting to be saved.
+var is_overtaken = false
+
+live other_tabs = storage.watch("gauges/", on.outside_change: notice_other_tab())
+
+fn notice_other_tab() {
+  if not @is_saved { @is_overtaken = true }
+}
+
+// Trying a refused change again would now put it over the other tab's, so this tab saves no more.
+pub live is_outdated = @has_failed_to_save and @is_overtaken
+
+pub data Outdated {}
+
+pub Outdated is Shown {
+  fn text(self) -> LogLine {
+    "This tab is out of date, and can't save until it's reloaded."
+  }
+}
+
+// Every write goes through here. A gauge that's none is removed.
+fn write(tag: Str, take gauge: Gauge?) {
+  if @is_outdated { fail Outdated {} }
+  if @is_saved { @is_overtaken = false }
+  if gauge is some(kept) { @records.set(tag, kept) } else { @records.remove(tag) }
+}
+
 pub fn save(tag: Str, gauge: Gauge) {
   proved require needs_no_approval(@gauges.get(tag), gauge)
   proved require @gauges.has(tag) or not @unreadable_tags.has(tag)
 
-  @records.set(tag, gauge)
+  write(tag, gauge)
 }
 
 pub fn save_all(changed: Map<Text, Gauge>) {
@@ -29,7 +56,7 @@ pub fn save_all(changed: Map<Text, Gauge>) {
     needs_no_approval(@gauges.get(tag), gauge) and not @unreadable_tags.has(tag)
   }
 
-  for tag, gauge in changed { @records.set(tag, gauge) }
+  for tag, gauge in changed { write(tag, gauge) }
 }
 
 // The rest can change an interval or erase a record, so app.stet says when they may be called.
@@ -39,12 +66,12 @@ pub fn save_approved(tag: Str, gauge: Gauge) {
     and keeps_record(was, gauge)
     and (gauge.months() <= was.months() or has_clean_recent_record(was))
 
-  @records.set(tag, gauge)
+  write(tag, gauge)
 }
 
-pub fn delete(tag: Str) { @records.remove(tag) }
+pub fn delete(tag: Str) { write(tag, none) }
 
 pub fn replace_all(restored: [Gauge]) {
-  for tag in @gauges.keys() { @records.remove(tag) }
-  for gauge in restored { @records.set(gauge.tag, gauge) }
+  for tag in @gauges.keys() { write(tag, none) }
+  for gauge in restored { write(gauge.tag, gauge) }
 }

@@ -51,7 +51,7 @@ action ask_to_remove_sample() {
     accept: "Remove",
     is_destructive: true,
   ) {
-    plant.remove_sample()
+    plant.remove_sample() catch refusal { return saving.report("{refusal}") }
     router.push("/")
   }
 }

@@ -17,6 +17,7 @@ pub live is_loading = archive.is_loading
 pub live is_unavailable = archive.is_unavailable
 pub live is_saved = archive.is_saved
 pub live has_failed_to_save = archive.has_failed_to_save
+pub live is_outdated = archive.is_outdated
 pub live unreadable_tags = archive.unreadable_tags
 pub live gauges = archive.gauges
 pub live survey = fleet.survey(@gauges.values())

@@ -1,6 +1,5 @@
 // Where an engineer approves or declines a change of interval.
 import widgets/dialog
-import widgets/toasts
 import ../parts/saving
 import ../plant
 import ../rules/advice
@@ -75,10 +74,7 @@ action ask_to_approve(gauge: Gauge, months: Months, signature: Signature) {
     return
   }
 
-  plant.approve(gauge.tag, months, signature) catch refusal {
-    return toasts.show("{refusal}", kind: :error, duration: 0s)
-  }
-
+  plant.approve(gauge.tag, months, signature) catch refusal { return saving.report("{refusal}") }
   saving.announce("Approval recorded.")
 }
 

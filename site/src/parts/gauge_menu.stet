@@ -6,14 +6,19 @@ import widgets/menus { Menu, MenuItem }
 import ../forms/gauge_form { DescriptionForm }
 import ../plant
 import ../rules/gauge { Gauge }
+import ./saving
 
 pub view GaugeMenu(gauge: Gauge) {
   var is_describing = false
 
+  fn retire_or_return() {
+    plant.set_retired(gauge.tag, not gauge.is_retired) catch refusal { saving.report("{refusal}") }
+  }
+
   <Menu class="icon" aria-label="More">
     view label() { <Icon name={icons.ellipsis}/> }
     <MenuItem on.click={@is_describing = true}>"Edit description"</MenuItem>
-    <MenuItem on.click={plant.set_retired(gauge.tag, not gauge.is_retired)}>
+    <MenuItem on.click={retire_or_return()}>
       if gauge.is_retired { "Return to service" } else { "Retire" }
     </MenuItem>
     <MenuItem class="danger" on.click={ask_to_delete(gauge.tag)}>"Delete gauge"</MenuItem>
@@ -28,7 +33,7 @@ action ask_to_delete(tag: Text) {
 
   detail = "Its checks and decisions will be erased. To keep them as evidence, retire it instead."
   if await dialog.confirm("Delete {tag}?", detail: detail, accept: "Delete", is_destructive: true) {
-    plant.delete(tag)
+    plant.delete(tag) catch refusal { return saving.report("{refusal}") }
     router.replace("/")
   }
 }

@@ -103,6 +103,8 @@ test "a change that the browser refused isn't saved later over another tab's" {
 
   stale.click("Data")
   make(stale, :import_file)
+  expect stale.has_text(css(".toast"), "This tab is out of date")
+  expect stale.has_text(css(".unsaved"), "Another tab has changed the log")
   planner.reload()
   expect planner.texts(css("tbody .out")) == ["+1.50"]
   expect planner.texts(css(".stats dt + dd"))[1] == "12 months"
@@ -135,8 +137,8 @@ fn change_another_gauge(tab: BrowserTab, change: LaterChange) {
 
 test "a check that one tab has saved outlasts whatever another was refused, and does next" {
   set_time_limit(120s)
-  refused = Change.all[each(0..Change.all.size)]
-  later = LaterChange.all[each(0..LaterChange.all.size)]
+  turn = each(0..Change.all.size)
+  (refused, later) = (Change.all[turn], LaterChange.all[turn % LaterChange.all.size])
   stale = open_with(small_plant(), address: refused.address)
   stale.set_storage_full(true)
   make(stale, refused)
@@ -148,5 +150,15 @@ test "a check that one tab has saved outlasts whatever another was refused, and 
 
   change_another_gauge(stale, later)
   planner.visit("/gauges/{refused.tag}")
-  expect planner.texts(css("tbody .out")) == ["+1.50"]
+  expect planner.texts(css("tbody tr:first-child .out")) == ["+1.50"]
+}
+
+test "a refused change is still tried again if the other tab saved before it was made" {
+  tab = open_with(small_plant(), address: "/reviews/PI-2")
+  log_a_failure(open_tab("/gauges/PI-1"))
+  tab.set_storage_full(true)
+  make(tab, :decline)
+  tab.set_storage_full(false)
+  change_another_gauge(tab, :retire)
+  expect tab.is_visible(Change.decline.message)
 }

@@ -33,7 +33,9 @@ view DataScreen() at "/data" in Layout {
         "Restore a backup"
       </FileButton>
       if plant.gauges.is_empty() {
-        <button on.click={plant.add_sample()}>"Load the sample plant"</button>
+        <button on.click={plant.add_sample() catch refusal { saving.report("{refusal}") }}>
+          "Load the sample plant"
+        </button>
       }
     </div>
   </section>
@@ -56,7 +58,7 @@ action restore(file: File) {
     accept: "Replace",
     is_destructive: true,
   ) {
-    plant.replace_all(gauges)
+    plant.replace_all(gauges) catch refusal { return saving.report("{refusal}") }
     saving.announce("Backup restored.")
   }
 }
@@ -110,7 +112,7 @@ view Preview(text: Str, on.close) {
 
   fn save() {
     added = words.checks(@plan.new_checks)
-    plant.import_checks(text)
+    plant.import_checks(text) catch refusal { return saving.report("{refusal}") }
     saving.announce("Imported {added}.")
     on.close()
   }
