@@ -64,3 +64,21 @@ test "a failure that's logged in another tab stops an approval that's half made"
   expect engineer.has_text(css(".toast"), "no longer proposed")
   expect due_date(engineer, "PI-1") == "Mar 1, 2028"
 }
+
+test "an approval isn't recorded as going by a failure that its engineer never saw" {
+  engineer = open_with(small_plant(), address: "/reviews/PI-1")
+  sign_as(engineer, "Eve")
+  engineer.type("New interval", "6 months")
+  engineer.click("Approve")
+  expect engineer.has_text(css("dialog"), "from Jun 1, 2027 to Dec 1, 2026")
+
+  planner = open_tab("/gauges/PI-1")
+  planner.click("Log a check")
+  type_errors(planner, "Found", ["0", "0", "1.1"])
+  type_errors(planner, "Left", ["0", "0", "0"])
+  planner.click("Save check")
+
+  engineer.click("Record approval")
+  expect planner.texts(css(".decisions small")) == []
+  expect planner.is_visible("Shorten the interval from 12 to 6 months")
+}
