@@ -5,7 +5,7 @@ import time { Date }
 import ./archive
 import ./files/spreadsheet { Import }
 import ./rules/check { Check, Percent }
-import ./rules/fleet
+import ./rules/fleet { Outlook }
 import ./rules/gauge { DecisionRefusal, Description, Gauge, Months, Signature }
 import ./sample
 
@@ -105,7 +105,16 @@ pub fn strike(tag: Str, mistaken: Check, signature: Signature) {
   archive.save(tag, gauge)
 }
 
-pub fn approve(tag: Str, months: Months, signature: Signature) {
+// `reviewed` is what the engineer had in front of them when they were asked.
+pub fn approve(reviewed: Outlook, months: Months, signature: Signature) {
+  // An approval goes by just the record and the model's rate that its engineer saw.
+  spec saved = old @gauges
+  claim before archive.save_approved(saved_tag, approved) {
+    saved.get(saved_tag) == reviewed.gauge
+      and approved.last_approval()?.grounds.model_rate == reviewed.model.rate_for_advice()
+  }
+
+  tag = reviewed.gauge.tag
   var gauge = copy @gauges.get(tag) else fail DecisionRefusal.deleted
   gauge.approve(months, signature, model_rate(tag))
   archive.save_approved(tag, gauge)

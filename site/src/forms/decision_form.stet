@@ -21,7 +21,7 @@ pub view DecisionForm(outlook: Outlook) {
   fn approve() {
     @problem = none
     chosen = @months else fail Incomplete { message: "Choose the new interval." }
-    ask_to_approve(@gauge, chosen, sign(@name, @reason))
+    ask_to_approve(outlook, chosen, sign(@name, @reason))
   }
 
   fn decline(proposed: Months) {
@@ -62,9 +62,10 @@ pub view DecisionForm(outlook: Outlook) {
 }
 
 // Another tab may change the evidence while the question is open, so the answer can be refused.
-action ask_to_approve(gauge: Gauge, months: Months, signature: Signature) {
+action ask_to_approve(reviewed: Outlook, months: Months, signature: Signature) {
   skip if running
 
+  gauge = reviewed.gauge
   question = "Check {gauge.tag} every {words.months(months)}?"
   if not await dialog.confirm(
     question,
@@ -74,7 +75,7 @@ action ask_to_approve(gauge: Gauge, months: Months, signature: Signature) {
     return
   }
 
-  plant.approve(gauge.tag, months, signature) catch refusal { return saving.report("{refusal}") }
+  plant.approve(reviewed, months, signature) catch refusal { return saving.report("{refusal}") }
   saving.announce("Approval recorded.")
 }
 
