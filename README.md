@@ -81,6 +81,7 @@ added later too, since only site/src/archive.stet may write a gauge.
 - Every save keeps the gauge's tolerance, decisions and struck entries, and each of its checks is
   kept or struck out. Nothing is saved over a gauge that can't be read.
 - No save changes an interval, except by way of the engineer's form, after a yes to its question.
+  If the gauge has changed since the question was asked, no approval is saved.
 - Restoring a backup, deleting a gauge and removing the sample are outside those two rules, and each
   needs a yes first. So a person can still change an interval without an approval, by restoring a
   backup, or by deleting a gauge and adding it again. The sample comes with made-up approvals.

@@ -116,7 +116,10 @@ pub fn approve(reviewed: Outlook, months: Months, signature: Signature) {
 
   tag = reviewed.gauge.tag
   var gauge = copy @gauges.get(tag) else fail DecisionRefusal.deleted
-  gauge.approve(months, signature, model_rate(tag))
+  rate = reviewed.model.rate_for_advice()
+  if gauge != reviewed.gauge or model_rate(tag) != rate { fail DecisionRefusal.evidence_changed }
+
+  gauge.approve(months, signature, rate)
   archive.save_approved(tag, gauge)
 }
 

@@ -61,7 +61,7 @@ test "a failure that's logged in another tab stops an approval that's half made"
   planner.click("Save check")
 
   engineer.click("Record approval")
-  expect engineer.has_text(css(".toast"), "no longer proposed")
+  expect engineer.has_text(css(".toast"), "The evidence has changed")
   expect due_date(engineer, "PI-1") == "Mar 1, 2028"
 }
 
@@ -79,6 +79,24 @@ test "an approval isn't recorded as going by a failure that its engineer never s
   planner.click("Save check")
 
   engineer.click("Record approval")
+  expect engineer.has_text(css(".toast"), "nothing was recorded")
   expect planner.texts(css(".decisions small")) == []
   expect planner.is_visible("Shorten the interval from 12 to 6 months")
+}
+
+test "an approval is refused if the model's rate changes while its question is open" {
+  engineer = open_with(small_plant(), address: "/reviews/PI-2")
+  sign_as(engineer, "Eve")
+  engineer.click("Approve")
+
+  peer = open_tab("/gauges/TI-3")
+  peer.click("Log a check")
+  type_errors(peer, "Found", ["0", "0", "5"])
+  type_errors(peer, "Left", ["0", "0", "0"])
+  peer.click("Save check")
+
+  engineer.click("Record approval")
+  expect engineer.has_text(css(".toast"), "nothing was recorded")
+  expect engineer.value("Reason") == "Reviewed"
+  expect due_date(engineer, "PI-2") == "Jun 1, 2027"
 }

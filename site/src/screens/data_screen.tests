@@ -74,6 +74,14 @@ test "an import, an approval and a check that overlap in three tabs are all kept
     tab.click(button)
   }
 
+  // Unless the engineer went first, the evidence changed under the question, which is asked again.
+  if first != 1 {
+    expect engineer.has_text(css(".toast"), "Review it again")
+    sign_as(engineer, "Eve")
+    engineer.click("Approve")
+    engineer.click("Record approval")
+  }
+
   planner.reload()
   expect planner.texts(css(".checks tbody strong"))
     == ["Mar 1, 2027", "Jun 1, 2026", "Jun 1, 2025", "Jun 1, 2024"]
