@@ -66,12 +66,26 @@ fn shortened_to_nine_months() -> Gauge {
   gauge
 }
 
-test "a check that's corrected into a failure shortens an interval again only if it wouldn't last" {
+test "a check that's corrected into a failure isn't answered by an earlier approval" {
+  var gauge = shortened_to_nine_months()
+  gauge.correct(zeroed("2026-06-01", 0.5), zeroed("2026-06-01", 1.1), signed("Bo"))
+  expect advise(gauge, 0) == :shorten(6)
+}
+
+test "nor is a failure that's dated before a check that has since been struck out" {
+  var gauge = shortened_to_nine_months()
+  gauge.strike(zeroed("2026-06-01", 0.5), signed("Bo"))
+  gauge.log(zeroed("2026-05-20", 1.1), today)
+  expect advise(gauge, 0) == :shorten(6)
+}
+
+test "a failure that was answered, and is then corrected, comes back only if it wouldn't last" {
   // At 1.33 a year, nine months use just under the whole tolerance.
   cases: List<(Deviation, Advice)> = [(1.33, :keep), (1.34, :shorten(6))]
   for (found, expected) in cases {
-    var gauge = shortened_to_nine_months()
-    gauge.correct(zeroed("2026-06-01", 0.5), zeroed("2026-06-01", found), signed("Bo"))
+    var gauge = gauge_of(yearly([0, 1.1]))
+    gauge.approve(9, signed("Eve"), 0)
+    gauge.correct(zeroed("2026-06-01", 1.1), zeroed("2026-06-01", found), signed("Bo"))
     expect advise(gauge, 0) == expected
   }
 }

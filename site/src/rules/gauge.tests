@@ -1,5 +1,5 @@
 import ./drift
-import ./examples { date, gauge_of, signed, today, yearly, zeroed }
+import ./examples { check_on, date, gauge_of, signed, today, yearly, zeroed }
 
 test "a gauge is due one interval after its latest check, or at the end of a shorter month" {
   expect gauge_of(yearly([0, 0])).due() == date("2027-06-01")
@@ -74,4 +74,12 @@ test "a declined proposal comes back if a correction shows a failure" {
   gauge.decline(12, signed("Bo"), 0)
   gauge.correct(checks[0], zeroed("2025-06-01", 3), signed("Bo"))
   expect advice.advise(gauge, 0) == :shorten(12) and not gauge.has_declined(12)
+}
+
+test "a declined proposal comes back if a correction shows that the gauge was left worse" {
+  checks = yearly([0, 1.05])
+  var gauge = gauge_of(checks)
+  gauge.decline(9, signed("Eve"), 0)
+  gauge.correct(checks[1], check_on("2026-06-01", [0, 0, 1.05], [0, 0, 0.2]), signed("Bo"))
+  expect advice.advise(gauge, 0) == :shorten(9) and not gauge.has_declined(9)
 }
