@@ -15,14 +15,17 @@ const peer_rate = 30
 
 // Only one test point ever has an error.
 data Visit { day: Date, found: i8, left: i8 }
-data Approval { was_shorter: Bool, latest_visit: Date? }
+data Approval { was_shorter: Bool, latest_visit: Visit? }
 
 data Plain {
   months: Months,
   visits: List<Visit> = [],
   approval: Approval? = none,
+  declined: Months? = none,
   is_retired: Bool = false,
 }
+
+fn Visit.has_failed(self) -> Bool { Int(@found).abs() > tolerance }
 
 fn gap(from: Visit, to: Visit) -> Int { time.days_between(from.day, to.day) }
 
@@ -56,21 +59,27 @@ fn Plain.advice(self) -> Advice {
   runs = @runs()
   recent = runs[..min(runs.size, 4)]
   rate = recent.map(run => run.1).max() else return :keep
-  is_just_approved = @approval?.latest_visit is some(seen) and last.day <= seen
-  is_just_shortened = is_just_approved and @approval?.was_shorter == true
-  has_failed = Int(last.found).abs() > tolerance
-  if @months > 1 and (rate * @months > margin * 12 or (has_failed and not is_just_shortened)) {
+  is_just_approved = @approval?.latest_visit is some(seen) and last.day <= seen.day
+  is_answered = @approval?.was_shorter == true
+    and @approval?.latest_visit is some(seen)
+    and seen.day == last.day
+    and seen.has_failed()
+  if @months > 1 and (rate * @months > margin * 12 or (last.has_failed() and not is_answered)) {
     return :shorten(steps.last_where(step => step < @months and rate * step <= margin * 12) else 1)
   }
 
   for age, visit in @visits.reversed() {
-    if Int(visit.found).abs() > tolerance and (age < 3 or gap(visit, last) <= 731) { return :keep }
+    if visit.has_failed() and (age < 3 or gap(visit, last) <= 731) { return :keep }
   }
 
   longer = steps.first_where(step => step > @months) else return :keep
   is_tried = not is_just_approved and recent.any(run => run.0 >= @months * 365 * 9 / 120)
   has_room = max(rate, @model_rate()) * longer * 5 <= margin * 12 * 4
   if @visits.size >= 4 and is_tried and has_room { :lengthen(longer) } else { :keep }
+}
+
+fn Plain.waiting(self) -> Months? {
+  if @advice().proposed() == @declined { none } else { @advice().proposed() }
 }
 
 // These errors are steady, at the limit or just past it, so that every kind of advice comes up.
@@ -122,6 +131,7 @@ fn Pair.log(edit self, wait: Wait, outcome: Outcome) {
   }
 
   expect @gauge.log(check_of(visit), today) succeeds
+  @plain.declined = none
   @plain.visits.push(visit)
   @plain.visits.sort_by(it => it.day)
 }
@@ -137,9 +147,10 @@ fn Pair.approve(edit self, months: Months) {
   expect @gauge.approve(months, signed("Eve"), rate) succeeds
   @plain.approval = Approval {
     was_shorter: months < @plain.months,
-    latest_visit: @plain.visits.last()?.day,
+    latest_visit: @plain.visits.last(),
   }
 
+  @plain.declined = none
   @plain.months = months
 }
 
@@ -148,18 +159,21 @@ fn Pair.apply(edit self, step: Step) {
     :log(wait, outcome) => @log(wait, outcome)
     :steady_years => for _ in 0..3 { @log(:year, :steady) }
     :correct(place, outcome) => if not @plain.visits.is_empty() {
+      @plain.declined = none
       edit visit = @plain.visits[place % @plain.visits.size]
       mistaken = check_of(visit)
       (visit.found, visit.left) = (outcome.found, outcome.left)
       @gauge.correct(mistaken, check_of(visit), signed("Bo"))
     }
     :strike(place) => if not @plain.visits.is_empty() {
+      @plain.declined = none
       mistaken = @plain.visits.remove(place % @plain.visits.size)
       @gauge.strike(check_of(mistaken), signed("Bo"))
     }
     :approve_proposal => if @plain.advice().proposed() is some(months) { @approve(months) }
     :approve(months) => @approve(months)
-    :decline => if @plain.advice().proposed() is some(months) and not @gauge.has_declined(months) {
+    :decline => if @plain.waiting() is some(months) {
+      @plain.declined = months
       @gauge.decline(months, signed("Eve"), Percent.units(@plain.model_rate()))
     }
     :retire_or_return => {
@@ -179,5 +193,6 @@ test "a gauge's advice and due date follow the plain method" (first: u8, life: S
     expect outlook.gauge.history.checks == pair.plain.visits.map(check_of)
     expect outlook.model.rate_for_advice().units == pair.plain.model_rate()
     expect (outlook.advice, outlook.gauge.due()) == (pair.plain.advice(), pair.plain.due())
+    expect outlook.waiting_proposal() == pair.plain.waiting()
   }
 }
