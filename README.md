@@ -69,9 +69,8 @@ The rules are in site/src/rules. These are proved for every input:
 - If that check only *found* it out, it's proposed for a shorter interval, except in three cases:
   - It was the gauge's first check.
   - The gauge is already checked monthly.
-  - The latest approval shortened the interval, the gauge would last that, and no check is dated
-    after those that the approval went by. That includes a check that's corrected into a failure
-    afterward.
+  - The latest approval shortened the interval, the gauge would last that, and the check already
+    showed a failure when the engineer approved.
 
   In those cases the page says to keep the interval, which is tested.
 
@@ -120,7 +119,7 @@ the method, over generated lives of a gauge.
 - **A longer interval** goes up one step. One of the last four runs must have lasted nine tenths of
   the present interval, and there must have been a check since that was approved. The gauge has to
   last the new interval and a quarter more, at the faster of its own rate and its model's.
-- **A declined proposal** waits again once the gauge's own evidence changes.
+- **A declined proposal** waits again once a check of the gauge is logged, corrected or struck out.
 - **A gauge has one check a day at most,** dated from 1950 to today.
 - **An import** names every bad line, and skips checks that the log has already had.
 - **A change is called saved** only once the browser has stored it. If the browser refuses, as when

@@ -2,7 +2,7 @@
 // is never saved, so it can't outlive the evidence for it.
 import time { Date }
 import ./assurances {
-  has_clean_recent_record, is_shortened_since_last_check, rate_means_lasting,
+  has_clean_recent_record, is_shortened_for_latest_failure, rate_means_lasting,
   would_last_at_latest_pace,
 }
 import ./check { Check, Percent }
@@ -53,12 +53,13 @@ pub fn advise(gauge: Gauge, model_rate: Percent) -> Advice {
   claim (result == :repair) == (is_left_out and not gauge.is_retired)
 
   // A gauge in service that has just failed keeps its interval only if it has no drift to go by, if
-  // there's no shorter one, or if it would last one that's been shortened since that visit.
+  // there's no shorter one, or if it would last one that was shortened for that failure.
   spec has_just_failed = checks.last() is some(latest) and latest.was_found_out(gauge.tolerance)
   claim if has_just_failed and not gauge.is_retired and result is not (:shorten(_) | :repair) {
     checks.size == 1
       or gauge.months() == 1
-      or (is_shortened_since_last_check(gauge) and would_last_at_latest_pace(gauge, gauge.months()))
+      or (is_shortened_for_latest_failure(gauge)
+        and would_last_at_latest_pace(gauge, gauge.months()))
   }
 
   // Whether or not it has failed, a gauge isn't left at an interval that it wouldn't last.
@@ -164,9 +165,13 @@ fn lasts(gauge: Gauge, months: Months) -> Bool {
 
 // A failure at the latest check calls for a shorter interval, but only once.
 pub fn has_unanswered_failure(gauge: Gauge) -> Bool {
+  claim if gauge.history.checks.last() is some(latest) and latest.was_found_out(gauge.tolerance) {
+    result or is_shortened_for_latest_failure(gauge)
+  }
+
   if gauge.last_approval() is some(change)
       and change.to < change.from
-      and gauge.is_unchecked_since(change) {
+      and gauge.has_seen_latest_failure(change) {
     return false
   }
 

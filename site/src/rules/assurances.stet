@@ -30,12 +30,21 @@ pub spec fn would_last_at_latest_pace(gauge: Gauge, months: Months) -> Bool {
   }
 }
 
-// The latest approval shortened the interval, and no check is dated after those that it went by. A
-// check that has been corrected since then still has its old date, so it doesn't count as new.
-pub spec fn is_shortened_since_last_check(gauge: Gauge) -> Bool {
+// The latest approval shortened the interval, and went by the latest check. If that check has been
+// corrected since, the entry that the engineer saw showed a failure too.
+pub spec fn is_shortened_for_latest_failure(gauge: Gauge) -> Bool {
   approval = gauge.last_approval() else return false
-  seen = approval.grounds.last_checked else return false
-  approval.to < approval.from and gauge.history.checks.last() is some(last) and last.day <= seen
+  last = gauge.history.checks.last() else return false
+  approval.to < approval.from
+    and approval.grounds.last_checked == last.day
+    and every i in approval.grounds.struck..gauge.struck.size {
+      is_first = every earlier in approval.grounds.struck..i {
+        gauge.struck[earlier].check.day != last.day
+      }
+
+      entry = gauge.struck[i].check
+      if entry.day == last.day and is_first { entry.was_found_out(gauge.tolerance) }
+    }
 }
 
 pub proof fn rate_means_lasting(gauge: Gauge, rate: Percent, months: Months) {

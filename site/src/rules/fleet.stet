@@ -150,10 +150,12 @@ pub fn Outlook.waiting_proposal(self) -> Months? {
   // A gauge recently found out of tolerance is never listed for a longer interval.
   claim if result is some(months) and months > @gauge.months() { has_clean_recent_record(@gauge) }
 
-  // It's just what is advised, unless that was declined, with no check or failure entered since.
+  // It's just what is advised, unless that was declined, with nothing logged or struck out since.
   spec is_declined = @gauge.decisions.last() is some(latest)
     and latest.verdict == :declined
     and latest.to == @advice.proposed()
+    and latest.grounds.checks == @gauge.history.checks.size
+    and latest.grounds.struck == @gauge.struck.size
     and latest.grounds.last_checked == @gauge.last_checked()
     and latest.grounds.failures == @gauge.failure_count()
   claim result == @advice.proposed() or (result is none and is_declined)

@@ -40,6 +40,8 @@ pub data Grounds {
   last_checked: Date?,
   own_rate: Percent?,
   model_rate: Percent,
+  // How many entries had been struck out. Decisions that were saved without this read as 0.
+  struck: Size = 0,
 }
 
 pub type Verdict = approved | declined
@@ -222,6 +224,8 @@ spec fn adds_decision(
   now.decisions == was.decisions + [latest]
     and (latest.verdict, latest.signature) == (verdict, signature)
     and (latest.from, latest.to) == (was.months(), months)
+    and (latest.grounds.checks, latest.grounds.struck) == (was.history.checks.size, was.struck.size)
+    and latest.grounds.last_checked == was.history.checks.last()?.day
 }
 
 pub fn Gauge.longest_allowed(self, model_rate: Percent) -> Months {
@@ -252,6 +256,21 @@ pub fn Gauge.has_declined(self, months: Months) -> Bool {
   latest.verdict == :declined and latest.to == months and has_same_grounds
 }
 
+// Whether the latest check is the one that this decision went by, and showed a failure even then.
+pub fn Gauge.has_seen_latest_failure(self, decision: Decision) -> Bool {
+  latest = @history.checks.last() else return false
+  if decision.grounds.last_checked != latest.day { return false }
+
+  // If that check has been corrected since, the first entry to be struck out is the one it saw.
+  for i, struck in @struck {
+    if i >= decision.grounds.struck and struck.check.day == latest.day {
+      return struck.check.was_found_out(@tolerance)
+    }
+  }
+
+  latest.was_found_out(@tolerance)
+}
+
 pub fn Gauge.is_unchecked_since(self, decision: Decision) -> Bool {
   latest = @last_checked() else return true
   decision.grounds.last_checked is some(seen) and latest <= seen
@@ -264,5 +283,6 @@ fn Gauge.grounds(self, model_rate: Percent) -> Grounds {
     last_checked: @last_checked(),
     own_rate: projection.fastest_rate(@history),
     model_rate,
+    struck: @struck.size,
   }
 }
