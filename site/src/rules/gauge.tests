@@ -83,3 +83,14 @@ test "a declined proposal comes back if a correction shows that the gauge was le
   gauge.correct(checks[1], check_on("2026-06-01", [0, 0, 1.05], [0, 0, 0.2]), signed("Bo"))
   expect advice.advise(gauge, 0) == :shorten(9) and not gauge.has_declined(9)
 }
+
+test "mending the date of the latest check doesn't earn a second longer interval" {
+  checks = yearly([0, 0, 0, 0])
+  var gauge = gauge_of(checks, months: 6)
+  gauge.approve(9, signed("Eve"), 0)
+  gauge.correct(checks[3], zeroed("2026-06-02", 0), signed("Bo"))
+  expect advice.advise(gauge, 0) == :keep
+
+  gauge.log(zeroed("2027-03-01", 0), today)
+  expect advice.advise(gauge, 0) == :lengthen(12)
+}
