@@ -45,6 +45,11 @@ pub fn advise(gauge: Gauge, model_rate: Percent) -> Advice {
   claim if result is :lengthen(months) { gauge.months() < months <= 2 * gauge.months() }
   claim if result is :lengthen(_) { checks.size >= 4 }
 
+  // Somebody has been to the gauge since its interval was last changed.
+  claim if result is :lengthen(_) and gauge.last_approval() is some(approval) {
+    checks.last() is some(visit) and visit.day >= approval.signature.day
+  }
+
   // A gauge that goes on drifting as it just did isn't left to leave its tolerance unseen.
   claim if result is :lengthen(months) { would_last_at_latest_pace(gauge, months) }
 

@@ -5,9 +5,10 @@ import ./advice { Advice }
 import ./check { Check, Percent, Reading }
 import ./examples { gauge_of, signed, today, yearly }
 import ./fleet
-import ./gauge { Gauge, Months }
+import ./gauge { Gauge, Months, Signature }
 
 const tolerance = 100
+const first_day = Date { year: 1951, month: 1, day: 31 }
 const steps: List<Months> = [1, 2, 3, 4, 6, 9, 12, 18, 24, 36, 48]
 
 // Another gauge of the same model has had one run, at this rate.
@@ -15,7 +16,7 @@ const peer_rate = 30
 
 // Only one test point ever has an error.
 data Visit { day: Date, found: i8, left: i8 }
-data Approval { was_shorter: Bool, latest_visit: Visit? }
+data Approval { was_shorter: Bool, day: Date, latest_visit: Visit? }
 
 data Plain {
   months: Months,
@@ -59,7 +60,7 @@ fn Plain.advice(self) -> Advice {
   runs = @runs()
   recent = runs[..min(runs.size, 4)]
   rate = recent.map(run => run.1).max() else return :keep
-  is_just_approved = @approval?.latest_visit is some(seen) and last.day <= seen.day
+  is_just_approved = @approval is some(approval) and last.day < approval.day
   is_answered = @approval?.was_shorter == true
     and @approval?.latest_visit is some(seen)
     and seen.day == last.day
@@ -122,7 +123,7 @@ fn check_of(visit: Visit) -> Check {
 data Pair { gauge: Gauge, plain: Plain }
 
 fn Pair.log(edit self, wait: Wait, outcome: Outcome) {
-  latest = @plain.visits.last()?.day else Date { year: 1951, month: 1, day: 31 }
+  latest = @plain.visits.last()?.day else first_day
   day = latest.plus_days(wait.days) else panic("the day is in range")
   visit = Visit { day, found: outcome.found, left: outcome.left }
   if day > today or @plain.visits.any(other => other.day == day) {
@@ -144,9 +145,13 @@ fn Pair.approve(edit self, months: Months) {
     return
   }
 
-  expect @gauge.approve(months, signed("Eve"), rate) succeeds
+  // The engineer signs a month after the latest visit, so a week's recheck is entered late.
+  latest = @plain.visits.last()?.day else first_day
+  day = latest.plus_days(30) else panic("the day is in range")
+  expect @gauge.approve(months, Signature { name: "Eve", day }, rate) succeeds
   @plain.approval = Approval {
     was_shorter: months < @plain.months,
+    day,
     latest_visit: @plain.visits.last(),
   }
 
