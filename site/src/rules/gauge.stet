@@ -271,8 +271,11 @@ pub fn Gauge.has_seen_latest_failure(self, decision: Decision) -> Bool {
   latest.was_found_out(@tolerance)
 }
 
+// A check that's entered late, or given a new date, doesn't count if it's dated before the
+// decision.
 pub fn Gauge.is_unchecked_since(self, decision: Decision) -> Bool {
   latest = @last_checked() else return true
+  if latest < decision.signature.day { return true }
   decision.grounds.last_checked is some(seen) and latest <= seen
 }
 
