@@ -116,3 +116,16 @@ test "a check that's moved to a later day doesn't drift from its own first entry
   tab.type("Date", "2026-04-01")
   expect tab.texts(css("dialog .drift")) == ["+0.30", "+0.40", "+0.50"]
 }
+
+test "readings that have been typed aren't thrown away by a stray Escape" {
+  tab = open_form()
+  type_errors(tab, "Found", ["0.1", "0.2", "0.3"])
+  tab.press("escape")
+  expect tab.is_visible("Discard what you've entered?")
+  tab.click("Keep editing")
+  expect tab.value("Found at 100%").starts_with("0.3")
+
+  tab.press("escape")
+  tab.click("Discard")
+  expect tab.count(css("dialog")) == 0 and rows(tab).size == 2
+}

@@ -100,3 +100,10 @@ test "an approval is refused if the model's rate changes while its question is o
   expect engineer.value("Reason") == "Reviewed"
   expect due_date(engineer, "PI-2") == "Jun 1, 2027"
 }
+
+test "a reason that has been typed isn't lost by following a link in the evidence" {
+  tab = open_with(small_plant(), address: "/reviews/PI-1")
+  sign_as(tab, "Eve")
+  tab.click("Acme")
+  expect tab.address() == "/reviews/PI-1" and tab.value("Reason") == "Reviewed"
+}
