@@ -122,6 +122,7 @@ the method, over generated lives of a gauge.
   last the new interval and a quarter more, at the faster of its own rate and its model's.
 - **A declined proposal** waits again once a check of the gauge is logged, corrected or struck out.
 - **A gauge has one check a day at most,** dated from 1950 to today.
+- **A form asks** before Escape, a link, Back or a reload throws away what was typed in it.
 - **An import** names every bad line, and skips checks that the log has already had.
 - **A change is called saved** only once the browser has stored it. If the browser refuses, as when
   its storage is full, the change shows in that tab under a warning, and a reload loses it. Until

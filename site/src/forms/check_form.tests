@@ -125,6 +125,10 @@ test "readings that have been typed aren't thrown away by a stray Escape" {
   tab.click("Keep editing")
   expect tab.value("Found at 100%").starts_with("0.3")
 
+  // A second Escape answers the question, and leaves the form open.
+  for _ in 0..4 { tab.press("escape") }
+  expect tab.value("Found at 100%").starts_with("0.3")
+
   tab.press("escape")
   tab.click("Discard")
   expect tab.count(css("dialog")) == 0 and rows(tab).size == 2

@@ -6,7 +6,7 @@ import ../rules/advice
 import ../rules/fleet { Outlook }
 import ../rules/gauge { Gauge, Months, Signature }
 import ../words
-import ./form_dialog { Incomplete, sign }
+import ./form_dialog { Incomplete, guard_entries, sign }
 
 pub view DecisionForm(outlook: Outlook) {
   var months = outlook.advice.proposed()
@@ -17,6 +17,12 @@ pub view DecisionForm(outlook: Outlook) {
   live gauge = outlook.gauge
   live longest = @gauge.longest_allowed(outlook.model.rate_for_advice())
   live choices = advice.ladder.filter(step => step <= @longest and step != @gauge.months())
+
+  task guard {
+    run while not (@name.is_blank() and @reason.is_blank())
+
+    await guard_entries()
+  }
 
   fn approve() {
     @problem = none

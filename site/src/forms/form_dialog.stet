@@ -1,4 +1,5 @@
 // What the page's forms have in common.
+import router
 import unicode
 import widgets/dialog
 import ../plant
@@ -19,7 +20,12 @@ pub fn sign(name: Str, reason: Str) -> Signature {
   signature
 }
 
-// A form in a dialog. A stray click outside it doesn't throw away what has been typed.
+// Await this in a task that runs while a form has something to lose.
+pub fn guard_entries() {
+  await router.ask_before_leaving("Leave without saving what you've entered?")
+}
+
+// A form in a dialog. Only its Cancel throws away what has been typed without asking.
 pub view FormDialog(
   title: Str,
   action_label: Str,
@@ -28,8 +34,30 @@ pub view FormDialog(
   on.save,
   on.close,
 ) {
-  <dialog.AlertDialog aria-label={title} class="form-dialog" on.close={on.close()}>
-    <form on.submit={on.save()}>
+  var has_entries = false
+
+  task guard {
+    run while @has_entries
+
+    await guard_entries()
+  }
+
+  action dismiss() {
+    skip if running
+
+    if not @has_entries
+        or await dialog.confirm(
+          "Discard what you've entered?",
+          accept: "Discard",
+          decline: "Keep editing",
+          is_destructive: true,
+        ) {
+      await on.close()
+    }
+  }
+
+  <dialog.AlertDialog aria-label={title} class="form-dialog" on.close={dismiss()}>
+    <form on.input={@has_entries = true} on.submit={on.save()}>
       <h2>{title}</h2>
       children()
       if problem is some(message) { <p class="alert danger" role="alert">{message}</p> }
