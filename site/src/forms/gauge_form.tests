@@ -75,3 +75,16 @@ test "a gauge is deleted only after a yes" {
   tab.click("Delete")
   expect tab.texts(css("tbody .tag")) == ["TI-4", "PI-1", "PI-2"]
 }
+
+test "a description isn't saved over one that another tab has changed meanwhile" {
+  set_time_limit(120s)
+  first = open_with(small_plant(), address: "/gauges/PI-1")
+  second = open_tab("/gauges/PI-1")
+  for tab in [first, second] { choose(tab, "Edit description") }
+  first.type("Model", "Bolt")
+  first.click("Save")
+  second.type("What it measures", "Pump suction")
+  second.click("Save")
+  expect first.is_visible("Cooling · Bolt · Tolerance ±1.00% of span")
+  expect second.has_text(role(:alert), "Another tab has changed")
+}
