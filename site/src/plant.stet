@@ -75,7 +75,11 @@ pub fn add(gauge: Gauge) {
 
 pub fn delete(tag: Str) { archive.delete(tag) }
 
-pub fn describe(tag: Str, description: Description) {
+pub fn describe(tag: Str, replaced: Description, description: Description) {
+  // A description replaces only the one that its author started from.
+  spec saved = old @gauges
+  claim before archive.save(saved_tag, _) { saved.get(saved_tag)?.description == replaced }
+
   var gauge = copy @gauges.get(tag) else return
   gauge.describe(description)
   archive.save(tag, gauge)

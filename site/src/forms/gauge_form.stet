@@ -55,11 +55,12 @@ pub view NewGaugeForm(on.close) {
 }
 
 pub view DescriptionForm(gauge: Gauge, on.close) {
+  var replaced = gauge.description
   var description = gauge.description
   var problem: Text? = none
 
   fn save() {
-    plant.describe(gauge.tag, completed(@description))
+    plant.describe(gauge.tag, @replaced, completed(@description))
     on.close()
   }
 
