@@ -9,6 +9,15 @@ import ./rules/fleet { Outlook }
 import ./rules/gauge { DecisionRefusal, Description, Gauge, Months, Signature }
 import ./sample
 
+// What another tab can do to a gauge while a form or a question is open.
+pub table Conflict | message: LogLine {
+  redescribed | "Another tab has changed this description. Cancel, and edit it again."
+}
+
+pub Conflict is Shown {
+  fn text(self) -> LogLine { @message }
+}
+
 live has_visited = storage.slot("has_visited", false)
 
 pub var today = local_today()
@@ -81,6 +90,7 @@ pub fn describe(tag: Str, replaced: Description, description: Description) {
   claim before archive.save(saved_tag, _) { saved.get(saved_tag)?.description == replaced }
 
   var gauge = copy @gauges.get(tag) else return
+  if gauge.description != replaced { fail Conflict.redescribed }
   gauge.describe(description)
   archive.save(tag, gauge)
 }
