@@ -6,11 +6,13 @@ import ./archive
 import ./files/spreadsheet { Import }
 import ./rules/check { Check, Percent }
 import ./rules/fleet { Outlook }
-import ./rules/gauge { DecisionRefusal, Description, Gauge, Months, Signature }
+import ./rules/gauge { Description, Gauge, Months, Signature }
 import ./sample
 
 // What another tab can do to a gauge while a form or a question is open.
 pub table Conflict | message: LogLine {
+  deleted | "This gauge has been deleted."
+  evidence_changed | "The evidence has changed, so nothing was recorded. Review it again."
   redescribed | "Another tab has changed this description. Cancel, and edit it again."
 }
 
@@ -89,32 +91,32 @@ pub fn describe(tag: Str, replaced: Description, description: Description) {
   spec saved = old @gauges
   claim before archive.save(saved_tag, _) { saved.get(saved_tag)?.description == replaced }
 
-  var gauge = copy @gauges.get(tag) else return
+  var gauge = copy @gauges.get(tag) else fail Conflict.deleted
   if gauge.description != replaced { fail Conflict.redescribed }
   gauge.describe(description)
   archive.save(tag, gauge)
 }
 
 pub fn set_retired(tag: Str, is_retired: Bool) {
-  var gauge = copy @gauges.get(tag) else return
+  var gauge = copy @gauges.get(tag) else fail Conflict.deleted
   gauge.set_retired(is_retired)
   archive.save(tag, gauge)
 }
 
 pub fn log(tag: Str, check: Check) {
-  var gauge = copy @gauges.get(tag) else return
+  var gauge = copy @gauges.get(tag) else fail Conflict.deleted
   gauge.log(check, @today)
   archive.save(tag, gauge)
 }
 
 pub fn correct(tag: Str, mistaken: Check, corrected: Check, signature: Signature) {
-  var gauge = copy @gauges.get(tag) else return
+  var gauge = copy @gauges.get(tag) else fail Conflict.deleted
   gauge.correct(mistaken, corrected, signature)
   archive.save(tag, gauge)
 }
 
 pub fn strike(tag: Str, mistaken: Check, signature: Signature) {
-  var gauge = copy @gauges.get(tag) else return
+  var gauge = copy @gauges.get(tag) else fail Conflict.deleted
   gauge.strike(mistaken, signature)
   archive.save(tag, gauge)
 }
@@ -129,21 +131,21 @@ pub fn approve(reviewed: Outlook, months: Months, signature: Signature) {
   }
 
   tag = reviewed.gauge.tag
-  var gauge = copy @gauges.get(tag) else fail DecisionRefusal.deleted
+  var gauge = copy @gauges.get(tag) else fail Conflict.deleted
   rate = reviewed.model.rate_for_advice()
-  if gauge != reviewed.gauge or model_rate(tag) != rate { fail DecisionRefusal.evidence_changed }
+  if gauge != reviewed.gauge or model_rate(tag) != rate { fail Conflict.evidence_changed }
 
   gauge.approve(months, signature, rate)
   archive.save_approved(tag, gauge)
 }
 
 pub fn decline(tag: Str, months: Months, signature: Signature) {
-  var gauge = copy @gauges.get(tag) else fail DecisionRefusal.deleted
+  var gauge = copy @gauges.get(tag) else fail Conflict.deleted
   gauge.decline(months, signature, model_rate(tag))
   archive.save(tag, gauge)
 }
 
 fn model_rate(tag: Str) -> Percent {
-  outlook = @survey.find(tag) else fail DecisionRefusal.deleted
+  outlook = @survey.find(tag) else fail Conflict.deleted
   outlook.model.rate_for_advice()
 }

@@ -58,8 +58,6 @@ pub table DecisionRefusal | message: LogLine {
   unsigned                | "A decision needs the name of the engineer who made it."
   unchanged               | "That is already this gauge's interval."
   not_proposed            | "The evidence has changed, and that interval is no longer proposed."
-  evidence_changed        | "The evidence has changed, so nothing was recorded. Review it again."
-  deleted                 | "This gauge has been deleted."
   already_declined        | "This proposal has already been declined."
 }
 
