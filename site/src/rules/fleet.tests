@@ -1,3 +1,4 @@
+import ./check { Deviation }
 import ./examples { date, gauge_of, today, yearly, zeroed }
 
 fn alone(gauge: Gauge) -> Outlook { survey([gauge]).outlooks[0] }
@@ -30,4 +31,11 @@ test "a gauge that would have lasted its interval is at risk once it's left too 
   outlook = alone(gauge_of(yearly([0, 0.8])))
   expect outlook.health(today) == :holding
   expect outlook.health(date("2027-09-15")) == :at_risk
+}
+
+test "the median of an even number of gauges is halfway between the middle two" {
+  rates: List<Deviation> = [0.1, 0.1, 0.1, 0.3, 0.3, 0.3]
+  fleet = survey(List.filled_by(6, i => gauge_of(yearly([0, rates[i]]), tag: "PI-{i}")))
+  expect fleet.models[0].median_rate == some(0.2)
+  expect not fleet.outlooks.any(outlook => outlook.stands_out())
 }
