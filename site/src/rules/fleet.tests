@@ -39,3 +39,16 @@ test "the median of an even number of gauges is halfway between the middle two" 
   expect fleet.models[0].median_rate == some(0.2)
   expect not fleet.outlooks.any(outlook => outlook.stands_out())
 }
+
+test "a median is the middle rate, counted from either end and rounded up" (units: List<u8>) {
+  gauges =
+    List.filled_by(units.size, i => gauge_of(yearly([0, Percent.units(units[i])]), tag: "PI-{i}"))
+
+  var middle = units.sorted()
+  while middle.size > 2 { middle = copy middle[1..middle.size - 1] }
+  for model in survey(gauges).models {
+    median = Percent.units(middle.sum(it => Int(it)).ceil_div(middle.size))
+    expect model.median_rate == median
+    expect model.outlier_limit == if units.size >= 5 { some(median * 2) } else { none }
+  }
+}
