@@ -11,9 +11,9 @@ import ./sample
 
 // What another tab can do to a gauge while a form or a question is open.
 pub table Conflict | message: LogLine {
-  deleted | "This gauge has been deleted."
+  deleted          | "This gauge has been deleted."
   evidence_changed | "The evidence has changed, so nothing was recorded. Review it again."
-  redescribed | "Another tab has changed this description. Cancel, and edit it again."
+  redescribed      | "Another tab has changed this description. Cancel, and edit it again."
 }
 
 pub Conflict is Shown {

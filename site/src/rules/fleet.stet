@@ -103,7 +103,7 @@ fn summarize(family: [Gauge]) -> Model {
     run_count: runs.size,
     check_count: family.sum(gauge => gauge.history.checks.size),
     failure_count: family.sum(gauge => gauge.failure_count()),
-    median_rate: peers.percentile(averages, 50),
+    median_rate: peers.median(averages),
     high_rate: peers.model_rate(runs),
     outlier_limit: peers.outlier_limit(averages),
   }

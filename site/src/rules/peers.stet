@@ -13,6 +13,13 @@ pub fn percentile(rates: [Percent], percent: Int) -> Percent? {
   rates.sorted()[(rates.size * percent).ceil_div(100) - 1]
 }
 
+// Of an even number of rates, it's halfway between the middle two, rounded up.
+pub fn median(rates: [Percent]) -> Percent? {
+  if rates.is_empty() { return none }
+  sorted = rates.sorted()
+  Percent.units((sorted[(rates.size - 1) / 2] + sorted[rates.size / 2]).units.ceil_div(2))
+}
+
 // The rate that nine in ten of a model's runs kept to.
 pub fn model_rate(runs: [Run]) -> Percent? { percentile(runs.map(run => run.rate()), 90) }
 
@@ -26,5 +33,5 @@ pub fn average_rate(runs: [Run]) -> Percent? {
 // A gauge stands out if its average rate is over this, which is twice its model's median.
 pub fn outlier_limit(averages: [Percent]) -> Percent? {
   if averages.size < least_peers { return none }
-  (try percentile(averages, 50)) * 2
+  (try median(averages)) * 2
 }

@@ -11,7 +11,7 @@ test "a gauge's screen is reached from the schedule, and gives its figures" {
     "Next due Jun 1, 2027 in 92 days",
     "Interval 12 months As first set",
     "Could be out by Nov 30, 2026 At risk",
-    "Average drift 2.00%/yr Its model's median is 0.50%/yr",
+    "Average drift 2.00%/yr Its model's median is 1.25%/yr",
   ]
 }
 
