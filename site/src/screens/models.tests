@@ -42,3 +42,9 @@ test "a model's gauges are ranked, and only one that's over twice the median sta
 test "an empty log has no models" {
   expect open_with([], address: "/models").is_visible("Models are listed once you add gauges.")
 }
+
+test "a model that's entered as a dot, for want of its name, can be opened" {
+  tab = open_with([gauge_of(yearly([0, 0.1]), model: ".")], address: "/models")
+  tab.click(css("tbody a"))
+  expect tab.texts(css("h1")) == ["."]
+}
