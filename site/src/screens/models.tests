@@ -48,3 +48,15 @@ test "a model that's entered as a dot, for want of its name, can be opened" {
   tab.click(css("tbody a"))
   expect tab.texts(css("h1")) == ["."]
 }
+
+test "both links to a model open it, whatever its name has that's special in an address" {
+  name = each("..", "...", "/", "./.", "%2E", "100%", "a?b#c", "a\\b")
+  tab = open_with([gauge_of(yearly([0, 0.1]), model: name)], address: "/models")
+  tab.click(css("tbody a"))
+  expect tab.texts(css("h1")) == [name]
+
+  tab.click("PI-1")
+  tab.click(css(".among-peers h2 a"))
+  tab.reload()
+  expect tab.texts(css("h1")) == [name]
+}
