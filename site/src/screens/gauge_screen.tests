@@ -43,3 +43,17 @@ test "a gauge with no checks, or an unknown tag, gets a sentence" {
   tab.visit("/gauges/PI-9")
   expect tab.is_visible("There's no such gauge")
 }
+
+test "a gauge and its evidence can be opened, whatever its tag has that's special in an address" {
+  tag = each("PI-1/.", "../A", "%2E", "A?B#C", "~41")
+  tab = open_with([gauge_of(yearly([0, 2]), tag: tag)])
+  for link in [css("tbody .tag"), "See the evidence", css("h1 .tag"), css(".bar")] {
+    tab.click(link)
+    expect tab.texts(css("h1 .tag")) == [tag]
+  }
+
+  tab.click("Reviews")
+  tab.click(css("tbody .tag"))
+  tab.reload()
+  expect tab.texts(css("h1 .tag")) == [tag]
+}
