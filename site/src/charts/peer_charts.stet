@@ -1,5 +1,6 @@
 // Two ways to see the average drift of each of a model's gauges.
 import locale
+import ../links
 import ../rules/check { Percent }
 import ../rules/fleet { Model }
 import ../plant
@@ -60,7 +61,7 @@ pub view Ranking(model: Model, marked: Str = "") {
     for peer in @peers {
       label = "{peer.tag}: {words.rate(peer.rate)}"
       <a
-        href="/gauges/{peer.tag}"
+        href={links.gauge(peer.tag)}
         class="bar"
         class.outlier={peer.stands_out}
         class.marked={peer.tag == marked}
@@ -82,7 +83,7 @@ pub view Ranking(model: Model, marked: Str = "") {
 pub view AmongPeers(model: Model, tag: Str) {
   if model.run_count == 0 { return }
   <section class="among-peers">
-    <h2>"Among the "<a href="/models/{model.name}">{model.name}</a>" gauges"</h2>
+    <h2>"Among the "<a href={links.model(model.name)}>{model.name}</a>" gauges"</h2>
     <Ranking model={model} marked={tag}/>
   </section>
 }

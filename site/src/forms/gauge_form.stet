@@ -2,6 +2,7 @@
 import router
 import text_search
 import widgets/combobox { Combobox }
+import ../links
 import ../plant
 import ../rules/check { Tolerance }
 import ../rules/gauge { Description, Gauge, Months, read_tag }
@@ -26,7 +27,7 @@ pub view NewGaugeForm(on.close) {
 
     plant.add(Gauge(tag, described, limit, @pattern, interval))
     on.close()
-    router.push("/gauges/{tag}")
+    router.push(links.gauge(tag))
   }
 
   <FormDialog

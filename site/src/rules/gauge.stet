@@ -20,8 +20,7 @@ pub fn Description.tidied(self) -> Description? {
   Description { service: unicode.trim(@service), system, model }
 }
 
-// A tag is kept in capitals, so that pi-1 and PI-1 are one gauge. It can't be only dots, which
-// wouldn't work in an address.
+// A tag is kept in capitals, so that pi-1 and PI-1 are one gauge. It can't be blank, or only dots.
 pub fn read_tag(typed: Str) -> Text? {
   tag = unicode.upper(unicode.trim(typed))
   if tag.bytes.all(byte => byte == '.') { none } else { tag }

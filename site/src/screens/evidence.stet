@@ -5,6 +5,7 @@ import ../charts/peer_charts { AmongPeers }
 import ../findings
 import ../forms/decision_form { DecisionForm }
 import ../layout { Layout, NotFound }
+import ../links
 import ../parts/checks_table { ChecksTable }
 import ../parts/decisions { Decisions }
 import ../parts/struck_checks { StruckChecks }
@@ -13,7 +14,7 @@ import ../rules/fleet { Outlook }
 import ../words
 
 view Evidence(tag: Text) at "/reviews/{tag}" in Layout {
-  if plant.survey.find(tag) is some(outlook) {
+  if plant.survey.find(links.name_in(tag)) is some(outlook) {
     <Sheet outlook={outlook}/>
   } else {
     <NotFound what="gauge"/>
@@ -26,7 +27,7 @@ view Sheet(outlook: Outlook) {
   <title>"Interval review of {@gauge.tag}"</title>
   <header>
     <hgroup>
-      <h1>"Interval review of "<a class="tag" href="/gauges/{@gauge.tag}">{@gauge.tag}</a></h1>
+      <h1>"Interval review of "<a class="tag" href={links.gauge(@gauge.tag)}>{@gauge.tag}</a></h1>
       <p>
         {words.dotted([
           @gauge.description.service,

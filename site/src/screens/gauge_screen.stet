@@ -6,6 +6,7 @@ import ../charts/peer_charts { AmongPeers }
 import ../findings
 import ../forms/check_form { CheckForm, StrikeForm }
 import ../layout { Layout, NotFound }
+import ../links
 import ../parts/checks_table { ChecksTable }
 import ../parts/decisions { Decisions }
 import ../parts/facts { Facts }
@@ -18,7 +19,7 @@ import ../rules/gauge { Gauge }
 import ../words
 
 view GaugeScreen(tag: Text) at "/gauges/{tag}" in Layout {
-  if plant.survey.find(tag) is some(outlook) {
+  if plant.survey.find(links.name_in(tag)) is some(outlook) {
     <Record outlook={outlook}/>
   } else {
     <NotFound what="gauge"/>
@@ -60,7 +61,7 @@ view Advice(outlook: Outlook) {
       <span class="badge">"Declined"</span>
     }
     <strong class.danger={outlook.advice == :repair}>{findings.headline(outlook)}</strong>
-    <a class="end" href="/reviews/{outlook.gauge.tag}">"See the evidence"</a>
+    <a class="end" href={links.review(outlook.gauge.tag)}>"See the evidence"</a>
   </div>
 }
 

@@ -4,6 +4,7 @@ import unicode
 import extra/data_table { DataTable, column }
 import ../charts/peer_charts { Ranking }
 import ../layout { Layout, NotFound }
+import ../links
 import ../parts/badges { GaugeLink, HealthStatus }
 import ../plant
 import ../rules/check { Percent }
@@ -38,8 +39,8 @@ fn row_of(outlook: Outlook) -> Row {
 }
 
 view ModelScreen(name: Text) at "/models/{name}" in Layout {
-  live found =
-    plant.survey.models.first_where(it => unicode.name_key(it.name) == unicode.name_key(name))
+  live wanted = unicode.name_key(links.name_in(name))
+  live found = plant.survey.models.first_where(it => unicode.name_key(it.name) == @wanted)
 
   if @found is some(model) { <Comparison model={model}/> } else { <NotFound what="model"/> }
 }
@@ -74,7 +75,7 @@ view Comparison(model: Model) {
     <DataTable table={@table} label="Gauges of this model">
       view cell(row, field) {
         match field {
-          "tag" => <GaugeLink tag={row.tag} service={row.service} to="/gauges/{row.tag}"/>
+          "tag" => <GaugeLink tag={row.tag} service={row.service} to={links.gauge(row.tag)}/>
           "months" => "{words.months(row.months)}"
           "failures" => "{row.failures} of {words.checks(row.checks)}"
           "rate" => <span>

@@ -3,6 +3,7 @@ import fields
 import extra/data_table { column }
 import ../charts/peer_charts { PeerLegend, Strip }
 import ../layout { Layout }
+import ../links
 import ../plant
 import ../rules/fleet { Model }
 import ../words
@@ -37,7 +38,7 @@ view Models() at "/models" in Layout {
     view cell(row, field) {
       model = row.model
       match field {
-        "model.name" => <a href="/models/{model.name}"><strong>{model.name}</strong></a>
+        "model.name" => <a href={links.model(model.name)}><strong>{model.name}</strong></a>
         "model.gauge_count" => "{model.gauge_count}"
         "spread" => <Strip model={model} fastest={@fastest}/>
         "model.median_rate" => "{words.rate(model.median_rate)}"

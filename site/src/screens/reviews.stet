@@ -4,6 +4,7 @@ import time { Date }
 import extra/data_table { DataTable, FilterOption, Query, column }
 import widgets/tabs
 import ../layout { Layout }
+import ../links
 import ../parts/badges { GaugeLink }
 import ../parts/decisions { VerdictBadge }
 import ../plant
@@ -129,7 +130,7 @@ view Waiting(proposals: List<Proposal>) {
   <DataTable table={@table} label="Proposals" empty="No proposal is waiting.">
     view cell(row, field) {
       match field {
-        "tag" => <GaugeLink tag={row.tag} service={row.service} to="/reviews/{row.tag}"/>
+        "tag" => <GaugeLink tag={row.tag} service={row.service} to={links.review(row.tag)}/>
         "direction" if row.direction == :shorter => <span class="badge warning">"Shorter"</span>
         "direction" => <span class="badge primary">"Longer"</span>
         "due" => "{words.day(row.due)}"
@@ -156,7 +157,7 @@ view Register() {
   <DataTable table={@table} label="Decisions" empty="No decision has been recorded.">
     view cell(row, field) {
       match field {
-        "tag" => <GaugeLink tag={row.tag} service={row.service} to="/reviews/{row.tag}"/>
+        "tag" => <GaugeLink tag={row.tag} service={row.service} to={links.review(row.tag)}/>
         "decision.signature.day" => "{words.day(row.decision.signature.day)}"
         "decision.verdict" => <VerdictBadge verdict={row.decision.verdict}/>
         "change" => "{words.change(row.decision.from, row.decision.to)}"

@@ -7,6 +7,7 @@ import ../charts/sparkline { Sparkline }
 import ../charts/workload { Workload }
 import ../forms/gauge_form { NewGaugeForm }
 import ../layout { Layout }
+import ../links
 import ../parts/badges { GaugeLink, HealthStatus }
 import ../plant
 import ../rules/fleet { Health, Outlook, Timing }
@@ -182,7 +183,7 @@ view Total(label: Str, count: Size, to: Href, tone: Literal = "calm") {
 
 view Cell(row: Row, field: Str) {
   match field {
-    "tag" => <GaugeLink tag={row.tag} service={row.service} to="/gauges/{row.tag}"/>
+    "tag" => <GaugeLink tag={row.tag} service={row.service} to={links.gauge(row.tag)}/>
     "system" => "{row.system}"
     "model" => "{row.model}"
     "months" => <div class="two-lines">
