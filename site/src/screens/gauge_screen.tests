@@ -1,5 +1,7 @@
+import json
 import test_tabs { css }
 import ../rules/examples { check_on, gauge_of, yearly }
+import ../rules/gauge { Gauge }
 import ./setup { open_with, rows, small_plant }
 
 with test_tabs
@@ -56,4 +58,13 @@ test "a gauge and its evidence can be opened, whatever its tag has that's specia
   tab.click(css("tbody .tag"))
   tab.reload()
   expect tab.texts(css("h1 .tag")) == [tag]
+}
+
+test "a check's form closes if another tab restores its gauge with more test points" {
+  gauge = gauge_of(yearly([0]))
+  tab = open_with([gauge], address: "/gauges/PI-1")
+  tab.click("Log a check")
+  restored = Gauge("PI-1", gauge.description, 1, :round_trip, 12)
+  tab.store_file("gauges/PI-1", json.encode(restored).bytes)
+  expect tab.count(css("dialog")) == 0 and tab.is_visible("No checks have been logged.")
 }
