@@ -1,7 +1,9 @@
 import json
 import test_tabs { css }
-import ../rules/examples { check_on, gauge_of, yearly }
+import ../rules/check { Check, Reading }
+import ../rules/examples { check_on, gauge_of, today, yearly }
 import ../rules/gauge { Gauge }
+import ../rules/history { Pattern }
 import ./setup { open_with, rows, small_plant }
 
 with test_tabs
@@ -67,4 +69,22 @@ test "a check's form closes if another tab restores its gauge with more test poi
   restored = Gauge("PI-1", gauge.description, 1, :round_trip, 12)
   tab.store_file("gauges/PI-1", json.encode(restored).bytes)
   expect tab.count(css("dialog")) == 0 and tab.is_visible("No checks have been logged.")
+}
+
+fn checked_once(pattern: Pattern) -> Gauge {
+  var gauge = Gauge("PI-1", gauge_of([]).description, 1, pattern, 12)
+  readings = List.filled(pattern.count, Reading { found: 0, left: 0 })
+  gauge.log(Check { day: today, readings }, today)
+  gauge
+}
+
+test "a screen shows a gauge that's restored with other test points just as a reload would" {
+  address = each("/gauges/PI-1", "/reviews/PI-1")
+  restored = checked_once(each(Pattern.three, Pattern.round_trip))
+  tab = open_with([checked_once(:five)], address: address)
+  tab.click(css(".segmented button:last-child"))
+  tab.store_file("gauges/PI-1", json.encode(restored).bytes)
+  shown = tab.screen()
+  tab.reload()
+  expect shown == tab.screen()
 }
