@@ -20,7 +20,8 @@ import ../words
 
 view GaugeScreen(tag: Text) at "/gauges/{tag}" in Layout {
   if plant.survey.find(links.name_in(tag)) is some(outlook) {
-    <Record outlook={outlook}/>
+    // A restore may change the test points, by which the chart and the forms keep their state.
+    <Record outlook={outlook} key={outlook.gauge.history.pattern.name}/>
   } else {
     <NotFound what="gauge"/>
   }
