@@ -31,4 +31,7 @@ claim never uses plant.approve except [decision_form.ask_to_approve]
 claim never uses archive.replace_all except [data_screen.restore]
 claim never uses archive.delete except [gauge_menu.ask_to_delete, plant.remove_sample]
 
+// A retired gauge has no due date, so nothing retires one on the side.
+claim never uses Gauge.set_retired except [plant.set_retired]
+
 view Missing() at else in Layout { <NotFound what="page"/> }

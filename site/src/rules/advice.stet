@@ -23,6 +23,8 @@ pub const grace_percent = 25
 pub type Advice = shorten(Months) | lengthen(Months) | keep | repair
 
 pub fn Advice.proposed(self) -> Months? {
+  claim if self is :shorten(months) | :lengthen(months) { result == months } else { result is none }
+
   match self {
     :shorten(months) | :lengthen(months) => months
     :keep | :repair => none

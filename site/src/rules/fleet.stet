@@ -132,6 +132,10 @@ fn earliest_exit(gauge: Gauge, rate: Percent?) -> Date? {
 pub fn Model.rate_for_advice(self) -> Percent { @high_rate else 0 }
 
 pub fn Outlook.timing(self, today: Date) -> Timing {
+  // A proposal that's waiting neither excuses a late check nor makes one late.
+  claim (result == :overdue)
+    == (@gauge.due() is some(due) and due.day_number() < today.day_number())
+
   if @gauge.is_retired { return :retired }
   days = time.days_between(today, @gauge.due() else return :never_checked)
   if days < 0 { :overdue } else if days <= soon_days { :due_soon } else { :later }

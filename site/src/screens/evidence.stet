@@ -45,6 +45,7 @@ view Sheet(outlook: Outlook) {
     // A reason that was typed for one proposal mustn't be signed for another.
     <DecisionForm outlook={outlook} key="{findings.headline(outlook)} {@gauge.decisions.size}"/>
   </div>
+
   // A restore may change the test points, and the chart keeps the one that was chosen.
   <DriftChart outlook={outlook} key={@gauge.history.pattern.name}/>
   <AmongPeers model={outlook.model} tag={@gauge.tag}/>

@@ -34,6 +34,7 @@ fn row_of(outlook: Outlook, today: Date) -> Row {
   // A proposal is shown beside the interval and the due date that are in force, and not as them.
   claim result.tag == outlook.gauge.tag and result.proposed == outlook.waiting_proposal()
   claim result.months == outlook.gauge.months() and result.due == outlook.gauge.due()
+  claim result.timing == outlook.timing(today)
 
   gauge = outlook.gauge
   Row {
