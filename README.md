@@ -35,11 +35,28 @@ The brief leaves these open, so an engineer should confirm the answers before re
 - **What is enough evidence?** The method below draws straight lines. It isn't a statistical
   tolerance analysis, and follows no standard.
 - **Who may approve?** Anyone who types a name and a reason. With no server, nobody's identity is
-  checked, and nor is the truth of a backup.
+  checked, and nor is the truth of a backup. One that's edited by hand can set any interval, even
+  with an approval that has no name.
 - **Does a mistyped failure count?** Once it's corrected or struck out, it doesn't. The first entry
   is kept, and the evidence warns the reviewer of it.
-- **Should every failure go to an engineer?** Three kinds, which are listed below, lead to no
-  proposal, and so aren't in the review list. The gauge's checks and its evidence still show them.
+- **Should every failure go to an engineer?** Only one at the latest check calls for a proposal by
+  itself, and three kinds of those, which are listed below, don't. So a good recheck can take a
+  failure off the review list before anyone has seen it. And a longer interval can stand, with
+  nothing proposed, when a correction shows that an earlier check had failed. The gauge's checks and
+  its evidence still show them all.
+- **Does being *left* out of tolerance count as a failure?** Here only what's *found* does. If a
+  gauge is left out and next found just in, it can be proposed for a longer interval at once.
+- **Do rechecks, or old checks, count as evidence?** Here they do. One year's run and two rechecks
+  in the same week make the four checks for a longer interval, and a gauge that's years overdue can
+  be proposed for one.
+- **How is a repair on the day of a failure logged?** A gauge has one check a day, so its first
+  readings go under Found and its last under Left. Correcting the check to the later readings would
+  make the failure stop counting. Nor is there a way to say that a gauge was replaced, and an import
+  doesn't mind if a tag's rows name different models.
+- **Should retiring, deleting or restoring need a signature?** Each can change a due date, and none
+  leaves a record. Retiring doesn't even ask, though it can be undone.
+- **Should an export include the sample?** It does, to serve as a template. If those rows are
+  imported once the sample has gone, they become real gauges, to be deleted one at a time.
 
 ## The rules, and what's proved
 
@@ -52,8 +69,9 @@ The rules are in site/src/rules. These are proved for every input:
   approved for one. That holds of the advice that the screens are given, and of the rows of the
   schedule and the review list.
 - **Proposals change no due date until someone records an approval.** A gauge in service is due one
-  interval after its latest check, and that's the date in its row of the schedule. Nothing that's
-  done to a gauge changes that interval, except an approval with a name on it.
+  interval after its latest check, and that's the date in its row of the schedule. It's overdue just
+  when that date has passed. Nothing that's done to a gauge changes that interval, except an
+  approval with a name on it.
 - **Nothing goes from a gauge's record.** Logging adds just that check, striking out moves just that
   check to the struck entries, and correcting does both. A decision is added after the earlier ones.
   Nothing else touches the checks, the struck entries or the decisions, and a change that's refused
@@ -65,7 +83,10 @@ The rules are in site/src/rules. These are proved for every input:
   present one.
 - A gauge would stay in tolerance through the interval that it's proposed for or told to keep, if
   each test point kept the rate of its latest run. That leaves out an interval of one month, a
-  retired gauge, and one that hasn't had two checks.
+  retired gauge, and one that hasn't had two checks. It rates a run of under 30 days as if it took
+  30, and counts a month as a twelfth of 365 days. Due dates go by the calendar, and can be up to
+  three days later, so a gauge with nothing to spare may be told to keep its interval and be at
+  risk.
 - A gauge in service is flagged for repair just when its latest check *left* it out of tolerance.
 - If that check only *found* it out, it's proposed for a shorter interval, except in three cases:
   - It was the gauge's first check.
@@ -81,7 +102,8 @@ added later too, since only site/src/archive.stet may write a gauge.
 - Every save keeps the gauge's tolerance, decisions and struck entries, and each of its checks is
   kept or struck out. Nothing is saved over a gauge that can't be read.
 - No save changes an interval, except by way of the engineer's form, after a yes to its question.
-  If the gauge has changed since the question was asked, no approval is saved.
+  An approval is saved only if the gauge is still as that form was given it, and a description only
+  over the one that its form started from.
 - Restoring a backup, deleting a gauge and removing the sample are outside those two rules, and each
   needs a yes first. So a person can still change an interval without an approval, by restoring a
   backup, or by deleting a gauge and adding it again. The sample comes with made-up approvals.
@@ -91,21 +113,25 @@ added later too, since only site/src/archive.stet may write a gauge.
 - They reach the values that a screen is given, and not its words, markup or charts.
 - They don't say that a form passes on what was typed, or that a change is saved at all.
 - A save is compared with what this tab has read. Open tabs follow each other's changes, but if two
-  save the same gauge in the same instant, the browser keeps only the later save.
+  save the same gauge in the same instant, the browser keeps only the later save. A gauge that the
+  browser wouldn't let this tab read at all could be saved over, too. The page warns of that
+  refusal.
 - They don't say that a longer interval is ever proposed, or that a model's rate is right.
 - Most say nothing of a call that panics.
 
 ## What's checked as the page runs
 
-A saved gauge or a backup is refused as it's read if its checks are out of order, a test point has no
-reading, or a number is out of range. A gauge that's added, by hand or with the sample, is checked
-for a tag that's already taken.
+A saved gauge or a backup is refused as it's read if its checks are out of order, a test point has
+no reading, or a number is out of range. So is a whole backup, if a check in it is dated after today
+on this device. A saved gauge that can't be read is named on every screen and left out of backups,
+and only a backup that has its tag replaces it. A gauge that's added, by hand or with the sample, is
+checked for a tag that's already taken.
 
 ## What's only tested
 
 The rest is only tested: the method below, the forms, all that the screens draw, what the browser
-stores, and the files' formats. The advice and the due date are also compared with a plain version of
-the method, over generated lives of a gauge.
+stores, and the files' formats. The advice and the due date are also compared with a plain version
+of the method, over generated lives of a gauge.
 
 - **A run's rate** is the yearly drift of the test point that moved most, rounded up. A run of under
   30 days is rated as if it took 30. An error exactly at the limit is in tolerance.
@@ -122,8 +148,11 @@ the method, over generated lives of a gauge.
   last the new interval and a quarter more, at the faster of its own rate and its model's.
 - **A declined proposal** waits again once a check of the gauge is logged, corrected or struck out.
 - **A gauge has one check a day at most,** dated from 1950 to today.
-- **A form asks** before Escape, a link, Back or a reload throws away what was typed in it.
-- **An import** names every bad line, and skips checks that the log has already had.
+- **A form asks** before Escape, a link, Back or a reload throws away what was typed in it. It's
+  still cleared if another tab deletes its gauge or restores it with other test points, and the
+  engineer's is if the proposal changes or another tab decides it.
+- **An import** counts the bad lines and names the first ten, but stops at a row that isn't CSV. It
+  skips checks that the log has already had.
 - **A change is called saved** only once the browser has stored it. If the browser refuses, as when
   its storage is full, the change shows in that tab under a warning, and a reload loses it. Until
   then a backup includes it, and the next change tries to save it again. But if another tab has
@@ -131,9 +160,9 @@ the method, over generated lives of a gauge.
 
 ## Stet's parts
 
-The page uses the starter's look, data_table for every table, uploads, icons, and the dialog, toasts,
-tabs, menus, tooltips and combobox widgets. Stet has no part for charts here, so those are drawn in
-site/src/charts. These parts were left out:
+The page uses the starter's look, data_table for every table, uploads, icons, and the dialog,
+toasts, tabs, menus, tooltips and combobox widgets. Stet has no part for charts here, so those are
+drawn in site/src/charts. These parts were left out:
 
 - data_table's grid, for entering readings. They're one form that's saved whole, in which Tab has to
   go down the "Found" column first.

@@ -8,7 +8,8 @@ Backup is Json { is_saved = true }
 
 pub fn write(gauges: [Gauge]) -> Text { json.encode(Backup { gauges }) }
 
-// Returns none unless this page could have written the text by today.
+// Returns none unless the text is a log that the page can show, with no check after today. Its
+// decisions are taken on trust.
 pub fn read(text: Str, today: Date) -> List<Gauge>? {
   gauges = (try json.try_decode<Backup>(text)).gauges
   if Set.of(gauges.map(gauge => gauge.tag)).size != gauges.size { return none }
