@@ -26,37 +26,43 @@ A first visit opens on a made-up plant of 216 gauges. **Start your own log** rem
 Errors and tolerances are in percent of span, to two decimals, at 3, 5 or 9 test points. A *run* is
 the time from one check to the next.
 
-## Open questions
+## Failures
 
-The brief leaves these open, so an engineer should confirm the answers before relying on the page.
+A *failure* is a check that found or left its gauge out of tolerance. It's *recent* if it's one of
+the gauge's last three checks, or is in the two years up to the latest. So only later checks age a
+failure, and waiting doesn't.
 
-- **What is "recently"?** Here it's any of the last three checks, or any check in the two years up
-  to the latest. So only good checks clear a failure, and waiting doesn't.
-- **What is enough evidence?** The method below draws straight lines. It isn't a statistical
-  tolerance analysis, and follows no standard.
-- **Who may approve?** Anyone who types a name and a reason. With no server, nobody's identity is
-  checked, and nor is the truth of a backup. One that's edited by hand can set any interval, even
-  with an approval that has no name.
-- **Does a mistyped failure count?** Once it's corrected or struck out, it doesn't. The first entry
-  is kept, and the evidence warns the reviewer of it.
-- **Should every failure go to an engineer?** Only one at the latest check calls for a proposal by
-  itself, and three kinds of those, which are listed below, don't. So a good recheck can take a
-  failure off the review list before anyone has seen it. And a longer interval can stand, with
-  nothing proposed, when a correction shows that an earlier check had failed. The gauge's checks and
-  its evidence still show them all.
-- **Does being *left* out of tolerance count as a failure?** Here only what's *found* does. If a
-  gauge is left out and next found just in, it can be proposed for a longer interval at once.
-- **Do rechecks, or old checks, count as evidence?** Here they do. One year's run and two rechecks
-  in the same week make the four checks for a longer interval, and a gauge that's years overdue can
-  be proposed for one.
-- **How is a repair on the day of a failure logged?** A gauge has one check a day, so its first
-  readings go under Found and its last under Left. Correcting the check to the later readings would
-  make the failure stop counting. Nor is there a way to say that a gauge was replaced, and an import
-  doesn't mind if a tag's rows name different models.
-- **Should retiring, deleting or restoring need a signature?** Each can change a due date, and none
-  leaves a record. Retiring doesn't even ask, though it can be undone.
-- **Should an export include the sample?** It does, to serve as a template. If those rows are
-  imported once the sample has gone, they become real gauges, to be deleted one at a time.
+- Each recent failure waits in Reviews until an engineer signs for it, even on a retired gauge. The
+  gauge's screen and its row in the schedule say so.
+- An engineer signs for all of a gauge's waiting failures at once, on its sheet of evidence, with a
+  name and a reason. That changes no interval, due date or proposal. Approving or declining an
+  interval signs for them too.
+- A signature covers only the entries that were waiting on the sheet. One that's logged, imported
+  or corrected afterwards waits, whatever its date, and even if only its note was corrected.
+- Earlier versions saved no list of failures with a decision. Such a decision covers the latest
+  check that it went by. It covers earlier ones too, so long as no check up to that day has been
+  added, moved or struck out. It never covers an entry that has been corrected since, and covers
+  nothing if it has no name.
+
+## Limits
+
+- **The evidence is drawn in straight lines.** It isn't a statistical tolerance analysis, and
+  follows no standard.
+- **Anyone who types a name and a reason can sign.** With no server, nobody's identity is checked,
+  and nor is the truth of a backup. One that's edited by hand can set any interval, or sign for any
+  failure.
+- **Retiring, deleting and restoring need a yes, and no signature.** Each can change a due date, and
+  none leaves a record. Deleting a gauge takes its waiting failures with it, and so can a restore.
+- **A mistyped failure stops counting,** and stops waiting, once it's corrected or struck out. The
+  first entry is kept, and the evidence warns the reviewer of it.
+- **A failure that's no longer recent doesn't wait,** even if nobody signed for it.
+- **A longer interval that was approved stands** when a correction shows that an earlier check had
+  failed. The failure waits, and the engineer may shorten the interval.
+- **A gauge has one check a day.** For a repair on the day of a failure, the first readings go under
+  Found and the last under Left. Correcting the check to the later readings would make the failure
+  stop counting.
+- **Nothing says that a gauge was replaced,** and an import doesn't mind if a tag's rows name
+  different models.
 
 ## The rules, and what's proved
 
