@@ -1,5 +1,5 @@
 import ./check { Deviation }
-import ./examples { check_on, date, gauge_of, signed, today, yearly, zeroed }
+import ./examples { check_on, date, gauge_of, once_left_out, signed, today, yearly, zeroed }
 
 test "a steady gauge is proposed for the next longer interval, once it has three runs" {
   expect advise(gauge_of(yearly([0, 0.1, 0.1, 0.1])), 0.1) == :lengthen(18)
@@ -30,6 +30,12 @@ test "a failure is recent until three good checks follow, however long ago it wa
   checks = [zeroed("2010-01-01", 1.2), zeroed("2015-01-01", 0), zeroed("2020-01-01", 0)]
   expect recent_failure(gauge_of(checks)) == date("2010-01-01")
   expect recent_failure(gauge_of(checks + [zeroed("2021-01-01", 0)])) is none
+}
+
+test "a gauge that was left out of tolerance, and next found just in, isn't lengthened" {
+  var gauge = gauge_of(once_left_out())
+  expect advise(gauge, 0.07) == :keep
+  expect gauge.approve(18, signed("Eve"), 0.07) fails :not_proposed
 }
 
 test "yearly checks are no evidence for going beyond two years" {

@@ -44,6 +44,16 @@ pub fn gauge_of(
   made
 }
 
+// It was left out of tolerance in 2025, and found just inside it a year later.
+pub fn once_left_out() -> List<Check> {
+  [
+    check_on("2023-06-01", [0, 0, 0.1], [0, 0, 0.9]),
+    check_on("2024-06-01", [0, 0, 0.95], [0, 0, 0.95]),
+    check_on("2025-06-01", [0, 0, 0.98], [0, 0, 1.05]),
+    zeroed("2026-06-01", 0.98),
+  ]
+}
+
 // A check on each June 1 up to 2026, which finds these errors in turn.
 pub fn yearly(found: [Deviation]) -> List<Check> {
   List.filled_by(found.size, i => zeroed("{2027 - found.size + i}-06-01", found[i]))
