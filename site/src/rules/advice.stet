@@ -38,7 +38,7 @@ pub type Condition = in_tolerance | enough_runs | interval_tried | room_to_drift
 pub fn advise(gauge: Gauge, model_rate: Percent) -> Advice {
   spec checks = gauge.history.checks
 
-  // A gauge recently found out of tolerance is never proposed for a longer interval.
+  // A gauge recently found or left out of tolerance is never proposed for a longer interval.
   claim if result.proposed() is some(months) and months > gauge.months() {
     has_clean_recent_record(gauge)
   }

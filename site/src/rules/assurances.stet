@@ -4,14 +4,17 @@ import ./check { Percent }
 import ./gauge { Gauge, Months }
 import ./projection
 
-// None of the last three checks found any point out of tolerance, and nor did any check in the two
-// years before the latest. This shares no code and no constant with the functions that it judges.
+// None of the last three checks found or left any point out of tolerance, and nor did any check in
+// the two years before the latest. This shares no code or constant with the functions it judges.
 pub spec fn has_clean_recent_record(gauge: Gauge) -> Bool {
   checks = gauge.history.checks
   every i, check in checks {
     if i >= checks.size - 3
         or checks[checks.size - 1].day.day_number() - check.day.day_number() <= 731 {
-      every reading in check.readings { reading.found.units.abs() <= gauge.tolerance.units }
+      every reading in check.readings {
+        reading.found.units.abs() <= gauge.tolerance.units
+          and reading.left.units.abs() <= gauge.tolerance.units
+      }
     }
   }
 }

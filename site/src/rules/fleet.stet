@@ -151,7 +151,7 @@ pub fn Outlook.health(self, today: Date) -> Health {
 }
 
 pub fn Outlook.waiting_proposal(self) -> Months? {
-  // A gauge recently found out of tolerance is never listed for a longer interval.
+  // A gauge recently found or left out of tolerance is never listed for a longer interval.
   claim if result is some(months) and months > @gauge.months() { has_clean_recent_record(@gauge) }
 
   // It's just what is advised, unless that was declined, with nothing logged or struck out since.

@@ -26,7 +26,8 @@ data Plain {
   is_retired: Bool = false,
 }
 
-fn Visit.has_failed(self) -> Bool { Int(@found).abs() > tolerance }
+fn Visit.was_found_out(self) -> Bool { Int(@found).abs() > tolerance }
+fn Visit.has_failed(self) -> Bool { @was_found_out() or Int(@left).abs() > tolerance }
 
 fn gap(from: Visit, to: Visit) -> Int { time.days_between(from.day, to.day) }
 
@@ -64,8 +65,8 @@ fn Plain.advice(self) -> Advice {
   is_answered = @approval?.was_shorter == true
     and @approval?.latest_visit is some(seen)
     and seen.day == last.day
-    and seen.has_failed()
-  if @months > 1 and (rate * @months > margin * 12 or (last.has_failed() and not is_answered)) {
+    and seen.was_found_out()
+  if @months > 1 and (rate * @months > margin * 12 or (last.was_found_out() and not is_answered)) {
     return :shorten(steps.last_where(step => step < @months and rate * step <= margin * 12) else 1)
   }
 
