@@ -58,7 +58,17 @@ fn starting_error(gauge: Gauge) -> Text {
   "It was left with an error of up to {last.worst_left()}%."
 }
 
-table title(condition: Condition, is_met: Bool) -> Str {
+fn title(gauge: Gauge, condition: Condition, is_met: Bool) -> Text {
+  if condition == :in_tolerance
+      and advice.recent_failure(gauge) is some(failure)
+      and not failure.was_found_out(gauge.tolerance) {
+    return "It was recently left out of tolerance"
+  }
+
+  usual_title(condition, is_met)
+}
+
+table usual_title(condition: Condition, is_met: Bool) -> Str {
   :in_tolerance   | true  => "It has had no recent failure"
   :in_tolerance   | false => "It was recently found out of tolerance"
   :enough_runs    | true  => "It has enough history"
@@ -79,12 +89,12 @@ fn for_lengthening(outlook: Outlook, condition: Condition) -> Finding {
     :room_to_drift => room_detail(outlook)
   }
 
-  Finding { title: title(condition, is_good), detail, is_good }
+  Finding { title: title(gauge, condition, is_good), detail, is_good }
 }
 
 fn failure_detail(gauge: Gauge) -> Text {
-  if advice.recent_failure(gauge) is some(day) {
-    "That was on {words.day(day)}. It takes three good checks, over more than two years, to clear."
+  if advice.recent_failure(gauge) is some(failure) {
+    "That was on {words.day(failure.day)}. It takes three good checks, over more than two years, to clear."
   } else {
     "There was none at its last three checks, or in the two years up to the latest."
   }

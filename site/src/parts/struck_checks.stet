@@ -17,7 +17,7 @@ pub view StruckChecks(gauge: Gauge) {
             <del>"{words.day(check.day)}: found {found}; left {left}"</del>
             <small>"{signature.name}, {words.day(signature.day)}: {signature.reason}"</small>
           </div>
-          if check.was_found_out(gauge.tolerance) {
+          if check.has_failed(gauge.tolerance) {
             <span class="badge warning">"Showed a failure"</span>
           }
         </li>

@@ -1,6 +1,6 @@
 // What a gauge's record says about its interval. Advice is worked out afresh from the record, and
 // is never saved, so it can't outlive the evidence for it.
-import time { Date }
+import time
 import ./assurances {
   has_clean_recent_record, is_shortened_for_latest_failure, rate_means_lasting,
   would_last_at_latest_pace,
@@ -100,16 +100,17 @@ pub fn meets(gauge: Gauge, condition: Condition, model_rate: Percent) -> Bool {
   }
 }
 
-// The latest day on which a recent check found the gauge out of tolerance. Time is counted back
-// from the latest check and not from today, so only good checks clear a failure, and waiting can't.
-pub fn recent_failure(gauge: Gauge) -> Date? {
+// The latest of the recent checks that found or left the gauge out of tolerance. Time is counted
+// back from the latest check and not from today, so only good checks clear a failure, and waiting
+// can't.
+pub fn recent_failure(gauge: Gauge) -> Check? {
   claim (result is none) == has_clean_recent_record(gauge)
 
   checks = gauge.history.checks
-  place = try checks.find_last_where(check => check.was_found_out(gauge.tolerance))
+  place = try checks.find_last_where(check => check.has_failed(gauge.tolerance))
   days_since = time.days_between(checks[place].day, checks[checks.size - 1].day)
   if place >= checks.size - recent_checks or days_since <= recent_days {
-    checks[place].day
+    checks[place]
   } else {
     none
   }

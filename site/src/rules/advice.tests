@@ -28,7 +28,7 @@ test "a failure blocks a longer interval for two years, however many good checks
 
 test "a failure is recent until three good checks follow, however long ago it was" {
   checks = [zeroed("2010-01-01", 1.2), zeroed("2015-01-01", 0), zeroed("2020-01-01", 0)]
-  expect recent_failure(gauge_of(checks)) == date("2010-01-01")
+  expect recent_failure(gauge_of(checks))?.day == date("2010-01-01")
   expect recent_failure(gauge_of(checks + [zeroed("2021-01-01", 0)])) is none
 }
 

@@ -30,6 +30,11 @@ pub fn Check.was_left_out(self, tolerance: Tolerance) -> Bool {
   @readings.any(reading => is_outside(reading.left, tolerance))
 }
 
+// Either way, the plant may have relied on wrong readings.
+pub fn Check.has_failed(self, tolerance: Tolerance) -> Bool {
+  @was_found_out(tolerance) or @was_left_out(tolerance)
+}
+
 // The size of the largest error that the gauge was left with, in either direction.
 pub fn Check.worst_left(self) -> Percent { largest(@readings.map(reading => reading.left)).abs() }
 

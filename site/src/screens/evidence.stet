@@ -84,7 +84,7 @@ view Case(outlook: Outlook) {
         </li>
       }
     </ul>
-    if @gauge.struck.any(struck => struck.check.was_found_out(@gauge.tolerance)) {
+    if @gauge.struck.any(struck => struck.check.has_failed(@gauge.tolerance)) {
       <p class="alert warning">
         "An entry that showed a failure was corrected or struck out. It's listed below."
       </p>

@@ -1,5 +1,5 @@
 import test_tabs { css }
-import ../rules/examples { check_on, gauge_of, signed, yearly, zeroed }
+import ../rules/examples { check_on, gauge_of, once_left_out, signed, yearly, zeroed }
 import ./setup { open_with, sign_as, small_plant }
 
 with test_tabs
@@ -42,6 +42,23 @@ test "a recent failure is named, and correcting it away doesn't hide it from the
   after = open_with([gauge], address: "/reviews/PI-1", browser: "other")
   expect after.is_visible("Lengthen the interval from 12 to 18 months")
   expect after.has_text(css(".case .alert"), "An entry that showed a failure")
+}
+
+test "so is a check that only left the gauge out of tolerance" {
+  var gauge = gauge_of(once_left_out())
+  before = open_with([gauge], address: "/reviews/PI-1")
+  expect before.is_visible("Keep the interval at 12 months")
+  expect before.texts(css(".findings li:not(.good)")) == [
+    "It was recently left out of tolerance That was on Jun 1, 2025. "
+      + "It takes three good checks, over more than two years, to clear.",
+  ]
+
+  mended = check_on("2025-06-01", [0, 0, 0.98], [0, 0, 0.95])
+  gauge.correct(once_left_out()[2], mended, signed("Bo"))
+  after = open_with([gauge], address: "/reviews/PI-1", browser: "other")
+  expect after.is_visible("Lengthen the interval from 12 to 18 months")
+  expect after.has_text(css(".case .alert"), "An entry that showed a failure")
+  expect after.texts(css(".struck .badge")) == ["Showed a failure"]
 }
 
 test "a gauge's average rate, its fastest and its model's are never mixed up" {
