@@ -38,6 +38,13 @@ test "a gauge that was left out of tolerance, and next found just in, isn't leng
   expect gauge.approve(18, signed("Eve"), 0.07) fails :not_proposed
 }
 
+test "a run counts toward the three that are needed only if it lasted 21 days" {
+  for (day, expected) in [("2026-07-12", Advice.keep), ("2026-07-13", Advice.lengthen(18))] {
+    checks = yearly([0, 0.1]) + [zeroed("2026-06-22", 0), zeroed(day, 0)]
+    expect advise(gauge_of(checks), 0.1) == expected
+  }
+}
+
 test "yearly checks are no evidence for going beyond two years" {
   expect advise(gauge_of(yearly([0, 0, 0, 0]), months: 24), 0) == :keep
 }
