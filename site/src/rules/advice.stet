@@ -2,7 +2,7 @@
 // is never saved, so it can't outlive the evidence for it.
 import time
 import ./assurances {
-  has_clean_recent_record, is_shortened_for_latest_failure, rate_means_lasting,
+  has_clean_recent_record, has_three_long_runs, is_shortened_for_latest_failure, rate_means_lasting,
   would_last_at_latest_pace,
 }
 import ./check { Check, Percent }
@@ -45,7 +45,7 @@ pub fn advise(gauge: Gauge, model_rate: Percent) -> Advice {
 
   claim if result is :shorten(months) { months < gauge.months() }
   claim if result is :lengthen(months) { gauge.months() < months <= 2 * gauge.months() }
-  claim if result is :lengthen(_) { checks.size >= 4 }
+  claim if result is :lengthen(_) { checks.size >= 4 and has_three_long_runs(gauge) }
 
   // Somebody has been to the gauge since its interval was last changed.
   claim if result is :lengthen(_) and gauge.last_approval() is some(approval) {

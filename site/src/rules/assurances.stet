@@ -19,6 +19,13 @@ pub spec fn has_clean_recent_record(gauge: Gauge) -> Bool {
   }
 }
 
+// Three times or more, 21 days or more went by between one check and the next.
+pub spec fn has_three_long_runs(gauge: Gauge) -> Bool {
+  checks = gauge.history.checks
+  range_list(0, checks.size - 1)
+    .count(i => checks[i + 1].day.day_number() - checks[i].day.day_number() >= 21) >= 3
+}
+
 // At every test point, the latest drift, kept up for this many months, fits in the margin that was
 // left. Both sides are multiplied out, so nothing is rounded.
 pub spec fn would_last_at_latest_pace(gauge: Gauge, months: Months) -> Bool {

@@ -77,7 +77,8 @@ fn Plain.advice(self) -> Advice {
   longer = steps.first_where(step => step > @months) else return :keep
   is_tried = not is_just_approved and recent.any(run => run.0 >= @months * 365 * 9 / 120)
   has_room = max(rate, @model_rate()) * longer * 5 <= margin * 12 * 4
-  if @visits.size >= 4 and is_tried and has_room { :lengthen(longer) } else { :keep }
+  has_history = runs.count(run => run.0 >= 21) >= 3
+  if has_history and is_tried and has_room { :lengthen(longer) } else { :keep }
 }
 
 fn Plain.waiting(self) -> Months? {
@@ -97,6 +98,8 @@ table Outcome | found: i8 | left: i8 {
 
 table Wait     | days: Int {
   week         | 7
+  twenty_days  | 20
+  three_weeks  | 21
   half_year    | 182
   year         | 365
   two_years    | 731
