@@ -85,8 +85,8 @@ The rules are in site/src/rules. These are proved for every input:
 - **An import only adds gauges and checks,** and adds none if it reports a problem. A gauge that's
   already there keeps its description, tolerance, interval, checks, struck entries and decisions.
 - An interval can always be shortened, but can be lengthened only as far as is proposed. A longer
-  one needs four checks, with one dated on or after any earlier approval, and is at most twice the
-  present one.
+  one needs three runs of 21 days or more, and a check dated on or after any earlier approval. It's
+  at most twice the present one.
 - A gauge would stay in tolerance through the interval that it's proposed for or told to keep, if
   each test point kept the rate of its latest run. That leaves out an interval of one month, a
   retired gauge, and one that hasn't had two checks. It rates a run of under 30 days as if it took

@@ -1,6 +1,5 @@
 // The case for a gauge's interval, in sentences whose figures an engineer can check by hand.
 import ./rules/advice { Condition }
-import ./rules/drift
 import ./rules/fleet { Outlook }
 import ./rules/gauge { Gauge, Months }
 import ./rules/projection
@@ -101,8 +100,8 @@ fn failure_detail(gauge: Gauge) -> Text {
 }
 
 fn runs_detail(gauge: Gauge) -> Text {
-  runs = drift.runs(gauge.history).size.with_noun("run", "runs")
-  "Drift has been measured over {runs}, and {advice.least_runs} are needed."
+  runs = advice.counted_runs(gauge).with_noun("run", "runs")
+  "Drift has been measured over {runs} of {advice.least_run_days} days or more, and {advice.least_runs} are needed."
 }
 
 fn trial_detail(gauge: Gauge) -> Text {

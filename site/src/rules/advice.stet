@@ -17,6 +17,9 @@ pub const recent_checks = 3
 pub const recent_days = 731
 pub const least_runs = 3
 
+// A quicker recheck says too little about drift to count as one of those runs.
+pub const least_run_days = 21
+
 // A longer interval has to leave room for a check that's this much late.
 pub const grace_percent = 25
 
@@ -94,7 +97,7 @@ pub fn advise(gauge: Gauge, model_rate: Percent) -> Advice {
 pub fn meets(gauge: Gauge, condition: Condition, model_rate: Percent) -> Bool {
   match condition {
     :in_tolerance => recent_failure(gauge) is none
-    :enough_runs => gauge.history.checks.size > least_runs
+    :enough_runs => counted_runs(gauge) >= least_runs
     :interval_tried => has_tried_interval(gauge)
     :room_to_drift => error_if_longer(gauge, model_rate) is some(error) and error <= gauge.tolerance
   }
@@ -114,6 +117,12 @@ pub fn recent_failure(gauge: Gauge) -> Check? {
   } else {
     none
   }
+}
+
+pub fn counted_runs(gauge: Gauge) -> Size {
+  claim (result >= 3) == has_three_long_runs(gauge)
+
+  drift.runs(gauge.history).count(run => run.days() >= least_run_days)
 }
 
 // Checks are often made a little early, so nine tenths of the interval counts as all of it.

@@ -13,10 +13,18 @@ test "the case for a longer interval shows its working" {
   )
   expect tab.count(css(".findings .good")) == 4
   expect tab.texts(css(".findings p"))[1..] == [
-    "Drift has been measured over 3 runs, and 3 are needed.",
+    "Drift has been measured over 3 runs of 21 days or more, and 3 are needed.",
     "Its longest recent run was 366 days, and 328 are needed.",
     "It was left with an error of up to 0.00%. At the faster of its own 0.20%/yr and its model's "
       + "0.20%/yr, over 18 months plus 25% for a late check, that grows to 0.38%.",
+  ]
+}
+
+test "a quick recheck isn't counted in the history" {
+  gauge = gauge_of(yearly([0, 0.1]) + [zeroed("2026-06-22", 0), zeroed("2026-07-12", 0)])
+  expect open_with([gauge], address: "/reviews/PI-1").texts(css(".findings li:not(.good)")) == [
+    "It has too little history "
+      + "Drift has been measured over 2 runs of 21 days or more, and 3 are needed.",
   ]
 }
 
