@@ -1,4 +1,5 @@
-import test_tabs { BrowserTab, css, open_tab, role }
+import test_tabs { BrowserTab, css, open_tab, role, wait }
+import ../rules/examples { gauge_of, steady_on }
 import ../screens/setup { open_with, sign_as, small_plant, type_errors }
 
 with test_tabs
@@ -106,4 +107,39 @@ test "a reason that has been typed isn't lost by following a link in the evidenc
   sign_as(tab, "Eve")
   tab.click("Acme")
   expect tab.address() == "/reviews/PI-1" and tab.value("Reason") == "Reviewed"
+}
+
+test "an overdue gauge can't be given a longer interval until it has been checked" {
+  tab = open_with([gauge_of(steady_on("02-01"))], address: "/gauges/PI-1")
+  expect tab.is_visible("28 days overdue") and tab.is_visible("Keep the interval at 12 months")
+  tab.click("See the evidence")
+  expect tab.attribute(css("option:last-child"), "value") == "9"
+  expect tab.texts(css(".findings li:not(.good)"))
+    == ["It's overdue It was due on Feb 1, 2027, and has to be checked first."]
+
+  tab.back()
+  tab.click("Log a check")
+  type_errors(tab, "Found", ["0", "0", "0.1"])
+  type_errors(tab, "Left", ["0", "0", "0"])
+  tab.click("Save check")
+  expect tab.is_visible("Lengthen the interval from 12 to 18 months")
+}
+
+test "a gauge that's due today is proposed for a longer interval, but not tomorrow" {
+  tab = open_with([gauge_of(steady_on("03-01"))], address: "/reviews/PI-1")
+  expect tab.is_visible("Lengthen the interval from 12 to 18 months")
+  wait(16h)
+  expect tab.is_visible("Keep the interval at 12 months")
+  tab.click("Reviews")
+  expect tab.is_visible("No proposal is waiting.")
+}
+
+test "a longer interval is refused if the gauge falls overdue while the question is open" {
+  tab = open_with([gauge_of(steady_on("03-01"))], address: "/reviews/PI-1")
+  sign_as(tab, "Eve")
+  tab.click("Approve")
+  wait(16h)
+  tab.click("Record approval")
+  expect tab.has_text(css(".toast"), "no longer proposed")
+  expect due_date(tab, "PI-1") == "Mar 1, 2027"
 }
