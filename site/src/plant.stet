@@ -4,6 +4,7 @@ import storage
 import time { Date }
 import ./archive
 import ./files/spreadsheet { Import }
+import ./rules/assurances { is_on_time }
 import ./rules/check { Check, Percent }
 import ./rules/fleet { Outlook }
 import ./rules/gauge { Description, Gauge, Months, Signature }
@@ -128,6 +129,11 @@ pub fn approve(reviewed: Outlook, months: Months, signature: Signature) {
   claim before archive.save_approved(saved_tag, approved) {
     saved.get(saved_tag) == reviewed.gauge
       and approved.last_approval()?.grounds.model_rate == reviewed.model.rate_for_advice()
+  }
+
+  // It never makes a missed check vanish, however long its question was open.
+  claim before archive.save_approved(_, approved) {
+    approved.months() <= reviewed.gauge.months() or is_on_time(reviewed.gauge, @today)
   }
 
   tag = reviewed.gauge.tag

@@ -1,5 +1,6 @@
 // What the advice about a gauge's interval promises, in terms of its raw record. These are used
 // only in claims and proofs, and never run.
+import time { Date }
 import ./check { Percent }
 import ./gauge { Gauge, Months }
 import ./projection
@@ -19,11 +20,18 @@ pub spec fn has_clean_recent_record(gauge: Gauge) -> Bool {
   }
 }
 
+// The gauge's due date isn't before this day.
+pub spec fn is_on_time(gauge: Gauge, today: Date) -> Bool {
+  due = gauge.due() else return true
+  due.day_number() >= today.day_number()
+}
+
 // Three times or more, 21 days or more went by between one check and the next.
 pub spec fn has_three_long_runs(gauge: Gauge) -> Bool {
   checks = gauge.history.checks
   range_list(0, checks.size - 1)
-    .count(i => checks[i + 1].day.day_number() - checks[i].day.day_number() >= 21) >= 3
+      .count(i => checks[i + 1].day.day_number() - checks[i].day.day_number() >= 21)
+    >= 3
 }
 
 // At every test point, the latest drift, kept up for this many months, fits in the margin that was

@@ -55,7 +55,9 @@ pub fn once_left_out() -> List<Check> {
 }
 
 // Four good checks, on this day of each year from 2023 to 2026, as in "02-01".
-pub fn steady_on(day: Str) -> List<Check> { List.filled_by(4, i => zeroed("{2023 + i}-{day}", 0.1)) }
+pub fn steady_on(day: Str) -> List<Check> {
+  List.filled_by(4, i => zeroed("{2023 + i}-{day}", 0.1))
+}
 
 // A check on each June 1 up to 2026, which finds these errors in turn.
 pub fn yearly(found: [Deviation]) -> List<Check> {

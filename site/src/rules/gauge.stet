@@ -200,6 +200,7 @@ pub fn Gauge.approve(edit self, months: Months, signature: Signature, model_rate
 
   claim if succeeds { adds_decision(was, self, :approved, months, signature) }
   claim if @months() > was.months() { assurances.has_clean_recent_record(was) }
+  claim if @months() > was.months() { assurances.is_on_time(was, signature.day) }
 
   if signature.name.is_blank() { fail DecisionRefusal.unsigned }
   if months == @months() { fail DecisionRefusal.unchanged }

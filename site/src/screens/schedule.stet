@@ -35,6 +35,7 @@ fn row_of(outlook: Outlook, today: Date) -> Row {
   claim result.tag == outlook.gauge.tag and result.proposed == outlook.waiting_proposal()
   claim result.months == outlook.gauge.months() and result.due == outlook.gauge.due()
   claim result.timing == outlook.timing(today)
+  claim if result.proposed is some(months) and months > result.months { result.timing != :overdue }
 
   gauge = outlook.gauge
   Row {
