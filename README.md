@@ -71,9 +71,9 @@ The rules are in site/src/rules. These are proved for every input:
 - **Drift is measured from the previous visit's final reading to this visit's first,** at every test
   point. Checks stay in date order however they're entered, and no run passes over one. Each row of
   the table of checks has the run that ended at that check.
-- **A gauge recently found or left out of tolerance is never proposed for a longer interval,** and
-  can't be approved for one. That holds of the advice that the screens are given, and of the rows of
-  the schedule and the review list.
+- **A gauge that's overdue, or was recently found or left out of tolerance, is never proposed for a
+  longer interval,** and can't be approved for one. Due today isn't overdue. That holds of the
+  advice that the screens are given, and of the rows of the schedule and the review list.
 - **Proposals change no due date until someone records an approval.** A gauge in service is due one
   interval after its latest check, and that's the date in its row of the schedule. It's overdue just
   when that date has passed. Nothing that's done to a gauge changes that interval, except an

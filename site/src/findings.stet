@@ -70,6 +70,8 @@ fn title(gauge: Gauge, condition: Condition, is_met: Bool) -> Text {
 table usual_title(condition: Condition, is_met: Bool) -> Str {
   :in_tolerance   | true  => "It has had no recent failure"
   :in_tolerance   | false => "It was recently found out of tolerance"
+  :on_time        | true  => "It isn't overdue"
+  :on_time        | false => "It's overdue"
   :enough_runs    | true  => "It has enough history"
   :enough_runs    | false => "It has too little history"
   :interval_tried | true  => "It has run its present interval"
@@ -80,9 +82,10 @@ table usual_title(condition: Condition, is_met: Bool) -> Str {
 
 fn for_lengthening(outlook: Outlook, condition: Condition) -> Finding {
   gauge = outlook.gauge
-  is_good = advice.meets(gauge, condition, outlook.model.rate_for_advice())
+  is_good = advice.meets(gauge, condition, outlook.model.rate_for_advice(), outlook.as_of)
   detail = match condition {
     :in_tolerance => failure_detail(gauge)
+    :on_time => due_detail(outlook)
     :enough_runs => runs_detail(gauge)
     :interval_tried => trial_detail(gauge)
     :room_to_drift => room_detail(outlook)
@@ -96,6 +99,15 @@ fn failure_detail(gauge: Gauge) -> Text {
     "That was on {words.day(failure.day)}. It takes three good checks, over more than two years, to clear."
   } else {
     "There was none at its last three checks, or in the two years up to the latest."
+  }
+}
+
+fn due_detail(outlook: Outlook) -> Text {
+  due = outlook.gauge.due() else return "It has no due date until its first check."
+  if outlook.gauge.is_overdue(outlook.as_of) {
+    "It was due on {words.day(due)}, and has to be checked first."
+  } else {
+    "Its next check is due {words.countdown(outlook, outlook.as_of)}."
   }
 }
 

@@ -32,16 +32,20 @@ pub live has_failed_to_save = archive.has_failed_to_save
 pub live is_outdated = archive.is_outdated
 pub live unreadable_tags = archive.unreadable_tags
 pub live gauges = archive.gauges
-pub live survey = fleet.survey(@gauges.values())
+pub live survey = fleet.survey(@gauges.values(), @today)
 pub live has_sample = @gauges.any((_, gauge) => gauge.is_sample)
 
 fn local_today() -> Date { locale.local_date(Clock.now()) else time.date(Clock.now()) }
+
+fn catch_up_with_the_date() {
+  if local_today() != @today { @today = local_today() }
+}
 
 // A planner's tab may stay open for days.
 task follow_the_date {
   loop {
     await sleep(1m)
-    if local_today() != @today { @today = local_today() }
+    catch_up_with_the_date()
   }
 }
 
@@ -141,7 +145,8 @@ pub fn approve(reviewed: Outlook, months: Months, signature: Signature) {
   rate = reviewed.model.rate_for_advice()
   if gauge != reviewed.gauge or model_rate(tag) != rate { fail Conflict.evidence_changed }
 
-  gauge.approve(months, signature, rate)
+  catch_up_with_the_date()
+  gauge.approve(months, Signature { ..signature, day: @today }, rate)
   archive.save_approved(tag, gauge)
 }
 

@@ -2,6 +2,7 @@
 // page says about them is worked out from their checks.
 import random { Rng }
 import time { Date }
+import ./rules/advice
 import ./rules/check { Check, Deviation, Percent, Reading, Tolerance }
 import ./rules/fleet
 import ./rules/gauge { Description, Gauge, Months, Signature }
@@ -46,7 +47,7 @@ pub fn plant(today: Date) -> List<Gauge> {
     }
   }
 
-  review_some(gauges) catch _ { panic("a sample decision was refused") }
+  review_some(gauges, today) catch _ { panic("a sample decision was refused") }
 }
 
 fn install(make: Make, number: Int, edit rng: Rng) -> Gauge {
@@ -114,14 +115,16 @@ fn visit(day: Date, errors: [F64], limit: F64, edit rng: Rng) -> Check {
   Check { day, readings, technician: pick(technicians, edit rng), note }
 }
 
-// Decides a few of the proposals, so that there are decisions to look at.
-fn review_some(gauges: [Gauge]) -> List<Gauge> {
+// Decides a few proposals, each on the day of its gauge's latest check, so that there are decisions
+// to look at.
+fn review_some(gauges: [Gauge], today: Date) -> List<Gauge> {
   var reviewed = List<Gauge>(), seen = 0
-  for outlook in fleet.survey(gauges).outlooks {
+  for outlook in fleet.survey(gauges, today).outlooks {
     var gauge = outlook.gauge
-    if outlook.advice.proposed() is some(months) and gauge.last_checked() is some(day) {
+    rate = outlook.model.rate_for_advice()
+    if gauge.last_checked() is some(day)
+        and advice.advise(gauge, rate, day).proposed() is some(months) {
       seen += 1
-      rate = outlook.model.rate_for_advice()
       if seen % 5 == 0 {
         reason = "The record supports it."
         gauge.approve(months, Signature { name: "E. Marsh", day, reason }, rate)

@@ -1,7 +1,7 @@
 import ./rules/examples { today }
 
 test "the sample plant has something of everything to show" {
-  outlooks = fleet.survey(plant(today)).outlooks
+  outlooks = fleet.survey(plant(today), today).outlooks
   expect Set.of(outlooks.map(it => it.gauge.tag)).size == 216
   expect outlooks.all(it => it.gauge.is_sample)
   expect outlooks.any(it => it.timing(today) == :overdue)

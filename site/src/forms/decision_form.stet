@@ -15,7 +15,7 @@ pub view DecisionForm(outlook: Outlook) {
   var problem: Text? = none
 
   live gauge = outlook.gauge
-  live longest = @gauge.longest_allowed(outlook.model.rate_for_advice())
+  live longest = @gauge.longest_allowed(outlook.model.rate_for_advice(), outlook.as_of)
   live choices = advice.ladder.filter(step => step <= @longest and step != @gauge.months())
 
   task guard {

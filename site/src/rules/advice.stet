@@ -1,9 +1,9 @@
 // What a gauge's record says about its interval. Advice is worked out afresh from the record, and
 // is never saved, so it can't outlive the evidence for it.
-import time
+import time { Date }
 import ./assurances {
-  has_clean_recent_record, has_three_long_runs, is_shortened_for_latest_failure, rate_means_lasting,
-  would_last_at_latest_pace,
+  has_clean_recent_record, has_three_long_runs, is_on_time, is_shortened_for_latest_failure,
+  rate_means_lasting, would_last_at_latest_pace,
 }
 import ./check { Check, Percent }
 import ./drift
@@ -35,15 +35,16 @@ pub fn Advice.proposed(self) -> Months? {
 }
 
 // A longer interval is proposed only if the gauge meets all of these.
-pub type Condition = in_tolerance | enough_runs | interval_tried | room_to_drift
+pub type Condition = in_tolerance | on_time | enough_runs | interval_tried | room_to_drift
 
 // `model_rate` is the rate that nine in ten runs of the same model kept to.
-pub fn advise(gauge: Gauge, model_rate: Percent) -> Advice {
+pub fn advise(gauge: Gauge, model_rate: Percent, today: Date) -> Advice {
   spec checks = gauge.history.checks
 
-  // A gauge recently found or left out of tolerance is never proposed for a longer interval.
+  // A gauge that's overdue, or was recently found or left out of tolerance, is never proposed for a
+  // longer interval.
   claim if result.proposed() is some(months) and months > gauge.months() {
-    has_clean_recent_record(gauge)
+    has_clean_recent_record(gauge) and is_on_time(gauge, today)
   }
 
   claim if result is :shorten(months) { months < gauge.months() }
@@ -85,7 +86,7 @@ pub fn advise(gauge: Gauge, model_rate: Percent) -> Advice {
   if shorter_interval(gauge) is some(months) { return :shorten(months) }
 
   longer = next_longer(gauge.months()) else return :keep
-  if Condition.all.all(condition => meets(gauge, condition, model_rate)) {
+  if Condition.all.all(condition => meets(gauge, condition, model_rate, today)) {
     spec rate = max(projection.fastest_rate(gauge.history) else 0, model_rate)
     proof rate_means_lasting(gauge, rate, longer)
     :lengthen(longer)
@@ -94,9 +95,10 @@ pub fn advise(gauge: Gauge, model_rate: Percent) -> Advice {
   }
 }
 
-pub fn meets(gauge: Gauge, condition: Condition, model_rate: Percent) -> Bool {
+pub fn meets(gauge: Gauge, condition: Condition, model_rate: Percent, today: Date) -> Bool {
   match condition {
     :in_tolerance => recent_failure(gauge) is none
+    :on_time => not gauge.is_overdue(today)
     :enough_runs => counted_runs(gauge) >= least_runs
     :interval_tried => has_tried_interval(gauge)
     :room_to_drift => error_if_longer(gauge, model_rate) is some(error) and error <= gauge.tolerance

@@ -2,28 +2,28 @@ import ./check { Deviation }
 import ./examples { check_on, date, gauge_of, once_left_out, signed, today, yearly, zeroed }
 
 test "a steady gauge is proposed for the next longer interval, once it has three runs" {
-  expect advise(gauge_of(yearly([0, 0.1, 0.1, 0.1])), 0.1) == :lengthen(18)
-  expect advise(gauge_of(yearly([0, 0.1, 0.1])), 0.1) == :keep
-  expect advise(gauge_of([]), 0) == :keep
+  expect advise(gauge_of(yearly([0, 0.1, 0.1, 0.1])), 0.1, today) == :lengthen(18)
+  expect advise(gauge_of(yearly([0, 0.1, 0.1])), 0.1, today) == :keep
+  expect advise(gauge_of([]), 0, today) == :keep
 }
 
 test "a longer interval needs room for a late check, at the gauge's rate and at its model's" {
   // Eighteen months and a quarter more is 1.875 years, in which 0.53 a year is just under 1.
-  expect advise(gauge_of(yearly([0, 0.1, 0.53, 0.1])), 0.53) == :lengthen(18)
-  expect advise(gauge_of(yearly([0, 0.1, 0.54, 0.1])), 0.1) == :keep
-  expect advise(gauge_of(yearly([0, 0.1, 0.1, 0.1])), 0.54) == :keep
+  expect advise(gauge_of(yearly([0, 0.1, 0.53, 0.1])), 0.53, today) == :lengthen(18)
+  expect advise(gauge_of(yearly([0, 0.1, 0.54, 0.1])), 0.1, today) == :keep
+  expect advise(gauge_of(yearly([0, 0.1, 0.1, 0.1])), 0.54, today) == :keep
 }
 
 test "the error that a gauge was left with counts against its room" {
   checks = yearly([0, 0.1, 0.1, 0.1]) + [check_on("2027-02-01", [0, 0, 0], [-0.82, 0, 0])]
   expect error_if_longer(gauge_of(checks), 0) == some(1.01)
-  expect advise(gauge_of(checks), 0) == :keep
+  expect advise(gauge_of(checks), 0, today) == :keep
 }
 
 test "a failure blocks a longer interval for two years, however many good checks follow" {
   good = ["2025-06-01", "2026-04-01", "2026-05-01", "2026-06-01"].map(day => zeroed(day, 0))
-  expect advise(gauge_of([zeroed("2024-05-31", -1.2)] + good), 0) == :keep
-  expect advise(gauge_of([zeroed("2024-05-30", -1.2)] + good), 0) == :lengthen(18)
+  expect advise(gauge_of([zeroed("2024-05-31", -1.2)] + good), 0, today) == :keep
+  expect advise(gauge_of([zeroed("2024-05-30", -1.2)] + good), 0, today) == :lengthen(18)
 }
 
 test "a failure is recent until three good checks follow, however long ago it was" {
@@ -34,43 +34,43 @@ test "a failure is recent until three good checks follow, however long ago it wa
 
 test "a gauge that was left out of tolerance, and next found just in, isn't lengthened" {
   var gauge = gauge_of(once_left_out())
-  expect advise(gauge, 0.07) == :keep
+  expect advise(gauge, 0.07, today) == :keep
   expect gauge.approve(18, signed("Eve"), 0.07) fails :not_proposed
 }
 
 test "a run counts toward the three that are needed only if it lasted 21 days" {
   for (day, expected) in [("2026-07-12", Advice.keep), ("2026-07-13", Advice.lengthen(18))] {
     checks = yearly([0, 0.1]) + [zeroed("2026-06-22", 0), zeroed(day, 0)]
-    expect advise(gauge_of(checks), 0.1) == expected
+    expect advise(gauge_of(checks), 0.1, today) == expected
   }
 }
 
 test "yearly checks are no evidence for going beyond two years" {
-  expect advise(gauge_of(yearly([0, 0, 0, 0]), months: 24), 0) == :keep
+  expect advise(gauge_of(yearly([0, 0, 0, 0]), months: 24), 0, today) == :keep
 }
 
 test "a gauge that drifts too fast is proposed for the longest interval that it would last" {
-  expect advise(gauge_of(yearly([0, 1])), 0) == :keep
-  expect advise(gauge_of(yearly([0, 0.7]), months: 24), 0) == :shorten(12)
-  expect advise(gauge_of(yearly([0, -2])), 0) == :shorten(6)
-  expect advise(gauge_of(yearly([0, 50])), 0) == :shorten(1)
-  expect advise(gauge_of(yearly([0, 50]), months: 1), 0) == :keep
+  expect advise(gauge_of(yearly([0, 1])), 0, today) == :keep
+  expect advise(gauge_of(yearly([0, 0.7]), months: 24), 0, today) == :shorten(12)
+  expect advise(gauge_of(yearly([0, -2])), 0, today) == :shorten(6)
+  expect advise(gauge_of(yearly([0, 50])), 0, today) == :shorten(1)
+  expect advise(gauge_of(yearly([0, 50]), months: 1), 0, today) == :keep
 }
 
 test "a gauge that has just been found out is proposed for a shorter interval, even if it's slow" {
   checks = [check_on("2025-06-01", [0, 0, 0.9], [0, 0, 0.9]), zeroed("2026-06-01", 1.1)]
-  expect advise(gauge_of(checks), 0) == :shorten(9)
+  expect advise(gauge_of(checks), 0, today) == :shorten(9)
 }
 
 test "a first check says nothing about the interval, even if it finds the gauge out" {
-  expect advise(gauge_of(yearly([5])), 0) == :keep
+  expect advise(gauge_of(yearly([5])), 0, today) == :keep
 }
 
 test "a monthly gauge that's found out keeps its interval, unless it's left out too" {
-  expect advise(gauge_of(yearly([0, 5]), months: 1), 0) == :keep
+  expect advise(gauge_of(yearly([0, 5]), months: 1), 0, today) == :keep
   left_out = check_on("2027-01-01", [0, 0, 5], [0, 0, 5])
-  expect advise(gauge_of(yearly([0]) + [left_out], months: 1), 0) == :repair
-  expect advise(gauge_of([left_out]), 0) == :repair
+  expect advise(gauge_of(yearly([0]) + [left_out], months: 1), 0, today) == :repair
+  expect advise(gauge_of([left_out]), 0, today) == :repair
 }
 
 fn shortened_to_nine_months() -> Gauge {
@@ -82,14 +82,14 @@ fn shortened_to_nine_months() -> Gauge {
 test "a check that's corrected into a failure isn't answered by an earlier approval" {
   var gauge = shortened_to_nine_months()
   gauge.correct(zeroed("2026-06-01", 0.5), zeroed("2026-06-01", 1.1), signed("Bo"))
-  expect advise(gauge, 0) == :shorten(6)
+  expect advise(gauge, 0, today) == :shorten(6)
 }
 
 test "nor is a failure that's dated before a check that has since been struck out" {
   var gauge = shortened_to_nine_months()
   gauge.strike(zeroed("2026-06-01", 0.5), signed("Bo"))
   gauge.log(zeroed("2026-05-20", 1.1), today)
-  expect advise(gauge, 0) == :shorten(6)
+  expect advise(gauge, 0, today) == :shorten(6)
 }
 
 test "a failure that was answered, and is then corrected, comes back only if it wouldn't last" {
@@ -99,7 +99,7 @@ test "a failure that was answered, and is then corrected, comes back only if it 
     var gauge = gauge_of(yearly([0, 1.1]))
     gauge.approve(9, signed("Eve"), 0)
     gauge.correct(zeroed("2026-06-01", 1.1), zeroed("2026-06-01", found), signed("Bo"))
-    expect advise(gauge, 0) == expected
+    expect advise(gauge, 0, today) == expected
   }
 }
 
@@ -107,23 +107,23 @@ test "a new failure shortens an interval again, however slowly the gauge drifts"
   var gauge = shortened_to_nine_months()
   gauge.log(check_on("2026-09-01", [0, 0, 0], [0, 0, 1]), today)
   gauge.log(zeroed("2027-03-01", 1.01), today)
-  expect advise(gauge, 0) == :shorten(6)
+  expect advise(gauge, 0, today) == :shorten(6)
 }
 
 test "a lengthened gauge is put up for a shorter interval if a correction shows a failure" {
   var gauge = gauge_of(yearly([0, 0, 0, 0]))
   gauge.approve(18, signed("Eve"), 0)
   gauge.correct(zeroed("2026-06-01", 0), zeroed("2026-06-01", 1.2), signed("Bo"))
-  expect advise(gauge, 0) == :shorten(9)
+  expect advise(gauge, 0, today) == :shorten(9)
 }
 
 test "no interval suits a gauge that was left out of tolerance" {
   checks = yearly([0, 0, 0, 0]) + [check_on("2027-01-01", [0, 0, 0], [0, 1.01, 0])]
-  expect advise(gauge_of(checks), 0) == :repair
+  expect advise(gauge_of(checks), 0, today) == :repair
 }
 
 test "nothing is proposed for a retired gauge" {
   var retired = gauge_of(yearly([0, 2]))
   retired.set_retired(true)
-  expect advise(retired, 0) == :keep
+  expect advise(retired, 0, today) == :keep
 }

@@ -2,7 +2,7 @@
 import time { Date }
 import unicode
 import ./advice { Advice }
-import ./assurances { has_clean_recent_record }
+import ./assurances { has_clean_recent_record, is_on_time }
 import ./check { Percent }
 import ./drift
 import ./gauge { Gauge, Months }
@@ -30,6 +30,7 @@ pub data Model {
 pub type Outlook {
   pub readonly gauge: Gauge,
   pub readonly model: Model,
+  pub readonly as_of: Date,
   pub readonly average_rate: Percent?,
   // This is the gauge's fastest recent rate, or its model's until it has a run of its own.
   pub readonly cautious_rate: Percent?,
@@ -38,29 +39,30 @@ pub type Outlook {
   pub readonly advice: Advice,
 }
   // The screens read their advice from here, so the rules have to hold of it here too.
-  claim @advice == advice.advise(@gauge, @model.rate_for_advice())
+  claim @advice == advice.advise(@gauge, @model.rate_for_advice(), @as_of)
   claim if @advice is :shorten(months) { months < @gauge.months() }
   claim if @advice is :lengthen(months) {
-    months > @gauge.months() and has_clean_recent_record(@gauge)
+    months > @gauge.months() and has_clean_recent_record(@gauge) and is_on_time(@gauge, @as_of)
   }
 
 pub data Fleet { models: List<Model> = [], outlooks: List<Outlook> = [] }
 
-pub fn survey(gauges: [Gauge]) -> Fleet {
+pub fn survey(gauges: [Gauge], today: Date) -> Fleet {
   // No gauge is left off the schedule, and none is shown as anything but what was saved.
   claim every gauge in gauges {
     any outlook in result.outlooks { outlook.gauge == gauge }
   }
 
-  claim every outlook in result.outlooks { gauges.has(outlook.gauge) }
+  claim every outlook in result.outlooks { gauges.has(outlook.gauge) and outlook.as_of == today }
 
   families = by_model(gauges.sorted_by(it => it.tag))
   var fleet = Fleet {}
   for i, family in families {
     invariant fleet.outlooks.map(outlook => outlook.gauge) == families[..i].flat_map(it => it)
+    invariant every outlook in fleet.outlooks { outlook.as_of == today }
 
     model = summarize(family)
-    fleet.outlooks.append(family.map(gauge => outlook_of(gauge, model)))
+    fleet.outlooks.append(family.map(gauge => outlook_of(gauge, model, today)))
     fleet.models.push(model)
   }
 
@@ -109,17 +111,18 @@ fn summarize(family: [Gauge]) -> Model {
   }
 }
 
-fn outlook_of(gauge: Gauge, model: Model) -> Outlook {
+fn outlook_of(gauge: Gauge, model: Model, today: Date) -> Outlook {
   own_rate = projection.fastest_rate(gauge.history)
   cautious_rate = if own_rate is none { model.high_rate } else { own_rate }
   Outlook {
     gauge,
     model,
+    as_of: today,
     average_rate: peers.average_rate(drift.runs(gauge.history)),
     cautious_rate,
     earliest_exit: earliest_exit(gauge, cautious_rate),
     likely_exit: projection.likely_exit(gauge.history, gauge.tolerance),
-    advice: advice.advise(gauge, model.rate_for_advice()),
+    advice: advice.advise(gauge, model.rate_for_advice(), today),
   }
 }
 
@@ -151,8 +154,10 @@ pub fn Outlook.health(self, today: Date) -> Health {
 }
 
 pub fn Outlook.waiting_proposal(self) -> Months? {
-  // A gauge recently found or left out of tolerance is never listed for a longer interval.
-  claim if result is some(months) and months > @gauge.months() { has_clean_recent_record(@gauge) }
+  // A gauge that's overdue, or has recently failed, is never listed for a longer interval.
+  claim if result is some(months) and months > @gauge.months() {
+    has_clean_recent_record(@gauge) and is_on_time(@gauge, @as_of)
+  }
 
   // It's just what is advised, unless that was declined, with nothing logged or struck out since.
   spec is_declined = @gauge.decisions.last() is some(latest)

@@ -138,6 +138,10 @@ pub fn Gauge.due_after(self, months: Months) -> Date? {
   (try @last_checked()).plus_months(months)
 }
 
+pub fn Gauge.is_overdue(self, today: Date) -> Bool {
+  @due() is some(due) and time.days_between(today, due) < 0
+}
+
 pub fn Gauge.failure_count(self) -> Size {
   @history.checks.count(check => check.was_found_out(@tolerance))
 }
@@ -187,11 +191,12 @@ pub fn Gauge.correct(edit self, mistaken: Check, corrected: Check, signature: Si
   @struck.push(StruckCheck { check: mistaken, signature })
 }
 
-// An engineer may always shorten an interval, but may lengthen it only as far as is proposed.
+// An engineer may always shorten an interval, but may lengthen it only as far as is proposed on
+// the day of the signature.
 pub fn Gauge.approve(edit self, months: Months, signature: Signature, model_rate: Percent) {
   spec was = old self
-  spec is_proposed =
-    advice.advise(was, model_rate) is :lengthen(most) and was.months() < months <= most
+  spec is_proposed = advice.advise(was, model_rate, signature.day) is :lengthen(most)
+    and was.months() < months <= most
   claim succeeds == (not signature.name.is_blank() and (months < was.months() or is_proposed))
   claim if fails { identical(self, was) }
   claim if succeeds {
@@ -204,7 +209,7 @@ pub fn Gauge.approve(edit self, months: Months, signature: Signature, model_rate
 
   if signature.name.is_blank() { fail DecisionRefusal.unsigned }
   if months == @months() { fail DecisionRefusal.unchanged }
-  if months > @longest_allowed(model_rate) { fail DecisionRefusal.not_proposed }
+  if months > @longest_allowed(model_rate, signature.day) { fail DecisionRefusal.not_proposed }
 
   grounds = @grounds(model_rate)
   @decisions.push(Decision { verdict: :approved, from: @months(), to: months, signature, grounds })
@@ -226,10 +231,12 @@ spec fn adds_decision(
     and latest.grounds.last_checked == was.history.checks.last()?.day
 }
 
-pub fn Gauge.longest_allowed(self, model_rate: Percent) -> Months {
-  claim if result > @months() { assurances.has_clean_recent_record(self) }
+pub fn Gauge.longest_allowed(self, model_rate: Percent, today: Date) -> Months {
+  claim if result > @months() {
+    assurances.has_clean_recent_record(self) and assurances.is_on_time(self, today)
+  }
 
-  if advice.advise(self, model_rate) is :lengthen(months) { months } else { @months() }
+  if advice.advise(self, model_rate, today) is :lengthen(months) { months } else { @months() }
 }
 
 pub fn Gauge.decline(edit self, months: Months, signature: Signature, model_rate: Percent) {
@@ -239,7 +246,10 @@ pub fn Gauge.decline(edit self, months: Months, signature: Signature, model_rate
   claim if succeeds { not signature.name.is_blank() }
 
   if signature.name.is_blank() { fail DecisionRefusal.unsigned }
-  if advice.advise(self, model_rate).proposed() != months { fail DecisionRefusal.not_proposed }
+  if advice.advise(self, model_rate, signature.day).proposed() != months {
+    fail DecisionRefusal.not_proposed
+  }
+
   if @has_declined(months) { fail DecisionRefusal.already_declined }
 
   grounds = @grounds(model_rate)

@@ -1,5 +1,5 @@
 import ./drift
-import ./examples { check_on, date, gauge_of, signed, today, yearly, zeroed }
+import ./examples { check_on, date, gauge_of, signed, steady_on, today, yearly, zeroed }
 
 test "a gauge is due one interval after its latest check, or at the end of a shorter month" {
   expect gauge_of(yearly([0, 0])).due() == date("2027-06-01")
@@ -32,7 +32,7 @@ test "a check can be struck out only once" {
 
 test "a proposal moves the due date only once it's approved" {
   var gauge = gauge_of(yearly([0, 0.1, 0.1, 0.1]))
-  expect advice.advise(gauge, 0.1) == :lengthen(18) and gauge.due() == date("2027-06-01")
+  expect advice.advise(gauge, 0.1, today) == :lengthen(18) and gauge.due() == date("2027-06-01")
   expect gauge.approve(18, signed("  "), 0.1) fails :unsigned
   expect gauge.approve(24, signed("Bo"), 0.1) fails :not_proposed
   gauge.approve(18, signed("Bo"), 0.1)
@@ -42,14 +42,14 @@ test "a proposal moves the due date only once it's approved" {
 
 test "the same checks can't lengthen an interval twice" {
   var gauge = gauge_of(yearly([0, 0, 0, 0]), months: 6)
-  gauge.approve(9, signed("Bo"), 0)
-  expect advice.advise(gauge, 0) == :keep
+  gauge.approve(9, Signature { name: "Bo", day: date("2026-07-01") }, 0)
+  expect advice.advise(gauge, 0, today) == :keep
 }
 
 test "the same failure doesn't shorten an interval twice" {
   var gauge = gauge_of(yearly([0, 1.2]))
   gauge.approve(9, signed("Bo"), 0)
-  expect advice.advise(gauge, 0) == :keep
+  expect advice.advise(gauge, 0, today) == :keep
 }
 
 test "a failure withdraws a proposal that was waiting" {
@@ -57,6 +57,12 @@ test "a failure withdraws a proposal that was waiting" {
   gauge.log(zeroed("2027-03-01", 1.1), today)
   expect gauge.approve(18, signed("Bo"), 0.1) fails :not_proposed
   expect gauge.decline(18, signed("Bo"), 0.1) fails :not_proposed
+}
+
+test "an overdue gauge can be shortened, but not lengthened" {
+  var gauge = gauge_of(steady_on("02-01"))
+  expect gauge.approve(18, signed("Eve"), 0.1) fails :not_proposed
+  expect gauge.approve(9, signed("Eve"), 0.1) succeeds
 }
 
 test "a proposal stays declined until the next check" {
@@ -73,7 +79,7 @@ test "a declined proposal comes back if a correction shows a failure" {
   var gauge = gauge_of(checks, months: 18)
   gauge.decline(12, signed("Bo"), 0)
   gauge.correct(checks[0], zeroed("2025-06-01", 3), signed("Bo"))
-  expect advice.advise(gauge, 0) == :shorten(12) and not gauge.has_declined(12)
+  expect advice.advise(gauge, 0, today) == :shorten(12) and not gauge.has_declined(12)
 }
 
 test "a declined proposal comes back if a correction shows that the gauge was left worse" {
@@ -81,16 +87,16 @@ test "a declined proposal comes back if a correction shows that the gauge was le
   var gauge = gauge_of(checks)
   gauge.decline(9, signed("Eve"), 0)
   gauge.correct(checks[1], check_on("2026-06-01", [0, 0, 1.05], [0, 0, 0.2]), signed("Bo"))
-  expect advice.advise(gauge, 0) == :shorten(9) and not gauge.has_declined(9)
+  expect advice.advise(gauge, 0, today) == :shorten(9) and not gauge.has_declined(9)
 }
 
 test "mending the date of the latest check doesn't earn a second longer interval" {
   checks = yearly([0, 0, 0, 0])
   var gauge = gauge_of(checks, months: 6)
-  gauge.approve(9, signed("Eve"), 0)
+  gauge.approve(9, Signature { name: "Eve", day: date("2026-07-01") }, 0)
   gauge.correct(checks[3], zeroed("2026-06-02", 0), signed("Bo"))
-  expect advice.advise(gauge, 0) == :keep
+  expect advice.advise(gauge, 0, today) == :keep
 
   gauge.log(zeroed("2027-03-01", 0), today)
-  expect advice.advise(gauge, 0) == :lengthen(12)
+  expect advice.advise(gauge, 0, today) == :lengthen(12)
 }

@@ -24,6 +24,8 @@ data Plain {
   approval: Approval? = none,
   declined: Months? = none,
   is_retired: Bool = false,
+  // It's this many days after the latest visit, so a week's recheck is entered late.
+  idle_days: Int = 30,
 }
 
 fn Visit.was_found_out(self) -> Bool { Int(@found).abs() > tolerance }
@@ -52,6 +54,11 @@ fn Plain.due(self) -> Date? {
   if @is_retired { none } else { (try @visits.last()).day.plus_months(@months) }
 }
 
+fn Plain.now(self) -> Date {
+  latest = @visits.last()?.day else first_day
+  latest.plus_days(@idle_days) else panic("the day is in range")
+}
+
 fn Plain.advice(self) -> Advice {
   last = @visits.last() else return :keep
   margin = tolerance - Int(last.left).abs()
@@ -73,6 +80,8 @@ fn Plain.advice(self) -> Advice {
   for age, visit in @visits.reversed() {
     if visit.has_failed() and (age < 3 or gap(visit, last) <= 731) { return :keep }
   }
+
+  if @due() is some(due) and due < @now() { return :keep }
 
   longer = steps.first_where(step => step > @months) else return :keep
   is_tried = not is_just_approved and recent.any(run => run.0 >= @months * 365 * 9 / 120)
@@ -109,6 +118,7 @@ table Wait     | days: Int {
 type Step =
   | log(Wait, Outcome)
   | steady_years
+  | wait_until_due(and_a_day: Bool)
   | correct(place: u8, Outcome)
   | strike(place: u8)
   | approve_proposal
@@ -137,6 +147,7 @@ fn Pair.log(edit self, wait: Wait, outcome: Outcome) {
 
   expect @gauge.log(check_of(visit), today) succeeds
   @plain.declined = none
+  @plain.idle_days = 30
   @plain.visits.push(visit)
   @plain.visits.sort_by(it => it.day)
 }
@@ -144,14 +155,12 @@ fn Pair.log(edit self, wait: Wait, outcome: Outcome) {
 fn Pair.approve(edit self, months: Months) {
   is_proposed = @plain.advice() is :lengthen(most) and @plain.months < months <= most
   rate = Percent.units(@plain.model_rate())
+  day = @plain.now()
   if months >= @plain.months and not is_proposed {
-    expect @gauge.approve(months, signed("Eve"), rate) fails _
+    expect @gauge.approve(months, Signature { name: "Eve", day }, rate) fails _
     return
   }
 
-  // The engineer signs a month after the latest visit, so a week's recheck is entered late.
-  latest = @plain.visits.last()?.day else first_day
-  day = latest.plus_days(30) else panic("the day is in range")
   expect @gauge.approve(months, Signature { name: "Eve", day }, rate) succeeds
   @plain.approval = Approval {
     was_shorter: months < @plain.months,
@@ -167,6 +176,10 @@ fn Pair.apply(edit self, step: Step) {
   match step {
     :log(wait, outcome) => @log(wait, outcome)
     :steady_years => for _ in 0..3 { @log(:year, :steady) }
+    :wait_until_due(and_a_day) => if @plain.visits.last() is some(last)
+        and @plain.due() is some(due) {
+      @plain.idle_days = time.days_between(last.day, due) + if and_a_day { 1 } else { 0 }
+    }
     :correct(place, outcome) => if not @plain.visits.is_empty() {
       @plain.declined = none
       edit visit = @plain.visits[place % @plain.visits.size]
@@ -183,7 +196,8 @@ fn Pair.apply(edit self, step: Step) {
     :approve(months) => @approve(months)
     :decline => if @plain.waiting() is some(months) {
       @plain.declined = months
-      @gauge.decline(months, signed("Eve"), Percent.units(@plain.model_rate()))
+      signature = Signature { name: "Eve", day: @plain.now() }
+      @gauge.decline(months, signature, Percent.units(@plain.model_rate()))
     }
     :retire_or_return => {
       @plain.is_retired = not @plain.is_retired
@@ -198,7 +212,7 @@ test "a gauge's advice and due date follow the plain method" (first: u8, life: S
   var pair = Pair { gauge: gauge_of([], months: months), plain: Plain { months } }
   for step in life {
     pair.apply(step)
-    outlook = fleet.survey([pair.gauge, peer]).outlooks[0]
+    outlook = fleet.survey([pair.gauge, peer], pair.plain.now()).outlooks[0]
     expect outlook.gauge.history.checks == pair.plain.visits.map(check_of)
     expect outlook.model.rate_for_advice().units == pair.plain.model_rate()
     expect (outlook.advice, outlook.gauge.due()) == (pair.plain.advice(), pair.plain.due())

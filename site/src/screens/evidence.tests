@@ -11,8 +11,9 @@ test "the case for a longer interval shows its working" {
   expect tab.is_visible(
     "It stays due on Jun 1, 2027, unless an approval moves that to Dec 1, 2027."
   )
-  expect tab.count(css(".findings .good")) == 4
+  expect tab.count(css(".findings .good")) == 5
   expect tab.texts(css(".findings p"))[1..] == [
+    "Its next check is due in 92 days.",
     "Drift has been measured over 3 runs of 21 days or more, and 3 are needed.",
     "Its longest recent run was 366 days, and 328 are needed.",
     "It was left with an error of up to 0.00%. At the faster of its own 0.20%/yr and its model's "

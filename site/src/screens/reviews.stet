@@ -8,7 +8,7 @@ import ../links
 import ../parts/badges { GaugeLink }
 import ../parts/decisions { VerdictBadge }
 import ../plant
-import ../rules/assurances { has_clean_recent_record }
+import ../rules/assurances { has_clean_recent_record, is_on_time }
 import ../rules/fleet { Outlook }
 import ../rules/gauge { Decision }
 import ../words
@@ -44,7 +44,10 @@ fn proposal_of(outlook: Outlook) -> Proposal? {
       and row.proposed_due == outlook.proposed_due()
   }
 
-  claim if result?.direction == :longer { has_clean_recent_record(outlook.gauge) }
+  claim if result?.direction == :longer {
+    has_clean_recent_record(outlook.gauge) and is_on_time(outlook.gauge, outlook.as_of)
+  }
+
   claim if result?.direction == :shorter { outlook.advice is :shorten(_) }
 
   gauge = outlook.gauge

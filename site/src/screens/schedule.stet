@@ -30,14 +30,14 @@ data Row {
 
 Row is fields.Fields
 
-fn row_of(outlook: Outlook, today: Date) -> Row {
+fn row_of(outlook: Outlook) -> Row {
   // A proposal is shown beside the interval and the due date that are in force, and not as them.
   claim result.tag == outlook.gauge.tag and result.proposed == outlook.waiting_proposal()
   claim result.months == outlook.gauge.months() and result.due == outlook.gauge.due()
-  claim result.timing == outlook.timing(today)
+  claim result.timing == outlook.timing(outlook.as_of)
   claim if result.proposed is some(months) and months > result.months { result.timing != :overdue }
 
-  gauge = outlook.gauge
+  (gauge, today) = (outlook.gauge, outlook.as_of)
   Row {
     tag: gauge.tag,
     service: gauge.description.service,
@@ -78,7 +78,7 @@ view Schedule(
   edit page_size: Int = 25,
 ) at "/" in Layout {
   var is_adding = false
-  live rows = plant.survey.outlooks.map(outlook => row_of(outlook, plant.today))
+  live rows = plant.survey.outlooks.map(row_of)
   live query = Query {
     search: @search,
     filter: @filter,
