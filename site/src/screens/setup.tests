@@ -18,6 +18,14 @@ pub fn open_with(gauges: [Gauge], address: Str = "/", browser: Str = "tab") -> B
 
 pub fn rows(tab: BrowserTab) -> List<Text> { tab.texts(css("tbody tr")) }
 
+// Goes to Reviews, and reads its list of failures, which has to agree with its count.
+pub fn waiting_failures(tab: BrowserTab) -> List<Text> {
+  tab.click("Reviews")
+  listed = tab.texts(css(".failures tbody tr:has(.tag)"))
+  expect tab.texts(css(".stats > div"))[0] == "Failures waiting {listed.size}"
+  listed
+}
+
 // PI-1 has earned a longer interval, PI-2 has just failed, TI-3 is overdue and TI-4 is nearly due.
 pub fn small_plant() -> List<Gauge> {
   [

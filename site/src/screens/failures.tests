@@ -1,0 +1,35 @@
+// A failure waits in Reviews until an engineer signs for it.
+import test_tabs { css }
+import ../rules/examples { gauge_of, once_left_out, yearly, zeroed }
+import ../rules/gauge { Gauge }
+import ./setup { open_with, waiting_failures }
+
+with test_tabs
+
+fn monthly_failure() -> Gauge {
+  gauge_of([zeroed("2027-01-15", 0), zeroed("2027-02-15", 5)], months: 1)
+}
+
+fn rechecked_failure(tag: Str = "PI-1") -> Gauge {
+  gauge_of([zeroed("2025-01-15", 0), zeroed("2026-07-15", 1.2), zeroed("2026-08-15", 0)], tag: tag)
+}
+
+test "failures that lead to no proposal wait in Reviews, oldest first" {
+  tab = open_with([
+    monthly_failure(),
+    rechecked_failure(tag: "RECHECKED"),
+    gauge_of(yearly([-5]), tag: "FIRST"),
+    gauge_of(once_left_out(), tag: "WAS-LEFT"),
+  ])
+
+  expect waiting_failures(tab) == [
+    "WAS-LEFT Pump discharge Jun 1, 2025 +1.05% Left out",
+    "FIRST Pump discharge Jun 1, 2026 −5.00% Found out",
+    "RECHECKED Pump discharge Jul 15, 2026 +1.20% Found out",
+    "PI-1 Pump discharge Feb 15, 2027 +5.00% Found out",
+  ]
+
+  expect tab.is_visible("No proposal is waiting.")
+  tab.click("FIRST")
+  expect tab.texts(css("h1")) == ["Interval review of FIRST"]
+}
