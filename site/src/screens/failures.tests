@@ -1,6 +1,6 @@
 // A failure waits in Reviews until an engineer signs for it.
 import test_tabs { css }
-import ../rules/examples { gauge_of, once_left_out, yearly, zeroed }
+import ../rules/examples { check_on, gauge_of, once_left_out, yearly, zeroed }
 import ../rules/gauge { Gauge }
 import ./setup { open_with, waiting_failures }
 
@@ -32,4 +32,21 @@ test "failures that lead to no proposal wait in Reviews, oldest first" {
   expect tab.is_visible("No proposal is waiting.")
   tab.click("FIRST")
   expect tab.texts(css("h1")) == ["Interval review of FIRST"]
+}
+
+test "whatever is advised, a failure of either kind waits just while it's recent" {
+  set_time_limit(120s)
+  place = each(0..4)
+  var checks = yearly([0, 0, 0, 0])
+  day = "{checks[place].day}"
+  checks[place] = if each(true, false) {
+    zeroed(day, 1.01)
+  } else {
+    check_on(day, [0, 0, 0], [-1.01, 0, 0])
+  }
+
+  var retired = gauge_of(checks, tag: "RETIRED")
+  retired.set_retired(true)
+  tab = open_with([gauge_of(checks), gauge_of(checks, months: 1, tag: "MONTHLY"), retired])
+  expect waiting_failures(tab).size == if place == 0 { 0 } else { 3 }
 }
