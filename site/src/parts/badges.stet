@@ -1,3 +1,4 @@
+import ../rules/check { Check, Tolerance }
 import ../rules/fleet { Health }
 import ../words
 
@@ -10,6 +11,12 @@ table tone(health: Health) -> Literal {
 
 pub view HealthStatus(health: Health) {
   <span class="status {tone(health)}">{words.health(health)}</span>
+}
+
+// A check that didn't fail has none.
+pub view FailureBadges(check: Check, tolerance: Tolerance) {
+  if check.was_found_out(tolerance) { <span class="badge danger">"Found out"</span> }
+  if check.was_left_out(tolerance) { <span class="badge danger">"Left out"</span> }
 }
 
 // The first cell of a gauge's row in a table.

@@ -6,6 +6,7 @@ import ../rules/check { Check, Percent, Tolerance, is_outside }
 import ../rules/drift { Run }
 import ../rules/gauge { Gauge }
 import ../words
+import ./badges { FailureBadges }
 
 data Row { day: Date, check: Check, run: Run? }
 Row is fields.Fields
@@ -103,13 +104,9 @@ view Error(error: Percent, tolerance: Tolerance) {
 }
 
 view Result(check: Check, tolerance: Tolerance) {
-  live was_found_out = check.was_found_out(tolerance)
-  live was_left_out = check.was_left_out(tolerance)
-
   <div class="two-lines result">
-    if @was_found_out { <span class="badge danger">"Found out"</span> }
-    if @was_left_out { <span class="badge danger">"Left out"</span> }
-    if not @was_found_out and not @was_left_out {
+    <FailureBadges check={check} tolerance={tolerance}/>
+    if not check.has_failed(tolerance) {
       <span class="status success">"In tolerance"</span>
     }
     if not check.note.is_empty() { <small>{check.note}</small> }

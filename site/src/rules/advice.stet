@@ -7,14 +7,13 @@ import ./assurances {
 }
 import ./check { Check, Percent }
 import ./drift
+import ./failures
 import ./gauge { Gauge, Months }
 import ./projection
 
 // The intervals that can be proposed, in months.
 pub const ladder: List<Months> = [1, 2, 3, 4, 6, 9, 12, 18, 24, 36, 48]
 
-pub const recent_checks = 3
-pub const recent_days = 731
 pub const least_runs = 3
 
 // A quicker recheck says too little about drift to count as one of those runs.
@@ -105,20 +104,10 @@ pub fn meets(gauge: Gauge, condition: Condition, model_rate: Percent, today: Dat
   }
 }
 
-// The latest of the recent checks that found or left the gauge out of tolerance. Time is counted
-// back from the latest check and not from today, so only good checks clear a failure, and waiting
-// can't.
 pub fn recent_failure(gauge: Gauge) -> Check? {
   claim (result is none) == has_clean_recent_record(gauge)
 
-  checks = gauge.history.checks
-  place = try checks.find_last_where(check => check.has_failed(gauge.tolerance))
-  days_since = time.days_between(checks[place].day, checks[checks.size - 1].day)
-  if place >= checks.size - recent_checks or days_since <= recent_days {
-    checks[place]
-  } else {
-    none
-  }
+  failures.recent(gauge).last()
 }
 
 pub fn counted_runs(gauge: Gauge) -> Size {

@@ -5,19 +5,20 @@ import ./check { Percent }
 import ./gauge { Gauge, Months }
 import ./projection
 
-// None of the last three checks found or left any point out of tolerance, and nor did any check in
-// the two years before the latest. This shares no code or constant with the functions it judges.
-pub spec fn has_clean_recent_record(gauge: Gauge) -> Bool {
+// The check at this place found or left a point out of tolerance, and is one of the last three or
+// in the two years before the latest. This shares no code or constant with the functions it judges.
+pub spec fn is_recent_failure(gauge: Gauge, place: Int) -> Bool {
   checks = gauge.history.checks
-  every i, check in checks {
-    if i >= checks.size - 3
-        or checks[checks.size - 1].day.day_number() - check.day.day_number() <= 731 {
-      every reading in check.readings {
-        reading.found.units.abs() <= gauge.tolerance.units
-          and reading.left.units.abs() <= gauge.tolerance.units
-      }
-    }
+  check = checks.get(place) else return false
+  days_since = checks[checks.size - 1].day.day_number() - check.day.day_number()
+  (place >= checks.size - 3 or days_since <= 731) and any reading in check.readings {
+    reading.found.units.abs() > gauge.tolerance.units
+      or reading.left.units.abs() > gauge.tolerance.units
   }
+}
+
+pub spec fn has_clean_recent_record(gauge: Gauge) -> Bool {
+  every place in 0..gauge.history.checks.size { not is_recent_failure(gauge, place) }
 }
 
 // The gauge's due date isn't before this day.

@@ -38,6 +38,15 @@ pub fn Check.has_failed(self, tolerance: Tolerance) -> Bool {
 // The size of the largest error that the gauge was left with, in either direction.
 pub fn Check.worst_left(self) -> Percent { largest(@readings.map(reading => reading.left)).abs() }
 
+// The error that's farthest from zero, whether it was found or left.
+pub fn Check.worst_error(self) -> Percent {
+  claim every reading in @readings {
+    max(reading.found.units.abs(), reading.left.units.abs()) <= result.units.abs()
+  }
+
+  largest(@readings.map(reading => largest([reading.found, reading.left])))
+}
+
 // Returns the value that's farthest from zero, with its sign.
 pub fn largest(values: [Percent]) -> Percent {
   claim every value in values { value.units.abs() <= result.units.abs() }

@@ -3,8 +3,9 @@ import time { Date }
 import unicode
 import ./advice { Advice }
 import ./assurances { has_clean_recent_record, is_on_time }
-import ./check { Percent }
+import ./check { Check, Percent }
 import ./drift
+import ./failures
 import ./gauge { Gauge, Months }
 import ./peers
 import ./projection
@@ -37,9 +38,11 @@ pub type Outlook {
   pub readonly earliest_exit: Date?,
   pub readonly likely_exit: Date?,
   pub readonly advice: Advice,
+  pub readonly waiting_failures: List<Check>,
 }
   // The screens read their advice from here, so the rules have to hold of it here too.
   claim @advice == advice.advise(@gauge, @model.rate_for_advice(), @as_of)
+  claim @waiting_failures == failures.recent(@gauge)
   claim if @advice is :shorten(months) { months < @gauge.months() }
   claim if @advice is :lengthen(months) {
     months > @gauge.months() and has_clean_recent_record(@gauge) and is_on_time(@gauge, @as_of)
@@ -123,6 +126,7 @@ fn outlook_of(gauge: Gauge, model: Model, today: Date) -> Outlook {
     earliest_exit: earliest_exit(gauge, cautious_rate),
     likely_exit: projection.likely_exit(gauge.history, gauge.tolerance),
     advice: advice.advise(gauge, model.rate_for_advice(), today),
+    waiting_failures: failures.recent(gauge),
   }
 }
 

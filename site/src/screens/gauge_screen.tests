@@ -56,10 +56,12 @@ test "a gauge and its evidence can be opened, whatever its tag has that's specia
     expect tab.texts(css("h1 .tag")) == [tag]
   }
 
-  tab.click("Reviews")
-  tab.click(css("tbody .tag"))
-  tab.reload()
-  expect tab.texts(css("h1 .tag")) == [tag]
+  for list in [css(".failures .tag"), css(".proposals .tag")] {
+    tab.click("Reviews")
+    tab.click(list)
+    tab.reload()
+    expect tab.texts(css("h1 .tag")) == [tag]
+  }
 }
 
 test "a check's form closes if another tab restores its gauge with more test points" {

@@ -1,4 +1,4 @@
-// The proposals that are waiting for an engineer, and the decisions that have been made.
+// The failures and proposals that are waiting for an engineer, and what has been decided.
 import fields
 import time { Date }
 import extra/data_table { DataTable, FilterOption, Query, column }
@@ -7,6 +7,7 @@ import ../layout { Layout }
 import ../links
 import ../parts/badges { GaugeLink }
 import ../parts/decisions { VerdictBadge }
+import ../parts/failures_table { FailuresTable, failures_of }
 import ../plant
 import ../rules/assurances { has_clean_recent_record, is_on_time }
 import ../rules/fleet { Outlook }
@@ -74,16 +75,20 @@ fn decisions_of(outlook: Outlook) -> List<Decided> {
 }
 
 view Reviews(edit tab: Tab = :waiting) at "/reviews" in Layout {
+  live failures = failures_of(plant.survey.outlooks)
   live proposals = plant.survey.outlooks.filter_map(proposal_of)
 
   <title>"Reviews · Instrument Drift History"</title>
   <header>
     <hgroup>
-      <h1>"Interval reviews"</h1>
-      <p>"A proposal changes no due date until an engineer records an approval."</p>
+      <h1>"Reviews"</h1>
+      <p>
+        "A failure waits until an engineer signs for it. A proposal changes no due date until an engineer records an approval."
+      </p>
     </hgroup>
   </header>
   <dl class="stats">
+    <div><dt>"Failures waiting"</dt><dd>"{@failures.size}"</dd></div>
     <div><dt>"To shorten"</dt><dd>"{@proposals.count(it => it.direction == :shorter)}"</dd></div>
     <div><dt>"To lengthen"</dt><dd>"{@proposals.count(it => it.direction == :longer)}"</dd></div>
     <div><dt>"Checks a year now"</dt><dd>{plant.survey.checks_a_year().to_fixed(1)}</dd></div>
@@ -103,7 +108,12 @@ view Reviews(edit tab: Tab = :waiting) at "/reviews" in Layout {
   </tabs.Tabs>
   <tabs.Panel id="reviews">
     match @tab {
-      :waiting => <Waiting proposals={@proposals}/>
+      :waiting => <div class="stack waiting">
+        <h2>"Failures"</h2>
+        <FailuresTable failures={@failures}/>
+        <h2>"Proposed intervals"</h2>
+        <Waiting proposals={@proposals}/>
+      </div>
       :decided => <Register/>
     }
   </tabs.Panel>
@@ -130,7 +140,7 @@ view Waiting(proposals: List<Proposal>) {
     on.query: @waiting_query = value,
   )
 
-  <DataTable table={@table} label="Proposals" empty="No proposal is waiting.">
+  <DataTable table={@table} class="proposals" label="Proposals" empty="No proposal is waiting.">
     view cell(row, field) {
       match field {
         "tag" => <GaugeLink tag={row.tag} service={row.service} to={links.review(row.tag)}/>

@@ -7,8 +7,8 @@ with test_tabs
 test "proposals are listed with the shorter first, and with what they'd do to the workload" {
   tab = open_with(small_plant())
   tab.click("2 Awaiting review")
-  expect tab.texts(css(".stats dd")) == ["1", "1", "5.0", "5.7"]
-  expect rows(tab) == [
+  expect tab.texts(css(".stats dd")) == ["1", "1", "1", "5.0", "5.7"]
+  expect tab.texts(css(".proposals tbody tr")) == [
     "PI-2 Pump discharge Bolt Shorter 12 → 6 months Jun 1, 2027 Dec 1, 2026",
     "PI-1 Pump discharge Acme Longer 12 → 18 months Jun 1, 2027 Dec 1, 2027",
   ]
@@ -23,8 +23,8 @@ test "a declined proposal moves to the register" {
   sign_as(tab, "Eve")
   tab.click("Decline the proposal")
   tab.back()
-  expect tab.texts(css(".stats dd")) == ["1", "0", "5.0", "6.0"]
-  expect tab.texts(css("tbody .tag")) == ["PI-2"]
+  expect tab.texts(css(".stats dd")) == ["1", "1", "0", "5.0", "6.0"]
+  expect tab.texts(css(".proposals tbody .tag")) == ["PI-2"]
   tab.click("Decided")
   expect rows(tab) == ["PI-1 Pump discharge Mar 1, 2027 Declined 12 → 18 months Eve Reviewed"]
 }
@@ -35,7 +35,7 @@ test "the list is still filtered after a look at one gauge" {
   wait(1s)
   tab.click("PI-1")
   tab.back()
-  expect tab.texts(css("tbody .tag")) == ["PI-1"]
+  expect tab.texts(css(".proposals tbody .tag")) == ["PI-1"]
 }
 
 test "after years without drift, one recent failure keeps a longer interval off every screen" {
@@ -54,7 +54,8 @@ test "after years without drift, one recent failure keeps a longer interval off 
   expect tab.texts(css("tbody .tag")) == ["BROKEN", "STEADY", "FAILED"]
   expect rows(tab).map(row => row.contains("proposed")) == [false, true, false]
   tab.click("1 Awaiting review")
-  expect tab.texts(css("tbody .tag")) == ["STEADY"]
+  expect tab.texts(css(".proposals tbody .tag")) == ["STEADY"]
+  expect tab.texts(css(".failures .tag")) == ["BROKEN", "FAILED"]
   for (tag, headline, longest) in [
     ("STEADY", "Lengthen the interval from 12 to 18 months", "18"),
     ("FAILED", "Keep the interval at 12 months", "9"),
