@@ -8,6 +8,7 @@ import ./rules/assurances { is_on_time }
 import ./rules/check { Check, Percent }
 import ./rules/fleet { Outlook }
 import ./rules/gauge { Description, Gauge, Months, Signature }
+import ./rules/keeping { has_no_signatures }
 import ./sample
 
 // What another tab can do to a gauge while a form or a question is open.
@@ -83,7 +84,7 @@ pub fn remove_sample() {
 }
 
 pub fn add(gauge: Gauge) {
-  proved require gauge.decisions.is_empty()
+  proved require has_no_signatures(gauge)
 
   if is_taken(gauge.tag) { panic("a new gauge would replace another") }
   archive.save(gauge.tag, gauge)

@@ -1,7 +1,7 @@
-// What the advice about a gauge's interval promises, in terms of its raw record. These are used
-// only in claims and proofs, and never run.
+// What the advice and the list of failures promise, in terms of a gauge's raw record. These are
+// used only in claims and proofs, and never run.
 import time { Date }
-import ./check { Percent }
+import ./check { Check, Percent }
 import ./gauge { Gauge, Months }
 import ./projection
 
@@ -19,6 +19,19 @@ pub spec fn is_recent_failure(gauge: Gauge, place: Int) -> Bool {
 
 pub spec fn has_clean_recent_record(gauge: Gauge) -> Bool {
   every place in 0..gauge.history.checks.size { not is_recent_failure(gauge, place) }
+}
+
+// Somebody has put their name to a list that has this very entry, which has stood ever since.
+pub spec fn was_signed_for(gauge: Gauge, check: Check) -> Bool {
+  any sign_off in gauge.sign_offs {
+    not sign_off.signature.name.is_blank()
+      and sign_off.failures.has(check)
+      and has_stood_since(gauge, check, sign_off.struck)
+  }
+}
+
+spec fn has_stood_since(gauge: Gauge, check: Check, struck: Size) -> Bool {
+  every later in struck..gauge.struck.size { gauge.struck[later].check.day != check.day }
 }
 
 // The gauge's due date isn't before this day.

@@ -1,8 +1,8 @@
 // The checks that found or left a gauge out of tolerance, and that an engineer has to hear of.
-import time
-import ./assurances { is_recent_failure }
+import time { Date }
+import ./assurances { is_recent_failure, was_signed_for }
 import ./check { Check }
-import ./gauge { Gauge }
+import ./gauge { Gauge, SignOff }
 
 const recent_checks = 3
 const recent_days = 731
@@ -22,4 +22,32 @@ pub fn recent(gauge: Gauge) -> List<Check> {
       and (check.day >= first_of_last_few.day
         or time.days_between(check.day, latest.day) <= recent_days)
   )
+}
+
+// The recent failures that no engineer has signed for, oldest first.
+pub fn waiting(gauge: Gauge) -> List<Check> {
+  // A recent failure either waits, or was shown to an engineer who signed for it.
+  claim every place, check in gauge.history.checks {
+    if is_recent_failure(gauge, place) { result.has(check) or was_signed_for(gauge, check) }
+  }
+
+  claim every failure in result { recent(gauge).has(failure) }
+
+  recent(gauge).filter(failure => not is_covered(gauge, failure))
+}
+
+fn is_covered(gauge: Gauge, failure: Check) -> Bool {
+  gauge.sign_offs.any(sign_off => covers(gauge, sign_off, failure))
+}
+
+// An entry that was struck out and then made again is a new one, even if it reads the same.
+fn covers(gauge: Gauge, sign_off: SignOff, failure: Check) -> Bool {
+  sign_off.signature.is_named()
+    and sign_off.failures.has(failure)
+    and not is_struck_since(gauge, sign_off.struck, failure.day)
+}
+
+// Whether an entry for this day has been corrected or struck out since the first `count` were.
+fn is_struck_since(gauge: Gauge, count: Size, day: Date) -> Bool {
+  gauge.struck.find_last_where(struck => struck.check.day == day) is some(place) and place >= count
 }

@@ -42,7 +42,7 @@ pub type Outlook {
 }
   // The screens read their advice from here, so the rules have to hold of it here too.
   claim @advice == advice.advise(@gauge, @model.rate_for_advice(), @as_of)
-  claim @waiting_failures == failures.recent(@gauge)
+  claim @waiting_failures == failures.waiting(@gauge)
   claim if @advice is :shorten(months) { months < @gauge.months() }
   claim if @advice is :lengthen(months) {
     months > @gauge.months() and has_clean_recent_record(@gauge) and is_on_time(@gauge, @as_of)
@@ -126,7 +126,7 @@ fn outlook_of(gauge: Gauge, model: Model, today: Date) -> Outlook {
     earliest_exit: earliest_exit(gauge, cautious_rate),
     likely_exit: projection.likely_exit(gauge.history, gauge.tolerance),
     advice: advice.advise(gauge, model.rate_for_advice(), today),
-    waiting_failures: failures.recent(gauge),
+    waiting_failures: failures.waiting(gauge),
   }
 }
 

@@ -6,6 +6,7 @@ import unicode
 import ./advice
 import ./assurances
 import ./check { Check, Percent, Tolerance }
+import ./failures
 import ./history { History, Pattern }
 import ./projection
 
@@ -28,6 +29,8 @@ pub fn read_tag(typed: Str) -> Text? {
 
 // Who did something to the record, when and why.
 pub data Signature { name: Text, day: Date, reason: Text = "" }
+
+pub fn Signature.is_named(self) -> Bool { not @name.is_blank() }
 
 // A mistaken entry no longer counts, but it stays in the record for a reviewer to see.
 pub data StruckCheck { check: Check, signature: Signature }
@@ -53,11 +56,15 @@ pub data Decision {
   grounds: Grounds,
 }
 
+// An engineer's signature for some failures. `struck` is how many entries had been struck out then.
+pub data SignOff { signature: Signature, failures: List<Check>, struck: Size }
+
 pub table DecisionRefusal | message: LogLine {
   unsigned                | "A decision needs the name of the engineer who made it."
   unchanged               | "That is already this gauge's interval."
   not_proposed            | "The evidence has changed, and that interval is no longer proposed."
   already_declined        | "This proposal has already been declined."
+  nothing_waiting         | "No failure of this gauge is waiting."
 }
 
 pub DecisionRefusal is Shown {
@@ -72,6 +79,7 @@ pub type Gauge {
   pub readonly history: History,
   pub readonly struck: List<StruckCheck> = [],
   pub readonly decisions: List<Decision> = [],
+  pub readonly sign_offs: List<SignOff> = [],
   pub readonly is_retired: Bool = false,
   pub readonly is_sample: Bool = false,
 }
@@ -86,6 +94,7 @@ pub type Gauge {
   claim every method except [log, strike, correct] { @history == old @history }
   claim every method except [strike, correct] { @struck == old @struck }
   claim every method except [approve, decline] { @decisions == old @decisions }
+  claim every method except [sign_off] { @sign_offs == old @sign_offs }
   claim every method except [set_retired] { @is_retired == old @is_retired }
   claim every method except [describe] { @description == old @description }
 
@@ -100,7 +109,9 @@ pub fn Gauge.new(
   is_sample: Bool = false,
 ) -> Gauge {
   claim result.tag == tag and result.tolerance == tolerance and result.months() == months
-  claim result.history.checks.is_empty() and result.decisions.is_empty()
+  claim result.history.checks.is_empty()
+    and result.decisions.is_empty()
+    and result.sign_offs.is_empty()
 
   Gauge { tag, description, tolerance, first_months: months, history: History(pattern), is_sample }
 }
@@ -207,7 +218,7 @@ pub fn Gauge.approve(edit self, months: Months, signature: Signature, model_rate
   claim if @months() > was.months() { assurances.has_clean_recent_record(was) }
   claim if @months() > was.months() { assurances.is_on_time(was, signature.day) }
 
-  if signature.name.is_blank() { fail DecisionRefusal.unsigned }
+  if not signature.is_named() { fail DecisionRefusal.unsigned }
   if months == @months() { fail DecisionRefusal.unchanged }
   if months > @longest_allowed(model_rate, signature.day) { fail DecisionRefusal.not_proposed }
 
@@ -245,7 +256,7 @@ pub fn Gauge.decline(edit self, months: Months, signature: Signature, model_rate
   claim if succeeds { adds_decision(old self, self, :declined, months, signature) }
   claim if succeeds { not signature.name.is_blank() }
 
-  if signature.name.is_blank() { fail DecisionRefusal.unsigned }
+  if not signature.is_named() { fail DecisionRefusal.unsigned }
   if advice.advise(self, model_rate, signature.day).proposed() != months {
     fail DecisionRefusal.not_proposed
   }
@@ -254,6 +265,28 @@ pub fn Gauge.decline(edit self, months: Months, signature: Signature, model_rate
 
   grounds = @grounds(model_rate)
   @decisions.push(Decision { verdict: :declined, from: @months(), to: months, signature, grounds })
+}
+
+// Signs for all of the failures that are waiting.
+pub fn Gauge.sign_off(edit self, signature: Signature) {
+  spec waiting = failures.waiting(old self)
+  claim succeeds == (not signature.name.is_blank() and not waiting.is_empty())
+  claim if fails { identical(self, old self) }
+  claim if succeeds {
+    @sign_offs == old @sign_offs + [SignOff { signature, failures: waiting, struck: @struck.size }]
+  }
+
+  claim if succeeds { failures.waiting(self).is_empty() }
+
+  // It never moves a due date, or opens the way to a longer interval.
+  claim @due() == (old self).due()
+  claim if succeeds { not assurances.has_clean_recent_record(self) }
+
+  shown = failures.waiting(self)
+  if not signature.is_named() { fail DecisionRefusal.unsigned }
+  if shown.is_empty() { fail DecisionRefusal.nothing_waiting }
+
+  @sign_offs.push(SignOff { signature, failures: shown, struck: @struck.size })
 }
 
 // A proposal that was declined stays declined until the gauge's own evidence changes, whether by a

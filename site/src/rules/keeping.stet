@@ -8,6 +8,8 @@ pub spec fn keeps_record(was: Gauge, now: Gauge) -> Bool {
   (now.tag, now.tolerance, now.is_sample) == (was.tag, was.tolerance, was.is_sample)
     and was.decisions.size <= now.decisions.size
     and was.decisions == now.decisions[..was.decisions.size]
+    and was.sign_offs.size <= now.sign_offs.size
+    and was.sign_offs == now.sign_offs[..was.sign_offs.size]
     and was.struck.size <= now.struck.size
     and was.struck == now.struck[..was.struck.size]
     and every check in was.history.checks {
@@ -16,22 +18,27 @@ pub spec fn keeps_record(was: Gauge, now: Gauge) -> Bool {
     }
 }
 
-// What may be saved with nobody approving. A new gauge has no decisions, unless it's a made-up one.
+pub spec fn has_no_signatures(gauge: Gauge) -> Bool {
+  gauge.decisions.is_empty() and gauge.sign_offs.is_empty()
+}
+
+// What may be saved with nobody approving. Nobody has signed for a new gauge, unless it's made up.
 pub spec fn needs_no_approval(saved: Gauge?, now: Gauge) -> Bool {
-  was = saved else return now.decisions.is_empty() or now.is_sample
+  was = saved else return has_no_signatures(now) or now.is_sample
   keeps_record(was, now)
     and now.months() == was.months()
     and now.last_approval() == was.last_approval()
 }
 
-// The gauge is new and has no decisions, or it differs from the saved one only by having more
+// The gauge is new and has no signatures, or it differs from the saved one only by having more
 // checks.
 pub spec fn only_adds_checks(saved: Gauge?, now: Gauge) -> Bool {
-  was = saved else return now.decisions.is_empty()
+  was = saved else return has_no_signatures(now)
   (now.tag, now.description, now.tolerance) == (was.tag, was.description, was.tolerance)
     and (now.is_retired, now.is_sample) == (was.is_retired, was.is_sample)
     and now.months() == was.months()
     and now.decisions == was.decisions
+    and now.sign_offs == was.sign_offs
     and now.struck == was.struck
     and every check in was.history.checks { now.history.checks.has(check) }
 }

@@ -15,7 +15,7 @@ const steps: List<Months> = [1, 2, 3, 4, 6, 9, 12, 18, 24, 36, 48]
 const peer_rate = 30
 
 // Only one test point ever has an error.
-data Visit { day: Date, found: i8, left: i8 }
+data Visit { day: Date, found: i8, left: i8, is_signed_for: Bool = false }
 data Approval { was_shorter: Bool, day: Date, latest_visit: Visit? }
 
 data Plain {
@@ -59,6 +59,27 @@ fn Plain.now(self) -> Date {
   latest.plus_days(@idle_days) else panic("the day is in range")
 }
 
+fn Plain.recent_failures(self) -> List<Visit> {
+  last = @visits.last() else return []
+  var failures = List<Visit>()
+  for age, visit in @visits.reversed() {
+    if visit.has_failed() and (age < 3 or gap(visit, last) <= 731) { failures.insert(0, visit) }
+  }
+
+  failures
+}
+
+fn Plain.waiting_failures(self) -> List<Visit> {
+  @recent_failures().filter(visit => not visit.is_signed_for)
+}
+
+fn Plain.sign(edit self) {
+  shown = @waiting_failures()
+  for edit visit in @visits {
+    if shown.has(visit) { visit.is_signed_for = true }
+  }
+}
+
 fn Plain.advice(self) -> Advice {
   last = @visits.last() else return :keep
   margin = tolerance - Int(last.left).abs()
@@ -77,10 +98,7 @@ fn Plain.advice(self) -> Advice {
     return :shorten(steps.last_where(step => step < @months and rate * step <= margin * 12) else 1)
   }
 
-  for age, visit in @visits.reversed() {
-    if visit.has_failed() and (age < 3 or gap(visit, last) <= 731) { return :keep }
-  }
-
+  if not @recent_failures().is_empty() { return :keep }
   if @due() is some(due) and due < @now() { return :keep }
 
   longer = steps.first_where(step => step > @months) else return :keep
@@ -124,6 +142,7 @@ type Step =
   | approve_proposal
   | approve(Months)
   | decline
+  | sign_off
   | retire_or_return
 
 type Steps = List<Step> where it.size <= 24
@@ -184,7 +203,7 @@ fn Pair.apply(edit self, step: Step) {
       @plain.declined = none
       edit visit = @plain.visits[place % @plain.visits.size]
       mistaken = check_of(visit)
-      (visit.found, visit.left) = (outcome.found, outcome.left)
+      (visit.found, visit.left, visit.is_signed_for) = (outcome.found, outcome.left, false)
       @gauge.correct(mistaken, check_of(visit), signed("Bo"))
     }
     :strike(place) => if not @plain.visits.is_empty() {
@@ -199,6 +218,10 @@ fn Pair.apply(edit self, step: Step) {
       signature = Signature { name: "Eve", day: @plain.now() }
       @gauge.decline(months, signature, Percent.units(@plain.model_rate()))
     }
+    :sign_off => if not @plain.waiting_failures().is_empty() {
+      @plain.sign()
+      @gauge.sign_off(signed("Eve"))
+    }
     :retire_or_return => {
       @plain.is_retired = not @plain.is_retired
       @gauge.set_retired(@plain.is_retired)
@@ -206,7 +229,7 @@ fn Pair.apply(edit self, step: Step) {
   }
 }
 
-test "a gauge's advice and due date follow the plain method" (first: u8, life: Steps) {
+test "a gauge's advice, due date and failures follow the plain method" (first: u8, life: Steps) {
   months = steps[first % steps.size]
   peer = gauge_of(yearly([0, Percent.units(peer_rate)]), tag: "PI-2")
   var pair = Pair { gauge: gauge_of([], months: months), plain: Plain { months } }
@@ -217,5 +240,6 @@ test "a gauge's advice and due date follow the plain method" (first: u8, life: S
     expect outlook.model.rate_for_advice().units == pair.plain.model_rate()
     expect (outlook.advice, outlook.gauge.due()) == (pair.plain.advice(), pair.plain.due())
     expect outlook.waiting_proposal() == pair.plain.waiting()
+    expect outlook.waiting_failures == pair.plain.waiting_failures().map(check_of)
   }
 }

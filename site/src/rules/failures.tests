@@ -1,0 +1,58 @@
+import ./advice
+import ./examples { check_on, date, gauge_of, once_left_out, signed, today, yearly, zeroed }
+
+test "a failure that's no longer recent doesn't wait" {
+  gauge = gauge_of(yearly([1.2, 0.1, 0.1, 0.1, 0.1]))
+  expect waiting(gauge) == [] and advice.advise(gauge, 0.1, today) == :lengthen(18)
+}
+
+test "a failure waits for 731 days, however many good checks follow" {
+  good = ["2026-04-01", "2026-05-01", "2026-06-01"].map(day => zeroed(day, 0))
+  (older, newer) = (zeroed("2024-05-30", 2), zeroed("2024-05-31", 2))
+  expect waiting(gauge_of([older, newer] + good)) == [newer]
+}
+
+test "signing takes a name and a failure that waits, and doesn't earn a longer interval" {
+  var gauge = gauge_of(once_left_out())
+  expect waiting(gauge).map(it => (it.day, it.worst_error())) == [(date("2025-06-01"), 1.05)]
+  expect gauge.sign_off(signed(" ")) fails :unsigned
+  gauge.sign_off(signed("Eve"))
+  expect waiting(gauge) == [] and advice.advise(gauge, 0.07, today) == :keep
+  expect gauge.sign_off(signed("Eve")) fails :nothing_waiting
+}
+
+test "signing leaves a proposal as it was, whether it's waiting or declined" {
+  var gauge = gauge_of(yearly([0, 1.1]))
+  gauge.sign_off(signed("Eve"))
+  expect advice.advise(gauge, 0, today) == :shorten(9) and not gauge.has_declined(9)
+  expect gauge.due() == date("2027-06-01")
+}
+
+test "a failure that's entered after a signature waits, whatever its date" {
+  var gauge = gauge_of(yearly([0, 1.1]))
+  gauge.sign_off(signed("Eve"))
+  late = [zeroed("2025-03-10", 1.5), zeroed("2027-03-01", 1.1)]
+  for failure in late { gauge.log(failure, today) }
+  expect waiting(gauge) == late
+}
+
+test "a signed failure waits again once it's corrected, even back to what was signed for" {
+  checks = yearly([2, 1.1])
+  var gauge = gauge_of(checks)
+  gauge.sign_off(signed("Eve"))
+  worse = check_on("2026-06-01", [0, 0, 1.1], [0, 0, 3])
+  gauge.correct(checks[1], worse, signed("Bo"))
+  expect waiting(gauge) == [worse]
+  gauge.correct(worse, checks[1], signed("Bo"))
+  expect waiting(gauge) == [checks[1]]
+  gauge.sign_off(signed("Eve"))
+  expect waiting(gauge) == []
+}
+
+test "a failure that was too old to be signed for waits if a strike makes it recent" {
+  checks = yearly([2, 0, 0, 1.1])
+  var gauge = gauge_of(checks)
+  gauge.sign_off(signed("Eve"))
+  gauge.strike(checks[1], signed("Bo"))
+  expect waiting(gauge) == [checks[0]]
+}
