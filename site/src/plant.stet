@@ -151,10 +151,15 @@ pub fn approve(reviewed: Outlook, months: Months, signature: Signature) {
   archive.save_approved(tag, gauge)
 }
 
-pub fn decline(tag: Str, months: Months, signature: Signature) {
-  var gauge = copy @gauges.get(tag) else fail Conflict.deleted
-  gauge.decline(months, signature, model_rate(tag))
-  archive.save(tag, gauge)
+// This signs for failures too, so the record has to be the one that its engineer saw.
+pub fn decline(reviewed: Gauge, months: Months, signature: Signature) {
+  spec saved = old @gauges
+  claim before archive.save(saved_tag, _) { saved.get(saved_tag) == reviewed }
+
+  var gauge = copy @gauges.get(reviewed.tag) else fail Conflict.deleted
+  if gauge != reviewed { fail Conflict.evidence_changed }
+  gauge.decline(months, signature, model_rate(reviewed.tag))
+  archive.save(reviewed.tag, gauge)
 }
 
 fn model_rate(tag: Str) -> Percent {

@@ -31,7 +31,7 @@ pub view DecisionForm(outlook: Outlook) {
   }
 
   fn decline(proposed: Months) {
-    plant.decline(@gauge.tag, proposed, sign(@name, @reason))
+    plant.decline(@gauge, proposed, sign(@name, @reason))
     saving.announce("Declined. The due date is unchanged.", kind: :info)
   }
 

@@ -23,10 +23,17 @@ pub spec fn has_clean_recent_record(gauge: Gauge) -> Bool {
 
 // Somebody has put their name to a list that has this very entry, which has stood ever since.
 pub spec fn was_signed_for(gauge: Gauge, check: Check) -> Bool {
-  any sign_off in gauge.sign_offs {
+  is_signed_off = any sign_off in gauge.sign_offs {
     not sign_off.signature.name.is_blank()
       and sign_off.failures.has(check)
       and has_stood_since(gauge, check, sign_off.struck)
+  }
+
+  is_signed_off or any decision in gauge.decisions {
+    not decision.signature.name.is_blank()
+      and decision.signed_for is some(listed)
+      and listed.has(check)
+      and has_stood_since(gauge, check, decision.grounds.struck)
   }
 }
 

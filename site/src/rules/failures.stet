@@ -2,7 +2,7 @@
 import time { Date }
 import ./assurances { is_recent_failure, was_signed_for }
 import ./check { Check }
-import ./gauge { Gauge, SignOff }
+import ./gauge { Decision, Gauge, SignOff }
 
 const recent_checks = 3
 const recent_days = 731
@@ -36,15 +36,23 @@ pub fn waiting(gauge: Gauge) -> List<Check> {
   recent(gauge).filter(failure => not is_covered(gauge, failure))
 }
 
+// An entry that was struck out and then made again is a new one, even if it reads the same.
 fn is_covered(gauge: Gauge, failure: Check) -> Bool {
-  gauge.sign_offs.any(sign_off => covers(gauge, sign_off, failure))
+  gauge.sign_offs.any(sign_off => sign_off_covers(gauge, sign_off, failure))
+    or gauge.decisions.any(decision => decision_covers(gauge, decision, failure))
 }
 
-// An entry that was struck out and then made again is a new one, even if it reads the same.
-fn covers(gauge: Gauge, sign_off: SignOff, failure: Check) -> Bool {
+fn sign_off_covers(gauge: Gauge, sign_off: SignOff, failure: Check) -> Bool {
   sign_off.signature.is_named()
     and sign_off.failures.has(failure)
     and not is_struck_since(gauge, sign_off.struck, failure.day)
+}
+
+fn decision_covers(gauge: Gauge, decision: Decision, failure: Check) -> Bool {
+  decision.signature.is_named()
+    and decision.signed_for is some(listed)
+    and listed.has(failure)
+    and not is_struck_since(gauge, decision.grounds.struck, failure.day)
 }
 
 // Whether an entry for this day has been corrected or struck out since the first `count` were.

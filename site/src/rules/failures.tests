@@ -21,7 +21,7 @@ test "signing takes a name and a failure that waits, and doesn't earn a longer i
   expect gauge.sign_off(signed("Eve")) fails :nothing_waiting
 }
 
-test "signing leaves a proposal as it was, whether it's waiting or declined" {
+test "signing leaves a proposal waiting, and the due date where it was" {
   var gauge = gauge_of(yearly([0, 1.1]))
   gauge.sign_off(signed("Eve"))
   expect advice.advise(gauge, 0, today) == :shorten(9) and not gauge.has_declined(9)
@@ -55,4 +55,21 @@ test "a failure that was too old to be signed for waits if a strike makes it rec
   gauge.sign_off(signed("Eve"))
   gauge.strike(checks[1], signed("Bo"))
   expect waiting(gauge) == [checks[0]]
+}
+
+test "approving or declining signs for the failures that were waiting, and no later one" {
+  var gauge = gauge_of(yearly([0, 1.1]))
+  if each(true, false) {
+    gauge.approve(9, signed("Eve"), 0)
+  } else {
+    gauge.decline(9, signed("Eve"), 0)
+  }
+
+  expect waiting(gauge) == []
+
+  earlier = zeroed("2025-01-10", 1.5)
+  gauge.log(earlier, today)
+  expect waiting(gauge) == [earlier]
+  gauge.correct(earlier, zeroed("2025-01-10", 0.5), signed("Bo"))
+  expect waiting(gauge) == []
 }

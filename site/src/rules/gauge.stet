@@ -54,6 +54,8 @@ pub data Decision {
   to: Months,
   signature: Signature,
   grounds: Grounds,
+  // The failures that were waiting. It's none if the decision was saved before these were listed.
+  signed_for: List<Check>? = none,
 }
 
 // An engineer's signature for some failures. `struck` is how many entries had been struck out then.
@@ -222,8 +224,18 @@ pub fn Gauge.approve(edit self, months: Months, signature: Signature, model_rate
   if months == @months() { fail DecisionRefusal.unchanged }
   if months > @longest_allowed(model_rate, signature.day) { fail DecisionRefusal.not_proposed }
 
-  grounds = @grounds(model_rate)
-  @decisions.push(Decision { verdict: :approved, from: @months(), to: months, signature, grounds })
+  @decisions.push(@decision(:approved, months, signature, model_rate))
+}
+
+fn Gauge.decision(
+  self,
+  verdict: Verdict,
+  to: Months,
+  signature: Signature,
+  model_rate: Percent,
+) -> Decision {
+  (grounds, signed_for) = (@grounds(model_rate), failures.waiting(self))
+  Decision { verdict, from: @months(), to, signature, grounds, signed_for }
 }
 
 // The record has one more decision, which is this one, and the earlier ones are as they were.
@@ -240,6 +252,7 @@ spec fn adds_decision(
     and (latest.from, latest.to) == (was.months(), months)
     and (latest.grounds.checks, latest.grounds.struck) == (was.history.checks.size, was.struck.size)
     and latest.grounds.last_checked == was.history.checks.last()?.day
+    and latest.signed_for == failures.waiting(was)
 }
 
 pub fn Gauge.longest_allowed(self, model_rate: Percent, today: Date) -> Months {
@@ -263,8 +276,7 @@ pub fn Gauge.decline(edit self, months: Months, signature: Signature, model_rate
 
   if @has_declined(months) { fail DecisionRefusal.already_declined }
 
-  grounds = @grounds(model_rate)
-  @decisions.push(Decision { verdict: :declined, from: @months(), to: months, signature, grounds })
+  @decisions.push(@decision(:declined, months, signature, model_rate))
 }
 
 // Signs for all of the failures that are waiting.

@@ -189,6 +189,7 @@ fn Pair.approve(edit self, months: Months) {
 
   @plain.declined = none
   @plain.months = months
+  @plain.sign()
 }
 
 fn Pair.apply(edit self, step: Step) {
@@ -215,6 +216,7 @@ fn Pair.apply(edit self, step: Step) {
     :approve(months) => @approve(months)
     :decline => if @plain.waiting() is some(months) {
       @plain.declined = months
+      @plain.sign()
       signature = Signature { name: "Eve", day: @plain.now() }
       @gauge.decline(months, signature, Percent.units(@plain.model_rate()))
     }
