@@ -41,8 +41,8 @@ failure, and waiting doesn't.
   or corrected afterwards waits, whatever its date, and even if only its note was corrected.
 - Earlier versions saved no list of failures with a decision. Such a decision covers the latest
   check that it went by. It covers earlier ones too, so long as no check up to that day has been
-  added, moved or struck out. It never covers an entry that has been corrected since, and covers
-  nothing if it has no name.
+  added, moved or struck out. It doesn't cover an entry that has been corrected since, or one that
+  only *left* the gauge out, which its sheet didn't call a failure. With no name, it covers nothing.
 
 ## Limits
 

@@ -1,4 +1,5 @@
 import ../rules/examples { date, gauge_of, signed, today, yearly }
+import ../rules/failures
 import ../sample
 
 test "a backup reads back as the same gauges" {
@@ -18,4 +19,22 @@ test "a decision that was saved with no count of struck entries still stands" {
   gauge.decline(9, signed("Eve"), 0)
   older = write([gauge]).replace(",\"struck\":0", "")
   expect older != write([gauge]) and read(older, today) == [gauge]
+}
+
+// The release before failures were signed for wrote this.
+const older_backup = `{"gauges":[{"tag":"PI-1",`
+  + `"description":{"service":"Pump discharge","system":"Cooling","model":"Acme"},`
+  + `"tolerance":1.00,"first_months":12,"history":{"pattern":"three","checks":[`
+  + `{"day":"2025-06-01","readings":[{"found":0.00,"left":0.00},{"found":0.00,"left":0.00},`
+  + `{"found":0.00,"left":0.00}],"technician":"Ana","note":""},`
+  + `{"day":"2026-06-01","readings":[{"found":0.00,"left":0.00},{"found":0.00,"left":0.00},`
+  + `{"found":1.10,"left":0.00}],"technician":"Ana","note":""}]},"struck":[],`
+  + `"decisions":[{"verdict":"declined","from":12,"to":9,`
+  + `"signature":{"name":"Eve","day":"2027-03-01","reason":""},"grounds":{"checks":2,"failures":1,`
+  + `"last_checked":"2026-06-01","own_rate":1.10,"model_rate":0.00,"struck":0}}],`
+  + `"is_retired":false,"is_sample":false}]}`
+
+test "an older backup opens, and its decision still stands and covers its failure" {
+  gauge = (read(older_backup, today) else [])[0]
+  expect gauge.has_declined(9) and failures.waiting(gauge) == []
 }

@@ -21,7 +21,8 @@ pub spec fn has_clean_recent_record(gauge: Gauge) -> Bool {
   every place in 0..gauge.history.checks.size { not is_recent_failure(gauge, place) }
 }
 
-// Somebody has put their name to a list that has this very entry, which has stood ever since.
+// Somebody has put their name to a list that has this very entry, which has stood ever since. Of an
+// older decision, which has no list, this says only that it went by checks up to that day or later.
 pub spec fn was_signed_for(gauge: Gauge, check: Check) -> Bool {
   is_signed_off = any sign_off in gauge.sign_offs {
     not sign_off.signature.name.is_blank()
@@ -30,9 +31,14 @@ pub spec fn was_signed_for(gauge: Gauge, check: Check) -> Bool {
   }
 
   is_signed_off or any decision in gauge.decisions {
+    is_listed = if decision.signed_for is some(listed) {
+      listed.has(check)
+    } else {
+      decision.grounds.last_checked is some(latest) and check.day <= latest
+    }
+
     not decision.signature.name.is_blank()
-      and decision.signed_for is some(listed)
-      and listed.has(check)
+      and is_listed
       and has_stood_since(gauge, check, decision.grounds.struck)
   }
 }

@@ -1,4 +1,5 @@
 // Short ways to write the data for a test.
+import json
 import time { Date }
 import ./check { Check, Deviation, Reading }
 import ./gauge { Description, Gauge, Months, Signature }
@@ -42,6 +43,12 @@ pub fn gauge_of(
   }
 
   made
+}
+
+// The gauge as it reads if its decisions were saved before they listed their failures.
+pub fn with_older_decisions(gauge: Gauge) -> Gauge {
+  saved = json.encode(gauge).replace("\"signed_for\"", "\"unknown\"")
+  json.try_decode<Gauge>(saved) else panic("an older gauge can be read")
 }
 
 // It was left out of tolerance in 2025, and found just inside it a year later.

@@ -2,7 +2,7 @@
 import time { Date }
 import ./assurances { is_recent_failure, was_signed_for }
 import ./check { Check }
-import ./gauge { Decision, Gauge, SignOff }
+import ./gauge { Decision, Gauge, Grounds, SignOff }
 
 const recent_checks = 3
 const recent_days = 731
@@ -49,10 +49,25 @@ fn sign_off_covers(gauge: Gauge, sign_off: SignOff, failure: Check) -> Bool {
 }
 
 fn decision_covers(gauge: Gauge, decision: Decision, failure: Check) -> Bool {
-  decision.signature.is_named()
-    and decision.signed_for is some(listed)
-    and listed.has(failure)
-    and not is_struck_since(gauge, decision.grounds.struck, failure.day)
+  if not decision.signature.is_named() { return false }
+  if is_struck_since(gauge, decision.grounds.struck, failure.day) { return false }
+  listed = decision.signed_for else return went_by(gauge, decision.grounds, failure)
+  listed.has(failure)
+}
+
+// Whether an older decision's grounds show that a failure on this day was put before its engineer.
+// The sheet of that time didn't call it one if the gauge was only left out of tolerance.
+fn went_by(gauge: Gauge, grounds: Grounds, failure: Check) -> Bool {
+  latest = grounds.last_checked else return false
+  if failure.day > latest or not failure.was_found_out(gauge.tolerance) { return false }
+  if failure.day == latest { return true }
+
+  // If none of the days up to then has lost its check, and there are no more, they're the same
+  // days.
+  days = gauge.history.checks.map(check => check.day).filter(day => day <= latest)
+  lost =
+    gauge.struck.map(struck => struck.check.day).filter(day => day <= latest and not days.has(day))
+  days.size == grounds.checks and not lost.any(day => is_struck_since(gauge, grounds.struck, day))
 }
 
 // Whether an entry for this day has been corrected or struck out since the first `count` were.

@@ -1,5 +1,8 @@
+import json
 import ./advice
-import ./examples { check_on, date, gauge_of, once_left_out, signed, today, yearly, zeroed }
+import ./examples {
+  check_on, date, gauge_of, once_left_out, signed, today, with_older_decisions, yearly, zeroed,
+}
 
 test "a failure that's no longer recent doesn't wait" {
   gauge = gauge_of(yearly([1.2, 0.1, 0.1, 0.1, 0.1]))
@@ -72,4 +75,50 @@ test "approving or declining signs for the failures that were waiting, and no la
   expect waiting(gauge) == [earlier]
   gauge.correct(earlier, zeroed("2025-01-10", 0.5), signed("Bo"))
   expect waiting(gauge) == []
+}
+
+// Eve declined nine months after these checks, in a release that didn't list what she signed for.
+fn declined_long_ago(checks: [Check]) -> Gauge {
+  var gauge = gauge_of(checks)
+  gauge.decline(9, signed("Eve"), 0)
+  with_older_decisions(gauge)
+}
+
+test "an older decision covers the failures that it went by, and no later one" {
+  var gauge = declined_long_ago(yearly([1.1, 1.1]))
+  expect gauge.decisions[0].signed_for is none and waiting(gauge) == []
+  later = zeroed("2026-07-01", 2)
+  gauge.log(later, today)
+  expect waiting(gauge) == [later]
+}
+
+test "an older decision can't tell a check that was entered late from an earlier one that it saw" {
+  checks = yearly([1.1, 1.1])
+  var gauge = declined_long_ago(checks)
+  late = zeroed("2025-01-10", 1.5)
+  gauge.log(late, today)
+  expect waiting(gauge) == [late, checks[0]]
+
+  // There are now as many checks and failures as it went by.
+  gauge.strike(checks[0], signed("Bo"))
+  expect waiting(gauge) == [late]
+}
+
+test "a correction takes just that entry out from under an older decision" {
+  checks = yearly([1.1, 1.1])
+  place = each(0, 1)
+  var gauge = declined_long_ago(checks)
+  corrected = zeroed("{checks[place].day}", 1.2)
+  gauge.correct(checks[place], corrected, signed("Bo"))
+  expect waiting(gauge) == [corrected]
+}
+
+test "an older decision doesn't cover a check that only left the gauge out" {
+  left_out = check_on("2025-06-01", [0, 0, 0], [0, 0, 1.05])
+  expect waiting(declined_long_ago([left_out, zeroed("2026-06-01", 1.1)])) == [left_out]
+}
+
+test "a saved decision with no name covers nothing" {
+  saved = json.encode(declined_long_ago(yearly([0, 1.1]))).replace("Eve", "")
+  expect waiting(json.decode<Gauge>(saved)).size == 1
 }

@@ -3,7 +3,8 @@
 import time { Date }
 import ./advice { Advice }
 import ./check { Check, Percent, Reading }
-import ./examples { gauge_of, signed, today, yearly }
+import ./examples { gauge_of, signed, today, with_older_decisions, yearly }
+import ./failures
 import ./fleet
 import ./gauge { Gauge, Months, Signature }
 
@@ -243,5 +244,11 @@ test "a gauge's advice, due date and failures follow the plain method" (first: u
     expect (outlook.advice, outlook.gauge.due()) == (pair.plain.advice(), pair.plain.due())
     expect outlook.waiting_proposal() == pair.plain.waiting()
     expect outlook.waiting_failures == pair.plain.waiting_failures().map(check_of)
+
+    // Decisions that didn't list their failures may cover fewer, but never more.
+    if not outlook.waiting_failures.is_empty() {
+      still_waiting = failures.waiting(with_older_decisions(pair.gauge))
+      expect outlook.waiting_failures.all(failure => still_waiting.has(failure))
+    }
   }
 }
