@@ -1,7 +1,7 @@
 // How the page words its figures and its findings.
 import locale
 import time { Date }
-import ./rules/check { Percent }
+import ./rules/check { Check, Percent }
 import ./rules/fleet { Health, Outlook, Timing }
 
 pub fn months(count: Int) -> Text { count.with_noun("month", "months") }
@@ -18,9 +18,13 @@ pub fn checks(count: Int) -> Text { count.with_noun("check", "checks") }
 
 pub fn gauges(count: Int) -> Text { count.with_noun("gauge", "gauges") }
 
+pub fn waiting_failures(count: Int) -> Text { "{count.with_noun("failure", "failures")} waiting" }
+
 pub fn signed(value: Percent) -> Text {
   if value > 0 { "+{value}" } else if value < 0 { "−{value.abs()}" } else { "{value}" }
 }
+
+pub fn worst_error(check: Check) -> Text { "{signed(check.worst_error())}%" }
 
 pub fn rate(a_year: Percent?) -> Text {
   if a_year is some(known) { "{known}%/yr" } else { "—" }

@@ -1,5 +1,5 @@
 .case { display: grid; gap: 1.25rem }
-.case h2 { font-size: 1.25rem }
+:is(.case, .failures) h2 { font-size: 1.25rem }
 
 @media screen and (min-width: 56rem) {
   .case { grid-template-columns: 3fr 2fr }

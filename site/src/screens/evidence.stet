@@ -6,6 +6,7 @@ import ../findings
 import ../forms/decision_form { DecisionForm }
 import ../layout { Layout, NotFound }
 import ../links
+import ../parts/badges { FailureBadges }
 import ../parts/checks_table { ChecksTable }
 import ../parts/decisions { Decisions }
 import ../parts/struck_checks { StruckChecks }
@@ -40,6 +41,7 @@ view Sheet(outlook: Outlook) {
       <Icon name={icons.printer}/>"Print"
     </button>
   </header>
+  <WaitingFailures outlook={outlook}/>
   <div class="case">
     <Case outlook={outlook}/>
     // A reason that was typed for one proposal mustn't be signed for another.
@@ -55,6 +57,27 @@ view Sheet(outlook: Outlook) {
   </section>
   <StruckChecks gauge={@gauge}/>
   <Decisions gauge={@gauge}/>
+}
+
+view WaitingFailures(outlook: Outlook) {
+  if outlook.waiting_failures.is_empty() { return }
+  <div class="card stack failures">
+    <hgroup>
+      <h2 class="danger">{words.waiting_failures(outlook.waiting_failures.size)}</h2>
+      <p>"The plant may have relied on wrong readings."</p>
+    </hgroup>
+    <ul class="list">
+      for failure in outlook.waiting_failures key failure.day {
+        <li>
+          <div>
+            <strong>{words.day(failure.day)}</strong>
+            <small>"Its worst error was {words.worst_error(failure)}."</small>
+          </div>
+          <FailureBadges check={failure} tolerance={outlook.gauge.tolerance}/>
+        </li>
+      }
+    </ul>
+  </div>
 }
 
 view Case(outlook: Outlook) {

@@ -2,7 +2,7 @@
 import test_tabs { css }
 import ../rules/examples { check_on, gauge_of, once_left_out, yearly, zeroed }
 import ../rules/gauge { Gauge }
-import ./setup { open_with, waiting_failures }
+import ./setup { open_with, rows, waiting_failures }
 
 with test_tabs
 
@@ -49,4 +49,24 @@ test "whatever is advised, a failure of either kind waits just while it's recent
   retired.set_retired(true)
   tab = open_with([gauge_of(checks), gauge_of(checks, months: 1, tag: "MONTHLY"), retired])
   expect waiting_failures(tab).size == if place == 0 { 0 } else { 3 }
+}
+
+test "a gauge's row, its screen and its evidence all say that its failures are waiting" {
+  both = check_on("2026-06-01", [0, 1.5, 0], [0, 0, -2])
+  tab = open_with([gauge_of([zeroed("2025-06-01", 1.2), both]), gauge_of(yearly([0]), tag: "PI-2")])
+  expect rows(tab).map(row => row.contains("waiting")) == [true, false]
+  expect rows(tab)[0].ends_with(" 2 failures waiting") and tab.is_visible("2 Failures waiting")
+  tab.click("PI-1")
+  expect tab.has_text(css(".alert"), "2 failures waiting for an engineer's signature.")
+  tab.click("Open the review")
+  expect tab.texts(css(".failures :is(h2, strong, small, .badge)")) == [
+    "2 failures waiting",
+    "Jun 1, 2025", "Its worst error was +1.20%.", "Found out",
+    "Jun 1, 2026", "Its worst error was −2.00%.", "Found out", "Left out",
+  ]
+
+  for address in ["/gauges/PI-2", "/reviews/PI-2"] {
+    tab.visit(address)
+    expect not tab.screen().contains("waiting")
+  }
 }

@@ -45,6 +45,14 @@ view Record(outlook: Outlook) {
   if @is_logging {
     <CheckForm gauge={@gauge} on.close={@is_logging = false}/>
   }
+  if not outlook.waiting_failures.is_empty() {
+    <p class="alert danger">
+      <span>
+        "{words.waiting_failures(outlook.waiting_failures.size)} for an engineer's signature. "
+        <a href={links.review(@gauge.tag)}>"Open the review"</a>
+      </span>
+    </p>
+  }
   <Facts outlook={outlook}/>
   <Advice outlook={outlook}/>
   <DriftChart outlook={outlook}/>

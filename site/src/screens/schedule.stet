@@ -26,6 +26,7 @@ data Row {
   exit: Date?,
   exit_text: Text,
   health: Health,
+  failures: Size,
 }
 
 Row is fields.Fields
@@ -35,6 +36,7 @@ fn row_of(outlook: Outlook) -> Row {
   claim result.tag == outlook.gauge.tag and result.proposed == outlook.waiting_proposal()
   claim result.months == outlook.gauge.months() and result.due == outlook.gauge.due()
   claim result.timing == outlook.timing(outlook.as_of)
+  claim result.failures == outlook.waiting_failures.size
   claim if result.proposed is some(months) and months > result.months { result.timing != :overdue }
 
   (gauge, today) = (outlook.gauge, outlook.as_of)
@@ -51,6 +53,7 @@ fn row_of(outlook: Outlook) -> Row {
     exit: if gauge.is_retired { none } else { outlook.earliest_exit },
     exit_text: words.earliest_exit(outlook),
     health: outlook.health(today),
+    failures: outlook.waiting_failures.size,
   }
 }
 
@@ -136,6 +139,7 @@ view Schedule(
 view Totals(rows: [Row]) {
   live unchecked = rows.count(row => row.timing == :never_checked)
   live left_out = rows.count(row => row.health == :left_out)
+  live failures = rows.sum(row => row.failures)
 
   <div class="totals">
     <Total
@@ -160,6 +164,10 @@ view Totals(rows: [Row]) {
       count={rows.count(row => row.proposed is not none)}
       to="/reviews"
     />
+    if @failures > 0 {
+      label = if @failures == 1 { "Failure waiting" } else { "Failures waiting" }
+      <Total label={label} count={@failures} tone="bad" to="/reviews"/>
+    }
     if @left_out > 0 {
       <Total
         label="Left out of tolerance"
@@ -199,6 +207,11 @@ view Cell(row: Row, field: Str) {
     "timing" => "{words.timing(row.timing)}"
     "history" => if plant.gauges.get(row.tag) is some(gauge) { <Sparkline gauge={gauge}/> }
     "exit" => "{row.exit_text}"
-    else => <HealthStatus health={row.health}/>
+    else => <div class="two-lines">
+      <HealthStatus health={row.health}/>
+      if row.failures > 0 {
+        <small class="danger">{words.waiting_failures(row.failures)}</small>
+      }
+    </div>
   }
 }

@@ -10,7 +10,7 @@ test "gauges are listed by due date, which proposals don't move" {
     "TI-3 Pump discharge Cooling Bolt 12 months Feb 20, 2027 9 days overdue Feb 20, 2028 Holding",
     "TI-4 Pump discharge Cooling Crux 6 months Mar 11, 2027 in 10 days — No projection",
     "PI-1 Pump discharge Cooling Acme 12 months 18 proposed Jun 1, 2027 in 92 days May 31, 2031 Holding",
-    "PI-2 Pump discharge Cooling Bolt 12 months 6 proposed Jun 1, 2027 in 92 days Nov 30, 2026 At risk",
+    "PI-2 Pump discharge Cooling Bolt 12 months 6 proposed Jun 1, 2027 in 92 days Nov 30, 2026 At risk 1 failure waiting",
   ]
 }
 
