@@ -26,6 +26,10 @@ claim never uses archive.save_approved except [plant.approve]
 claim never uses Gauge.approve except [plant.approve, sample.plant]
 claim never uses plant.approve except [decision_form.ask_to_approve]
 
+// Nor is a failure signed for on the side.
+claim never uses Gauge.sign_off except [plant.sign_off]
+claim never uses Gauge.decline except [plant.decline, sample.plant]
+
 // Nor can other code get a new interval by replacing a gauge, or by deleting it and adding it
 // again.
 claim never uses archive.replace_all except [data_screen.restore]

@@ -162,6 +162,19 @@ pub fn decline(reviewed: Gauge, months: Months, signature: Signature) {
   archive.save(reviewed.tag, gauge)
 }
 
+pub fn sign_off(reviewed: Gauge, signature: Signature) {
+  // A signature is for just the record that its engineer saw, and moves no due date.
+  spec saved = old @gauges
+  claim before archive.save(saved_tag, signed) {
+    saved.get(saved_tag) == reviewed and signed.due() == reviewed.due()
+  }
+
+  var gauge = copy @gauges.get(reviewed.tag) else fail Conflict.deleted
+  if gauge != reviewed { fail Conflict.evidence_changed }
+  gauge.sign_off(signature)
+  archive.save(reviewed.tag, gauge)
+}
+
 fn model_rate(tag: Str) -> Percent {
   outlook = @survey.find(tag) else fail Conflict.deleted
   outlook.model.rate_for_advice()

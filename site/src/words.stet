@@ -20,6 +20,11 @@ pub fn gauges(count: Int) -> Text { count.with_noun("gauge", "gauges") }
 
 pub fn waiting_failures(count: Int) -> Text { "{count.with_noun("failure", "failures")} waiting" }
 
+pub fn failures(checks: [Check]) -> Text {
+  noun = if checks.size == 1 { "Failure" } else { "Failures" }
+  "{noun} of {checks.map(check => "{day(check.day)} ({worst_error(check)})").join(", ")}"
+}
+
 pub fn signed(value: Percent) -> Text {
   if value > 0 { "+{value}" } else if value < 0 { "−{value.abs()}" } else { "{value}" }
 }

@@ -1,4 +1,4 @@
-// Where an engineer approves or declines a change of interval.
+// Where an engineer approves or declines a change of interval, or signs for failures.
 import widgets/dialog
 import ../parts/saving
 import ../plant
@@ -15,6 +15,7 @@ pub view DecisionForm(outlook: Outlook) {
   var problem: Text? = none
 
   live gauge = outlook.gauge
+  live failures = if outlook.waiting_failures.size == 1 { "failure" } else { "failures" }
   live longest = @gauge.longest_allowed(outlook.model.rate_for_advice(), outlook.as_of)
   live choices = advice.ladder.filter(step => step <= @longest and step != @gauge.months())
 
@@ -35,12 +36,22 @@ pub view DecisionForm(outlook: Outlook) {
     saving.announce("Declined. The due date is unchanged.", kind: :info)
   }
 
+  fn sign_off() {
+    plant.sign_off(@gauge, sign(@name, @reason))
+    saving.announce("Signature recorded. The due date is unchanged.")
+  }
+
   <div class="card stack screen-only" role="group" aria-label="Decision">
     <h2>"Engineer's decision"</h2>
     if outlook.advice.proposed() is none {
       <p class="muted">"Nothing is proposed, but an engineer may always shorten an interval."</p>
     } else if not outlook.awaits_review() {
       <p class="muted">"This proposal was declined. It can still be approved."</p>
+    }
+    if not outlook.waiting_failures.is_empty() {
+      <p class="muted">
+        "Approving or declining an interval signs for the waiting {@failures} too."
+      </p>
     }
     <div class="pair">
       <label>
@@ -61,6 +72,11 @@ pub view DecisionForm(outlook: Outlook) {
       if outlook.awaits_review() and outlook.advice.proposed() is some(proposed) {
         <button on.click={decline(proposed) catch refusal { @problem = "{refusal}" }}>
           "Decline the proposal"
+        </button>
+      }
+      if not outlook.waiting_failures.is_empty() {
+        <button on.click={sign_off() catch refusal { @problem = "{refusal}" }}>
+          "Sign for the {@failures}"
         </button>
       }
     </div>

@@ -13,6 +13,9 @@ pub view Decisions(gauge: Gauge) {
             <strong>{words.change(decision.from, decision.to)}</strong>
             <small>"{signature.name}, {words.day(signature.day)}: {signature.reason}"</small>
             <small>{grounds(decision)}</small>
+            if decision.signed_for is some(failures) and not failures.is_empty() {
+              <small>"Also signed for: {words.failures(failures)}"</small>
+            }
           </div>
           <VerdictBadge verdict={decision.verdict}/>
         </li>
@@ -20,6 +23,27 @@ pub view Decisions(gauge: Gauge) {
     </ul>
   </section>
 }
+
+pub view SignOffs(gauge: Gauge) {
+  if gauge.sign_offs.is_empty() { return }
+  <section>
+    <h2>"Signatures for failures"</h2>
+    <ul class="list sign-offs">
+      for i, sign_off in gauge.sign_offs.reversed() key i {
+        signature = sign_off.signature
+        <li>
+          <div>
+            <strong>{words.failures(sign_off.failures)}</strong>
+            <small>"{signature.name}, {words.day(signature.day)}: {signature.reason}"</small>
+          </div>
+          <SignedBadge/>
+        </li>
+      }
+    </ul>
+  </section>
+}
+
+pub view SignedBadge() { <span class="badge primary">"Signed"</span> }
 
 fn grounds(decision: Decision) -> Text {
   seen = decision.grounds

@@ -12,6 +12,7 @@ table Change  | tag: Str | address: Str    | message: Str {
   log         | "PI-1"   | "/gauges/PI-1"  | "Check saved for PI-1."
   approve     | "PI-2"   | "/reviews/PI-2" | "Approval recorded."
   decline     | "PI-2"   | "/reviews/PI-2" | "Declined. The due date is unchanged."
+  sign_off    | "PI-2"   | "/reviews/PI-2" | "Signature recorded. The due date is unchanged."
   import_file | "A"      | "/data"         | "Imported 1 check."
   restore     | "PI-2"   | "/data"         | "Backup restored."
 }
@@ -31,6 +32,10 @@ fn make(tab: BrowserTab, change: Change) {
     :decline => {
       sign_as(tab, "Eve")
       tab.click("Decline the proposal")
+    }
+    :sign_off => {
+      sign_as(tab, "Eve")
+      tab.click("Sign for the failure")
     }
     :import_file => {
       choose_file(tab, "csv", one_new_gauge)

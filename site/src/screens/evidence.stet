@@ -8,7 +8,7 @@ import ../layout { Layout, NotFound }
 import ../links
 import ../parts/badges { FailureBadges }
 import ../parts/checks_table { ChecksTable }
-import ../parts/decisions { Decisions }
+import ../parts/decisions { Decisions, SignOffs }
 import ../parts/struck_checks { StruckChecks }
 import ../plant
 import ../rules/fleet { Outlook }
@@ -44,8 +44,9 @@ view Sheet(outlook: Outlook) {
   <WaitingFailures outlook={outlook}/>
   <div class="case">
     <Case outlook={outlook}/>
-    // A reason that was typed for one proposal mustn't be signed for another.
-    <DecisionForm outlook={outlook} key="{findings.headline(outlook)} {@gauge.decisions.size}"/>
+    // A reason that was typed for one proposal or failure mustn't be signed for another.
+    subject = "{findings.headline(outlook)} {words.failures(outlook.waiting_failures)}"
+    <DecisionForm outlook={outlook} key="{subject} {@gauge.decisions.size}"/>
   </div>
 
   // A restore may change the test points, and the chart keeps the one that was chosen.
@@ -57,6 +58,7 @@ view Sheet(outlook: Outlook) {
   </section>
   <StruckChecks gauge={@gauge}/>
   <Decisions gauge={@gauge}/>
+  <SignOffs gauge={@gauge}/>
 }
 
 view WaitingFailures(outlook: Outlook) {

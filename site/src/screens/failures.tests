@@ -1,8 +1,8 @@
 // A failure waits in Reviews until an engineer signs for it.
-import test_tabs { css }
+import test_tabs { BrowserTab, css, open_tab, role }
 import ../rules/examples { check_on, gauge_of, once_left_out, yearly, zeroed }
 import ../rules/gauge { Gauge }
-import ./setup { open_with, rows, waiting_failures }
+import ./setup { choose_file, open_with, rows, sign_as, type_errors, waiting_failures }
 
 with test_tabs
 
@@ -69,4 +69,86 @@ test "a gauge's row, its screen and its evidence all say that its failures are w
     tab.visit(address)
     expect not tab.screen().contains("waiting")
   }
+}
+
+fn expect_eves_signature(tab: BrowserTab) {
+  expect waiting_failures(tab) == []
+  tab.click("Decided")
+  expect rows(tab)
+    == ["PI-1 Pump discharge Mar 1, 2027 Signed Failure of Feb 15, 2027 (+5.00%) Eve Reviewed"]
+  tab.click("PI-1")
+  expect tab.texts(css(".sign-offs :is(strong, small)"))
+    == ["Failure of Feb 15, 2027 (+5.00%)", "Eve, Mar 1, 2027: Reviewed"]
+  expect tab.is_visible("It's due on Mar 15, 2027.") and not tab.is_visible("Sign for the failure")
+}
+
+test "a signature needs a name and a reason, moves nothing, and outlasts a reload and a restore" {
+  set_time_limit(120s)
+  tab = open_with([monthly_failure()], address: "/reviews/PI-1")
+  for (name, reason) in [(" ", "Reviewed"), ("Eve", " ")] {
+    tab.type("Engineer", name)
+    tab.type("Reason", reason)
+    tab.click("Sign for the failure")
+    expect tab.has_text(role(:alert), "Give your name and your reason")
+  }
+
+  sign_as(tab, "Eve")
+  tab.click("Sign for the failure")
+  expect_eves_signature(tab)
+  tab.reload()
+  expect_eves_signature(tab)
+
+  tab.click("Data")
+  tab.click("Download a backup")
+  there = open_with([], address: "/data", browser: "other")
+  there.click("Restore a backup")
+  choose_file(there, "json", tab.downloads()[0].text())
+  there.click("Replace")
+  expect_eves_signature(there)
+}
+
+test "declining signs for the failure on the sheet, but not for one that's imported later" {
+  set_time_limit(120s)
+  tab = open_with([gauge_of(yearly([0, 1.1]))])
+  expect waiting_failures(tab) == ["PI-1 Pump discharge Jun 1, 2026 +1.10% Found out"]
+  tab.click(css(".proposals .tag"))
+  sign_as(tab, "Eve")
+  tab.click("Decline the proposal")
+  expect tab.has_text(css(".decisions"), "Also signed for: Failure of Jun 1, 2026 (+1.10%)")
+  expect waiting_failures(tab) == [] and tab.is_visible("No proposal is waiting.")
+  tab.click("Decided")
+  expect rows(tab)[0].contains("Declined 12 → 9 months Failure of Jun 1, 2026 (+1.10%) Eve")
+
+  tab.click("Data")
+  heading = "tag,date,found_1,found_2,found_3,left_1,left_2,left_3"
+  choose_file(tab, "csv", "{heading}\nPI-1,2025-01-10,0,0,1.5,0,0,0")
+  tab.click("Import")
+  expect waiting_failures(tab) == ["PI-1 Pump discharge Jan 10, 2025 +1.50% Found out"]
+
+  tab.visit("/gauges/PI-1")
+  for button in ["Change the check of Jan 10, 2025", "Correct"] { tab.click(button) }
+  tab.type("Found at 100%", "0.5")
+  tab.type("Your name", "Bo")
+  tab.type("Reason", "Mistyped")
+  tab.click("Save check")
+  expect waiting_failures(tab) == []
+}
+
+test "a reason that was typed for one failure isn't signed for another that a second tab logs" {
+  engineer = open_with([monthly_failure()], address: "/reviews/PI-1")
+  sign_as(engineer, "Eve")
+
+  planner = open_tab("/gauges/PI-1")
+  planner.click("Log a check")
+  type_errors(planner, "Found", ["0", "0", "2"])
+  type_errors(planner, "Left", ["0", "0", "0"])
+  planner.click("Save check")
+
+  engineer.click("Sign for the failures")
+  expect engineer.has_text(role(:alert), "Give your name")
+  expect waiting_failures(planner).size == 2
+
+  sign_as(engineer, "Eve")
+  engineer.click("Sign for the failures")
+  expect waiting_failures(planner) == []
 }

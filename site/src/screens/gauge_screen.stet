@@ -8,7 +8,7 @@ import ../forms/check_form { CheckForm, StrikeForm }
 import ../layout { Layout, NotFound }
 import ../links
 import ../parts/checks_table { ChecksTable }
-import ../parts/decisions { Decisions }
+import ../parts/decisions { Decisions, SignOffs }
 import ../parts/facts { Facts }
 import ../parts/gauge_menu { GaugeMenu }
 import ../parts/struck_checks { StruckChecks }
@@ -59,6 +59,7 @@ view Record(outlook: Outlook) {
   <Checks gauge={@gauge}/>
   <StruckChecks gauge={@gauge}/>
   <Decisions gauge={@gauge}/>
+  <SignOffs gauge={@gauge}/>
   <AmongPeers model={outlook.model} tag={@gauge.tag}/>
 }
 

@@ -6,12 +6,13 @@ import widgets/tabs
 import ../layout { Layout }
 import ../links
 import ../parts/badges { GaugeLink }
-import ../parts/decisions { VerdictBadge }
+import ../parts/decisions { SignedBadge, VerdictBadge }
 import ../parts/failures_table { FailuresTable, failures_of }
 import ../plant
 import ../rules/assurances { has_clean_recent_record, is_on_time }
+import ../rules/check { Check }
 import ../rules/fleet { Outlook }
-import ../rules/gauge { Decision }
+import ../rules/gauge { Signature }
 import ../words
 
 table Tab | label: Str {
@@ -32,7 +33,17 @@ data Proposal {
   proposed_due: Date?,
 }
 
-data Decided { id: Text, tag: Text, service: Text, decision: Decision }
+type Act = approved | declined | signed
+
+data Decided {
+  id: Text,
+  tag: Text,
+  service: Text,
+  act: Act,
+  change: Text?,
+  failures: List<Check>,
+  signature: Signature,
+}
 
 Proposal is fields.Fields
 Decided is fields.Fields
@@ -66,12 +77,33 @@ fn proposal_of(outlook: Outlook) -> Proposal? {
 
 fn decisions_of(outlook: Outlook) -> List<Decided> {
   gauge = outlook.gauge
-  List.filled_by(gauge.decisions.size, i => Decided {
-    id: "{i} {gauge.tag}",
-    tag: gauge.tag,
-    service: gauge.description.service,
-    decision: gauge.decisions[i],
-  })
+  (tag, service) = (gauge.tag, gauge.description.service)
+  var rows = List<Decided>()
+  for decision in gauge.decisions {
+    rows.push(Decided {
+      id: "{rows.size} {tag}",
+      tag,
+      service,
+      act: if decision.verdict == :approved { :approved } else { :declined },
+      change: words.change(decision.from, decision.to),
+      failures: decision.signed_for else [],
+      signature: decision.signature,
+    })
+  }
+
+  for sign_off in gauge.sign_offs {
+    rows.push(Decided {
+      id: "{rows.size} {tag}",
+      tag,
+      service,
+      act: :signed,
+      change: none,
+      failures: sign_off.failures,
+      signature: sign_off.signature,
+    })
+  }
+
+  rows
 }
 
 view Reviews(edit tab: Tab = :waiting) at "/reviews" in Layout {
@@ -158,22 +190,28 @@ view Register() {
   live rows = plant.survey.outlooks.flat_map(decisions_of)
   live columns = [
     column("tag", "Gauge", also_shows: ["service"]),
-    column("decision.signature.day", "Date"),
-    column("decision.verdict", "Decision", filter: true),
-    column("change", "Interval", has_data: false),
-    column("decision.signature.name", "Engineer", filter: true),
-    column("decision.signature.reason", "Reason", sortable: false, cell_class: "wrap"),
+    column("signature.day", "Date"),
+    column("act", "Decision", filter: true),
+    column("subject", "About", cell_class: "wrap", has_data: false),
+    column("signature.name", "Engineer", filter: true),
+    column("signature.reason", "Reason", sortable: false, cell_class: "wrap"),
   ]
-  live table =
-    data_table.table(@rows, row => row.id, @columns, default_sort: "-decision.signature.day")
+  live table = data_table.table(@rows, row => row.id, @columns, default_sort: "-signature.day")
 
   <DataTable table={@table} label="Decisions" empty="No decision has been recorded.">
     view cell(row, field) {
       match field {
         "tag" => <GaugeLink tag={row.tag} service={row.service} to={links.review(row.tag)}/>
-        "decision.signature.day" => "{words.day(row.decision.signature.day)}"
-        "decision.verdict" => <VerdictBadge verdict={row.decision.verdict}/>
-        "change" => "{words.change(row.decision.from, row.decision.to)}"
+        "signature.day" => "{words.day(row.signature.day)}"
+        "act" => match row.act {
+          :approved => <VerdictBadge verdict={:approved}/>
+          :declined => <VerdictBadge verdict={:declined}/>
+          :signed => <SignedBadge/>
+        }
+        "subject" => <div class="two-lines">
+          if row.change is some(change) { <span>{change}</span> }
+          if not row.failures.is_empty() { <span>{words.failures(row.failures)}</span> }
+        </div>
         else => "{@table.cell_text(row, field)}"
       }
     }
