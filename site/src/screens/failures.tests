@@ -152,3 +152,21 @@ test "a reason that was typed for one failure isn't signed for another that a se
   engineer.click("Sign for the failures")
   expect waiting_failures(planner) == []
 }
+
+test "retiring asks first, and a retired gauge's failure still waits" {
+  tab = open_with([rechecked_failure()], address: "/gauges/PI-1")
+  expect tab.is_visible("Keep the interval at 12 months")
+  for (answer, due) in [("Cancel", "Aug 15, 2027"), ("Retire it", "—")] {
+    for button in ["More", "Retire"] { tab.click(button) }
+    expect tab.has_text(css("dialog"), "It will no longer come due")
+    tab.click(answer)
+    expect tab.texts(css(".stats dd"))[0] == due
+  }
+
+  expect tab.is_visible("Retired") and tab.has_text(css(".alert"), "1 failure waiting")
+  expect waiting_failures(tab) == ["PI-1 Pump discharge Jul 15, 2026 +1.20% Found out"]
+  tab.click("PI-1")
+  sign_as(tab, "Eve")
+  tab.click("Sign for the failure")
+  expect waiting_failures(tab) == []
+}
