@@ -35,7 +35,8 @@ claim never uses Gauge.decline except [plant.decline, sample.plant]
 claim never uses archive.replace_all except [data_screen.restore]
 claim never uses archive.delete except [gauge_menu.ask_to_delete, plant.remove_sample]
 
-// A retired gauge has no due date, so nothing retires one on the side.
+// A retired gauge has no due date, so nothing retires one on the side, or without asking first.
+claim before plant.set_retired(_, is_retired) { not is_retired or dialog.confirm returned true }
 claim never uses Gauge.set_retired except [plant.set_retired]
 
 view Missing() at else in Layout { <NotFound what="page"/> }
