@@ -62,6 +62,7 @@ test "a gauge whose model is corrected is compared with that model" {
 test "a retired gauge isn't due until it's back in service" {
   tab = open_with(small_plant(), address: "/gauges/TI-3")
   choose(tab, "Retire")
+  tab.click("Retire it")
   expect tab.texts(css(".stats > div"))[0] == "Next due — Retired"
   choose(tab, "Return to service")
   expect tab.is_visible("9 days overdue")

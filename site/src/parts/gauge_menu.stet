@@ -12,7 +12,8 @@ pub view GaugeMenu(gauge: Gauge) {
   var is_describing = false
 
   fn retire_or_return() {
-    plant.set_retired(gauge.tag, not gauge.is_retired) catch refusal { saving.report("{refusal}") }
+    if not gauge.is_retired { return ask_to_retire(gauge.tag) }
+    plant.set_retired(gauge.tag, false) catch refusal { saving.report("{refusal}") }
   }
 
   <Menu class="icon" aria-label="More">
@@ -25,6 +26,15 @@ pub view GaugeMenu(gauge: Gauge) {
   </Menu>
   if @is_describing {
     <DescriptionForm gauge={gauge} on.close={@is_describing = false}/>
+  }
+}
+
+action ask_to_retire(tag: Text) {
+  skip if running
+
+  detail = "It will no longer come due. Its record stays, and it can be returned to service."
+  if await dialog.confirm("Retire {tag}?", detail: detail, accept: "Retire it") {
+    plant.set_retired(tag, true) catch refusal { saving.report("{refusal}") }
   }
 }
 

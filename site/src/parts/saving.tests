@@ -129,7 +129,7 @@ fn change_another_gauge(tab: BrowserTab, change: LaterChange) {
   tab.click("Schedule")
   tab.click("TI-3")
   match change {
-    :retire => for button in ["More", "Retire"] { tab.click(button) }
+    :retire => for button in ["More", "Retire", "Retire it"] { tab.click(button) }
     :delete => for button in ["More", "Delete gauge", "Delete"] { tab.click(button) }
     :import_file => import_failure(tab, "TI-3")
     :shorten => {
