@@ -1,5 +1,5 @@
 import test_tabs { css, open_tab }
-import ../rules/examples { signed }
+import ../rules/examples { gauge_of, signed, yearly }
 import ./setup { choose_file, one_new_gauge, open_with, rows, sign_as, small_plant, type_errors }
 
 with test_tabs
@@ -86,4 +86,26 @@ test "an import, an approval and a check that overlap in three tabs are all kept
   expect planner.texts(css(".checks tbody strong"))
     == ["Mar 1, 2027", "Jun 1, 2026", "Jun 1, 2025", "Jun 1, 2024"]
   expect planner.texts(css(".stats dt + dd"))[..2] == ["Sep 1, 2027", "6 months"]
+}
+
+test "a backup with an unsigned approval or a check after today is refused, with the reason" {
+  set_time_limit(120s)
+  var gauge = gauge_of(yearly([1.2, 0.1, 0.1, 0.1, 0.1]), tag: "PI-7")
+  gauge.approve(18, signed("Eve"), 0.1)
+  here = open_with([gauge], address: "/data")
+  here.click("Download a backup")
+
+  (from, to, reason) = each(
+    ("Eve", "", "PI-7 has a decision with no engineer's name."),
+    ("2026-06-01", "2027-03-02", "PI-7 has a check dated Mar 2, 2027, which is after today"),
+  )
+
+  there = open_with(small_plant(), browser: "other")
+  original = rows(there)
+  for button in ["Data", "Restore a backup"] { there.click(button) }
+  choose_file(there, "json", here.downloads()[0].text().replace(from, to))
+  expect there.count(css("dialog")) == 0
+  expect there.has_text(css(".toast"), reason)
+  there.visit("/")
+  expect rows(there) == original
 }
