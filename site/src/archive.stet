@@ -3,7 +3,7 @@
 import storage
 import ./rules/assurances { has_clean_recent_record }
 import ./rules/gauge { Gauge }
-import ./rules/keeping { keeps_record, needs_no_approval }
+import ./rules/keeping { is_signed_throughout, keeps_record, needs_no_approval }
 
 live records = storage.records<Gauge>("gauges")
 
@@ -72,6 +72,8 @@ pub fn save_approved(tag: Str, gauge: Gauge) {
 pub fn delete(tag: Str) { write(tag, none) }
 
 pub fn replace_all(restored: [Gauge]) {
+  proved require every gauge in restored { is_signed_throughout(gauge) }
+
   for tag in @gauges.keys() { write(tag, none) }
   for gauge in restored { write(gauge.tag, gauge) }
 }

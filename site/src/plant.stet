@@ -8,7 +8,7 @@ import ./rules/assurances { is_on_time }
 import ./rules/check { Check, Percent }
 import ./rules/fleet { Outlook }
 import ./rules/gauge { Description, Gauge, Months, Signature }
-import ./rules/keeping { has_no_signatures }
+import ./rules/keeping { has_no_signatures, is_signed_throughout }
 import ./sample
 
 // What another tab can do to a gauge while a form or a question is open.
@@ -67,7 +67,11 @@ pub fn plan_import(text: Str) -> Import {
 // The file is read again, so that it can't save over anything that has changed since its preview.
 pub fn import_checks(text: Str) { archive.save_all(plan_import(text).changed) }
 
-pub fn replace_all(restored: [Gauge]) { archive.replace_all(restored) }
+pub fn replace_all(restored: [Gauge]) {
+  proved require every gauge in restored { is_signed_throughout(gauge) }
+
+  archive.replace_all(restored)
+}
 
 pub fn add_sample() {
   made_up = sample.plant(@today).filter(gauge => gauge.is_sample and not is_taken(gauge.tag))

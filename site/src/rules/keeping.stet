@@ -22,6 +22,11 @@ pub spec fn has_no_signatures(gauge: Gauge) -> Bool {
   gauge.decisions.is_empty() and gauge.sign_offs.is_empty()
 }
 
+pub spec fn is_signed_throughout(gauge: Gauge) -> Bool {
+  gauge.decisions.all(decision => not decision.signature.name.is_blank())
+    and gauge.sign_offs.all(sign_off => not sign_off.signature.name.is_blank())
+}
+
 // What may be saved with nobody approving. Nobody has signed for a new gauge, unless it's made up.
 pub spec fn needs_no_approval(saved: Gauge?, now: Gauge) -> Bool {
   was = saved else return has_no_signatures(now) or now.is_sample
