@@ -129,9 +129,10 @@ added later too, since only site/src/archive.stet may write a gauge.
 
 A saved gauge or a backup is refused as it's read if its checks are out of order, a test point has
 no reading, or a number is out of range. So is a whole backup, if a check in it is dated after today
-on this device. A saved gauge that can't be read is named on every screen and left out of backups,
-and only a backup that has its tag replaces it. A gauge that's added, by hand or with the sample, is
-checked for a tag that's already taken.
+on this device, or a decision or a signature for a failure has no name. Those two refusals name the
+gauge and the reason. A saved gauge that can't be read is named on every screen and left out of
+backups, and only a backup that has its tag replaces it. A gauge that's added, by hand or with the
+sample, is checked for a tag that's already taken.
 
 ## What's only tested
 

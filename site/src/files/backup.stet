@@ -2,21 +2,39 @@
 import json { Json }
 import time { Date }
 import ../rules/gauge { Gauge, read_tag }
+import ../rules/keeping { is_signed_throughout }
 
 data Backup { gauges: List<Gauge> }
 Backup is Json { is_saved = true }
 
 pub fn write(gauges: [Gauge]) -> Text { json.encode(Backup { gauges }) }
 
-// Returns none unless the text is a log that the page can show, with no check after today. Its
-// decisions are taken on trust.
-pub fn read(text: Str, today: Date) -> List<Gauge>? {
-  gauges = (try json.try_decode<Backup>(text)).gauges
-  if Set.of(gauges.map(gauge => gauge.tag)).size != gauges.size { return none }
+pub type Refusal = unusable | unsigned(tag: Text) | after_today(tag: Text, day: Date)
+
+// Fails unless the text is a log that the page can show, with a name on every decision and no check
+// after today. The names are taken on trust.
+pub fn read(text: Str, today: Date) -> List<Gauge> {
+  claim if succeeds {
+    every gauge in result { is_signed_throughout(gauge) }
+  }
+
+  gauges = (json.try_decode<Backup>(text) else fail Refusal.unusable).gauges
+  if Set.of(gauges.map(gauge => gauge.tag)).size != gauges.size { fail Refusal.unusable }
   for gauge in gauges {
-    if read_tag(gauge.tag) != gauge.tag or gauge.description.tidied() is none { return none }
-    if gauge.last_checked() is some(day) and day > today { return none }
+    if read_tag(gauge.tag) != gauge.tag or gauge.description.tidied() is none {
+      fail Refusal.unusable
+    }
+
+    if not is_signed(gauge) { fail Refusal.unsigned(gauge.tag) }
+    if gauge.last_checked() is some(day) and day > today {
+      fail Refusal.after_today(gauge.tag, day)
+    }
   }
 
   gauges
+}
+
+fn is_signed(gauge: Gauge) -> Bool {
+  gauge.decisions.all(it => it.signature.is_named())
+    and gauge.sign_offs.all(it => it.signature.is_named())
 }

@@ -9,9 +9,22 @@ test "a backup reads back as the same gauges" {
 
 test "a backup with a tag twice, a blank tag or a check in the future is refused" {
   gauge = gauge_of(yearly([0]))
-  expect read(write([gauge, gauge]), today) is none
-  expect read(write([gauge_of([], tag: "")]), today) is none
-  expect read(write([gauge]), date("2026-05-31")) is none
+  expect read(write([gauge, gauge]), today) fails :unusable
+  expect read(write([gauge_of([], tag: "")]), today) fails :unusable
+  expect read(write([gauge]), date("2026-05-31")) fails :after_today("PI-1", _)
+  expect read(write([gauge]), date("2026-06-01")) == [gauge]
+}
+
+test "a backup is refused if any approval, decline or signature for a failure has a blank name" {
+  var gauge = gauge_of(yearly([0, 1.1]), tag: "PI-2")
+  gauge.sign_off(signed("Sam"))
+  gauge.decline(9, signed("Dee"), 0)
+  gauge.approve(9, signed("Eve"), 0)
+  text = write([gauge_of([]), gauge])
+  expect read(text, today).size == 2
+
+  blanked = text.replace(each("Sam", "Dee", "Eve"), each("", " ", "\u{a0}\u{200b}"))
+  expect read(blanked, today) fails :unsigned("PI-2")
 }
 
 test "a decision that was saved with no count of struck entries still stands" {
@@ -35,6 +48,6 @@ const older_backup = `{"gauges":[{"tag":"PI-1",`
   + `"is_retired":false,"is_sample":false}]}`
 
 test "an older backup opens, and its decision still stands and covers its failure" {
-  gauge = (read(older_backup, today) else [])[0]
+  gauge = read(older_backup, today)[0]
   expect gauge.has_declined(9) and failures.waiting(gauge) == []
 }

@@ -79,7 +79,7 @@ test "a check that the browser refused is in a backup, and is saved with the nex
   make(tab, :log)
   tab.click("Make a backup")
   tab.click("Download a backup")
-  kept = backup.read(tab.downloads()[0].text(), today) else []
+  kept = backup.read(tab.downloads()[0].text(), today)
   expect kept.filter(gauge => gauge.last_checked() == today).map(gauge => gauge.tag) == ["PI-1"]
 
   tab.set_storage_full(false)

@@ -49,8 +49,7 @@ action restore(file: File) {
   skip if running
 
   text = await Files.read_text(file) else ""
-  gauges = backup.read(text, plant.today)
-    else return toasts.show("That file isn't a backup that this page can use.", kind: :error)
+  gauges = backup.read(text, plant.today) catch refusal { return saving.report(explain(refusal)) }
   detail = "This log has {words.gauges(plant.gauges.size)}, and the backup has {gauges.size}. Any check or approval that isn't in the backup will be lost."
   if await dialog.confirm(
     "Replace the whole log?",
@@ -60,6 +59,15 @@ action restore(file: File) {
   ) {
     plant.replace_all(gauges) catch refusal { return saving.report("{refusal}") }
     saving.announce("Backup restored.")
+  }
+}
+
+fn explain(refusal: backup.Refusal) -> Text {
+  match refusal {
+    :unusable => "That file isn't a backup that this page can use."
+    :unsigned(tag) => "Nothing was restored. {tag} has a decision with no engineer's name."
+    :after_today(tag, day) => "Nothing was restored. {tag} has a check dated {words.day(day)}, "
+      + "which is after today on this device. If that date is right, check the device's clock."
   }
 }
 
