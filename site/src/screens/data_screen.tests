@@ -1,3 +1,4 @@
+import json
 import test_tabs { css, open_tab }
 import ../rules/examples { gauge_of, signed, yearly }
 import ./setup { choose_file, one_new_gauge, open_with, rows, sign_as, small_plant, type_errors }
@@ -108,4 +109,18 @@ test "a backup with an unsigned approval or a check after today is refused, with
   expect there.has_text(css(".toast"), reason)
   there.visit("/")
   expect rows(there) == original
+}
+
+test "an export leaves the sample out, and with nothing else is just the header" {
+  set_time_limit(120s)
+  tab = open_tab("/data")
+  tab.click("Export every check")
+  template = tab.downloads()[0].text().lines()
+  expect template.size == 1 and template[0].contains("tag,service,system,model,")
+
+  own = gauge_of(yearly([1.2, 0.1, 0.1, 0.1, 0.1]))
+  tab.store_file("gauges/PI-1", json.encode(own).bytes)
+  tab.click("Export every check")
+  lines = tab.downloads()[1].text().lines()
+  expect lines.size == 6 and lines[1..].all(line => line.starts_with("PI-1,"))
 }
