@@ -80,3 +80,17 @@ test "real checks aren't added to a sample gauge, where they'd be removed with i
   plan = read("{heading}{made_up.tag},,,,,2027-03-01,0,0,0,0,0,0", log_of(made_up), today)
   expect plan.problems == ["Line 2: {made_up.tag} is a sample gauge. Remove the sample first."]
 }
+
+test "an export imports as just the real gauges, wherever the made-up ones are" (
+  are_samples: List<Bool>,
+) {
+  var gauges = List<Gauge>()
+  for i, is_sample in are_samples {
+    var gauge = Gauge("PI-{i}", gauge_of([]).description, 1, :three, 12, is_sample: is_sample)
+    for check in yearly([0, 0.1]) { gauge.log(check, today) }
+    gauges.push(gauge)
+  }
+
+  imported = read(write(gauges), Map(), today).changed.values()
+  expect imported == gauges.filter(gauge => not gauge.is_sample)
+}
