@@ -20,8 +20,9 @@ A first visit opens on a made-up plant of 216 gauges. **Start your own log** rem
 - **Models** compares the gauges of each model, and points out those that drift unusually fast.
 - **Reviews** lists the proposed changes of interval. Each has a sheet of evidence that can be
   printed, where an engineer approves or declines it.
-- **Data** imports and exports checks as CSV, and makes and restores backups. The log is kept only
-  in your browser, so keep a backup.
+- **Data** imports and exports checks as CSV, and makes and restores backups. An export leaves out
+  the sample, and with nothing else it's just the header row, as a template. The log is kept only in
+  your browser, so keep a backup.
 
 Errors and tolerances are in percent of span, to two decimals, at 3, 5 or 9 test points. A *run* is
 the time from one check to the next.

@@ -18,10 +18,12 @@ fn header() -> List<Text> {
     + List.filled_by(most_points, i => "left_{i + 1}")
 }
 
+// The sample is left out, since its rows would import as real gauges.
 pub fn write(gauges: [Gauge]) -> Text {
   var out = csv.Writer.for_people(',')
   out.write_row(header())
   for gauge in gauges {
+    if gauge.is_sample { continue }
     for check in gauge.history.checks { out.write_row(cells(gauge, check)) }
   }
 

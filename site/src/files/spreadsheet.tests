@@ -1,3 +1,4 @@
+import json
 import ../rules/examples { check_on, gauge_of, signed, today, yearly }
 import ../sample
 
@@ -7,7 +8,8 @@ const heading =
 fn log_of(gauge: Gauge) -> Map<Text, Gauge> { Map.of([gauge], it => (it.tag, it)) }
 
 test "a whole plant's checks read back as they were written" {
-  gauges = sample.plant(today)
+  as_real = json.encode(sample.plant(today)).replace(`"is_sample":true`, `"is_sample":false`)
+  gauges = json.decode<List<Gauge>>(as_real)
   plan = read(write(gauges), Map(), today)
   expect plan.problems.is_empty() and plan.new_gauges == gauges.size
   expect plan.changed.values().map(it => it.history) == gauges.map(it => it.history)

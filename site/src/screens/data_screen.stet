@@ -97,7 +97,8 @@ view Spreadsheets() {
       <code>"tolerance"</code>
       " and "
       <code>"months"</code>". "
-      "An import never changes the interval of a gauge that's already here. For a template, export the log."
+      "An import never changes the interval of a gauge that's already here. "
+      "An export leaves out the sample, and its header row is a template."
     </p>
     <DropZone class="empty" on.files={if value.first() is some(file) { open(file) }}>
       <Icon name={icons.file_spreadsheet}/>
