@@ -29,7 +29,9 @@ line.median { stroke: var(--foreground); stroke-width: 2 }
 
 .bar:hover { filter: brightness(1.2) }
 .has-mark .bar:not(.marked) { opacity: 0.35 }
-.bar span { position: absolute; right: 0; bottom: 100%; color: var(--foreground); font-size: 0.75rem; white-space: nowrap }
+.bar-tag { position: absolute; left: 0; display: flex; justify-content: center; min-width: fit-content; margin-bottom: 3px; pointer-events: none }
+.bar-tag.from-right { left: auto; right: 0 }
+.bar-tag span { padding-inline: 0.25rem; border-radius: 3px; background: var(--background); font-size: 0.75rem; line-height: 1rem; overflow-wrap: anywhere }
 .level { position: absolute; inset-inline: 0; border-top: 1px solid var(--border); pointer-events: none }
 .level.median { border-top: 1.5px solid var(--foreground) }
 .level span { position: absolute; top: -0.55rem; right: calc(100% + 0.5rem); color: var(--muted-foreground); font-size: 0.75rem }

@@ -69,15 +69,41 @@ pub view Ranking(model: Model, marked: Str = "") {
         aria-label={label}
         data-tip={label}
         tabindex="-1"
-      >
-        if peer.tag == marked { <span class="tag">{peer.tag}</span> }
-      </a>
+      ></a>
     }
     if model.median_rate is some(median) {
       <div class="level median" style.bottom="{up.place(F64(median))}%"></div>
     }
+    if @peers.find_where(peer => peer.tag == marked) is some(place) {
+      <BarTag
+        tag={marked}
+        middle={(F64(place) + 0.5) / F64(@peers.size) * 100.0}
+        top={up.place(F64(@peers[place].rate))}
+        median={model.median_rate.map(rate => up.place(F64(rate)))}
+      />
+    }
   </div>
   <PeerLegend/>
+}
+
+// A tag and the gap under it take up this much of the chart's height, in percent.
+const tag_height = 11.0
+
+// The places are in percent of the chart. The tag's box reaches from the nearer edge to as far
+// again past the bar's middle, so the tag is centered if it fits, and otherwise grows away from
+// that edge.
+view BarTag(tag: Str, middle: F64, top: F64, median: F64?) {
+  // If the median would run through it, it stands on that line.
+  bottom = if median is some(line) and top < line < top + tag_height { line } else { top }
+
+  <div
+    class="bar-tag"
+    class.from-right={middle > 50.0}
+    style.width="{2.0 * min(middle, 100.0 - middle)}%"
+    style.bottom="{bottom}%"
+  >
+    <span class="tag">{tag}</span>
+  </div>
 }
 
 pub view AmongPeers(model: Model, tag: Str) {

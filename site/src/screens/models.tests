@@ -36,7 +36,8 @@ test "a model's gauges are ranked, and only one that's over twice the median sta
 
   expect (tab.attribute("E: 0.84%/yr", "style") else "").contains("height: 40%")
   tab.click("E: 0.84%/yr")
-  expect tab.texts(css(".bar.marked")) == ["E"]
+  expect tab.attribute(css(".bar.marked"), "aria-label") == "E: 0.84%/yr"
+  expect tab.texts(css(".bar-tag")) == ["E"]
 }
 
 test "an empty log has no models" {
