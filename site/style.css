@@ -8,7 +8,7 @@
 }
 
 main.flow { font-variant-numeric: tabular-nums }
-hgroup p, p.projection { max-width: none }
+hgroup p, p.projection, p.waiting { max-width: none }
 .stats dt + dd { font-size: clamp(1.25rem, 4.5vw, 1.875rem) }
 .stats + .card { margin-top: 1.5rem }
 .tag { font-family: var(--font-tag); font-weight: 600 }
@@ -35,6 +35,8 @@ hgroup p, p.projection { max-width: none }
 
 /* The schedule's totals, each of which is a link to its gauges. */
 .totals { display: grid; grid-template-columns: 1fr 1fr; gap: 0.75rem }
+
+.total:last-child:nth-child(odd) { grid-column: 1 / -1 }
 
 .total {
   display: grid;

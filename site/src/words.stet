@@ -22,7 +22,7 @@ pub fn waiting_failures(count: Int) -> Text { "{count.with_noun("failure", "fail
 
 pub fn failures(checks: [Check]) -> Text {
   noun = if checks.size == 1 { "Failure" } else { "Failures" }
-  "{noun} of {checks.map(check => "{day(check.day)} ({worst_error(check)})").join(", ")}"
+  "{noun} of {checks.map(check => "{day(check.day)} ({worst_error(check)})").join("; ")}"
 }
 
 pub fn signed(value: Percent) -> Text {

@@ -46,7 +46,7 @@ view Record(outlook: Outlook) {
     <CheckForm gauge={@gauge} on.close={@is_logging = false}/>
   }
   if not outlook.waiting_failures.is_empty() {
-    <p class="alert danger">
+    <p class="alert danger waiting">
       <span>
         "{words.waiting_failures(outlook.waiting_failures.size)} for an engineer's signature. "
         <a href={links.review(@gauge.tag)}>"Open the review"</a>

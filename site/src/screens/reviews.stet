@@ -140,7 +140,7 @@ view Reviews(edit tab: Tab = :waiting) at "/reviews" in Layout {
   </tabs.Tabs>
   <tabs.Panel id="reviews">
     match @tab {
-      :waiting => <div class="stack waiting">
+      :waiting => <div class="stack">
         <h2>"Failures"</h2>
         <FailuresTable failures={@failures}/>
         <h2>"Proposed intervals"</h2>
