@@ -38,7 +38,7 @@ pub live has_sample = @gauges.any((_, gauge) => gauge.is_sample)
 
 fn local_today() -> Date { locale.local_date(Clock.now()) else time.date(Clock.now()) }
 
-fn catch_up_with_the_date() {
+pub fn catch_up_with_the_date() {
   if local_today() != @today { @today = local_today() }
 }
 
@@ -150,7 +150,6 @@ pub fn approve(reviewed: Outlook, months: Months, signature: Signature) {
   rate = reviewed.model.rate_for_advice()
   if gauge != reviewed.gauge or model_rate(tag) != rate { fail Conflict.evidence_changed }
 
-  catch_up_with_the_date()
   gauge.approve(months, Signature { ..signature, day: @today }, rate)
   archive.save_approved(tag, gauge)
 }

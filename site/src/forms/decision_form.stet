@@ -97,6 +97,8 @@ action ask_to_approve(reviewed: Outlook, months: Months, signature: Signature) {
     return
   }
 
+  // It may be past midnight by now, and the gauge overdue.
+  plant.catch_up_with_the_date()
   plant.approve(reviewed, months, signature) catch refusal { return saving.report("{refusal}") }
   saving.announce("Approval recorded.")
 }

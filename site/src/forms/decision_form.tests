@@ -135,10 +135,12 @@ test "a gauge that's due today is proposed for a longer interval, but not tomorr
 }
 
 test "a longer interval is refused if the gauge falls overdue while the question is open" {
+  // The page looks at the clock once a minute, so ten seconds after midnight it hasn't yet noticed.
+  wait(30s)
   tab = open_with([gauge_of(steady_on("03-01"))], address: "/reviews/PI-1")
   sign_as(tab, "Eve")
   tab.click("Approve")
-  wait(16h)
+  wait(each(15h - 20s, 16h))
   tab.click("Record approval")
   expect tab.has_text(css(".toast"), "no longer proposed")
   expect due_date(tab, "PI-1") == "Mar 1, 2027"
