@@ -2,7 +2,7 @@
 import time { Date }
 import ./assurances { is_recent_failure, was_signed_for }
 import ./check { Check }
-import ./gauge { Decision, Gauge, Grounds, SignOff }
+import ./gauge { Decision, Gauge, Grounds, SignOff, Signature }
 
 const recent_checks = 3
 const recent_days = 731
@@ -34,6 +34,26 @@ pub fn waiting(gauge: Gauge) -> List<Check> {
   claim every failure in result { recent(gauge).has(failure) }
 
   recent(gauge).filter(failure => not is_covered(gauge, failure))
+}
+
+pub proof fn signing_clears(was: Gauge, now: Gauge, signature: Signature) {
+  require signature.is_named()
+  require now.history == was.history and now.tolerance == was.tolerance
+  require now.struck == was.struck and now.decisions == was.decisions
+  require now.sign_offs
+    == was.sign_offs + [SignOff { signature, failures: waiting(was), struck: was.struck.size }]
+  claim waiting(now).is_empty()
+
+  prove recent(now) == recent(was)
+  prove every failure in waiting(was) {
+    sign_off_covers(now, now.sign_offs[was.sign_offs.size], failure)
+  }
+
+  prove every failure in recent(was) {
+    if is_covered(was, failure) { is_covered(now, failure) }
+  }
+
+  prove every failure in recent(was) { is_covered(now, failure) }
 }
 
 // An entry that was struck out and then made again is a new one, even if it reads the same.

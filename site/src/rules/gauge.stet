@@ -292,6 +292,12 @@ pub fn Gauge.sign_off(edit self, signature: Signature) {
 
   // It never moves a due date, or opens the way to a longer interval.
   claim @due() == (old self).due()
+  claim every rate: Percent {
+    every day: Date {
+      advice.advise(self, rate, day) == advice.advise(old self, rate, day)
+    }
+  }
+
   claim if succeeds { not assurances.has_clean_recent_record(self) }
 
   shown = failures.waiting(self)
@@ -299,6 +305,7 @@ pub fn Gauge.sign_off(edit self, signature: Signature) {
   if shown.is_empty() { fail DecisionRefusal.nothing_waiting }
 
   @sign_offs.push(SignOff { signature, failures: shown, struck: @struck.size })
+  proof failures.signing_clears(old self, self, signature)
 }
 
 // A proposal that was declined stays declined until the gauge's own evidence changes, whether by a
