@@ -135,9 +135,11 @@ test "a gauge that's due today is proposed for a longer interval, but not tomorr
 }
 
 test "a longer interval is refused if the gauge falls overdue while the question is open" {
-  // The page looks at the clock once a minute, so ten seconds after midnight it hasn't yet noticed.
-  wait(30s)
   tab = open_with([gauge_of(steady_on("03-01"))], address: "/reviews/PI-1")
+
+  // The page now reads the clock at half past each minute, so it's late to notice midnight.
+  wait(30s)
+  tab.reload()
   sign_as(tab, "Eve")
   tab.click("Approve")
   wait(each(15h - 20s, 16h))
