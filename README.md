@@ -18,8 +18,9 @@ A first visit opens on a made-up plant of 216 gauges. **Start your own log** rem
 
 - **Schedule** lists the gauges by due date. Open one to see its drift, log a check or correct one.
 - **Models** compares the gauges of each model, and points out those that drift unusually fast.
-- **Reviews** lists the proposed changes of interval. Each has a sheet of evidence that can be
-  printed, where an engineer approves or declines it.
+- **Reviews** lists the failures and the proposed changes of interval that wait for an engineer.
+  Each gauge has a sheet of evidence that can be printed, where an engineer signs for its failures,
+  and approves or declines its proposal.
 - **Data** imports and exports checks as CSV, and makes and restores backups. An export leaves out
   the sample, and with nothing else it's just the header row, as a template. The log is kept only in
   your browser, so keep a backup.
@@ -54,6 +55,10 @@ failure, and waiting doesn't.
   failure.
 - **Retiring, deleting and restoring need a yes, and no signature.** Each can change a due date, and
   none leaves a record. Deleting a gauge takes its waiting failures with it, and so can a restore.
+- **A backup is restored whole or not at all.** One unsigned decision, or one check after today on
+  this device, refuses it. A log that took in an unsigned decision under an earlier version still
+  opens, but its backups are refused until that name is filled in.
+- **An unreadable gauge can't be removed,** only replaced from a backup.
 - **A mistyped failure stops counting,** and stops waiting, once it's corrected or struck out. The
   first entry is kept, and the evidence warns the reviewer of it.
 - **A failure that's no longer recent doesn't wait,** even if nobody signed for it.
@@ -75,16 +80,25 @@ The rules are in site/src/rules. These are proved for every input:
 - **A gauge that's overdue, or was recently found or left out of tolerance, is never proposed for a
   longer interval,** and can't be approved for one. Due today isn't overdue. That holds of the
   advice that the screens are given, and of the rows of the schedule and the review list.
+- **A recent failure either waits, or an engineer has signed for it.** To have signed is to have
+  put a name to a list with that very entry in it, which hasn't been corrected or struck out since.
+  The list is just the failures that were waiting then. Each waiting failure has a row in Reviews,
+  and is counted in its gauge's row of the schedule. Of an earlier version's decision, which has no
+  list, it's proved only that it has a name, went by a check on that day or later, and that the
+  entry hasn't been corrected since. Telling whether the entry came in afterwards is only tested.
+- **Signing for failures leaves none waiting, and changes no due date, interval or advice.** It
+  needs a name, and the gauge is still barred from a longer interval.
 - **Proposals change no due date until someone records an approval.** A gauge in service is due one
   interval after its latest check, and that's the date in its row of the schedule. It's overdue just
   when that date has passed. Nothing that's done to a gauge changes that interval, except an
   approval with a name on it.
 - **Nothing goes from a gauge's record.** Logging adds just that check, striking out moves just that
-  check to the struck entries, and correcting does both. A decision is added after the earlier ones.
-  Nothing else touches the checks, the struck entries or the decisions, and a change that's refused
+  check to the struck entries, and correcting does both. A decision, or a signature for failures, is
+  added after the earlier ones. Nothing else touches any of those, and a change that's refused
   changes nothing. A tolerance never changes.
 - **An import only adds gauges and checks,** and adds none if it reports a problem. A gauge that's
-  already there keeps its description, tolerance, interval, checks, struck entries and decisions.
+  already there keeps its description, tolerance, interval, checks, struck entries, decisions and
+  signatures.
 - An interval can always be shortened, but can be lengthened only as far as is proposed. A longer
   one needs three runs of 21 days or more, and a check dated on or after any earlier approval. It's
   at most twice the present one.
@@ -106,14 +120,16 @@ The rules are in site/src/rules. These are proved for every input:
 These are proved of the whole page, on Stet's experimental model of one. They cover screens that are
 added later too, since only site/src/archive.stet may write a gauge.
 
-- Every save keeps the gauge's tolerance, decisions and struck entries, and each of its checks is
-  kept or struck out. Nothing is saved over a gauge that can't be read.
+- Every save keeps the gauge's tolerance, decisions, signatures and struck entries, and each of its
+  checks is kept or struck out. Nothing is saved over a gauge that can't be read.
 - No save changes an interval, except by way of the engineer's form, after a yes to its question.
-  An approval is saved only if the gauge is still as that form was given it, and a description only
-  over the one that its form started from.
+  A decision or a signature for failures is saved only if the gauge is still as that form was given
+  it, and a description only over the one that its form started from. A longer interval isn't saved
+  if the gauge is overdue by the page's date.
 - Restoring a backup, deleting a gauge and removing the sample are outside those two rules, and each
   needs a yes first. So a person can still change an interval without an approval, by restoring a
   backup, or by deleting a gauge and adding it again. The sample comes with made-up approvals.
+- A restore saves no decision or signature that has no name, and no gauge is retired without a yes.
 
 ### Where the proofs stop
 
@@ -123,7 +139,10 @@ added later too, since only site/src/archive.stet may write a gauge.
   save the same gauge in the same instant, the browser keeps only the later save. A gauge that the
   browser wouldn't let this tab read at all could be saved over, too. The page warns of that
   refusal.
-- They don't say that a longer interval is ever proposed, or that a model's rate is right.
+- They don't say that a longer interval is ever proposed, that a model's rate is right, or that the
+  failures which an approval or a decline signed for stop waiting.
+- They go by the page's date. It's read from the device once a minute, and again just before an
+  approval, which is tested.
 - Most say nothing of a call that panics.
 
 ## What's checked as the page runs
@@ -138,27 +157,30 @@ sample, is checked for a tag that's already taken.
 ## What's only tested
 
 The rest is only tested: the method below, the forms, all that the screens draw, what the browser
-stores, and the files' formats. The advice and the due date are also compared with a plain version
-of the method, over generated lives of a gauge.
+stores, and the files' formats. The advice, the due date and the waiting failures are also compared
+with a plain version of the method, over generated lives of a gauge.
 
 - **A run's rate** is the yearly drift of the test point that moved most, rounded up. A run of under
   30 days is rated as if it took 30. An error exactly at the limit is in tolerance.
 - **A model's rate** is the one that nine in ten of its runs kept to, counting retired gauges. A
-  gauge stands out if its average is over twice the median of five or more.
+  gauge stands out if its average is over twice the median of five or more. Models counts a check
+  as out of tolerance only by what it found.
 - **"Could be out by"** is when the smallest margin that was left is used up, at the fastest of the
   gauge's last four runs. A gauge with one check goes by its model's rate. It's *at risk* if that
   date has passed, or comes before it's due.
-- **A shorter interval** is proposed after a failure, but for the three cases above, or if the gauge
-  wouldn't last its present one at its own rate. It's the longest shorter step that the gauge would
-  last, or else one month. The steps are 1, 2, 3, 4, 6, 9, 12, 18, 24, 36 and 48 months.
+- **A shorter interval** is proposed if the latest check found the gauge out, but for the three
+  cases above, or if the gauge wouldn't last its present one at its own rate. It's the longest
+  shorter step that the gauge would last, or else one month. The steps are 1, 2, 3, 4, 6, 9, 12, 18,
+  24, 36 and 48 months.
 - **A longer interval** goes up one step. One of the last four runs must have lasted nine tenths of
   the present interval, and there must have been a check since that was approved. The gauge has to
   last the new interval and a quarter more, at the faster of its own rate and its model's.
+- **A failure's worst error** is the one farthest from zero, whether it was found or left.
 - **A declined proposal** waits again once a check of the gauge is logged, corrected or struck out.
 - **A gauge has one check a day at most,** dated from 1950 to today.
 - **A form asks** before Escape, a link, Back or a reload throws away what was typed in it. It's
   still cleared if another tab deletes its gauge or restores it with other test points, and the
-  engineer's is if the proposal changes or another tab decides it.
+  engineer's is if the proposal or the waiting failures change, or another tab decides them.
 - **An import** counts the bad lines and names the first ten, but stops at a row that isn't CSV. It
   skips checks that the log has already had.
 - **A change is called saved** only once the browser has stored it. If the browser refuses, as when
