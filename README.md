@@ -28,11 +28,34 @@ A first visit opens on a made-up plant of 216 gauges. **Start your own log** rem
 Errors and tolerances are in percent of span, to two decimals, at 3, 5 or 9 test points. A *run* is
 the time from one check to the next.
 
+## Replacements
+
+A *unit* is one physical instrument that has served under a gauge's tag. A check can be marked as a
+*replacement*, with the new unit's model. Found is then the old unit's errors, and Left is the new
+unit's. Found may be wholly blank, if the old unit wasn't read, but only in a replacement.
+
+- In other ways it's a check, and a correction can add or remove the mark. Checks belong to units by
+  date. The tolerance, test points and interval stay. Editing the description mends the first unit's
+  model, and correcting a replacement mends a later one's.
+- The run that ends at a replacement is the old unit's, and there's none if that wasn't read.
+- A gauge's rate, average, trend, projection and proposals use only its present unit's runs. Until
+  that has one, it's projected at its model's rate.
+- Finding the old unit out proposes no shorter interval. A new unit that's left out is flagged for
+  repair.
+- Until a new unit has a run, an interval that's longer than the gauge's first is proposed to go
+  back to the first, unless the gauge is retired or flagged for repair.
+- A removed unit counts under its own model, as a retired gauge does. A replacement counts there as
+  a check of the old unit, if that was read. The schedule and Reviews show the present model.
+- In a spreadsheet, `new_model` marks a replacement, and `model` is that of the unit in place as the
+  visit began. Rows may come in any order, and a new row that gives another model is refused. So is
+  one that differs from a logged check in its `new_model`, unless it repeats a struck entry.
+
 ## Failures
 
-A *failure* is a check that found or left its gauge out of tolerance. It's *recent* if it's one of
-the gauge's last three checks, or is in the two years up to the latest. So only later checks age a
-failure, and waiting doesn't.
+A *failure* is a check that found or left its gauge out of tolerance, or a replacement whose old
+unit wasn't read. It's *recent* if it's one of the gauge's last three checks, or is in the two years
+up to the latest, whichever units those were of. So only later checks age a failure, and waiting
+doesn't.
 
 - Each recent failure waits in Reviews until an engineer signs for it, even on a retired gauge. The
   gauge's screen and its row in the schedule say so.
@@ -67,8 +90,6 @@ failure, and waiting doesn't.
 - **A gauge has one check a day.** For a repair on the day of a failure, the first readings go under
   Found and the last under Left. Correcting the check to the later readings would make the failure
   stop counting.
-- **Nothing says that a gauge was replaced,** and an import doesn't mind if a tag's rows name
-  different models.
 
 ## The rules, and what's proved
 
