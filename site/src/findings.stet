@@ -20,6 +20,12 @@ pub fn headline(outlook: Outlook) -> Text {
 
 pub fn all(outlook: Outlook) -> List<Finding> {
   match outlook.advice {
+    :shorten(months) if outlook.gauge.history.is_just_replaced() => [
+      Finding {
+        title: "Its longer interval was earned by an earlier unit",
+        detail: "The new unit has no run yet, and the gauge's first interval was {words.months(months)}.",
+      },
+    ]
     :shorten(months) => for_shortening(outlook, months)
     :keep if outlook.gauge.is_retired => []
     :lengthen(_) | :keep => Condition.all.map(condition => for_lengthening(outlook, condition))

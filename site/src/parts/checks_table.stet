@@ -17,12 +17,16 @@ fn rows_of(gauge: Gauge) -> List<Row> {
   claim result.size == checks.size
   claim every i, row in result {
     place = checks.size - 1 - i
-    row.check == checks[place] and row.run == drift.runs(gauge.history).get(place - 1)
+    row.check == checks[place] and row.run == drift.run_to(gauge.history, place)
   }
 
-  runs = drift.runs(gauge.history)
-  gauge.history.checks.reversed()
-    .map(check => Row { day: check.day, check, run: runs.first_where(run => run.to == check.day) })
+  count = gauge.history.checks.size
+  List.filled_by(count, i => row_at(gauge, count - 1 - i))
+}
+
+fn row_at(gauge: Gauge, place: Size) -> Row {
+  check = gauge.history.checks[place]
+  Row { day: check.day, check, run: drift.run_to(gauge.history, place) }
 }
 
 // A test point's column is named by its position.

@@ -2,8 +2,8 @@
 // is never saved, so it can't outlive the evidence for it.
 import time { Date }
 import ./assurances {
-  has_clean_recent_record, has_three_long_runs, is_on_time, is_shortened_for_latest_failure,
-  rate_means_lasting, would_last_at_latest_pace,
+  has_clean_recent_record, has_own_run, has_three_long_runs, is_on_time,
+  is_shortened_for_latest_failure, rate_means_lasting, would_last_at_latest_pace,
 }
 import ./check { Check, Percent }
 import ./drift
@@ -62,26 +62,46 @@ pub fn advise(gauge: Gauge, model_rate: Percent, today: Date) -> Advice {
   spec is_left_out = checks.last() is some(latest) and latest.was_left_out(gauge.tolerance)
   claim (result == :repair) == (is_left_out and not gauge.is_retired)
 
-  // A gauge in service that has just failed keeps its interval only if it has no drift to go by, if
-  // there's no shorter one, or if it would last one that was shortened for that failure.
+  // A new unit with no run is proposed for just one change, which is back to the first interval
+  // from a longer one. How the old unit was found makes no difference.
+  spec is_new = checks.last() is some(latest) and latest.new_model is not none
+  claim if is_new and not is_left_out and not gauge.is_retired {
+    if gauge.months() > gauge.first_months {
+      result == :shorten(gauge.first_months)
+    } else {
+      result == :keep
+    }
+  }
+
+  // A gauge in service that has just failed keeps its interval only if its unit has no drift to go
+  // by, if there's no shorter one, or if it would last one that was shortened for that failure.
   spec has_just_failed = checks.last() is some(latest) and latest.was_found_out(gauge.tolerance)
   claim if has_just_failed and not gauge.is_retired and result is not (:shorten(_) | :repair) {
-    checks.size == 1
+    not has_own_run(gauge.history)
       or gauge.months() == 1
       or (is_shortened_for_latest_failure(gauge)
         and would_last_at_latest_pace(gauge, gauge.months()))
   }
 
   // Whether or not it has failed, a gauge isn't left at an interval that it wouldn't last.
-  claim if result == :keep and not gauge.is_retired and checks.size >= 2 and gauge.months() > 1 {
+  spec has_run = has_own_run(gauge.history)
+  claim if result == :keep and not gauge.is_retired and has_run and gauge.months() > 1 {
     would_last_at_latest_pace(gauge, gauge.months())
   }
 
-  claim if result is :shorten(months) { months == 1 or would_last_at_latest_pace(gauge, months) }
+  claim if result is :shorten(months) and not is_new {
+    months == 1 or would_last_at_latest_pace(gauge, months)
+  }
 
   last = gauge.history.checks.last() else return :keep
   if gauge.is_retired { return :keep }
   if last.was_left_out(gauge.tolerance) { return :repair }
+
+  // A lengthened interval was earned by the old unit, and a failure that was found was its too.
+  if last.is_replacement() {
+    return if gauge.months() > gauge.first_months { :shorten(gauge.first_months) } else { :keep }
+  }
+
   if shorter_interval(gauge) is some(months) { return :shorten(months) }
 
   longer = next_longer(gauge.months()) else return :keep

@@ -1,5 +1,7 @@
 import ./check { Deviation }
-import ./examples { check_on, date, gauge_of, once_left_out, signed, today, yearly, zeroed }
+import ./examples {
+  burst_then, check_on, date, gauge_of, once_left_out, replacing, signed, today, yearly, zeroed,
+}
 
 test "a steady gauge is proposed for the next longer interval, once it has three runs" {
   expect advise(gauge_of(yearly([0, 0.1, 0.1, 0.1])), 0.1, today) == :lengthen(18)
@@ -126,4 +128,61 @@ test "nothing is proposed for a retired gauge" {
   var retired = gauge_of(yearly([0, 2]))
   retired.set_retired(true)
   expect advise(retired, 0, today) == :keep
+}
+
+test "a new unit earns a longer interval by three runs of its own, whatever the old one did" {
+  expect advise(gauge_of(burst_then("Bolt")), 0.1, today) == :lengthen(18)
+
+  var checks = yearly([0.1, 0.1, 0.1, 0.1, 0.1])
+  place = each(2..5)
+  checks[place] = replacing(checks[place], "Acme")
+  expect counted_runs(gauge_of(checks)) == 4 - place
+  expect advise(gauge_of(checks), 0.1, today) == :keep
+}
+
+test "the old unit's long runs don't show that the new one has run its interval" {
+  quick = ["2026-07-01", "2026-08-01", "2026-09-01"].map(day => zeroed(day, 0))
+  gauge = gauge_of([zeroed("2025-06-01", 0), replacing(zeroed("2026-06-01", 0), "Bolt")] + quick)
+  expect counted_runs(gauge) == 3 and advise(gauge, 0, today) == :keep
+}
+
+test "an old unit's failure proposes nothing for the new one, but still bars a longer interval" {
+  failure = replacing(zeroed("2026-10-15", 1.2), "Bolt")
+  expect advise(gauge_of(yearly([0, 0]) + [failure]), 1.2, today) == :keep
+
+  good = ["2026-11-15", "2026-12-15", "2027-01-15", "2027-02-15"].map(day => zeroed(day, 0))
+  var gauge = gauge_of([zeroed("2026-09-15", 0), failure] + good, months: 1)
+  expect failures.waiting(gauge) == [failure] and advise(gauge, 0, today) == :keep
+  gauge.sign_off(signed("Eve"))
+  expect failures.waiting(gauge) == [] and advise(gauge, 0, today) == :keep
+}
+
+fn lengthened_then(replacement: Check) -> Gauge {
+  var gauge = gauge_of(yearly([0.1, 0.1, 0.1, 0.1]))
+  gauge.approve(18, signed("Eve"), 0.1)
+  gauge.log(replacing(replacement, "Bolt"), today)
+  gauge
+}
+
+test "a lengthened interval is proposed to go back to the first, and stays until that's approved" {
+  var gauge = lengthened_then(zeroed("2027-03-01", 1.2))
+  expect gauge.due() == date("2028-09-01") and advise(gauge, 0, today) == :shorten(12)
+  expect failures.waiting(gauge).size == 1
+  gauge.approve(12, signed("Eve"), 0)
+  expect gauge.due() == date("2028-03-01") and advise(gauge, 0, today) == :keep
+  expect failures.waiting(gauge) == []
+}
+
+test "it isn't once the new unit has a run, or if the gauge is retired or needs repair" {
+  var checked = lengthened_then(zeroed("2027-01-01", 0)), retired = checked
+  checked.log(zeroed("2027-02-01", 0), today)
+  retired.set_retired(true)
+  left_out = lengthened_then(check_on("2027-01-01", [0, 0, 0], [0, 0, 1.5]))
+  expect [checked, retired, left_out].map(it => advise(it, 0, today)) == [:keep, :keep, :repair]
+}
+
+test "a shortened interval isn't proposed to go back up for a new unit" {
+  var gauge = shortened_to_nine_months()
+  gauge.log(replacing(zeroed("2027-03-01", 0), "Bolt"), today)
+  expect advise(gauge, 0, today) == :keep
 }

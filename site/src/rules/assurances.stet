@@ -3,6 +3,7 @@
 import time { Date }
 import ./check { Check, Percent }
 import ./gauge { Gauge, Months }
+import ./history { History }
 import ./projection
 
 // The check at this place found or left a point out of tolerance, and is one of the last three or
@@ -53,9 +54,15 @@ pub spec fn is_on_time(gauge: Gauge, today: Date) -> Bool {
   due.day_number() >= today.day_number()
 }
 
-// Three times or more, 21 days or more went by between one check and the next.
+// The last two checks are of one unit, so the unit that's in place has had a run.
+pub spec fn has_own_run(history: History) -> Bool {
+  history.checks.size >= 2 and history.checks[history.checks.size - 1].new_model is none
+}
+
+// Three times or more since the present unit went in, 21 days or more went by between one check and
+// the next.
 pub spec fn has_three_long_runs(gauge: Gauge) -> Bool {
-  checks = gauge.history.checks
+  checks = gauge.history.checks[gauge.history.present_from()..]
   range_list(0, checks.size - 1)
       .count(i => checks[i + 1].day.day_number() - checks[i].day.day_number() >= 21)
     >= 3

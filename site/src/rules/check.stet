@@ -11,7 +11,18 @@ pub type Tolerance = Percent where 0 < it <= 100, "must be above 0, and at most 
 pub data Reading { found: Deviation, left: Deviation }
 
 // There's a reading for each test point, in order.
-pub data Check { day: Date, readings: List<Reading>, technician: Text = "", note: Text = "" }
+pub data Check {
+  day: Date,
+  readings: List<Reading>,
+  technician: Text = "",
+  note: Text = "",
+  // This marks a replacement, at which the old unit was found and one of this model was left.
+  new_model: Text? = none,
+}
+
+pub fn Check.is_replacement(self) -> Bool { @new_model is not none }
+
+pub fn Check.lacks_model(self) -> Bool { @new_model is some(model) and model.is_blank() }
 
 // An error that's exactly at the limit is still in tolerance.
 pub fn is_outside(error: Percent, tolerance: Tolerance) -> Bool {

@@ -12,19 +12,24 @@ pub const least_rated_days = 30
 // The time from one visit to the next, with the drift at each test point.
 pub data Run { from: Date, to: Date, drift: List<Percent> }
 
+// Drift goes from the previous visit's final reading to this visit's first. Both are of one unit,
+// even if either visit was a replacement.
+pub spec fn is_run_between(run: Run, previous: Check, next: Check) -> Bool {
+  run.from == previous.day
+    and run.to == next.day
+    and run.drift.size == next.readings.size
+    and run.drift.size == previous.readings.size
+    and every point, drift in run.drift {
+      previous.readings[point].left + drift == next.readings[point].found
+    }
+}
+
+// The present unit's runs, which are all that say what the gauge will do next.
 pub fn runs(history: History) -> List<Run> {
   spec checks = history.checks
-  claim result.size == max(checks.size - 1, 0)
-
-  // Drift goes from the previous visit's final reading to this visit's first.
-  claim every i, run in result {
-    run.from == checks[i].day
-      and run.to == checks[i + 1].day
-      and run.drift.size == history.pattern.count
-      and every point, drift in run.drift {
-        checks[i].readings[point].left + drift == checks[i + 1].readings[point].found
-      }
-  }
+  spec from = history.present_from()
+  claim result.size == max(checks.size - 1 - from, 0)
+  claim every i, run in result { is_run_between(run, checks[from + i], checks[from + i + 1]) }
 
   // No adjustment can hide inside a run and be taken for drift, or cancel it.
   claim every run in result {
@@ -33,10 +38,29 @@ pub fn runs(history: History) -> List<Run> {
     }
   }
 
+  // None of them is an earlier unit's.
+  claim every run in result {
+    every check in checks {
+      if check.new_model is not none { check.day.day_number() <= run.from.day_number() }
+    }
+  }
+
+  first = history.present_from()
   List.filled_by(
-    max(history.checks.size - 1, 0),
-    i => run_between(history.checks[i], history.checks[i + 1]),
+    max(history.checks.size - 1 - first, 0),
+    i => run_between(history.checks[first + i], history.checks[first + i + 1]),
   )
+}
+
+// The run that ended at the check in this place, whichever unit's it was.
+pub fn run_to(history: History, place: Size) -> Run? {
+  require place < history.checks.size
+  spec checks = history.checks
+  claim (result is none) == (place == 0)
+  claim if result is some(run) { is_run_between(run, checks[place - 1], checks[place]) }
+
+  if place == 0 { return none }
+  run_between(history.checks[place - 1], history.checks[place])
 }
 
 fn run_between(previous: Check, next: Check) -> Run {

@@ -1,4 +1,4 @@
-import ./examples { check_on, history_of, zeroed }
+import ./examples { check_on, history_of, replacing, zeroed }
 
 test "drift goes from how a gauge was left to how it was next found" {
   measured = runs(history_of([
@@ -20,4 +20,11 @@ test "it takes two checks to measure any drift" {
 
 test "a recheck on the next day is rated over 30 days" {
   expect runs(history_of([zeroed("2026-01-01", 0), zeroed("2026-01-02", 0.03)]))[0].rate() == 0.37
+}
+
+test "the run that ends at a replacement is the old unit's, and the next is the new unit's" {
+  swap = replacing(check_on("2025-06-01", [0, 0, 0.2], [0, 0, 0.1]), "Bolt")
+  history = history_of([zeroed("2024-06-01", 0), zeroed("2026-06-01", 0.6), swap])
+  expect [0, 1, 2].map(place => run_to(history, place)?.worst()) == [none, some(0.2), some(0.5)]
+  expect runs(history).map(run => run.rate()) == [0.5]
 }

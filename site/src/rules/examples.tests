@@ -18,6 +18,9 @@ pub fn check_on(day: Str, found: [Deviation], left: [Deviation]) -> Check {
 // A check of three points that finds an error only at the top one, and takes it all out.
 pub fn zeroed(day: Str, found: Deviation) -> Check { check_on(day, [0, 0, found], [0, 0, 0]) }
 
+// The same check, at which a unit of this model went in.
+pub fn replacing(check: Check, model: Str) -> Check { Check { ..check, new_model: model } }
+
 pub fn history_of(checks: [Check]) -> History {
   var made = History(:three)
   for check in checks {
@@ -64,6 +67,11 @@ pub fn once_left_out() -> List<Check> {
 // Four good checks, on this day of each year from 2023 to 2026, as in "02-01".
 pub fn steady_on(day: Str) -> List<Check> {
   List.filled_by(4, i => zeroed("{2023 + i}-{day}", 0.1))
+}
+
+// An Acme that burst in 2023, and three good years of the unit that replaced it.
+pub fn burst_then(model: Str) -> List<Check> {
+  [zeroed("2022-06-01", 0.1), replacing(zeroed("2023-06-01", 15), model)] + yearly([0.1, 0.1, 0.1])
 }
 
 // A check on each June 1 up to 2026, which finds these errors in turn.

@@ -28,6 +28,7 @@ pub table CheckRefusal | message: LogLine {
   too_old              | "That date is too long ago. Check the year."
   day_taken            | "This gauge already has a check on that day. Correct that one instead."
   wrong_points         | "A check needs a reading at each of the gauge's test points, and at no others."
+  no_model             | "A replacement needs the new unit's model."
   not_there            | "That check has since been corrected or struck out."
 }
 
@@ -43,10 +44,30 @@ pub type History { pub readonly pattern: Pattern, pub readonly checks: List<Chec
     }
   }
   claim every check in @checks { check.readings.size == @pattern.count }
+  claim every check in @checks { not check.lacks_model() }
 
 pub History is Json
 
 pub fn History.new(pattern: Pattern) -> History { History { pattern, checks: [] } }
+
+// The place of the first check that left the present unit in service. A *unit* is one physical
+// instrument that has served under the gauge's tag.
+pub fn History.present_from(self) -> Size {
+  claim result == 0 or (result < @checks.size and @checks[result].new_model is not none)
+  claim every later in result + 1..@checks.size { @checks[later].new_model is none }
+
+  @checks.find_last_where(check => check.is_replacement()) else 0
+}
+
+// The check at which the present unit went in, unless it's the first unit.
+pub fn History.last_replacement(self) -> read Check? {
+  @checks.last_where(check => check.is_replacement())
+}
+
+// Whether a new unit has gone in, and hasn't been checked since.
+pub fn History.is_just_replaced(self) -> Bool {
+  @checks.last() is some(latest) and latest.is_replacement()
+}
 
 // The visit that a check on this day drifts from, leaving out any entry that it's to replace.
 pub fn History.check_before(self, day: Date, replaced: Check?) -> Check? {
@@ -63,7 +84,8 @@ pub fn History.check_before(self, day: Date, replaced: Check?) -> Check? {
 pub fn History.add(edit self, check: Check, today: Date) {
   spec is_day_free = every other in old @checks { other.day.day_number() != check.day.day_number() }
   spec is_day_possible = check.day.year >= first_year and check.day <= today
-  claim succeeds == (is_day_possible and is_day_free and check.readings.size == @pattern.count)
+  spec is_complete = check.readings.size == (old @pattern).count and not check.lacks_model()
+  claim succeeds == (is_day_possible and is_day_free and is_complete)
   claim if fails {
     identical(self, old self)
   } else {
@@ -74,6 +96,7 @@ pub fn History.add(edit self, check: Check, today: Date) {
   if check.day > today { fail CheckRefusal.in_the_future }
   if check.day.year < first_year { fail CheckRefusal.too_old }
   if check.readings.size != @pattern.count { fail CheckRefusal.wrong_points }
+  if check.lacks_model() { fail CheckRefusal.no_model }
   if @checks.any(other => other.day.day_number() == day) { fail CheckRefusal.day_taken }
 
   place = @checks.find_where(other => other.day.day_number() > day) else @checks.size

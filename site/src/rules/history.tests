@@ -1,5 +1,5 @@
 import json
-import ./examples { check_on, history_of, today, zeroed }
+import ./examples { check_on, history_of, replacing, today, zeroed }
 
 test "a check that's entered late takes its place by date" {
   made = history_of([zeroed("2026-01-01", 0), zeroed("2024-01-01", 0), zeroed("2025-01-01", 0)])
@@ -25,4 +25,12 @@ test "an error at the limit is in tolerance, and one past it on either side is o
   expect not zeroed("2026-01-01", -0.5).was_found_out(0.5)
   expect zeroed("2026-01-01", 0.51).was_found_out(0.5)
   expect zeroed("2026-01-01", -0.51).was_found_out(0.5)
+}
+
+test "a replacement needs a model and a day of its own, and isn't loaded without a model" {
+  var made = history_of([replacing(zeroed("2026-01-01", 0), "Bolt")])
+  expect made.add(replacing(zeroed("2026-02-01", 0), " "), today) fails :no_model
+  expect made.add(replacing(zeroed("2026-01-01", 0), "Crux"), today) fails :day_taken
+  expect json.try_decode<History>(json.encode(made)) == made
+  expect json.try_decode<History>(json.encode(made).replace("Bolt", " ")) is none
 }

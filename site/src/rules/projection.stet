@@ -1,5 +1,6 @@
 // When a gauge might leave its tolerance, supposing that it drifts in a straight line.
 import time { Date }
+import ./assurances { has_own_run }
 import ./check { Check, Percent, Tolerance }
 import ./drift { Run, days_a_year }
 import ./history { History }
@@ -16,8 +17,8 @@ pub fn recent_runs(history: History) -> List<Run> {
 }
 
 pub fn fastest_rate(history: History) -> Percent? {
-  claim if history.checks.size >= 2 { result is some(rate) and covers_latest_run(history, rate) }
-  claim (result is none) == (history.checks.size < 2)
+  claim if has_own_run(history) { result is some(rate) and covers_latest_run(history, rate) }
+  claim (result is none) == not has_own_run(history)
 
   runs = recent_runs(history)
   fastest = try runs.map(run => run.rate()).max()
