@@ -67,6 +67,7 @@ fn title(gauge: Gauge, condition: Condition, is_met: Bool) -> Text {
   if condition == :in_tolerance
       and advice.recent_failure(gauge) is some(failure)
       and not failure.was_found_out(gauge.tolerance) {
+    if not failure.was_read() { return "It was recently replaced without being read" }
     return "It was recently left out of tolerance"
   }
 

@@ -110,7 +110,7 @@ fn visit(day: Date, errors: [F64], limit: F64, edit rng: Rng) -> Check {
     readings.push(Reading { found: rounded(error), left: rounded(left) })
   }
 
-  is_out = readings.any(reading => F64(reading.found).abs() > limit)
+  is_out = errors.any(error => F64(rounded(error)).abs() > limit)
   note = if is_out { "Condition report raised." } else { "" }
   Check { day, readings, technician: pick(technicians, edit rng), note }
 }

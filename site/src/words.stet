@@ -1,7 +1,7 @@
 // How the page words its figures and its findings.
 import locale
 import time { Date }
-import ./rules/check { Check, Percent }
+import ./rules/check { Check, Percent, Tolerance }
 import ./rules/fleet { Health, Outlook, Timing }
 
 pub fn months(count: Int) -> Text { count.with_noun("month", "months") }
@@ -20,16 +20,31 @@ pub fn gauges(count: Int) -> Text { count.with_noun("gauge", "gauges") }
 
 pub fn waiting_failures(count: Int) -> Text { "{count.with_noun("failure", "failures")} waiting" }
 
-pub fn failures(checks: [Check]) -> Text {
+pub fn failures(checks: [Check], tolerance: Tolerance) -> Text {
   noun = if checks.size == 1 { "Failure" } else { "Failures" }
-  "{noun} of {checks.map(check => "{day(check.day)} ({worst_error(check)})").join("; ")}"
+  "{noun} of {checks.map(check => "{day(check.day)} ({failure(check, tolerance)})").join("; ")}"
 }
+
+fn failure(check: Check, tolerance: Tolerance) -> Text {
+  error = worst_error(check, tolerance) else return not_read
+  if check.was_read() { error } else { "{not_read}, and left at {error}" }
+}
+
+pub const not_read = "Not read"
 
 pub fn signed(value: Percent) -> Text {
   if value > 0 { "+{value}" } else if value < 0 { "−{value.abs()}" } else { "{value}" }
 }
 
-pub fn worst_error(check: Check) -> Text { "{signed(check.worst_error())}%" }
+pub fn signed_or_dash(value: Percent?) -> Text {
+  if value is some(known) { signed(known) } else { "—" }
+}
+
+// A good new unit's errors say nothing of how wrong an unread one was, so that failure has none.
+pub fn worst_error(check: Check, tolerance: Tolerance) -> Text? {
+  if not check.was_read() and not check.was_left_out(tolerance) { return none }
+  "{signed(check.worst_error())}%"
+}
 
 pub fn rate(a_year: Percent?) -> Text {
   if a_year is some(known) { "{known}%/yr" } else { "—" }

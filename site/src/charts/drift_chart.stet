@@ -2,7 +2,7 @@
 import locale
 import time { Date }
 import ../plant
-import ../rules/check { Percent, is_outside }
+import ../rules/check { Check, Percent, is_outside }
 import ../rules/fleet { Outlook }
 import ../rules/gauge { Gauge }
 import ../words
@@ -117,19 +117,30 @@ view DayMarker(frame: Frame, day: Date, label: Str, y: Int, ...g) {
 view Visits(gauge: Gauge, frame: Frame, point: Size) {
   for i, check in gauge.history.checks key i {
     reading = check.readings[point]
-    (found, left) = (frame.at(check.day, reading.found), frame.at(check.day, reading.left))
-    tip = "{words.day(check.day)}: found {words.signed(reading.found)}%, left {words.signed(reading.left)}%"
-    <Line segment={Segment { from: found, to: left }} class="adjustment"/>
-    <circle
-      class="found"
-      class.out={is_outside(reading.found, gauge.tolerance)}
-      cx="{found.x}%"
-      cy="{found.y}%"
-      r="5.5"
-      data-tip={tip}
-    />
+    left = frame.at(check.day, reading.left)
+    tip = visit_tip(check, point)
+    if reading.found is some(error) {
+      found = frame.at(check.day, error)
+      if not check.is_replacement() {
+        <Line segment={Segment { from: found, to: left }} class="adjustment"/>
+      }
+      <circle
+        class="found"
+        class.out={is_outside(error, gauge.tolerance)}
+        cx="{found.x}%"
+        cy="{found.y}%"
+        r="5.5"
+        data-tip={tip}
+      />
+    }
     <circle class="left" cx="{left.x}%" cy="{left.y}%" r="3.5" data-tip={tip}/>
   }
+}
+
+fn visit_tip(check: Check, point: Size) -> Text {
+  reading = check.readings[point]
+  found = if reading.found is some(error) { "found {words.signed(error)}%" } else { "not read" }
+  "{words.day(check.day)}: {found}, left {words.signed(reading.left)}%"
 }
 
 view Line(segment: Segment, ...line) {

@@ -35,7 +35,7 @@ pub fn frame_until(gauge: Gauge, last_day: Date) -> Frame? {
   margin = max(F64(time.days_between(first.day, last_day)) * 0.04, 10.0)
 
   readings = gauge.history.checks.flat_map(check => check.readings)
-  worst = largest(readings.map(it => it.found) + readings.map(it => it.left))
+  worst = largest(readings.filter_map(it => it.found) + readings.map(it => it.left))
   top = 1.25 * F64(max(worst.abs(), gauge.tolerance))
   Frame {
     days: Scale {
@@ -64,11 +64,18 @@ pub fn Frame.date_ticks(self) -> List<Date> {
   ticks.reversed()
 }
 
+// There's no line to a unit that wasn't read.
 pub fn Frame.drifts(self, checks: [Check], point: Size) -> List<Segment> {
-  List.filled_by(max(checks.size - 1, 0), i => Segment {
-    from: @at(checks[i].day, checks[i].readings[point].left),
-    to: @at(checks[i + 1].day, checks[i + 1].readings[point].found),
-  })
+  var segments = List<Segment>()
+  for i in 1..checks.size {
+    (previous, next) = (checks[i - 1], checks[i])
+    segments.push(Segment {
+      from: @at(previous.day, previous.readings[point].left),
+      to: @at(next.day, next.readings[point].found else continue),
+    })
+  }
+
+  segments
 }
 
 // A line from an error on one day to where a yearly rate would take it by another.
@@ -103,6 +110,7 @@ pub fn Frame.cone(self, outlook: Outlook) -> [Point; 4]? {
 // The chart opens on the test point that has been found with the largest error.
 pub fn worst_point(history: History) -> Size {
   points = List.filled_by(history.pattern.count, point => point)
-  points.max_by(point => largest(history.checks.map(check => check.readings[point].found)).abs())
-    else 0
+  points.max_by(
+    point => largest(history.checks.filter_map(check => check.readings[point].found)).abs()
+  ) else 0
 }

@@ -14,7 +14,7 @@ pub view Sparkline(gauge: Gauge) {
       <line x1="{run.from.x}%" y1="{run.from.y}%" x2="{run.to.x}%" y2="{run.to.y}%"/>
     }
     for i, check in gauge.history.checks key i {
-      found = check.readings[point].found
+      found = check.readings[point].found else continue
       <circle
         class.out={is_outside(found, gauge.tolerance)}
         cx="{frame.x(check.day)}%"

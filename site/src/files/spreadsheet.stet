@@ -45,7 +45,7 @@ fn cells(gauge: Gauge, check: Check) -> List<Text> {
     check.note,
   ]
   blanks = List.filled<Text>(most_points - check.readings.size, "")
-  found = check.readings.map(reading => "{reading.found}")
+  found = check.readings.map(reading => if reading.found is some(error) { "{error}" } else { "" })
   left = check.readings.map(reading => "{reading.left}")
   first + found + blanks + left + blanks
 }

@@ -13,7 +13,7 @@ pub fn Entries.blank(count: Size) -> Entries {
 
 pub fn Entries.of(check: Check) -> Entries {
   Entries {
-    found: check.readings.map(it => some(it.found)),
+    found: check.readings.map(it => it.found),
     left: check.readings.map(it => some(it.left)),
   }
 }
@@ -26,7 +26,7 @@ fn Entries.left_at(self, point: Size) -> Deviation? {
 pub fn Entries.readings(self) -> List<Reading>? {
   var readings = List<Reading>()
   for point, found in @found {
-    readings.push(Reading { found: try found, left: try @left_at(point) })
+    readings.push(Reading { found: some(try found), left: try @left_at(point) })
   }
 
   readings

@@ -86,7 +86,9 @@ view Cell(row: Row, field: Str, tolerance: Tolerance) {
         <small>"{words.signed(run.worst())} in {words.days(run.days())}"</small>
       </div>
     } else {
-      <span class="muted">"First check"</span>
+      <span class="muted">
+        if row.check.was_read() { "First check" } else { "—" }
+      </span>
     }
     "result" => <Result check={row.check} tolerance={tolerance}/>
     else => {
@@ -103,8 +105,10 @@ view Cell(row: Row, field: Str, tolerance: Tolerance) {
   }
 }
 
-view Error(error: Percent, tolerance: Tolerance) {
-  <span class.out={is_outside(error, tolerance)}>{words.signed(error)}</span>
+view Error(error: Percent?, tolerance: Tolerance) {
+  <span class.out={error is some(known) and is_outside(known, tolerance)}>
+    {words.signed_or_dash(error)}
+  </span>
 }
 
 view Result(check: Check, tolerance: Tolerance) {

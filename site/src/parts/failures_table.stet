@@ -52,7 +52,7 @@ pub view FailuresTable(failures: List<Failure>) {
         match field {
           "tag" => <GaugeLink tag={row.tag} service={row.service} to={links.review(row.tag)}/>
           "check.day" => "{words.day(row.check.day)}"
-          "error" => "{words.worst_error(row.check)}"
+          "error" => "{words.worst_error(row.check, row.tolerance) else "—"}"
           else => <div class="row">
             <FailureBadges check={row.check} tolerance={row.tolerance}/>
           </div>

@@ -10,11 +10,16 @@ pub view StruckChecks(gauge: Gauge) {
     <ul class="list struck">
       for i, struck in gauge.struck key i {
         (check, signature) = (struck.check, struck.signature)
-        found = check.readings.map(it => words.signed(it.found)).join(", ")
+        found = if check.was_read() {
+          "found {check.readings.map(it => words.signed_or_dash(it.found)).join(", ")}"
+        } else {
+          "not read"
+        }
+
         left = check.readings.map(it => words.signed(it.left)).join(", ")
         <li>
           <div>
-            <del>"{words.day(check.day)}: found {found}; left {left}"</del>
+            <del>"{words.day(check.day)}: {found}; left {left}"</del>
             <small>"{signature.name}, {words.day(signature.day)}: {signature.reason}"</small>
           </div>
           if check.has_failed(gauge.tolerance) {

@@ -6,14 +6,16 @@ import ./gauge { Gauge, Months }
 import ./history { History }
 import ./projection
 
-// The check at this place found or left a point out of tolerance, and is one of the last three or
-// in the two years before the latest. This shares no code or constant with the functions it judges.
+// The check at this place found or left a point out of tolerance, or didn't read one, and is one of
+// the last three or in the two years before the latest, whichever units those were of. This shares
+// no code or constant with the functions it judges.
 pub spec fn is_recent_failure(gauge: Gauge, place: Int) -> Bool {
   checks = gauge.history.checks
   check = checks.get(place) else return false
   days_since = checks[checks.size - 1].day.day_number() - check.day.day_number()
   (place >= checks.size - 3 or days_since <= 731) and any reading in check.readings {
-    reading.found.units.abs() > gauge.tolerance.units
+    reading.found is none
+      or (reading.found is some(found) and found.units.abs() > gauge.tolerance.units)
       or reading.left.units.abs() > gauge.tolerance.units
   }
 }
@@ -76,9 +78,10 @@ pub spec fn would_last_at_latest_pace(gauge: Gauge, months: Months) -> Bool {
   (previous, last) = (checks[checks.size - 2], checks[checks.size - 1])
   days = max(last.day.day_number() - previous.day.day_number(), 30)
   every point, reading in last.readings {
-    moved = (reading.found.units - previous.readings[point].left.units).abs()
     margin = gauge.tolerance.units - reading.left.units.abs()
-    moved * 365 * months <= margin * 12 * days
+    reading.found is some(found)
+      and (found.units - previous.readings[point].left.units).abs() * 365 * months
+        <= margin * 12 * days
   }
 }
 

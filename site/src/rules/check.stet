@@ -7,8 +7,9 @@ pub type Percent = Decimal(2)
 pub type Deviation = Percent where -100 <= it <= 100, "must be from -100 to 100"
 pub type Tolerance = Percent where 0 < it <= 100, "must be above 0, and at most 100"
 
-// The error at one test point, before anything was touched and after any adjustment.
-pub data Reading { found: Deviation, left: Deviation }
+// The error at one test point, before anything was touched and after any adjustment. Nothing is
+// found of a unit that's replaced without being read.
+pub data Reading { found: Deviation?, left: Deviation }
 
 // There's a reading for each test point, in order.
 pub data Check {
@@ -24,15 +25,24 @@ pub fn Check.is_replacement(self) -> Bool { @new_model is not none }
 
 pub fn Check.lacks_model(self) -> Bool { @new_model is some(model) and model.is_blank() }
 
+pub fn Check.was_read(self) -> Bool { @readings.all(reading => reading.found is not none) }
+
+// Found is filled in at every test point, or else this is a replacement and it's wholly blank.
+pub fn Check.has_usable_found(self) -> Bool {
+  @was_read() or (@is_replacement() and @readings.all(reading => reading.found is none))
+}
+
 // An error that's exactly at the limit is still in tolerance.
 pub fn is_outside(error: Percent, tolerance: Tolerance) -> Bool {
   error > tolerance or error < -tolerance
 }
 
 pub fn Check.was_found_out(self, tolerance: Tolerance) -> Bool {
-  claim result == any reading in @readings { reading.found.units.abs() > tolerance.units }
+  claim result == any reading in @readings {
+    reading.found is some(found) and found.units.abs() > tolerance.units
+  }
 
-  @readings.any(reading => is_outside(reading.found, tolerance))
+  @readings.any(reading => reading.found is some(found) and is_outside(found, tolerance))
 }
 
 pub fn Check.was_left_out(self, tolerance: Tolerance) -> Bool {
@@ -41,9 +51,9 @@ pub fn Check.was_left_out(self, tolerance: Tolerance) -> Bool {
   @readings.any(reading => is_outside(reading.left, tolerance))
 }
 
-// Either way, the plant may have relied on wrong readings.
+// In each case, the plant may have relied on wrong readings.
 pub fn Check.has_failed(self, tolerance: Tolerance) -> Bool {
-  @was_found_out(tolerance) or @was_left_out(tolerance)
+  @was_found_out(tolerance) or @was_left_out(tolerance) or not @was_read()
 }
 
 // The size of the largest error that the gauge was left with, in either direction.
@@ -52,10 +62,15 @@ pub fn Check.worst_left(self) -> Percent { largest(@readings.map(reading => read
 // The error that's farthest from zero, whether it was found or left.
 pub fn Check.worst_error(self) -> Percent {
   claim every reading in @readings {
-    max(reading.found.units.abs(), reading.left.units.abs()) <= result.units.abs()
+    reading.left.units.abs() <= result.units.abs()
+      and if reading.found is some(found) { found.units.abs() <= result.units.abs() }
   }
 
-  largest(@readings.map(reading => largest([reading.found, reading.left])))
+  largest(@readings.map(reading => reading.worst()))
+}
+
+fn Reading.worst(self) -> Percent {
+  if @found is some(found) { largest([found, @left]) } else { @left }
 }
 
 // Returns the value that's farthest from zero, with its sign.

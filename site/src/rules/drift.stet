@@ -20,7 +20,7 @@ pub spec fn is_run_between(run: Run, previous: Check, next: Check) -> Bool {
     and run.drift.size == next.readings.size
     and run.drift.size == previous.readings.size
     and every point, drift in run.drift {
-      previous.readings[point].left + drift == next.readings[point].found
+      next.readings[point].found is some(found) and previous.readings[point].left + drift == found
     }
 }
 
@@ -52,22 +52,27 @@ pub fn runs(history: History) -> List<Run> {
   )
 }
 
-// The run that ended at the check in this place, whichever unit's it was.
+// The run that ended at the check in this place, whichever unit's it was. There's none at the first
+// check, or if the unit was replaced without being read.
 pub fn run_to(history: History, place: Size) -> Run? {
   require place < history.checks.size
   spec checks = history.checks
-  claim (result is none) == (place == 0)
+  claim (result is none)
+    == (place == 0 or any reading in checks[place].readings { reading.found is none })
   claim if result is some(run) { is_run_between(run, checks[place - 1], checks[place]) }
 
-  if place == 0 { return none }
+  if place == 0 or not history.checks[place].was_read() { return none }
   run_between(history.checks[place - 1], history.checks[place])
 }
 
 fn run_between(previous: Check, next: Check) -> Run {
   require previous.readings.size == next.readings.size
+  require next.was_read()
 
-  drift =
-    List.filled_by(next.readings.size, point => since(previous, point, next.readings[point].found))
+  drift = List.filled_by(next.readings.size, point => {
+    since(previous, point, next.readings[point].found else panic("the unit was read"))
+  })
+
   Run { from: previous.day, to: next.day, drift }
 }
 

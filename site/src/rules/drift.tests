@@ -1,4 +1,4 @@
-import ./examples { check_on, history_of, replacing, zeroed }
+import ./examples { check_on, history_of, left_out_then_unread, replacing, zeroed }
 
 test "drift goes from how a gauge was left to how it was next found" {
   measured = runs(history_of([
@@ -27,4 +27,10 @@ test "the run that ends at a replacement is the old unit's, and the next is the 
   history = history_of([zeroed("2024-06-01", 0), zeroed("2026-06-01", 0.6), swap])
   expect [0, 1, 2].map(place => run_to(history, place)?.worst()) == [none, some(0.2), some(0.5)]
   expect runs(history).map(run => run.rate()) == [0.5]
+}
+
+test "no run ends at a unit that wasn't read" {
+  history = history_of(left_out_then_unread())
+  expect [0, 1, 2].map(place => run_to(history, place)?.rate()) == [none, some(3), none]
+  expect runs(history).is_empty()
 }

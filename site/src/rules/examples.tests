@@ -21,6 +21,22 @@ pub fn zeroed(day: Str, found: Deviation) -> Check { check_on(day, [0, 0, found]
 // The same check, at which a unit of this model went in.
 pub fn replacing(check: Check, model: Str) -> Check { Check { ..check, new_model: model } }
 
+// A replacement whose old unit wasn't read. The new one has an error only at the top point.
+pub fn unread(day: Str, model: Str, left: Deviation = 0) -> Check {
+  var check = replacing(check_on(day, [0, 0, 0], [0, 0, left]), model)
+  for edit reading in check.readings { reading.found = none }
+  check
+}
+
+// An Acme that was left far out, and replaced by a Bolt two days later without being read.
+pub fn left_out_then_unread() -> List<Check> {
+  [
+    zeroed("2025-06-01", 0.1),
+    check_on("2026-06-01", [0, 0, 3], [0, 0, 3]),
+    unread("2026-06-03", "Bolt"),
+  ]
+}
+
 pub fn history_of(checks: [Check]) -> History {
   var made = History(:three)
   for check in checks {

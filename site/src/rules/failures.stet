@@ -1,4 +1,5 @@
-// The checks that found or left a gauge out of tolerance, and that an engineer has to hear of.
+// The checks that found or left a gauge out of tolerance, or replaced it unread, and that an
+// engineer has to hear of.
 import time { Date }
 import ./assurances { is_recent_failure, was_signed_for }
 import ./check { Check }

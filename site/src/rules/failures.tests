@@ -1,7 +1,8 @@
 import json
 import ./advice
 import ./examples {
-  check_on, date, gauge_of, once_left_out, signed, today, with_older_decisions, yearly, zeroed,
+  check_on, date, gauge_of, once_left_out, signed, today, unread, with_older_decisions, yearly,
+  zeroed,
 }
 
 test "a failure that's no longer recent doesn't wait" {
@@ -121,4 +122,13 @@ test "an older decision doesn't cover a check that only left the gauge out" {
 test "a saved decision with no name covers nothing" {
   saved = json.encode(declined_long_ago(yearly([0, 1.1]))).replace("Eve", "")
   expect waiting(json.decode<Gauge>(saved)).size == 1
+}
+
+test "an old unit that wasn't read is a failure, which bars a longer interval while it's recent" {
+  failure = unread("2026-06-01", "Bolt")
+  good = ["2026-07-01", "2026-08-01", "2027-02-15"].map(day => zeroed(day, 0))
+  var gauge = gauge_of([failure] + good, months: 1)
+  expect waiting(gauge) == [failure] and advice.advise(gauge, 0, today) == :keep
+  gauge.correct(failure, Check { ..zeroed("2026-06-01", 0), new_model: "Bolt" }, signed("Bo"))
+  expect waiting(gauge) == [] and advice.advise(gauge, 0, today) == :lengthen(2)
 }

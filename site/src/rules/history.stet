@@ -29,6 +29,7 @@ pub table CheckRefusal | message: LogLine {
   day_taken            | "This gauge already has a check on that day. Correct that one instead."
   wrong_points         | "A check needs a reading at each of the gauge's test points, and at no others."
   no_model             | "A replacement needs the new unit's model."
+  not_found            | "Enter the error found at every test point, or at none if the gauge was replaced without being read."
   not_there            | "That check has since been corrected or struck out."
 }
 
@@ -44,7 +45,7 @@ pub type History { pub readonly pattern: Pattern, pub readonly checks: List<Chec
     }
   }
   claim every check in @checks { check.readings.size == @pattern.count }
-  claim every check in @checks { not check.lacks_model() }
+  claim every check in @checks { check.has_usable_found() and not check.lacks_model() }
 
 pub History is Json
 
@@ -84,7 +85,9 @@ pub fn History.check_before(self, day: Date, replaced: Check?) -> Check? {
 pub fn History.add(edit self, check: Check, today: Date) {
   spec is_day_free = every other in old @checks { other.day.day_number() != check.day.day_number() }
   spec is_day_possible = check.day.year >= first_year and check.day <= today
-  spec is_complete = check.readings.size == (old @pattern).count and not check.lacks_model()
+  spec is_complete = check.readings.size == (old @pattern).count
+    and check.has_usable_found()
+    and not check.lacks_model()
   claim succeeds == (is_day_possible and is_day_free and is_complete)
   claim if fails {
     identical(self, old self)
@@ -97,6 +100,7 @@ pub fn History.add(edit self, check: Check, today: Date) {
   if check.day.year < first_year { fail CheckRefusal.too_old }
   if check.readings.size != @pattern.count { fail CheckRefusal.wrong_points }
   if check.lacks_model() { fail CheckRefusal.no_model }
+  if not check.has_usable_found() { fail CheckRefusal.not_found }
   if @checks.any(other => other.day.day_number() == day) { fail CheckRefusal.day_taken }
 
   place = @checks.find_where(other => other.day.day_number() > day) else @checks.size

@@ -1,5 +1,5 @@
 import json
-import ./examples { check_on, history_of, replacing, today, zeroed }
+import ./examples { check_on, history_of, replacing, today, unread, zeroed }
 
 test "a check that's entered late takes its place by date" {
   made = history_of([zeroed("2026-01-01", 0), zeroed("2024-01-01", 0), zeroed("2025-01-01", 0)])
@@ -33,4 +33,17 @@ test "a replacement needs a model and a day of its own, and isn't loaded without
   expect made.add(replacing(zeroed("2026-01-01", 0), "Crux"), today) fails :day_taken
   expect json.try_decode<History>(json.encode(made)) == made
   expect json.try_decode<History>(json.encode(made).replace("Bolt", " ")) is none
+}
+
+test "Found may be blank only in a replacement, and only wholly" {
+  blank = unread("2026-01-01", "Bolt")
+  var partial = copy blank, made = history_of([])
+  partial.readings[each(0..3)].found = some(0)
+  expect made.add(partial, today) fails :not_found
+  expect made.add(Check { ..blank, new_model: none }, today) fails :not_found
+  made.add(blank, today)
+
+  saved = json.encode(made)
+  expect json.try_decode<History>(saved) == made
+  expect json.try_decode<History>(saved.replace("new_model", "unknown")) is none
 }

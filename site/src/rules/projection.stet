@@ -39,7 +39,8 @@ pub spec fn covers_latest_run(history: History, rate: Percent) -> Bool {
   (previous, last) = (checks[checks.size - 2], checks[checks.size - 1])
   days = max(last.day.day_number() - previous.day.day_number(), 30)
   rate >= 0 and every point, reading in last.readings {
-    (reading.found.units - previous.readings[point].left.units).abs() * 365 <= rate.units * days
+    reading.found is some(found)
+      and (found.units - previous.readings[point].left.units).abs() * 365 <= rate.units * days
   }
 }
 

@@ -11,6 +11,7 @@ import ../parts/checks_table { ChecksTable }
 import ../parts/decisions { Decisions, SignOffs }
 import ../parts/struck_checks { StruckChecks }
 import ../plant
+import ../rules/check { Check, Tolerance }
 import ../rules/fleet { Outlook }
 import ../words
 
@@ -45,7 +46,8 @@ view Sheet(outlook: Outlook) {
   <div class="case">
     <Case outlook={outlook}/>
     // A reason that was typed for one proposal or failure mustn't be signed for another.
-    subject = "{findings.headline(outlook)} {words.failures(outlook.waiting_failures)}"
+    subject =
+      "{findings.headline(outlook)} {words.failures(outlook.waiting_failures, @gauge.tolerance)}"
     <DecisionForm outlook={outlook} key="{subject} {@gauge.decisions.size}"/>
   </div>
 
@@ -73,13 +75,20 @@ view WaitingFailures(outlook: Outlook) {
         <li>
           <div>
             <strong>{words.day(failure.day)}</strong>
-            <small>"Its worst error was {words.worst_error(failure)}."</small>
+            <small>{failure_detail(failure, outlook.gauge.tolerance)}</small>
           </div>
           <FailureBadges check={failure} tolerance={outlook.gauge.tolerance}/>
         </li>
       }
     </ul>
   </div>
+}
+
+fn failure_detail(failure: Check, tolerance: Tolerance) -> Text {
+  unread = "The old unit was replaced without being read, so it may have been wrong."
+  error = words.worst_error(failure, tolerance) else return unread
+  if failure.was_read() { return "Its worst error was {error}." }
+  "{unread} The new one was left at {error}."
 }
 
 view Case(outlook: Outlook) {

@@ -1,6 +1,8 @@
 // A failure waits in Reviews until an engineer signs for it.
 import test_tabs { BrowserTab, css, open_tab, role }
-import ../rules/examples { check_on, gauge_of, once_left_out, yearly, zeroed }
+import ../rules/examples {
+  check_on, gauge_of, left_out_then_unread, once_left_out, unread, yearly, zeroed,
+}
 import ../rules/gauge { Gauge }
 import ./setup { choose_file, open_with, rows, sign_as, type_errors, waiting_failures }
 
@@ -169,4 +171,33 @@ test "retiring asks first, and a retired gauge's failure still waits" {
   sign_as(tab, "Eve")
   tab.click("Sign for the failure")
   expect waiting_failures(tab) == []
+}
+
+test "a unit that wasn't read is shown as that, and not by a good new unit's errors" {
+  left_out = gauge_of([unread("2026-07-01", "Bolt", left: -1.5)], tag: "PI-2")
+  tab = open_with([gauge_of(left_out_then_unread()), left_out])
+  expect waiting_failures(tab) == [
+    "PI-1 Pump discharge Jun 1, 2026 +3.00% Found out Left out",
+    "PI-1 Pump discharge Jun 3, 2026 — Not read",
+    "PI-2 Pump discharge Jul 1, 2026 −1.50% Not read Left out",
+  ]
+
+  for (tag, detail, signed_for) in [
+    (
+      "PI-1",
+      "so it may have been wrong.",
+      "Failures of Jun 1, 2026 (+3.00%); Jun 3, 2026 (Not read)",
+    ),
+    (
+      "PI-2",
+      "The new one was left at −1.50%.",
+      "Failure of Jul 1, 2026 (Not read, and left at −1.50%)",
+    ),
+  ] {
+    tab.visit("/reviews/{tag}")
+    expect tab.texts(css(".failures li:last-child small"))[0].ends_with(detail)
+    sign_as(tab, "Eve")
+    tab.click(css("[aria-label=Decision] button:last-child"))
+    expect tab.texts(css(".sign-offs strong")) == [signed_for]
+  }
 }

@@ -10,7 +10,7 @@ import ../parts/decisions { SignedBadge, VerdictBadge }
 import ../parts/failures_table { FailuresTable, failures_of }
 import ../plant
 import ../rules/assurances { has_clean_recent_record, is_on_time }
-import ../rules/check { Check }
+import ../rules/check { Check, Tolerance }
 import ../rules/fleet { Outlook }
 import ../rules/gauge { Signature }
 import ../words
@@ -42,6 +42,7 @@ data Decided {
   act: Act,
   change: Text?,
   failures: List<Check>,
+  tolerance: Tolerance,
   signature: Signature,
 }
 
@@ -87,6 +88,7 @@ fn decisions_of(outlook: Outlook) -> List<Decided> {
       act: if decision.verdict == :approved { :approved } else { :declined },
       change: words.change(decision.from, decision.to),
       failures: decision.signed_for else [],
+      tolerance: gauge.tolerance,
       signature: decision.signature,
     })
   }
@@ -99,6 +101,7 @@ fn decisions_of(outlook: Outlook) -> List<Decided> {
       act: :signed,
       change: none,
       failures: sign_off.failures,
+      tolerance: gauge.tolerance,
       signature: sign_off.signature,
     })
   }
@@ -210,7 +213,9 @@ view Register() {
         }
         "subject" => <div class="two-lines">
           if row.change is some(change) { <span>{change}</span> }
-          if not row.failures.is_empty() { <span>{words.failures(row.failures)}</span> }
+          if not row.failures.is_empty() {
+            <span>{words.failures(row.failures, row.tolerance)}</span>
+          }
         </div>
         else => "{@table.cell_text(row, field)}"
       }
