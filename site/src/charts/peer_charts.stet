@@ -1,23 +1,37 @@
 // Two ways to see the average drift of each of a model's gauges.
 import locale
+import time { Date }
 import ../links
 import ../rules/check { Percent }
 import ../rules/fleet { Model }
+import ../rules/units { Unit }
 import ../plant
 import ../words
 import ./scale { Scale }
 
-data Peer { key tag: Text, rate: Percent, stands_out: Bool }
+data Peer { key id: Text, tag: Text, removed: Date?, rate: Percent, stands_out: Bool }
 
-// The gauges of a model that have a rate, slowest first.
-fn peers_of(model: Str) -> List<Peer> {
-  plant.survey.of_model(model)
-    .filter_map(it => Peer {
-      tag: it.gauge.tag,
-      rate: try it.average_rate,
-      stands_out: it.stands_out(),
-    })
-    .sorted_by(peer => peer.rate)
+// The units of a model that have a rate, slowest first.
+fn peers_of(model: Model) -> List<Peer> {
+  plant.survey.units_of(model).filter_map(unit => peer_of(unit, model)).sorted_by(peer => peer.rate)
+}
+
+fn peer_of(unit: Unit, model: Model) -> Peer? {
+  rate = try unit.average_rate()
+  Peer {
+    id: unit.id(),
+    tag: unit.tag,
+    removed: unit.removed,
+    rate,
+    stands_out: model.is_outlier(rate),
+  }
+}
+
+fn Peer.is_present_at(self, tag: Str) -> Bool { @tag == tag and @removed is none }
+
+fn Peer.label(self) -> Text {
+  until_removed = if @removed is some(day) { ", until {words.day(day)}" } else { "" }
+  "{@tag}{until_removed}: {words.rate(@rate)}"
 }
 
 fn headroom(fastest: Percent) -> F64 { max(F64(fastest), 0.05) * 1.05 }
@@ -28,14 +42,14 @@ pub view Strip(model: Model, fastest: Percent) {
 
   <svg class="strip" role="img" aria-label="The drift of each {model.name}">
     <line class="grid" x2="100%" y1="50%" y2="50%"/>
-    for i, peer in peers_of(model.name) {
+    for i, peer in peers_of(model) {
       // The dots are staggered, so that those with the same rate don't hide each other.
       <circle
         class.outlier={peer.stands_out}
         cx="{across.place(F64(peer.rate))}%"
         cy="{20 + (i * 2 + 2) % 5 * 15}%"
         r="3.5"
-        data-tip="{peer.tag}: {words.rate(peer.rate)}"
+        data-tip={peer.label()}
       />
     }
     if model.median_rate is some(median) {
@@ -45,9 +59,10 @@ pub view Strip(model: Model, fastest: Percent) {
   </svg>
 }
 
-// A bar for each gauge, which leads to it. The one whose tag is `marked` is picked out.
+// A bar for each unit, which leads to its gauge. The one in place at the `marked` tag is picked
+// out.
 pub view Ranking(model: Model, marked: Str = "") {
-  live peers = peers_of(model.name)
+  live peers = peers_of(model)
 
   fastest = @peers.last() else return
   up = Scale { start: 0.0, end: headroom(fastest.rate) }
@@ -59,12 +74,12 @@ pub view Ranking(model: Model, marked: Str = "") {
       </div>
     }
     for peer in @peers {
-      label = "{peer.tag}: {words.rate(peer.rate)}"
+      label = peer.label()
       <a
         href={links.gauge(peer.tag)}
         class="bar"
         class.outlier={peer.stands_out}
-        class.marked={peer.tag == marked}
+        class.marked={peer.is_present_at(marked)}
         style.height="{up.place(F64(peer.rate))}%"
         aria-label={label}
         data-tip={label}
@@ -74,7 +89,7 @@ pub view Ranking(model: Model, marked: Str = "") {
     if model.median_rate is some(median) {
       <div class="level median" style.bottom="{up.place(F64(median))}%"></div>
     }
-    if @peers.find_where(peer => peer.tag == marked) is some(place) {
+    if @peers.find_where(peer => peer.is_present_at(marked)) is some(place) {
       <BarTag
         tag={marked}
         middle={(F64(place) + 0.5) / F64(@peers.size) * 100.0}

@@ -9,6 +9,7 @@ import ./failures
 import ./gauge { Gauge, Months }
 import ./peers
 import ./projection
+import ./units { Unit }
 
 pub const soon_days = 30
 
@@ -48,7 +49,8 @@ pub type Outlook {
     months > @gauge.months() and has_clean_recent_record(@gauge) and is_on_time(@gauge, @as_of)
   }
 
-pub data Fleet { models: List<Model> = [], outlooks: List<Outlook> = [] }
+// `units` has every unit that has served, under the key of its model's name.
+pub data Fleet { models: List<Model>, units: Map<Text, List<Unit>>, outlooks: List<Outlook> = [] }
 
 pub fn survey(gauges: [Gauge], today: Date) -> Fleet {
   // No gauge is left off the schedule, and none is shown as anything but what was saved.
@@ -58,15 +60,18 @@ pub fn survey(gauges: [Gauge], today: Date) -> Fleet {
 
   claim every outlook in result.outlooks { gauges.has(outlook.gauge) and outlook.as_of == today }
 
-  families = by_model(gauges.sorted_by(it => it.tag))
-  var fleet = Fleet {}
+  sorted = gauges.sorted_by(it => it.tag)
+  (families, served) = (by_model(sorted), units_by_model(sorted))
+  var models = Map<Text, Model>()
+  for key, family in served { models[key] = summarize(family) }
+
+  var fleet = Fleet { models: models.values(), units: served }
   for i, family in families {
     invariant fleet.outlooks.map(outlook => outlook.gauge) == families[..i].flat_map(it => it)
     invariant every outlook in fleet.outlooks { outlook.as_of == today }
 
-    model = summarize(family)
+    model = models.get(model_key(family[0])) else panic("a gauge's present unit has a model")
     fleet.outlooks.append(family.map(gauge => outlook_of(gauge, model, today)))
-    fleet.models.push(model)
   }
 
   fleet
@@ -97,17 +102,27 @@ fn by_model(gauges: [Gauge]) -> List<List<Gauge>> {
   families.values()
 }
 
-fn model_key(gauge: Gauge) -> Text { unicode.name_key(gauge.description.model) }
+fn model_key(gauge: Gauge) -> Text { unicode.name_key(gauge.model()) }
 
-fn summarize(family: [Gauge]) -> Model {
-  runs = family.flat_map(gauge => drift.runs(gauge.history))
-  averages = family.filter_map(gauge => peers.average_rate(drift.runs(gauge.history)))
+// A removed unit counts under its own model, as a retired gauge does.
+fn units_by_model(gauges: [Gauge]) -> Map<Text, List<Unit>> {
+  var families = Map<Text, List<Unit>>()
+  for unit in take gauges.flat_map(units.of) {
+    families.get_or_insert(unicode.name_key(unit.model), []).push(unit)
+  }
+
+  families
+}
+
+fn summarize(family: [Unit]) -> Model {
+  runs = family.flat_map(unit => unit.runs)
+  averages = family.filter_map(unit => unit.average_rate())
   Model {
-    name: family[0].description.model,
+    name: family[0].model,
     gauge_count: family.size,
     run_count: runs.size,
-    check_count: family.sum(gauge => gauge.history.checks.size),
-    failure_count: family.sum(gauge => gauge.failure_count()),
+    check_count: family.sum(unit => unit.check_count),
+    failure_count: family.sum(unit => unit.failure_count),
     median_rate: peers.median(averages),
     high_rate: peers.model_rate(runs),
     outlier_limit: peers.outlier_limit(averages),
@@ -190,9 +205,11 @@ pub fn Outlook.proposed_due(self) -> Date? {
   @gauge.due_after(try @advice.proposed())
 }
 
-pub fn Outlook.stands_out(self) -> Bool {
-  @average_rate is some(rate) and @model.outlier_limit is some(limit) and rate > limit
+pub fn Model.is_outlier(self, average_rate: Percent?) -> Bool {
+  average_rate is some(rate) and @outlier_limit is some(limit) and rate > limit
 }
+
+pub fn Outlook.stands_out(self) -> Bool { @model.is_outlier(@average_rate) }
 
 pub fn Fleet.find(self, tag: Str) -> read Outlook? {
   claim if result is some(found) {
@@ -204,8 +221,8 @@ pub fn Fleet.find(self, tag: Str) -> read Outlook? {
   @outlooks.first_where(it => it.gauge.tag == tag)
 }
 
-pub fn Fleet.of_model(self, name: Str) -> List<Outlook> {
-  @outlooks.filter(it => it.model.name == name)
+pub fn Fleet.units_of(self, model: Model) -> [Unit] {
+  @units.get(unicode.name_key(model.name)) else []
 }
 
 pub fn Fleet.checks_a_year(self, with_proposals: Bool = false) -> F64 {

@@ -1,5 +1,9 @@
 import ./check { Deviation }
-import ./examples { date, gauge_of, today, yearly, zeroed }
+import ./examples {
+  burst_then, check_on, date, gauge_of, left_out_then_unread, replacing, signed, today, yearly,
+  zeroed,
+}
+import ./gauge { Description }
 
 fn alone(gauge: Gauge) -> Outlook { survey([gauge], today).outlooks[0] }
 
@@ -54,4 +58,65 @@ test "a median is the middle rate, counted from either end and rounded up" (unit
     expect model.median_rate == median
     expect model.outlier_limit == if units.size >= 5 { some(median * 2) } else { none }
   }
+}
+
+// Each model's rate, and how many of its checks found it out.
+fn models_of(gauge: Gauge) -> List<Text> {
+  survey([gauge], today).models.map(model => {
+    rate = if model.high_rate is some(known) { "{known}" } else { "no rate" }
+    "{model.name}: {rate}, {model.failure_count} of {model.check_count}"
+  })
+}
+
+test "a burst unit counts against its own model, and reaches its successor only through that" {
+  (bolt, acme) = (gauge_of(burst_then("Bolt")), gauge_of(burst_then("ACME")))
+  expect models_of(bolt) == ["Acme: 15.00, 1 of 2", "Bolt: 0.10, 0 of 3"]
+  expect models_of(acme) == ["Acme: 15.00, 1 of 5"]
+  expect (alone(bolt).advice, alone(acme).advice) == (:lengthen(18), :keep)
+  for outlook in [alone(bolt), alone(acme)] {
+    expect outlook.earliest_exit == date("2036-05-29") and outlook.likely_exit == date("2036-05-29")
+    expect outlook.average_rate == some(0.1) and outlook.waiting_failures == []
+  }
+}
+
+test "a replacement that wasn't read is a check of neither model" {
+  gauge = gauge_of(left_out_then_unread())
+  expect models_of(gauge) == ["Acme: 3.00, 1 of 2", "Bolt: no rate, 0 of 0"]
+  expect alone(gauge).model.name == "Bolt" and alone(gauge).health(today) == :unknown
+}
+
+test "a correction can add the mark of a replacement, and take it away" {
+  checks = yearly([0.1, 0.1, 0.1, 0.1, 0.1])
+  var gauge = gauge_of(checks)
+  expect alone(gauge).advice == :lengthen(18)
+
+  marked = replacing(checks[4], "Acme")
+  gauge.correct(checks[4], marked, signed("Bo"))
+  expect alone(gauge).advice == :keep and alone(gauge).average_rate is none
+  expect alone(gauge).earliest_exit == date("2036-05-29")
+
+  left_out = replacing(check_on("2026-06-01", [0, 0, 0.1], [0, 0, 1.5]), "Acme")
+  gauge.correct(marked, left_out, signed("Bo"))
+  expect alone(gauge).advice == :repair and alone(gauge).waiting_failures == [left_out]
+
+  gauge.correct(left_out, checks[4], signed("Bo"))
+  expect alone(gauge).advice == :lengthen(18)
+}
+
+test "a replacement that's entered late divides the checks by date, until it's struck out" {
+  var gauge = gauge_of([zeroed("2024-06-01", 0), zeroed("2026-06-01", 0.6)])
+  late = replacing(check_on("2025-06-01", [0, 0, 0.2], [0, 0, 0.1]), "Bolt")
+  gauge.log(late, today)
+  expect models_of(gauge) == ["Acme: 0.20, 0 of 2", "Bolt: 0.50, 0 of 1"]
+  expect alone(gauge).model.name == "Bolt" and gauge.due() == date("2027-06-01")
+  expect alone(gauge).earliest_exit == date("2028-05-31")
+
+  gauge.strike(late, signed("Bo"))
+  expect models_of(gauge) == ["Acme: 0.30, 0 of 2"] and alone(gauge).model.run_count == 1
+}
+
+test "editing the description mends only the first unit's model" {
+  var gauge = gauge_of(burst_then("Bolt"))
+  gauge.describe(Description { ..gauge.description, model: "Crux" })
+  expect models_of(gauge) == ["Crux: 15.00, 1 of 2", "Bolt: 0.10, 0 of 3"]
 }

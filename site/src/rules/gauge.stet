@@ -12,6 +12,7 @@ import ./projection
 
 pub type Months = Int where 1 <= it <= 120, "must be from 1 to 120 months"
 
+// The model is that of the first unit to serve under the tag.
 pub data Description { service: Text, system: Text, model: Text }
 
 // Returns none if the system or the model is blank, since gauges are grouped by those.
@@ -131,6 +132,17 @@ pub fn Gauge.months(self) -> Months {
   }
 
   @last_approval()?.to else @first_months
+}
+
+// The model of the unit that's in place.
+pub fn Gauge.model(self) -> Text {
+  @history.last_replacement()?.new_model else @description.model
+}
+
+// The model of the unit that was in place as a visit on this day began.
+pub fn Gauge.model_before(self, day: Date) -> Text {
+  fitting: read Check? = @history.checks.last_where(check => check.is_replacement() and check.day < day)
+  fitting?.new_model else @description.model
 }
 
 pub fn Gauge.last_checked(self) -> Date? { @history.checks.last()?.day }

@@ -1,5 +1,6 @@
 // The gauges of one model, compared with each other.
 import fields
+import time { Date }
 import unicode
 import extra/data_table { DataTable, column }
 import ../charts/peer_charts { Ranking }
@@ -8,33 +9,47 @@ import ../links
 import ../parts/badges { GaugeLink, HealthStatus }
 import ../plant
 import ../rules/check { Percent }
-import ../rules/fleet { Health, Model, Outlook }
+import ../rules/fleet { Fleet, Health, Model, Outlook }
+import ../rules/units { Unit }
 import ../words
 
+// A unit that has been removed has no interval and no outlook.
 data Row {
+  id: Text,
   tag: Text,
   service: Text,
-  months: Int,
+  months: Int?,
   checks: Int,
   failures: Int,
   rate: Percent?,
   stands_out: Bool,
-  health: Health,
+  health: Health?,
+  removed: Date?,
 }
 
 Row is fields.Fields
 
-fn row_of(outlook: Outlook) -> Row {
-  gauge = outlook.gauge
+fn rows_of(fleet: Fleet, model: Model) -> List<Row> {
+  var places = Map<Text, Size>()
+  for place, outlook in fleet.outlooks { places[outlook.gauge.tag] = place }
+  fleet.units_of(model).map(unit => {
+    row_of(unit, model, fleet.outlooks[places.get(unit.tag) else panic("every unit has a gauge")])
+  })
+}
+
+fn row_of(unit: Unit, model: Model, outlook: Outlook) -> Row {
+  is_present = unit.removed is none
   Row {
-    tag: gauge.tag,
-    service: gauge.description.service,
-    months: gauge.months(),
-    checks: gauge.history.checks.size,
-    failures: gauge.failure_count(),
-    rate: outlook.average_rate,
-    stands_out: outlook.stands_out(),
-    health: outlook.health(plant.today),
+    id: unit.id(),
+    tag: unit.tag,
+    service: outlook.gauge.description.service,
+    months: if is_present { outlook.gauge.months() } else { none },
+    checks: unit.check_count,
+    failures: unit.failure_count,
+    rate: unit.average_rate(),
+    stands_out: model.is_outlier(unit.average_rate()),
+    health: if is_present { outlook.health(plant.today) } else { none },
+    removed: unit.removed,
   }
 }
 
@@ -46,7 +61,7 @@ view ModelScreen(name: Text) at "/models/{name}" in Layout {
 }
 
 view Comparison(model: Model) {
-  live rows = plant.survey.of_model(model.name).map(outlook => row_of(outlook))
+  live rows = rows_of(plant.survey, model)
   live columns = [
     column("tag", "Gauge", also_shows: ["service"]),
     column("months", "Interval"),
@@ -54,7 +69,7 @@ view Comparison(model: Model) {
     column("rate", "Average drift"),
     column("health", "Outlook"),
   ]
-  live table = data_table.table(@rows, row => row.tag, @columns, default_sort: "-rate")
+  live table = data_table.table(@rows, row => row.id, @columns, default_sort: "-rate")
 
   <title>"{model.name} · Instrument Drift History"</title>
   <header><h1>{model.name}</h1></header>
@@ -76,13 +91,17 @@ view Comparison(model: Model) {
       view cell(row, field) {
         match field {
           "tag" => <GaugeLink tag={row.tag} service={row.service} to={links.gauge(row.tag)}/>
-          "months" => "{words.months(row.months)}"
+          "months" => if row.months is some(months) { {words.months(months)} } else { "—" }
           "failures" => "{row.failures} of {words.checks(row.checks)}"
           "rate" => <span>
             if row.stands_out { <span class="badge warning">"Stands out"</span> }
             " {words.rate(row.rate)}"
           </span>
-          else => <HealthStatus health={row.health}/>
+          else => if row.health is some(health) {
+            <HealthStatus health={health}/>
+          } else {
+            <span class="status muted">"Replaced {words.day(row.removed)}"</span>
+          }
         }
       }
     </DataTable>

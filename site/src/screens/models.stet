@@ -12,7 +12,10 @@ data Row { model: Model }
 Row is fields.Fields
 
 view Models() at "/models" in Layout {
-  live fastest = plant.survey.outlooks.filter_map(outlook => outlook.average_rate).max() else 0
+  live fastest = plant.survey.models
+      .flat_map(model => plant.survey.units_of(model).filter_map(unit => unit.average_rate()))
+      .max()
+    else 0
   live rows = plant.survey.models.map(model => Row { model })
   live columns = [
     column("model.name", "Model"),

@@ -1,5 +1,5 @@
 import test_tabs { css }
-import ../rules/examples { gauge_of, yearly }
+import ../rules/examples { burst_then, gauge_of, yearly }
 import ../rules/gauge { Gauge }
 import ./setup { open_with, rows }
 
@@ -60,4 +60,31 @@ test "both links to a model open it, whatever its name has that's special in an 
   tab.click(css(".among-peers h2 a"))
   tab.reload()
   expect tab.texts(css("h1")) == [name]
+}
+
+test "a removed unit is compared under its own model, and the schedule shows the present one" {
+  tab = open_with([gauge_of(burst_then("Bolt"))], address: "/models")
+  expect rows(tab)
+    == ["Acme 1 15.00%/yr 15.00%/yr 1 of 2 checks", "Bolt 1 0.10%/yr 0.10%/yr 0 of 3 checks"]
+  expect tab.is_visible("Drift, 0 to 15.00%/yr")
+  tab.click("Acme")
+  expect rows(tab) == ["PI-1 Pump discharge — 1 of 2 checks 15.00%/yr Replaced Jun 1, 2023"]
+  tab.click("Schedule")
+  expect rows(tab)[0]
+    .contains("Cooling Bolt 12 months 18 proposed Jun 1, 2027 in 92 days May 29, 2036")
+  tab.click("Reviews")
+  expect tab.texts(css(".proposals tbody tr"))[0].starts_with("PI-1 Pump discharge Bolt Longer")
+}
+
+test "two units of one model under one tag are told apart, and only the present one is marked" {
+  tab = open_with([gauge_of(burst_then("Acme"))], address: "/models/Acme")
+  expect tab.texts(css(".stats dd")) == ["2", "4", "7.55%/yr", "15.00%/yr"]
+  expect rows(tab) == [
+    "PI-1 Pump discharge — 1 of 2 checks 15.00%/yr Replaced Jun 1, 2023",
+    "PI-1 Pump discharge 12 months 0 of 3 checks 0.10%/yr Holding",
+  ]
+
+  tab.click("PI-1, until Jun 1, 2023: 15.00%/yr")
+  expect tab.count(css(".bar")) == 2 and tab.count(css(".bar.marked")) == 1
+  expect tab.attribute(css(".bar.marked"), "aria-label") == "PI-1: 0.10%/yr"
 }
