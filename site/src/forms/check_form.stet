@@ -7,6 +7,7 @@ import ../rules/check { Check }
 import ../rules/gauge { Gauge }
 import ../words
 import ./form_dialog { FormDialog, Incomplete }
+import ./gauge_form { Suggesting }
 import ./readings_grid { Entries, ReadingsGrid }
 
 // With a `mistaken` check, the form starts from that and replaces it.
@@ -14,6 +15,7 @@ pub view CheckForm(gauge: Gauge, mistaken: Check? = none, on.close) {
   var day: Date? = mistaken?.day else plant.today
   var technician: Text = mistaken?.technician else ""
   var note: Text = mistaken?.note else ""
+  var new_model: Text = mistaken?.new_model else ""
   var entries = if mistaken is some(check) {
     Entries.of(check)
   } else {
@@ -25,14 +27,15 @@ pub view CheckForm(gauge: Gauge, mistaken: Check? = none, on.close) {
   var problem: Text? = none
 
   live previous = gauge.history.check_before(@day else plant.today, mistaken)
+  live models = plant.survey.models.map(model => model.name)
 
   fn save() {
     check = Check {
       day: @day else fail Incomplete { message: "Give the date of the check." },
-      readings: @entries.readings()
-        else fail Incomplete { message: "Enter the error found and left at every test point." },
+      readings: @entries.readings() else fail Incomplete { message: @entries.what_is_needed() },
       technician: unicode.trim(@technician),
       note: unicode.trim(@note),
+      new_model: if @entries.is_replacement { unicode.trim(@new_model) } else { none },
     }
 
     if mistaken is some(original) {
@@ -59,6 +62,12 @@ pub view CheckForm(gauge: Gauge, mistaken: Check? = none, on.close) {
       <label>"Date" <input type="date" value={edit @day}/></label>
       <label>"Technician" <input value={edit @technician}/></label>
     </div>
+    <label>
+      <input type="checkbox" checked={edit @entries.is_replacement}/>"The gauge was replaced"
+    </label>
+    if @entries.is_replacement {
+      <Suggesting label="New unit's model" known={@models} text={edit @new_model}/>
+    }
     <ReadingsGrid gauge={gauge} previous={@previous} entries={edit @entries}/>
     <label>"Note" <input value={edit @note}/></label>
     if mistaken is not none {

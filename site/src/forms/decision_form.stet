@@ -17,7 +17,7 @@ pub view DecisionForm(outlook: Outlook) {
   live gauge = outlook.gauge
   live failures = if outlook.waiting_failures.size == 1 { "failure" } else { "failures" }
   live longest = @gauge.longest_allowed(outlook.model.rate_for_advice(), outlook.as_of)
-  live choices = advice.ladder.filter(step => step <= @longest and step != @gauge.months())
+  live choices = steps_for(outlook).filter(step => step <= @longest and step != @gauge.months())
 
   task guard {
     run while not (@name.is_blank() and @reason.is_blank())
@@ -81,6 +81,13 @@ pub view DecisionForm(outlook: Outlook) {
       }
     </div>
   </div>
+}
+
+// A gauge's first interval can be proposed for a new unit, and needn't be one of the usual steps.
+fn steps_for(outlook: Outlook) -> List<Months> {
+  var steps: List<Months> = advice.ladder
+  if outlook.advice.proposed() is some(months) and not steps.has(months) { steps.push(months) }
+  steps.sorted()
 }
 
 // Another tab may change the evidence while the question is open, so the answer can be refused.

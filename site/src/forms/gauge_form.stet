@@ -73,6 +73,11 @@ pub view DescriptionForm(gauge: Gauge, on.close) {
     on.close={on.close()}
   >
     <DescriptionFields description={edit @description}/>
+    if gauge.history.last_replacement() is not none {
+      <p class="muted">
+        "This is the first unit's model. To mend a later unit's, correct its replacement."
+      </p>
+    }
   </FormDialog>
 }
 
@@ -91,7 +96,7 @@ view DescriptionFields(edit description: Description) {
   </div>
 }
 
-view Suggesting(label: Str, known: [Text], edit text: Text) {
+pub view Suggesting(label: Str, known: [Text], edit text: Text) {
   live matches = Set.of(known.filter(name => text_search.contains(name, @text))).keys().sorted()
 
   <label>

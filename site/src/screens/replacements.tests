@@ -1,0 +1,168 @@
+// A replacement is logged in the form for a check, and followed through the screens.
+import test_tabs { BrowserTab, css, role }
+import ../rules/examples { date, gauge_of, left_out_then_unread, signed, today, unread, yearly }
+import ../rules/gauge { Gauge, Signature }
+import ./setup { choose_file, open_with, rows, sign_as, type_errors, waiting_failures }
+
+with test_tabs
+
+fn start_replacement(gauge: Gauge, day: Str, model: Str) -> BrowserTab {
+  tab = open_with([gauge], address: "/gauges/PI-1")
+  for control in ["Log a check", "The gauge was replaced"] { tab.click(control) }
+  tab.type("New unit's model", model)
+  tab.type("Date", day)
+  tab
+}
+
+fn expect_unread_bolt(tab: BrowserTab, failures: Size) {
+  tab.click("Schedule")
+  expect rows(tab)[0].contains("Cooling Bolt 12 months Jun 3, 2027 in 94 days — No projection")
+  tab.click("PI-1")
+  expect tab.is_visible("Keep the interval at 12 months")
+  tab.click("Models")
+  expect rows(tab) == ["Acme 1 3.00%/yr 3.00%/yr 1 of 2 checks", "Bolt 1 — — 0 of 0 checks"]
+  both: List<Text> = [
+    "PI-1 Pump discharge Jun 1, 2026 +3.00% Found out Left out",
+    "PI-1 Pump discharge Jun 3, 2026 — Not read",
+  ]
+  expect waiting_failures(tab) == both[..failures]
+  expect tab.is_visible("No proposal is waiting.")
+}
+
+test "a unit that's replaced unread leaves two failures and no drift, after a reload or a restore" {
+  set_time_limit(120s)
+  tab = start_replacement(gauge_of(left_out_then_unread()[..2]), "2026-06-03", " Bolt ")
+  type_errors(tab, "Left", ["0", "0", "0"])
+  expect tab.has_text(css("dialog .alert"), "this will be logged as a failure")
+  tab.click("Save check")
+  expect_unread_bolt(tab, 2)
+  tab.reload()
+  expect_unread_bolt(tab, 2)
+
+  tab.visit("/reviews/PI-1")
+  sign_as(tab, "Eve")
+  tab.click("Sign for the failures")
+  expect waiting_failures(tab) == []
+  tab.reload()
+  expect_unread_bolt(tab, 0)
+
+  for button in ["Data", "Download a backup"] { tab.click(button) }
+  there = open_with([], address: "/data", browser: "other")
+  there.click("Restore a backup")
+  choose_file(there, "json", tab.downloads()[0].text())
+  there.click("Replace")
+  expect_unread_bolt(there, 0)
+}
+
+test "a new unit keeps a lengthened interval until an engineer approves going back to the first" {
+  set_time_limit(120s)
+  var gauge = gauge_of(yearly([0.1, 0.1, 0.1, 0.1]))
+  gauge.approve(18, signed("Eve"), 0.1)
+  tab = start_replacement(gauge, "2027-03-01", "Bolt")
+  type_errors(tab, "Found", ["0", "0", "1.2"])
+  type_errors(tab, "Left", ["0", "0", "0"])
+  tab.click("Save check")
+  expect tab.texts(css(".stats dt + dd"))[..2] == ["Sep 1, 2028", "18 months"]
+  expect waiting_failures(tab) == ["PI-1 Pump discharge Mar 1, 2027 +1.20% Found out"]
+
+  tab.click(css(".proposals .tag"))
+  expect tab.is_visible("Shorten the interval from 18 to 12 months")
+  expect tab.texts(css(".findings strong")) == ["Its longer interval was earned by an earlier unit"]
+  sign_as(tab, "Eve")
+  for button in ["Approve", "Record approval"] { tab.click(button) }
+  expect tab.is_visible("It's due on Mar 1, 2028.")
+  expect waiting_failures(tab) == [] and tab.is_visible("No proposal is waiting.")
+}
+
+test "a first interval that isn't one of the usual steps can be chosen for a new unit" {
+  var gauge = gauge_of(yearly([0.1, 0.1, 0.1, 0.1]), months: 10)
+  gauge.approve(12, Signature { name: "Eve", day: date("2026-07-01") }, 0.1)
+  gauge.log(unread("2027-03-01", "Bolt"), today)
+  tab = open_with([gauge], address: "/reviews/PI-1")
+  expect tab.texts(css("option"))[6..] == ["9 months", "10 months"]
+  expect tab.value("New interval") == "10"
+  sign_as(tab, "Eve")
+  for button in ["Approve", "Record approval"] { tab.click(button) }
+  expect tab.is_visible("It's due on Jan 1, 2028.")
+}
+
+test "the form refuses a replacement that's incomplete, or on a day that has a check" {
+  set_time_limit(120s)
+  tab = start_replacement(gauge_of(yearly([0])), "2027-03-01", "Bolt")
+  (zeros, blanks) = (["0", "0", "0"], ["", "", ""])
+  for (day, model, found, left, problem) in [
+    ("2027-03-01", "Bolt", ["0", "", "0"], zeros, "at every one or at none"),
+    ("2026-06-01", "Bolt", zeros, zeros, "already has a check"),
+    ("2027-03-01", "Bolt", zeros, blanks, "the new unit's error at every test point"),
+    ("2027-03-01", " ", blanks, zeros, "needs the new unit's model"),
+  ] {
+    tab.type("New unit's model", model)
+    tab.type("Date", day)
+    type_errors(tab, "Found", found)
+    type_errors(tab, "Left", left)
+    tab.click("Save check")
+    expect tab.has_text(role(:alert), problem)
+  }
+
+  for control in ["The gauge was replaced", "Save check"] { tab.click(control) }
+  expect tab.has_text(role(:alert), "found and left at every test point")
+  tab.click("Cancel")
+  expect rows(tab).size == 1
+}
+
+test "a Found that can't be read as an error isn't taken for a blank one" {
+  set_time_limit(120s)
+  tab = start_replacement(gauge_of(yearly([0])), "2027-03-01", "Bolt")
+  type_errors(tab, "Left", ["0", "0", "0"])
+  for typed in ["abc", "0.125", "101"] {
+    type_errors(tab, "Found", [typed, typed, typed])
+    tab.click("Save check")
+  }
+
+  tab.click("Cancel")
+  expect rows(tab).size == 1
+}
+
+test "a new unit isn't left as the old one was found, though that was ticked first" {
+  set_time_limit(120s)
+  tab = open_with([gauge_of(yearly([0]))], address: "/gauges/PI-1")
+  for control in ["Log a check", "Not adjusted, so left as found", "The gauge was replaced"] {
+    tab.click(control)
+  }
+
+  tab.type("New unit's model", "Bolt")
+  type_errors(tab, "Found", ["0.5", "0.5", "0.5"])
+  type_errors(tab, "Left", ["0", "0", "0.1"])
+  tab.click("Save check")
+  expect tab.texts(css("tbody .readings:not(.muted)"))[2] == "+0.50 +0.10 +0.50"
+}
+
+fn correct_latest(tab: BrowserTab, change: fn()) {
+  for button in ["Change the check of Jun 1, 2026", "Correct"] { tab.click(button) }
+  change()
+  tab.type("Your name", "Bo")
+  tab.type("Reason", "Misremembered")
+  tab.click("Save check")
+}
+
+test "a correction adds the mark of a replacement, mends its model and removes it" {
+  set_time_limit(120s)
+  tab = open_with([gauge_of(yearly([0.1, 0.1, 0.1, 0.1, 0.1]))], address: "/gauges/PI-1")
+  correct_latest(tab, () => {
+    tab.click("The gauge was replaced")
+    tab.type("New unit's model", "Acme")
+  })
+
+  expect tab.is_visible("Keep the interval at 12 months") and tab.is_visible("May 29, 2036")
+
+  correct_latest(tab, () => {
+    expect tab.value("New unit's model") == "Acme"
+    tab.type("New unit's model", "Bolt")
+  })
+
+  expect tab.is_visible("Cooling · Bolt · Tolerance ±1.00% of span")
+
+  correct_latest(tab, () => tab.click("The gauge was replaced"))
+  expect tab.is_visible("Cooling · Acme · Tolerance ±1.00% of span")
+  expect tab.is_visible("Lengthen the interval from 12 to 18 months")
+}
