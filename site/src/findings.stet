@@ -128,6 +128,10 @@ fn trial_detail(gauge: Gauge) -> Text {
     return "It hasn't been checked since its interval was changed."
   }
 
+  if gauge.history.is_just_replaced() {
+    return "The new unit hasn't been checked since it went in."
+  }
+
   longest = projection.recent_runs(gauge.history).map(run => run.days()).max()
     else return "It hasn't been checked twice."
   "Its longest recent run was {words.days(longest)}, and {advice.trial_days(gauge.months())} are needed."

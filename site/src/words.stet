@@ -52,6 +52,8 @@ pub fn rate(a_year: Percent?) -> Text {
 
 pub fn dotted(parts: [Text]) -> Text { parts.filter(part => not part.is_empty()).join(" · ") }
 
+pub fn replacement(old_model: Str, new_model: Str) -> Text { "{old_model} replaced by {new_model}" }
+
 pub fn particulars(outlook: Outlook) -> Text {
   gauge = outlook.gauge
   dotted([gauge.description.system, outlook.model.name, "Tolerance ±{gauge.tolerance}% of span"])
@@ -75,7 +77,11 @@ pub fn projection(outlook: Outlook) -> Text {
     return "It was already out of tolerance when it was last left."
   }
 
-  cautious = outlook.cautious_rate else return "A second check will show how it drifts."
+  is_new = outlook.gauge.history.is_just_replaced()
+  cautious = outlook.cautious_rate else {
+    if is_new { return "Its next check will show how the new unit drifts." }
+    return "A second check will show how it drifts."
+  }
 
   fate = if outlook.earliest_exit is some(date) {
     "could be out of tolerance by {day(date)}"
@@ -84,7 +90,8 @@ pub fn projection(outlook: Outlook) -> Text {
   }
 
   if outlook.average_rate is none {
-    return "It has had only one check. At its model's rate, {rate(cautious)}, it {fate}."
+    why = if is_new { "The new unit has no run yet." } else { "It has had only one check." }
+    return "{why} At its model's rate, {rate(cautious)}, it {fate}."
   }
 
   likely = if outlook.likely_exit is some(date) {

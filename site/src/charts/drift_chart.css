@@ -22,6 +22,8 @@ line.run { stroke: var(--chart-1); stroke-width: 2.5 }
 line.other { stroke: var(--input); opacity: 0.45 }
 line.trend { stroke: var(--chart-1); stroke-width: 2; stroke-dasharray: 6 6 }
 .adjustment { stroke: var(--chart-1); stroke-width: 1.5; stroke-dasharray: 1 4 }
+/* It's a broad band, so that it can't be taken for a line between the two units' readings. */
+line.replacement { stroke: var(--muted-foreground); stroke-width: 14; stroke-linecap: butt; opacity: 0.2 }
 polygon.cone { fill: var(--warning-mark); opacity: 0.22 }
 circle.found { fill: var(--chart-1) }
 circle.out { fill: var(--destructive) }
@@ -49,6 +51,7 @@ g text {
 .key:is(.run, .other, .trend, .limit) { width: 1.25rem; height: 0; border-radius: 0 }
 .key.run { border-top: 3px solid var(--chart-1) }
 .key.other { border-top: 1px solid var(--input) }
+.key.replacement { height: 1rem; border-radius: 0; background: var(--muted-foreground); opacity: 0.25 }
 .key.trend { border-top: 2px dashed var(--chart-1) }
 .key.cone { width: 1.25rem; border-radius: 2px; background: var(--warning-mark); opacity: 0.3 }
 .key.limit { border-top: 1px solid var(--destructive) }

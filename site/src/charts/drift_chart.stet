@@ -31,6 +31,9 @@ pub view DriftChart(outlook: Outlook) {
       <li><i class="key left"></i>"Left"</li>
       <li><i class="key run"></i>"Drift"</li>
       <li><i class="key other"></i>"Other test points"</li>
+      if @history.last_replacement() is not none {
+        <li><i class="key replacement"></i>"Replacement"</li>
+      }
       <li><i class="key trend"></i>"Trend"</li>
       <li><i class="key cone"></i>"Cautious projection"</li>
       <li><i class="key limit"></i>"Tolerance"</li>
@@ -51,6 +54,7 @@ view Plot(outlook: Outlook, frame: Frame, point: Size) {
     if not @gauge.is_retired {
       <Future outlook={outlook} frame={frame} point={point}/>
     }
+    <Replacements gauge={@gauge} frame={frame}/>
     for other in 0..@gauge.history.pattern.count if other != point {
       for i, segment in frame.drifts(@gauge.history.checks, other) key i {
         <Line segment={segment} class="other"/>
@@ -114,6 +118,20 @@ view DayMarker(frame: Frame, day: Date, label: Str, y: Int, ...g) {
   </g>
 }
 
+view Replacements(gauge: Gauge, frame: Frame) {
+  for i, check in gauge.history.checks key i {
+    models = words.replacement(gauge.model_before(check.day), check.new_model else continue)
+    x = frame.x(check.day)
+    <line
+      class="replacement"
+      x1="{x}%"
+      x2="{x}%"
+      y2="100%"
+      data-tip="{words.day(check.day)}: {models}"
+    />
+  }
+}
+
 view Visits(gauge: Gauge, frame: Frame, point: Size) {
   for i, check in gauge.history.checks key i {
     reading = check.readings[point]
@@ -121,6 +139,8 @@ view Visits(gauge: Gauge, frame: Frame, point: Size) {
     tip = visit_tip(check, point)
     if reading.found is some(error) {
       found = frame.at(check.day, error)
+
+      // At a replacement, the two readings are of different units.
       if not check.is_replacement() {
         <Line segment={Segment { from: found, to: left }} class="adjustment"/>
       }
@@ -140,7 +160,9 @@ view Visits(gauge: Gauge, frame: Frame, point: Size) {
 fn visit_tip(check: Check, point: Size) -> Text {
   reading = check.readings[point]
   found = if reading.found is some(error) { "found {words.signed(error)}%" } else { "not read" }
-  "{words.day(check.day)}: {found}, left {words.signed(reading.left)}%"
+  left = "left {words.signed(reading.left)}%"
+  if not check.is_replacement() { return "{words.day(check.day)}: {found}, {left}" }
+  "{words.day(check.day)}: old unit {found}, new unit {left}"
 }
 
 view Line(segment: Segment, ...line) {

@@ -1,5 +1,5 @@
 import test_tabs { BrowserTab, css }
-import ../rules/examples { check_on, gauge_of, yearly }
+import ../rules/examples { check_on, gauge_of, replacing, unread, yearly, zeroed }
 import ../screens/setup { open_with }
 
 with test_tabs
@@ -50,4 +50,41 @@ test "a proposed due date is drawn apart from the one in force" {
   tab = open_with([gauge_of(yearly([0, -2]))], address: "/gauges/PI-1")
   expect tab.attribute(css(".proposed line"), "x1") == "73.21%"
   expect tab.attribute(css(".due line"), "x1") == "96.3%"
+}
+
+test "both charts mark a replacement, and join no reading of one unit to another's" {
+  was_read = each(true, false)
+  swap = if was_read {
+    replacing(check_on("2025-06-01", [0, 0, 0.5], [0, 0, -0.25]), "Bolt")
+  } else {
+    unread("2025-06-01", "Bolt", left: -0.25)
+  }
+
+  // A retired gauge's chart ends at its last check, as the small one does.
+  var gauge = gauge_of([zeroed("2024-06-01", 0), swap, zeroed("2026-06-01", 0.25)])
+  gauge.set_retired(true)
+  tab = open_with([gauge])
+  for run in [".sparkline line:not(.replacement)", "line.run"] {
+    expect ends(tab, "line.replacement") == ["50%", "", "50%", "100%"]
+    expect tab.count(css(run)) == if was_read { 2 } else { 1 }
+    if was_read {
+      expect ends(tab, "{run}[x2='50%']") == ["3.7%", "50%", "50%", "30%"]
+    }
+
+    expect ends(tab, "{run}[x1='50%']") == ["50%", "60%", "96.3%", "40%"]
+    expect tab.count(css("circle:not(.left)[cx='50%']")) == if was_read { 1 } else { 0 }
+    tab.visit("/gauges/PI-1")
+  }
+
+  expect tab.count(css(".adjustment")) == 2 and tab.count(css(".adjustment[x1='50%']")) == 0
+  expect tab.attribute(css("line.replacement"), "data-tip") == "Jun 1, 2025: Acme replaced by Bolt"
+}
+
+test "a new unit has no trend, and is projected at its model's rate" {
+  gauge = gauge_of([zeroed("2025-06-01", 0), replacing(zeroed("2026-06-01", 0.5), "Acme")])
+  tab = open_with([gauge], address: "/gauges/PI-1")
+  expect tab.count(css("line.trend")) == 0
+  expect tab.texts(css(".projection")) == [
+    "The new unit has no run yet. At its model's rate, 0.50%/yr, it could be out of tolerance by May 31, 2028.",
+  ]
 }

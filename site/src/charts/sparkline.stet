@@ -10,6 +10,10 @@ pub view Sparkline(gauge: Gauge) {
 
   <svg class="sparkline" aria-hidden="true">
     <rect y="{top}%" width="100%" height="{100.0 - 2.0 * top}%" rx="3"/>
+    for i, check in gauge.history.checks if check.is_replacement() key i {
+      x = frame.x(check.day)
+      <line class="replacement" x1="{x}%" x2="{x}%" y2="100%"/>
+    }
     for i, run in frame.drifts(gauge.history.checks, point) key i {
       <line x1="{run.from.x}%" y1="{run.from.y}%" x2="{run.to.x}%" y2="{run.to.y}%"/>
     }

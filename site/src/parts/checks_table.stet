@@ -8,7 +8,7 @@ import ../rules/gauge { Gauge }
 import ../words
 import ./badges { FailureBadges }
 
-data Row { day: Date, check: Check, run: Run? }
+data Row { day: Date, check: Check, run: Run?, replacement: Text? }
 Row is fields.Fields
 
 fn rows_of(gauge: Gauge) -> List<Row> {
@@ -26,7 +26,14 @@ fn rows_of(gauge: Gauge) -> List<Row> {
 
 fn row_at(gauge: Gauge, place: Size) -> Row {
   check = gauge.history.checks[place]
-  Row { day: check.day, check, run: drift.run_to(gauge.history, place) }
+  Row {
+    day: check.day,
+    check,
+    run: drift.run_to(gauge.history, place),
+    replacement: check.new_model.map(
+      model => words.replacement(gauge.model_before(check.day), model)
+    ),
+  }
 }
 
 // A test point's column is named by its position.
@@ -90,7 +97,7 @@ view Cell(row: Row, field: Str, tolerance: Tolerance) {
         if row.check.was_read() { "First check" } else { "—" }
       </span>
     }
-    "result" => <Result check={row.check} tolerance={tolerance}/>
+    "result" => <Result check={row.check} replacement={row.replacement} tolerance={tolerance}/>
     else => {
       point = field.to_int() else return
       reading = row.check.readings[point]
@@ -111,11 +118,15 @@ view Error(error: Percent?, tolerance: Tolerance) {
   </span>
 }
 
-view Result(check: Check, tolerance: Tolerance) {
+view Result(check: Check, replacement: Text?, tolerance: Tolerance) {
   <div class="two-lines result">
     <FailureBadges check={check} tolerance={tolerance}/>
     if not check.has_failed(tolerance) {
       <span class="status success">"In tolerance"</span>
+    }
+    if replacement is some(models) {
+      <span class="badge primary">"Replacement"</span>
+      <small>{models}</small>
     }
     if not check.note.is_empty() { <small>{check.note}</small> }
   </div>

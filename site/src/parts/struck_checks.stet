@@ -17,9 +17,10 @@ pub view StruckChecks(gauge: Gauge) {
         }
 
         left = check.readings.map(it => words.signed(it.left)).join(", ")
+        replaced = if check.new_model is some(model) { "; replaced by {model}" } else { "" }
         <li>
           <div>
-            <del>"{words.day(check.day)}: {found}; left {left}"</del>
+            <del>"{words.day(check.day)}: {found}; left {left}{replaced}"</del>
             <small>"{signature.name}, {words.day(signature.day)}: {signature.reason}"</small>
           </div>
           if check.has_failed(gauge.tolerance) {

@@ -105,6 +105,12 @@ view Case(outlook: Outlook) {
         <p>"It's due on {words.day(day)}."</p>
       }
     </hgroup>
+    if @gauge.history.last_replacement() is some(fitting) {
+      <p class="unit">
+        "The present unit, {outlook.model.name}, went in on {words.day(fitting.day)}. "
+        "Its drift is measured from then."
+      </p>
+    }
     <ul class="findings">
       for finding in findings.all(outlook) {
         <li class.good={finding.is_good}>

@@ -1,6 +1,8 @@
 // A replacement is logged in the form for a check, and followed through the screens.
 import test_tabs { BrowserTab, css, role }
-import ../rules/examples { date, gauge_of, left_out_then_unread, signed, today, unread, yearly }
+import ../rules/examples {
+  check_on, date, gauge_of, left_out_then_unread, replacing, signed, today, unread, yearly, zeroed,
+}
 import ../rules/gauge { Gauge, Signature }
 import ./setup { choose_file, open_with, rows, sign_as, type_errors, waiting_failures }
 
@@ -165,4 +167,35 @@ test "a correction adds the mark of a replacement, mends its model and removes i
   correct_latest(tab, () => tab.click("The gauge was replaced"))
   expect tab.is_visible("Cooling · Acme · Tolerance ±1.00% of span")
   expect tab.is_visible("Lengthen the interval from 12 to 18 months")
+}
+
+test "the sheet says when the present unit went in, and its table names both models each time" {
+  second = replacing(zeroed("2026-12-01", 0.2), "Crux")
+  tab = open_with([gauge_of(left_out_then_unread() + [second])], address: "/reviews/PI-1")
+  expect tab.has_text(css(".unit"), "The present unit, Crux, went in on Dec 1, 2026.")
+  expect rows(tab)[0].ends_with("+0.20 in 181 days In tolerance Replacement Bolt replaced by Crux")
+  expect rows(tab)[1].ends_with("— 0.00 — — Not read Replacement Acme replaced by Bolt")
+  expect rows(tab)[2].ends_with("3.00%/yr +3.00 in 365 days Found out Left out")
+  expect tab.texts(css(".findings li:not(.good)"))[..3] == [
+    "It was recently replaced without being read That was on Jun 3, 2026. "
+      + "It takes three good checks, over more than two years, to clear.",
+    "It has too little history "
+      + "Drift has been measured over 0 runs of 21 days or more, and 3 are needed.",
+    "It has yet to run its present interval The new unit hasn't been checked since it went in.",
+  ]
+}
+
+test "a struck entry still shows its replacement, and one that wasn't read showed a failure" {
+  late = replacing(check_on("2025-06-01", [0, 0, 0.2], [0, 0, 0.1]), "Bolt")
+  mistaken = [late, unread("2026-07-01", "Crux")]
+  var gauge = gauge_of([zeroed("2024-06-01", 0), zeroed("2026-06-01", 0.6)] + mistaken)
+  for check in mistaken { gauge.strike(check, signed("Bo")) }
+  tab = open_with([gauge], address: "/reviews/PI-1")
+  expect tab.texts(css(".struck :is(del, .badge)")) == [
+    "Jun 1, 2025: found 0.00, 0.00, +0.20; left 0.00, 0.00, +0.10; replaced by Bolt",
+    "Jul 1, 2026: not read; left 0.00, 0.00, 0.00; replaced by Crux",
+    "Showed a failure",
+  ]
+
+  expect tab.count(css(".unit, .replacement")) == 0 and tab.has_text(css("hgroup:has(h1)"), "Acme")
 }
