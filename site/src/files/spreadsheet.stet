@@ -16,6 +16,7 @@ fn header() -> List<Text> {
   names
     + List.filled_by(most_points, i => "found_{i + 1}")
     + List.filled_by(most_points, i => "left_{i + 1}")
+    + ["new_model"]
 }
 
 // The sample is left out, since its rows would import as real gauges.
@@ -37,7 +38,7 @@ fn cells(gauge: Gauge, check: Check) -> List<Text> {
     gauge.tag,
     about.service,
     about.system,
-    about.model,
+    gauge.model_before(check.day),
     "{gauge.tolerance}",
     "{gauge.months()}",
     "{check.day}",
@@ -47,7 +48,7 @@ fn cells(gauge: Gauge, check: Check) -> List<Text> {
   blanks = List.filled<Text>(most_points - check.readings.size, "")
   found = check.readings.map(reading => if reading.found is some(error) { "{error}" } else { "" })
   left = check.readings.map(reading => "{reading.left}")
-  first + found + blanks + left + blanks
+  first + found + blanks + left + blanks + [check.new_model else ""]
 }
 
 // What importing a file would do. If it has any `problems`, nothing is `changed`.
@@ -61,6 +62,23 @@ pub data Import {
 
 data BadRow { message: Text }
 
+const undescribed = "A new gauge needs a system and a model."
+
+// A row that the log hasn't had, and the model that it gives, if any.
+data Visit { line: Size, tag: Text, day: Date, model: Text }
+
+// Rows come in any order, so their models can only be judged once all of them have been read.
+data Notes {
+  visits: List<Visit> = [],
+  bad_lines: List<(Size, Text)> = [],
+  // A replacement of each of these gauges was refused, so there's no telling what its units are.
+  unsure_tags: Set<Text> = Set(),
+}
+
+fn Notes.problems(self) -> List<Text> {
+  @bad_lines.sorted_by(bad => bad.0).map(((line, message)) => "Line {line}: {message}")
+}
+
 // An import adds gauges and checks, and leaves all else as it is.
 spec fn only_adds(plan: Import, known: Map<Text, Gauge>, unreadable: [Text]) -> Bool {
   every tag, gauge in plan.changed {
@@ -73,15 +91,58 @@ pub fn read(text: Str, known: Map<Text, Gauge>, today: Date, unreadable: [Text] 
   claim only_adds(result, known, unreadable)
   claim result.problems.is_empty() or result.changed.is_empty()
 
-  var plan = Import {}
-  plan.add_rows(text, known, unreadable, today) catch error {
-    plan.problems.push("This isn't CSV: {error}")
+  var plan = Import {}, notes = Notes {}
+  plan.add_rows(text, known, unreadable, today, edit notes) catch error {
+    return Import { problems: notes.problems() + ["This isn't CSV: {error}"] }
   }
 
-  if plan.problems.is_empty() { plan } else { Import { problems: plan.problems } }
+  plan.name_first_units(notes.visits, known, unreadable)
+  for visit in notes.visits {
+    if notes.unsure_tags.has(visit.tag) { continue }
+    gauge = plan.changed.get(visit.tag) else panic("a new row was logged")
+    if model_problem(visit, gauge) is some(message) { notes.bad_lines.push((visit.line, message)) }
+  }
+
+  if notes.bad_lines.is_empty() { plan } else { Import { problems: notes.problems() } }
 }
 
-fn Import.add_rows(edit self, text: Str, known: Map<Text, Gauge>, unreadable: [Text], today: Date) {
+// A new gauge's first unit takes its model from the earliest of its rows that gives one.
+fn Import.name_first_units(
+  edit self,
+  visits: [Visit],
+  known: Map<Text, Gauge>,
+  unreadable: [Text],
+) {
+  proved require only_adds(self, known, unreadable)
+  claim only_adds(self, known, unreadable)
+
+  for visit in visits.sorted_by(it => it.day) {
+    if not known.has(visit.tag)
+        and edit @changed.get(visit.tag) is some(gauge)
+        and gauge.model_before(visit.day).is_empty() {
+      gauge.describe(Description { ..gauge.description, model: visit.model })
+    }
+  }
+}
+
+fn model_problem(visit: Visit, gauge: Gauge) -> Text? {
+  in_place = gauge.model_before(visit.day)
+  if in_place.is_empty() { return undescribed }
+  if visit.model.is_empty() or is_same_model(visit.model, in_place) { return none }
+  "{gauge.tag}'s model was {in_place} as this visit began, and not {visit.model}. "
+    + "A replacement gives the new unit's model under new_model."
+}
+
+fn is_same_model(one: Str, other: Str) -> Bool { unicode.name_key(one) == unicode.name_key(other) }
+
+fn Import.add_rows(
+  edit self,
+  text: Str,
+  known: Map<Text, Gauge>,
+  unreadable: [Text],
+  today: Date,
+  edit notes: Notes,
+) {
   proved require only_adds(self, known, unreadable)
   claim only_adds(self, known, unreadable)
 
@@ -89,8 +150,11 @@ fn Import.add_rows(edit self, text: Str, known: Map<Text, Gauge>, unreadable: [T
   row.rename_columns(name => name.trim().lower_ascii())
   while row.next() {
     if row.row.all(it => it.is_blank()) { continue }
-    @add_row(row, known, unreadable, today) catch bad {
-      @problems.push("Line {row.line}: {bad.message}")
+    @add_row(row, known, unreadable, today, edit notes) catch bad {
+      notes.bad_lines.push((row.line, bad.message))
+      if not cell(row, "new_model").is_empty() and read_tag(cell(row, "tag")) is some(tag) {
+        notes.unsure_tags.add(tag)
+      }
     }
   }
 }
@@ -101,6 +165,7 @@ fn Import.add_row(
   known: Map<Text, Gauge>,
   unreadable: [Text],
   today: Date,
+  edit notes: Notes,
 ) {
   proved require only_adds(self, known, unreadable)
   claim only_adds(self, known, unreadable)
@@ -113,7 +178,10 @@ fn Import.add_row(
   check = read_check(row)
   var gauge: Gauge =
     copy @changed.get(tag) else known.get(tag) else read_gauge(row, tag, check.readings.size)
+  visit = Visit { line: row.line, tag, day: check.day, model: cell(row, "model") }
   if has_seen(gauge, check) {
+    // If it only repeats an earlier line, its model still has to be right.
+    if not (known.get(tag) is some(saved) and has_seen(saved, check)) { notes.visits.push(visit) }
     @repeats += 1
     return
   }
@@ -123,12 +191,17 @@ fn Import.add_row(
   if not known.has(tag) and not @changed.has(tag) { @new_gauges += 1 }
   @new_checks += 1
   @changed[tag] = gauge
+  notes.visits.push(visit)
 }
 
 // A check that was struck out counts too, or importing the same file again would bring it back.
 fn has_seen(gauge: Gauge, check: Check) -> Bool {
   entered = gauge.history.checks + gauge.struck.map(struck => struck.check)
-  entered.any(other => other.day == check.day and other.readings == check.readings)
+  entered.any(
+    other => other.day == check.day
+      and other.readings == check.readings
+      and is_same_model(other.new_model else "", check.new_model else "")
+  )
 }
 
 // The interval of a gauge that's already in the log is never read, since only an approval sets it.
@@ -147,15 +220,15 @@ fn refuse_conflicts(row: Reader, gauge: Gauge, is_new: Bool = false) {
   }
 }
 
+// Its model is left blank for `name_first_units`, since this row may be of a later unit.
 fn read_gauge(row: Reader, tag: Str, points: Size) -> Gauge {
-  typed = Description {
+  description = Description {
     service: cell(row, "service"),
     system: cell(row, "system"),
-    model: cell(row, "model"),
+    model: "",
   }
 
-  description = typed.tidied()
-    else fail BadRow { message: "A new gauge needs a system and a model." }
+  if description.system.is_empty() { fail BadRow { message: undescribed } }
   tolerance = Tolerance.of(percent(row, "tolerance"))
     else fail BadRow { message: "tolerance must be above 0, and at most 100." }
   months = Months.of(cell(row, "months").to_int() else 0)
@@ -167,17 +240,23 @@ fn read_gauge(row: Reader, tag: Str, points: Size) -> Gauge {
 
 fn read_check(row: Reader) -> Check {
   day = Date.parse(cell(row, "date")) else fail BadRow { message: "date must be like 2026-03-31." }
-  var count = 0
+  var count = 0, has_found = false
   for n in 1..=row.names.size {
-    if not (cell(row, "found_{n}") + cell(row, "left_{n}")).is_empty() { count = n }
+    is_found = not cell(row, "found_{n}").is_empty()
+    if is_found { has_found = true }
+    if is_found or not cell(row, "left_{n}").is_empty() { count = n }
   }
 
+  model = cell(row, "new_model")
+  new_model: Text? = if model.is_empty() { none } else { model }
+  is_unread = new_model is not none and not has_found
   var readings = List<Reading>()
   for n in 1..=count {
-    readings.push(Reading { found: deviation(row, "found_{n}"), left: deviation(row, "left_{n}") })
+    found: Deviation? = if is_unread { none } else { deviation(row, "found_{n}") }
+    readings.push(Reading { found, left: deviation(row, "left_{n}") })
   }
 
-  Check { day, readings, technician: cell(row, "technician"), note: cell(row, "note") }
+  Check { day, readings, technician: cell(row, "technician"), note: cell(row, "note"), new_model }
 }
 
 fn deviation(row: Reader, name: Str) -> Deviation {

@@ -1,5 +1,8 @@
 import json
-import ../rules/examples { check_on, gauge_of, signed, today, yearly }
+import ../rules/examples {
+  burst_then, check_on, gauge_of, left_out_then_unread, replacing, signed, today, unread, yearly,
+  zeroed,
+}
 import ../sample
 
 const heading =
@@ -95,4 +98,126 @@ test "an export imports as just the real gauges, wherever the made-up ones are" 
 
   imported = read(write(gauges), Map(), today).changed.values()
   expect imported == gauges.filter(gauge => not gauge.is_sample)
+}
+
+// The header of an export, and then its rows.
+fn burst_lines() -> List<Text> {
+  write([gauge_of(burst_then("Bolt"))]).lines().map(line => "{line}")
+}
+
+test "an export gives the unit in place as each visit began, and the new model at a replacement" {
+  cells = burst_lines().map(line => line.split(',').list().map(it => "{it}"))
+  expect cells.map(row => row[3]) == ["model", "Acme", "Acme", "Bolt", "Bolt", "Bolt"]
+  expect cells.map(row => row[row.size - 1]) == ["new_model", "", "Bolt", "", "", ""]
+}
+
+test "it imports as the same units, in either order and in any case, and only once" {
+  log = log_of(gauge_of(burst_then("Bolt")))
+  var lines = burst_lines()
+  shouted = each(2..6)
+  lines[shouted] = lines[shouted].replace("Bolt", "BOLT")
+  if each(false, true) { lines[1..].reverse() }
+
+  text = lines.join("\n")
+  expect read(text, Map(), today).changed
+    == if shouted == 2 { log_of(gauge_of(burst_then("BOLT"))) } else { log }
+  expect read(text, log, today) == Import { repeats: 5 }
+}
+
+fn bad_lines(lines: [Text], log: Map<Text, Gauge> = Map()) -> List<Text> {
+  plan = read(lines.join("\n"), log, today)
+  expect plan == Import { problems: plan.problems }
+  plan.problems.map(problem => "{problem.cut(':').0}")
+}
+
+test "a model that changes with no replacement is refused, and so is a replacement's lost mark" {
+  var lines = burst_lines()
+  lines[2] = lines[2].replace("Bolt", "")
+  expect bad_lines(lines) == ["Line 4", "Line 5", "Line 6"]
+  expect read(lines.join("\n"), Map(), today).problems[0]
+    .starts_with("Line 4: PI-1's model was Acme as this visit began, and not Bolt.")
+  expect bad_lines(lines, log: log_of(gauge_of(burst_then("Bolt")))) == ["Line 3"]
+
+  lines[1..].reverse()
+  expect bad_lines(lines) == ["Line 2", "Line 3", "Line 4"]
+}
+
+test "a row whose new_model isn't the logged check's is refused, unless it repeats a struck entry" {
+  checks = burst_then("Bolt")
+  var gauge = gauge_of(checks)
+  mended = Check { ..checks[1], new_model: each(none, some("Crux")) }
+  expect bad_lines(burst_lines(), log: log_of(gauge_of([checks[0], mended] + checks[2..])))
+    == ["Line 3"]
+  gauge.correct(checks[1], mended, signed("Bo"))
+  expect read(burst_lines().join("\n"), log_of(gauge), today) == Import { repeats: 5 }
+}
+
+const swaps =
+  "tag,system,model,tolerance,months,date,found_1,found_2,found_3,left_1,left_2,left_3,new_model"
+
+test "a replacement that's incomplete or on a day that's taken is refused, as is a blank Found" {
+  (row, problem) = each(
+    ("2027-01-01,0,,0,0,0,0,Bolt", "found_2 must be a number"),
+    ("2027-01-01,0,0,,0,0,0,Bolt", "found_3 must be a number"),
+    ("2027-01-01,0,0,0,,,,Bolt", "left_1 must be a number"),
+    ("2027-01-01,,,,,,,Bolt", "A check needs a reading"),
+    ("2027-01-01,,,,0,0,0,", "found_1 must be a number"),
+    ("2026-06-01,0,0,0,0,0,0,Bolt", "This gauge already has a check on that day"),
+  )
+
+  plan = read("{swaps}\nPI-1,,,,,{row}", log_of(gauge_of(yearly([0]))), today)
+  expect plan.changed.is_empty() and plan.problems.size == 1
+  expect plan.problems[0].starts_with("Line 2: {problem}")
+}
+
+test "a new row is compared with the units in the log, and with those later in the file" {
+  log = log_of(gauge_of(left_out_then_unread()))
+  rows: List<Text> = [
+    swaps,
+    "PI-1,,Crux,,,2027-01-01,0,0,0,0,0,0,",
+    "PI-1,,Acme,,,2026-06-02,0,0,0,0,0,0,",
+    "PI-1,,bolt,,,2026-12-01,,,,0,0,0,Crux",
+  ]
+
+  expect read(rows.join("\n"), log, today).changed.values().map(it => it.model()) == ["Crux"]
+  expect bad_lines(rows[..3], log: log) == ["Line 2"]
+  expect bad_lines(rows + [rows[1].replace("Crux", "Acme"), "PI-1,,,,,today,,,,,,,"], log: log)
+    == ["Line 5", "Line 6"]
+
+  // The rows of a unit whose replacement is refused aren't blamed too.
+  expect bad_lines(rows[..3] + [rows[3].replace("0,0,0", "0,x,0")], log: log) == ["Line 4"]
+}
+
+test "a new gauge's first model can be on any row of that unit, but not on a later unit's" {
+  rows: List<Text> = [
+    swaps,
+    "A,S,Bolt,1,12,2026-01-01,0,0,0,0,0,0,",
+    "A,S,,1,12,2025-01-01,0,0,0,0,0,0,Bolt",
+    "A,S,Acme,1,12,2024-01-01,0,0,0,0,0,0,",
+    "A,S,,1,12,2023-01-01,0,0,0,0,0,0,",
+  ]
+
+  expect read(rows.join("\n"), Map(), today).changed.values()[0].description.model == "Acme"
+  expect read(rows[..3].join("\n"), Map(), today).problems == ["Line 3: {undescribed}"]
+}
+
+type Kind = ordinary | by_acme | by_bolt | by_formula_unread
+
+test "any gauge's export imports as that gauge, in any order" (visits: [(Kind, u8); 6]) {
+  var checks = List<Check>()
+  for i, (kind, _) in visits {
+    day = "{2020 + i}-06-01"
+    checks.push(match kind {
+      :ordinary => zeroed(day, 0.1)
+      :by_acme => replacing(zeroed(day, 2), "Acme")
+      :by_bolt => replacing(zeroed(day, 0), "Bolt, 2\"")
+      :by_formula_unread => unread(day, "=Crux")
+    })
+  }
+
+  gauge = gauge_of(checks)
+  text = write([gauge])
+  lines = text.lines()
+  shuffled = List.filled_by(6, i => i).sorted_by(i => visits[i].1).map(i => lines[i + 1])
+  expect read("{lines[0]}\n{shuffled.join("\n")}", Map(), today).changed == log_of(gauge)
 }

@@ -97,6 +97,11 @@ view Spreadsheets() {
       <code>"tolerance"</code>
       " and "
       <code>"months"</code>". "
+      "A replacement gives the new unit's model under "
+      <code>"new_model"</code>
+      ", and its "
+      <code>"model"</code>
+      " is the old unit's. "
       "An import never changes the interval of a gauge that's already here. "
       "An export leaves out the sample, and its header row is a template."
     </p>
