@@ -47,7 +47,9 @@ pub fn plant(today: Date) -> List<Gauge> {
     }
   }
 
-  review_some(gauges, today) catch _ { panic("a sample decision was refused") }
+  var reviewed = review_some(gauges, today) catch _ { panic("a sample decision was refused") }
+  replace_two(edit reviewed, today) catch _ { panic("a sample replacement was refused") }
+  reviewed
 }
 
 fn install(make: Make, number: Int, edit rng: Rng) -> Gauge {
@@ -60,7 +62,8 @@ fn install(make: Make, number: Int, edit rng: Rng) -> Gauge {
   Gauge(tag, description, make.limit, make.pattern, make.months, is_sample: true)
 }
 
-// Gives a gauge some years of checks. One gauge in twenty is much worse than its make.
+// Gives a gauge some years of checks. One gauge in twenty is much worse than its make. One that's
+// found out at its third check is replaced by another of the same make.
 fn age(edit gauge: Gauge, make: Make, today: Date, edit rng: Rng) {
   limit = F64(make.limit)
   severity = if rng.chance(0.05) { 2.6 } else { 0.55 + 0.7 * rng.float() }
@@ -77,7 +80,11 @@ fn age(edit gauge: Gauge, make: Make, today: Date, edit rng: Rng) {
       errors[point] += moved * share + 0.025 * limit * rng.normal()
     }
 
-    check = visit(day, errors, limit, edit rng)
+    var check = visit(day, errors, limit, edit rng)
+    if gauge.history.checks.size == 2 and check.was_found_out(make.limit) {
+      check.new_model = make.model
+    }
+
     errors = check.readings.map(reading => F64(reading.left))
     gauge.log(check, today)
   }
@@ -138,6 +145,26 @@ fn review_some(gauges: [Gauge], today: Date) -> List<Gauge> {
   }
 
   reviewed
+}
+
+// Yesterday two Bourdon gauges gave way to sealed ones. One had earned a longer interval, and the
+// other was past reading.
+fn replace_two(edit gauges: List<Gauge>, today: Date) {
+  day = today.plus_days(-1) else return
+  if gauges.find_where(it => is_bourdon(it) and it.months() > it.first_months) is some(place) {
+    gauges[place].log(replacement(gauges[place], day, some(0.1), "Cracked window."), today)
+  }
+
+  if gauges.find_where(it => is_bourdon(it) and it.decisions.is_empty()) is some(place) {
+    gauges[place].log(replacement(gauges[place], day, none, "Pointer had come off."), today)
+  }
+}
+
+fn is_bourdon(gauge: Gauge) -> Bool { gauge.model() == Make.bourdon.model }
+
+fn replacement(gauge: Gauge, day: Date, found: Deviation?, note: Str) -> Check {
+  readings = List.filled(gauge.history.pattern.count, Reading { found, left: 0.02 })
+  Check { day, readings, technician: technicians[0], note, new_model: Make.sealed.model }
 }
 
 fn rounded(error: F64) -> Deviation {

@@ -11,3 +11,12 @@ test "the sample plant has something of everything to show" {
   expect outlooks.any(it => it.advice is :shorten(_))
   expect outlooks.any(it => it.gauge.last_approval() is not none)
 }
+
+test "it has a few replacements, of each kind" {
+  replaced = plant(today).filter(it => it.history.last_replacement() is not none)
+  expect 3 <= replaced.size <= 10
+  expect replaced.any(it => it.model() != it.description.model)
+  expect replaced.any(it => it.history.checks.any(check => not check.was_read()))
+  expect replaced.any(it => not it.history.is_just_replaced())
+  expect replaced.any(it => advice.advise(it, 0, today) == :shorten(it.first_months))
+}
