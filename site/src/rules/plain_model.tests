@@ -12,14 +12,24 @@ const tolerance = 100
 const first_day = Date { year: 1951, month: 1, day: 31 }
 const steps: List<Months> = [1, 2, 3, 4, 6, 9, 12, 18, 24, 36, 48]
 
-// Another gauge of the same model has had one run, at this rate.
+// Another gauge has had one run, at this rate. It's an Acme, as this one is at first.
 const peer_rate = 30
 
+table Make | model: Str {
+  acme     | "Acme"
+  bolt     | "Bolt"
+}
+
 // Only one test point ever has an error.
-data Visit { day: Date, found: i8, left: i8, is_signed_for: Bool = false }
+data Visit { day: Date, found: i8?, left: i8, new_unit: Make?, is_signed_for: Bool = false }
+
+// A run's rate, and which unit had it, counting from 0.
+data Run { days: Int, rate: Int, unit: Int, make: Make }
+
 data Approval { was_shorter: Bool, day: Date, latest_visit: Visit? }
 
 data Plain {
+  first_months: Months,
   months: Months,
   visits: List<Visit> = [],
   approval: Approval? = none,
@@ -29,25 +39,72 @@ data Plain {
   idle_days: Int = 30,
 }
 
-fn Visit.was_found_out(self) -> Bool { Int(@found).abs() > tolerance }
-fn Visit.has_failed(self) -> Bool { @was_found_out() or Int(@left).abs() > tolerance }
+fn Visit.was_found_out(self) -> Bool { @found is some(error) and Int(error).abs() > tolerance }
+
+fn Visit.has_failed(self) -> Bool {
+  @found is none or @was_found_out() or Int(@left).abs() > tolerance
+}
 
 fn gap(from: Visit, to: Visit) -> Int { time.days_between(from.day, to.day) }
 
-// The days that each run lasted and its rate, latest first.
-fn Plain.runs(self) -> List<(Int, Int)> {
-  var runs = List<(Int, Int)>()
+// The make of each unit that the first `count` visits knew.
+fn Plain.units(self, count: Size) -> List<Make> {
+  var makes: List<Make> = [:acme]
+  makes + @visits[..count].filter_map(visit => visit.new_unit)
+}
+
+fn Plain.make(self) -> Make {
+  @units(@visits.size).last() else panic("there's a first unit")
+}
+
+// Every unit's runs, latest first.
+fn Plain.runs(self) -> List<Run> {
+  var runs = List<Run>()
   for i in reverse 1..max(@visits.size, 1) {
     days = gap(@visits[i - 1], @visits[i])
-    moved = (Int(@visits[i].found) - @visits[i - 1].left).abs()
-    runs.push((days, (moved * 365).ceil_div(max(days, 30))))
+    moved = (Int(@visits[i].found else continue) - @visits[i - 1].left).abs()
+    unit = @units(i).size - 1
+    runs.push(Run {
+      days,
+      rate: (moved * 365).ceil_div(max(days, 30)),
+      unit,
+      make: @units(i)[unit],
+    })
   }
 
   runs
 }
 
+fn Plain.own_runs(self) -> List<Run> {
+  @runs().filter(run => run.unit == @units(@visits.size).size - 1)
+}
+
+// A model's runs, its checks, and how many of those found it out.
+fn Plain.tally(self, make: Make) -> (Int, Int, Int) {
+  var checks = if make == :acme { 2 } else { 0 }, failures = 0
+  for i, visit in @visits {
+    if @units(i).last() != make or visit.found is none { continue }
+    checks += 1
+    if visit.was_found_out() { failures += 1 }
+  }
+
+  (@rates(make).size, checks, failures)
+}
+
+fn Plain.rates(self, make: Make) -> List<Int> {
+  var rates = @runs().filter(run => run.make == make).map(run => run.rate)
+  if make == :acme { rates.push(peer_rate) }
+  rates
+}
+
+fn Plain.cautious_rate(self) -> Int? {
+  runs = @own_runs()
+  if not runs.is_empty() { return runs[..min(runs.size, 4)].map(run => run.rate).max() }
+  if @rates(@make()).is_empty() { none } else { @model_rate() }
+}
+
 fn Plain.model_rate(self) -> Int {
-  rates = @runs().map(run => run.1) + [peer_rate]
+  rates = @rates(@make())
   rates.filter(rate => rates.count(other => other <= rate) * 10 >= rates.size * 9).min() else 0
 }
 
@@ -87,9 +144,12 @@ fn Plain.advice(self) -> Advice {
   if @is_retired { return :keep }
   if margin < 0 { return :repair }
 
-  runs = @runs()
+  runs = @own_runs()
+  is_new = @units(@visits.size).size > 1
+  if is_new and runs.is_empty() and @months > @first_months { return :shorten(@first_months) }
+
   recent = runs[..min(runs.size, 4)]
-  rate = recent.map(run => run.1).max() else return :keep
+  rate = recent.map(run => run.rate).max() else return :keep
   is_just_approved = @approval is some(approval) and last.day < approval.day
   is_answered = @approval?.was_shorter == true
     and @approval?.latest_visit is some(seen)
@@ -103,9 +163,9 @@ fn Plain.advice(self) -> Advice {
   if @due() is some(due) and due < @now() { return :keep }
 
   longer = steps.first_where(step => step > @months) else return :keep
-  is_tried = not is_just_approved and recent.any(run => run.0 >= @months * 365 * 9 / 120)
+  is_tried = not is_just_approved and recent.any(run => run.days >= @months * 365 * 9 / 120)
   has_room = max(rate, @model_rate()) * longer * 5 <= margin * 12 * 4
-  has_history = runs.count(run => run.0 >= 21) >= 3
+  has_history = runs.count(run => run.days >= 21) >= 3
   if has_history and is_tried and has_room { :lengthen(longer) } else { :keep }
 }
 
@@ -134,11 +194,19 @@ table Wait     | days: Int {
   entered_late | -100
 }
 
+data Swap { make: Make, is_read: Bool }
+
+fn visit_of(day: Date, outcome: Outcome, swap: Swap?) -> Visit {
+  found: i8? = if swap?.is_read == false { none } else { outcome.found }
+  Visit { day, found, left: outcome.left, new_unit: swap?.make }
+}
+
 type Step =
   | log(Wait, Outcome)
+  | replace(Wait, Outcome, Swap)
   | steady_years
   | wait_until_due(and_a_day: Bool)
-  | correct(place: u8, Outcome)
+  | correct(place: u8, Outcome, Swap?)
   | strike(place: u8)
   | approve_proposal
   | approve(Months)
@@ -149,17 +217,25 @@ type Step =
 type Steps = List<Step> where it.size <= 24
 
 fn check_of(visit: Visit) -> Check {
-  exact = Reading { found: 0, left: 0 }
-  off = Reading { found: Percent.units(visit.found), left: Percent.units(visit.left) }
-  Check { day: visit.day, readings: [exact, off, exact] }
+  var exact = Reading { found: none, left: 0 }
+  var off = Reading { found: none, left: Percent.units(visit.left) }
+  if visit.found is some(error) {
+    (exact.found, off.found) = (some(0), some(Percent.units(error)))
+  }
+
+  Check {
+    day: visit.day,
+    readings: [exact, off, exact],
+    new_model: visit.new_unit.map(make => "{make.model}"),
+  }
 }
 
 data Pair { gauge: Gauge, plain: Plain }
 
-fn Pair.log(edit self, wait: Wait, outcome: Outcome) {
+fn Pair.log(edit self, wait: Wait, outcome: Outcome, swap: Swap? = none) {
   latest = @plain.visits.last()?.day else first_day
   day = latest.plus_days(wait.days) else panic("the day is in range")
-  visit = Visit { day, found: outcome.found, left: outcome.left }
+  visit = visit_of(day, outcome, swap)
   if day > today or @plain.visits.any(other => other.day == day) {
     expect @gauge.log(check_of(visit), today) fails _
     return
@@ -196,16 +272,17 @@ fn Pair.approve(edit self, months: Months) {
 fn Pair.apply(edit self, step: Step) {
   match step {
     :log(wait, outcome) => @log(wait, outcome)
+    :replace(wait, outcome, swap) => @log(wait, outcome, swap: swap)
     :steady_years => for _ in 0..3 { @log(:year, :steady) }
     :wait_until_due(and_a_day) => if @plain.visits.last() is some(last)
         and @plain.due() is some(due) {
       @plain.idle_days = time.days_between(last.day, due) + if and_a_day { 1 } else { 0 }
     }
-    :correct(place, outcome) => if not @plain.visits.is_empty() {
+    :correct(place, outcome, swap) => if not @plain.visits.is_empty() {
       @plain.declined = none
       edit visit = @plain.visits[place % @plain.visits.size]
       mistaken = check_of(visit)
-      (visit.found, visit.left, visit.is_signed_for) = (outcome.found, outcome.left, false)
+      visit = visit_of(visit.day, outcome, swap)
       @gauge.correct(mistaken, check_of(visit), signed("Bo"))
     }
     :strike(place) => if not @plain.visits.is_empty() {
@@ -235,13 +312,26 @@ fn Pair.apply(edit self, step: Step) {
 test "a gauge's advice, due date and failures follow the plain method" (first: u8, life: Steps) {
   months = steps[first % steps.size]
   peer = gauge_of(yearly([0, Percent.units(peer_rate)]), tag: "PI-2")
-  var pair = Pair { gauge: gauge_of([], months: months), plain: Plain { months } }
+  var pair = Pair {
+    gauge: gauge_of([], months: months),
+    plain: Plain { first_months: months, months },
+  }
+
   for step in life {
     pair.apply(step)
-    outlook = fleet.survey([pair.gauge, peer], pair.plain.now()).outlooks[0]
+    plant = fleet.survey([pair.gauge, peer], pair.plain.now())
+    outlook = plant.find("PI-1") else panic("the gauge is there")
     expect outlook.gauge.history.checks == pair.plain.visits.map(check_of)
     expect outlook.model.rate_for_advice().units == pair.plain.model_rate()
     expect (outlook.advice, outlook.gauge.due()) == (pair.plain.advice(), pair.plain.due())
+    expect outlook.model.name == pair.plain.make().model
+    expect outlook.cautious_rate?.units == pair.plain.cautious_rate()
+    for make in Make.all {
+      model = plant.models.first_where(it => it.name == make.model)
+      tally = (model?.run_count else 0, model?.check_count else 0, model?.failure_count else 0)
+      expect tally == pair.plain.tally(make)
+    }
+
     expect outlook.waiting_proposal() == pair.plain.waiting()
     expect outlook.waiting_failures == pair.plain.waiting_failures().map(check_of)
 
