@@ -175,7 +175,17 @@ fn error_after(last: Check, rate: Percent, months: Months, percent_late: Size) -
 
 // If the present interval is too long, this is the longest shorter one that the gauge would last,
 // or else the shortest that there is.
-fn shorter_interval(gauge: Gauge) -> Months? {
+pub fn shorter_interval(gauge: Gauge) -> Months? {
+  claim if result is some(months) {
+    months < gauge.months() and ladder.has(months) and (months == 1 or lasts(gauge, months))
+  }
+
+  claim if result is some(months) {
+    every step in ladder {
+      if months < step < gauge.months() { not lasts(gauge, step) }
+    }
+  }
+
   if gauge.history.checks.size < 2 { return none }
   if lasts(gauge, gauge.months()) and not has_unanswered_failure(gauge) { return none }
 
@@ -183,7 +193,7 @@ fn shorter_interval(gauge: Gauge) -> Months? {
   shorter.last_where(step => lasts(gauge, step)) else try shorter.first()
 }
 
-fn lasts(gauge: Gauge, months: Months) -> Bool {
+pub fn lasts(gauge: Gauge, months: Months) -> Bool {
   claim if result { would_last_at_latest_pace(gauge, months) } by {
     rate_means_lasting(gauge, projection.fastest_rate(gauge.history) else 0, months)
   }

@@ -2,7 +2,7 @@
 import time { Date }
 import unicode
 import ./advice { Advice }
-import ./assurances { has_clean_recent_record, is_on_time }
+import ./assurances { has_clean_recent_record, has_own_run, is_on_time }
 import ./check { Check, Percent }
 import ./drift
 import ./failures
@@ -43,6 +43,15 @@ pub type Outlook {
 }
   // The screens read their advice from here, so the rules have to hold of it here too.
   claim @advice == advice.advise(@gauge, @model.rate_for_advice(), @as_of)
+  claim @cautious_rate
+    == if has_own_run(@gauge.history) {
+      projection.fastest_rate(@gauge.history)
+    } else {
+      @model.high_rate
+    }
+  claim @average_rate == peers.average_rate(drift.runs(@gauge.history))
+  claim @earliest_exit == earliest_exit(@gauge, @cautious_rate)
+  claim @likely_exit == projection.likely_exit(@gauge.history, @gauge.tolerance)
   claim @waiting_failures == failures.waiting(@gauge)
   claim if @advice is :shorten(months) { months < @gauge.months() }
   claim if @advice is :lengthen(months) {
@@ -50,7 +59,7 @@ pub type Outlook {
   }
 
 // `units` has every unit that has served, under the key of its model's name.
-pub data Fleet { models: List<Model>, units: Map<Text, List<Unit>>, outlooks: List<Outlook> = [] }
+pub data Fleet { models: List<Model>, units: Map<Text, List<Unit>>, outlooks: List<Outlook> }
 
 pub fn survey(gauges: [Gauge], today: Date) -> Fleet {
   // No gauge is left off the schedule, and none is shown as anything but what was saved.
@@ -61,20 +70,31 @@ pub fn survey(gauges: [Gauge], today: Date) -> Fleet {
   claim every outlook in result.outlooks { gauges.has(outlook.gauge) and outlook.as_of == today }
 
   sorted = gauges.sorted_by(it => it.tag)
-  (families, served) = (by_model(sorted), units_by_model(sorted))
+  served = units_by_model(sorted)
   var models = Map<Text, Model>()
   for key, family in served { models[key] = summarize(family) }
 
-  var fleet = Fleet { models: models.values(), units: served }
-  for i, family in families {
-    invariant fleet.outlooks.map(outlook => outlook.gauge) == families[..i].flat_map(it => it)
-    invariant every outlook in fleet.outlooks { outlook.as_of == today }
+  Fleet { models: models.values(), outlooks: outlooks_of(sorted, models, today), units: served }
+}
 
-    model = models.get(model_key(family[0])) else panic("a gauge's present unit has a model")
-    fleet.outlooks.append(family.map(gauge => outlook_of(gauge, model, today)))
+fn outlooks_of(gauges: [Gauge], models: Map<Text, Model>, today: Date) -> List<Outlook> {
+  claim every gauge in gauges {
+    any outlook in result { outlook.gauge == gauge }
   }
 
-  fleet
+  claim every outlook in result { gauges.has(outlook.gauge) and outlook.as_of == today }
+
+  families = by_model(gauges)
+  var outlooks = List<Outlook>()
+  for i, family in families {
+    invariant outlooks.map(outlook => outlook.gauge) == families[..i].flat_map(it => it)
+    invariant every outlook in outlooks { outlook.as_of == today }
+
+    model = models.get(model_key(family[0])) else panic("a gauge's present unit has a model")
+    outlooks.append(family.map(gauge => outlook_of(gauge, model, today)))
+  }
+
+  outlooks
 }
 
 fn by_model(gauges: [Gauge]) -> List<List<Gauge>> {

@@ -18,8 +18,30 @@ pub data Unit {
 
 // They're oldest first, so the last is the one in place.
 pub fn of(gauge: Gauge) -> List<Unit> {
+  spec checks = gauge.history.checks
+  claim result.size == 1 + checks.count(check => check.new_model is not none)
+
+  // Every check that read a unit is counted once, and so is every one that found it out.
+  claim result.sum(unit => unit.check_count) == checks.count(check => check.was_read())
+  claim result.sum(unit => unit.failure_count) == gauge.failure_count()
+
+  // A unit is credited with no run from before it went in, or after it came out.
+  claim every unit in result { unit.ran_only_while_in_place() }
+
   var earlier = List<Unit>(), unit = Unit { tag: gauge.tag, model: gauge.description.model }
   for place, check in gauge.history.checks {
+    invariant earlier.sum(it => it.failure_count) + unit.failure_count
+      == checks[..place].count(it => it.was_found_out(gauge.tolerance))
+    invariant every done in earlier { done.ran_only_while_in_place() }
+    invariant unit.removed is none and unit.ran_only_while_in_place()
+    invariant if unit.fitted is some(day) {
+      place > 0 and day.day_number() <= checks[place - 1].day.day_number()
+    }
+
+    invariant every run in unit.runs {
+      place > 0 and run.to.day_number() <= checks[place - 1].day.day_number()
+    }
+
     // What a replacement found was the old unit's.
     if check.was_read() { unit.check_count += 1 }
     if check.was_found_out(gauge.tolerance) { unit.failure_count += 1 }
@@ -33,6 +55,13 @@ pub fn of(gauge: Gauge) -> List<Unit> {
 
   earlier.push(unit)
   earlier
+}
+
+spec fn Unit.ran_only_while_in_place(self) -> Bool {
+  every run in @runs {
+    (if @fitted is some(day) { day.day_number() <= run.from.day_number() })
+      and (if @removed is some(day) { run.to.day_number() <= day.day_number() })
+  }
 }
 
 pub fn Unit.average_rate(self) -> Percent? { peers.average_rate(@runs) }
