@@ -194,9 +194,7 @@ pub fn shorter_interval(gauge: Gauge) -> Months? {
 }
 
 pub fn lasts(gauge: Gauge, months: Months) -> Bool {
-  claim if result { would_last_at_latest_pace(gauge, months) } by {
-    rate_means_lasting(gauge, projection.fastest_rate(gauge.history) else 0, months)
-  }
+  claim if result { would_last_at_latest_pace(gauge, months) }
 
   error_at(gauge, months) is some(error) and error <= gauge.tolerance
 }

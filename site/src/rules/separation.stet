@@ -68,17 +68,12 @@ pub proof fn same_unit_has_same_advice(one: Gauge, other: Gauge, model_rate: Per
   prove last.is_replacement() == their_last.is_replacement()
   if not last.is_replacement() {
     prove last == their_last and ours.size >= 2 and theirs.size >= 2
-    prove every months: Months {
-      advice.error_at(one, months) == advice.error_at(other, months)
-    }
 
     prove every months: Months { advice.lasts(one, months) == advice.lasts(other, months) }
     prove advice.has_unanswered_failure(one) == advice.has_unanswered_failure(other)
     prove (advice.shorter_interval(one) is none) == (advice.shorter_interval(other) is none)
     prove advice.shorter_interval(one) == advice.shorter_interval(other)
-    prove advice.error_if_longer(one, model_rate) == advice.error_if_longer(other, model_rate)
     prove advice.counted_runs(one) == advice.counted_runs(other)
-    prove projection.recent_runs(one.history) == projection.recent_runs(other.history)
     prove every condition: Condition {
       advice.meets(one, condition, model_rate, today)
         == advice.meets(other, condition, model_rate, today)
