@@ -16,7 +16,8 @@ Serve site/dist at the top of a site that answers unknown paths with its index.h
 
 A first visit opens on a made-up plant of 216 gauges. **Start your own log** removes them.
 
-- **Schedule** lists the gauges by due date. Open one to see its drift, log a check or correct one.
+- **Schedule** lists the gauges by due date. Open one to see its drift, log a check or a
+  replacement, or correct one.
 - **Models** compares the gauges of each model, and points out those that drift unusually fast.
 - **Reviews** lists the failures and the proposed changes of interval that wait for an engineer.
   Each gauge has a sheet of evidence that can be printed, where an engineer signs for its failures,
@@ -49,6 +50,9 @@ unit's. Found may be wholly blank, if the old unit wasn't read, but only in a re
 - In a spreadsheet, `new_model` marks a replacement, and `model` is that of the unit in place as the
   visit began. Rows may come in any order, and a new row that gives another model is refused. So is
   one that differs from a logged check in its `new_model`, unless it repeats a struck entry.
+- A new gauge's first model comes from the earliest of that unit's rows that gives one. Its system,
+  tolerance and interval come from its first line in the file. While a replacement's own row is
+  refused, the models of that gauge's other rows aren't judged.
 
 ## Failures
 
@@ -90,6 +94,8 @@ doesn't.
 - **A gauge has one check a day.** For a repair on the day of a failure, the first readings go under
   Found and the last under Left. Correcting the check to the later readings would make the failure
   stop counting.
+- **A spreadsheet has no decisions.** A gauge that's imported takes the file's interval as its first,
+  so a new unit isn't proposed to go back from it. A backup keeps all of that.
 
 ## The rules, and what's proved
 
@@ -97,10 +103,21 @@ The rules are in site/src/rules. These are proved for every input:
 
 - **Drift is measured from the previous visit's final reading to this visit's first,** at every test
   point. Checks stay in date order however they're entered, and no run passes over one. Each row of
-  the table of checks has the run that ended at that check.
-- **A gauge that's overdue, or was recently found or left out of tolerance, is never proposed for a
-  longer interval,** and can't be approved for one. Due today isn't overdue. That holds of the
-  advice that the screens are given, and of the rows of the schedule and the review list.
+  the table of checks has the run that ended at that check, unless it's the first or wasn't read.
+- **Drift is never measured from one unit to another, and an earlier unit's readings don't reach the
+  present one's rate, trend, projection or advice.** Two gauges with the same present unit get the
+  same runs and, at the same model's rate, the same dates. If their tolerance, first interval,
+  decisions, struck entries and retirement are the same too, their advice can differ only if one has
+  a recent failure and the other hasn't. Among a model's figures, no unit has a run from before it
+  went in or after it came out. That each unit and gauge is put under the right model is only
+  tested.
+- **A replacement is a check in all the rules below.** So it hides no failure, changes no interval
+  and takes nothing from the record, and one that wasn't read is a failure itself.
+- **A new unit with no run is proposed for just one change,** from a longer interval back to the
+  gauge's first. It always is, unless the gauge is retired or flagged for repair.
+- **A gauge that's overdue, or has a recent failure, is never proposed for a longer interval,** and
+  can't be approved for one. Due today isn't overdue. That holds of the advice that the screens are
+  given, and of the rows of the schedule and the review list.
 - **A recent failure either waits, or an engineer has signed for it.** To have signed is to have
   put a name to a list with that very entry in it, which hasn't been corrected or struck out since.
   The list is just the failures that were waiting then. Each waiting failure has a row in Reviews,
@@ -121,22 +138,23 @@ The rules are in site/src/rules. These are proved for every input:
   already there keeps its description, tolerance, interval, checks, struck entries, decisions and
   signatures.
 - An interval can always be shortened, but can be lengthened only as far as is proposed. A longer
-  one needs three runs of 21 days or more, and a check dated on or after any earlier approval. It's
-  at most twice the present one.
+  one needs three runs of 21 days or more by the present unit, and a check dated on or after any
+  earlier approval. It's at most twice the present one.
 - A gauge would stay in tolerance through the interval that it's proposed for or told to keep, if
   each test point kept the rate of its latest run. That leaves out an interval of one month, a
-  retired gauge, and one that hasn't had two checks. It rates a run of under 30 days as if it took
+  retired gauge, and one whose unit has no run yet. It rates a run of under 30 days as if it took
   30, and counts a month as a twelfth of 365 days. Due dates go by the calendar, and can be up to
   three days later, so a gauge with nothing to spare may be told to keep its interval and be at
   risk.
 - A gauge in service is flagged for repair just when its latest check *left* it out of tolerance.
 - If that check only *found* it out, it's proposed for a shorter interval, except in three cases:
-  - It was the gauge's first check.
+  - It was the gauge's first check, or a replacement.
   - The gauge is already checked monthly.
   - The latest approval shortened the interval, the gauge would last that, and the check already
     showed a failure when the engineer approved.
 
-  In those cases the page says to keep the interval, which is tested.
+  In those cases the page says to keep the interval, unless it's to go back to the first. That's
+  tested.
 
 These are proved of the whole page, on Stet's experimental model of one. They cover screens that are
 added later too, since only site/src/archive.stet may write a gauge.
@@ -169,8 +187,9 @@ added later too, since only site/src/archive.stet may write a gauge.
 ## What's checked as the page runs
 
 A saved gauge or a backup is refused as it's read if its checks are out of order, a test point has
-no reading, or a number is out of range. So is a whole backup, if a check in it is dated after today
-on this device, or a decision or a signature for a failure has no name. Those two refusals name the
+no reading, a replacement has no model, or a number is out of range. Only a replacement's Found may
+be blank, and only wholly. A whole backup is also refused if a check in it is dated after today on
+this device, or a decision or a signature for a failure has no name. Those two refusals name the
 gauge and the reason. A saved gauge that can't be read is named on every screen and left out of
 backups, and only a backup that has its tag replaces it. A gauge that's added, by hand or with the
 sample, is checked for a tag that's already taken.
@@ -178,16 +197,16 @@ sample, is checked for a tag that's already taken.
 ## What's only tested
 
 The rest is only tested: the method below, the forms, all that the screens draw, what the browser
-stores, and the files' formats. The advice, the due date and the waiting failures are also compared
-with a plain version of the method, over generated lives of a gauge.
+stores, and the files' formats. The advice, the due date, the waiting failures and each model's
+counts are also compared with a plain version of the method, over generated lives of a gauge.
 
 - **A run's rate** is the yearly drift of the test point that moved most, rounded up. A run of under
   30 days is rated as if it took 30. An error exactly at the limit is in tolerance.
-- **A model's rate** is the one that nine in ten of its runs kept to, counting retired gauges. A
-  gauge stands out if its average is over twice the median of five or more. Models counts a check
-  as out of tolerance only by what it found.
+- **A model's rate** is the one that nine in ten of its runs kept to, counting retired gauges and
+  removed units. A unit stands out if its average is over twice the median of five or more. Models
+  counts a check as out of tolerance only by what it found, and each unit as one of its "Gauges".
 - **"Could be out by"** is when the smallest margin that was left is used up, at the fastest of the
-  gauge's last four runs. A gauge with one check goes by its model's rate. It's *at risk* if that
+  present unit's last four runs. One with no run goes by its model's rate. It's *at risk* if that
   date has passed, or comes before it's due.
 - **A shorter interval** is proposed if the latest check found the gauge out, but for the three
   cases above, or if the gauge wouldn't last its present one at its own rate. It's the longest
@@ -196,7 +215,8 @@ with a plain version of the method, over generated lives of a gauge.
 - **A longer interval** goes up one step. One of the last four runs must have lasted nine tenths of
   the present interval, and there must have been a check since that was approved. The gauge has to
   last the new interval and a quarter more, at the faster of its own rate and its model's.
-- **A failure's worst error** is the one farthest from zero, whether it was found or left.
+- **A failure's worst error** is the one farthest from zero, whether it was found or left. A
+  replacement that wasn't read shows none, unless its new unit was left out.
 - **A declined proposal** waits again once a check of the gauge is logged, corrected or struck out.
 - **A gauge has one check a day at most,** dated from 1950 to today.
 - **A form asks** before Escape, a link, Back or a reload throws away what was typed in it. It's
