@@ -94,8 +94,8 @@ doesn't.
 - **A gauge has one check a day.** For a repair on the day of a failure, the first readings go under
   Found and the last under Left. Correcting the check to the later readings would make the failure
   stop counting.
-- **A spreadsheet has no decisions.** A gauge that's imported takes the file's interval as its first,
-  so a new unit isn't proposed to go back from it. A backup keeps all of that.
+- **A spreadsheet has no decisions.** A gauge that's imported takes the file's interval as its
+  first, so a new unit isn't proposed to go back from it. A backup keeps all of that.
 
 ## The rules, and what's proved
 

@@ -117,8 +117,9 @@ test "a change that the browser refused isn't saved later over another tab's" {
 
 fn import_failure(tab: BrowserTab, tag: Str) {
   heading = "tag,system,model,tolerance,months,date,found_1,found_2,found_3,left_1,left_2,left_3"
+  model = small_plant().first_where(it => it.tag == tag)?.model() else "Acme"
   tab.click("Data")
-  choose_file(tab, "csv", "{heading}\n{tag},Cooling,Acme,1,12,2027-02-01,0,0,1.5,0,0,0")
+  choose_file(tab, "csv", "{heading}\n{tag},Cooling,{model},1,12,2027-02-01,0,0,1.5,0,0,0")
   tab.click("Import")
 }
 
