@@ -17,7 +17,7 @@ Serve site/dist at the top of a site that answers unknown paths with its index.h
 A first visit opens on a made-up plant of 216 gauges. **Start your own log** removes them.
 
 - **Schedule** lists the gauges by due date. Open one to see its drift, log a check or a
-  replacement, or correct one.
+  replacement, correct one, or change its tolerance.
 - **Models** compares the gauges of each model, and points out those that drift unusually fast.
 - **Reviews** lists the failures and the proposed changes of interval that wait for an engineer.
   Each gauge has a sheet of evidence that can be printed, where an engineer signs for its failures,
@@ -53,6 +53,28 @@ unit's. Found may be wholly blank, if the old unit wasn't read, but only in a re
 - A new gauge's first model comes from the earliest of that unit's rows that gives one. Its system,
   tolerance and interval come from its first line in the file. While a replacement's own row is
   refused, the models of that gauge's other rows aren't judged.
+
+## Changing a tolerance
+
+**Change tolerance** is in a gauge's menu, even if it's retired. It takes a new tolerance, wider or
+tighter, with a name and a reason. The gauge's screen and its sheet of evidence list every change,
+and a slip is mended by another one. No reading, drift, interval or due date changes.
+
+- The heading, the chart's limits, the projection and the proposals go by the present tolerance at
+  once. So do the flag for repair, and the shorter interval for a gauge that was just found out. A
+  declined proposal waits again.
+- **A check has to meet both the present tolerance and the one that it was logged under.** So a
+  tighter one can make failures of earlier checks, and those go again if it's changed back.
+- **A wider tolerance doesn't clear a check that failed when it was logged.** That failure still
+  waits, counts in Models and bars a longer interval while it's recent, since a gauge that was
+  recently found out of tolerance is never proposed for one.
+- A check is logged under the tolerance in force as it's entered or imported, whatever its date. A
+  correction keeps the tolerance of the entry that it mends.
+- A change signs for no failure, and undoes no signature. An earlier decision doesn't answer for a
+  check that became a failure only afterwards.
+- An export gives the present tolerance on every row. An import never changes a tolerance: it
+  refuses a new row that gives any but the present one, and skips the checks that the log has had.
+  A backup keeps the changes, and is refused if one has no name.
 
 ## Failures
 
