@@ -1,4 +1,4 @@
-// The whole log in one file, with its decisions and its struck entries.
+// The whole log in one file, with its decisions, its changes of tolerance and its struck entries.
 import json { Json }
 import time { Date }
 import ../rules/gauge { Gauge, read_tag }
@@ -9,10 +9,14 @@ Backup is Json { is_saved = true }
 
 pub fn write(gauges: [Gauge]) -> Text { json.encode(Backup { gauges }) }
 
-pub type Refusal = unusable | unsigned(tag: Text) | after_today(tag: Text, day: Date)
+pub type Refusal =
+  | unusable
+  | unsigned(tag: Text)
+  | unnamed_change(tag: Text)
+  | after_today(tag: Text, day: Date)
 
-// Fails unless the text is a log that the page can show, with a name on every decision and no check
-// after today. The names are taken on trust.
+// Fails unless the text is a log that the page can show, with a name on every decision and every
+// change of tolerance, and no check after today. The names are taken on trust.
 pub fn read(text: Str, today: Date) -> List<Gauge> {
   claim if succeeds {
     every gauge in result { is_signed_throughout(gauge) }
@@ -26,6 +30,10 @@ pub fn read(text: Str, today: Date) -> List<Gauge> {
     }
 
     if not is_signed(gauge) { fail Refusal.unsigned(gauge.tag) }
+    if not gauge.tolerance_changes.all(it => it.signature.is_named()) {
+      fail Refusal.unnamed_change(gauge.tag)
+    }
+
     if gauge.last_checked() is some(day) and day > today {
       fail Refusal.after_today(gauge.tag, day)
     }

@@ -1,4 +1,4 @@
-import ../rules/examples { date, gauge_of, signed, today, yearly }
+import ../rules/examples { date, gauge_of, revised, signed, today, yearly }
 import ../rules/failures
 import ../sample
 
@@ -25,6 +25,21 @@ test "a backup is refused if any approval, decline or signature for a failure ha
 
   blanked = text.replace(each("Sam", "Dee", "Eve"), each("", " ", "\u{a0}\u{200b}"))
   expect read(blanked, today) fails :unsigned("PI-2")
+}
+
+test "a backup keeps the changes of tolerance, and is refused if one has no name" {
+  gauge = revised(gauge_of(yearly([0.6])), [3, 2])
+  text = write([gauge])
+  expect read(text, today) == [gauge]
+
+  blanked = text.replace("Eve", each("", " ", "\u{a0}\u{200b}"))
+  expect read(blanked, today) fails :unnamed_change("PI-1")
+}
+
+test "a backup is refused if its changes don't lead to its tolerance" {
+  text = write([revised(gauge_of(yearly([0.6])), [3, 2])])
+  (from, to) = each((`"tolerance":2.00`, `"tolerance":5.00`), (`"to":3.00`, `"to":5.00`))
+  expect read(text.replace(from, to), today) fails :unusable
 }
 
 test "a decision that was saved with no count of struck entries still stands" {

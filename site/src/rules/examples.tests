@@ -1,7 +1,7 @@
 // Short ways to write the data for a test.
 import json
 import time { Date }
-import ./check { Check, Deviation, Reading }
+import ./check { Check, Deviation, Reading, Tolerance }
 import ./gauge { Description, Gauge, Months, Signature }
 import ./history { History }
 
@@ -62,6 +62,17 @@ pub fn gauge_of(
   }
 
   made
+}
+
+pub const revising = Signature { name: "Eve", day: today, reason: "Calculation revised" }
+
+// The gauge after Eve has changed its tolerance to each of these in turn.
+pub fn revised(take gauge: Gauge, tolerances: [Tolerance]) -> Gauge {
+  for tolerance in tolerances {
+    gauge.change_tolerance(tolerance, revising) catch _ { panic("the change was refused") }
+  }
+
+  gauge
 }
 
 // The gauge as it reads if its decisions were saved before they listed their failures.

@@ -198,12 +198,14 @@ pub fn Outlook.waiting_proposal(self) -> Months? {
     has_clean_recent_record(@gauge) and is_on_time(@gauge, @as_of)
   }
 
-  // It's just what is advised, unless that was declined, with nothing logged or struck out since.
+  // It's just what is advised, unless that was declined, with nothing logged or struck out since,
+  // and no change of tolerance.
   spec is_declined = @gauge.decisions.last() is some(latest)
     and latest.verdict == :declined
     and latest.to == @advice.proposed()
     and latest.grounds.checks == @gauge.history.checks.size
     and latest.grounds.struck == @gauge.struck.size
+    and latest.grounds.revision == @gauge.tolerance_changes.size
     and latest.grounds.last_checked == @gauge.last_checked()
     and latest.grounds.failures == @gauge.failure_count()
   claim result == @advice.proposed() or (result is none and is_declined)

@@ -6,6 +6,7 @@ import unicode
 import ./advice
 import ./assurances
 import ./check { Check, Percent, Tolerance }
+import ./drift
 import ./failures
 import ./history { History, Pattern }
 import ./projection
@@ -45,6 +46,7 @@ pub data Grounds {
   model_rate: Percent,
   // How many entries had been struck out. Decisions that were saved without this read as 0.
   struck: Size = 0,
+  revision: Size = 0,
 }
 
 pub type Verdict = approved | declined
@@ -74,6 +76,17 @@ pub DecisionRefusal is Shown {
   fn text(self) -> LogLine { @message }
 }
 
+pub data ToleranceChange { from: Tolerance, to: Tolerance, signature: Signature }
+
+pub table ToleranceRefusal | message: LogLine {
+  unsigned                 | "A change of tolerance needs a name and a reason."
+  unchanged                | "That is already this gauge's tolerance."
+}
+
+pub ToleranceRefusal is Shown {
+  fn text(self) -> LogLine { @message }
+}
+
 pub type Gauge {
   pub readonly tag: Text,
   pub readonly description: Description,
@@ -83,14 +96,20 @@ pub type Gauge {
   pub readonly struck: List<StruckCheck> = [],
   pub readonly decisions: List<Decision> = [],
   pub readonly sign_offs: List<SignOff> = [],
+  pub readonly tolerance_changes: List<ToleranceChange> = [],
   pub readonly is_retired: Bool = false,
   pub readonly is_sample: Bool = false,
 }
   // Nothing but an approval changes the interval, and that includes any method that's added later.
   claim every method except [approve] { @months() == (old self).months() }
   claim every method except [approve] { @last_approval() == (old self).last_approval() }
-  // The tolerance can't be widened to make a failure go away.
-  claim every method { @tolerance == old @tolerance }
+  // Each change of tolerance leads to the next, and the last to the one that's in force.
+  claim every i, change in @tolerance_changes {
+    change.to == (@tolerance_changes.get(i + 1)?.from else @tolerance)
+  }
+  claim every method except [change_tolerance] {
+    @tolerance == old @tolerance and @tolerance_changes == old @tolerance_changes
+  }
   // A gauge can't take another's place, or become a sample and be removed with the rest.
   claim every method { @tag == old @tag and @is_sample == old @is_sample }
   // Each part of the record is changed only by the methods that are named, which claim just how.
@@ -115,6 +134,7 @@ pub fn Gauge.new(
   claim result.history.checks.is_empty()
     and result.decisions.is_empty()
     and result.sign_offs.is_empty()
+    and result.tolerance_changes.is_empty()
 
   Gauge { tag, description, tolerance, first_months: months, history: History(pattern), is_sample }
 }
@@ -132,6 +152,14 @@ pub fn Gauge.months(self) -> Months {
   }
 
   @last_approval()?.to else @first_months
+}
+
+// How many times the tolerance has been changed. An entry in the record keeps the revision that it
+// was made under, since a date can't tell apart several changes in a day.
+pub fn Gauge.revision(self) -> Size { @tolerance_changes.size }
+
+pub fn Gauge.tolerance_at(self, revision: Size) -> Tolerance {
+  @tolerance_changes.get(revision)?.from else @tolerance
 }
 
 // The model of the unit that's in place.
@@ -175,6 +203,29 @@ pub fn Gauge.failure_count(self) -> Size {
 pub fn Gauge.describe(edit self, description: Description) { @description = description }
 
 pub fn Gauge.set_retired(edit self, is_retired: Bool) { @is_retired = is_retired }
+
+pub fn Gauge.change_tolerance(edit self, tolerance: Tolerance, signature: Signature) {
+  spec was = old self
+  claim succeeds
+    == (not signature.name.is_blank()
+      and not signature.reason.is_blank()
+      and tolerance != was.tolerance)
+  claim if fails { identical(self, was) }
+  claim if succeeds {
+    @tolerance == tolerance
+      and @tolerance_changes
+        == was.tolerance_changes
+          + [ToleranceChange { from: was.tolerance, to: tolerance, signature }]
+  }
+
+  claim @due() == was.due() and drift.runs(@history) == drift.runs(was.history)
+
+  if not signature.is_named() or signature.reason.is_blank() { fail ToleranceRefusal.unsigned }
+  if tolerance == @tolerance { fail ToleranceRefusal.unchanged }
+
+  @tolerance_changes.push(ToleranceChange { from: @tolerance, to: tolerance, signature })
+  @tolerance = tolerance
+}
 
 pub fn Gauge.log(edit self, check: Check, today: Date) {
   claim if fails { identical(self, old self) }
@@ -265,6 +316,7 @@ spec fn adds_decision(
     and (latest.from, latest.to) == (was.months(), months)
     and (latest.grounds.checks, latest.grounds.struck) == (was.history.checks.size, was.struck.size)
     and latest.grounds.last_checked == was.history.checks.last()?.day
+    and latest.grounds.revision == was.tolerance_changes.size
     and latest.signed_for == failures.waiting(was)
 }
 
@@ -322,7 +374,7 @@ pub fn Gauge.sign_off(edit self, signature: Signature) {
 }
 
 // A proposal that was declined stays declined until the gauge's own evidence changes, whether by a
-// new check, one that's entered late or a correction.
+// new check, one that's entered late, a correction or a change of tolerance.
 pub fn Gauge.has_declined(self, months: Months) -> Bool {
   latest = @decisions.last() else return false
   has_same_grounds = latest.grounds == @grounds(latest.grounds.model_rate)
@@ -360,5 +412,6 @@ fn Gauge.grounds(self, model_rate: Percent) -> Grounds {
     own_rate: projection.fastest_rate(@history),
     model_rate,
     struck: @struck.size,
+    revision: @revision(),
   }
 }

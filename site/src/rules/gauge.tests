@@ -1,5 +1,7 @@
 import ./drift
-import ./examples { check_on, date, gauge_of, signed, steady_on, today, yearly, zeroed }
+import ./examples {
+  check_on, date, gauge_of, revised, revising, signed, steady_on, today, yearly, zeroed,
+}
 
 test "a gauge is due one interval after its latest check, or at the end of a shorter month" {
   expect gauge_of(yearly([0, 0])).due() == date("2027-06-01")
@@ -99,4 +101,34 @@ test "mending the date of the latest check doesn't earn a second longer interval
 
   gauge.log(zeroed("2027-03-01", 0), today)
   expect advice.advise(gauge, 0, today) == :lengthen(12)
+}
+
+test "each change of tolerance is kept, and moves no reading or due date" {
+  checks = yearly([0.4, 0.4, 0.4, 0.4])
+  gauge = revised(gauge_of(checks), [100, 0.01, 1])
+  expect gauge.tolerance_changes.map(it => "{it.from} {it.to} {it.signature.name}")
+    == ["1.00 100.00 Eve", "100.00 0.01 Eve", "0.01 1.00 Eve"]
+  expect [0, 1, 2, 3].map(revision => gauge.tolerance_at(revision).units) == [100, 10_000, 1, 100]
+  expect gauge.history.checks == checks and gauge.due() == date("2027-06-01")
+}
+
+test "a change of tolerance needs a new value, a name and a reason" {
+  var gauge = gauge_of([])
+  blank = each("", " ", "\u{a0}\u{200b}")
+  expect gauge.change_tolerance(1, revising) fails :unchanged
+  expect gauge.change_tolerance(2, Signature { ..revising, name: blank }) fails :unsigned
+  expect gauge.change_tolerance(2, Signature { ..revising, reason: blank }) fails :unsigned
+  expect gauge == gauge_of([])
+}
+
+test "a declined proposal comes back after a change of tolerance, even one that's undone" {
+  var gauge = gauge_of(yearly([0.4, 0.4, 0.4, 0.4]))
+  gauge.decline(18, signed("Eve"), 0.4)
+  for tolerance in [2, 1] {
+    gauge.change_tolerance(Percent(tolerance), revising)
+    expect advice.advise(gauge, 0.4, today) == :lengthen(18) and not gauge.has_declined(18)
+  }
+
+  gauge.decline(18, signed("Eve"), 0.4)
+  expect gauge.has_declined(18) and gauge.decisions.size == 2
 }

@@ -66,6 +66,7 @@ fn explain(refusal: backup.Refusal) -> Text {
   match refusal {
     :unusable => "That file isn't a backup that this page can use."
     :unsigned(tag) => "Nothing was restored. {tag} has a decision with no engineer's name."
+    :unnamed_change(tag) => "Nothing was restored. {tag} has a change of tolerance with no name."
     :after_today(tag, day) => "Nothing was restored. {tag} has a check dated {words.day(day)}, "
       + "which is after today on this device. If that date is right, check the device's clock."
   }
