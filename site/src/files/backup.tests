@@ -42,6 +42,11 @@ test "a backup is refused if its changes don't lead to its tolerance" {
   expect read(text.replace(from, to), today) fails :unusable
 }
 
+test "a backup is refused if a check was logged under a change that isn't there" {
+  text = write([gauge_of(yearly([0.6]))])
+  expect read(text.replace(`"revision":0`, `"revision":1`), today) fails :unusable
+}
+
 test "a decision that was saved with no count of struck entries still stands" {
   var gauge = gauge_of(yearly([0, 1.1]))
   gauge.decline(9, signed("Eve"), 0)

@@ -199,7 +199,8 @@ pub fn lasts(gauge: Gauge, months: Months) -> Bool {
   error_at(gauge, months) is some(error) and error <= gauge.tolerance
 }
 
-// A failure at the latest check calls for a shorter interval, but only once.
+// A latest check that was found outside the present tolerance calls for a shorter interval, but
+// only once.
 pub fn has_unanswered_failure(gauge: Gauge) -> Bool {
   claim if gauge.history.checks.last() is some(latest) and latest.was_found_out(gauge.tolerance) {
     result or is_shortened_for_latest_failure(gauge)

@@ -1,6 +1,7 @@
 import ./check { Deviation }
 import ./examples {
-  burst_then, check_on, date, gauge_of, once_left_out, replacing, signed, today, yearly, zeroed,
+  burst_then, check_on, date, gauge_of, once_left_out, replacing, revised, signed, today, yearly,
+  zeroed,
 }
 
 test "a steady gauge is proposed for the next longer interval, once it has three runs" {
@@ -185,4 +186,22 @@ test "a shortened interval isn't proposed to go back up for a new unit" {
   var gauge = shortened_to_nine_months()
   gauge.log(replacing(zeroed("2027-03-01", 0), "Bolt"), today)
   expect advise(gauge, 0, today) == :keep
+}
+
+test "an approval doesn't answer a check that only a later tolerance made a failure" {
+  // At 0.50 a year, nine months use 0.38, so the gauge would last them.
+  var gauge = revised(shortened_to_nine_months(), [0.45])
+  expect advise(gauge, 0, today) == :shorten(6)
+
+  gauge = revised(gauge_of(yearly([0, 0.5])), [0.45])
+  gauge.approve(9, signed("Eve"), 0)
+  expect advise(revised(gauge, [0.4]), 0, today) == :keep
+}
+
+test "repair and a shorter interval go by the present tolerance" {
+  left_out = gauge_of([check_on("2026-06-01", [0, 0, 1.5], [0, 0, 1.5])])
+  expect advise(revised(left_out, [1.5]), 0, today) == :keep
+  expect advise(revised(left_out, [2, 1.49]), 0, today) == :repair
+  expect advise(revised(gauge_of(yearly([0, 1.2])), [1.2]), 0, today) == :keep
+  expect advise(revised(gauge_of(yearly([0, 1.2])), [1.19]), 0, today) == :shorten(9)
 }

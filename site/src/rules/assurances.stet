@@ -1,23 +1,32 @@
 // What the advice and the list of failures promise, in terms of a gauge's raw record. These are
 // used only in claims and proofs, and never run.
 import time { Date }
-import ./check { Check, Percent }
-import ./gauge { Gauge, Months }
+import ./check { Check, Percent, Tolerance }
+import ./gauge { Decision, Gauge, Months }
 import ./history { History }
 import ./projection
 
-// The check at this place found or left a point out of tolerance, or didn't read one, and is one of
-// the last three or in the two years before the latest, whichever units those were of. This shares
-// no code or constant with the functions it judges.
+// The check at this place found or left a point outside the present tolerance or the one that it
+// was logged under, or didn't read one, and is one of the last three or in the two years before the
+// latest, whichever units those were of. This shares no code or constant with the functions it
+// judges.
 pub spec fn is_recent_failure(gauge: Gauge, place: Int) -> Bool {
   checks = gauge.history.checks
   check = checks.get(place) else return false
   days_since = checks[checks.size - 1].day.day_number() - check.day.day_number()
+  limit = min(gauge.tolerance.units, tolerance_after(gauge, check.revision).units)
   (place >= checks.size - 3 or days_since <= 731) and any reading in check.readings {
     reading.found is none
-      or (reading.found is some(found) and found.units.abs() > gauge.tolerance.units)
-      or reading.left.units.abs() > gauge.tolerance.units
+      or (reading.found is some(found) and found.units.abs() > limit)
+      or reading.left.units.abs() > limit
   }
+}
+
+// The tolerance that was in force after this many changes.
+spec fn tolerance_after(gauge: Gauge, count: Size) -> Tolerance {
+  changes = gauge.tolerance_changes
+  if count >= changes.size { return gauge.tolerance }
+  if count == 0 { changes[0].from } else { changes[count - 1].to }
 }
 
 pub spec fn has_clean_recent_record(gauge: Gauge) -> Bool {
@@ -25,7 +34,8 @@ pub spec fn has_clean_recent_record(gauge: Gauge) -> Bool {
 }
 
 // Somebody has put their name to a list that has this very entry, which has stood ever since. Of an
-// older decision, which has no list, this says only that it went by checks up to that day or later.
+// older decision, which has no list, this says only that it went by checks up to that day or later,
+// and that the entry was found outside the tolerance of the time.
 pub spec fn was_signed_for(gauge: Gauge, check: Check) -> Bool {
   is_signed_off = any sign_off in gauge.sign_offs {
     not sign_off.signature.name.is_blank()
@@ -37,7 +47,9 @@ pub spec fn was_signed_for(gauge: Gauge, check: Check) -> Bool {
     is_listed = if decision.signed_for is some(listed) {
       listed.has(check)
     } else {
-      decision.grounds.last_checked is some(latest) and check.day <= latest
+      decision.grounds.last_checked is some(latest)
+        and check.day <= latest
+        and check.was_found_out(tolerance_after(gauge, 0))
     }
 
     not decision.signature.name.is_blank()
@@ -85,21 +97,29 @@ pub spec fn would_last_at_latest_pace(gauge: Gauge, months: Months) -> Bool {
   }
 }
 
-// The latest approval shortened the interval, and went by the latest check. If that check has been
-// corrected since, the entry that the engineer saw showed a failure too.
+// The latest approval shortened the interval, and went by the latest check. The entry that the
+// engineer saw showed a failure by the tolerances of the time, even if it has been corrected since.
 pub spec fn is_shortened_for_latest_failure(gauge: Gauge) -> Bool {
   approval = gauge.last_approval() else return false
   last = gauge.history.checks.last() else return false
   approval.to < approval.from
     and approval.grounds.last_checked == last.day
+    and (if has_stood_since(gauge, last, approval.grounds.struck) {
+      showed_failure(gauge, last, approval)
+    })
     and every i in approval.grounds.struck..gauge.struck.size {
       is_first = every earlier in approval.grounds.struck..i {
         gauge.struck[earlier].check.day != last.day
       }
 
       entry = gauge.struck[i].check
-      if entry.day == last.day and is_first { entry.was_found_out(gauge.tolerance) }
+      if entry.day == last.day and is_first { showed_failure(gauge, entry, approval) }
     }
+}
+
+spec fn showed_failure(gauge: Gauge, entry: Check, decision: Decision) -> Bool {
+  entry.was_found_out(tolerance_after(gauge, entry.revision))
+    or entry.was_found_out(tolerance_after(gauge, decision.grounds.revision))
 }
 
 pub proof fn rate_means_lasting(gauge: Gauge, rate: Percent, months: Months) {

@@ -19,6 +19,8 @@ pub data Check {
   note: Text = "",
   // This marks a replacement, at which the old unit was found and one of this model was left.
   new_model: Text? = none,
+  // How many times its gauge's tolerance had been changed when it was logged.
+  revision: Size = 0,
 }
 
 pub fn Check.is_replacement(self) -> Bool { @new_model is not none }

@@ -19,7 +19,7 @@ pub fn recent(gauge: Gauge) -> List<Check> {
   latest = checks.last() else return []
   first_of_last_few = checks[max(checks.size - recent_checks, 0)]
   checks.filter(
-    check => check.has_failed(gauge.tolerance)
+    check => check.has_failed(gauge.limit_for(check))
       and (check.day >= first_of_last_few.day
         or time.days_between(check.day, latest.day) <= recent_days)
   )
@@ -40,6 +40,7 @@ pub fn waiting(gauge: Gauge) -> List<Check> {
 pub proof fn signing_clears(was: Gauge, now: Gauge, signature: Signature) {
   require signature.is_named()
   require now.history == was.history and now.tolerance == was.tolerance
+  require now.tolerance_changes == was.tolerance_changes
   require now.struck == was.struck and now.decisions == was.decisions
   require now.sign_offs
     == was.sign_offs + [SignOff { signature, failures: waiting(was), struck: was.struck.size }]
@@ -74,10 +75,11 @@ fn decision_covers(gauge: Gauge, decision: Decision, failure: Check) -> Bool {
 }
 
 // Whether an older decision's grounds show that a failure on this day was put before its engineer.
-// The sheet of that time didn't call it one if the gauge was only left out of tolerance.
+// The sheet of that time didn't call it one if the gauge was only left out of tolerance, and went
+// by the first tolerance, which couldn't be changed then.
 fn went_by(gauge: Gauge, grounds: Grounds, failure: Check) -> Bool {
   latest = grounds.last_checked else return false
-  if failure.day > latest or not failure.was_found_out(gauge.tolerance) { return false }
+  if failure.day > latest or not failure.was_found_out(gauge.tolerance_at(0)) { return false }
   if failure.day == latest { return true }
 
   // If none of the days up to then has lost its check, and there are no more, they're the same

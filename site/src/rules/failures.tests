@@ -1,8 +1,8 @@
 import json
 import ./advice
 import ./examples {
-  check_on, date, gauge_of, once_left_out, signed, today, unread, with_older_decisions, yearly,
-  zeroed,
+  check_on, date, gauge_of, once_left_out, revised, signed, today, unread, with_older_decisions,
+  yearly, zeroed,
 }
 
 test "a failure that's no longer recent doesn't wait" {
@@ -131,4 +131,50 @@ test "an old unit that wasn't read is a failure, which bars a longer interval wh
   expect waiting(gauge) == [failure] and advice.advise(gauge, 0, today) == :keep
   gauge.correct(failure, Check { ..zeroed("2026-06-01", 0), new_model: "Bolt" }, signed("Bo"))
   expect waiting(gauge) == [] and advice.advise(gauge, 0, today) == :lengthen(2)
+}
+
+test "a tighter tolerance makes failures of earlier checks, until it's changed back" {
+  checks = yearly([0.4, 0.4, 0.4, 0.4])
+  expect waiting(revised(gauge_of(checks), [0.4])) == []
+  expect waiting(revised(gauge_of(checks), [0.4, 0.3])) == checks[1..]
+
+  mended = revised(gauge_of(checks), [0.1, 1])
+  expect waiting(mended) == [] and advice.advise(mended, 0.4, today) == :lengthen(18)
+}
+
+test "a wider tolerance leaves a failure waiting, and barring a longer interval" {
+  checks = each(yearly([0.1, 0.1, 0.1, 1.2]), once_left_out())
+  var gauge = revised(gauge_of(checks), [100])
+  expect waiting(gauge).size == 1 and waiting(gauge) == waiting(gauge_of(checks))
+  expect gauge.failure_count() == gauge_of(checks).failure_count()
+  gauge.sign_off(signed("Eve"))
+  expect waiting(gauge) == [] and advice.advise(gauge, 0.1, today) == :keep
+  expect gauge.approve(18, signed("Eve"), 0.1) fails :not_proposed
+}
+
+test "a check goes by the tolerance that it was logged under, whatever its date" {
+  var gauge = revised(gauge_of([zeroed("2027-03-01", 1.5)]), [2])
+  gauge.log(zeroed("2027-01-01", 1.5), today)
+  gauge.log(zeroed("2027-02-01", 2.5), today)
+  expect waiting(revised(gauge, [3])).map(it => "{it.day}") == ["2027-02-01", "2027-03-01"]
+}
+
+test "after a wider tolerance, correcting a failure's note or date doesn't clear it" {
+  failure = zeroed("2026-06-01", 1.5)
+  var gauge = revised(gauge_of([failure]), [2])
+  corrected = each(Check { ..failure, note: "Bent" }, zeroed("2027-03-01", 1.5))
+  gauge.correct(failure, Check { ..corrected, revision: 1 }, signed("Bo"))
+  expect waiting(gauge) == [corrected]
+  gauge.correct(corrected, zeroed("2026-06-01", 0.15), signed("Bo"))
+  expect waiting(gauge) == []
+}
+
+test "a decision of either age covers the failure that it saw, and none that a change makes" {
+  checks = yearly([0.8, 1.1])
+  var gauge = gauge_of(checks)
+  gauge.decline(9, signed("Eve"), 0)
+  if each(true, false) { gauge = with_older_decisions(gauge) }
+  expect waiting(revised(gauge, [2])) == []
+  expect waiting(revised(gauge, [0.5])) == [checks[0]]
+  expect waiting(revised(declined_long_ago(yearly([1.1, 1.1])), [2, 0.5])) == []
 }

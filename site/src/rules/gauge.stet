@@ -107,6 +107,7 @@ pub type Gauge {
   claim every i, change in @tolerance_changes {
     change.to == (@tolerance_changes.get(i + 1)?.from else @tolerance)
   }
+  claim every check in @history.checks { check.revision <= @tolerance_changes.size }
   claim every method except [change_tolerance] {
     @tolerance == old @tolerance and @tolerance_changes == old @tolerance_changes
   }
@@ -162,6 +163,14 @@ pub fn Gauge.tolerance_at(self, revision: Size) -> Tolerance {
   @tolerance_changes.get(revision)?.from else @tolerance
 }
 
+// A check has to meet both the present tolerance and the one that it was logged under.
+pub fn Gauge.limit_for(self, check: Check) -> Tolerance { @limit_at(check, @revision()) }
+
+// The same, as it stood at an earlier revision.
+pub fn Gauge.limit_at(self, check: Check, revision: Size) -> Tolerance {
+  min(@tolerance_at(check.revision), @tolerance_at(revision))
+}
+
 // The model of the unit that's in place.
 pub fn Gauge.model(self) -> Text {
   @history.last_replacement()?.new_model else @description.model
@@ -197,7 +206,7 @@ pub fn Gauge.is_overdue(self, today: Date) -> Bool {
 }
 
 pub fn Gauge.failure_count(self) -> Size {
-  @history.checks.count(check => check.was_found_out(@tolerance))
+  @history.checks.count(check => check.was_found_out(@limit_for(check)))
 }
 
 pub fn Gauge.describe(edit self, description: Description) { @description = description }
@@ -220,6 +229,17 @@ pub fn Gauge.change_tolerance(edit self, tolerance: Tolerance, signature: Signat
 
   claim @due() == was.due() and drift.runs(@history) == drift.runs(was.history)
 
+  // The tolerance can't be widened to do away with a check that failed when it was logged.
+  claim every check in @history.checks {
+    @tolerance_at(check.revision) == was.tolerance_at(check.revision)
+  }
+
+  claim every failure in failures.waiting(was) {
+    if failure.has_failed(was.tolerance_at(failure.revision)) {
+      failures.waiting(self).has(failure)
+    }
+  }
+
   if not signature.is_named() or signature.reason.is_blank() { fail ToleranceRefusal.unsigned }
   if tolerance == @tolerance { fail ToleranceRefusal.unchanged }
 
@@ -227,13 +247,17 @@ pub fn Gauge.change_tolerance(edit self, tolerance: Tolerance, signature: Signat
   @tolerance = tolerance
 }
 
+// A check is logged under the present tolerance, whatever its date.
 pub fn Gauge.log(edit self, check: Check, today: Date) {
   claim if fails { identical(self, old self) }
   claim if succeeds {
-    is_permutation(@history.checks, old @history.checks + [check])
+    is_permutation(
+      @history.checks,
+      old @history.checks + [Check { ..check, revision: @tolerance_changes.size }],
+    )
   }
 
-  @history.add(check, today)
+  @history.add(Check { ..check, revision: @revision() }, today)
 }
 
 pub fn Gauge.strike(edit self, mistaken: Check, signature: Signature) {
@@ -251,10 +275,14 @@ pub fn Gauge.strike(edit self, mistaken: Check, signature: Signature) {
   @struck.push(StruckCheck { check: mistaken, signature })
 }
 
+// The new entry keeps the old one's tolerance, or mending a note could clear a failure.
 pub fn Gauge.correct(edit self, mistaken: Check, corrected: Check, signature: Signature) {
   claim if fails { identical(self, old self) }
   claim if succeeds {
-    is_permutation(@history.checks + [mistaken], old @history.checks + [corrected])
+    is_permutation(
+      @history.checks + [mistaken],
+      old @history.checks + [Check { ..corrected, revision: mistaken.revision }],
+    )
   }
 
   claim if succeeds {
@@ -263,7 +291,7 @@ pub fn Gauge.correct(edit self, mistaken: Check, corrected: Check, signature: Si
 
   var revised = @history
   revised.remove(mistaken)
-  revised.add(corrected, signature.day)
+  revised.add(Check { ..corrected, revision: mistaken.revision }, signature.day)
   @history = revised
   @struck.push(StruckCheck { check: mistaken, signature })
 }
@@ -389,11 +417,11 @@ pub fn Gauge.has_seen_latest_failure(self, decision: Decision) -> Bool {
   // If that check has been corrected since, the first entry to be struck out is the one it saw.
   for i, struck in @struck {
     if i >= decision.grounds.struck and struck.check.day == latest.day {
-      return struck.check.was_found_out(@tolerance)
+      return struck.check.was_found_out(@limit_at(struck.check, decision.grounds.revision))
     }
   }
 
-  latest.was_found_out(@tolerance)
+  latest.was_found_out(@limit_at(latest, decision.grounds.revision))
 }
 
 // A check that's entered late, or given a new date, doesn't count if it's dated before the

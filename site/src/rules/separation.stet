@@ -55,6 +55,7 @@ pub proof fn same_unit_has_same_projection(
 pub proof fn same_unit_has_same_advice(one: Gauge, other: Gauge, model_rate: Percent, today: Date) {
   require have_same_new_unit(one.history, other.history)
   require (one.tolerance, one.first_months) == (other.tolerance, other.first_months)
+  require one.tolerance_changes == other.tolerance_changes
   require one.is_retired == other.is_retired
   require one.decisions == other.decisions and one.struck == other.struck
   require has_clean_recent_record(one) == has_clean_recent_record(other)
