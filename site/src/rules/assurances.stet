@@ -49,7 +49,7 @@ pub spec fn was_signed_for(gauge: Gauge, check: Check) -> Bool {
     } else {
       decision.grounds.last_checked is some(latest)
         and check.day <= latest
-        and check.was_found_out(tolerance_after(gauge, 0))
+        and showed_failure(gauge, check, decision)
     }
 
     not decision.signature.name.is_blank()

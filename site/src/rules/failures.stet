@@ -75,11 +75,11 @@ fn decision_covers(gauge: Gauge, decision: Decision, failure: Check) -> Bool {
 }
 
 // Whether an older decision's grounds show that a failure on this day was put before its engineer.
-// The sheet of that time didn't call it one if the gauge was only left out of tolerance, and went
-// by the first tolerance, which couldn't be changed then.
+// The sheet of that time didn't call it one if the gauge was only left out of tolerance.
 fn went_by(gauge: Gauge, grounds: Grounds, failure: Check) -> Bool {
   latest = grounds.last_checked else return false
-  if failure.day > latest or not failure.was_found_out(gauge.tolerance_at(0)) { return false }
+  limit = gauge.limit_at(failure, grounds.revision)
+  if failure.day > latest or not failure.was_found_out(limit) { return false }
   if failure.day == latest { return true }
 
   // If none of the days up to then has lost its check, and there are no more, they're the same

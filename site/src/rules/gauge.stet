@@ -108,6 +108,7 @@ pub type Gauge {
     change.to == (@tolerance_changes.get(i + 1)?.from else @tolerance)
   }
   claim every check in @history.checks { check.revision <= @tolerance_changes.size }
+  claim every decision in @decisions { decision.grounds.revision <= @tolerance_changes.size }
   claim every method except [change_tolerance] {
     @tolerance == old @tolerance and @tolerance_changes == old @tolerance_changes
   }

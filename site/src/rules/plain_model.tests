@@ -3,12 +3,11 @@
 import time { Date }
 import ./advice { Advice }
 import ./check { Check, Percent, Reading }
-import ./examples { gauge_of, signed, today, with_older_decisions, yearly }
+import ./examples { gauge_of, revising, signed, today, with_older_decisions, yearly }
 import ./failures
 import ./fleet
 import ./gauge { Gauge, Months, Signature }
 
-const tolerance = 100
 const first_day = Date { year: 1951, month: 1, day: 31 }
 const steps: List<Months> = [1, 2, 3, 4, 6, 9, 12, 18, 24, 36, 48]
 
@@ -20,17 +19,27 @@ table Make | model: Str {
   bolt     | "Bolt"
 }
 
-// Only one test point ever has an error.
-data Visit { day: Date, found: i8?, left: i8, new_unit: Make?, is_signed_for: Bool = false }
+// Only one test point ever has an error. A visit keeps the tolerance that it was logged under.
+data Visit {
+  day: Date,
+  found: i8?,
+  left: i8,
+  new_unit: Make?,
+  tolerance: Int,
+  revision: Size,
+  is_signed_for: Bool = false,
+}
 
 // A run's rate, and which unit had it, counting from 0.
 data Run { days: Int, rate: Int, unit: Int, make: Make }
 
-data Approval { was_shorter: Bool, day: Date, latest_visit: Visit? }
+data Approval { was_shorter: Bool, day: Date, latest_visit: Visit?, tolerance: Int }
 
 data Plain {
   first_months: Months,
   months: Months,
+  tolerance: Int = 100,
+  revision: Size = 0,
   visits: List<Visit> = [],
   approval: Approval? = none,
   declined: Months? = none,
@@ -39,10 +48,16 @@ data Plain {
   idle_days: Int = 30,
 }
 
-fn Visit.was_found_out(self) -> Bool { @found is some(error) and Int(error).abs() > tolerance }
+fn is_over(error: i8?, tolerance: Int) -> Bool {
+  error is some(known) and Int(known).abs() > tolerance
+}
 
-fn Visit.has_failed(self) -> Bool {
-  @found is none or @was_found_out() or Int(@left).abs() > tolerance
+fn Visit.was_found_out(self, present: Int) -> Bool {
+  is_over(@found, present) or is_over(@found, @tolerance)
+}
+
+fn Visit.has_failed(self, present: Int) -> Bool {
+  @found is none or @was_found_out(present) or is_over(@left, present) or is_over(@left, @tolerance)
 }
 
 fn gap(from: Visit, to: Visit) -> Int { time.days_between(from.day, to.day) }
@@ -85,7 +100,7 @@ fn Plain.tally(self, make: Make) -> (Int, Int, Int) {
   for i, visit in @visits {
     if @units(i).last() != make or visit.found is none { continue }
     checks += 1
-    if visit.was_found_out() { failures += 1 }
+    if visit.was_found_out(@tolerance) { failures += 1 }
   }
 
   (@rates(make).size, checks, failures)
@@ -121,7 +136,9 @@ fn Plain.recent_failures(self) -> List<Visit> {
   last = @visits.last() else return []
   var failures = List<Visit>()
   for age, visit in @visits.reversed() {
-    if visit.has_failed() and (age < 3 or gap(visit, last) <= 731) { failures.insert(0, visit) }
+    if visit.has_failed(@tolerance) and (age < 3 or gap(visit, last) <= 731) {
+      failures.insert(0, visit)
+    }
   }
 
   failures
@@ -140,7 +157,7 @@ fn Plain.sign(edit self) {
 
 fn Plain.advice(self) -> Advice {
   last = @visits.last() else return :keep
-  margin = tolerance - Int(last.left).abs()
+  margin = @tolerance - Int(last.left).abs()
   if @is_retired { return :keep }
   if margin < 0 { return :repair }
 
@@ -151,11 +168,13 @@ fn Plain.advice(self) -> Advice {
   recent = runs[..min(runs.size, 4)]
   rate = recent.map(run => run.rate).max() else return :keep
   is_just_approved = @approval is some(approval) and last.day < approval.day
-  is_answered = @approval?.was_shorter == true
-    and @approval?.latest_visit is some(seen)
+  is_answered = @approval is some(change)
+    and change.was_shorter
+    and change.latest_visit is some(seen)
     and seen.day == last.day
-    and seen.was_found_out()
-  if @months > 1 and (rate * @months > margin * 12 or (last.was_found_out() and not is_answered)) {
+    and seen.was_found_out(change.tolerance)
+  if @months > 1
+      and (rate * @months > margin * 12 or (is_over(last.found, @tolerance) and not is_answered)) {
     return :shorten(steps.last_where(step => step < @months and rate * step <= margin * 12) else 1)
   }
 
@@ -194,11 +213,19 @@ table Wait     | days: Int {
   entered_late | -100
 }
 
+table Limit    | hundredths: Int {
+  tight        | 7
+  just_tighter | 99
+  first        | 100
+  just_wider   | 101
+  wide         | 300
+}
+
 data Swap { make: Make, is_read: Bool }
 
-fn visit_of(day: Date, outcome: Outcome, swap: Swap?) -> Visit {
+fn visit_of(day: Date, outcome: Outcome, swap: Swap?, tolerance: Int, revision: Size) -> Visit {
   found: i8? = if swap?.is_read == false { none } else { outcome.found }
-  Visit { day, found, left: outcome.left, new_unit: swap?.make }
+  Visit { day, found, left: outcome.left, new_unit: swap?.make, tolerance, revision }
 }
 
 type Step =
@@ -212,6 +239,7 @@ type Step =
   | approve(Months)
   | decline
   | sign_off
+  | change_tolerance(Limit)
   | retire_or_return
 
 type Steps = List<Step> where it.size <= 24
@@ -227,6 +255,7 @@ fn check_of(visit: Visit) -> Check {
     day: visit.day,
     readings: [exact, off, exact],
     new_model: visit.new_unit.map(make => "{make.model}"),
+    revision: visit.revision,
   }
 }
 
@@ -235,13 +264,13 @@ data Pair { gauge: Gauge, plain: Plain }
 fn Pair.log(edit self, wait: Wait, outcome: Outcome, swap: Swap? = none) {
   latest = @plain.visits.last()?.day else first_day
   day = latest.plus_days(wait.days) else panic("the day is in range")
-  visit = visit_of(day, outcome, swap)
+  visit = visit_of(day, outcome, swap, @plain.tolerance, @plain.revision)
   if day > today or @plain.visits.any(other => other.day == day) {
     expect @gauge.log(check_of(visit), today) fails _
     return
   }
 
-  expect @gauge.log(check_of(visit), today) succeeds
+  expect @gauge.log(Check { ..check_of(visit), revision: 0 }, today) succeeds
   @plain.declined = none
   @plain.idle_days = 30
   @plain.visits.push(visit)
@@ -262,6 +291,7 @@ fn Pair.approve(edit self, months: Months) {
     was_shorter: months < @plain.months,
     day,
     latest_visit: @plain.visits.last(),
+    tolerance: @plain.tolerance,
   }
 
   @plain.declined = none
@@ -282,8 +312,8 @@ fn Pair.apply(edit self, step: Step) {
       @plain.declined = none
       edit visit = @plain.visits[place % @plain.visits.size]
       mistaken = check_of(visit)
-      visit = visit_of(visit.day, outcome, swap)
-      @gauge.correct(mistaken, check_of(visit), signed("Bo"))
+      visit = visit_of(visit.day, outcome, swap, visit.tolerance, visit.revision)
+      @gauge.correct(mistaken, Check { ..check_of(visit), revision: 0 }, signed("Bo"))
     }
     :strike(place) => if not @plain.visits.is_empty() {
       @plain.declined = none
@@ -301,6 +331,12 @@ fn Pair.apply(edit self, step: Step) {
     :sign_off => if not @plain.waiting_failures().is_empty() {
       @plain.sign()
       @gauge.sign_off(signed("Eve"))
+    }
+    :change_tolerance(limit) => if limit.hundredths != @plain.tolerance {
+      @plain.declined = none
+      @plain.tolerance = limit.hundredths
+      @plain.revision += 1
+      @gauge.change_tolerance(Percent.units(limit.hundredths), revising)
     }
     :retire_or_return => {
       @plain.is_retired = not @plain.is_retired
