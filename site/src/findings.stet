@@ -66,7 +66,7 @@ fn starting_error(gauge: Gauge) -> Text {
 fn title(gauge: Gauge, condition: Condition, is_met: Bool) -> Text {
   if condition == :in_tolerance
       and advice.recent_failure(gauge) is some(failure)
-      and not failure.was_found_out(gauge.tolerance) {
+      and not failure.was_found_out(gauge.limit_for(failure)) {
     if not failure.was_read() { return "It was recently replaced without being read" }
     return "It was recently left out of tolerance"
   }
@@ -103,7 +103,8 @@ fn for_lengthening(outlook: Outlook, condition: Condition) -> Finding {
 
 fn failure_detail(gauge: Gauge) -> Text {
   if advice.recent_failure(gauge) is some(failure) {
-    "That was on {words.day(failure.day)}. It takes three good checks, over more than two years, to clear."
+    earlier = if words.earlier_tolerance(gauge, failure) is some(remark) { " {remark}" } else { "" }
+    "That was on {words.day(failure.day)}.{earlier} It takes three good checks, over more than two years, to clear."
   } else {
     "There was none at its last three checks, or in the two years up to the latest."
   }

@@ -1,8 +1,9 @@
 // How the page words its figures and its findings.
 import locale
 import time { Date }
-import ./rules/check { Check, Percent, Tolerance }
+import ./rules/check { Check, Percent, Tolerance, is_outside }
 import ./rules/fleet { Health, Outlook, Timing }
+import ./rules/gauge { Gauge }
 
 pub fn months(count: Int) -> Text { count.with_noun("month", "months") }
 
@@ -20,14 +21,24 @@ pub fn gauges(count: Int) -> Text { count.with_noun("gauge", "gauges") }
 
 pub fn waiting_failures(count: Int) -> Text { "{count.with_noun("failure", "failures")} waiting" }
 
-pub fn failures(checks: [Check], tolerance: Tolerance) -> Text {
+// A signature's failures read as they did at its `revision`, whatever the tolerance is now.
+pub fn failures(checks: [Check], gauge: Gauge, revision: Size) -> Text {
   noun = if checks.size == 1 { "Failure" } else { "Failures" }
-  "{noun} of {checks.map(check => "{day(check.day)} ({failure(check, tolerance)})").join("; ")}"
+  listed =
+    checks.map(check => "{day(check.day)} ({failure(check, gauge.limit_at(check, revision))})")
+  "{noun} of {listed.join("; ")}"
 }
 
 fn failure(check: Check, tolerance: Tolerance) -> Text {
   error = worst_error(check, tolerance) else return not_read
   if check.was_read() { error } else { "{not_read}, and left at {error}" }
+}
+
+// This explains a check that's out by a tighter tolerance than the one in its gauge's heading.
+pub fn earlier_tolerance(gauge: Gauge, check: Check) -> Text? {
+  limit = gauge.limit_for(check)
+  if limit == gauge.tolerance or not is_outside(check.worst_error(), limit) { return none }
+  "It was logged under a tolerance of ±{limit}%."
 }
 
 pub const not_read = "Not read"

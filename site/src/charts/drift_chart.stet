@@ -146,7 +146,7 @@ view Visits(gauge: Gauge, frame: Frame, point: Size) {
       }
       <circle
         class="found"
-        class.out={is_outside(error, gauge.tolerance)}
+        class.out={is_outside(error, gauge.limit_for(check))}
         cx="{found.x}%"
         cy="{found.y}%"
         r="5.5"

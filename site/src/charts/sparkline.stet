@@ -20,7 +20,7 @@ pub view Sparkline(gauge: Gauge) {
     for i, check in gauge.history.checks key i {
       found = check.readings[point].found else continue
       <circle
-        class.out={is_outside(found, gauge.tolerance)}
+        class.out={is_outside(found, gauge.limit_for(check))}
         cx="{frame.x(check.day)}%"
         cy="{frame.y(found)}%"
         r="2"

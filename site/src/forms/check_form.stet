@@ -27,6 +27,7 @@ pub view CheckForm(gauge: Gauge, mistaken: Check? = none, on.close) {
   var problem: Text? = none
 
   live previous = gauge.history.check_before(@day else plant.today, mistaken)
+  live tolerance = if mistaken is some(check) { gauge.limit_for(check) } else { gauge.tolerance }
   live models = plant.survey.models.map(model => model.name)
 
   fn save() {
@@ -36,6 +37,7 @@ pub view CheckForm(gauge: Gauge, mistaken: Check? = none, on.close) {
       technician: unicode.trim(@technician),
       note: unicode.trim(@note),
       new_model: if @entries.is_replacement { unicode.trim(@new_model) } else { none },
+      revision: mistaken?.revision else gauge.revision(),
     }
 
     if mistaken is some(original) {
@@ -68,7 +70,12 @@ pub view CheckForm(gauge: Gauge, mistaken: Check? = none, on.close) {
     if @entries.is_replacement {
       <Suggesting label="New unit's model" known={@models} text={edit @new_model}/>
     }
-    <ReadingsGrid gauge={gauge} previous={@previous} entries={edit @entries}/>
+    <ReadingsGrid
+      gauge={gauge}
+      tolerance={@tolerance}
+      previous={@previous}
+      entries={edit @entries}
+    />
     <label>"Note" <input value={edit @note}/></label>
     if mistaken is not none {
       <SignatureFields name={edit @name} reason={edit @reason}/>

@@ -1,5 +1,5 @@
 // The fields for a check's readings, which show each point's drift as it's typed.
-import ../rules/check { Check, Deviation, Reading, is_outside }
+import ../rules/check { Check, Deviation, Reading, Tolerance, is_outside }
 import ../rules/drift
 import ../rules/gauge { Gauge }
 import ../words
@@ -50,16 +50,14 @@ pub fn Entries.what_is_needed(self) -> LogLine {
   "Enter the new unit's error at every test point, and the old unit's at every one or at none."
 }
 
-pub view ReadingsGrid(gauge: Gauge, previous: Check?, edit entries: Entries) {
+pub view ReadingsGrid(gauge: Gauge, tolerance: Tolerance, previous: Check?, edit entries: Entries) {
   live points = gauge.history.pattern.points()
   live left = List.filled_by(@points.size, point => @entries.left_at(point))
 
-  fn is_out(error: Deviation?) -> Bool {
-    error is some(known) and is_outside(known, gauge.tolerance)
-  }
+  fn is_out(error: Deviation?) -> Bool { error is some(known) and is_outside(known, tolerance) }
 
   <fieldset>
-    <legend>"Error in % of span, with a tolerance of ±{gauge.tolerance}"</legend>
+    <legend>"Error in % of span, with a tolerance of ±{tolerance}"</legend>
     // The grid fills by columns, so Tab goes through the readings in the order that they're taken.
     <div class="grid" style.grid-template-rows="repeat({@points.size + 1}, auto)">
       <small>"Point"</small>

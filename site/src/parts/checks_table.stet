@@ -8,7 +8,7 @@ import ../rules/gauge { Gauge }
 import ../words
 import ./badges { FailureBadges }
 
-data Row { day: Date, check: Check, run: Run?, replacement: Text? }
+data Row { day: Date, check: Check, run: Run?, replacement: Text?, earlier_tolerance: Text? }
 Row is fields.Fields
 
 fn rows_of(gauge: Gauge) -> List<Row> {
@@ -33,6 +33,7 @@ fn row_at(gauge: Gauge, place: Size) -> Row {
     replacement: check.new_model.map(
       model => words.replacement(gauge.model_before(check.day), model)
     ),
+    earlier_tolerance: words.earlier_tolerance(gauge, check),
   }
 }
 
@@ -70,7 +71,7 @@ pub view ChecksTable(gauge: Gauge, actions: view(Check)) {
       if field == "actions" {
         actions(row.check)
       } else {
-        <Cell row={row} field={field} tolerance={gauge.tolerance}/>
+        <Cell row={row} field={field} tolerance={gauge.limit_for(row.check)}/>
       }
     }
   </data_table.Table>
@@ -97,7 +98,7 @@ view Cell(row: Row, field: Str, tolerance: Tolerance) {
         if row.check.was_read() { "First check" } else { "—" }
       </span>
     }
-    "result" => <Result check={row.check} replacement={row.replacement} tolerance={tolerance}/>
+    "result" => <Result row={row} tolerance={tolerance}/>
     else => {
       point = field.to_int() else return
       reading = row.check.readings[point]
@@ -118,13 +119,16 @@ view Error(error: Percent?, tolerance: Tolerance) {
   </span>
 }
 
-view Result(check: Check, replacement: Text?, tolerance: Tolerance) {
+view Result(row: Row, tolerance: Tolerance) {
+  check = row.check
+
   <div class="two-lines result">
     <FailureBadges check={check} tolerance={tolerance}/>
     if not check.has_failed(tolerance) {
       <span class="status success">"In tolerance"</span>
     }
-    if replacement is some(models) {
+    if row.earlier_tolerance is some(remark) { <small>{remark}</small> }
+    if row.replacement is some(models) {
       <span class="badge primary">"Replacement"</span>
       <small>{models}</small>
     }

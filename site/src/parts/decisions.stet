@@ -14,7 +14,9 @@ pub view Decisions(gauge: Gauge) {
             <small>"{signature.name}, {words.day(signature.day)}: {signature.reason}"</small>
             <small>{grounds(decision)}</small>
             if decision.signed_for is some(failures) and not failures.is_empty() {
-              <small>"Also signed for: {words.failures(failures, gauge.tolerance)}"</small>
+              <small>
+                "Also signed for: {words.failures(failures, gauge, decision.grounds.revision)}"
+              </small>
             }
           </div>
           <VerdictBadge verdict={decision.verdict}/>
@@ -33,7 +35,7 @@ pub view SignOffs(gauge: Gauge) {
         signature = sign_off.signature
         <li>
           <div>
-            <strong>{words.failures(sign_off.failures, gauge.tolerance)}</strong>
+            <strong>{words.failures(sign_off.failures, gauge, sign_off.revision)}</strong>
             <small>"{signature.name}, {words.day(signature.day)}: {signature.reason}"</small>
           </div>
           <SignedBadge/>

@@ -27,7 +27,7 @@ fn rows_of(outlook: Outlook) -> List<Failure> {
   outlook.waiting_failures.map(check => Failure {
     tag: gauge.tag,
     service: gauge.description.service,
-    tolerance: gauge.tolerance,
+    tolerance: gauge.limit_for(check),
     check,
   })
 }

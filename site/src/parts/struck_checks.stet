@@ -23,7 +23,7 @@ pub view StruckChecks(gauge: Gauge) {
             <del>"{words.day(check.day)}: {found}; left {left}{replaced}"</del>
             <small>"{signature.name}, {words.day(signature.day)}: {signature.reason}"</small>
           </div>
-          if check.has_failed(gauge.tolerance) {
+          if check.has_failed(gauge.limit_for(check)) {
             <span class="badge warning">"Showed a failure"</span>
           }
         </li>

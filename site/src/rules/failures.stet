@@ -43,7 +43,14 @@ pub proof fn signing_clears(was: Gauge, now: Gauge, signature: Signature) {
   require now.tolerance_changes == was.tolerance_changes
   require now.struck == was.struck and now.decisions == was.decisions
   require now.sign_offs
-    == was.sign_offs + [SignOff { signature, failures: waiting(was), struck: was.struck.size }]
+    == was.sign_offs + [
+      SignOff {
+        signature,
+        failures: waiting(was),
+        struck: was.struck.size,
+        revision: was.revision(),
+      },
+    ]
   claim waiting(now).is_empty()
 
   prove every failure in waiting(was) {

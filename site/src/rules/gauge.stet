@@ -62,7 +62,7 @@ pub data Decision {
 }
 
 // An engineer's signature for some failures. `struck` is how many entries had been struck out then.
-pub data SignOff { signature: Signature, failures: List<Check>, struck: Size }
+pub data SignOff { signature: Signature, failures: List<Check>, struck: Size, revision: Size = 0 }
 
 pub table DecisionRefusal | message: LogLine {
   unsigned                | "A decision needs the name of the engineer who made it."
@@ -379,7 +379,9 @@ pub fn Gauge.sign_off(edit self, signature: Signature) {
   claim succeeds == (not signature.name.is_blank() and not waiting.is_empty())
   claim if fails { identical(self, old self) }
   claim if succeeds {
-    @sign_offs == old @sign_offs + [SignOff { signature, failures: waiting, struck: @struck.size }]
+    @sign_offs
+      == old @sign_offs
+        + [SignOff { signature, failures: waiting, struck: @struck.size, revision: @revision() }]
   }
 
   claim if succeeds { failures.waiting(self).is_empty() }
@@ -398,7 +400,13 @@ pub fn Gauge.sign_off(edit self, signature: Signature) {
   if not signature.is_named() { fail DecisionRefusal.unsigned }
   if shown.is_empty() { fail DecisionRefusal.nothing_waiting }
 
-  @sign_offs.push(SignOff { signature, failures: shown, struck: @struck.size })
+  @sign_offs.push(SignOff {
+    signature,
+    failures: shown,
+    struck: @struck.size,
+    revision: @revision(),
+  })
+
   proof failures.signing_clears(old self, self, signature)
 }
 

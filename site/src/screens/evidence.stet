@@ -46,8 +46,8 @@ view Sheet(outlook: Outlook) {
   <div class="case">
     <Case outlook={outlook}/>
     // A reason that was typed for one proposal or failure mustn't be signed for another.
-    subject =
-      "{findings.headline(outlook)} {words.failures(outlook.waiting_failures, @gauge.tolerance)}"
+    waiting = words.failures(outlook.waiting_failures, @gauge, @gauge.revision())
+    subject = "{findings.headline(outlook)} {waiting}"
     <DecisionForm outlook={outlook} key="{subject} {@gauge.decisions.size}"/>
   </div>
 
@@ -72,12 +72,16 @@ view WaitingFailures(outlook: Outlook) {
     </hgroup>
     <ul class="list">
       for failure in outlook.waiting_failures key failure.day {
+        limit = outlook.gauge.limit_for(failure)
         <li>
           <div>
             <strong>{words.day(failure.day)}</strong>
-            <small>{failure_detail(failure, outlook.gauge.tolerance)}</small>
+            <small>{failure_detail(failure, limit)}</small>
+            if words.earlier_tolerance(outlook.gauge, failure) is some(remark) {
+              <small>{remark}</small>
+            }
           </div>
-          <FailureBadges check={failure} tolerance={outlook.gauge.tolerance}/>
+          <FailureBadges check={failure} tolerance={limit}/>
         </li>
       }
     </ul>
@@ -124,7 +128,7 @@ view Case(outlook: Outlook) {
         </li>
       }
     </ul>
-    if @gauge.struck.any(struck => struck.check.has_failed(@gauge.tolerance)) {
+    if @gauge.struck.any(struck => struck.check.has_failed(@gauge.limit_for(struck.check))) {
       <p class="alert warning">
         "An entry that showed a failure was corrected or struck out. It's listed below."
       </p>

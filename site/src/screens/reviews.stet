@@ -10,7 +10,6 @@ import ../parts/decisions { SignedBadge, VerdictBadge }
 import ../parts/failures_table { FailuresTable, failures_of }
 import ../plant
 import ../rules/assurances { has_clean_recent_record, is_on_time }
-import ../rules/check { Check, Tolerance }
 import ../rules/fleet { Outlook }
 import ../rules/gauge { Signature }
 import ../words
@@ -41,8 +40,7 @@ data Decided {
   service: Text,
   act: Act,
   change: Text?,
-  failures: List<Check>,
-  tolerance: Tolerance,
+  failures: Text?,
   signature: Signature,
 }
 
@@ -81,14 +79,18 @@ fn decisions_of(outlook: Outlook) -> List<Decided> {
   (tag, service) = (gauge.tag, gauge.description.service)
   var rows = List<Decided>()
   for decision in gauge.decisions {
+    signed_for = decision.signed_for else []
     rows.push(Decided {
       id: "{rows.size} {tag}",
       tag,
       service,
       act: if decision.verdict == :approved { :approved } else { :declined },
       change: words.change(decision.from, decision.to),
-      failures: decision.signed_for else [],
-      tolerance: gauge.tolerance,
+      failures: if signed_for.is_empty() {
+        none
+      } else {
+        words.failures(signed_for, gauge, decision.grounds.revision)
+      },
       signature: decision.signature,
     })
   }
@@ -100,8 +102,7 @@ fn decisions_of(outlook: Outlook) -> List<Decided> {
       service,
       act: :signed,
       change: none,
-      failures: sign_off.failures,
-      tolerance: gauge.tolerance,
+      failures: words.failures(sign_off.failures, gauge, sign_off.revision),
       signature: sign_off.signature,
     })
   }
@@ -213,9 +214,7 @@ view Register() {
         }
         "subject" => <div class="two-lines">
           if row.change is some(change) { <span>{change}</span> }
-          if not row.failures.is_empty() {
-            <span>{words.failures(row.failures, row.tolerance)}</span>
-          }
+          if row.failures is some(failures) { <span>{failures}</span> }
         </div>
         else => "{@table.cell_text(row, field)}"
       }
