@@ -26,7 +26,8 @@ claim never uses archive.save_approved except [plant.approve]
 claim never uses Gauge.approve except [plant.approve, sample.plant]
 claim never uses plant.approve except [decision_form.ask_to_approve]
 
-// Nor is a failure signed for on the side.
+// Nor is a failure signed for, or a tolerance changed, on the side.
+claim never uses Gauge.change_tolerance except [plant.change_tolerance]
 claim never uses Gauge.sign_off except [plant.sign_off]
 claim never uses Gauge.decline except [plant.decline, sample.plant]
 

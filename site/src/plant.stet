@@ -5,7 +5,7 @@ import time { Date }
 import ./archive
 import ./files/spreadsheet { Import }
 import ./rules/assurances { is_on_time }
-import ./rules/check { Check, Percent }
+import ./rules/check { Check, Percent, Tolerance }
 import ./rules/fleet { Outlook }
 import ./rules/gauge { Description, Gauge, Months, Signature }
 import ./rules/keeping { has_no_signatures, is_signed_throughout }
@@ -110,6 +110,21 @@ pub fn describe(tag: Str, replaced: Description, description: Description) {
 pub fn set_retired(tag: Str, is_retired: Bool) {
   var gauge = copy @gauges.get(tag) else fail Conflict.deleted
   gauge.set_retired(is_retired)
+  archive.save(tag, gauge)
+}
+
+pub fn change_tolerance(tag: Str, tolerance: Tolerance, signature: Signature) {
+  // What's saved has the new tolerance, and the same readings, interval and due date.
+  spec saved = old @gauges
+  claim before archive.save(saved_tag, changed) {
+    saved.get(saved_tag) is some(was)
+      and changed.tolerance == tolerance
+      and changed.history == was.history
+      and (changed.months(), changed.due()) == (was.months(), was.due())
+  }
+
+  var gauge = copy @gauges.get(tag) else fail Conflict.deleted
+  gauge.change_tolerance(tolerance, signature)
   archive.save(tag, gauge)
 }
 

@@ -108,7 +108,7 @@ pub view StrikeForm(gauge: Gauge, mistaken: Check, on.close) {
   </FormDialog>
 }
 
-view SignatureFields(edit name: Text, edit reason: Text) {
+pub view SignatureFields(edit name: Text, edit reason: Text) {
   <div class="pair">
     <label>"Your name" <input value={edit @name}/></label>
     <label>"Reason" <input value={edit @reason}/></label>

@@ -50,7 +50,8 @@ pub view NewGaugeForm(on.close) {
       </select>
     </label>
     <p class="muted">
-      "The tolerance and the test points can't be changed later, and the interval only by an approval."
+      "The test points can't be changed later. The tolerance can, with a name and a reason, and the "
+      "interval only by an approval."
     </p>
   </FormDialog>
 }

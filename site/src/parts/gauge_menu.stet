@@ -4,12 +4,14 @@ import router
 import widgets/dialog
 import widgets/menus { Menu, MenuItem }
 import ../forms/gauge_form { DescriptionForm }
+import ../forms/tolerance_form { ToleranceForm }
 import ../plant
 import ../rules/gauge { Gauge }
 import ./saving
 
 pub view GaugeMenu(gauge: Gauge) {
   var is_describing = false
+  var is_changing_tolerance = false
 
   fn retire_or_return() {
     if not gauge.is_retired { return ask_to_retire(gauge.tag) }
@@ -19,6 +21,7 @@ pub view GaugeMenu(gauge: Gauge) {
   <Menu class="icon" aria-label="More">
     view label() { <Icon name={icons.ellipsis}/> }
     <MenuItem on.click={@is_describing = true}>"Edit description"</MenuItem>
+    <MenuItem on.click={@is_changing_tolerance = true}>"Change tolerance"</MenuItem>
     <MenuItem on.click={retire_or_return()}>
       if gauge.is_retired { "Return to service" } else { "Retire" }
     </MenuItem>
@@ -26,6 +29,9 @@ pub view GaugeMenu(gauge: Gauge) {
   </Menu>
   if @is_describing {
     <DescriptionForm gauge={gauge} on.close={@is_describing = false}/>
+  }
+  if @is_changing_tolerance {
+    <ToleranceForm gauge={gauge} on.close={@is_changing_tolerance = false}/>
   }
 }
 

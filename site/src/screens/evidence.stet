@@ -10,6 +10,7 @@ import ../parts/badges { FailureBadges }
 import ../parts/checks_table { ChecksTable }
 import ../parts/decisions { Decisions, SignOffs }
 import ../parts/struck_checks { StruckChecks }
+import ../parts/tolerance_changes { ToleranceChanges }
 import ../plant
 import ../rules/check { Check, Tolerance }
 import ../rules/fleet { Outlook }
@@ -59,6 +60,7 @@ view Sheet(outlook: Outlook) {
     <ChecksTable gauge={@gauge}/>
   </section>
   <StruckChecks gauge={@gauge}/>
+  <ToleranceChanges gauge={@gauge}/>
   <Decisions gauge={@gauge}/>
   <SignOffs gauge={@gauge}/>
 }

@@ -12,6 +12,7 @@ import ../parts/decisions { Decisions, SignOffs }
 import ../parts/facts { Facts }
 import ../parts/gauge_menu { GaugeMenu }
 import ../parts/struck_checks { StruckChecks }
+import ../parts/tolerance_changes { ToleranceChanges }
 import ../plant
 import ../rules/check { Check }
 import ../rules/fleet { Outlook }
@@ -58,6 +59,7 @@ view Record(outlook: Outlook) {
   <DriftChart outlook={outlook}/>
   <Checks gauge={@gauge}/>
   <StruckChecks gauge={@gauge}/>
+  <ToleranceChanges gauge={@gauge}/>
   <Decisions gauge={@gauge}/>
   <SignOffs gauge={@gauge}/>
   <AmongPeers model={outlook.model} tag={@gauge.tag}/>

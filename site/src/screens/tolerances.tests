@@ -1,12 +1,179 @@
 // A change of tolerance is followed through the screens.
 import test_tabs { BrowserTab, css, open_tab, role }
-import ../rules/check { Tolerance }
+import ../rules/check { Deviation, Tolerance }
 import ../rules/examples {
   check_on, gauge_of, revised, revising, signed, today, unread, yearly, zeroed,
 }
-import ./setup { open_with, rows, sign_as, waiting_failures }
+import ../rules/gauge { Gauge }
+import ./setup { choose_file, open_with, rows, sign_as, type_errors, waiting_failures }
 
 with test_tabs
+
+fn four_years_at(found: Deviation) -> Gauge { gauge_of(yearly([found, found, found, found])) }
+
+fn open_form(tab: BrowserTab) {
+  for button in ["More", "Change tolerance"] { tab.click(button) }
+}
+
+fn fill_in(
+  tab: BrowserTab,
+  tolerance: Str,
+  name: Str = "Eve",
+  reason: Str = "Calculation revised",
+) {
+  tab.type("New tolerance, ± % of span", tolerance)
+  tab.type("Your name", name)
+  tab.type("Reason", reason)
+}
+
+fn change_to(tab: BrowserTab, tolerance: Str) {
+  tab.visit("/gauges/PI-1")
+  open_form(tab)
+  fill_in(tab, tolerance)
+  tab.click("Record change")
+}
+
+// The due date, the interval, the day that it could be out by and the average drift.
+fn facts(tab: BrowserTab) -> List<Text> { tab.texts(css(".stats dt + dd")) }
+
+fn changes(tab: BrowserTab) -> List<Text> { tab.texts(css(".tolerance-changes strong")) }
+
+fn expect_eves_change(tab: BrowserTab) {
+  expect facts(tab) == ["Jun 1, 2027", "12 months", "Sep 29, 2029", "0.60%/yr"]
+  for _ in ["screen", "sheet"] {
+    expect tab.has_text(css("hgroup:has(h1)"), "Tolerance ±2.00% of span")
+    expect tab.is_visible("Lengthen the interval from 12 to 18 months")
+    expect tab.texts(css(".tolerance-changes :is(strong, small)"))
+      == ["±1.00 → ±2.00% of span", "Eve, Mar 1, 2027: Calculation revised"]
+
+    // The limit is now at 2.00 of the chart's 2.50, so an error of 0.60 is 38% of the way down.
+    expect tab.count(css("line.limit[y1='10%']")) == 1
+      and tab.count(css("circle.found[cy='38%']")) == 4
+    tab.visit("/reviews/PI-1")
+  }
+
+  tab.visit("/gauges/PI-1")
+}
+
+test "a wider tolerance moves the projection and the proposal, after a reload or a restore too" {
+  set_time_limit(120s)
+  tab = open_with([four_years_at(0.6)], address: "/gauges/PI-1")
+  expect facts(tab) == ["Jun 1, 2027", "12 months", "Jan 30, 2028", "0.60%/yr"]
+  expect tab.is_visible("Keep the interval at 12 months") and changes(tab) == []
+  change_to(tab, "2.00")
+  expect_eves_change(tab)
+  tab.reload()
+  expect_eves_change(tab)
+
+  for button in ["Data", "Download a backup"] { tab.click(button) }
+  there = open_with([], address: "/data", browser: "other")
+  there.click("Restore a backup")
+  choose_file(there, "json", tab.downloads()[0].text())
+  there.click("Replace")
+  there.visit("/gauges/PI-1")
+  expect_eves_change(there)
+}
+
+test "a check that's logged after a change goes by the new tolerance" {
+  set_time_limit(120s)
+  tab = open_with([revised(four_years_at(0.6), [2])], address: "/gauges/PI-1")
+  tab.click("Log a check")
+  type_errors(tab, "Found", ["0", "0", "1.5"])
+  type_errors(tab, "Left", ["0", "0", "0"])
+  expect tab.count(css("dialog :is(.out, .alert)")) == 0
+  tab.click("Save check")
+  expect tab.texts(css(".result"))[0] == "In tolerance" and facts(tab)[0] == "Mar 1, 2028"
+  expect waiting_failures(tab) == []
+}
+
+test "a tighter tolerance makes failures of the checks that are outside it, and not at it" {
+  set_time_limit(120s)
+  tab = open_with([four_years_at(0.4)], address: "/gauges/PI-1")
+  expect tab.is_visible("Lengthen the interval from 12 to 18 months")
+  change_to(tab, "0.40")
+  expect facts(tab)[2] == "Jun 1, 2027"
+  expect waiting_failures(tab) == [] and tab.is_visible("No proposal is waiting.")
+
+  change_to(tab, "0.30")
+  expect facts(tab)[0] == "Jun 1, 2027"
+    and tab.is_visible("Shorten the interval from 12 to 9 months")
+  expect changes(tab) == ["±0.40 → ±0.30% of span", "±1.00 → ±0.40% of span"]
+  expect waiting_failures(tab)
+    == [2024, 2025, 2026].map(year => "PI-1 Pump discharge Jun 1, {year} +0.40% Found out")
+  tab.click("Models")
+  expect rows(tab) == ["Acme 1 0.40%/yr 0.40%/yr 4 of 4 checks"]
+}
+
+test "a gauge that was left outside a tighter tolerance fails, and needs repair unless it's retired" {
+  set_time_limit(120s)
+  var gauge = gauge_of([check_on("2026-06-01", [0, 0, 0.8], [0, 0, 0.8])])
+  gauge.set_retired(each(false, true))
+  tab = open_with([gauge])
+  change_to(tab, "0.50")
+  expect tab.is_visible("Repair or replace this gauge") == not gauge.is_retired
+  expect waiting_failures(tab) == ["PI-1 Pump discharge Jun 1, 2026 +0.80% Found out Left out"]
+}
+
+test "a declined proposal waits again after a change, and the decline stays on the record" {
+  set_time_limit(120s)
+  tab = open_with([four_years_at(0.4)], address: "/reviews/PI-1")
+  sign_as(tab, "Eve")
+  for button in ["Decline the proposal", "Reviews"] { tab.click(button) }
+  expect tab.is_visible("No proposal is waiting.")
+  change_to(tab, "2.00")
+  expect tab.texts(css(".decisions :is(strong, .badge)")) == ["12 → 18 months", "Declined"]
+  tab.click("Reviews")
+  expect tab.texts(css(".proposals tbody tr"))
+    == ["PI-1 Pump discharge Acme Longer 12 → 18 months Jun 1, 2027 Dec 1, 2027"]
+}
+
+test "the form refuses a tolerance that's out of range or unchanged, and a blank name or reason" {
+  set_time_limit(120s)
+  tab = open_with([four_years_at(0.6)], address: "/gauges/PI-1")
+  open_form(tab)
+  for typed in ["0", "100.01", "0.125"] {
+    fill_in(tab, typed)
+    tab.click("Record change")
+    expect tab.count(css("dialog input:invalid")) == 1
+  }
+
+  for (typed, name, reason, problem) in [
+    ("", "Eve", "Revised", "Give the new tolerance."),
+    ("2.00", " ", "Revised", "Give your name and your reason"),
+    ("1.00", "Eve", "Revised", "That is already this gauge's tolerance."),
+    ("2.00", "Eve", " ", "Give your name and your reason"),
+  ] {
+    fill_in(tab, typed, name: name, reason: reason)
+    tab.click("Record change")
+    expect tab.has_text(role(:alert), problem)
+  }
+
+  tab.click("Cancel")
+  expect changes(tab) == [] and tab.is_visible("Cooling · Acme · Tolerance ±1.00% of span")
+}
+
+test "changes from two tabs are both kept, and stop an approval that's half made in a third" {
+  set_time_limit(120s)
+  engineer = open_with([four_years_at(0.4)], address: "/reviews/PI-1")
+  sign_as(engineer, "Eve")
+  engineer.click("Approve")
+
+  (first, second) = (open_tab("/gauges/PI-1"), open_tab("/gauges/PI-1"))
+  for (tab, typed) in [(first, "2"), (second, "3")] {
+    open_form(tab)
+    fill_in(tab, typed)
+  }
+
+  first.click("Record change")
+  expect second.has_text(css("dialog"), "It's now ±2.00% of span.")
+  second.click("Record change")
+  engineer.click("Record approval")
+  expect engineer.has_text(css(".toast"), "The evidence has changed")
+
+  first.reload()
+  expect changes(first) == ["±2.00 → ±3.00% of span", "±1.00 → ±2.00% of span"]
+  expect facts(first)[..2] == ["Jun 1, 2027", "12 months"]
+}
 
 test "a failure still shows on every screen under a wider tolerance, with the one that it broke" {
   set_time_limit(120s)
