@@ -1,7 +1,7 @@
 import json
 import ../rules/examples {
-  burst_then, check_on, gauge_of, left_out_then_unread, replacing, signed, today, unread, yearly,
-  zeroed,
+  burst_then, check_on, gauge_of, left_out_then_unread, replacing, revised, signed, today, unread,
+  yearly, zeroed,
 }
 import ../sample
 
@@ -220,4 +220,24 @@ test "any gauge's export imports as that gauge, in any order" (visits: [(Kind, u
   lines = text.lines()
   shuffled = List.filled_by(6, i => i).sorted_by(i => visits[i].1).map(i => lines[i + 1])
   expect read("{lines[0]}\n{shuffled.join("\n")}", Map(), today).changed == log_of(gauge)
+}
+
+test "an export gives the present tolerance, and adds nothing whether it's from before or after" {
+  original = gauge_of(yearly([0.6, 0.6, 0.6, 0.6]))
+  gauge = revised(original, [2])
+  expect write([gauge]).lines()[1..].map(line => "{line.split(',').list()[4]}")
+    == ["2.00", "2.00", "2.00", "2.00"]
+  expect read(write([each(original, gauge)]), log_of(gauge), today) == Import { repeats: 4 }
+}
+
+test "a new row gives the present tolerance or none, and goes by it whatever its date" {
+  gauge = revised(gauge_of(yearly([0.6, 0.6, 0.6, 0.6])), [2])
+  readings = "2027-01-01,0,0,1.5,0,0,0"
+  expect read("{heading}PI-1,,,1.00,,{readings}", log_of(gauge), today)
+    == Import { problems: ["Line 2: PI-1 already has a tolerance of 2.00."] }
+
+  added =
+    read("{heading}PI-1,,,{each("2.00", "")},,{readings}", log_of(gauge), today).changed.values()[0]
+  expect (added.history.checks.size, added.failure_count()) == (5, 0)
+  expect added.tolerance == 2 and added.tolerance_changes == gauge.tolerance_changes
 }

@@ -24,7 +24,9 @@ view DataScreen() at "/data" in Layout {
   <Spreadsheets/>
   <section>
     <h2>"Backup"</h2>
-    <p>"A backup has everything, including the decisions and the entries that were struck out."</p>
+    <p>
+      "A backup has everything, including the decisions, the changes of tolerance and the entries that were struck out."
+    </p>
     <div class="row">
       <button on.click={download(backup.write(plant.gauges.values()), "json")}>
         <Icon name={icons.download}/>"Download a backup"
@@ -50,7 +52,7 @@ action restore(file: File) {
 
   text = await Files.read_text(file) else ""
   gauges = backup.read(text, plant.today) catch refusal { return saving.report(explain(refusal)) }
-  detail = "This log has {words.gauges(plant.gauges.size)}, and the backup has {gauges.size}. Any check or approval that isn't in the backup will be lost."
+  detail = "This log has {words.gauges(plant.gauges.size)}, and the backup has {gauges.size}. Any check, approval or change of tolerance that isn't in the backup will be lost."
   if await dialog.confirm(
     "Replace the whole log?",
     detail: detail,
@@ -103,7 +105,7 @@ view Spreadsheets() {
       ", and its "
       <code>"model"</code>
       " is the old unit's. "
-      "An import never changes the interval of a gauge that's already here. "
+      "An import never changes the interval or the tolerance of a gauge that's already here. "
       "An export leaves out the sample, and its header row is a template."
     </p>
     <DropZone class="empty" on.files={if value.first() is some(file) { open(file) }}>

@@ -231,3 +231,14 @@ test "a signature reads as it did, whatever the tolerance becomes" {
   for button in ["Reviews", "Decided"] { tab.click(button) }
   expect rows(tab)[0].contains(text)
 }
+
+test "a backup with an unnamed change is refused, and the log is as it was" {
+  set_time_limit(120s)
+  tab = open_with([revised(four_years_at(0.6), [2])], address: "/data")
+  for button in ["Download a backup", "Restore a backup"] { tab.click(button) }
+  choose_file(tab, "json", tab.downloads()[0].text().replace("Eve", ""))
+  expect tab.count(css("dialog")) == 0
+  expect tab.has_text(css(".toast"), "PI-1 has a change of tolerance with no name.")
+  tab.visit("/gauges/PI-1")
+  expect_eves_change(tab)
+}
