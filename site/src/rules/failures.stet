@@ -62,6 +62,25 @@ pub proof fn signing_clears(was: Gauge, now: Gauge, signature: Signature) {
   }
 }
 
+// A check that failed when it was logged goes on waiting, whatever the tolerance becomes.
+pub proof fn change_clears_none(was: Gauge, now: Gauge) {
+  require now.history == was.history and now.struck == was.struck
+  require now.decisions == was.decisions and now.sign_offs == was.sign_offs
+  require every revision in 0..=was.revision() {
+    now.tolerance_at(revision) == was.tolerance_at(revision)
+  }
+
+  claim every failure in waiting(was) {
+    if failure.has_failed(was.tolerance_at(failure.revision)) { waiting(now).has(failure) }
+  }
+
+  prove every failure in recent(was) {
+    if failure.has_failed(was.tolerance_at(failure.revision)) { recent(now).has(failure) }
+  }
+
+  prove every failure in recent(was) { is_covered(now, failure) == is_covered(was, failure) }
+}
+
 // An entry that was struck out and then made again is a new one, even if it reads the same.
 fn is_covered(gauge: Gauge, failure: Check) -> Bool {
   gauge.sign_offs.any(sign_off => sign_off_covers(gauge, sign_off, failure))

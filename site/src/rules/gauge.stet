@@ -246,6 +246,7 @@ pub fn Gauge.change_tolerance(edit self, tolerance: Tolerance, signature: Signat
 
   @tolerance_changes.push(ToleranceChange { from: @tolerance, to: tolerance, signature })
   @tolerance = tolerance
+  proof failures.change_clears_none(was, self)
 }
 
 // A check is logged under the present tolerance, whatever its date.
