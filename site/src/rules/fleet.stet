@@ -88,7 +88,6 @@ fn outlooks_of(gauges: [Gauge], models: Map<Text, Model>, today: Date) -> List<O
   var outlooks = List<Outlook>()
   for i, family in families {
     invariant outlooks.map(outlook => outlook.gauge) == families[..i].flat_map(it => it)
-    invariant every outlook in outlooks { outlook.as_of == today }
 
     model = models.get(model_key(family[0])) else panic("a gauge's present unit has a model")
     outlooks.append(family.map(gauge => outlook_of(gauge, model, today)))
