@@ -78,10 +78,10 @@ and a slip is mended by another one. No reading, drift, interval or due date cha
 
 ## Failures
 
-A *failure* is a check that found or left its gauge out of tolerance, or a replacement whose old
-unit wasn't read. It's *recent* if it's one of the gauge's last three checks, or is in the two years
-up to the latest, whichever units those were of. So only later checks age a failure, and waiting
-doesn't.
+A *failure* is a check that found or left its gauge outside the present tolerance or the one that it
+was logged under, or a replacement whose old unit wasn't read. It's *recent* if it's one of the
+gauge's last three checks, or is in the two years up to the latest, whichever units those were of.
+So only later checks age a failure, and waiting doesn't.
 
 - Each recent failure waits in Reviews until an engineer signs for it, even on a retired gauge. The
   gauge's screen and its row in the schedule say so.
@@ -100,16 +100,18 @@ doesn't.
 - **The evidence is drawn in straight lines.** It isn't a statistical tolerance analysis, and
   follows no standard.
 - **Anyone who types a name and a reason can sign.** With no server, nobody's identity is checked,
-  and nor is the truth of a backup. One that's edited by hand can set any interval, or sign for any
-  failure.
+  and nor is the truth of a backup. One that's edited by hand can set any interval or tolerance, or
+  sign for any failure.
 - **Retiring, deleting and restoring need a yes, and no signature.** Each can change a due date, and
   none leaves a record. Deleting a gauge takes its waiting failures with it, and so can a restore.
-- **A backup is restored whole or not at all.** One unsigned decision, or one check after today on
-  this device, refuses it. A log that took in an unsigned decision under an earlier version still
-  opens, but its backups are refused until that name is filled in.
+- **A backup is restored whole or not at all.** One unsigned decision or change of tolerance, or one
+  check after today on this device, refuses it. A log that took in an unsigned decision under an
+  earlier version still opens, but its backups are refused until that name is filled in.
 - **An unreadable gauge can't be removed,** only replaced from a backup.
 - **A mistyped failure stops counting,** and stops waiting, once it's corrected or struck out. The
   first entry is kept, and the evidence warns the reviewer of it.
+- **A check that's logged under a mistyped tolerance keeps it.** If that made it a failure, sign for
+  it, or strike it out and log it again once the tolerance is mended.
 - **A failure that's no longer recent doesn't wait,** even if nobody signed for it.
 - **A longer interval that was approved stands** when a correction shows that an earlier check had
   failed. The failure waits, and the engineer may shorten the interval.
@@ -117,7 +119,9 @@ doesn't.
   Found and the last under Left. Correcting the check to the later readings would make the failure
   stop counting.
 - **A spreadsheet has no decisions.** A gauge that's imported takes the file's interval as its
-  first, so a new unit isn't proposed to go back from it. A backup keeps all of that.
+  first, so a new unit isn't proposed to go back from it. Nor has it changes of tolerance, so in
+  another log every row goes by the file's, even one that failed a tighter one here. A backup keeps
+  all of that.
 
 ## The rules, and what's proved
 
@@ -128,11 +132,11 @@ The rules are in site/src/rules. These are proved for every input:
   the table of checks has the run that ended at that check, unless it's the first or wasn't read.
 - **Drift is never measured from one unit to another, and an earlier unit's readings don't reach the
   present one's rate, trend, projection or advice.** Two gauges with the same present unit get the
-  same runs and, at the same model's rate, the same dates. If their tolerance, first interval,
-  decisions, struck entries and retirement are the same too, their advice can differ only if one has
-  a recent failure and the other hasn't. Among a model's figures, no unit has a run from before it
-  went in or after it came out. That each unit and gauge is put under the right model is only
-  tested.
+  same runs and, at the same model's rate, the same dates. If their tolerance and its changes, first
+  interval, decisions, struck entries and retirement are the same too, their advice can differ only
+  if one has a recent failure and the other hasn't. Among a model's figures, no unit has a run from
+  before it went in or after it came out. That each unit and gauge is put under the right model is
+  only tested.
 - **A replacement is a check in all the rules below.** So it hides no failure, changes no interval
   and takes nothing from the record, and one that wasn't read is a failure itself.
 - **A new unit with no run is proposed for just one change,** from a longer interval back to the
@@ -145,7 +149,8 @@ The rules are in site/src/rules. These are proved for every input:
   The list is just the failures that were waiting then. Each waiting failure has a row in Reviews,
   and is counted in its gauge's row of the schedule. Of an earlier version's decision, which has no
   list, it's proved only that it has a name, went by a check on that day or later, and that the
-  entry hasn't been corrected since. Telling whether the entry came in afterwards is only tested.
+  entry was found outside the tolerance of the time and hasn't been corrected since. Telling whether
+  the entry came in afterwards is only tested.
 - **Signing for failures leaves none waiting, and changes no due date, interval or advice.** It
   needs a name, and the gauge is still barred from a longer interval.
 - **Proposals change no due date until someone records an approval.** A gauge in service is due one
@@ -155,10 +160,18 @@ The rules are in site/src/rules. These are proved for every input:
 - **Nothing goes from a gauge's record.** Logging adds just that check, striking out moves just that
   check to the struck entries, and correcting does both. A decision, or a signature for failures, is
   added after the earlier ones. Nothing else touches any of those, and a change that's refused
-  changes nothing. A tolerance never changes.
+  changes nothing.
+- **A tolerance changes only with a name on it, and each change stays on the record.** A change is
+  accepted just when it has a name, a reason and a new value. It's added after the earlier ones,
+  with both tolerances, and nothing else touches them.
+- **Changing a tolerance alters no reading, drift, interval or due date.**
+- **No change of tolerance clears a check that failed when it was logged.** If it was waiting it
+  still is, and while it's recent it bars a longer interval. A check is logged under the present
+  tolerance, and its correction keeps that one. A recent check that's outside the present tolerance
+  is a failure too, and a proposal that was declined before a change waits again.
 - **An import only adds gauges and checks,** and adds none if it reports a problem. A gauge that's
-  already there keeps its description, tolerance, interval, checks, struck entries, decisions and
-  signatures.
+  already there keeps its description, tolerance and its changes, interval, checks, struck entries,
+  decisions and signatures.
 - An interval can always be shortened, but can be lengthened only as far as is proposed. A longer
   one needs three runs of 21 days or more by the present unit, and a check dated on or after any
   earlier approval. It's at most twice the present one.
@@ -168,8 +181,10 @@ The rules are in site/src/rules. These are proved for every input:
   30, and counts a month as a twelfth of 365 days. Due dates go by the calendar, and can be up to
   three days later, so a gauge with nothing to spare may be told to keep its interval and be at
   risk.
-- A gauge in service is flagged for repair just when its latest check *left* it out of tolerance.
-- If that check only *found* it out, it's proposed for a shorter interval, except in three cases:
+- A gauge in service is flagged for repair just when its latest check *left* it outside the present
+  tolerance.
+- If that check only *found* it outside that, it's proposed for a shorter interval, except in three
+  cases:
   - It was the gauge's first check, or a replacement.
   - The gauge is already checked monthly.
   - The latest approval shortened the interval, the gauge would last that, and the check already
@@ -181,16 +196,19 @@ The rules are in site/src/rules. These are proved for every input:
 These are proved of the whole page, on Stet's experimental model of one. They cover screens that are
 added later too, since only site/src/archive.stet may write a gauge.
 
-- Every save keeps the gauge's tolerance, decisions, signatures and struck entries, and each of its
-  checks is kept or struck out. Nothing is saved over a gauge that can't be read.
+- Every save keeps the gauge's decisions, signatures, changes of tolerance and struck entries, and
+  each of its checks is kept or struck out. It keeps the tolerance too, unless it adds a change with
+  a name on it. Nothing is saved over a gauge that can't be read.
 - No save changes an interval, except by way of the engineer's form, after a yes to its question.
   A decision or a signature for failures is saved only if the gauge is still as that form was given
   it, and a description only over the one that its form started from. A longer interval isn't saved
   if the gauge is overdue by the page's date.
 - Restoring a backup, deleting a gauge and removing the sample are outside those two rules, and each
-  needs a yes first. So a person can still change an interval without an approval, by restoring a
-  backup, or by deleting a gauge and adding it again. The sample comes with made-up approvals.
-- A restore saves no decision or signature that has no name, and no gauge is retired without a yes.
+  needs a yes first. So a person can still change an interval or a tolerance with no name on it, by
+  restoring a backup, or by deleting a gauge and adding it again. The sample comes with made-up
+  approvals.
+- A restore saves no decision, signature or change of tolerance that has no name, and no gauge is
+  retired without a yes.
 
 ### Where the proofs stop
 
@@ -210,11 +228,13 @@ added later too, since only site/src/archive.stet may write a gauge.
 
 A saved gauge or a backup is refused as it's read if its checks are out of order, a test point has
 no reading, a replacement has no model, or a number is out of range. Only a replacement's Found may
-be blank, and only wholly. A whole backup is also refused if a check in it is dated after today on
-this device, or a decision or a signature for a failure has no name. Those two refusals name the
-gauge and the reason. A saved gauge that can't be read is named on every screen and left out of
-backups, and only a backup that has its tag replaces it. A gauge that's added, by hand or with the
-sample, is checked for a tag that's already taken.
+be blank, and only wholly. Its changes of tolerance have to lead one to the next and to the present
+one, and no check or decision may go by a change that isn't there. A whole backup is also refused if
+a check in it is dated after today on this device, or a decision, a signature for a failure or a
+change of tolerance has no name. Those two refusals name the gauge and the reason. A saved gauge
+that can't be read is named on every screen and left out of backups, and only a backup that has its
+tag replaces it. A gauge that's added, by hand or with the sample, is checked for a tag that's
+already taken.
 
 ## What's only tested
 
@@ -239,7 +259,8 @@ counts are also compared with a plain version of the method, over generated live
   last the new interval and a quarter more, at the faster of its own rate and its model's.
 - **A failure's worst error** is the one farthest from zero, whether it was found or left. A
   replacement that wasn't read shows none, unless its new unit was left out.
-- **A declined proposal** waits again once a check of the gauge is logged, corrected or struck out.
+- **A declined proposal** waits again once a check of the gauge is logged, corrected or struck out,
+  or its tolerance is changed.
 - **A gauge has one check a day at most,** dated from 1950 to today.
 - **A form asks** before Escape, a link, Back or a reload throws away what was typed in it. It's
   still cleared if another tab deletes its gauge or restores it with other test points, and the
