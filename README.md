@@ -130,13 +130,12 @@ The rules are in site/src/rules. These are proved for every input:
 - **Drift is measured from the previous visit's final reading to this visit's first,** at every test
   point. Checks stay in date order however they're entered, and no run passes over one. Each row of
   the table of checks has the run that ended at that check, unless it's the first or wasn't read.
-- **Drift is never measured from one unit to another, and an earlier unit's readings don't reach the
-  present one's rate, trend, projection or advice.** Two gauges with the same present unit get the
-  same runs and, at the same model's rate, the same dates. If their tolerance and its changes, first
-  interval, decisions, struck entries and retirement are the same too, their advice can differ only
-  if one has a recent failure and the other hasn't. Among a model's figures, no unit has a run from
-  before it went in or after it came out. That each unit and gauge is put under the right model is
-  only tested.
+- **Drift is never measured from one unit to another.** A gauge's own rate and trend use only its
+  present unit's runs.
+- **An earlier unit's readings reach the present one in just two ways.** A recent failure still bars
+  a longer interval. And the earlier unit counts toward its model's rate, so if the present one is
+  of that model, it can move the date that's projected before the first run, and whether a longer
+  interval is proposed.
 - **A replacement is a check in all the rules below.** So it hides no failure, changes no interval
   and takes nothing from the record, and one that wasn't read is a failure itself.
 - **A new unit with no run is proposed for just one change,** from a longer interval back to the
@@ -144,13 +143,9 @@ The rules are in site/src/rules. These are proved for every input:
 - **A gauge that's overdue, or has a recent failure, is never proposed for a longer interval,** and
   can't be approved for one. Due today isn't overdue. That holds of the advice that the screens are
   given, and of the rows of the schedule and the review list.
-- **A recent failure either waits, or an engineer has signed for it.** To have signed is to have
-  put a name to a list with that very entry in it, which hasn't been corrected or struck out since.
-  The list is just the failures that were waiting then. Each waiting failure has a row in Reviews,
-  and is counted in its gauge's row of the schedule. Of an earlier version's decision, which has no
-  list, it's proved only that it has a name, went by a check on that day or later, and that the
-  entry was found outside the tolerance of the time and hasn't been corrected since. Telling whether
-  the entry came in afterwards is only tested.
+- **A recent failure either waits, or an engineer has signed for it.** A signature has a name, and
+  lists just the entries that were waiting then. It doesn't cover one that's corrected afterwards.
+  Each waiting failure has a row in Reviews, and is counted in its gauge's row of the schedule.
 - **Signing for failures leaves none waiting, and changes no due date, interval or advice.** It
   needs a name, and the gauge is still barred from a longer interval.
 - **Proposals change no due date until someone records an approval.** A gauge in service is due one
@@ -166,32 +161,30 @@ The rules are in site/src/rules. These are proved for every input:
   with both tolerances, and nothing else touches them.
 - **Changing a tolerance alters no reading, drift, interval or due date.**
 - **No change of tolerance clears a check that failed when it was logged.** If it was waiting it
-  still is, and while it's recent it bars a longer interval. A check is logged under the present
-  tolerance, and its correction keeps that one. A recent check that's outside the present tolerance
-  is a failure too, and a proposal that was declined before a change waits again.
+  still is, and while it's recent it bars a longer interval.
+- **A check has to meet both the present tolerance and the one in force when it was entered,**
+  whatever its date. A correction keeps the tolerance of the entry that it mends.
+- A proposal that was declined waits again after a change of tolerance, if it's still advised.
 - **An import only adds gauges and checks,** and adds none if it reports a problem. A gauge that's
   already there keeps its description, tolerance and its changes, interval, checks, struck entries,
   decisions and signatures.
 - An interval can always be shortened, but can be lengthened only as far as is proposed. A longer
   one needs three runs of 21 days or more by the present unit, and a check dated on or after any
   earlier approval. It's at most twice the present one.
-- A gauge would stay in tolerance through the interval that it's proposed for or told to keep, if
-  each test point kept the rate of its latest run. That leaves out an interval of one month, a
-  retired gauge, and one whose unit has no run yet. It rates a run of under 30 days as if it took
-  30, and counts a month as a twelfth of 365 days. Due dates go by the calendar, and can be up to
-  three days later, so a gauge with nothing to spare may be told to keep its interval and be at
-  risk.
-- A gauge in service is flagged for repair just when its latest check *left* it outside the present
+- A gauge would last the interval that it's proposed for or told to keep, if each test point went
+  on drifting as in its *latest* run. Nothing is promised of an interval of one month, a retired
+  gauge, or a unit with no run.
+- Repair is advised for a gauge in service just when its latest check *left* it outside the present
   tolerance.
-- If that check only *found* it outside that, it's proposed for a shorter interval, except in three
-  cases:
-  - It was the gauge's first check, or a replacement.
+- A gauge in service that its latest check *found* outside the present tolerance, and left inside
+  it, is proposed for a shorter interval. There are three exceptions:
+  - That check was the gauge's first, or a replacement.
   - The gauge is already checked monthly.
   - The latest approval shortened the interval, the gauge would last that, and the check already
     showed a failure when the engineer approved.
 
-  In those cases the page says to keep the interval, unless it's to go back to the first. That's
-  tested.
+  In those cases the page says to keep the interval, unless a new unit is to go back to the first.
+  For a unit that isn't new, that's only tested.
 
 These are proved of the whole page, on Stet's experimental model of one. They cover screens that are
 added later too, since only site/src/archive.stet may write a gauge.
@@ -212,14 +205,33 @@ added later too, since only site/src/archive.stet may write a gauge.
 
 ### Where the proofs stop
 
-- They reach the values that a screen is given, and not its words, markup or charts.
+- **The rules about failures go by what counts as one now.** With no signature, a failure stops
+  waiting, and stops barring a longer interval, if:
+  - It's struck out, or corrected to good readings.
+  - Later checks age it.
+  - It passed when it was entered, and the tolerance is widened until it passes again.
+- **A check that's entered after a widening goes by the wider tolerance,** even if it was made
+  before, or is a failure that was struck out and logged again.
+- **"Would last" goes by the latest run alone,** however short, so it promises little after a quick
+  recheck. That the page also heeds the three runs before is only tested. A run of under 30 days is
+  rated as if it took 30, and a month is a twelfth of 365 days. A due date goes by the calendar and
+  can be a few days later, so a gauge with nothing to spare may keep its interval and be at risk.
+- They cover the advice, due dates, drift and waiting failures that a screen is given, and not its
+  words, markup or charts. The Outlook column and its totals, such as "At risk" and "Left out of
+  tolerance", are only tested, and so are the dates under "Could be out by".
+- A model's figures are only tested, including its rate. It's proved that no unit in them has a run
+  from before it went in or after it came out, but not that it has the right model or dates.
+- A decision from an earlier version has no list of failures. It's proved to cover a failure only if
+  it has a name and went by a check on that day or later, and the entry was found outside the
+  tolerance of the time and hasn't been corrected since. That it doesn't cover an entry which came
+  in afterwards is only tested.
 - They don't say that a form passes on what was typed, or that a change is saved at all.
 - A save is compared with what this tab has read. Open tabs follow each other's changes, but if two
   save the same gauge in the same instant, the browser keeps only the later save. A gauge that the
   browser wouldn't let this tab read at all could be saved over, too. The page warns of that
   refusal.
-- They don't say that a longer interval is ever proposed, that a model's rate is right, or that the
-  failures which an approval or a decline signed for stop waiting.
+- They don't say that a longer interval is ever proposed, or that the failures which an approval or
+  a decline signed for stop waiting.
 - They go by the page's date. It's read from the device once a minute, and again just before an
   approval, which is tested.
 - Most say nothing of a call that panics.
