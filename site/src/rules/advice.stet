@@ -3,7 +3,7 @@
 import time { Date }
 import ./assurances {
   has_clean_recent_record, has_own_run, has_three_long_runs, is_on_time,
-  is_shortened_for_latest_failure, rate_means_lasting, would_last_at_latest_pace,
+  is_shortened_for_latest_failure, met_tolerances_of_the_day, rate_means_lasting, would_last_at_latest_pace,
 }
 import ./check { Check, Percent }
 import ./drift
@@ -44,6 +44,11 @@ pub fn advise(gauge: Gauge, model_rate: Percent, today: Date) -> Advice {
   // longer interval.
   claim if result.proposed() is some(months) and months > gauge.months() {
     has_clean_recent_record(gauge) and is_on_time(gauge, today)
+  }
+
+  // Nor is one that was outside the tolerance of the day, however late that check was entered.
+  claim if result.proposed() is some(months) and months > gauge.months() {
+    met_tolerances_of_the_day(gauge)
   }
 
   claim if result is :shorten(months) { months < gauge.months() }

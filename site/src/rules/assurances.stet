@@ -6,19 +6,59 @@ import ./gauge { Decision, Gauge, Months }
 import ./history { History }
 import ./projection
 
-// The check at this place found or left a point outside the present tolerance or the one that it
-// was logged under, or didn't read one, and is one of the last three or in the two years before the
-// latest, whichever units those were of. This shares no code or constant with the functions it
-// judges.
+// The check at this place is recent, and didn't read a point, or found or left one outside the
+// present tolerance, the one that it was logged under or the one of its day. This shares no code or
+// constant with the functions it judges.
 pub spec fn is_recent_failure(gauge: Gauge, place: Int) -> Bool {
+  check = gauge.history.checks.get(place) else return false
+  its_own = min(tolerance_after(gauge, check.revision).units, tolerance_of_day(gauge, check).units)
+  is_recent(gauge, place) and breaks(check, min(gauge.tolerance.units, its_own))
+}
+
+// It's one of the last three checks, or in the two years before the latest, whichever units those
+// were of.
+spec fn is_recent(gauge: Gauge, place: Int) -> Bool {
   checks = gauge.history.checks
   check = checks.get(place) else return false
   days_since = checks[checks.size - 1].day.day_number() - check.day.day_number()
-  limit = min(gauge.tolerance.units, tolerance_after(gauge, check.revision).units)
-  (place >= checks.size - 3 or days_since <= 731) and any reading in check.readings {
+  place >= checks.size - 3 or days_since <= 731
+}
+
+spec fn breaks(check: Check, limit: Int) -> Bool {
+  any reading in check.readings {
     reading.found is none
       or (reading.found is some(found) and found.units.abs() > limit)
       or reading.left.units.abs() > limit
+  }
+}
+
+// The tolerance from just before the first change that came after the check was made.
+spec fn tolerance_of_day(gauge: Gauge, check: Check) -> Tolerance {
+  count = gauge.tolerance_changes.size
+  later = range_list(0, count).find_where(place => not came_before(gauge, place, check))
+  tolerance_after(gauge, later else count)
+}
+
+// A change came before a check if it's dated earlier, or on the same day and was recorded first.
+spec fn came_before(gauge: Gauge, place: Int, check: Check) -> Bool {
+  change = gauge.tolerance_changes.get(place) else return false
+  change.signature.day < check.day or (change.signature.day == check.day and place < check.revision)
+}
+
+// Each recent check met whichever tolerance was in force all through its day. This goes by dates
+// alone, so it's the same however late a check was entered.
+pub spec fn met_tolerances_of_the_day(gauge: Gauge) -> Bool {
+  changes = gauge.tolerance_changes
+  every place, check in gauge.history.checks {
+    every count in 0..=changes.size {
+      was_in_force = every i, change in changes {
+        if i < count { change.signature.day < check.day } else { change.signature.day > check.day }
+      }
+
+      if was_in_force and is_recent(gauge, place) {
+        not breaks(check, tolerance_after(gauge, count).units)
+      }
+    }
   }
 }
 

@@ -19,13 +19,15 @@ table Make | model: Str {
   bolt     | "Bolt"
 }
 
-// Only one test point ever has an error. A visit keeps the tolerance that it was logged under.
+// Only one test point ever has an error. A visit keeps the tolerance that it was logged under, and
+// the one that was in force when it was made.
 data Visit {
   day: Date,
   found: i8?,
   left: i8,
   new_unit: Make?,
   tolerance: Int,
+  tolerance_of_day: Int,
   revision: Size,
   is_signed_for: Bool = false,
 }
@@ -35,11 +37,13 @@ data Run { days: Int, rate: Int, unit: Int, make: Make }
 
 data Approval { was_shorter: Bool, day: Date, latest_visit: Visit?, tolerance: Int }
 
+data Change { day: Date, to: Int }
+
 data Plain {
   first_months: Months,
   months: Months,
   tolerance: Int = 100,
-  revision: Size = 0,
+  changes: List<Change> = [],
   visits: List<Visit> = [],
   approval: Approval? = none,
   declined: Months? = none,
@@ -52,12 +56,14 @@ fn is_over(error: i8?, tolerance: Int) -> Bool {
   error is some(known) and Int(known).abs() > tolerance
 }
 
-fn Visit.was_found_out(self, present: Int) -> Bool {
-  is_over(@found, present) or is_over(@found, @tolerance)
+fn Visit.breaks_any(self, error: i8?, present: Int) -> Bool {
+  [present, @tolerance, @tolerance_of_day].any(tolerance => is_over(error, tolerance))
 }
 
+fn Visit.was_found_out(self, present: Int) -> Bool { @breaks_any(@found, present) }
+
 fn Visit.has_failed(self, present: Int) -> Bool {
-  @found is none or @was_found_out(present) or is_over(@left, present) or is_over(@left, @tolerance)
+  @found is none or @was_found_out(present) or @breaks_any(@left, present)
 }
 
 fn gap(from: Visit, to: Visit) -> Int { time.days_between(from.day, to.day) }
@@ -223,9 +229,32 @@ table Limit    | hundredths: Int {
 
 data Swap { make: Make, is_read: Bool }
 
-fn visit_of(day: Date, outcome: Outcome, swap: Swap?, tolerance: Int, revision: Size) -> Visit {
-  found: i8? = if swap?.is_read == false { none } else { outcome.found }
-  Visit { day, found, left: outcome.left, new_unit: swap?.make, tolerance, revision }
+// `revision` is how many changes had been recorded when the visit was first entered.
+fn Plain.visit_of(self, day: Date, outcome: Outcome, swap: Swap?, revision: Size) -> Visit {
+  Visit {
+    day,
+    found: if swap?.is_read == false { none } else { outcome.found },
+    left: outcome.left,
+    new_unit: swap?.make,
+    tolerance: @changes[..revision].last()?.to else 100,
+    tolerance_of_day: @tolerance_on(day, revision),
+    revision,
+  }
+}
+
+fn Plain.tolerance_on(self, day: Date, revision: Size) -> Int {
+  var tolerance = 100
+  for i, change in @changes {
+    if change.day < day or (change.day == day and i < revision) { tolerance = change.to }
+  }
+
+  tolerance
+}
+
+// The day that's this long after the latest visit, or that day itself.
+fn Plain.after(self, wait: Wait?) -> Date {
+  latest = @visits.last()?.day else first_day
+  latest.plus_days(wait?.days else 0) else panic("the day is in range")
 }
 
 type Step =
@@ -234,12 +263,13 @@ type Step =
   | steady_years
   | wait_until_due(and_a_day: Bool)
   | correct(place: u8, Outcome, Swap?)
+  | redate(place: u8, Wait)
   | strike(place: u8)
   | approve_proposal
   | approve(Months)
   | decline
   | sign_off
-  | change_tolerance(Limit)
+  | change_tolerance(Limit, Wait?)
   | retire_or_return
 
 type Steps = List<Step> where it.size <= 24
@@ -262,9 +292,8 @@ fn check_of(visit: Visit) -> Check {
 data Pair { gauge: Gauge, plain: Plain }
 
 fn Pair.log(edit self, wait: Wait, outcome: Outcome, swap: Swap? = none) {
-  latest = @plain.visits.last()?.day else first_day
-  day = latest.plus_days(wait.days) else panic("the day is in range")
-  visit = visit_of(day, outcome, swap, @plain.tolerance, @plain.revision)
+  day = @plain.after(wait)
+  visit = @plain.visit_of(day, outcome, swap, @plain.changes.size)
   if day > today or @plain.visits.any(other => other.day == day) {
     expect @gauge.log(check_of(visit), today) fails _
     return
@@ -275,6 +304,23 @@ fn Pair.log(edit self, wait: Wait, outcome: Outcome, swap: Swap? = none) {
   @plain.idle_days = 30
   @plain.visits.push(visit)
   @plain.visits.sort_by(it => it.day)
+}
+
+fn Pair.correct(edit self, mistaken: Visit, mended: Visit) {
+  @plain.declined = none
+  @plain.visits.retain(visit => visit != mistaken)
+  @plain.visits.push(mended)
+  @plain.visits.sort_by(it => it.day)
+  @gauge.correct(check_of(mistaken), Check { ..check_of(mended), revision: 0 }, signed("Bo"))
+}
+
+// A change is never dated before a visit or a change that's already on the record.
+fn Pair.change_tolerance(edit self, limit: Limit, wait: Wait?) {
+  day = max(max(@plain.after(wait), @plain.after(none)), @plain.changes.last()?.day else first_day)
+  @plain.declined = none
+  @plain.tolerance = limit.hundredths
+  @plain.changes.push(Change { day, to: limit.hundredths })
+  @gauge.change_tolerance(Percent.units(limit.hundredths), Signature { ..revising, day })
 }
 
 fn Pair.approve(edit self, months: Months) {
@@ -309,11 +355,15 @@ fn Pair.apply(edit self, step: Step) {
       @plain.idle_days = time.days_between(last.day, due) + if and_a_day { 1 } else { 0 }
     }
     :correct(place, outcome, swap) => if not @plain.visits.is_empty() {
-      @plain.declined = none
-      edit visit = @plain.visits[place % @plain.visits.size]
-      mistaken = check_of(visit)
-      visit = visit_of(visit.day, outcome, swap, visit.tolerance, visit.revision)
-      @gauge.correct(mistaken, Check { ..check_of(visit), revision: 0 }, signed("Bo"))
+      visit = copy @plain.visits[place % @plain.visits.size]
+      @correct(visit, @plain.visit_of(visit.day, outcome, swap, visit.revision))
+    }
+    :redate(place, wait) => if not @plain.visits.is_empty() {
+      visit = copy @plain.visits[place % @plain.visits.size]
+      day = @plain.after(wait)
+      if day > today or day.year < 1950 or @plain.visits.any(other => other.day == day) { return }
+      tolerance_of_day = @plain.tolerance_on(day, visit.revision)
+      @correct(visit, Visit { ..visit, day, tolerance_of_day, is_signed_for: false })
     }
     :strike(place) => if not @plain.visits.is_empty() {
       @plain.declined = none
@@ -332,11 +382,8 @@ fn Pair.apply(edit self, step: Step) {
       @plain.sign()
       @gauge.sign_off(signed("Eve"))
     }
-    :change_tolerance(limit) => if limit.hundredths != @plain.tolerance {
-      @plain.declined = none
-      @plain.tolerance = limit.hundredths
-      @plain.revision += 1
-      @gauge.change_tolerance(Percent.units(limit.hundredths), revising)
+    :change_tolerance(limit, wait) => if limit.hundredths != @plain.tolerance {
+      @change_tolerance(limit, wait)
     }
     :retire_or_return => {
       @plain.is_retired = not @plain.is_retired
