@@ -63,13 +63,18 @@ and a slip is mended by another one. No reading, drift, interval or due date cha
 - The heading, the chart's limits, the projection and the proposals go by the present tolerance at
   once. So do the flag for repair, and the shorter interval for a gauge that was just found out. A
   declined proposal waits again.
-- **A check has to meet both the present tolerance and the one that it was logged under.** So a
-  tighter one can make failures of earlier checks, and those go again if it's changed back.
+- **A check has to meet the present tolerance, the one that it was logged under and the one of its
+  day.** So a tighter one can make failures of earlier checks, and those go again if it's changed
+  back.
 - **A wider tolerance doesn't clear a check that failed when it was logged.** That failure still
   waits, counts in Models and bars a longer interval while it's recent, since a gauge that was
   recently found out of tolerance is never proposed for one.
 - A check is logged under the tolerance in force as it's entered or imported, whatever its date. A
-  correction keeps the tolerance of the entry that it mends.
+  correction keeps the tolerance that the entry it mends was logged under.
+- **The tolerance of a check's day** is the one from just before any changes that are dated later,
+  even if it was mistyped. A change on the check's own day counts only if it was recorded before the
+  check was first entered. That goes for imports, struck entries that are logged again and checks
+  that an earlier version saved, and a correction goes by the date that it gives.
 - A change signs for no failure, and undoes no signature. An earlier decision doesn't answer for a
   check that became a failure only afterwards.
 - An export gives the present tolerance on every row. An import never changes a tolerance: it
@@ -78,10 +83,10 @@ and a slip is mended by another one. No reading, drift, interval or due date cha
 
 ## Failures
 
-A *failure* is a check that found or left its gauge outside the present tolerance or the one that it
-was logged under, or a replacement whose old unit wasn't read. It's *recent* if it's one of the
-gauge's last three checks, or is in the two years up to the latest, whichever units those were of.
-So only later checks age a failure, and waiting doesn't.
+A *failure* is a check that found or left its gauge outside the present tolerance, the one that it
+was logged under or the one of its day, or a replacement whose old unit wasn't read. It's *recent*
+if it's one of the gauge's last three checks, or is in the two years up to the latest, whichever
+units those were of. So only later checks age a failure, and waiting doesn't.
 
 - Each recent failure waits in Reviews until an engineer signs for it, even on a retired gauge. The
   gauge's screen and its row in the schedule say so.
@@ -110,11 +115,12 @@ So only later checks age a failure, and waiting doesn't.
 - **An unreadable gauge can't be removed,** only replaced from a backup.
 - **A mistyped failure stops counting,** and stops waiting, once it's corrected or struck out. The
   first entry is kept, and the evidence warns the reviewer of it.
-- **A check that's logged under a mistyped tolerance keeps it.** If that made it a failure, sign for
-  it, or strike it out and log it again once the tolerance is mended.
+- **A check that's made or logged under a mistyped tolerance keeps it.** If that made it a failure,
+  sign for it. Striking it out and logging it again, once the tolerance is mended, clears it only if
+  the slip wasn't in force at the end of the check's own day.
 - **A failure that's no longer recent doesn't wait,** even if nobody signed for it.
-- **A longer interval that was approved stands** when a correction shows that an earlier check had
-  failed. The failure waits, and the engineer may shorten the interval.
+- **A longer interval that was approved stands** when a correction or a late entry shows that an
+  earlier check had failed. The failure waits, and the engineer may shorten the interval.
 - **A gauge has one check a day.** For a repair on the day of a failure, the first readings go under
   Found and the last under Left. Correcting the check to the later readings would make the failure
   stop counting.
@@ -162,8 +168,10 @@ The rules are in site/src/rules. These are proved for every input:
 - **Changing a tolerance alters no reading, drift, interval or due date.**
 - **No change of tolerance clears a check that failed when it was logged.** If it was waiting it
   still is, and while it's recent it bars a longer interval.
-- **A check has to meet both the present tolerance and the one in force when it was entered,**
-  whatever its date. A correction keeps the tolerance of the entry that it mends.
+- **A check has to meet the present tolerance, the one in force when it was entered and the one of
+  its day.** A correction keeps the tolerance that the entry it mends was logged under.
+- **A gauge that was recently outside the tolerance of the day is never proposed for a longer
+  interval,** however late that check was entered.
 - A proposal that was declined waits again after a change of tolerance, if it's still advised.
 - **An import only adds gauges and checks,** and adds none if it reports a problem. A gauge that's
   already there keeps its description, tolerance and its changes, interval, checks, struck entries,
@@ -210,8 +218,9 @@ added later too, since only site/src/archive.stet may write a gauge.
   - It's struck out, or corrected to good readings.
   - Later checks age it.
   - It passed when it was entered, and the tolerance is widened until it passes again.
-- **A check that's entered after a widening goes by the wider tolerance,** even if it was made
-  before, or is a failure that was struck out and logged again.
+  - It failed only the tolerance of its day, and is corrected to a day that had a wider one.
+  - It's struck out and logged again, after a widening on its own day.
+- **The tolerance of a day goes by the dates of the changes,** which come from the device's clock.
 - **"Would last" goes by the latest run alone,** however short, so it promises little after a quick
   recheck. That the page also heeds the three runs before is only tested. A run of under 30 days is
   rated as if it took 30, and a month is a twelfth of 365 days. A due date goes by the calendar and

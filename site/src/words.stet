@@ -38,6 +38,7 @@ fn failure(check: Check, tolerance: Tolerance) -> Text {
 pub fn earlier_tolerance(gauge: Gauge, check: Check) -> Text? {
   limit = gauge.limit_for(check)
   if limit == gauge.tolerance or not is_outside(check.worst_error(), limit) { return none }
+  if limit < gauge.tolerance_at(check.revision) { return "The tolerance on its day was ±{limit}%." }
   "It was logged under a tolerance of ±{limit}%."
 }
 

@@ -230,7 +230,7 @@ test "an export gives the present tolerance, and adds nothing whether it's from 
   expect read(write([each(original, gauge)]), log_of(gauge), today) == Import { repeats: 4 }
 }
 
-test "a new row gives the present tolerance or none, and goes by it whatever its date" {
+test "a new row gives the present tolerance or none, and has to meet that of its day too" {
   gauge = revised(gauge_of(yearly([0.6, 0.6, 0.6, 0.6])), [2])
   readings = "2027-01-01,0,0,1.5,0,0,0"
   expect read("{heading}PI-1,,,1.00,,{readings}", log_of(gauge), today)
@@ -238,6 +238,6 @@ test "a new row gives the present tolerance or none, and goes by it whatever its
 
   added =
     read("{heading}PI-1,,,{each("2.00", "")},,{readings}", log_of(gauge), today).changed.values()[0]
-  expect (added.history.checks.size, added.failure_count()) == (5, 0)
+  expect (added.history.checks.size, added.failure_count()) == (5, 1)
   expect added.tolerance == 2 and added.tolerance_changes == gauge.tolerance_changes
 }

@@ -27,7 +27,9 @@ pub view CheckForm(gauge: Gauge, mistaken: Check? = none, on.close) {
   var problem: Text? = none
 
   live previous = gauge.history.check_before(@day else plant.today, mistaken)
-  live tolerance = if mistaken is some(check) { gauge.limit_for(check) } else { gauge.tolerance }
+  live revision = mistaken?.revision else gauge.revision()
+  live tolerance =
+    gauge.limit_for(Check { day: @day else plant.today, readings: [], revision: @revision })
   live models = plant.survey.models.map(model => model.name)
 
   fn save() {
@@ -37,7 +39,7 @@ pub view CheckForm(gauge: Gauge, mistaken: Check? = none, on.close) {
       technician: unicode.trim(@technician),
       note: unicode.trim(@note),
       new_model: if @entries.is_replacement { unicode.trim(@new_model) } else { none },
-      revision: mistaken?.revision else gauge.revision(),
+      revision: @revision,
     }
 
     if mistaken is some(original) {

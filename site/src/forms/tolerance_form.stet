@@ -33,7 +33,7 @@ pub view ToleranceForm(gauge: Gauge, on.close) {
     <SignatureFields name={edit @name} reason={edit @reason}/>
     <p class="muted">
       "A tighter tolerance can make failures of earlier checks. A wider one doesn't clear a check "
-      "that failed when it was logged."
+      "that failed when it was logged, or one from an earlier day that's entered late."
     </p>
   </FormDialog>
 }

@@ -3,7 +3,8 @@
 import time { Date }
 import ./assurances {
   has_clean_recent_record, has_own_run, has_three_long_runs, is_on_time,
-  is_shortened_for_latest_failure, met_tolerances_of_the_day, rate_means_lasting, would_last_at_latest_pace,
+  is_shortened_for_latest_failure, met_tolerances_of_the_day, rate_means_lasting,
+  would_last_at_latest_pace,
 }
 import ./check { Check, Percent }
 import ./drift

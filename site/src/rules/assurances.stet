@@ -11,8 +11,9 @@ import ./projection
 // constant with the functions it judges.
 pub spec fn is_recent_failure(gauge: Gauge, place: Int) -> Bool {
   check = gauge.history.checks.get(place) else return false
-  its_own = min(tolerance_after(gauge, check.revision).units, tolerance_of_day(gauge, check).units)
-  is_recent(gauge, place) and breaks(check, min(gauge.tolerance.units, its_own))
+  logged_under = tolerance_after(gauge, check.revision).units
+  of_its_day = tolerance_of_day(gauge, check, gauge.tolerance_changes.size).units
+  is_recent(gauge, place) and breaks(check, min(gauge.tolerance.units, min(logged_under, of_its_day)))
 }
 
 // It's one of the last three checks, or in the two years before the latest, whichever units those
@@ -32,9 +33,9 @@ spec fn breaks(check: Check, limit: Int) -> Bool {
   }
 }
 
-// The tolerance from just before the first change that came after the check was made.
-spec fn tolerance_of_day(gauge: Gauge, check: Check) -> Tolerance {
-  count = gauge.tolerance_changes.size
+// Of the first `count` changes, take the first that came after the check was made. This is the
+// tolerance from just before that.
+spec fn tolerance_of_day(gauge: Gauge, check: Check, count: Size) -> Tolerance {
   later = range_list(0, count).find_where(place => not came_before(gauge, place, check))
   tolerance_after(gauge, later else count)
 }
@@ -160,6 +161,7 @@ pub spec fn is_shortened_for_latest_failure(gauge: Gauge) -> Bool {
 spec fn showed_failure(gauge: Gauge, entry: Check, decision: Decision) -> Bool {
   entry.was_found_out(tolerance_after(gauge, entry.revision))
     or entry.was_found_out(tolerance_after(gauge, decision.grounds.revision))
+    or entry.was_found_out(tolerance_of_day(gauge, entry, decision.grounds.revision))
 }
 
 pub proof fn rate_means_lasting(gauge: Gauge, rate: Percent, months: Months) {

@@ -66,16 +66,18 @@ pub proof fn signing_clears(was: Gauge, now: Gauge, signature: Signature) {
 pub proof fn change_clears_none(was: Gauge, now: Gauge) {
   require now.history == was.history and now.struck == was.struck
   require now.decisions == was.decisions and now.sign_offs == was.sign_offs
+  require was.revision() <= now.revision()
+  require was.tolerance_changes == now.tolerance_changes[..was.revision()]
   require every revision in 0..=was.revision() {
     now.tolerance_at(revision) == was.tolerance_at(revision)
   }
 
   claim every failure in waiting(was) {
-    if failure.has_failed(was.tolerance_at(failure.revision)) { waiting(now).has(failure) }
+    if failure.has_failed(was.limit_at(failure, failure.revision)) { waiting(now).has(failure) }
   }
 
   prove every failure in recent(was) {
-    if failure.has_failed(was.tolerance_at(failure.revision)) { recent(now).has(failure) }
+    if failure.has_failed(was.limit_at(failure, failure.revision)) { recent(now).has(failure) }
   }
 
   prove every failure in recent(was) { is_covered(now, failure) == is_covered(was, failure) }

@@ -1,8 +1,9 @@
 import json
 import ./advice
+import ./check { Tolerance }
 import ./examples {
-  check_on, date, gauge_of, once_left_out, revised, signed, today, unread, with_older_decisions,
-  yearly, zeroed,
+  check_on, date, gauge_of, once_left_out, revised, revising, signed, today, unread,
+  with_older_decisions, yearly, zeroed,
 }
 
 test "a failure that's no longer recent doesn't wait" {
@@ -152,11 +153,44 @@ test "a wider tolerance leaves a failure waiting, and barring a longer interval"
   expect gauge.approve(18, signed("Eve"), 0.1) fails :not_proposed
 }
 
-test "a check goes by the tolerance that it was logged under, whatever its date" {
-  var gauge = revised(gauge_of([zeroed("2027-03-01", 1.5)]), [2])
-  gauge.log(zeroed("2027-01-01", 1.5), today)
-  gauge.log(zeroed("2027-02-01", 2.5), today)
-  expect waiting(revised(gauge, [3])).map(it => "{it.day}") == ["2027-02-01", "2027-03-01"]
+fn change_on(edit gauge: Gauge, day: Str, tolerance: Tolerance) {
+  gauge.change_tolerance(tolerance, Signature { ..revising, day: date(day) })
+}
+
+test "a late check goes by the tolerance of its day, even a mistyped one, and by no earlier one" {
+  var gauge = gauge_of([])
+  change_on(edit gauge, "2026-12-01", 0.1)
+  change_on(edit gauge, "2027-01-01", 2)
+  change_on(edit gauge, "2027-02-01", 3)
+  days = ["2026-11-30", "2026-12-01", "2026-12-31", "2027-01-01", "2027-01-31", "2027-02-01"]
+  for day in days { gauge.log(zeroed(day, 2.5), today) }
+  expect gauge.history.checks.map(it => gauge.limit_for(it)) == [1, 0.1, 0.1, 2, 2, 3]
+  expect waiting(gauge).map(it => "{it.day}") == days[..5].map(day => "{day}")
+}
+
+test "a late check has to meet the tolerance that it was logged under too" {
+  var gauge = revised(gauge_of([]), [0.5])
+  gauge.log(zeroed("2027-01-01", 0.8), today)
+  expect waiting(revised(gauge, [3])).size == 1
+}
+
+test "a change that's recorded after a check of the same day doesn't stay with that check" {
+  check = zeroed("2027-01-01", 0.8)
+  var gauge = gauge_of([check])
+  change_on(edit gauge, "2027-01-01", 0.1)
+  change_on(edit gauge, "2027-01-02", 1)
+  expect waiting(gauge) == []
+  gauge.correct(check, Check { ..check, note: "Bent" }, signed("Bo"))
+  expect waiting(gauge) == []
+}
+
+test "a check that's corrected to a later day goes by the tolerance of that day" {
+  check = zeroed("2026-01-15", 0.8)
+  var gauge = gauge_of([check])
+  change_on(edit gauge, "2027-01-01", 0.5)
+  change_on(edit gauge, "2027-02-01", 3)
+  gauge.correct(check, zeroed("2027-01-15", 0.8), signed("Bo"))
+  expect waiting(gauge) == [zeroed("2027-01-15", 0.8)]
 }
 
 test "after a wider tolerance, correcting a failure's note or date doesn't clear it" {

@@ -164,12 +164,24 @@ pub fn Gauge.tolerance_at(self, revision: Size) -> Tolerance {
   @tolerance_changes.get(revision)?.from else @tolerance
 }
 
-// A check has to meet both the present tolerance and the one that it was logged under.
+// The revision that was in force when a check was made. A change on its own day counts only if that
+// was recorded first.
+fn Gauge.revision_when_made(self, check: Check) -> Size {
+  for i, change in @tolerance_changes {
+    day = change.signature.day
+    if day > check.day or (day == check.day and i >= check.revision) { return i }
+  }
+
+  @revision()
+}
+
+// A check has to meet the present tolerance, the one that it was logged under and that of its day.
 pub fn Gauge.limit_for(self, check: Check) -> Tolerance { @limit_at(check, @revision()) }
 
 // The same, as it stood at an earlier revision.
 pub fn Gauge.limit_at(self, check: Check, revision: Size) -> Tolerance {
-  min(@tolerance_at(check.revision), @tolerance_at(revision))
+  of_its_day = @tolerance_at(min(@revision_when_made(check), revision))
+  min(min(@tolerance_at(check.revision), of_its_day), @tolerance_at(revision))
 }
 
 // The model of the unit that's in place.
@@ -236,7 +248,7 @@ pub fn Gauge.change_tolerance(edit self, tolerance: Tolerance, signature: Signat
   }
 
   claim every failure in failures.waiting(was) {
-    if failure.has_failed(was.tolerance_at(failure.revision)) {
+    if failure.has_failed(was.limit_at(failure, failure.revision)) {
       failures.waiting(self).has(failure)
     }
   }
@@ -249,7 +261,7 @@ pub fn Gauge.change_tolerance(edit self, tolerance: Tolerance, signature: Signat
   proof failures.change_clears_none(was, self)
 }
 
-// A check is logged under the present tolerance, whatever its date.
+// A check is logged under the present tolerance. If it's late, its day's counts too.
 pub fn Gauge.log(edit self, check: Check, today: Date) {
   claim if fails { identical(self, old self) }
   claim if succeeds {

@@ -2,9 +2,9 @@
 import test_tabs { BrowserTab, css, open_tab, role }
 import ../rules/check { Deviation, Tolerance }
 import ../rules/examples {
-  check_on, gauge_of, revised, revising, signed, today, unread, yearly, zeroed,
+  check_on, date, gauge_of, revised, revising, signed, today, unread, yearly, zeroed,
 }
-import ../rules/gauge { Gauge }
+import ../rules/gauge { Gauge, Signature }
 import ./setup { choose_file, open_with, rows, sign_as, type_errors, waiting_failures }
 
 with test_tabs
@@ -178,7 +178,7 @@ test "changes from two tabs are both kept, and stop an approval that's half made
 test "a failure still shows on every screen under a wider tolerance, with the one that it broke" {
   set_time_limit(120s)
   var gauge = revised(gauge_of(yearly([0.1, 0.1, 0.1, 1.2])), [5])
-  gauge.log(zeroed("2027-01-01", 1.2), today)
+  gauge.log(zeroed("2027-03-01", 1.2), today)
   tab = open_with([gauge])
   expect tab.count(css(".sparkline .out")) == 1
   tab.click("Models")
@@ -201,7 +201,8 @@ test "a failure still shows on every screen under a wider tolerance, with the on
 
 test "a check is corrected under its own tolerance, and a struck failure still shows as one" {
   set_time_limit(120s)
-  var gauge = revised(gauge_of([]), [2])
+  var gauge = gauge_of([])
+  gauge.change_tolerance(2, Signature { ..revising, day: date("2026-05-01") })
   gauge.log(zeroed("2026-06-01", 2.5), today)
   tab = open_with([revised(gauge, [3])], address: "/gauges/PI-1")
   for button in ["Change the check of Jun 1, 2026", "Correct"] { tab.click(button) }
