@@ -1,5 +1,5 @@
 import json
-import test_tabs { css, open_tab }
+import test_tabs { BrowserTab, css, open_tab }
 import ../rules/examples { gauge_of, signed, yearly }
 import ./setup { choose_file, one_new_gauge, open_with, rows, sign_as, small_plant, type_errors }
 
@@ -123,4 +123,49 @@ test "an export leaves the sample out, and with nothing else is just the header"
   tab.click("Export every check")
   lines = tab.downloads()[1].text().lines()
   expect lines.size == 6 and lines[1..].all(line => line.starts_with("PI-1,"))
+}
+
+fn preview_of(tab: BrowserTab, text: Str) -> List<Text> {
+  choose_file(tab, "csv", text)
+  tab.texts(css(".preview :is(strong, p, li)"))
+}
+
+fn with_column(heading: Str, cell: Str) -> Text {
+  lines = one_new_gauge.lines()
+  "{lines[0]},{heading}\n{lines[1]},{cell}"
+}
+
+test "a file is refused if a column that's unknown may have readings or a replacement" {
+  set_time_limit(120s)
+  from_zero = """
+    tag,system,model,tolerance,months,date,found_0,found_1,found_2,found_3,found_4,found_5,left_0,left_1,left_2,left_3,left_4,left_5
+    A,Cooling,Acme,1,12,2026-06-01,3.00,0,0,0,0,0,0,0,0,0,0,0
+    """
+
+  tab = open_with([], address: "/data")
+  for (text, columns) in [
+    ("{from_zero}", `columns "found_0", "left_0"`),
+    (with_column("New Model", "Bolt"), `column "New Model"`),
+  ] {
+    expect preview_of(tab, text) == [
+      "Nothing can be imported until you fix 1 problem.",
+      "The {columns} can't be read. Use found_1 to found_9, left_1 to left_9 and new_model.",
+    ]
+
+    expect tab.is_disabled("Import")
+  }
+}
+
+test "any other unknown column is named and ignored, and a blank one isn't mentioned" {
+  set_time_limit(120s)
+  tab = open_with([], address: "/data")
+  adds = "This adds 1 check and 1 gauge."
+  for heading in ["New Model", "work order"] {
+    expect preview_of(tab, with_column(heading, " ")) == [adds]
+  }
+
+  expect preview_of(tab, with_column("work order", "WO-7"))
+    == [adds, `The column "work order" is ignored.`]
+  for button in ["Import", "Schedule"] { tab.click(button) }
+  expect rows(tab).size == 1
 }
