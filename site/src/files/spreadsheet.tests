@@ -241,3 +241,47 @@ test "a new row gives the present tolerance or none, and has to meet that of its
   expect (added.history.checks.size, added.failure_count()) == (5, 1)
   expect added.tolerance == 2 and added.tolerance_changes == gauge.tolerance_changes
 }
+
+// Only the first three may be readings or a replacement, and the last two are the page's own.
+const headings = ["found_0", "left", "New Model", "work order", "renewed", "", "Note", "technician"]
+
+// A good file of two rows, with one more column at `place` that's blank but for one cell.
+fn with_column(place: Size, name: Str, row: Size, cell: Str) -> Text {
+  var out = csv.Writer.for_programs(',')
+  for i, line in [
+    heading.trim(), "A,S,M,1,12,2025-01-01,0,0,0,0,0,0", "A,,,,,2026-01-01,0,0,0,0,0,0",
+  ] {
+    var cells = line.split(',').list().map(it => "{it}")
+    cells.insert(place, if i == 0 { name } else if i == row { cell } else { "" })
+    out.write_row(cells)
+  }
+
+  out.take_text()
+}
+
+test "no filled cell is dropped without a word, wherever it is and whatever its heading" (
+  pick: u8,
+  ending: Text,
+  is_shouted: Bool,
+  place: u8,
+  is_in_last_row: Bool,
+  cell: Text,
+) {
+  kind = pick % headings.size
+  typed = "{headings[kind]}{if ending.is_empty() { "" } else { " ({ending})" }}"
+  name = if is_shouted { " {typed.upper_ascii()}" } else { typed }
+  row = if is_in_last_row { 2 } else { 1 }
+  blank = read(with_column(place % 13, name, row, ""), Map(), today)
+  expect blank == Import { changed: blank.changed, new_gauges: 1, new_checks: 2 }
+
+  filled = read(with_column(place % 13, name, row, "x{cell}"), Map(), today)
+  expect filled != blank
+  expect filled.problems.any(problem => problem.contains(name.trim())) == (kind < 3)
+  expect filled.new_checks == if kind < 3 { 0 } else { 2 }
+}
+
+test "a reading at any test point is read or refused, however few columns the file has" {
+  name = "{each("found", "left")}_{each(4..=11)}"
+  text = "tag,date,new_model,left_1,left_2,left_3,{name}\nPI-1,2027-01-01,Bolt,0,0,0,3"
+  expect read(text, log_of(gauge_of(yearly([0]))), today).problems.size == 1
+}
