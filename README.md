@@ -26,6 +26,10 @@ A first visit opens on a made-up plant of 216 gauges. **Start your own log** rem
   the sample, and with nothing else it's just the header row, as a template. The log is kept only in
   your browser, so keep a backup.
 
+An import's preview names each column that has something in it and isn't in that template. If its
+name begins with "found", "left" or "new", in capitals or not, the file is refused. Any other is
+ignored, and one with no heading is named by its number.
+
 Errors and tolerances are in percent of span, to two decimals, at 3, 5 or 9 test points. A *run* is
 the time from one check to the next.
 
@@ -287,7 +291,8 @@ counts are also compared with a plain version of the method, over generated live
   still cleared if another tab deletes its gauge or restores it with other test points, and the
   engineer's is if the proposal or the waiting failures change, or another tab decides them.
 - **An import** counts the bad lines and names the first ten, but stops at a row that isn't CSV. It
-  skips checks that the log has already had.
+  skips checks that the log has already had. That it names every filled column that it doesn't know
+  is tested on generated files.
 - **A change is called saved** only once the browser has stored it. If the browser refuses, as when
   its storage is full, the change shows in that tab under a warning, and a reload loses it. Until
   then a backup includes it, and the next change tries to save it again. But if another tab has

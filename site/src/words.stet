@@ -19,6 +19,10 @@ pub fn checks(count: Int) -> Text { count.with_noun("check", "checks") }
 
 pub fn gauges(count: Int) -> Text { count.with_noun("gauge", "gauges") }
 
+pub fn columns(names: [Text]) -> Text {
+  "The {if names.size == 1 { "column" } else { "columns" }} {names.join(", ")}"
+}
+
 pub fn waiting_failures(count: Int) -> Text { "{count.with_noun("failure", "failures")} waiting" }
 
 // A signature's failures read as they did at its `revision`, whatever the tolerance is now.

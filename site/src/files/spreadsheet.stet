@@ -6,6 +6,7 @@ import ../rules/check { Check, Deviation, Percent, Reading, Tolerance }
 import ../rules/gauge { Description, Gauge, Months, read_tag }
 import ../rules/history { Pattern }
 import ../rules/keeping { only_adds_checks }
+import ../words
 
 const most_points = Pattern.round_trip.count
 
@@ -58,6 +59,7 @@ pub data Import {
   new_checks: Int = 0,
   repeats: Int = 0,
   problems: List<Text> = [],
+  ignored_columns: List<Text> = [],
 }
 
 data BadRow { message: Text }
@@ -67,16 +69,48 @@ const undescribed = "A new gauge needs a system and a model."
 // A row that the log hasn't had, and the model that it gives, if any.
 data Visit { line: Size, tag: Text, day: Date, model: Text }
 
+// A column that an export doesn't have, with its heading as it was typed.
+data UnknownColumn { place: Size, heading: Text, is_filled: Bool = false }
+
+fn column_key(heading: Str) -> Text { unicode.trim(heading).lower_ascii() }
+
+fn unknown_columns(headings: [Text]) -> List<UnknownColumn> {
+  names = header()
+  List
+    .filled_by(headings.size, place => UnknownColumn { place, heading: headings[place] })
+    .filter(column => not names.has(column_key(column.heading)))
+}
+
+// To ignore such a column could lose a failure or a replacement.
+fn UnknownColumn.may_matter(self) -> Bool {
+  ["found", "left", "new"].any(start => column_key(@heading).starts_with(start))
+}
+
+fn UnknownColumn.name(self) -> Text {
+  if @heading.is_blank() { "{@place + 1} (no heading)" } else { "\"{unicode.trim(@heading)}\"" }
+}
+
 // Rows come in any order, so their models can only be judged once all of them have been read.
 data Notes {
   visits: List<Visit> = [],
   bad_lines: List<(Size, Text)> = [],
   // A replacement of each of these gauges was refused, so there's no telling what its units are.
   unsure_tags: Set<Text> = Set(),
+  unknown_columns: List<UnknownColumn> = [],
 }
 
+fn Notes.ignored_columns(self) -> List<Text> {
+  @unknown_columns.filter(it => it.is_filled and not it.may_matter()).map(it => it.name())
+}
+
+// The refused columns are one problem, which comes first, since a preview shows only so many.
 fn Notes.problems(self) -> List<Text> {
-  @bad_lines.sorted_by(bad => bad.0).map(((line, message)) => "Line {line}: {message}")
+  lines = @bad_lines.sorted_by(bad => bad.0).map(((line, message)) => "Line {line}: {message}")
+  refused = @unknown_columns.filter(it => it.is_filled and it.may_matter()).map(it => it.name())
+  if refused.is_empty() { return lines }
+
+  known = "found_1 to found_{most_points}, left_1 to left_{most_points} and new_model"
+  ["{words.columns(refused)} can't be read. Use {known}."] + lines
 }
 
 // An import adds gauges and checks, and leaves all else as it is.
@@ -93,7 +127,8 @@ pub fn read(text: Str, known: Map<Text, Gauge>, today: Date, unreadable: [Text] 
 
   var plan = Import {}, notes = Notes {}
   plan.add_rows(text, known, unreadable, today, edit notes) catch error {
-    return Import { problems: notes.problems() + ["This isn't CSV: {error}"] }
+    problems = notes.problems() + ["This isn't CSV: {error}"]
+    return Import { problems, ignored_columns: notes.ignored_columns() }
   }
 
   plan.name_first_units(notes.visits, known, unreadable)
@@ -103,7 +138,9 @@ pub fn read(text: Str, known: Map<Text, Gauge>, today: Date, unreadable: [Text] 
     if model_problem(visit, gauge) is some(message) { notes.bad_lines.push((visit.line, message)) }
   }
 
-  if notes.bad_lines.is_empty() { plan } else { Import { problems: notes.problems() } }
+  (problems, ignored_columns) = (notes.problems(), notes.ignored_columns())
+  if not problems.is_empty() { return Import { problems, ignored_columns } }
+  Import { ..plan, ignored_columns }
 }
 
 // A new gauge's first unit takes its model from the earliest of its rows that gives one.
@@ -147,9 +184,14 @@ fn Import.add_rows(
   claim only_adds(self, known, unreadable)
 
   var row = csv.named_reader(text, csv.guess_separator(text))
-  row.rename_columns(name => name.trim().lower_ascii())
+  notes.unknown_columns = unknown_columns(row.names)
+  row.rename_columns(column_key)
   while row.next() {
     if row.row.all(it => it.is_blank()) { continue }
+    for edit column in notes.unknown_columns {
+      if not row.row[column.place].is_blank() { column.is_filled = true }
+    }
+
     @add_row(row, known, unreadable, today, edit notes) catch bad {
       notes.bad_lines.push((row.line, bad.message))
       if not cell(row, "new_model").is_empty() and read_tag(cell(row, "tag")) is some(tag) {
@@ -241,7 +283,7 @@ fn read_gauge(row: Reader, tag: Str, points: Size) -> Gauge {
 fn read_check(row: Reader) -> Check {
   day = Date.parse(cell(row, "date")) else fail BadRow { message: "date must be like 2026-03-31." }
   var count = 0, has_found = false
-  for n in 1..=row.names.size {
+  for n in 1..=most_points {
     is_found = not cell(row, "found_{n}").is_empty()
     if is_found { has_found = true }
     if is_found or not cell(row, "left_{n}").is_empty() { count = n }

@@ -278,6 +278,19 @@ test "no filled cell is dropped without a word, wherever it is and whatever its 
   expect filled != blank
   expect filled.problems.any(problem => problem.contains(name.trim())) == (kind < 3)
   expect filled.new_checks == if kind < 3 { 0 } else { 2 }
+  is_known = kind >= 6 and ending.is_empty()
+  expect filled.ignored_columns.count(it => it.contains(name.trim()))
+    == if kind < 3 or is_known { 0 } else { 1 }
+}
+
+test "unknown columns are named though the rows are bad, or have been had before" {
+  log = log_of(gauge_of(yearly([0])))
+  text = "{heading.trim()},,shift,,\nPI-1,,,,,2026-06-01,0,0,0,0,0,0,,late,WO-7,"
+  ignored_columns: List<Text> = [`"shift"`, "15 (no heading)"]
+  expect read(text, log, today) == Import { repeats: 1, ignored_columns }
+
+  refused = read(each(text.replace("2026-06-01", "June"), "{text}\n\""), log, today)
+  expect refused.problems.size == 1 and refused.ignored_columns == ignored_columns
 }
 
 test "a reading at any test point is read or refused, however few columns the file has" {

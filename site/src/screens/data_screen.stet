@@ -150,6 +150,10 @@ view Preview(text: Str, on.close) {
         for i, problem in @plan.problems if i < most_problems_shown key i { <li>{problem}</li> }
       </ul>
     }
+    if not @plan.ignored_columns.is_empty() {
+      verb = if @plan.ignored_columns.size == 1 { "is" } else { "are" }
+      <p>"{words.columns(@plan.ignored_columns)} {verb} ignored."</p>
+    }
     <div class="row">
       <button class="primary" disabled={@plan.new_checks == 0} on.click={save()}>"Import"</button>
       <button on.click={on.close()}>"Discard"</button>
