@@ -1,0 +1,71 @@
+// What the screens say of a gauge that has little to go by, or has been left for a long time.
+import test_tabs { BrowserTab, css }
+import ../rules/check { Deviation }
+import ../rules/examples { gauge_of, replacing, signed, today, yearly, zeroed }
+import ../rules/gauge { Gauge }
+import ./setup { open_with, waiting_failures }
+
+with test_tabs
+
+// The day that the gauge could be out by and its outlook, and then its advice.
+fn outlook(tab: BrowserTab) -> List<Text> {
+  [tab.texts(css(".stats > div"))[2], tab.texts(css(".card.row strong"))[0]]
+}
+
+test "daily rechecks don't hide the drift that came before them" {
+  set_time_limit(120s)
+  rechecks = [2, 3, 4, 5].map(day => zeroed("2026-06-0{day}", 0))
+  tab = open_with([gauge_of(yearly([0.1, 0.1, 0.1, 1.9]) + rechecks)], address: "/gauges/PI-1")
+  expect outlook(tab)
+    == ["Could be out by Dec 14, 2026 At risk", "Shorten the interval from 12 to 6 months"]
+  expect tab.texts(css(".stats dd"))[0] == "Jun 5, 2027"
+  expect waiting_failures(tab).size == 1
+}
+
+// A Bolt that went in on 2027-02-08, after the old unit had earned 18 months.
+fn new_bolt_rechecked(day: Str, found: Deviation) -> Gauge {
+  var gauge = gauge_of(yearly([0.1, 0.1, 0.1, 0.1]))
+  gauge.approve(18, signed("Eve"), 0.1)
+  gauge.log(replacing(zeroed("2027-02-08", 0.1), "Bolt"), today)
+  gauge.log(zeroed(day, found), today)
+  gauge
+}
+
+test "a new unit is still proposed to go back to the first interval after a quick recheck" {
+  set_time_limit(120s)
+  tab = open_with([new_bolt_rechecked("2027-02-28", 0)], address: "/reviews/PI-1")
+  expect tab.is_visible("Shorten the interval from 18 to 12 months")
+  expect tab.texts(css(".findings :is(strong, p)")) == [
+    "Its longer interval was earned by an earlier unit",
+    "The new unit has no run of 21 days or more yet, and the gauge's first interval was 12 months.",
+  ]
+}
+
+test "it isn't if the recheck calls for a shorter one, or comes after 21 days" {
+  set_time_limit(120s)
+  tab = open_with([new_bolt_rechecked("2027-02-28", 0.2)], address: "/gauges/PI-1")
+  expect outlook(tab)
+    == ["Could be out by Jul 27, 2027 At risk", "Shorten the interval from 18 to 4 months"]
+  tab.click("See the evidence")
+  expect tab.texts(css(".findings strong"))
+    == ["It may not last 18 months", "It should last 4 months"]
+
+  later =
+    open_with([new_bolt_rechecked("2027-03-01", 0)], address: "/gauges/PI-1", browser: "other")
+  expect outlook(later)
+    == ["Could be out by Over 10 years Holding", "Keep the interval at 18 months"]
+}
+
+test "a unit with only a quick recheck is projected at its model's rate, if that's faster" {
+  set_time_limit(120s)
+  rechecked = gauge_of([zeroed("2027-01-01", 0), zeroed("2027-01-02", 0.01)])
+  tab = open_with([rechecked, gauge_of(yearly([0, 2]), tag: "PI-2")], address: "/gauges/PI-1")
+  expect outlook(tab) == ["Could be out by Jul 3, 2027 At risk", "Keep the interval at 12 months"]
+  expect tab.has_text(
+    css(".projection"),
+    "It has no run of 21 days or more yet. At its model's rate, 2.00%/yr, it could be out",
+  )
+
+  tab.click("See the evidence")
+  expect tab.has_text(css(".findings"), "the faster of its own 0.13%/yr and its model's 2.00%/yr")
+}
