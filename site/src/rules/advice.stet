@@ -2,7 +2,7 @@
 // is never saved, so it can't outlive the evidence for it.
 import time { Date }
 import ./assurances {
-  has_clean_recent_record, has_own_run, has_three_long_runs, is_on_time,
+  has_clean_recent_record, has_had_long_run, has_own_run, has_three_long_runs, is_on_time,
   is_shortened_for_latest_failure, met_tolerances_of_the_day, rate_means_lasting,
   would_last_at_latest_pace,
 }
@@ -77,6 +77,12 @@ pub fn advise(gauge: Gauge, model_rate: Percent, today: Date) -> Advice {
     } else {
       result == :keep
     }
+  }
+
+  // No quick recheck lets it keep an interval that an earlier unit earned.
+  spec is_untried = checks.any(it => it.new_model is not none) and not has_had_long_run(gauge.history)
+  claim if is_untried and not is_left_out and not gauge.is_retired {
+    gauge.months() <= gauge.first_months or (result is :shorten(months) and months <= gauge.first_months)
   }
 
   // A gauge in service that has just failed keeps its interval only if its unit has no drift to go

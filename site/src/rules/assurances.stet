@@ -2,6 +2,7 @@
 // used only in claims and proofs, and never run.
 import time { Date }
 import ./check { Check, Percent, Tolerance }
+import ./drift { Run }
 import ./gauge { Decision, Gauge, Months }
 import ./history { History }
 import ./projection
@@ -112,6 +113,20 @@ pub spec fn is_on_time(gauge: Gauge, today: Date) -> Bool {
 // The last two checks are of one unit, so the unit that's in place has had a run.
 pub spec fn has_own_run(history: History) -> Bool {
   history.checks.size >= 2 and history.checks[history.checks.size - 1].new_model is none
+}
+
+// At least once since the present unit went in, 21 days or more went by between one check and the
+// next.
+pub spec fn has_had_long_run(history: History) -> Bool {
+  checks = history.checks
+  any i in history.present_from() + 1..checks.size {
+    checks[i].day.day_number() - checks[i - 1].day.day_number() >= 21
+  }
+}
+
+// Four runs of 21 days or more have followed the one at this place. Shorter ones count for nothing.
+pub spec fn is_superseded(runs: [Run], place: Size) -> Bool {
+  runs[min(place + 1, runs.size)..].count(run => run.to.day_number() - run.from.day_number() >= 21) >= 4
 }
 
 // Three times or more since the present unit went in, 21 days or more went by between one check and

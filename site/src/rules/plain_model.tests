@@ -118,10 +118,21 @@ fn Plain.rates(self, make: Make) -> List<Int> {
   rates
 }
 
+fn Plain.has_long_run(self) -> Bool { @own_runs().any(run => run.days >= 21) }
+
+fn Plain.recent_runs(self) -> List<Run> {
+  var recent = List<Run>()
+  for run in @own_runs() {
+    if recent.count(later => later.days >= 21) < 4 { recent.push(run) }
+  }
+
+  recent
+}
+
 fn Plain.cautious_rate(self) -> Int? {
-  runs = @own_runs()
-  if not runs.is_empty() { return runs[..min(runs.size, 4)].map(run => run.rate).max() }
-  if @rates(@make()).is_empty() { none } else { @model_rate() }
+  var rates = @recent_runs().map(run => run.rate)
+  if not @has_long_run() and not @rates(@make()).is_empty() { rates.push(@model_rate()) }
+  rates.max()
 }
 
 fn Plain.model_rate(self) -> Int {
@@ -169,9 +180,10 @@ fn Plain.advice(self) -> Advice {
 
   runs = @own_runs()
   is_new = @units(@visits.size).size > 1
-  if is_new and runs.is_empty() and @months > @first_months { return :shorten(@first_months) }
+  goes_back = is_new and not @has_long_run() and @months > @first_months
+  if goes_back and runs.is_empty() { return :shorten(@first_months) }
 
-  recent = runs[..min(runs.size, 4)]
+  recent = @recent_runs()
   rate = recent.map(run => run.rate).max() else return :keep
   is_just_approved = @approval is some(approval) and last.day < approval.day
   is_answered = @approval is some(change)
@@ -181,9 +193,11 @@ fn Plain.advice(self) -> Advice {
     and seen.was_found_out(change.tolerance)
   if @months > 1
       and (rate * @months > margin * 12 or (is_over(last.found, @tolerance) and not is_answered)) {
-    return :shorten(steps.last_where(step => step < @months and rate * step <= margin * 12) else 1)
+    own = steps.last_where(step => step < @months and rate * step <= margin * 12) else 1
+    if not goes_back or own < @first_months { return :shorten(own) }
   }
 
+  if goes_back { return :shorten(@first_months) }
   if not @recent_failures().is_empty() { return :keep }
   if @due() is some(due) and due < @now() { return :keep }
 
@@ -261,6 +275,7 @@ type Step =
   | log(Wait, Outcome)
   | replace(Wait, Outcome, Swap)
   | steady_years
+  | steady_weeks
   | wait_until_due(and_a_day: Bool)
   | correct(place: u8, Outcome, Swap?)
   | redate(place: u8, Wait)
@@ -350,6 +365,7 @@ fn Pair.apply(edit self, step: Step) {
     :log(wait, outcome) => @log(wait, outcome)
     :replace(wait, outcome, swap) => @log(wait, outcome, swap: swap)
     :steady_years => for _ in 0..3 { @log(:year, :steady) }
+    :steady_weeks => for _ in 0..4 { @log(:week, :steady) }
     :wait_until_due(and_a_day) => if @plain.visits.last() is some(last)
         and @plain.due() is some(due) {
       @plain.idle_days = time.days_between(last.day, due) + if and_a_day { 1 } else { 0 }

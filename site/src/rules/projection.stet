@@ -1,6 +1,6 @@
 // When a gauge might leave its tolerance, supposing that it drifts in a straight line.
 import time { Date }
-import ./assurances { has_own_run }
+import ./assurances { has_own_run, is_superseded }
 import ./check { Check, Percent, Tolerance }
 import ./drift { Run, days_a_year }
 import ./history { History }
@@ -12,6 +12,11 @@ pub const runs_projected_from = 4
 pub const horizon_days = 3653
 
 pub fn recent_runs(history: History) -> List<Run> {
+  // No run of under 21 days pushes another out.
+  spec all = drift.runs(history)
+  claim result.size <= all.size and result == all[all.size - result.size..]
+  claim every place in 0..all.size { (place < all.size - result.size) == is_superseded(all, place) }
+
   runs = drift.runs(history)
   runs[max(runs.size - runs_projected_from, 0)..]
 }
@@ -19,6 +24,12 @@ pub fn recent_runs(history: History) -> List<Run> {
 pub fn fastest_rate(history: History) -> Percent? {
   claim if has_own_run(history) { result is some(rate) and covers_latest_run(history, rate) }
   claim (result is none) == not has_own_run(history)
+
+  // However many quick rechecks follow a run, the gauge is taken to drift at least that fast.
+  spec all = drift.runs(history)
+  claim every place, run in all {
+    is_superseded(all, place) or (result is some(rate) and rate >= run.rate())
+  }
 
   runs = recent_runs(history)
   fastest = try runs.map(run => run.rate()).max()
