@@ -31,7 +31,9 @@ name begins with "found", "left" or "new", in capitals or not, the file is refus
 ignored, and one with no heading is named by its number.
 
 Errors and tolerances are in percent of span, to two decimals, at 3, 5 or 9 test points. A *run* is
-the time from one check to the next.
+the time from one check to the next, and it's *long* if that's 21 days or more. A unit's *recent
+runs* are all from its fourth-latest long run on, or every one if it has fewer. So a quick recheck
+counts, but pushes no other run out.
 
 ## Replacements
 
@@ -44,11 +46,12 @@ unit's. Found may be wholly blank, if the old unit wasn't read, but only in a re
   model, and correcting a replacement mends a later one's.
 - The run that ends at a replacement is the old unit's, and there's none if that wasn't read.
 - A gauge's rate, average, trend, projection and proposals use only its present unit's runs. Until
-  that has one, it's projected at its model's rate.
+  that has a long one, it's projected at the faster of its own rate and its model's.
 - Finding the old unit out proposes no shorter interval. A new unit that's left out is flagged for
   repair.
-- Until a new unit has a run, an interval that's longer than the gauge's first is proposed to go
-  back to the first, unless the gauge is retired or flagged for repair.
+- Until a new unit has a long run, an interval that's longer than the gauge's first is proposed to
+  go back to the first, unless its own runs call for a shorter one, or the gauge is retired or
+  flagged for repair.
 - A removed unit counts under its own model, as a retired gauge does. A replacement counts there as
   a check of the old unit, if that was read. The schedule and Reviews show the present model.
 - In a spreadsheet, `new_model` marks a replacement, and `model` is that of the unit in place as the
@@ -144,12 +147,16 @@ The rules are in site/src/rules. These are proved for every input:
   present unit's runs.
 - **An earlier unit's readings reach the present one in just two ways.** A recent failure still bars
   a longer interval. And the earlier unit counts toward its model's rate, so if the present one is
-  of that model, it can move the date that's projected before the first run, and whether a longer
-  interval is proposed.
+  of that model, it can move the date that's projected before the first long run, and whether a
+  longer interval is proposed.
 - **A replacement is a check in all the rules below.** So it hides no failure, changes no interval
   and takes nothing from the record, and one that wasn't read is a failure itself.
 - **A new unit with no run is proposed for just one change,** from a longer interval back to the
-  gauge's first. It always is, unless the gauge is retired or flagged for repair.
+  gauge's first. It always is, unless the gauge is retired or flagged for repair. Until it has a
+  long run, it's still proposed for the first interval or a shorter one. Which of those is only
+  tested.
+- **No run of under 21 days pushes another out of a gauge's own rate.** A run counts until four long
+  ones have followed it, and until then the gauge is taken to drift at least that fast.
 - **A gauge that's overdue, or has a recent failure, is never proposed for a longer interval,** and
   can't be approved for one. Due today isn't overdue. That holds of the advice that the screens are
   given, and of the rows of the schedule and the review list.
@@ -225,8 +232,8 @@ added later too, since only site/src/archive.stet may write a gauge.
   - It failed only the tolerance of its day, and is corrected to a day that had a wider one.
   - It's struck out and logged again, after a widening on its own day.
 - **The tolerance of a day goes by the dates of the changes,** which come from the device's clock.
-- **"Would last" goes by the latest run alone,** however short, so it promises little after a quick
-  recheck. That the page also heeds the three runs before is only tested. A run of under 30 days is
+- **"Would last" goes by the latest run alone,** however short. That the advice goes by the gauge's
+  own rate, and so by its other recent runs too, is only tested. A run of under 30 days is
   rated as if it took 30, and a month is a twelfth of 365 days. A due date goes by the calendar and
   can be a few days later, so a gauge with nothing to spare may keep its interval and be at risk.
 - They cover the advice, due dates, drift and waiting failures that a screen is given, and not its
@@ -273,13 +280,13 @@ counts are also compared with a plain version of the method, over generated live
   removed units. A unit stands out if its average is over twice the median of five or more. Models
   counts a check as out of tolerance only by what it found, and each unit as one of its "Gauges".
 - **"Could be out by"** is when the smallest margin that was left is used up, at the fastest of the
-  present unit's last four runs. One with no run goes by its model's rate. It's *at risk* if that
-  date has passed, or comes before it's due.
+  present unit's recent runs. One with no long run goes by its model's rate if that's faster. It's
+  *at risk* if that date has passed, or comes before it's due.
 - **A shorter interval** is proposed if the latest check found the gauge out, but for the three
   cases above, or if the gauge wouldn't last its present one at its own rate. It's the longest
   shorter step that the gauge would last, or else one month. The steps are 1, 2, 3, 4, 6, 9, 12, 18,
   24, 36 and 48 months.
-- **A longer interval** goes up one step. One of the last four runs must have lasted nine tenths of
+- **A longer interval** goes up one step. One of the recent runs must have lasted nine tenths of
   the present interval, and there must have been a check since that was approved. The gauge has to
   last the new interval and a quarter more, at the faster of its own rate and its model's.
 - **A failure's worst error** is the one farthest from zero, whether it was found or left. A

@@ -1,5 +1,6 @@
 // The case for a gauge's interval, in sentences whose figures an engineer can check by hand.
 import ./rules/advice { Condition }
+import ./rules/drift
 import ./rules/fleet { Outlook }
 import ./rules/gauge { Gauge, Months }
 import ./rules/projection
@@ -20,10 +21,10 @@ pub fn headline(outlook: Outlook) -> Text {
 
 pub fn all(outlook: Outlook) -> List<Finding> {
   match outlook.advice {
-    :shorten(months) if outlook.gauge.history.is_just_replaced() => [
+    :shorten(months) if advice.shorter_interval(outlook.gauge) != months => [
       Finding {
         title: "Its longer interval was earned by an earlier unit",
-        detail: "The new unit has no run yet, and the gauge's first interval was {words.months(months)}.",
+        detail: "The new unit has no {words.long_run} yet, and the gauge's first interval was {words.months(months)}.",
       },
     ]
     :shorten(months) => for_shortening(outlook, months)
@@ -53,7 +54,7 @@ fn forecast(outlook: Outlook, months: Months) -> Finding {
   is_good = error <= gauge.tolerance
   Finding {
     title: "It {if is_good { "should" } else { "may not" }} last {words.months(months)}",
-    detail: "{starting_error(gauge)} At {words.rate(outlook.cautious_rate)}, that grows to {error}%.",
+    detail: "{starting_error(gauge)} At {words.rate(outlook.own_rate)}, that grows to {error}%.",
     is_good,
   }
 }
@@ -121,7 +122,7 @@ fn due_detail(outlook: Outlook) -> Text {
 
 fn runs_detail(gauge: Gauge) -> Text {
   runs = advice.counted_runs(gauge).with_noun("run", "runs")
-  "Drift has been measured over {runs} of {advice.least_run_days} days or more, and {advice.least_runs} are needed."
+  "Drift has been measured over {runs} of {drift.long_run_days} days or more, and {advice.least_runs} are needed."
 }
 
 fn trial_detail(gauge: Gauge) -> Text {
@@ -142,7 +143,7 @@ fn room_detail(outlook: Outlook) -> Text {
   (gauge, model_rate) = (outlook.gauge, outlook.model.rate_for_advice())
   months = advice.next_longer(gauge.months()) else return "No longer interval is ever proposed."
   error = advice.error_if_longer(gauge, model_rate) else return "It has no drift to project from."
-  rates = "the faster of its own {words.rate(outlook.cautious_rate)} and its model's {words.rate(model_rate)}"
+  rates = "the faster of its own {words.rate(outlook.own_rate)} and its model's {words.rate(model_rate)}"
   span = "{words.months(months)} plus {advice.grace_percent}% for a late check"
   "{starting_error(gauge)} At {rates}, over {span}, that grows to {error}%."
 }

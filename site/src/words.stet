@@ -2,6 +2,7 @@
 import locale
 import time { Date }
 import ./rules/check { Check, Percent, Tolerance, is_outside }
+import ./rules/drift { long_run_days }
 import ./rules/fleet { Health, Outlook, Timing }
 import ./rules/gauge { Gauge }
 
@@ -47,6 +48,8 @@ pub fn earlier_tolerance(gauge: Gauge, check: Check) -> Text? {
 }
 
 pub const not_read = "Not read"
+
+pub const long_run: Text = "run of {long_run_days} days or more"
 
 pub fn signed(value: Percent) -> Text {
   if value > 0 { "+{value}" } else if value < 0 { "−{value.abs()}" } else { "{value}" }
@@ -116,7 +119,13 @@ pub fn projection(outlook: Outlook) -> Text {
     "reach no limit in 10 years"
   }
 
-  "At its fastest recent rate, {rate(cautious)}, it {fate}. On its trend, it would {likely}."
+  basis = if cautious == outlook.own_rate {
+    "At its fastest recent rate"
+  } else {
+    "It has no {long_run} yet. At its model's rate"
+  }
+
+  "{basis}, {rate(cautious)}, it {fate}. On its trend, it would {likely}."
 }
 
 pub table timing(of: Timing) -> Str {

@@ -54,6 +54,13 @@ test "a decision that was saved with no count of struck entries still stands" {
   expect older != write([gauge]) and read(older, today) == [gauge]
 }
 
+test "a proposal stays declined though an earlier version gave the same checks another rate" {
+  var gauge = gauge_of(yearly([0, 1.1]))
+  gauge.decline(9, signed("Eve"), 0)
+  older = write([gauge]).replace(`"own_rate":1.10`, `"own_rate":0.00`)
+  expect older != write([gauge]) and read(older, today)[0].has_declined(9)
+}
+
 // The release before failures were signed for wrote this.
 const older_backup = `{"gauges":[{"tag":"PI-1",`
   + `"description":{"service":"Pump discharge","system":"Cooling","model":"Acme"},`

@@ -15,10 +15,8 @@ import ./projection
 // The intervals that can be proposed, in months.
 pub const ladder: List<Months> = [1, 2, 3, 4, 6, 9, 12, 18, 24, 36, 48]
 
+// A longer interval needs this many long runs.
 pub const least_runs = 3
-
-// A quicker recheck says too little about drift to count as one of those runs.
-pub const least_run_days = 21
 
 // A longer interval has to leave room for a check that's this much late.
 pub const grace_percent = 25
@@ -80,9 +78,11 @@ pub fn advise(gauge: Gauge, model_rate: Percent, today: Date) -> Advice {
   }
 
   // No quick recheck lets it keep an interval that an earlier unit earned.
-  spec is_untried = checks.any(it => it.new_model is not none) and not has_had_long_run(gauge.history)
+  spec is_untried =
+    checks.any(it => it.new_model is not none) and not has_had_long_run(gauge.history)
   claim if is_untried and not is_left_out and not gauge.is_retired {
-    gauge.months() <= gauge.first_months or (result is :shorten(months) and months <= gauge.first_months)
+    gauge.months() <= gauge.first_months
+      or (result is :shorten(months) and months <= gauge.first_months)
   }
 
   // A gauge in service that has just failed keeps its interval only if its unit has no drift to go
@@ -109,12 +109,12 @@ pub fn advise(gauge: Gauge, model_rate: Percent, today: Date) -> Advice {
   if gauge.is_retired { return :keep }
   if last.was_left_out(gauge.tolerance) { return :repair }
 
-  // A lengthened interval was earned by the old unit, and a failure that was found was its too.
-  if last.is_replacement() {
-    return if gauge.months() > gauge.first_months { :shorten(gauge.first_months) } else { :keep }
+  shorter = shorter_interval(gauge)
+  if has_unearned_interval(gauge) {
+    return :shorten(min(shorter else gauge.first_months, gauge.first_months))
   }
 
-  if shorter_interval(gauge) is some(months) { return :shorten(months) }
+  if shorter is some(months) { return :shorten(months) }
 
   longer = next_longer(gauge.months()) else return :keep
   if Condition.all.all(condition => meets(gauge, condition, model_rate, today)) {
@@ -124,6 +124,13 @@ pub fn advise(gauge: Gauge, model_rate: Percent, today: Date) -> Advice {
   } else {
     :keep
   }
+}
+
+// A lengthened interval was earned by an earlier unit, and the new one has yet to be tried.
+pub fn has_unearned_interval(gauge: Gauge) -> Bool {
+  gauge.months() > gauge.first_months
+    and gauge.history.last_replacement() is not none
+    and not drift.has_long_run(gauge.history)
 }
 
 pub fn meets(gauge: Gauge, condition: Condition, model_rate: Percent, today: Date) -> Bool {
@@ -145,7 +152,7 @@ pub fn recent_failure(gauge: Gauge) -> Check? {
 pub fn counted_runs(gauge: Gauge) -> Size {
   claim (result >= 3) == has_three_long_runs(gauge)
 
-  drift.runs(gauge.history).count(run => run.days() >= least_run_days)
+  drift.runs(gauge.history).count(run => run.is_long())
 }
 
 // Checks are often made a little early, so nine tenths of the interval counts as all of it.
@@ -185,8 +192,8 @@ fn error_after(last: Check, rate: Percent, months: Months, percent_late: Size) -
   last.worst_left() + Percent.units((rate.units * months * (100 + percent_late)).ceil_div(1200))
 }
 
-// If the present interval is too long, this is the longest shorter one that the gauge would last,
-// or else the shortest that there is.
+// If the present unit's runs show that the interval is too long, this is the longest shorter one
+// that the gauge would last, or else the shortest that there is.
 pub fn shorter_interval(gauge: Gauge) -> Months? {
   claim if result is some(months) {
     months < gauge.months() and ladder.has(months) and (months == 1 or lasts(gauge, months))
@@ -198,7 +205,8 @@ pub fn shorter_interval(gauge: Gauge) -> Months? {
     }
   }
 
-  if gauge.history.checks.size < 2 { return none }
+  // What a replacement found was the old unit's.
+  if gauge.history.checks.size < 2 or gauge.history.is_just_replaced() { return none }
   if lasts(gauge, gauge.months()) and not has_unanswered_failure(gauge) { return none }
 
   shorter = ladder.filter(step => step < gauge.months())

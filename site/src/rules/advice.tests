@@ -3,6 +3,7 @@ import ./examples {
   burst_then, check_on, date, gauge_of, once_left_out, replacing, revised, signed, today, yearly,
   zeroed,
 }
+import ./gauge { Signature }
 
 test "a steady gauge is proposed for the next longer interval, once it has three runs" {
   expect advise(gauge_of(yearly([0, 0.1, 0.1, 0.1])), 0.1, today) == :lengthen(18)
@@ -174,12 +175,28 @@ test "a lengthened interval is proposed to go back to the first, and stays until
   expect failures.waiting(gauge) == []
 }
 
-test "it isn't once the new unit has a run, or if the gauge is retired or needs repair" {
+test "it isn't once the new unit has a long run, or if the gauge is retired or needs repair" {
   var checked = lengthened_then(zeroed("2027-01-01", 0)), retired = checked
   checked.log(zeroed("2027-02-01", 0), today)
   retired.set_retired(true)
   left_out = lengthened_then(check_on("2027-01-01", [0, 0, 0], [0, 0, 1.5]))
   expect [checked, retired, left_out].map(it => advise(it, 0, today)) == [:keep, :keep, :repair]
+}
+
+test "it goes back no further than the first, and no less far, unless a recheck calls for less" {
+  // At 0.61 a year the gauge would last 18 months, at 0.98 it would last 12, and at 1.10 only 9.
+  cases: List<(Deviation, Months)> = [(0, 12), (0.05, 12), (0.08, 12), (0.09, 9)]
+  for (found, expected) in cases {
+    var gauge = gauge_of(List.filled_by(4, i => zeroed("{2019 + 2 * i}-12-01", 0)))
+    for (months, day) in [(Months(18), "2026-01-01"), (24, "2026-02-01")] {
+      gauge.approve(months, Signature { name: "Eve", day: date(day) }, 0)
+      gauge.log(zeroed(day, 0), today)
+    }
+
+    gauge.log(replacing(zeroed("2027-02-08", 0), "Bolt"), today)
+    gauge.log(zeroed("2027-02-28", found), today)
+    expect advise(gauge, 0, today) == :shorten(expected)
+  }
 }
 
 test "a shortened interval isn't proposed to go back up for a new unit" {

@@ -1,5 +1,6 @@
 // How far a gauge moved while nobody was touching it.
 import time { Date }
+import ./assurances { has_had_long_run }
 import ./check { Check, Percent, largest }
 import ./history { History }
 
@@ -8,6 +9,9 @@ pub const days_a_year = 365
 // A recheck after a few days would turn a flicker in the last digit into an alarming yearly rate,
 // so a run is rated as if it had lasted at least this long.
 pub const least_rated_days = 30
+
+// A run is *long* if it lasts this many days. A quicker recheck says too little about drift.
+pub const long_run_days = 21
 
 // The time from one visit to the next, with the drift at each test point.
 pub data Run { from: Date, to: Date, drift: List<Percent> }
@@ -52,6 +56,12 @@ pub fn runs(history: History) -> List<Run> {
   )
 }
 
+pub fn has_long_run(history: History) -> Bool {
+  claim result == has_had_long_run(history)
+
+  runs(history).any(run => run.is_long())
+}
+
 // The run that ended at the check in this place, whichever unit's it was. There's none at the first
 // check, or if the unit was replaced without being read.
 pub fn run_to(history: History, place: Size) -> Run? {
@@ -85,6 +95,8 @@ pub fn since(previous: Check, point: Size, found: Percent) -> Percent {
 }
 
 pub fn Run.days(self) -> Int { time.days_between(@from, @to) }
+
+pub fn Run.is_long(self) -> Bool { @days() >= long_run_days }
 
 pub fn Run.rated_days(self) -> Int { max(@days(), least_rated_days) }
 

@@ -2,7 +2,7 @@
 import time { Date }
 import unicode
 import ./advice { Advice }
-import ./assurances { has_clean_recent_record, has_own_run, is_on_time }
+import ./assurances { has_clean_recent_record, has_had_long_run, is_on_time }
 import ./check { Check, Percent }
 import ./drift
 import ./failures
@@ -34,7 +34,9 @@ pub type Outlook {
   pub readonly model: Model,
   pub readonly as_of: Date,
   pub readonly average_rate: Percent?,
-  // This is the gauge's fastest recent rate, or its model's until it has a run of its own.
+  pub readonly own_rate: Percent?,
+  // This is the gauge's fastest recent rate. Until it has a long run, it's its model's if that's
+  // faster.
   pub readonly cautious_rate: Percent?,
   pub readonly earliest_exit: Date?,
   pub readonly likely_exit: Date?,
@@ -43,11 +45,12 @@ pub type Outlook {
 }
   // The screens read their advice from here, so the rules have to hold of it here too.
   claim @advice == advice.advise(@gauge, @model.rate_for_advice(), @as_of)
+  claim @own_rate == projection.fastest_rate(@gauge.history)
   claim @cautious_rate
-    == if has_own_run(@gauge.history) {
-      projection.fastest_rate(@gauge.history)
+    == if has_had_long_run(@gauge.history) {
+      @own_rate
     } else {
-      @model.high_rate
+      faster(@own_rate, @model.high_rate)
     }
   claim @average_rate == peers.average_rate(drift.runs(@gauge.history))
   claim @earliest_exit == earliest_exit(@gauge, @cautious_rate)
@@ -150,18 +153,24 @@ fn summarize(family: [Unit]) -> Model {
 
 fn outlook_of(gauge: Gauge, model: Model, today: Date) -> Outlook {
   own_rate = projection.fastest_rate(gauge.history)
-  cautious_rate = if own_rate is none { model.high_rate } else { own_rate }
+  is_tried = drift.has_long_run(gauge.history)
+  cautious_rate = if is_tried { own_rate } else { faster(own_rate, model.high_rate) }
   Outlook {
     gauge,
     model,
     as_of: today,
     average_rate: peers.average_rate(drift.runs(gauge.history)),
+    own_rate,
     cautious_rate,
     earliest_exit: earliest_exit(gauge, cautious_rate),
     likely_exit: projection.likely_exit(gauge.history, gauge.tolerance),
     advice: advice.advise(gauge, model.rate_for_advice(), today),
     waiting_failures: failures.waiting(gauge),
   }
+}
+
+fn faster(one: Percent?, other: Percent?) -> Percent? {
+  max(one else return other, other else return one)
 }
 
 fn earliest_exit(gauge: Gauge, rate: Percent?) -> Date? {

@@ -427,7 +427,10 @@ pub fn Gauge.sign_off(edit self, signature: Signature) {
 // new check, one that's entered late, a correction or a change of tolerance.
 pub fn Gauge.has_declined(self, months: Months) -> Bool {
   latest = @decisions.last() else return false
-  has_same_grounds = latest.grounds == @grounds(latest.grounds.model_rate)
+
+  // An earlier version may have worked out another rate from the same checks.
+  seen = latest.grounds
+  has_same_grounds = seen == Grounds { ..@grounds(seen.model_rate), own_rate: seen.own_rate }
   latest.verdict == :declined and latest.to == months and has_same_grounds
 }
 

@@ -5,8 +5,9 @@ import ./check { Check, Percent, Tolerance }
 import ./drift { Run, days_a_year }
 import ./history { History }
 
-// A gauge changes as it ages, so only its latest runs say what it will do next.
-pub const runs_projected_from = 4
+// A gauge changes as it ages, so only the runs since its last few long ones began say what it will
+// do next.
+const long_runs_projected_from = 4
 
 // A straight line says nothing useful beyond ten years.
 pub const horizon_days = 3653
@@ -15,10 +16,22 @@ pub fn recent_runs(history: History) -> List<Run> {
   // No run of under 21 days pushes another out.
   spec all = drift.runs(history)
   claim result.size <= all.size and result == all[all.size - result.size..]
-  claim every place in 0..all.size { (place < all.size - result.size) == is_superseded(all, place) }
+  claim every place in 0..all.size {
+    (place < all.size - result.size) == is_superseded(all, place)
+  }
 
   runs = drift.runs(history)
-  runs[max(runs.size - runs_projected_from, 0)..]
+  runs[first_recent(runs)..]
+}
+
+fn first_recent(runs: [Run]) -> Size {
+  var long_runs = 0
+  for place, run in reverse runs {
+    if run.is_long() { long_runs += 1 }
+    if long_runs == long_runs_projected_from { return place }
+  }
+
+  0
 }
 
 pub fn fastest_rate(history: History) -> Percent? {

@@ -22,12 +22,22 @@ test "a gauge that was left out of tolerance is out from that day, even if it ne
   expect likely_exit(history_of([last]), 1) == last.day
 }
 
-test "only the last four runs are projected from" {
+test "only the last four long runs are projected from" {
   found: List<Deviation> = [0, 0.9, 0.3, 0.1, 0.2, 0.1]
   checks = List.filled_by(6, i => zeroed("{2020 + i}-06-01", found[i]))
   expect fastest_rate(history_of(checks)) == some(0.3)
   expect fastest_rate(history_of(checks[..5])) == some(0.9)
   expect fastest_rate(history_of(checks[..1])) is none
+}
+
+test "a quick recheck counts from the fourth-latest long run on, and pushes none out" {
+  days = [
+    "2026-01-01", "2026-01-21", "2026-02-11", "2026-02-12", "2026-04-01", "2026-05-01",
+    "2026-06-01",
+  ]
+  checks = days.map(day => zeroed(day, 0))
+  expect recent_runs(history_of(checks)).map(run => run.days()) == [21, 1, 48, 30, 31]
+  expect recent_runs(history_of(checks[..6])).map(run => run.days()) == [20, 21, 1, 48, 30]
 }
 
 fn hundredths(count: i8) -> Deviation { Percent.units(count) }
