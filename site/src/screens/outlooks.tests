@@ -3,7 +3,7 @@ import test_tabs { BrowserTab, css }
 import ../rules/check { Deviation }
 import ../rules/examples { gauge_of, replacing, signed, today, yearly, zeroed }
 import ../rules/gauge { Gauge }
-import ./setup { open_with, waiting_failures }
+import ./setup { open_with, rows, waiting_failures }
 
 with test_tabs
 
@@ -68,4 +68,39 @@ test "a unit with only a quick recheck is projected at its model's rate, if that
 
   tab.click("See the evidence")
   expect tab.has_text(css(".findings"), "the faster of its own 0.13%/yr and its model's 2.00%/yr")
+}
+
+fn beside_a_steady_acme(gauge: Gauge) -> BrowserTab {
+  steady = gauge_of(yearly([0.1, 0.1, 0.1, 0.1]), tag: "PI-2")
+  open_with([gauge, steady], address: "/gauges/PI-1")
+}
+
+fn expect_no_projection(tab: BrowserTab, why: Str) {
+  expect outlook(tab)[0] == "Could be out by — No projection"
+  expect tab.texts(css(".projection"))
+    == ["{why}, so nothing is projected until it has a run of 21 days or more."]
+  expect tab.count(css(".cone:not(.key), line.trend")) == 0
+  tab.click("Schedule")
+  expect rows(tab).any(row => row.starts_with("PI-1") and row.contains("— No projection"))
+}
+
+test "a gauge that has only ever failed has no projection, even once that's signed for" {
+  set_time_limit(120s)
+  var gauge = gauge_of([zeroed("2027-01-15", 5)])
+  if each(false, true) { gauge.sign_off(signed("Eve")) }
+  tab = beside_a_steady_acme(gauge)
+  expect tab.texts(css(".stats dd"))[0] == "Jan 15, 2028"
+  expect_no_projection(tab, "This unit was found out of tolerance")
+}
+
+test "one whose only check passed goes by its model" {
+  tab = beside_a_steady_acme(gauge_of([zeroed("2027-01-15", 0.5)]))
+  expect outlook(tab)[0] == "Could be out by Jan 12, 2037 Holding"
+  expect tab.count(css(".cone:not(.key)")) == 1
+}
+
+test "a quick recheck of a model's only unit gives no projection" {
+  set_time_limit(120s)
+  tab = open_with([new_bolt_rechecked("2027-02-28", 0)], address: "/gauges/PI-1")
+  expect_no_projection(tab, "Its model has had only quick rechecks")
 }
