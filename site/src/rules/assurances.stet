@@ -124,6 +124,15 @@ pub spec fn has_had_long_run(history: History) -> Bool {
   }
 }
 
+// A check found the present unit out of tolerance. What a replacement found was the old unit's.
+pub spec fn has_unit_failed(gauge: Gauge) -> Bool {
+  checks = gauge.history.checks
+  any place, check in checks {
+    check.was_found_out(gauge.limit_for(check))
+      and every later in place..checks.size { checks[later].new_model is none }
+  }
+}
+
 // Four runs of 21 days or more have followed the one at this place. Shorter ones count for nothing.
 pub spec fn is_superseded(runs: [Run], place: Size) -> Bool {
   runs[min(place + 1, runs.size)..].count(run => run.to.day_number() - run.from.day_number() >= 21) >= 4

@@ -2,7 +2,7 @@
 import time { Date }
 import unicode
 import ./advice { Advice }
-import ./assurances { has_clean_recent_record, has_had_long_run, is_on_time }
+import ./assurances { has_clean_recent_record, has_had_long_run, has_unit_failed, is_on_time }
 import ./check { Check, Percent }
 import ./drift
 import ./failures
@@ -192,6 +192,11 @@ pub fn Outlook.timing(self, today: Date) -> Timing {
 }
 
 pub fn Outlook.health(self, today: Date) -> Health {
+  // A unit that was found out of tolerance isn't said to hold until it has had a long run.
+  claim if result == :holding and today == @as_of and has_unit_failed(@gauge) {
+    has_had_long_run(@gauge.history)
+  }
+
   due = @gauge.due() else return :unknown
   if @advice == :repair { return :left_out }
   if @cautious_rate is none { return :unknown }

@@ -5,7 +5,7 @@ import ./advice { Advice }
 import ./check { Check, Percent, Reading }
 import ./examples { gauge_of, revising, signed, today, with_older_decisions, yearly }
 import ./failures
-import ./fleet
+import ./fleet { Health }
 import ./gauge { Gauge, Months, Signature }
 
 const first_day = Date { year: 1951, month: 1, day: 31 }
@@ -133,6 +133,35 @@ fn Plain.cautious_rate(self) -> Int? {
   var rates = @recent_runs().map(run => run.rate)
   if not @has_long_run() and not @rates(@make()).is_empty() { rates.push(@model_rate()) }
   rates.max()
+}
+
+fn Plain.exit(self) -> Date? {
+  last = try @visits.last()
+  margin = @tolerance - Int(last.left).abs()
+  if margin < 0 { return last.day }
+
+  rate = try @cautious_rate()
+  if rate == 0 or margin * 365 / rate >= 3653 { return none }
+  last.day.plus_days(margin * 365 / rate)
+}
+
+fn Plain.was_unit_found_out(self) -> Bool {
+  for visit in @visits.reversed() {
+    if visit.new_unit is not none { return false }
+    if visit.was_found_out(@tolerance) { return true }
+  }
+
+  false
+}
+
+fn Plain.health(self) -> Health {
+  due = @due() else return :unknown
+  if @advice() == :repair { return :left_out }
+  if @exit() is some(exit) and (exit < due or exit < @now()) { return :at_risk }
+  if @has_long_run() { return :holding }
+
+  is_model_tried = @make() == :acme or @runs().any(run => run.make == @make() and run.days >= 21)
+  if is_model_tried and not @was_unit_found_out() { :holding } else { :unknown }
 }
 
 fn Plain.model_rate(self) -> Int {
@@ -408,7 +437,10 @@ fn Pair.apply(edit self, step: Step) {
   }
 }
 
-test "a gauge's advice, due date and failures follow the plain method" (first: u8, life: Steps) {
+test "a gauge's advice, due date, outlook and failures follow the plain method" (
+  first: u8,
+  life: Steps,
+) {
   months = steps[first % steps.size]
   peer = gauge_of(yearly([0, Percent.units(peer_rate)]), tag: "PI-2")
   var pair = Pair {
@@ -424,7 +456,14 @@ test "a gauge's advice, due date and failures follow the plain method" (first: u
     expect outlook.model.rate_for_advice().units == pair.plain.model_rate()
     expect (outlook.advice, outlook.gauge.due()) == (pair.plain.advice(), pair.plain.due())
     expect outlook.model.name == pair.plain.make().model
-    expect outlook.cautious_rate?.units == pair.plain.cautious_rate()
+    expect outlook.health(pair.plain.now()) == pair.plain.health()
+    projected = (outlook.cautious_rate?.units, outlook.earliest_exit)
+    if pair.plain.due() is not none and pair.plain.health() == :unknown {
+      expect projected == (none, none)
+    } else {
+      expect projected == (pair.plain.cautious_rate(), pair.plain.exit())
+    }
+
     for make in Make.all {
       model = plant.models.first_where(it => it.name == make.model)
       tally = (model?.run_count else 0, model?.check_count else 0, model?.failure_count else 0)
