@@ -147,8 +147,8 @@ The rules are in site/src/rules. These are proved for every input:
   present unit's runs.
 - **An earlier unit's readings reach the present one in just two ways.** A recent failure still bars
   a longer interval. And the earlier unit counts toward its model's rate, so if the present one is
-  of that model, it can move the date that's projected before the first long run, and whether a
-  longer interval is proposed.
+  of that model, it can change what's projected before the first long run, and whether a longer
+  interval is proposed.
 - **A replacement is a check in all the rules below.** So it hides no failure, changes no interval
   and takes nothing from the record, and one that wasn't read is a failure itself.
 - **A new unit with no run is proposed for just one change,** from a longer interval back to the
@@ -157,6 +157,7 @@ The rules are in site/src/rules. These are proved for every input:
   tested.
 - **No run of under 21 days pushes another out of a gauge's own rate.** A run counts until four long
   ones have followed it, and until then the gauge is taken to drift at least that fast.
+- **A unit that was found out of tolerance isn't "Holding" until it has a long run.**
 - **A gauge that's overdue, or has a recent failure, is never proposed for a longer interval,** and
   can't be approved for one. Due today isn't overdue. That holds of the advice that the screens are
   given, and of the rows of the schedule and the review list.
@@ -271,8 +272,9 @@ already taken.
 ## What's only tested
 
 The rest is only tested: the method below, the forms, all that the screens draw, what the browser
-stores, and the files' formats. The advice, the due date, the waiting failures and each model's
-counts are also compared with a plain version of the method, over generated lives of a gauge.
+stores, and the files' formats. The advice, the due date, the outlook and its date, the waiting
+failures and each model's counts are also compared with a plain version of the method, over
+generated lives of a gauge.
 
 - **A run's rate** is the yearly drift of the test point that moved most, rounded up. A run of under
   30 days is rated as if it took 30. An error exactly at the limit is in tolerance.
@@ -282,6 +284,9 @@ counts are also compared with a plain version of the method, over generated live
 - **"Could be out by"** is when the smallest margin that was left is used up, at the fastest of the
   present unit's recent runs. One with no long run goes by its model's rate if that's faster. It's
   *at risk* if that date has passed, or comes before it's due.
+- **"No projection"** is shown in place of "Holding", with no date, trend or cone, for a unit that
+  has no long run, if it was found out of tolerance or its model has none either. "At risk" still
+  shows.
 - **A shorter interval** is proposed if the latest check found the gauge out, but for the three
   cases above, or if the gauge wouldn't last its present one at its own rate. It's the longest
   shorter step that the gauge would last, or else one month. The steps are 1, 2, 3, 4, 6, 9, 12, 18,

@@ -97,11 +97,7 @@ pub fn projection(outlook: Outlook) -> Text {
   }
 
   is_new = outlook.gauge.history.is_just_replaced()
-  cautious = outlook.cautious_rate else {
-    if is_new { return "Its next check will show how the new unit drifts." }
-    return "A second check will show how it drifts."
-  }
-
+  cautious = outlook.cautious_rate else return why_unprojected(outlook)
   fate = if outlook.earliest_exit is some(date) {
     "could be out of tolerance by {day(date)}"
   } else {
@@ -126,6 +122,21 @@ pub fn projection(outlook: Outlook) -> Text {
   }
 
   "{basis}, {rate(cautious)}, it {fate}. On its trend, it would {likely}."
+}
+
+fn why_unprojected(outlook: Outlook) -> Text {
+  if outlook.model.run_count > 0 {
+    why = if outlook.gauge.was_unit_found_out() {
+      "This unit was found out of tolerance"
+    } else {
+      "Its model has had only quick rechecks"
+    }
+
+    return "{why}, so nothing is projected until it has a {long_run}."
+  }
+
+  if outlook.gauge.history.is_just_replaced() { return "Its next check will show how the new unit drifts." }
+  "A second check will show how it drifts."
 }
 
 pub table timing(of: Timing) -> Str {

@@ -89,7 +89,8 @@ pub fn Frame.trend(self, outlook: Outlook, point: Size) -> Segment? {
   gauge = outlook.gauge
   last = try gauge.history.checks.last()
   runs = projection.recent_runs(gauge.history)
-  if runs.is_empty() or last.was_left_out(gauge.tolerance) { return none }
+  if runs.is_empty() or outlook.cautious_rate is none { return none }
+  if last.was_left_out(gauge.tolerance) { return none }
 
   exit = projection.point_exit(last, runs, point, gauge.tolerance) else @last_day
   @ray(last.day, last.readings[point].left, projection.trend(runs, point), min(exit, @last_day))

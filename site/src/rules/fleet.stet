@@ -22,6 +22,7 @@ pub data Model {
   name: Text,
   gauge_count: Size,
   run_count: Size,
+  has_long_run: Bool,
   check_count: Int,
   failure_count: Int,
   median_rate: Percent?,
@@ -35,8 +36,7 @@ pub type Outlook {
   pub readonly as_of: Date,
   pub readonly average_rate: Percent?,
   pub readonly own_rate: Percent?,
-  // This is the gauge's fastest recent rate. Until it has a long run, it's its model's if that's
-  // faster.
+  // The rate that the gauge is projected at. It's none if there's no projection.
   pub readonly cautious_rate: Percent?,
   pub readonly earliest_exit: Date?,
   pub readonly likely_exit: Date?,
@@ -46,12 +46,7 @@ pub type Outlook {
   // The screens read their advice from here, so the rules have to hold of it here too.
   claim @advice == advice.advise(@gauge, @model.rate_for_advice(), @as_of)
   claim @own_rate == projection.fastest_rate(@gauge.history)
-  claim @cautious_rate
-    == if has_had_long_run(@gauge.history) {
-      @own_rate
-    } else {
-      faster(@own_rate, @model.high_rate)
-    }
+  claim @cautious_rate == cautious_rate(@gauge, @model, @as_of)
   claim @average_rate == peers.average_rate(drift.runs(@gauge.history))
   claim @earliest_exit == earliest_exit(@gauge, @cautious_rate)
   claim @likely_exit == projection.likely_exit(@gauge.history, @gauge.tolerance)
@@ -143,6 +138,7 @@ fn summarize(family: [Unit]) -> Model {
     name: family[0].model,
     gauge_count: family.size,
     run_count: runs.size,
+    has_long_run: runs.any(run => run.is_long()),
     check_count: family.sum(unit => unit.check_count),
     failure_count: family.sum(unit => unit.failure_count),
     median_rate: peers.median(averages),
@@ -152,21 +148,47 @@ fn summarize(family: [Unit]) -> Model {
 }
 
 fn outlook_of(gauge: Gauge, model: Model, today: Date) -> Outlook {
-  own_rate = projection.fastest_rate(gauge.history)
-  is_tried = drift.has_long_run(gauge.history)
-  cautious_rate = if is_tried { own_rate } else { faster(own_rate, model.high_rate) }
+  rate = cautious_rate(gauge, model, today)
   Outlook {
     gauge,
     model,
     as_of: today,
     average_rate: peers.average_rate(drift.runs(gauge.history)),
-    own_rate,
-    cautious_rate,
-    earliest_exit: earliest_exit(gauge, cautious_rate),
+    own_rate: projection.fastest_rate(gauge.history),
+    cautious_rate: rate,
+    earliest_exit: earliest_exit(gauge, rate),
     likely_exit: projection.likely_exit(gauge.history, gauge.tolerance),
     advice: advice.advise(gauge, model.rate_for_advice(), today),
     waiting_failures: failures.waiting(gauge),
   }
+}
+
+// The gauge's fastest recent rate. Until its unit has a long run, it's its model's if that's
+// faster. And if nothing speaks for such a unit, it's projected only to warn that it's at risk.
+fn cautious_rate(gauge: Gauge, model: Model, today: Date) -> Percent? {
+  spec own = projection.fastest_rate(gauge.history)
+  spec is_doubtful = has_unit_failed(gauge) or not model.has_long_run
+  claim if has_had_long_run(gauge.history) {
+    result == own
+  } else {
+    result == faster(own, model.high_rate) or (result is none and is_doubtful)
+  }
+
+  own_rate = projection.fastest_rate(gauge.history)
+  if drift.has_long_run(gauge.history) { return own_rate }
+
+  rate = faster(own_rate, model.high_rate)
+  if model.has_long_run and not gauge.was_unit_found_out() { return rate }
+  if gauge.due() is some(due) and not is_at_risk(earliest_exit(gauge, rate), due, today) {
+    return none
+  }
+
+  rate
+}
+
+// An overdue gauge won't be looked at before today.
+fn is_at_risk(exit: Date?, due: Date, today: Date) -> Bool {
+  exit is some(day) and day < max(due, today)
 }
 
 fn faster(one: Percent?, other: Percent?) -> Percent? {
@@ -192,17 +214,16 @@ pub fn Outlook.timing(self, today: Date) -> Timing {
 }
 
 pub fn Outlook.health(self, today: Date) -> Health {
-  // A unit that was found out of tolerance isn't said to hold until it has had a long run.
-  claim if result == :holding and today == @as_of and has_unit_failed(@gauge) {
-    has_had_long_run(@gauge.history)
+  // Until it has had a long run, a unit is said to hold only if its model has had one, and it has
+  // never been found out of tolerance.
+  claim if result == :holding and today == @as_of and not has_had_long_run(@gauge.history) {
+    @model.has_long_run and not has_unit_failed(@gauge)
   }
 
   due = @gauge.due() else return :unknown
   if @advice == :repair { return :left_out }
   if @cautious_rate is none { return :unknown }
-
-  // An overdue gauge won't be looked at before today.
-  if @earliest_exit is some(exit) and exit < max(due, today) { :at_risk } else { :holding }
+  if is_at_risk(@earliest_exit, due, today) { :at_risk } else { :holding }
 }
 
 pub fn Outlook.waiting_proposal(self) -> Months? {

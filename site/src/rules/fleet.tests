@@ -28,6 +28,20 @@ test "a gauge with one check is projected at its model's rate" {
   expect alone(gauge_of(yearly([0]))).health(today) == :unknown
 }
 
+test "a unit that was found out is still at risk, and its predecessor's failure isn't its own" {
+  failure = zeroed("2027-01-15", 5)
+  cases: List<(Check, Deviation, Health)> = [
+    (failure, 0.1, :unknown),
+    (failure, 2, :at_risk),
+    (replacing(failure, "Acme"), 0.1, :holding),
+  ]
+
+  for (check, model_rate, expected) in cases {
+    fleet = survey([gauge_of([check]), gauge_of(yearly([0, model_rate]), tag: "PI-2")], today)
+    expect fleet.outlooks[0].health(today) == expected
+  }
+}
+
 test "a gauge is overdue from the day after it's due, and due soon for 30 days before" {
   days = ["2026-02-28", "2026-03-01", "2026-03-31", "2026-04-01"]
   timings = days.map(day => alone(gauge_of([zeroed(day, 0)])).timing(today))
