@@ -2,7 +2,7 @@
 import test_tabs { BrowserTab, css }
 import ../rules/check { Deviation }
 import ../rules/examples { gauge_of, replacing, signed, today, yearly, zeroed }
-import ../rules/gauge { Gauge }
+import ../rules/gauge { Gauge, Months }
 import ./setup { open_with, rows, waiting_failures }
 
 with test_tabs
@@ -103,4 +103,34 @@ test "a quick recheck of a model's only unit gives no projection" {
   set_time_limit(120s)
   tab = open_with([new_bolt_rechecked("2027-02-28", 0)], address: "/gauges/PI-1")
   expect_no_projection(tab, "Its model has had only quick rechecks")
+}
+
+// It drifted by 0.09 in the year up to this day, so its tolerance lasts a little over 11 years.
+fn last_checked(year: Int, day: Str, months: Months = 12) -> Gauge {
+  gauge_of([zeroed("{year - 1}-{day}", 0), zeroed("{year}-{day}", 0.09)], months: months)
+}
+
+test "a gauge whose date has passed is at risk, however long ago it was checked" {
+  set_time_limit(120s)
+  tab = open_with([last_checked(2015, "06-01")], address: "/gauges/PI-1")
+  expect outlook(tab)[0] == "Could be out by Jul 8, 2026 At risk"
+  expect tab.has_text(
+    css(".projection"),
+    "by Jul 8, 2026. On its trend, it would reach a limit around Jul",
+  )
+
+  // The trend ends at the limit, and doesn't run on past it to today.
+  expect tab.attribute(css("line.trend"), "y2") == "10%"
+  tab.click("Schedule")
+  expect tab.texts(css(".total"))[2] == "1 At risk before the next check"
+}
+
+test "ten years are counted from today" {
+  (gauge, expected) = each(
+    (last_checked(2017, "04-01", months: 120), "May 8, 2028"),
+    (last_checked(2026, "06-01"), "Over 10 years"),
+  )
+
+  tab = open_with([gauge], address: "/gauges/PI-1")
+  expect outlook(tab)[0] == "Could be out by {expected} Holding"
 }
