@@ -134,3 +134,17 @@ test "editing the description mends only the first unit's model" {
   gauge.describe(Description { ..gauge.description, model: "Crux" })
   expect models_of(gauge) == ["Crux: 15.00, 1 of 2", "Bolt: 0.10, 0 of 3"]
 }
+
+test "each projected date is given until it's ten years from today, however old the last check" (
+  hundredths: u8,
+  days_before: u16,
+) {
+  rate = Int(hundredths) % 30 + 1
+  gauge = gauge_of(yearly([0, Percent.units(rate)]))
+  exit = date("2026-06-01").plus_days(100 * 365 / rate) else panic("it's within a century")
+  for days in [Int(days_before), 3652, 3653] {
+    outlook = survey([gauge], exit.plus_days(-days) else panic("it's in range")).outlooks[0]
+    expected: Date? = if days < 3653 { exit } else { none }
+    expect (outlook.earliest_exit, outlook.likely_exit) == (expected, expected)
+  }
+}

@@ -141,7 +141,7 @@ fn Plain.exit(self) -> Date? {
   if margin < 0 { return last.day }
 
   rate = try @cautious_rate()
-  if rate == 0 or margin * 365 / rate >= 3653 { return none }
+  if rate == 0 or margin * 365 / rate - @idle_days >= 3653 { return none }
   last.day.plus_days(margin * 365 / rate)
 }
 
@@ -306,6 +306,7 @@ type Step =
   | steady_years
   | steady_weeks
   | wait_until_due(and_a_day: Bool)
+  | wait_for_years(u8)
   | correct(place: u8, Outcome, Swap?)
   | redate(place: u8, Wait)
   | strike(place: u8)
@@ -399,6 +400,7 @@ fn Pair.apply(edit self, step: Step) {
         and @plain.due() is some(due) {
       @plain.idle_days = time.days_between(last.day, due) + if and_a_day { 1 } else { 0 }
     }
+    :wait_for_years(years) => @plain.idle_days = 365 * Int(years % 16)
     :correct(place, outcome, swap) => if not @plain.visits.is_empty() {
       visit = copy @plain.visits[place % @plain.visits.size]
       @correct(visit, @plain.visit_of(visit.day, outcome, swap, visit.revision))
