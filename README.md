@@ -283,7 +283,8 @@ generated lives of a gauge.
   counts a check as out of tolerance only by what it found, and each unit as one of its "Gauges".
 - **"Could be out by"** is when the smallest margin that was left is used up, at the fastest of the
   present unit's recent runs. One with no long run goes by its model's rate if that's faster. It's
-  *at risk* if that date has passed, or comes before it's due.
+  *at risk* if that date has passed, or comes before it's due. This date and the trend's are given
+  unless they're ten years or more from today.
 - **"No projection"** is shown in place of "Holding", with no date, trend or cone, for a unit that
   has no long run, if it was found out of tolerance or its model has none either. "At risk" still
   shows.

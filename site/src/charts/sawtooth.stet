@@ -92,7 +92,7 @@ pub fn Frame.trend(self, outlook: Outlook, point: Size) -> Segment? {
   if runs.is_empty() or outlook.cautious_rate is none { return none }
   if last.was_left_out(gauge.tolerance) { return none }
 
-  exit = projection.point_exit(last, runs, point, gauge.tolerance) else @last_day
+  exit = projection.point_exit(last, runs, point, gauge.tolerance, outlook.as_of) else @last_day
   @ray(last.day, last.readings[point].left, projection.trend(runs, point), min(exit, @last_day))
 }
 

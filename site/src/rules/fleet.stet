@@ -48,8 +48,8 @@ pub type Outlook {
   claim @own_rate == projection.fastest_rate(@gauge.history)
   claim @cautious_rate == cautious_rate(@gauge, @model, @as_of)
   claim @average_rate == peers.average_rate(drift.runs(@gauge.history))
-  claim @earliest_exit == earliest_exit(@gauge, @cautious_rate)
-  claim @likely_exit == projection.likely_exit(@gauge.history, @gauge.tolerance)
+  claim @earliest_exit == earliest_exit(@gauge, @cautious_rate, @as_of)
+  claim @likely_exit == projection.likely_exit(@gauge.history, @gauge.tolerance, @as_of)
   claim @waiting_failures == failures.waiting(@gauge)
   claim if @advice is :shorten(months) { months < @gauge.months() }
   claim if @advice is :lengthen(months) {
@@ -156,8 +156,8 @@ fn outlook_of(gauge: Gauge, model: Model, today: Date) -> Outlook {
     average_rate: peers.average_rate(drift.runs(gauge.history)),
     own_rate: projection.fastest_rate(gauge.history),
     cautious_rate: rate,
-    earliest_exit: earliest_exit(gauge, rate),
-    likely_exit: projection.likely_exit(gauge.history, gauge.tolerance),
+    earliest_exit: earliest_exit(gauge, rate, today),
+    likely_exit: projection.likely_exit(gauge.history, gauge.tolerance, today),
     advice: advice.advise(gauge, model.rate_for_advice(), today),
     waiting_failures: failures.waiting(gauge),
   }
@@ -179,7 +179,7 @@ fn cautious_rate(gauge: Gauge, model: Model, today: Date) -> Percent? {
 
   rate = faster(own_rate, model.high_rate)
   if model.has_long_run and not gauge.was_unit_found_out() { return rate }
-  if gauge.due() is some(due) and not is_at_risk(earliest_exit(gauge, rate), due, today) {
+  if gauge.due() is some(due) and not is_at_risk(earliest_exit(gauge, rate, today), due, today) {
     return none
   }
 
@@ -195,9 +195,9 @@ fn faster(one: Percent?, other: Percent?) -> Percent? {
   max(one else return other, other else return one)
 }
 
-fn earliest_exit(gauge: Gauge, rate: Percent?) -> Date? {
+fn earliest_exit(gauge: Gauge, rate: Percent?, today: Date) -> Date? {
   // With no rate to go by, there's a date only if the gauge was left out of tolerance.
-  projection.earliest_exit(try gauge.history.checks.last(), gauge.tolerance, rate else 0)
+  projection.earliest_exit(try gauge.history.checks.last(), gauge.tolerance, rate else 0, today)
 }
 
 // A model with no runs has no gauge that could be lengthened, so its rate makes no difference.

@@ -9,8 +9,8 @@ import ./history { History }
 // do next.
 const long_runs_projected_from = 4
 
-// A straight line says nothing useful beyond ten years.
-pub const horizon_days = 3653
+// A straight line says nothing useful beyond ten years from today.
+const horizon_days = 3653
 
 pub fn recent_runs(history: History) -> List<Run> {
   // No run of under 21 days pushes another out.
@@ -75,37 +75,49 @@ pub fn trend(runs: [Run], point: Size) -> Percent {
   (runs.sum(run => run.drift[point]) * days_a_year).div(days, :half_even)
 }
 
-// Returns how many whole days a margin lasts at this rate, or none if it outlasts the horizon.
-pub fn days_covered(margin: Percent, rate: Percent) -> Size? {
+// Returns how many whole days a margin lasts at this rate, or none if it lasts `horizon` or more.
+fn days_covered(margin: Percent, rate: Percent, horizon: Int) -> Size? {
   require margin >= 0 and rate >= 0
   spec allowance = margin.units * 365
   claim if result is some(days) { rate.units * days <= allowance < rate.units * (days + 1) }
-  claim (result is none) == (rate.units * horizon_days <= allowance)
+  claim (result is none) == (rate.units * horizon <= allowance)
 
   if rate == 0 { return none }
   days = margin.units * days_a_year / rate.units
-  if days < horizon_days { days } else { none }
+  if days < horizon { days } else { none }
+}
+
+// The day on which a margin that was left on `from` is used up, unless that's beyond the horizon.
+fn exit_day(from: Date, margin: Percent, rate: Percent, today: Date) -> Date? {
+  from.plus_days(try days_covered(margin, rate, time.days_between(from, today) + horizon_days))
 }
 
 // The cautious date. The point that was left nearest to a limit heads straight for it at `rate`.
-pub fn earliest_exit(last: Check, tolerance: Tolerance, rate: Percent) -> Date? {
+pub fn earliest_exit(last: Check, tolerance: Tolerance, rate: Percent, today: Date) -> Date? {
   if last.was_left_out(tolerance) { return last.day }
-  last.day.plus_days(try days_covered(tolerance - last.worst_left(), rate))
+  exit_day(last.day, tolerance - last.worst_left(), rate, today)
 }
 
 // The likely date. Each point follows its own trend, until the first of them reaches a limit.
-pub fn likely_exit(history: History, tolerance: Tolerance) -> Date? {
+pub fn likely_exit(history: History, tolerance: Tolerance, today: Date) -> Date? {
   last = try history.checks.last()
   if last.was_left_out(tolerance) { return last.day }
 
   runs = recent_runs(history)
-  exits = List.filled_by(last.readings.size, point => point_exit(last, runs, point, tolerance))
+  exits =
+    List.filled_by(last.readings.size, point => point_exit(last, runs, point, tolerance, today))
   exits.filter_map(exit => exit).min()
 }
 
 // When one point's trend takes it to a limit. It has to have been left in tolerance.
-pub fn point_exit(last: Check, runs: [Run], point: Size, tolerance: Tolerance) -> Date? {
+pub fn point_exit(
+  last: Check,
+  runs: [Run],
+  point: Size,
+  tolerance: Tolerance,
+  today: Date,
+) -> Date? {
   (rate, left) = (trend(runs, point), last.readings[point].left)
   margin = if rate > 0 { tolerance - left } else { tolerance + left }
-  last.day.plus_days(try days_covered(margin, rate.abs()))
+  exit_day(last.day, margin, rate.abs(), today)
 }

@@ -1,11 +1,11 @@
 import ./check { Deviation, Reading }
-import ./examples { check_on, date, history_of, zeroed }
+import ./examples { check_on, date, history_of, today, zeroed }
 
 test "the earliest exit uses up the smallest margin, on either side" {
   last = check_on("2026-01-01", [0, 0, 0], [0.1, -0.4, 0.2])
-  expect earliest_exit(last, 1, 0.6) == date("2027-01-01")
-  expect earliest_exit(last, 1, 0.05) is none
-  expect earliest_exit(last, 1, 0) is none
+  expect earliest_exit(last, 1, 0.6, today) == date("2027-01-01")
+  expect earliest_exit(last, 1, 0.05, today) is none
+  expect earliest_exit(last, 1, 0, today) is none
 }
 
 test "the likely exit follows each point in its own direction" {
@@ -13,13 +13,13 @@ test "the likely exit follows each point in its own direction" {
   history =
     history_of([zeroed("2024-06-01", 0), check_on("2025-06-01", [-0.5, 0.2, 0], [0.5, 0.6, 0])])
 
-  expect likely_exit(history, 1) == date("2027-06-01")
+  expect likely_exit(history, 1, today) == date("2027-06-01")
 }
 
 test "a gauge that was left out of tolerance is out from that day, even if it never drifts" {
   last = check_on("2026-01-01", [0, 0, 1.2], [0, 0, 1.1])
-  expect earliest_exit(last, 1, 0) == last.day
-  expect likely_exit(history_of([last]), 1) == last.day
+  expect earliest_exit(last, 1, 0, today) == last.day
+  expect likely_exit(history_of([last]), 1, today) == last.day
 }
 
 test "only the last four long runs are projected from" {
@@ -53,7 +53,7 @@ test "the earliest exit never comes after the likely one" (visits: [(u8, [(i8, i
 
   history = history_of(checks)
   rate = fastest_rate(history) else panic("there are five runs")
-  if likely_exit(history, 1.2) is some(likely) {
-    expect earliest_exit(checks[5], 1.2, rate) is some(earliest) and earliest <= likely
+  if likely_exit(history, 1.2, today) is some(likely) {
+    expect earliest_exit(checks[5], 1.2, rate, today) is some(earliest) and earliest <= likely
   }
 }

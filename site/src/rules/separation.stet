@@ -30,20 +30,21 @@ pub proof fn same_unit_has_same_runs(one: History, other: History) {
   claim projection.fastest_rate(one) == projection.fastest_rate(other)
 }
 
-// `rate` is the unit's own, or its model's until it has a run.
+// `rate` is the unit's own, or may be its model's until it has a long run.
 pub proof fn same_unit_has_same_projection(
   one: History,
   other: History,
   tolerance: Tolerance,
   rate: Percent,
+  today: Date,
 ) {
   require have_same_new_unit(one, other) and rate >= 0
 
   spec last = one.checks[one.checks.size - 1]
   spec their_last = other.checks[other.checks.size - 1]
-  claim projection.earliest_exit(last, tolerance, rate)
-    == projection.earliest_exit(their_last, tolerance, rate)
-  claim projection.likely_exit(one, tolerance) == projection.likely_exit(other, tolerance)
+  claim projection.earliest_exit(last, tolerance, rate, today)
+    == projection.earliest_exit(their_last, tolerance, rate, today)
+  claim projection.likely_exit(one, tolerance, today) == projection.likely_exit(other, tolerance, today)
 
   same_unit_has_same_runs(one, other)
   prove last.readings.map(reading => reading.left)

@@ -119,8 +119,8 @@ test "a gauge whose date has passed is at risk, however long ago it was checked"
     "by Jul 8, 2026. On its trend, it would reach a limit around Jul",
   )
 
-  // The trend ends at the limit, and doesn't run on past it to today.
-  expect tab.attribute(css("line.trend"), "y2") == "10%"
+  // The trend ends on its last whole day inside the limit, and doesn't run on to today.
+  expect tab.attribute(css("line.trend"), "y2") == "10.01%"
   tab.click("Schedule")
   expect tab.texts(css(".total"))[2] == "1 At risk before the next check"
 }
