@@ -1,5 +1,9 @@
 // A spreadsheet's cell can have several lines, though the fields that edit it have one.
-import test_tabs { BrowserTab, css }
+import json
+import test_tabs { BrowserTab, css, role }
+import ../rules/check { Check }
+import ../rules/examples { gauge_of, today, zeroed }
+import ../rules/gauge { Description, Gauge }
 import ../screens/setup { choose_file, open_with }
 
 with test_tabs
@@ -46,4 +50,58 @@ test "nor does editing a description" {
   add_full_stop(tab, "What it measures")
   tab.click("Save")
   expect_on_sheet_and_in_export(tab, "Pump 1 2 discharge.")
+}
+
+// Every text that the gauge has is this one.
+fn gauge_full_of(text: Str) -> Gauge {
+  var gauge = gauge_of([])
+  gauge.describe(Description { service: text, system: text, model: text })
+  gauge.log(
+    Check { ..zeroed("2026-06-01", 0), technician: text, note: text, new_model: text },
+    today,
+  )
+  gauge
+}
+
+// Adds a full stop to each field that starts with the gauge's text, whichever those are.
+fn edit_every_text(tab: BrowserTab) {
+  for label in tab.texts(css("dialog label:has(input:not([type]), input[type=text], textarea)")) {
+    if tab.value(label).starts_with("one") { add_full_stop(tab, label) }
+  }
+}
+
+fn saved(tab: BrowserTab) -> Gauge {
+  json.decode<Gauge>(tab.stored_file("gauges/PI-1")?.text() else panic("the gauge is saved"))
+}
+
+test "every field of every form keeps a text's lines apart, however they end" {
+  set_time_limit(120s)
+  tab = open_with(
+    [gauge_full_of("one{each("\n", "\r\n", "\r")}two\nthree")],
+    address: "/gauges/PI-1",
+  )
+  for button in ["More", "Edit description"] { tab.click(button) }
+  edit_every_text(tab)
+  for button in ["Save", "Change the check of Jun 1, 2026", "Correct"] { tab.click(button) }
+  edit_every_text(tab)
+  for field in ["Your name", "Reason"] { tab.type(field, "Bo") }
+  tab.click("Save check")
+
+  expected = gauge_full_of("one two three.")
+  expect (saved(tab).description, saved(tab).history) == (expected.description, expected.history)
+}
+
+test "so does a suggestion that's picked, and a text that's left alone stays as it was" {
+  set_time_limit(120s)
+  gauge = gauge_full_of("one\r\ntwo")
+  tab = open_with([gauge], address: "/gauges/PI-1")
+  for button in ["Change the check of Jun 1, 2026", "Correct", "Save check"] { tab.click(button) }
+  expect tab.has_text(role(:alert), "Nothing has been changed.")
+
+  for button in ["Cancel", "More", "Edit description"] { tab.click(button) }
+  tab.type("Model", "on")
+  for key in ["down", "enter"] { tab.press_in("Model", key) }
+  expect tab.value("Model") == "one two"
+  tab.click("Save")
+  expect tab.count(css("dialog")) == 0 and saved(tab) == gauge
 }
