@@ -303,6 +303,8 @@ generated lives of a gauge.
 - **A form asks** before Escape, a link, Back or a reload throws away what was typed in it. It's
   still cleared if another tab deletes its gauge or restores it with other test points, and the
   engineer's is if the proposal or the waiting failures change, or another tab decides them.
+- **An imported text keeps its line breaks** until it's edited in a form, and then they become
+  spaces.
 - **An import** counts the bad lines and names the first ten, but stops at a row that isn't CSV. It
   skips checks that the log has already had. That it names every filled column that it doesn't know
   is tested on generated files.

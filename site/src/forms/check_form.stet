@@ -6,7 +6,7 @@ import ../plant
 import ../rules/check { Check }
 import ../rules/gauge { Gauge }
 import ../words
-import ./form_dialog { FormDialog, Incomplete }
+import ./form_dialog { FormDialog, Incomplete, TextField }
 import ./gauge_form { Suggesting }
 import ./readings_grid { Entries, ReadingsGrid }
 
@@ -64,7 +64,7 @@ pub view CheckForm(gauge: Gauge, mistaken: Check? = none, on.close) {
   >
     <div class="pair">
       <label>"Date" <input type="date" value={edit @day}/></label>
-      <label>"Technician" <input value={edit @technician}/></label>
+      <TextField label="Technician" text={edit @technician}/>
     </div>
     <label>
       <input type="checkbox" checked={edit @entries.is_replacement}/>"The gauge was replaced"
@@ -78,7 +78,7 @@ pub view CheckForm(gauge: Gauge, mistaken: Check? = none, on.close) {
       previous={@previous}
       entries={edit @entries}
     />
-    <label>"Note" <input value={edit @note}/></label>
+    <TextField label="Note" text={edit @note}/>
     if mistaken is not none {
       <SignatureFields name={edit @name} reason={edit @reason}/>
     }

@@ -20,6 +20,16 @@ pub fn sign(name: Str, reason: Str) -> Signature {
   signature
 }
 
+// An imported text may have line breaks, which a field of one line would drop.
+pub fn on_one_line(text: Str) -> Text {
+  text.replace("\r\n", " ").replace("\r", " ").replace("\n", " ")
+}
+
+// The text keeps its line breaks until it's typed in, and then they become spaces.
+pub view TextField(label: Str, edit text: Text) {
+  <label>{label}<input value={on_one_line(@text)} on.input={@text = value}/></label>
+}
+
 // Await this in a task that runs while a form has something to lose.
 pub fn guard_entries() {
   await router.ask_before_leaving("Leave without saving what you've entered?")

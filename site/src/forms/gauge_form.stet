@@ -7,7 +7,7 @@ import ../plant
 import ../rules/check { Tolerance }
 import ../rules/gauge { Description, Gauge, Months, read_tag }
 import ../rules/history { Pattern }
-import ./form_dialog { FormDialog, Incomplete }
+import ./form_dialog { FormDialog, Incomplete, TextField, on_one_line }
 
 pub view NewGaugeForm(on.close) {
   var typed_tag = ""
@@ -90,7 +90,7 @@ view DescriptionFields(edit description: Description) {
   live systems = plant.survey.outlooks.map(outlook => outlook.gauge.description.system)
   live models = plant.survey.models.map(model => model.name)
 
-  <label>"What it measures" <input value={edit @description.service}/></label>
+  <TextField label="What it measures" text={edit @description.service}/>
   <div class="pair">
     <Suggesting label="System" known={@systems} text={edit @description.system}/>
     <Suggesting label="Model" known={@models} text={edit @description.model}/>
@@ -104,7 +104,7 @@ pub view Suggesting(label: Str, known: [Text], edit text: Text) {
     {label}
     <Combobox
       aria-label={label}
-      text={@text}
+      text={on_one_line(@text)}
       options={@matches}
       on.input={@text = value}
       on.pick={@text = value}
