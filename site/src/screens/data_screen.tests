@@ -169,3 +169,23 @@ test "any other unknown column is named and ignored, and a blank one isn't menti
   for button in ["Import", "Schedule"] { tab.click(button) }
   expect rows(tab).size == 1
 }
+
+test "notes with a semicolon or a tab on each line are imported, and so is their export" {
+  set_time_limit(120s)
+  text = """
+    tag,system,model,tolerance,months,date,note,found_1,found_2,found_3,left_1,left_2,left_3
+    PI-1,Cooling,Acme,1,12,2025-06-01,"Zeroed; span OK
+    Sealed; tagged",0,0,0.1,0,0,0
+    PI-1,Cooling,Acme,1,12,2026-06-01,"Zeroed; span OK
+    Sealed; tagged",0,0,0.1,0,0,0
+    """
+
+  here = open_with([], address: "/data")
+  adds_both = "This adds 2 checks and 1 gauge."
+  expect preview_of(here, text.replace(";", each(";", "\t"))) == [adds_both]
+  for button in ["Import", "Export every check"] { here.click(button) }
+  export = here.downloads()[0].text()
+  expect preview_of(here, export)
+    == ["This adds 0 checks and 0 gauges.", "It skips 2 checks that the log has already had."]
+  expect preview_of(open_with([], address: "/data", browser: "other"), export) == [adds_both]
+}
