@@ -298,3 +298,43 @@ test "a reading at any test point is read or refused, however few columns the fi
   text = "tag,date,new_model,left_1,left_2,left_3,{name}\nPI-1,2027-01-01,Bolt,0,0,0,3"
   expect read(text, log_of(gauge_of(yearly([0]))), today).problems.size == 1
 }
+
+// What makes a cell hard to tell from its neighbors, or from a formula.
+table Mark        | text: Str {
+  comma           | ","
+  semicolon       | ";"
+  tab             | "\t"
+  bar             | "|"
+  quote           | "\""
+  apostrophe      | "'"
+  formula         | "=-"
+  carriage_return | "\r"
+}
+
+data Prose { words: Text, lines: List<List<Mark>> }
+
+// The page trims what it's given, so this starts and ends with a letter.
+fn Prose.text(self) -> Text {
+  lines = @lines.map(marks => "a{marks.map(mark => "{mark.text}").join("")}tag")
+  (lines + ["a{@words}z"]).join("\n")
+}
+
+test "an export reads back whatever its texts say, and so does one with another separator" (
+  texts: [Prose; 3],
+  notes: List<Prose>,
+) {
+  var gauge = gauge_of([], tag: "PI-1", model: texts[0].text())
+  gauge.describe(Description { ..gauge.description, service: texts[1].text() })
+  for i, note in [texts[2]] + notes[..min(notes.size, 30)] {
+    check = zeroed("{1990 + i}-06-01", -0.1)
+    gauge.log(Check { ..check, technician: texts[2].text(), note: note.text() }, today)
+  }
+
+  export = write([gauge])
+  expect read(export, Map(), today).changed == log_of(gauge)
+  expect read(export, log_of(gauge), today) == Import { repeats: gauge.history.checks.size }
+
+  var out = csv.Writer.for_programs(each(',', ';', '\t', '|'))
+  for row in csv.rows(export, ',') { out.write_row(row) }
+  expect read("\n{out.take_text()}", Map(), today).changed == log_of(gauge)
+}
