@@ -26,7 +26,8 @@ A first visit opens on a made-up plant of 216 gauges. **Start your own log** rem
   the sample, and with nothing else it's just the header row, as a template. The log is kept only in
   your browser, so keep a backup.
 
-An import's preview names each column that has something in it and isn't in that template. If its
+A file's cells can be separated by commas, semicolons, tabs or bars, and its header row shows which.
+An import's preview names each column that has something in it and isn't in the template. If its
 name begins with "found", "left" or "new", in capitals or not, the file is refused. Any other is
 ignored, and one with no heading is named by its number.
 
@@ -306,8 +307,8 @@ generated lives of a gauge.
 - **An imported text keeps its line breaks** until it's edited in a form, and then they become
   spaces.
 - **An import** counts the bad lines and names the first ten, but stops at a row that isn't CSV. It
-  skips checks that the log has already had. That it names every filled column that it doesn't know
-  is tested on generated files.
+  skips checks that the log has already had. Generated files test that it names every filled column
+  that it doesn't know, and that it reads any export, whatever its texts say.
 - **A change is called saved** only once the browser has stored it. If the browser refuses, as when
   its storage is full, the change shows in that tab under a warning, and a reload loses it. Until
   then a backup includes it, and the next change tries to save it again. But if another tab has

@@ -172,6 +172,21 @@ fn model_problem(visit: Visit, gauge: Gauge) -> Text? {
 
 fn is_same_model(one: Str, other: Str) -> Bool { unicode.name_key(one) == unicode.name_key(other) }
 
+const separators: List<csv.Separator> = [',', ';', '\t', '|']
+
+// Only the header can be trusted to show the separator, since a note may be full of any of them.
+fn separator_of(text: Str) -> csv.Separator {
+  best =
+    separators.filter(it => known_headings(text, it) > 0).max_by(it => known_headings(text, it))
+  best else csv.guess_separator(text)
+}
+
+fn known_headings(text: Str, separator: csv.Separator) -> Size {
+  var first = csv.reader(text, separator)
+  _ = first.next() catch _ { return 0 }
+  first.row.size - unknown_columns(first.row).size
+}
+
 fn Import.add_rows(
   edit self,
   text: Str,
@@ -183,7 +198,7 @@ fn Import.add_rows(
   proved require only_adds(self, known, unreadable)
   claim only_adds(self, known, unreadable)
 
-  var row = csv.named_reader(text, csv.guess_separator(text))
+  var row = csv.named_reader(text, separator_of(text))
   notes.unknown_columns = unknown_columns(row.names)
   row.rename_columns(column_key)
   while row.next() {
