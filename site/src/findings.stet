@@ -143,7 +143,8 @@ fn room_detail(outlook: Outlook) -> Text {
   (gauge, model_rate) = (outlook.gauge, outlook.model.rate_for_advice())
   months = advice.next_longer(gauge.months()) else return "No longer interval is ever proposed."
   error = advice.error_if_longer(gauge, model_rate) else return "It has no drift to project from."
-  rates = "the faster of its own {words.rate(outlook.own_rate)} and its model's {words.rate(model_rate)}"
+  rates =
+    "the faster of its own {words.rate(outlook.own_rate)} and its model's {words.rate(model_rate)}"
   span = "{words.months(months)} plus {advice.grace_percent}% for a late check"
   "{starting_error(gauge)} At {rates}, over {span}, that grows to {error}%."
 }

@@ -135,7 +135,10 @@ fn why_unprojected(outlook: Outlook) -> Text {
     return "{why}, so nothing is projected until it has a {long_run}."
   }
 
-  if outlook.gauge.history.is_just_replaced() { return "Its next check will show how the new unit drifts." }
+  if outlook.gauge.history.is_just_replaced() {
+    return "Its next check will show how the new unit drifts."
+  }
+
   "A second check will show how it drifts."
 }
 

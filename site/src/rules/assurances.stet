@@ -12,9 +12,14 @@ import ./projection
 // constant with the functions it judges.
 pub spec fn is_recent_failure(gauge: Gauge, place: Int) -> Bool {
   check = gauge.history.checks.get(place) else return false
-  logged_under = tolerance_after(gauge, check.revision).units
-  of_its_day = tolerance_of_day(gauge, check, gauge.tolerance_changes.size).units
-  is_recent(gauge, place) and breaks(check, min(gauge.tolerance.units, min(logged_under, of_its_day)))
+  is_recent(gauge, place)
+    and breaks(check, limit_after(gauge, check, gauge.tolerance_changes.size).units)
+}
+
+// The tightest of the tolerances that a check had to meet after this many changes.
+pub spec fn limit_after(gauge: Gauge, check: Check, count: Size) -> Tolerance {
+  its_own = min(tolerance_after(gauge, check.revision), tolerance_of_day(gauge, check, count))
+  min(its_own, tolerance_after(gauge, count))
 }
 
 // It's one of the last three checks, or in the two years before the latest, whichever units those
@@ -42,7 +47,7 @@ spec fn tolerance_of_day(gauge: Gauge, check: Check, count: Size) -> Tolerance {
 }
 
 // A change came before a check if it's dated earlier, or on the same day and was recorded first.
-spec fn came_before(gauge: Gauge, place: Int, check: Check) -> Bool {
+pub spec fn came_before(gauge: Gauge, place: Int, check: Check) -> Bool {
   change = gauge.tolerance_changes.get(place) else return false
   change.signature.day < check.day or (change.signature.day == check.day and place < check.revision)
 }
@@ -135,7 +140,11 @@ pub spec fn has_unit_failed(gauge: Gauge) -> Bool {
 
 // Four runs of 21 days or more have followed the one at this place. Shorter ones count for nothing.
 pub spec fn is_superseded(runs: [Run], place: Size) -> Bool {
-  runs[min(place + 1, runs.size)..].count(run => run.to.day_number() - run.from.day_number() >= 21) >= 4
+  count_long(runs[min(place + 1, runs.size)..]) >= 4
+}
+
+pub spec fn count_long(runs: [Run]) -> Int {
+  runs.count(run => run.to.day_number() - run.from.day_number() >= 21)
 }
 
 // Three times or more since the present unit went in, 21 days or more went by between one check and
@@ -183,9 +192,7 @@ pub spec fn is_shortened_for_latest_failure(gauge: Gauge) -> Bool {
 }
 
 spec fn showed_failure(gauge: Gauge, entry: Check, decision: Decision) -> Bool {
-  entry.was_found_out(tolerance_after(gauge, entry.revision))
-    or entry.was_found_out(tolerance_after(gauge, decision.grounds.revision))
-    or entry.was_found_out(tolerance_of_day(gauge, entry, decision.grounds.revision))
+  entry.was_found_out(limit_after(gauge, entry, decision.grounds.revision))
 }
 
 pub proof fn rate_means_lasting(gauge: Gauge, rate: Percent, months: Months) {

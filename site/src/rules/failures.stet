@@ -1,7 +1,7 @@
 // The checks that found or left a gauge out of tolerance, or replaced it unread, and that an
 // engineer has to hear of.
 import time { Date }
-import ./assurances { is_recent_failure, was_signed_for }
+import ./assurances { came_before, is_recent_failure, was_signed_for }
 import ./check { Check }
 import ./gauge { Decision, Gauge, Grounds, SignOff, Signature }
 
@@ -77,10 +77,42 @@ pub proof fn change_clears_none(was: Gauge, now: Gauge) {
   }
 
   prove every failure in recent(was) {
+    every revision in 0..=was.revision() {
+      now.limit_at(failure, revision) == was.limit_at(failure, revision)
+    }
+  } by {
+    change_keeps_limits(was, now, failure)
+  }
+
+  prove every failure in recent(was) {
+    now.limit_for(failure) <= was.limit_at(failure, failure.revision)
+  } by {
+    change_keeps_limits(was, now, failure)
+  }
+
+  prove every failure in recent(was) {
     if failure.has_failed(was.limit_at(failure, failure.revision)) { recent(now).has(failure) }
   }
 
   prove every failure in recent(was) { is_covered(now, failure) == is_covered(was, failure) }
+}
+
+// What a check had to meet at an earlier revision stays as it was, and it still has to meet what it
+// did when it was logged.
+proof fn change_keeps_limits(was: Gauge, now: Gauge, check: Check) {
+  require check.revision <= was.revision() <= now.revision()
+  require was.tolerance_changes == now.tolerance_changes[..was.revision()]
+  require now.tolerance_at(was.revision()) == was.tolerance
+  claim every revision in 0..=was.revision() {
+    now.limit_at(check, revision) == was.limit_at(check, revision)
+  }
+
+  claim now.limit_for(check) <= was.limit_at(check, check.revision)
+
+  (before, after) = (was.revision_when_made(check), now.revision_when_made(check))
+  prove if before < was.revision() { not came_before(now, before, check) }
+  prove if after < was.revision() { not came_before(was, after, check) }
+  prove before == min(after, was.revision())
 }
 
 // An entry that was struck out and then made again is a new one, even if it reads the same.

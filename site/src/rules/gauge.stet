@@ -166,8 +166,13 @@ pub fn Gauge.tolerance_at(self, revision: Size) -> Tolerance {
 
 // The revision that was in force when a check was made. A change on its own day counts only if that
 // was recorded first.
-fn Gauge.revision_when_made(self, check: Check) -> Size {
+pub fn Gauge.revision_when_made(self, check: Check) -> Size {
+  claim result <= @tolerance_changes.size and not assurances.came_before(self, result, check)
+  claim every place in 0..result { assurances.came_before(self, place, check) }
+
   for i, change in @tolerance_changes {
+    invariant every place in 0..i { assurances.came_before(self, place, check) }
+
     day = change.signature.day
     if day > check.day or (day == check.day and i >= check.revision) { return i }
   }
@@ -180,6 +185,10 @@ pub fn Gauge.limit_for(self, check: Check) -> Tolerance { @limit_at(check, @revi
 
 // The same, as it stood at an earlier revision.
 pub fn Gauge.limit_at(self, check: Check, revision: Size) -> Tolerance {
+  claim if revision <= @tolerance_changes.size {
+    result == assurances.limit_after(self, check, revision)
+  }
+
   of_its_day = @tolerance_at(min(@revision_when_made(check), revision))
   min(min(@tolerance_at(check.revision), of_its_day), @tolerance_at(revision))
 }
@@ -227,7 +236,8 @@ pub fn Gauge.was_unit_found_out(self) -> Bool {
   claim result == assurances.has_unit_failed(self)
 
   checks = @history.checks
-  failure = checks.find_last_where(check => check.was_found_out(@limit_for(check))) else return false
+  failure =
+    checks.find_last_where(check => check.was_found_out(@limit_for(check))) else return false
   not checks[failure..].any(check => check.is_replacement())
 }
 

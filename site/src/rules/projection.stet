@@ -25,8 +25,13 @@ pub fn recent_runs(history: History) -> List<Run> {
 }
 
 fn first_recent(runs: [Run]) -> Size {
+  claim result <= runs.size
+  claim every place in 0..runs.size { (place < result) == is_superseded(runs, place) }
+
   var long_runs = 0
   for place, run in reverse runs {
+    invariant long_runs == assurances.count_long(runs[place..]) and long_runs < 4
+
     if run.is_long() { long_runs += 1 }
     if long_runs == long_runs_projected_from { return place }
   }

@@ -44,7 +44,8 @@ pub proof fn same_unit_has_same_projection(
   spec their_last = other.checks[other.checks.size - 1]
   claim projection.earliest_exit(last, tolerance, rate, today)
     == projection.earliest_exit(their_last, tolerance, rate, today)
-  claim projection.likely_exit(one, tolerance, today) == projection.likely_exit(other, tolerance, today)
+  claim projection.likely_exit(one, tolerance, today)
+    == projection.likely_exit(other, tolerance, today)
 
   same_unit_has_same_runs(one, other)
   prove last.readings.map(reading => reading.left)
