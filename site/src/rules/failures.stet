@@ -1,7 +1,7 @@
 // The checks that found or left a gauge out of tolerance, or replaced it unread, and that an
 // engineer has to hear of.
 import time { Date }
-import ./assurances { came_before, is_recent_failure, was_signed_for }
+import ./assurances { is_recent_failure, was_signed_for }
 import ./check { Check }
 import ./gauge { Decision, Gauge, Grounds, SignOff, Signature }
 
@@ -110,8 +110,6 @@ proof fn change_keeps_limits(was: Gauge, now: Gauge, check: Check) {
   claim now.limit_for(check) <= was.limit_at(check, check.revision)
 
   (before, after) = (was.revision_when_made(check), now.revision_when_made(check))
-  prove if before < was.revision() { not came_before(now, before, check) }
-  prove if after < was.revision() { not came_before(was, after, check) }
   prove before == min(after, was.revision())
 }
 

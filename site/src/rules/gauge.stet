@@ -171,8 +171,6 @@ pub fn Gauge.revision_when_made(self, check: Check) -> Size {
   claim every place in 0..result { assurances.came_before(self, place, check) }
 
   for i, change in @tolerance_changes {
-    invariant every place in 0..i { assurances.came_before(self, place, check) }
-
     day = change.signature.day
     if day > check.day or (day == check.day and i >= check.revision) { return i }
   }
