@@ -116,10 +116,16 @@ units those were of. So only later checks age a failure, and waiting doesn't.
   and nor is the truth of a backup. One that's edited by hand can set any interval or tolerance, or
   sign for any failure.
 - **Retiring, deleting and restoring need a yes, and no signature.** Each can change a due date, and
-  none leaves a record. Deleting a gauge takes its waiting failures with it, and so can a restore.
+  none leaves a record. Deleting a gauge takes its waiting failures with it, and so can a restore,
+  whose question gives only the numbers of gauges, and not what would be lost or changed.
 - **A backup is restored whole or not at all.** One unsigned decision or change of tolerance, or one
   check after today on this device, refuses it. A log that took in an unsigned decision under an
   earlier version still opens, but its backups are refused until that name is filled in.
+- **A check that was saved while the device's clock ran fast gets no warning.** It moves the due
+  date and counts as evidence. Backups still download, but can't be restored until that day comes,
+  and another log won't import its row until then. Correcting its date mends all of that.
+- **If two tabs save the same gauge in the same instant, only the later save is kept,** though both
+  say that they saved. Otherwise open tabs follow each other's changes.
 - **An unreadable gauge can't be removed,** only replaced from a backup.
 - **A mistyped failure stops counting,** and stops waiting, once it's corrected or struck out. The
   first entry is kept, and the evidence warns the reviewer of it.
@@ -127,15 +133,34 @@ units those were of. So only later checks age a failure, and waiting doesn't.
   sign for it. Striking it out and logging it again, once the tolerance is mended, clears it only if
   the slip wasn't in force at the end of the check's own day.
 - **A failure that's no longer recent doesn't wait,** even if nobody signed for it.
+- **A failure that only a later, tighter tolerance made goes unsigned** once the tolerance is
+  widened to any that it meets. A longer interval can then be proposed.
+- **A failure that was signed for doesn't wait again** if a tighter tolerance makes it worse. The
+  gauge may then be flagged for repair with nothing in Reviews.
 - **A longer interval that was approved stands** when a correction or a late entry shows that an
-  earlier check had failed. The failure waits, and the engineer may shorten the interval.
+  earlier check had failed. The failure waits, and the engineer may shorten the interval. Nor is
+  it reviewed when its other grounds go, as when a mistyped tolerance is mended, so long as the
+  gauge would last it.
+- **A mistaken approval can't be undone.** An interval that was shortened too far goes back up only
+  a step at a time, with a check and an approval for each.
+- **A gauge can be at risk with nothing in Reviews.** A unit with no long run may be at risk by its
+  model's rate, which proposes no shorter interval. And the advice takes a month as a twelfth of 365
+  days, while a due date goes by the calendar, so a gauge that's at risk by a few days may be told
+  to keep its interval.
+- **Quick rechecks still count in averages and in a model's rate.** Many of them flatten a gauge's
+  trend and its average. They can also lower the rate that nine in ten of a model's runs kept to,
+  and so put off the date of a unit that's projected at it.
 - **A gauge has one check a day.** For a repair on the day of a failure, the first readings go under
   Found and the last under Left. Correcting the check to the later readings would make the failure
   stop counting.
 - **A spreadsheet has no decisions.** A gauge that's imported takes the file's interval as its
   first, so a new unit isn't proposed to go back from it. Nor has it changes of tolerance, so in
-  another log every row goes by the file's, even one that failed a tighter one here. A backup keeps
-  all of that.
+  another log every row goes by the file's, even one that failed a tighter one here. A retired gauge
+  is back in service there. The export doesn't say what it leaves out, and a backup keeps all of it.
+- **An import goes by the tag alone.** Rows with one tag in two systems become one gauge, with no
+  warning.
+- **One file is imported at a time.** If several are dropped, only the first is read, and the
+  preview doesn't say so.
 
 ## The rules, and what's proved
 
@@ -234,24 +259,26 @@ added later too, since only site/src/archive.stet may write a gauge.
   - It failed only the tolerance of its day, and is corrected to a day that had a wider one.
   - It's struck out and logged again, after a widening on its own day.
 - **The tolerance of a day goes by the dates of the changes,** which come from the device's clock.
+- **What an engineer was shown is worked out by today's rules.** So a late failure counts as shown
+  to one who shortened the interval under an earlier version. It still waits for a signature.
 - **"Would last" goes by the latest run alone,** however short. That the advice goes by the gauge's
-  own rate, and so by its other recent runs too, is only tested. A run of under 30 days is
-  rated as if it took 30, and a month is a twelfth of 365 days. A due date goes by the calendar and
-  can be a few days later, so a gauge with nothing to spare may keep its interval and be at risk.
+  own rate, and so by its other recent runs too, is only tested. A run of under 30 days is rated as
+  if it took 30, and a month is a twelfth of 365 days.
 - They cover the advice, due dates, drift and waiting failures that a screen is given, and not its
-  words, markup or charts. The Outlook column and its totals, such as "At risk" and "Left out of
-  tolerance", are only tested, and so are the dates under "Could be out by".
-- A model's figures are only tested, including its rate. It's proved that no unit in them has a run
-  from before it went in or after it came out, but not that it has the right model or dates.
+  words, markup or charts. But for the one rule about "Holding", the Outlook column and its totals,
+  such as "At risk" and "Left out of tolerance", are only tested, and so are the dates under "Could
+  be out by".
+- A model's figures are only tested, including its rate and whether it has a long run. It's proved
+  that no unit in them has a run from before it went in or after it came out, but not that it has
+  the right model or dates.
 - A decision from an earlier version has no list of failures. It's proved to cover a failure only if
   it has a name and went by a check on that day or later, and the entry was found outside the
   tolerance of the time and hasn't been corrected since. That it doesn't cover an entry which came
   in afterwards is only tested.
 - They don't say that a form passes on what was typed, or that a change is saved at all.
-- A save is compared with what this tab has read. Open tabs follow each other's changes, but if two
-  save the same gauge in the same instant, the browser keeps only the later save. A gauge that the
-  browser wouldn't let this tab read at all could be saved over, too. The page warns of that
-  refusal.
+- A save is compared with what this tab has read. So another tab's save in the same instant can be
+  lost, and a gauge that the browser wouldn't let this tab read at all could be saved over. The page
+  warns of that refusal.
 - They don't say that a longer interval is ever proposed, or that the failures which an approval or
   a decline signed for stop waiting.
 - They go by the page's date. It's read from the device once a minute, and again just before an
@@ -299,7 +326,8 @@ generated lives of a gauge.
 - **A failure's worst error** is the one farthest from zero, whether it was found or left. A
   replacement that wasn't read shows none, unless its new unit was left out.
 - **A declined proposal** waits again once a check of the gauge is logged, corrected or struck out,
-  or its tolerance is changed.
+  or its tolerance is changed. One that an earlier version saved also does if a late check now
+  counts as found out.
 - **A gauge has one check a day at most,** dated from 1950 to today.
 - **A form asks** before Escape, a link, Back or a reload throws away what was typed in it. It's
   still cleared if another tab deletes its gauge or restores it with other test points, and the
