@@ -48,6 +48,12 @@ test "the same checks can't lengthen an interval twice" {
   expect advice.advise(gauge, 0, today) == :keep
 }
 
+test "nor can they if it's approved on the day of the latest" {
+  var gauge = gauge_of(steady_on("06-01") + [zeroed("2027-03-01", 0)], months: 6)
+  gauge.approve(9, signed("Bo"), 0)
+  expect advice.advise(gauge, 0, today) == :keep
+}
+
 test "the same failure doesn't shorten an interval twice" {
   var gauge = gauge_of(yearly([0, 1.2]))
   gauge.approve(9, signed("Bo"), 0)

@@ -214,7 +214,8 @@ fn Plain.advice(self) -> Advice {
 
   recent = @recent_runs()
   rate = recent.map(run => run.rate).max() else return :keep
-  is_just_approved = @approval is some(approval) and last.day < approval.day
+  is_just_approved = @approval is some(approval)
+    and (last.day < approval.day or last.day == approval.latest_visit?.day)
   is_answered = @approval is some(change)
     and change.was_shorter
     and change.latest_visit is some(seen)
