@@ -295,6 +295,10 @@ fn Plain.tolerance_on(self, day: Date, revision: Size) -> Int {
   tolerance
 }
 
+fn Plain.can_take(self, day: Date) -> Bool {
+  day.year >= 1950 and day <= today and not @visits.any(other => other.day == day)
+}
+
 // The day that's this long after the latest visit, or that day itself.
 fn Plain.after(self, wait: Wait?) -> Date {
   latest = @visits.last()?.day else first_day
@@ -340,7 +344,7 @@ data Pair { gauge: Gauge, plain: Plain }
 fn Pair.log(edit self, wait: Wait, outcome: Outcome, swap: Swap? = none) {
   day = @plain.after(wait)
   visit = @plain.visit_of(day, outcome, swap, @plain.changes.size)
-  if day > today or @plain.visits.any(other => other.day == day) {
+  if not @plain.can_take(day) {
     expect @gauge.log(check_of(visit), today) fails _
     return
   }
@@ -409,7 +413,7 @@ fn Pair.apply(edit self, step: Step) {
     :redate(place, wait) => if not @plain.visits.is_empty() {
       visit = copy @plain.visits[place % @plain.visits.size]
       day = @plain.after(wait)
-      if day > today or day.year < 1950 or @plain.visits.any(other => other.day == day) { return }
+      if not @plain.can_take(day) { return }
       tolerance_of_day = @plain.tolerance_on(day, visit.revision)
       @correct(visit, Visit { ..visit, day, tolerance_of_day, is_signed_for: false })
     }
