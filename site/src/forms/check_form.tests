@@ -1,10 +1,12 @@
 import test_tabs { BrowserTab, css, open_tab, role }
 import ../rules/examples { check_on, gauge_of }
-import ../screens/setup { open_with, rows, small_plant, type_errors }
+import ../screens/setup { open_with, rows, small_plant }
+import ../screens/steps { start_correction, start_strike, type_errors, type_signature }
 
 with test_tabs
 
-fn open_form() -> BrowserTab {
+// The form for a check, opened on a gauge that has had two.
+fn blank_third_check() -> BrowserTab {
   gauge = gauge_of([
     check_on("2025-03-01", [0, 0, 0], [0.2, 0.2, 0.2]),
     check_on("2026-03-01", [0.5, 0.6, 0.7], [0.1, 0, -0.1]),
@@ -16,7 +18,7 @@ fn open_form() -> BrowserTab {
 }
 
 test "a check shows its drift as it's typed, is saved, and moves the due date" {
-  tab = open_form()
+  tab = blank_third_check()
   type_errors(tab, "Found", ["+0.3", "-0.25", "1.1"])
   expect tab.texts(css("dialog .drift")) == ["+0.20", "−0.25", "+1.20"]
   expect tab.is_visible("This will be logged as found out of tolerance.")
@@ -28,7 +30,7 @@ test "a check shows its drift as it's typed, is saved, and moves the due date" {
 }
 
 test "a check that's entered late is measured from the one before it, and the next from it" {
-  tab = open_form()
+  tab = blank_third_check()
   tab.type("Date", "2025-09-01")
   type_errors(tab, "Left", ["0.9", "0.9", "0.9"])
   tab.click("Not adjusted, so left as found")
@@ -40,7 +42,7 @@ test "a check that's entered late is measured from the one before it, and the ne
 }
 
 test "a half-filled form or a wrong date is refused, and keeps what was typed" {
-  tab = open_form()
+  tab = blank_third_check()
   type_errors(tab, "Found", ["0.1", "0.2", "0.3"])
   tab.click("Save check")
   expect tab.has_text(role(:alert), "at every test point")
@@ -64,7 +66,7 @@ test "a half-filled form or a wrong date is refused, and keeps what was typed" {
 
 test "a reading that isn't a number, or is too fine or too large, isn't saved" {
   typed = each("abc", "0.125", "101")
-  tab = open_form()
+  tab = blank_third_check()
   tab.click("Not adjusted, so left as found")
   type_errors(tab, "Found", ["0", "0", typed])
   tab.click("Save check")
@@ -72,15 +74,10 @@ test "a reading that isn't a number, or is too fine or too large, isn't saved" {
   expect rows(tab).size == 2
 }
 
-fn start_change(tab: BrowserTab, choice: Str) {
-  tab.click("Change the check of Jun 1, 2026")
-  tab.click(choice)
-  tab.type("Your name", "Bo")
-}
-
 test "a correction needs a reason, and the first entry stays in view" {
   tab = open_with(small_plant(), address: "/gauges/PI-2")
-  start_change(tab, "Correct")
+  start_correction(tab, "Jun 1, 2026")
+  type_signature(tab, reason: "")
   tab.type("Found at 100%", "-0.2")
   tab.click("Save check")
   expect tab.has_text(role(:alert), "your reason")
@@ -98,8 +95,8 @@ test "two tabs that strike out the same check do it once" {
   first = open_with(small_plant(), address: "/gauges/PI-2")
   second = open_tab("/gauges/PI-2")
   for tab in [first, second] {
-    start_change(tab, "Strike out")
-    tab.type("Reason", "Wrong gauge")
+    start_strike(tab, "Jun 1, 2026")
+    type_signature(tab, reason: "Wrong gauge")
   }
 
   for tab in [first, second] { tab.click("Strike it out") }
@@ -109,16 +106,15 @@ test "two tabs that strike out the same check do it once" {
 }
 
 test "a check that's moved to a later day doesn't drift from its own first entry" {
-  tab = open_form()
+  tab = blank_third_check()
   tab.click("Cancel")
-  tab.click("Change the check of Mar 1, 2026")
-  tab.click("Correct")
+  start_correction(tab, "Mar 1, 2026")
   tab.type("Date", "2026-04-01")
   expect tab.texts(css("dialog .drift")) == ["+0.30", "+0.40", "+0.50"]
 }
 
 test "readings that have been typed aren't thrown away by a stray Escape" {
-  tab = open_form()
+  tab = blank_third_check()
   type_errors(tab, "Found", ["0.1", "0.2", "0.3"])
   tab.press("escape")
   expect tab.is_visible("Discard what you've entered?")

@@ -1,6 +1,7 @@
 import test_tabs { BrowserTab, css, open_tab, role, wait }
 import ../rules/examples { gauge_of, steady_on }
-import ../screens/setup { open_with, sign_as, small_plant, type_errors }
+import ../screens/setup { open_with, sign_as, small_plant }
+import ../screens/steps { log_check }
 
 with test_tabs
 
@@ -56,10 +57,7 @@ test "a failure that's logged in another tab stops an approval that's half made"
   engineer.click("Approve")
 
   planner = open_tab("/gauges/PI-1")
-  planner.click("Log a check")
-  type_errors(planner, "Found", ["0", "0", "1.01"])
-  type_errors(planner, "Left", ["0", "0", "0"])
-  planner.click("Save check")
+  log_check(planner, "1.01")
 
   engineer.click("Record approval")
   expect engineer.has_text(css(".toast"), "The evidence has changed")
@@ -74,10 +72,7 @@ test "an approval isn't recorded as going by a failure that its engineer never s
   expect engineer.has_text(css("dialog"), "from Jun 1, 2027 to Dec 1, 2026")
 
   planner = open_tab("/gauges/PI-1")
-  planner.click("Log a check")
-  type_errors(planner, "Found", ["0", "0", "1.1"])
-  type_errors(planner, "Left", ["0", "0", "0"])
-  planner.click("Save check")
+  log_check(planner, "1.1")
 
   engineer.click("Record approval")
   expect engineer.has_text(css(".toast"), "nothing was recorded")
@@ -91,10 +86,7 @@ test "an approval is refused if the model's rate changes while its question is o
   engineer.click("Approve")
 
   peer = open_tab("/gauges/TI-3")
-  peer.click("Log a check")
-  type_errors(peer, "Found", ["0", "0", "5"])
-  type_errors(peer, "Left", ["0", "0", "0"])
-  peer.click("Save check")
+  log_check(peer, "5")
 
   engineer.click("Record approval")
   expect engineer.has_text(css(".toast"), "nothing was recorded")
@@ -118,10 +110,7 @@ test "an overdue gauge can't be given a longer interval until it has been checke
     == ["It's overdue It was due on Feb 1, 2027, and has to be checked first."]
 
   tab.back()
-  tab.click("Log a check")
-  type_errors(tab, "Found", ["0", "0", "0.1"])
-  type_errors(tab, "Left", ["0", "0", "0"])
-  tab.click("Save check")
+  log_check(tab, "0.1")
   expect tab.is_visible("Lengthen the interval from 12 to 18 months")
 }
 

@@ -1,5 +1,6 @@
 import test_tabs { BrowserTab, css, open_tab, role }
 import ../screens/setup { open_with, rows, small_plant }
+import ../screens/steps { choose_from_menu }
 
 with test_tabs
 
@@ -46,14 +47,9 @@ test "removing the sample keeps a gauge that was added beside it" {
   expect tab.texts(css("tbody .tag")) == ["MINE-1"]
 }
 
-fn choose(tab: BrowserTab, item: Str) {
-  tab.click("More")
-  tab.click(item)
-}
-
 test "a gauge whose model is corrected is compared with that model" {
   tab = open_with(small_plant(), address: "/gauges/PI-1")
-  choose(tab, "Edit description")
+  choose_from_menu(tab, "Edit description")
   tab.type("Model", "Bolt")
   tab.click("Save")
   expect tab.is_visible("Its model's median is 0.50%/yr")
@@ -61,18 +57,18 @@ test "a gauge whose model is corrected is compared with that model" {
 
 test "a retired gauge isn't due until it's back in service" {
   tab = open_with(small_plant(), address: "/gauges/TI-3")
-  choose(tab, "Retire")
+  choose_from_menu(tab, "Retire")
   tab.click("Retire it")
   expect tab.texts(css(".stats > div"))[0] == "Next due — Retired"
-  choose(tab, "Return to service")
+  choose_from_menu(tab, "Return to service")
   expect tab.is_visible("9 days overdue")
 }
 
 test "a gauge is deleted only after a yes" {
   tab = open_with(small_plant(), address: "/gauges/TI-3")
-  choose(tab, "Delete gauge")
+  choose_from_menu(tab, "Delete gauge")
   tab.click("Cancel")
-  choose(tab, "Delete gauge")
+  choose_from_menu(tab, "Delete gauge")
   tab.click("Delete")
   expect tab.texts(css("tbody .tag")) == ["TI-4", "PI-1", "PI-2"]
 }
@@ -81,7 +77,7 @@ test "a description isn't saved over one that another tab has changed meanwhile"
   set_time_limit(120s)
   first = open_with(small_plant(), address: "/gauges/PI-1")
   second = open_tab("/gauges/PI-1")
-  for tab in [first, second] { choose(tab, "Edit description") }
+  for tab in [first, second] { choose_from_menu(tab, "Edit description") }
   first.type("Model", "Bolt")
   first.click("Save")
   second.type("What it measures", "Pump suction")

@@ -5,6 +5,7 @@ import ../rules/check { Check }
 import ../rules/examples { gauge_of, today, zeroed }
 import ../rules/gauge { Description, Gauge }
 import ../screens/setup { choose_file, open_with }
+import ../screens/steps { choose_from_menu, correct_check, start_correction }
 
 with test_tabs
 
@@ -36,17 +37,14 @@ fn expect_on_sheet_and_in_export(tab: BrowserTab, text: Str) {
 test "correcting a note doesn't run its lines together" {
   set_time_limit(120s)
   tab = open_imported()
-  for button in ["Change the check of Jun 1, 2026", "Correct"] { tab.click(button) }
-  add_full_stop(tab, "Note")
-  for field in ["Your name", "Reason"] { tab.type(field, "Bo") }
-  tab.click("Save check")
+  correct_check(tab, "Jun 1, 2026", () => add_full_stop(tab, "Note"))
   expect_on_sheet_and_in_export(tab, "Lifted lead 1 2 turns on zero screw.")
 }
 
 test "nor does editing a description" {
   set_time_limit(120s)
   tab = open_imported()
-  for button in ["More", "Edit description"] { tab.click(button) }
+  choose_from_menu(tab, "Edit description")
   add_full_stop(tab, "What it measures")
   tab.click("Save")
   expect_on_sheet_and_in_export(tab, "Pump 1 2 discharge.")
@@ -80,12 +78,10 @@ test "every field of every form keeps a text's lines apart, however they end" {
     [gauge_full_of("one{each("\n", "\r\n", "\r")}two\nthree")],
     address: "/gauges/PI-1",
   )
-  for button in ["More", "Edit description"] { tab.click(button) }
+  choose_from_menu(tab, "Edit description")
   edit_every_text(tab)
-  for button in ["Save", "Change the check of Jun 1, 2026", "Correct"] { tab.click(button) }
-  edit_every_text(tab)
-  for field in ["Your name", "Reason"] { tab.type(field, "Bo") }
-  tab.click("Save check")
+  tab.click("Save")
+  correct_check(tab, "Jun 1, 2026", () => edit_every_text(tab))
 
   expected = gauge_full_of("one two three.")
   expect (saved(tab).description, saved(tab).history) == (expected.description, expected.history)
@@ -95,10 +91,12 @@ test "so does a suggestion that's picked, and a text that's left alone stays as 
   set_time_limit(120s)
   gauge = gauge_full_of("one\r\ntwo")
   tab = open_with([gauge], address: "/gauges/PI-1")
-  for button in ["Change the check of Jun 1, 2026", "Correct", "Save check"] { tab.click(button) }
+  start_correction(tab, "Jun 1, 2026")
+  tab.click("Save check")
   expect tab.has_text(role(:alert), "Nothing has been changed.")
 
-  for button in ["Cancel", "More", "Edit description"] { tab.click(button) }
+  tab.click("Cancel")
+  choose_from_menu(tab, "Edit description")
   tab.type("Model", "on")
   for key in ["down", "enter"] { tab.press_in("Model", key) }
   expect tab.value("Model") == "one two"

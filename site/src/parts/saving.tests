@@ -1,9 +1,8 @@
 import test_tabs { BrowserTab, css, open_tab }
 import ../files/backup
 import ../rules/examples { today }
-import ../screens/setup {
-  choose_file, one_new_gauge, open_with, rows, sign_as, small_plant, type_errors,
-}
+import ../screens/setup { choose_file, one_new_gauge, open_with, rows, sign_as, small_plant }
+import ../screens/steps { log_check }
 
 with test_tabs
 
@@ -19,11 +18,7 @@ table Change  | tag: Str | address: Str    | message: Str {
 
 fn make(tab: BrowserTab, change: Change) {
   match change {
-    :log => {
-      tab.click("Log a check")
-      for side in ["Found", "Left"] { type_errors(tab, side, ["0", "0", "0"]) }
-      tab.click("Save check")
-    }
+    :log => log_check(tab, "0")
     :approve => {
       sign_as(tab, "Eve")
       tab.click("Approve")
@@ -89,13 +84,6 @@ test "a check that the browser refused is in a backup, and is saved with the nex
   expect schedule(tab).any(row => row.starts_with("PI-1") and row.contains("Mar 1, 2028"))
 }
 
-fn log_a_failure(tab: BrowserTab) {
-  tab.click("Log a check")
-  type_errors(tab, "Found", ["0", "0", "1.5"])
-  type_errors(tab, "Left", ["0", "0", "0"])
-  tab.click("Save check")
-}
-
 test "a change that the browser refused isn't saved later over another tab's" {
   stale = open_with(small_plant(), address: "/reviews/PI-1")
   stale.set_storage_full(true)
@@ -103,7 +91,7 @@ test "a change that the browser refused isn't saved later over another tab's" {
   stale.set_storage_full(false)
 
   planner = open_tab("/gauges/PI-1")
-  log_a_failure(planner)
+  log_check(planner, "1.5")
   expect planner.is_visible("Check saved for PI-1.")
 
   stale.click("Data")
@@ -161,7 +149,7 @@ test "a check that one tab has saved outlasts whatever another was refused, and 
 
 test "a refused change is still tried again if the other tab saved before it was made" {
   tab = open_with(small_plant(), address: "/reviews/PI-2")
-  log_a_failure(open_tab("/gauges/PI-1"))
+  log_check(open_tab("/gauges/PI-1"), "1.5")
   tab.set_storage_full(true)
   make(tab, :decline)
   tab.set_storage_full(false)

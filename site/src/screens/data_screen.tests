@@ -1,7 +1,8 @@
 import json
 import test_tabs { BrowserTab, css, open_tab }
 import ../rules/examples { gauge_of, signed, yearly }
-import ./setup { choose_file, one_new_gauge, open_with, rows, sign_as, small_plant, type_errors }
+import ./setup { choose_file, one_new_gauge, open_with, rows, sign_as, small_plant }
+import ./steps { start_check }
 
 with test_tabs
 
@@ -64,8 +65,7 @@ test "an import, an approval and a check that overlap in three tabs are all kept
   engineer.click("Approve")
 
   planner = open_tab("/gauges/PI-2")
-  planner.click("Log a check")
-  for side in ["Found", "Left"] { type_errors(planner, side, ["0", "0", "0"]) }
+  start_check(planner, "0")
 
   // Each tab takes a turn at finishing last.
   last_steps = [(importer, "Import"), (engineer, "Record approval"), (planner, "Save check")]

@@ -4,7 +4,8 @@ import ../rules/examples {
   check_on, gauge_of, left_out_then_unread, once_left_out, unread, yearly, zeroed,
 }
 import ../rules/gauge { Gauge }
-import ./setup { choose_file, open_with, rows, sign_as, type_errors, waiting_failures }
+import ./setup { choose_file, open_with, rows, sign_as, waiting_failures }
+import ./steps { choose_from_menu, correct_check, log_check }
 
 with test_tabs
 
@@ -128,11 +129,7 @@ test "declining signs for the failure on the sheet, but not for one that's impor
   expect waiting_failures(tab) == ["PI-1 Pump discharge Jan 10, 2025 +1.50% Found out"]
 
   tab.visit("/gauges/PI-1")
-  for button in ["Change the check of Jan 10, 2025", "Correct"] { tab.click(button) }
-  tab.type("Found at 100%", "0.5")
-  tab.type("Your name", "Bo")
-  tab.type("Reason", "Mistyped")
-  tab.click("Save check")
+  correct_check(tab, "Jan 10, 2025", () => tab.type("Found at 100%", "0.5"))
   expect waiting_failures(tab) == []
 }
 
@@ -141,10 +138,7 @@ test "a reason that was typed for one failure isn't signed for another that a se
   sign_as(engineer, "Eve")
 
   planner = open_tab("/gauges/PI-1")
-  planner.click("Log a check")
-  type_errors(planner, "Found", ["0", "0", "2"])
-  type_errors(planner, "Left", ["0", "0", "0"])
-  planner.click("Save check")
+  log_check(planner, "2")
 
   engineer.click("Sign for the failures")
   expect engineer.has_text(role(:alert), "Give your name")
@@ -159,7 +153,7 @@ test "retiring asks first, and a retired gauge's failure still waits" {
   tab = open_with([rechecked_failure()], address: "/gauges/PI-1")
   expect tab.is_visible("Keep the interval at 12 months")
   for (answer, due) in [("Cancel", "Aug 15, 2027"), ("Retire it", "—")] {
-    for button in ["More", "Retire"] { tab.click(button) }
+    choose_from_menu(tab, "Retire")
     expect tab.has_text(css("dialog"), "It will no longer come due")
     tab.click(answer)
     expect tab.texts(css(".stats dd"))[0] == due

@@ -2,21 +2,13 @@
 import test_tabs { BrowserTab, css }
 import ../rules/examples { gauge_of, revised, signed, today, yearly, zeroed }
 import ../rules/gauge { Gauge }
-import ./setup { choose_file, open_with, type_errors, waiting_failures }
+import ./setup { choose_file, open_with, waiting_failures }
+import ./steps { correct_check, log_check, start_check }
 
 with test_tabs
 
 // Its check of 2026 hadn't been entered when Eve widened its tolerance.
 fn widened() -> Gauge { revised(gauge_of(yearly([0.1, 0.1, 0.1, 0])[..3]), [3]) }
-
-fn start_check(gauge: Gauge, day: Str, found: Str) -> BrowserTab {
-  tab = open_with([gauge], address: "/gauges/PI-1")
-  tab.click("Log a check")
-  tab.type("Date", day)
-  type_errors(tab, "Found", ["0", "0", found])
-  type_errors(tab, "Left", ["0", "0", "0"])
-  tab
-}
 
 fn expect_late_failure(tab: BrowserTab) {
   expect waiting_failures(tab) == ["PI-1 Pump discharge Jun 1, 2026 +1.20% Found out"]
@@ -34,8 +26,8 @@ test "a failure that's logged late waits, even if it was once struck out" {
     gauge.strike(zeroed("2026-06-01", 1.2), signed("Bo"))
   }
 
-  tab = start_check(gauge, "2026-06-01", "1.2")
-  tab.click("Save check")
+  tab = open_with([gauge], address: "/gauges/PI-1")
+  log_check(tab, "1.2", day: "2026-06-01")
   expect_late_failure(tab)
 }
 
@@ -53,10 +45,7 @@ test "a check that's corrected to a day before the change goes by that day's tol
   var gauge = widened()
   gauge.log(zeroed("2027-03-01", 1.2), today)
   tab = open_with([gauge], address: "/gauges/PI-1")
-  for button in ["Change the check of Mar 1, 2027", "Correct"] { tab.click(button) }
-  tab.type("Date", "2026-06-01")
-  for field in ["Your name", "Reason"] { tab.type(field, "Bo") }
-  tab.click("Save check")
+  correct_check(tab, "Mar 1, 2027", () => tab.type("Date", "2026-06-01"))
   expect_late_failure(tab)
 }
 
@@ -87,15 +76,16 @@ test "a late failure in an older backup waits" {
 
 test "a late check at its day's limit is in tolerance" {
   set_time_limit(120s)
-  tab = start_check(widened(), "2026-06-01", "1")
-  tab.click("Save check")
+  tab = open_with([widened()], address: "/gauges/PI-1")
+  log_check(tab, "1", day: "2026-06-01")
   expect tab.is_visible("Lengthen the interval from 12 to 18 months")
   expect waiting_failures(tab) == []
 }
 
 test "the form goes by the tolerance of the date that's typed" {
   set_time_limit(120s)
-  tab = start_check(widened(), "2027-02-28", "1.5")
+  tab = open_with([widened()], address: "/gauges/PI-1")
+  start_check(tab, "1.5", day: "2027-02-28")
   expect tab.texts(css("legend")) == ["Error in % of span, with a tolerance of ±1.00"]
   expect tab.is_visible("This will be logged as found out of tolerance.")
   tab.type("Date", "2027-03-01")

@@ -4,17 +4,10 @@ import ../rules/examples {
   check_on, date, gauge_of, left_out_then_unread, replacing, signed, today, unread, yearly, zeroed,
 }
 import ../rules/gauge { Gauge, Signature }
-import ./setup { choose_file, open_with, rows, sign_as, type_errors, waiting_failures }
+import ./setup { choose_file, open_with, rows, sign_as, waiting_failures }
+import ./steps { correct_check, start_replacement, type_errors, type_readings }
 
 with test_tabs
-
-fn start_replacement(gauge: Gauge, day: Str, model: Str) -> BrowserTab {
-  tab = open_with([gauge], address: "/gauges/PI-1")
-  for control in ["Log a check", "The gauge was replaced"] { tab.click(control) }
-  tab.type("New unit's model", model)
-  tab.type("Date", day)
-  tab
-}
 
 fn expect_unread_bolt(tab: BrowserTab, failures: Size) {
   tab.click("Schedule")
@@ -33,7 +26,8 @@ fn expect_unread_bolt(tab: BrowserTab, failures: Size) {
 
 test "a unit that's replaced unread leaves two failures and no drift, after a reload or a restore" {
   set_time_limit(120s)
-  tab = start_replacement(gauge_of(left_out_then_unread()[..2]), "2026-06-03", " Bolt ")
+  tab = open_with([gauge_of(left_out_then_unread()[..2])], address: "/gauges/PI-1")
+  start_replacement(tab, " Bolt ", "2026-06-03")
   type_errors(tab, "Left", ["0", "0", "0"])
   expect tab.has_text(css("dialog .alert"), "this will be logged as a failure")
   tab.click("Save check")
@@ -60,9 +54,9 @@ test "a new unit keeps a lengthened interval until an engineer approves going ba
   set_time_limit(120s)
   var gauge = gauge_of(yearly([0.1, 0.1, 0.1, 0.1]))
   gauge.approve(18, signed("Eve"), 0.1)
-  tab = start_replacement(gauge, "2027-03-01", "Bolt")
-  type_errors(tab, "Found", ["0", "0", "1.2"])
-  type_errors(tab, "Left", ["0", "0", "0"])
+  tab = open_with([gauge], address: "/gauges/PI-1")
+  start_replacement(tab, "Bolt", "2027-03-01")
+  type_readings(tab, "1.2")
   tab.click("Save check")
   expect tab.texts(css(".stats dt + dd"))[..2] == ["Sep 1, 2028", "18 months"]
   expect waiting_failures(tab) == ["PI-1 Pump discharge Mar 1, 2027 +1.20% Found out"]
@@ -90,7 +84,8 @@ test "a first interval that isn't one of the usual steps can be chosen for a new
 
 test "the form refuses a replacement that's incomplete, or on a day that has a check" {
   set_time_limit(120s)
-  tab = start_replacement(gauge_of(yearly([0])), "2027-03-01", "Bolt")
+  tab = open_with([gauge_of(yearly([0]))], address: "/gauges/PI-1")
+  start_replacement(tab, "Bolt", "2027-03-01")
   (zeros, blanks) = (["0", "0", "0"], ["", "", ""])
   for (day, model, found, left, problem) in [
     ("2027-03-01", "Bolt", ["0", "", "0"], zeros, "at every one or at none"),
@@ -114,7 +109,8 @@ test "the form refuses a replacement that's incomplete, or on a day that has a c
 
 test "a Found that can't be read as an error isn't taken for a blank one" {
   set_time_limit(120s)
-  tab = start_replacement(gauge_of(yearly([0])), "2027-03-01", "Bolt")
+  tab = open_with([gauge_of(yearly([0]))], address: "/gauges/PI-1")
+  start_replacement(tab, "Bolt", "2027-03-01")
   type_errors(tab, "Left", ["0", "0", "0"])
   for typed in ["abc", "0.125", "101"] {
     type_errors(tab, "Found", [typed, typed, typed])
@@ -139,32 +135,24 @@ test "a new unit isn't left as the old one was found, though that was ticked fir
   expect tab.texts(css("tbody .readings:not(.muted)"))[2] == "+0.50 +0.10 +0.50"
 }
 
-fn correct_latest(tab: BrowserTab, change: fn()) {
-  for button in ["Change the check of Jun 1, 2026", "Correct"] { tab.click(button) }
-  change()
-  tab.type("Your name", "Bo")
-  tab.type("Reason", "Misremembered")
-  tab.click("Save check")
-}
-
 test "a correction adds the mark of a replacement, mends its model and removes it" {
   set_time_limit(120s)
   tab = open_with([gauge_of(yearly([0.1, 0.1, 0.1, 0.1, 0.1]))], address: "/gauges/PI-1")
-  correct_latest(tab, () => {
+  correct_check(tab, "Jun 1, 2026", () => {
     tab.click("The gauge was replaced")
     tab.type("New unit's model", "Acme")
   })
 
   expect tab.is_visible("Keep the interval at 12 months") and tab.is_visible("May 29, 2036")
 
-  correct_latest(tab, () => {
+  correct_check(tab, "Jun 1, 2026", () => {
     expect tab.value("New unit's model") == "Acme"
     tab.type("New unit's model", "Bolt")
   })
 
   expect tab.is_visible("Cooling · Bolt · Tolerance ±1.00% of span")
 
-  correct_latest(tab, () => tab.click("The gauge was replaced"))
+  correct_check(tab, "Jun 1, 2026", () => tab.click("The gauge was replaced"))
   expect tab.is_visible("Cooling · Acme · Tolerance ±1.00% of span")
   expect tab.is_visible("Lengthen the interval from 12 to 18 months")
 }

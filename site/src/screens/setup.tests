@@ -36,11 +36,6 @@ pub fn small_plant() -> List<Gauge> {
   ]
 }
 
-// `side` is "Found" or "Left".
-pub fn type_errors(tab: BrowserTab, side: Str, errors: [Str]) {
-  for i, point in ["0%", "50%", "100%"] { tab.type("{side} at {point}", errors[i]) }
-}
-
 pub fn sign_as(tab: BrowserTab, engineer: Str) {
   tab.type("Engineer", engineer)
   tab.type("Reason", "Reviewed")

@@ -5,15 +5,12 @@ import ../rules/examples {
   check_on, date, gauge_of, revised, revising, signed, today, unread, yearly, zeroed,
 }
 import ../rules/gauge { Gauge, Signature }
-import ./setup { choose_file, open_with, rows, sign_as, type_errors, waiting_failures }
+import ./setup { choose_file, open_with, rows, sign_as, waiting_failures }
+import ./steps { choose_from_menu, start_check, start_correction, type_signature }
 
 with test_tabs
 
 fn four_years_at(found: Deviation) -> Gauge { gauge_of(yearly([found, found, found, found])) }
-
-fn open_form(tab: BrowserTab) {
-  for button in ["More", "Change tolerance"] { tab.click(button) }
-}
 
 fn fill_in(
   tab: BrowserTab,
@@ -22,13 +19,12 @@ fn fill_in(
   reason: Str = "Calculation revised",
 ) {
   tab.type("New tolerance, ± % of span", tolerance)
-  tab.type("Your name", name)
-  tab.type("Reason", reason)
+  type_signature(tab, name: name, reason: reason)
 }
 
 fn change_to(tab: BrowserTab, tolerance: Str) {
   tab.visit("/gauges/PI-1")
-  open_form(tab)
+  choose_from_menu(tab, "Change tolerance")
   fill_in(tab, tolerance)
   tab.click("Record change")
 }
@@ -77,9 +73,7 @@ test "a wider tolerance moves the projection and the proposal, after a reload or
 test "a check that's logged after a change goes by the new tolerance" {
   set_time_limit(120s)
   tab = open_with([revised(four_years_at(0.6), [2])], address: "/gauges/PI-1")
-  tab.click("Log a check")
-  type_errors(tab, "Found", ["0", "0", "1.5"])
-  type_errors(tab, "Left", ["0", "0", "0"])
+  start_check(tab, "1.5")
   expect tab.count(css("dialog :is(.out, .alert)")) == 0
   tab.click("Save check")
   expect tab.texts(css(".result"))[0] == "In tolerance" and facts(tab)[0] == "Mar 1, 2028"
@@ -130,7 +124,7 @@ test "a declined proposal waits again after a change, and the decline stays on t
 test "the form refuses a tolerance that's out of range or unchanged, and a blank name or reason" {
   set_time_limit(120s)
   tab = open_with([four_years_at(0.6)], address: "/gauges/PI-1")
-  open_form(tab)
+  choose_from_menu(tab, "Change tolerance")
   for typed in ["0", "100.01", "0.125"] {
     fill_in(tab, typed)
     tab.click("Record change")
@@ -160,7 +154,7 @@ test "changes from two tabs are both kept, and stop an approval that's half made
 
   (first, second) = (open_tab("/gauges/PI-1"), open_tab("/gauges/PI-1"))
   for (tab, typed) in [(first, "2"), (second, "3")] {
-    open_form(tab)
+    choose_from_menu(tab, "Change tolerance")
     fill_in(tab, typed)
   }
 
@@ -205,12 +199,13 @@ test "a check is corrected under its own tolerance, and a struck failure still s
   gauge.change_tolerance(2, Signature { ..revising, day: date("2026-05-01") })
   gauge.log(zeroed("2026-06-01", 2.5), today)
   tab = open_with([revised(gauge, [3])], address: "/gauges/PI-1")
-  for button in ["Change the check of Jun 1, 2026", "Correct"] { tab.click(button) }
+  start_correction(tab, "Jun 1, 2026")
   expect tab.texts(css("legend")) == ["Error in % of span, with a tolerance of ±2.00"]
   expect tab.is_visible("This will be logged as found out of tolerance.")
   tab.click("Save check")
   expect tab.has_text(role(:alert), "Nothing has been changed.")
-  for field in ["Note", "Your name", "Reason"] { tab.type(field, "Bo") }
+  tab.type("Note", "Bent")
+  type_signature(tab)
   tab.click("Save check")
   expect tab.texts(css(".struck .badge")) == ["Showed a failure"]
   expect waiting_failures(tab) == ["PI-1 Pump discharge Jun 1, 2026 +2.50% Found out"]
