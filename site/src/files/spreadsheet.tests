@@ -246,7 +246,7 @@ test "a new row gives the present tolerance or none, and has to meet that of its
 const headings = ["found_0", "left", "New Model", "work order", "renewed", "", "Note", "technician"]
 
 // A good file of two rows, with one more column at `place` that's blank but for one cell.
-fn with_column(place: Size, name: Str, row: Size, cell: Str) -> Text {
+fn two_rows_with(place: Size, name: Str, row: Size, cell: Str) -> Text {
   var out = csv.Writer.for_programs(',')
   for i, line in [
     heading.trim(), "A,S,M,1,12,2025-01-01,0,0,0,0,0,0", "A,,,,,2026-01-01,0,0,0,0,0,0",
@@ -271,10 +271,10 @@ test "no filled cell is dropped without a word, wherever it is and whatever its 
   typed = "{headings[kind]}{if ending.is_empty() { "" } else { " ({ending})" }}"
   name = if is_shouted { " {typed.upper_ascii()}" } else { typed }
   row = if is_in_last_row { 2 } else { 1 }
-  blank = read(with_column(place % 13, name, row, ""), Map(), today)
+  blank = read(two_rows_with(place % 13, name, row, ""), Map(), today)
   expect blank == Import { changed: blank.changed, new_gauges: 1, new_checks: 2 }
 
-  filled = read(with_column(place % 13, name, row, "x{cell}"), Map(), today)
+  filled = read(two_rows_with(place % 13, name, row, "x{cell}"), Map(), today)
   expect filled != blank
   expect filled.problems.any(problem => problem.contains(name.trim())) == (kind < 3)
   expect filled.new_checks == if kind < 3 { 0 } else { 2 }

@@ -1,7 +1,7 @@
 import test_tabs { BrowserTab, css, open_tab, role, wait }
 import ../rules/examples { gauge_of, steady_on }
-import ../screens/setup { open_with, sign_as, small_plant }
-import ../screens/steps { log_check }
+import ../screens/setup { open_with, small_plant }
+import ../screens/steps { approve, log_check, sign_as_eve, start_approval }
 
 with test_tabs
 
@@ -12,8 +12,7 @@ fn due_date(tab: BrowserTab, tag: Str) -> Text {
 
 test "a recorded approval moves the due date, and keeps its grounds" {
   tab = open_with(small_plant(), address: "/reviews/PI-1")
-  sign_as(tab, "Eve")
-  tab.click("Approve")
+  start_approval(tab)
   expect tab.has_text(css("dialog"), "from Jun 1, 2027 to Dec 1, 2027")
   tab.click("Record approval")
   expect tab.is_visible("Keep the interval at 18 months") and tab.value("Engineer") == ""
@@ -30,8 +29,7 @@ test "an approval that's unsigned or canceled moves nothing, and nor does declin
   tab = open_with(small_plant(), address: "/reviews/PI-2")
   tab.click("Approve")
   expect tab.has_text(role(:alert), "Give your name")
-  sign_as(tab, "Eve")
-  tab.click("Approve")
+  start_approval(tab)
   tab.click("Cancel")
   tab.click("Decline the proposal")
   expect not tab.is_visible("Decline the proposal")
@@ -42,19 +40,15 @@ test "an approval that's unsigned or canceled moves nothing, and nor does declin
 test "an engineer can shorten an interval unprompted, and is offered no longer one" {
   tab = open_with(small_plant(), address: "/reviews/TI-4")
   expect tab.count(css("option")) == 5
-  sign_as(tab, "Eve")
-  tab.click("Approve")
+  start_approval(tab)
   expect tab.has_text(role(:alert), "Choose the new interval.")
-  tab.type("New interval", "4 months")
-  tab.click("Approve")
-  tab.click("Record approval")
+  approve(tab, interval: "4 months")
   expect due_date(tab, "TI-4") == "Jan 11, 2027"
 }
 
 test "a failure that's logged in another tab stops an approval that's half made" {
   engineer = open_with(small_plant(), address: "/reviews/PI-1")
-  sign_as(engineer, "Eve")
-  engineer.click("Approve")
+  start_approval(engineer)
 
   planner = open_tab("/gauges/PI-1")
   log_check(planner, "1.01")
@@ -66,9 +60,7 @@ test "a failure that's logged in another tab stops an approval that's half made"
 
 test "an approval isn't recorded as going by a failure that its engineer never saw" {
   engineer = open_with(small_plant(), address: "/reviews/PI-1")
-  sign_as(engineer, "Eve")
-  engineer.type("New interval", "6 months")
-  engineer.click("Approve")
+  start_approval(engineer, interval: "6 months")
   expect engineer.has_text(css("dialog"), "from Jun 1, 2027 to Dec 1, 2026")
 
   planner = open_tab("/gauges/PI-1")
@@ -82,8 +74,7 @@ test "an approval isn't recorded as going by a failure that its engineer never s
 
 test "an approval is refused if the model's rate changes while its question is open" {
   engineer = open_with(small_plant(), address: "/reviews/PI-2")
-  sign_as(engineer, "Eve")
-  engineer.click("Approve")
+  start_approval(engineer)
 
   peer = open_tab("/gauges/TI-3")
   log_check(peer, "5")
@@ -96,7 +87,7 @@ test "an approval is refused if the model's rate changes while its question is o
 
 test "a reason that has been typed isn't lost by following a link in the evidence" {
   tab = open_with(small_plant(), address: "/reviews/PI-1")
-  sign_as(tab, "Eve")
+  sign_as_eve(tab)
   tab.click("Acme")
   expect tab.address() == "/reviews/PI-1" and tab.value("Reason") == "Reviewed"
 }
@@ -129,8 +120,7 @@ test "a longer interval is refused if the gauge falls overdue while the question
   // The page now reads the clock at half past each minute, so it's late to notice midnight.
   wait(30s)
   tab.reload()
-  sign_as(tab, "Eve")
-  tab.click("Approve")
+  start_approval(tab)
   wait(each(15h - 20s, 16h))
   tab.click("Record approval")
   expect tab.has_text(css(".toast"), "no longer proposed")

@@ -4,8 +4,8 @@ import test_tabs { BrowserTab, css, role }
 import ../rules/check { Check }
 import ../rules/examples { gauge_of, today, zeroed }
 import ../rules/gauge { Description, Gauge }
-import ../screens/setup { choose_file, open_with }
-import ../screens/steps { choose_from_menu, correct_check, start_correction }
+import ../screens/setup { open_with }
+import ../screens/steps { choose_from_menu, correct_check, import_csv, start_correction }
 
 with test_tabs
 
@@ -18,8 +18,7 @@ fn open_imported() -> BrowserTab {
     """
 
   tab = open_with([], address: "/data")
-  choose_file(tab, "csv", text)
-  tab.click("Import")
+  import_csv(tab, text)
   tab.visit("/gauges/PI-1")
   tab
 }

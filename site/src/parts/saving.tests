@@ -1,8 +1,10 @@
 import test_tabs { BrowserTab, css, open_tab }
 import ../files/backup
 import ../rules/examples { today }
-import ../screens/setup { choose_file, one_new_gauge, open_with, rows, sign_as, small_plant }
-import ../screens/steps { log_check }
+import ../screens/setup { one_new_gauge, open_with, rows, small_plant }
+import ../screens/steps {
+  approve, decline, download_backup, import_csv, log_check, restore_backup, sign_as_eve,
+}
 
 with test_tabs
 
@@ -19,29 +21,14 @@ table Change  | tag: Str | address: Str    | message: Str {
 fn make(tab: BrowserTab, change: Change) {
   match change {
     :log => log_check(tab, "0")
-    :approve => {
-      sign_as(tab, "Eve")
-      tab.click("Approve")
-      tab.click("Record approval")
-    }
-    :decline => {
-      sign_as(tab, "Eve")
-      tab.click("Decline the proposal")
-    }
+    :approve => approve(tab)
+    :decline => decline(tab)
     :sign_off => {
-      sign_as(tab, "Eve")
+      sign_as_eve(tab)
       tab.click("Sign for the failure")
     }
-    :import_file => {
-      choose_file(tab, "csv", one_new_gauge)
-      tab.click("Import")
-    }
-    :restore => {
-      // A person has to press the button, and the dialog asks nothing on a screen that's untouched.
-      tab.click("Restore a backup")
-      choose_file(tab, "json", backup.write(small_plant().filter(it => it.tag != change.tag)))
-      tab.click("Replace")
-    }
+    :import_file => import_csv(tab, one_new_gauge)
+    :restore => restore_backup(tab, backup.write(small_plant().filter(it => it.tag != change.tag)))
   }
 }
 
@@ -73,8 +60,7 @@ test "a check that the browser refused is in a backup, and is saved with the nex
   tab.set_storage_full(true)
   make(tab, :log)
   tab.click("Make a backup")
-  tab.click("Download a backup")
-  kept = backup.read(tab.downloads()[0].text(), today)
+  kept = backup.read(download_backup(tab), today)
   expect kept.filter(gauge => gauge.last_checked() == today).map(gauge => gauge.tag) == ["PI-1"]
 
   tab.set_storage_full(false)
@@ -107,8 +93,7 @@ fn import_failure(tab: BrowserTab, tag: Str) {
   heading = "tag,system,model,tolerance,months,date,found_1,found_2,found_3,left_1,left_2,left_3"
   model = small_plant().first_where(it => it.tag == tag)?.model() else "Acme"
   tab.click("Data")
-  choose_file(tab, "csv", "{heading}\n{tag},Cooling,{model},1,12,2027-02-01,0,0,1.5,0,0,0")
-  tab.click("Import")
+  import_csv(tab, "{heading}\n{tag},Cooling,{model},1,12,2027-02-01,0,0,1.5,0,0,0")
 }
 
 // Each of these reaches the browser's storage by another of the archive's functions.
@@ -123,8 +108,7 @@ fn change_another_gauge(tab: BrowserTab, change: LaterChange) {
     :import_file => import_failure(tab, "TI-3")
     :shorten => {
       tab.click("See the evidence")
-      tab.type("New interval", "6 months")
-      make(tab, :approve)
+      approve(tab, interval: "6 months")
     }
   }
 }

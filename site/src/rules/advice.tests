@@ -1,7 +1,7 @@
 import ./check { Deviation }
 import ./examples {
-  burst_then, check_on, date, gauge_of, once_left_out, replacing, revised, signed, today, yearly,
-  zeroed,
+  burst_then, check_on, date, gauge_of, lengthened_then, once_left_out, replacing, revised, signed,
+  today, yearly, zeroed,
 }
 import ./gauge { Signature }
 
@@ -159,15 +159,8 @@ test "an old unit's failure proposes nothing for the new one, but still bars a l
   expect failures.waiting(gauge) == [] and advise(gauge, 0, today) == :keep
 }
 
-fn lengthened_then(replacement: Check) -> Gauge {
-  var gauge = gauge_of(yearly([0.1, 0.1, 0.1, 0.1]))
-  gauge.approve(18, signed("Eve"), 0.1)
-  gauge.log(replacing(replacement, "Bolt"), today)
-  gauge
-}
-
 test "a lengthened interval is proposed to go back to the first, and stays until that's approved" {
-  var gauge = lengthened_then(zeroed("2027-03-01", 1.2))
+  var gauge = lengthened_then([replacing(zeroed("2027-03-01", 1.2), "Bolt")])
   expect gauge.due() == date("2028-09-01") and advise(gauge, 0, today) == :shorten(12)
   expect failures.waiting(gauge).size == 1
   gauge.approve(12, signed("Eve"), 0)
@@ -176,10 +169,10 @@ test "a lengthened interval is proposed to go back to the first, and stays until
 }
 
 test "it isn't once the new unit has a long run, or if the gauge is retired or needs repair" {
-  var checked = lengthened_then(zeroed("2027-01-01", 0)), retired = checked
+  var checked = lengthened_then([replacing(zeroed("2027-01-01", 0), "Bolt")]), retired = checked
   checked.log(zeroed("2027-02-01", 0), today)
   retired.set_retired(true)
-  left_out = lengthened_then(check_on("2027-01-01", [0, 0, 0], [0, 0, 1.5]))
+  left_out = lengthened_then([replacing(check_on("2027-01-01", [0, 0, 0], [0, 0, 1.5]), "Bolt")])
   expect [checked, retired, left_out].map(it => advise(it, 0, today)) == [:keep, :keep, :repair]
 }
 

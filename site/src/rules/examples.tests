@@ -105,3 +105,17 @@ pub fn burst_then(model: Str) -> List<Check> {
 pub fn yearly(found: [Deviation]) -> List<Check> {
   List.filled_by(found.size, i => zeroed("{2027 - found.size + i}-06-01", found[i]))
 }
+
+// It was found at 0.10 on each June 1 from 2023 to 2026.
+pub fn steady_gauge(tag: Str = "PI-1") -> Gauge { gauge_of(steady_on("06-01"), tag: tag) }
+
+// A steady gauge that Eve has approved for 18 months, with these checks logged afterwards.
+pub fn lengthened_then(checks: [Check]) -> Gauge {
+  var gauge = steady_gauge()
+  gauge.approve(18, signed("Eve"), 0.1) catch _ { panic("the approval was refused") }
+  for check in checks {
+    gauge.log(check, today) catch _ { panic("the check was refused") }
+  }
+
+  gauge
+}

@@ -1,8 +1,10 @@
 import json
 import test_tabs { BrowserTab, css, open_tab }
 import ../rules/examples { gauge_of, signed, yearly }
-import ./setup { choose_file, one_new_gauge, open_with, rows, sign_as, small_plant }
-import ./steps { start_check }
+import ./setup { one_new_gauge, open_with, rows, small_plant }
+import ./steps {
+  approve, download_backup, start_approval, start_check, start_import, start_restore,
+}
 
 with test_tabs
 
@@ -10,7 +12,7 @@ test "an export gives another browser the same schedule, and importing it twice 
   here = open_with(small_plant(), address: "/data")
   here.click("Export every check")
   there = open_with([], address: "/data", browser: "other")
-  choose_file(there, "csv", here.downloads()[0].text())
+  start_import(there, here.downloads()[0].text())
   expect there.is_visible("This adds 9 checks and 4 gauges.")
   there.click("Import")
 
@@ -22,22 +24,21 @@ test "an export gives another browser the same schedule, and importing it twice 
 
 test "a bad file says what's wrong with it" {
   tab = open_with([], address: "/data")
-  choose_file(tab, "csv", "tag,date\nA,yesterday")
+  start_import(tab, "tag,date\nA,yesterday")
   expect tab.is_visible("Line 2: date must be like 2026-03-31.") and tab.is_disabled("Import")
-  choose_file(tab, "json", "[]")
+  start_restore(tab, "[]")
   expect tab.has_text(css(".toast"), "isn't a backup")
 }
 
 test "a backup replaces the log, with its approvals, but only after a yes" {
   var gauge = small_plant()[0]
   gauge.approve(18, signed("Eve"), 0)
-  here = open_with([gauge], address: "/data")
-  here.click("Download a backup")
+  saved = download_backup(open_with([gauge], address: "/data"))
 
   there = open_with(small_plant(), browser: "other")
   for (answer, count) in [("Cancel", 4), ("Replace", 1)] {
     there.click("Data")
-    choose_file(there, "json", here.downloads()[0].text())
+    start_restore(there, saved)
     there.click(answer)
     there.visit("/")
     expect rows(there).size == count
@@ -50,7 +51,7 @@ test "an import isn't saved over a gauge that can't be read" {
   tab = open_with([], address: "/data")
   tab.store_file("gauges/A", "damaged".bytes)
   tab.reload()
-  choose_file(tab, "csv", one_new_gauge)
+  start_import(tab, one_new_gauge)
   expect tab.is_visible("Line 2: A is saved here but can't be read, so nothing can be added to it.")
   expect tab.is_disabled("Import")
 }
@@ -58,11 +59,10 @@ test "an import isn't saved over a gauge that can't be read" {
 test "an import, an approval and a check that overlap in three tabs are all kept" {
   importer = open_with(small_plant(), address: "/data")
   heading = "tag,months,date,found_1,found_2,found_3,left_1,left_2,left_3"
-  choose_file(importer, "csv", "{heading}\nPI-2,48,2024-06-01,0,0,0,0,0,0")
+  start_import(importer, "{heading}\nPI-2,48,2024-06-01,0,0,0,0,0,0")
 
   engineer = open_tab("/reviews/PI-2")
-  sign_as(engineer, "Eve")
-  engineer.click("Approve")
+  start_approval(engineer)
 
   planner = open_tab("/gauges/PI-2")
   start_check(planner, "0")
@@ -78,9 +78,7 @@ test "an import, an approval and a check that overlap in three tabs are all kept
   // Unless the engineer went first, the evidence changed under the question, which is asked again.
   if first != 1 {
     expect engineer.has_text(css(".toast"), "Review it again")
-    sign_as(engineer, "Eve")
-    engineer.click("Approve")
-    engineer.click("Record approval")
+    approve(engineer)
   }
 
   planner.reload()
@@ -93,8 +91,7 @@ test "a backup with an unsigned approval or a check after today is refused, with
   set_time_limit(120s)
   var gauge = gauge_of(yearly([1.2, 0.1, 0.1, 0.1, 0.1]), tag: "PI-7")
   gauge.approve(18, signed("Eve"), 0.1)
-  here = open_with([gauge], address: "/data")
-  here.click("Download a backup")
+  saved = download_backup(open_with([gauge], address: "/data"))
 
   (from, to, reason) = each(
     ("Eve", "", "PI-7 has a decision with no engineer's name."),
@@ -103,8 +100,8 @@ test "a backup with an unsigned approval or a check after today is refused, with
 
   there = open_with(small_plant(), browser: "other")
   original = rows(there)
-  for button in ["Data", "Restore a backup"] { there.click(button) }
-  choose_file(there, "json", here.downloads()[0].text().replace(from, to))
+  there.click("Data")
+  start_restore(there, saved.replace(from, to))
   expect there.count(css("dialog")) == 0
   expect there.has_text(css(".toast"), reason)
   there.visit("/")
@@ -126,11 +123,12 @@ test "an export leaves the sample out, and with nothing else is just the header"
 }
 
 fn preview_of(tab: BrowserTab, text: Str) -> List<Text> {
-  choose_file(tab, "csv", text)
+  start_import(tab, text)
   tab.texts(css(".preview :is(strong, p, li)"))
 }
 
-fn with_column(heading: Str, cell: Str) -> Text {
+// The file of one new gauge, with one more column at its end.
+fn one_gauge_with(heading: Str, cell: Str) -> Text {
   lines = one_new_gauge.lines()
   "{lines[0]},{heading}\n{lines[1]},{cell}"
 }
@@ -145,7 +143,7 @@ test "a file is refused if a column that's unknown may have readings or a replac
   tab = open_with([], address: "/data")
   for (text, columns) in [
     ("{from_zero}", `columns "found_0", "left_0"`),
-    (with_column("New Model", "Bolt"), `column "New Model"`),
+    (one_gauge_with("New Model", "Bolt"), `column "New Model"`),
   ] {
     expect preview_of(tab, text) == [
       "Nothing can be imported until you fix 1 problem.",
@@ -161,10 +159,10 @@ test "any other unknown column is named and ignored, and a blank one isn't menti
   tab = open_with([], address: "/data")
   adds = "This adds 1 check and 1 gauge."
   for heading in ["New Model", "work order"] {
-    expect preview_of(tab, with_column(heading, " ")) == [adds]
+    expect preview_of(tab, one_gauge_with(heading, " ")) == [adds]
   }
 
-  expect preview_of(tab, with_column("work order", "WO-7"))
+  expect preview_of(tab, one_gauge_with("work order", "WO-7"))
     == [adds, `The column "work order" is ignored.`]
   for button in ["Import", "Schedule"] { tab.click(button) }
   expect rows(tab).size == 1

@@ -1,6 +1,7 @@
 import test_tabs { css }
 import ../rules/examples { check_on, gauge_of, once_left_out, signed, yearly, zeroed }
-import ./setup { open_with, sign_as, small_plant }
+import ./setup { open_with, small_plant }
+import ./steps { approve }
 
 with test_tabs
 
@@ -78,9 +79,7 @@ test "a gauge's average rate, its fastest and its model's are never mixed up" {
   expect tab.has_text(css(".findings"), "its model's 0.40%/yr")
   expect tab.has_text(css(".findings"), "grows to 0.90%.")
 
-  sign_as(tab, "Eve")
-  tab.click("Approve")
-  tab.click("Record approval")
+  approve(tab)
   expect tab.has_text(css(".decisions"), "0.30%/yr for the gauge and 0.40%/yr for its model")
   tab.visit("/gauges/PI-1")
   expect tab.texts(css(".stats dt + dd"))

@@ -4,8 +4,11 @@ import ../rules/examples {
   check_on, gauge_of, left_out_then_unread, once_left_out, unread, yearly, zeroed,
 }
 import ../rules/gauge { Gauge }
-import ./setup { choose_file, open_with, rows, sign_as, waiting_failures }
-import ./steps { choose_from_menu, correct_check, log_check }
+import ./setup { open_with, rows, waiting_failures }
+import ./steps {
+  choose_from_menu, correct_check, decline, import_csv, log_check, restore_in_another_browser,
+  sign_as_eve,
+}
 
 with test_tabs
 
@@ -95,18 +98,13 @@ test "a signature needs a name and a reason, moves nothing, and outlasts a reloa
     expect tab.has_text(role(:alert), "Give your name and your reason")
   }
 
-  sign_as(tab, "Eve")
+  sign_as_eve(tab)
   tab.click("Sign for the failure")
   expect_eves_signature(tab)
   tab.reload()
   expect_eves_signature(tab)
 
-  tab.click("Data")
-  tab.click("Download a backup")
-  there = open_with([], address: "/data", browser: "other")
-  there.click("Restore a backup")
-  choose_file(there, "json", tab.downloads()[0].text())
-  there.click("Replace")
+  there = restore_in_another_browser(tab)
   expect_eves_signature(there)
 }
 
@@ -115,8 +113,7 @@ test "declining signs for the failure on the sheet, but not for one that's impor
   tab = open_with([gauge_of(yearly([0, 1.1]))])
   expect waiting_failures(tab) == ["PI-1 Pump discharge Jun 1, 2026 +1.10% Found out"]
   tab.click(css(".proposals .tag"))
-  sign_as(tab, "Eve")
-  tab.click("Decline the proposal")
+  decline(tab)
   expect tab.has_text(css(".decisions"), "Also signed for: Failure of Jun 1, 2026 (+1.10%)")
   expect waiting_failures(tab) == [] and tab.is_visible("No proposal is waiting.")
   tab.click("Decided")
@@ -124,8 +121,7 @@ test "declining signs for the failure on the sheet, but not for one that's impor
 
   tab.click("Data")
   heading = "tag,date,found_1,found_2,found_3,left_1,left_2,left_3"
-  choose_file(tab, "csv", "{heading}\nPI-1,2025-01-10,0,0,1.5,0,0,0")
-  tab.click("Import")
+  import_csv(tab, "{heading}\nPI-1,2025-01-10,0,0,1.5,0,0,0")
   expect waiting_failures(tab) == ["PI-1 Pump discharge Jan 10, 2025 +1.50% Found out"]
 
   tab.visit("/gauges/PI-1")
@@ -135,7 +131,7 @@ test "declining signs for the failure on the sheet, but not for one that's impor
 
 test "a reason that was typed for one failure isn't signed for another that a second tab logs" {
   engineer = open_with([monthly_failure()], address: "/reviews/PI-1")
-  sign_as(engineer, "Eve")
+  sign_as_eve(engineer)
 
   planner = open_tab("/gauges/PI-1")
   log_check(planner, "2")
@@ -144,7 +140,7 @@ test "a reason that was typed for one failure isn't signed for another that a se
   expect engineer.has_text(role(:alert), "Give your name")
   expect waiting_failures(planner).size == 2
 
-  sign_as(engineer, "Eve")
+  sign_as_eve(engineer)
   engineer.click("Sign for the failures")
   expect waiting_failures(planner) == []
 }
@@ -162,7 +158,7 @@ test "retiring asks first, and a retired gauge's failure still waits" {
   expect tab.is_visible("Retired") and tab.has_text(css(".alert"), "1 failure waiting")
   expect waiting_failures(tab) == ["PI-1 Pump discharge Jul 15, 2026 +1.20% Found out"]
   tab.click("PI-1")
-  sign_as(tab, "Eve")
+  sign_as_eve(tab)
   tab.click("Sign for the failure")
   expect waiting_failures(tab) == []
 }
@@ -190,7 +186,7 @@ test "a unit that wasn't read is shown as that, and not by a good new unit's err
   ] {
     tab.visit("/reviews/{tag}")
     expect tab.texts(css(".failures li:last-child small"))[0].ends_with(detail)
-    sign_as(tab, "Eve")
+    sign_as_eve(tab)
     tab.click(css("[aria-label=Decision] button:last-child"))
     expect tab.texts(css(".sign-offs strong")) == [signed_for]
   }

@@ -2,8 +2,8 @@
 import test_tabs { BrowserTab, css }
 import ../rules/examples { gauge_of, revised, signed, today, yearly, zeroed }
 import ../rules/gauge { Gauge }
-import ./setup { choose_file, open_with, waiting_failures }
-import ./steps { correct_check, log_check, start_check }
+import ./setup { open_with, waiting_failures }
+import ./steps { correct_check, import_csv, log_check, restore_backup, start_check }
 
 with test_tabs
 
@@ -35,8 +35,7 @@ test "a failure that's imported late waits" {
   set_time_limit(120s)
   tab = open_with([widened()], address: "/data")
   heading = "tag,date,found_1,found_2,found_3,left_1,left_2,left_3"
-  choose_file(tab, "csv", "{heading}\nPI-1,2026-06-01,0,0,1.2,0,0,0")
-  tab.click("Import")
+  import_csv(tab, "{heading}\nPI-1,2026-06-01,0,0,1.2,0,0,0")
   expect_late_failure(tab)
 }
 
@@ -68,9 +67,7 @@ const older_backup = `{"gauges":[{"tag":"PI-1",`
 test "a late failure in an older backup waits" {
   set_time_limit(120s)
   tab = open_with([], address: "/data")
-  tab.click("Restore a backup")
-  choose_file(tab, "json", older_backup)
-  tab.click("Replace")
+  restore_backup(tab, older_backup)
   expect_late_failure(tab)
 }
 

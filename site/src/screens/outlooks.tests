@@ -1,7 +1,9 @@
 // What the screens say of a gauge that has little to go by, or has been left for a long time.
 import test_tabs { BrowserTab, css }
 import ../rules/check { Deviation }
-import ../rules/examples { gauge_of, replacing, signed, today, yearly, zeroed }
+import ../rules/examples {
+  gauge_of, lengthened_then, replacing, signed, steady_gauge, yearly, zeroed,
+}
 import ../rules/gauge { Gauge, Months }
 import ./setup { open_with, rows, waiting_failures }
 
@@ -22,18 +24,14 @@ test "daily rechecks don't hide the drift that came before them" {
   expect waiting_failures(tab).size == 1
 }
 
-// A Bolt that went in on 2027-02-08, after the old unit had earned 18 months.
-fn new_bolt_rechecked(day: Str, found: Deviation) -> Gauge {
-  var gauge = gauge_of(yearly([0.1, 0.1, 0.1, 0.1]))
-  gauge.approve(18, signed("Eve"), 0.1)
-  gauge.log(replacing(zeroed("2027-02-08", 0.1), "Bolt"), today)
-  gauge.log(zeroed(day, found), today)
-  gauge
-}
+const bolt_fitted = replacing(zeroed("2027-02-08", 0.1), "Bolt")
 
 test "a new unit is still proposed to go back to the first interval after a quick recheck" {
   set_time_limit(120s)
-  tab = open_with([new_bolt_rechecked("2027-02-28", 0)], address: "/reviews/PI-1")
+  tab = open_with(
+    [lengthened_then([bolt_fitted, zeroed("2027-02-28", 0)])],
+    address: "/reviews/PI-1",
+  )
   expect tab.is_visible("Shorten the interval from 18 to 12 months")
   expect tab.texts(css(".findings :is(strong, p)")) == [
     "Its longer interval was earned by an earlier unit",
@@ -43,15 +41,21 @@ test "a new unit is still proposed to go back to the first interval after a quic
 
 test "it isn't if the recheck calls for a shorter one, or comes after 21 days" {
   set_time_limit(120s)
-  tab = open_with([new_bolt_rechecked("2027-02-28", 0.2)], address: "/gauges/PI-1")
+  tab = open_with(
+    [lengthened_then([bolt_fitted, zeroed("2027-02-28", 0.2)])],
+    address: "/gauges/PI-1",
+  )
   expect outlook(tab)
     == ["Could be out by Jul 27, 2027 At risk", "Shorten the interval from 18 to 4 months"]
   tab.click("See the evidence")
   expect tab.texts(css(".findings strong"))
     == ["It may not last 18 months", "It should last 4 months"]
 
-  later =
-    open_with([new_bolt_rechecked("2027-03-01", 0)], address: "/gauges/PI-1", browser: "other")
+  later = open_with(
+    [lengthened_then([bolt_fitted, zeroed("2027-03-01", 0)])],
+    address: "/gauges/PI-1",
+    browser: "other",
+  )
   expect outlook(later)
     == ["Could be out by Over 10 years Holding", "Keep the interval at 18 months"]
 }
@@ -71,8 +75,7 @@ test "a unit with only a quick recheck is projected at its model's rate, if that
 }
 
 fn beside_a_steady_acme(gauge: Gauge) -> BrowserTab {
-  steady = gauge_of(yearly([0.1, 0.1, 0.1, 0.1]), tag: "PI-2")
-  open_with([gauge, steady], address: "/gauges/PI-1")
+  open_with([gauge, steady_gauge(tag: "PI-2")], address: "/gauges/PI-1")
 }
 
 fn expect_no_projection(tab: BrowserTab, why: Str) {
@@ -101,7 +104,10 @@ test "one whose only check passed goes by its model" {
 
 test "a quick recheck of a model's only unit gives no projection" {
   set_time_limit(120s)
-  tab = open_with([new_bolt_rechecked("2027-02-28", 0)], address: "/gauges/PI-1")
+  tab = open_with(
+    [lengthened_then([bolt_fitted, zeroed("2027-02-28", 0)])],
+    address: "/gauges/PI-1",
+  )
   expect_no_projection(tab, "Its model has had only quick rechecks")
 }
 

@@ -1,11 +1,15 @@
 // A replacement is logged in the form for a check, and followed through the screens.
 import test_tabs { BrowserTab, css, role }
 import ../rules/examples {
-  check_on, date, gauge_of, left_out_then_unread, replacing, signed, today, unread, yearly, zeroed,
+  check_on, date, gauge_of, left_out_then_unread, lengthened_then, replacing, signed, today, unread,
+  yearly, zeroed,
 }
 import ../rules/gauge { Gauge, Signature }
-import ./setup { choose_file, open_with, rows, sign_as, waiting_failures }
-import ./steps { correct_check, start_replacement, type_errors, type_readings }
+import ./setup { open_with, rows, waiting_failures }
+import ./steps {
+  approve, correct_check, restore_in_another_browser, sign_as_eve, start_replacement, type_errors,
+  type_readings,
+}
 
 with test_tabs
 
@@ -36,25 +40,19 @@ test "a unit that's replaced unread leaves two failures and no drift, after a re
   expect_unread_bolt(tab, 2)
 
   tab.visit("/reviews/PI-1")
-  sign_as(tab, "Eve")
+  sign_as_eve(tab)
   tab.click("Sign for the failures")
   expect waiting_failures(tab) == []
   tab.reload()
   expect_unread_bolt(tab, 0)
 
-  for button in ["Data", "Download a backup"] { tab.click(button) }
-  there = open_with([], address: "/data", browser: "other")
-  there.click("Restore a backup")
-  choose_file(there, "json", tab.downloads()[0].text())
-  there.click("Replace")
+  there = restore_in_another_browser(tab)
   expect_unread_bolt(there, 0)
 }
 
 test "a new unit keeps a lengthened interval until an engineer approves going back to the first" {
   set_time_limit(120s)
-  var gauge = gauge_of(yearly([0.1, 0.1, 0.1, 0.1]))
-  gauge.approve(18, signed("Eve"), 0.1)
-  tab = open_with([gauge], address: "/gauges/PI-1")
+  tab = open_with([lengthened_then([])], address: "/gauges/PI-1")
   start_replacement(tab, "Bolt", "2027-03-01")
   type_readings(tab, "1.2")
   tab.click("Save check")
@@ -64,8 +62,7 @@ test "a new unit keeps a lengthened interval until an engineer approves going ba
   tab.click(css(".proposals .tag"))
   expect tab.is_visible("Shorten the interval from 18 to 12 months")
   expect tab.texts(css(".findings strong")) == ["Its longer interval was earned by an earlier unit"]
-  sign_as(tab, "Eve")
-  for button in ["Approve", "Record approval"] { tab.click(button) }
+  approve(tab)
   expect tab.is_visible("It's due on Mar 1, 2028.")
   expect waiting_failures(tab) == [] and tab.is_visible("No proposal is waiting.")
 }
@@ -77,8 +74,7 @@ test "a first interval that isn't one of the usual steps can be chosen for a new
   tab = open_with([gauge], address: "/reviews/PI-1")
   expect tab.texts(css("option"))[6..] == ["9 months", "10 months"]
   expect tab.value("New interval") == "10"
-  sign_as(tab, "Eve")
-  for button in ["Approve", "Record approval"] { tab.click(button) }
+  approve(tab)
   expect tab.is_visible("It's due on Jan 1, 2028.")
 }
 

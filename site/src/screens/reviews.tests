@@ -1,6 +1,7 @@
 import test_tabs { css, wait }
 import ../rules/examples { check_on, gauge_of, yearly, zeroed }
-import ./setup { open_with, rows, sign_as, small_plant }
+import ./setup { open_with, rows, small_plant }
+import ./steps { decline }
 
 with test_tabs
 
@@ -20,8 +21,7 @@ test "proposals are listed with the shorter first, and with what they'd do to th
 test "a declined proposal moves to the register" {
   tab = open_with(small_plant(), address: "/reviews")
   tab.click("PI-1")
-  sign_as(tab, "Eve")
-  tab.click("Decline the proposal")
+  decline(tab)
   tab.back()
   expect tab.texts(css(".stats dd")) == ["1", "1", "0", "5.0", "6.0"]
   expect tab.texts(css(".proposals tbody .tag")) == ["PI-2"]

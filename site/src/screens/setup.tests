@@ -36,20 +36,7 @@ pub fn small_plant() -> List<Gauge> {
   ]
 }
 
-pub fn sign_as(tab: BrowserTab, engineer: Str) {
-  tab.type("Engineer", engineer)
-  tab.type("Reason", "Reviewed")
-}
-
 pub const one_new_gauge = """
   tag,system,model,tolerance,months,date,found_1,found_2,found_3,left_1,left_2,left_3
   A,Cooling,Acme,1,48,2027-01-01,0,0,0,0,0,0
   """
-
-pub fn choose_file(tab: BrowserTab, extension: Str, text: Str) {
-  tab.add_file("log.{extension}", "text/plain", text.bytes)
-  tab.type(
-    if extension == "csv" { "Choose a CSV file" } else { "Restore a backup" },
-    "log.{extension}",
-  )
-}

@@ -1,5 +1,7 @@
-// What a person does on the page. A step that begins with `start_` leaves its form open.
+// What a person does on the page. A step that begins with `start_` leaves its form or question
+// open.
 import test_tabs { BrowserTab }
+import ./setup { open_with }
 
 // On a gauge's screen.
 
@@ -56,4 +58,66 @@ pub fn correct_check(tab: BrowserTab, day: Str, change: fn()) {
   change()
   type_signature(tab)
   tab.click("Save check")
+}
+
+// On a gauge's sheet of evidence.
+
+pub fn sign_as_eve(tab: BrowserTab) {
+  tab.type("Engineer", "Eve")
+  tab.type("Reason", "Reviewed")
+}
+
+// With no `interval`, it's for the one that's proposed.
+pub fn start_approval(tab: BrowserTab, interval: Str? = none) {
+  sign_as_eve(tab)
+  if interval is some(chosen) { tab.type("New interval", chosen) }
+  tab.click("Approve")
+}
+
+pub fn approve(tab: BrowserTab, interval: Str? = none) {
+  start_approval(tab, interval: interval)
+  tab.click("Record approval")
+}
+
+pub fn decline(tab: BrowserTab) {
+  sign_as_eve(tab)
+  tab.click("Decline the proposal")
+}
+
+// On the Data screen.
+
+pub fn start_import(tab: BrowserTab, text: Str) {
+  tab.add_file("log.csv", "text/plain", text.bytes)
+  tab.type("Choose a CSV file", "log.csv")
+}
+
+pub fn import_csv(tab: BrowserTab, text: Str) {
+  start_import(tab, text)
+  tab.click("Import")
+}
+
+pub fn download_backup(tab: BrowserTab) -> Text {
+  tab.click("Download a backup")
+  tab.downloads().last()?.text() else panic("nothing was downloaded")
+}
+
+pub fn start_restore(tab: BrowserTab, backup: Str) {
+  // A person has to press the button, and the dialog asks nothing on a screen that's untouched.
+  tab.click("Restore a backup")
+  tab.add_file("log.json", "text/plain", backup.bytes)
+  tab.type("Restore a backup", "log.json")
+}
+
+pub fn restore_backup(tab: BrowserTab, backup: Str) {
+  start_restore(tab, backup)
+  tab.click("Replace")
+}
+
+// From any screen. Returns the other browser's tab, whose log was empty.
+pub fn restore_in_another_browser(tab: BrowserTab) -> BrowserTab {
+  tab.click("Data")
+  backup = download_backup(tab)
+  there = open_with([], address: "/data", browser: "other")
+  restore_backup(there, backup)
+  there
 }

@@ -5,8 +5,11 @@ import ../rules/examples {
   check_on, date, gauge_of, revised, revising, signed, today, unread, yearly, zeroed,
 }
 import ../rules/gauge { Gauge, Signature }
-import ./setup { choose_file, open_with, rows, sign_as, waiting_failures }
-import ./steps { choose_from_menu, start_check, start_correction, type_signature }
+import ./setup { open_with, rows, waiting_failures }
+import ./steps {
+  choose_from_menu, decline, download_backup, restore_in_another_browser, start_approval,
+  start_check, start_correction, start_restore, type_signature,
+}
 
 with test_tabs
 
@@ -61,11 +64,7 @@ test "a wider tolerance moves the projection and the proposal, after a reload or
   tab.reload()
   expect_eves_change(tab)
 
-  for button in ["Data", "Download a backup"] { tab.click(button) }
-  there = open_with([], address: "/data", browser: "other")
-  there.click("Restore a backup")
-  choose_file(there, "json", tab.downloads()[0].text())
-  there.click("Replace")
+  there = restore_in_another_browser(tab)
   there.visit("/gauges/PI-1")
   expect_eves_change(there)
 }
@@ -111,8 +110,8 @@ test "a gauge that was left outside a tighter tolerance fails, and needs repair 
 test "a declined proposal waits again after a change, and the decline stays on the record" {
   set_time_limit(120s)
   tab = open_with([four_years_at(0.4)], address: "/reviews/PI-1")
-  sign_as(tab, "Eve")
-  for button in ["Decline the proposal", "Reviews"] { tab.click(button) }
+  decline(tab)
+  tab.click("Reviews")
   expect tab.is_visible("No proposal is waiting.")
   change_to(tab, "2.00")
   expect tab.texts(css(".decisions :is(strong, .badge)")) == ["12 → 18 months", "Declined"]
@@ -149,8 +148,7 @@ test "the form refuses a tolerance that's out of range or unchanged, and a blank
 test "changes from two tabs are both kept, and stop an approval that's half made in a third" {
   set_time_limit(120s)
   engineer = open_with([four_years_at(0.4)], address: "/reviews/PI-1")
-  sign_as(engineer, "Eve")
-  engineer.click("Approve")
+  start_approval(engineer)
 
   (first, second) = (open_tab("/gauges/PI-1"), open_tab("/gauges/PI-1"))
   for (tab, typed) in [(first, "2"), (second, "3")] {
@@ -231,8 +229,7 @@ test "a signature reads as it did, whatever the tolerance becomes" {
 test "a backup with an unnamed change is refused, and the log is as it was" {
   set_time_limit(120s)
   tab = open_with([revised(four_years_at(0.6), [2])], address: "/data")
-  for button in ["Download a backup", "Restore a backup"] { tab.click(button) }
-  choose_file(tab, "json", tab.downloads()[0].text().replace("Eve", ""))
+  start_restore(tab, download_backup(tab).replace("Eve", ""))
   expect tab.count(css("dialog")) == 0
   expect tab.has_text(css(".toast"), "PI-1 has a change of tolerance with no name.")
   tab.visit("/gauges/PI-1")
