@@ -1,6 +1,6 @@
 import test_tabs { BrowserTab, css, open_tab, role }
 import ../rules/examples { check_on, gauge_of }
-import ../screens/setup { open_with, rows, small_plant }
+import ../screens/setup { figure, open_with, rows, small_plant }
 import ../screens/steps { start_correction, start_strike, type_errors, type_signature }
 
 with test_tabs
@@ -26,7 +26,7 @@ test "a check shows its drift as it's typed, is saved, and moves the due date" {
   tab.click("Save check")
   tab.reload()
   expect rows(tab)[0].contains("+0.30 0.00 +0.20 −0.25 +0.05 −0.25 +1.10 0.00 +1.20 1.20%/yr")
-  expect tab.texts(css(".stats dd"))[0] == "Mar 1, 2028"
+  expect figure(tab, "Next due") == "Mar 1, 2028"
 }
 
 test "a check that's entered late is measured from the one before it, and the next from it" {
@@ -102,7 +102,7 @@ test "two tabs that strike out the same check do it once" {
   for tab in [first, second] { tab.click("Strike it out") }
   expect second.has_text(role(:alert), "has since been corrected or struck out")
   expect first.count(css(".struck li")) == 1
-  expect first.texts(css(".stats dd"))[0] == "Jun 1, 2026"
+  expect figure(first, "Next due") == "Jun 1, 2026"
 }
 
 test "a check that's moved to a later day doesn't drift from its own first entry" {

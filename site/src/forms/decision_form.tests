@@ -1,13 +1,13 @@
 import test_tabs { BrowserTab, css, open_tab, role, wait }
 import ../rules/examples { gauge_of, steady_on }
-import ../screens/setup { open_with, small_plant }
+import ../screens/setup { figure, open_with, small_plant }
 import ../screens/steps { approve, log_check, sign_as_eve, start_approval }
 
 with test_tabs
 
 fn due_date(tab: BrowserTab, tag: Str) -> Text {
   tab.visit("/gauges/{tag}")
-  tab.texts(css(".stats dd"))[0]
+  figure(tab, "Next due")
 }
 
 test "a recorded approval moves the due date, and keeps its grounds" {

@@ -1,5 +1,5 @@
 import test_tabs { BrowserTab, css, open_tab, role }
-import ../screens/setup { open_with, rows, small_plant }
+import ../screens/setup { figure_and_remark, open_with, rows, small_plant }
 import ../screens/steps { choose_from_menu }
 
 with test_tabs
@@ -59,7 +59,7 @@ test "a retired gauge isn't due until it's back in service" {
   tab = open_with(small_plant(), address: "/gauges/TI-3")
   choose_from_menu(tab, "Retire")
   tab.click("Retire it")
-  expect tab.texts(css(".stats > div"))[0] == "Next due — Retired"
+  expect figure_and_remark(tab, "Next due") == "— Retired"
   choose_from_menu(tab, "Return to service")
   expect tab.is_visible("9 days overdue")
 }

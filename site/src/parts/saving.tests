@@ -1,7 +1,7 @@
 import test_tabs { BrowserTab, css, open_tab }
 import ../files/backup
 import ../rules/examples { today }
-import ../screens/setup { one_new_gauge, open_with, rows, small_plant }
+import ../screens/setup { figure, one_new_gauge, open_with, rows, small_plant }
 import ../screens/steps {
   approve, decline, download_backup, import_csv, log_check, restore_backup, sign_as_eve,
 }
@@ -86,7 +86,7 @@ test "a change that the browser refused isn't saved later over another tab's" {
   expect stale.has_text(css(".unsaved"), "Another tab has changed the log")
   planner.reload()
   expect planner.texts(css("tbody .out")) == ["+1.50"]
-  expect planner.texts(css(".stats dt + dd"))[1] == "12 months"
+  expect figure(planner, "Interval") == "12 months"
 }
 
 fn import_failure(tab: BrowserTab, tag: Str) {

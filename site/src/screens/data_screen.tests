@@ -1,7 +1,7 @@
 import json
 import test_tabs { BrowserTab, css, open_tab }
 import ../rules/examples { gauge_of, signed, yearly }
-import ./setup { one_new_gauge, open_with, rows, small_plant }
+import ./setup { figure, one_new_gauge, open_with, rows, small_plant }
 import ./steps {
   approve, download_backup, start_approval, start_check, start_import, start_restore,
 }
@@ -84,7 +84,7 @@ test "an import, an approval and a check that overlap in three tabs are all kept
   planner.reload()
   expect planner.texts(css(".checks tbody strong"))
     == ["Mar 1, 2027", "Jun 1, 2026", "Jun 1, 2025", "Jun 1, 2024"]
-  expect planner.texts(css(".stats dt + dd"))[..2] == ["Sep 1, 2027", "6 months"]
+  expect figure(planner, "Next due") == "Sep 1, 2027" and figure(planner, "Interval") == "6 months"
 }
 
 test "a backup with an unsigned approval or a check after today is refused, with the reason" {

@@ -1,6 +1,6 @@
 import test_tabs { css }
 import ../rules/examples { check_on, gauge_of, once_left_out, signed, yearly, zeroed }
-import ./setup { open_with, small_plant }
+import ./setup { figures, open_with, small_plant }
 import ./steps { approve }
 
 with test_tabs
@@ -82,6 +82,10 @@ test "a gauge's average rate, its fastest and its model's are never mixed up" {
   approve(tab)
   expect tab.has_text(css(".decisions"), "0.30%/yr for the gauge and 0.40%/yr for its model")
   tab.visit("/gauges/PI-1")
-  expect tab.texts(css(".stats dt + dd"))
-    == ["Dec 1, 2027", "18 months", "Mar 31, 2029", "0.20%/yr"]
+  expect figures(tab) == [
+    "Next due Dec 1, 2027",
+    "Interval 18 months",
+    "Could be out by Mar 31, 2029",
+    "Average drift 0.20%/yr",
+  ]
 }

@@ -4,7 +4,7 @@ import ../rules/examples {
   check_on, gauge_of, left_out_then_unread, once_left_out, unread, yearly, zeroed,
 }
 import ../rules/gauge { Gauge }
-import ./setup { open_with, rows, waiting_failures }
+import ./setup { figure, open_with, rows, waiting_failures }
 import ./steps {
   choose_from_menu, correct_check, decline, import_csv, log_check, restore_in_another_browser,
   sign_as_eve,
@@ -152,7 +152,7 @@ test "retiring asks first, and a retired gauge's failure still waits" {
     choose_from_menu(tab, "Retire")
     expect tab.has_text(css("dialog"), "It will no longer come due")
     tab.click(answer)
-    expect tab.texts(css(".stats dd"))[0] == due
+    expect figure(tab, "Next due") == due
   }
 
   expect tab.is_visible("Retired") and tab.has_text(css(".alert"), "1 failure waiting")

@@ -2,7 +2,7 @@
 import test_tabs { BrowserTab, css }
 import ../rules/examples { gauge_of, revised, signed, today, yearly, zeroed }
 import ../rules/gauge { Gauge }
-import ./setup { open_with, waiting_failures }
+import ./setup { figure, open_with, waiting_failures }
 import ./steps { correct_check, import_csv, log_check, restore_backup, start_check }
 
 with test_tabs
@@ -14,7 +14,7 @@ fn expect_late_failure(tab: BrowserTab) {
   expect waiting_failures(tab) == ["PI-1 Pump discharge Jun 1, 2026 +1.20% Found out"]
   expect tab.is_visible("No proposal is waiting.")
   tab.visit("/gauges/PI-1")
-  expect tab.texts(css(".stats dt + dd"))[2] == "Nov 29, 2028"
+  expect figure(tab, "Could be out by") == "Nov 29, 2028"
   expect tab.texts(css(".result"))[0] == "Found out The tolerance on its day was ±1.00%."
 }
 

@@ -1,7 +1,7 @@
 import test_tabs { css }
 import ../rules/examples { burst_then, gauge_of, yearly }
 import ../rules/gauge { Gauge }
-import ./setup { open_with, rows }
+import ./setup { figures, open_with, rows }
 
 with test_tabs
 
@@ -27,7 +27,8 @@ test "models are compared by their drift and their failures" {
 
 test "a model's gauges are ranked, and only one that's over twice the median stands out" {
   tab = open_with(two_models(), address: "/models/Acme")
-  expect tab.texts(css(".stats dd")) == ["5", "6", "0.42%/yr", "2.00%/yr"]
+  expect figures(tab)
+    == ["Gauges 5", "Runs measured 6", "Median drift 0.42%/yr", "9 in 10 runs within 2.00%/yr"]
   expect tab.texts(css("tbody .tag")) == ["B", "E", "D", "A", "C"]
   expect rows(tab)[..2] == [
     "B Pump discharge 12 months 1 of 2 checks Stands out 2.00%/yr At risk",
@@ -78,7 +79,8 @@ test "a removed unit is compared under its own model, and the schedule shows the
 
 test "two units of one model under one tag are told apart, and only the present one is marked" {
   tab = open_with([gauge_of(burst_then("Acme"))], address: "/models/Acme")
-  expect tab.texts(css(".stats dd")) == ["2", "4", "7.55%/yr", "15.00%/yr"]
+  expect figures(tab)
+    == ["Gauges 2", "Runs measured 4", "Median drift 7.55%/yr", "9 in 10 runs within 15.00%/yr"]
   expect rows(tab) == [
     "PI-1 Pump discharge — 1 of 2 checks 15.00%/yr Replaced Jun 1, 2023",
     "PI-1 Pump discharge 12 months 0 of 3 checks 0.10%/yr Holding",

@@ -5,22 +5,22 @@ import ../rules/examples {
   gauge_of, lengthened_then, replacing, signed, steady_gauge, yearly, zeroed,
 }
 import ../rules/gauge { Gauge, Months }
-import ./setup { open_with, rows, waiting_failures }
+import ./setup { figure, figure_and_remark, open_with, rows, waiting_failures }
 
 with test_tabs
 
-// The day that the gauge could be out by and its outlook, and then its advice.
-fn outlook(tab: BrowserTab) -> List<Text> {
-  [tab.texts(css(".stats > div"))[2], tab.texts(css(".card.row strong"))[0]]
-}
+// The day that the gauge could be out by, and its outlook.
+fn outlook(tab: BrowserTab) -> Text { figure_and_remark(tab, "Could be out by") }
+
+fn advice(tab: BrowserTab) -> Text { tab.texts(css(".card.row strong"))[0] }
 
 test "daily rechecks don't hide the drift that came before them" {
   set_time_limit(120s)
   rechecks = [2, 3, 4, 5].map(day => zeroed("2026-06-0{day}", 0))
   tab = open_with([gauge_of(yearly([0.1, 0.1, 0.1, 1.9]) + rechecks)], address: "/gauges/PI-1")
-  expect outlook(tab)
-    == ["Could be out by Dec 14, 2026 At risk", "Shorten the interval from 12 to 6 months"]
-  expect tab.texts(css(".stats dd"))[0] == "Jun 5, 2027"
+  expect outlook(tab) == "Dec 14, 2026 At risk"
+  expect advice(tab) == "Shorten the interval from 12 to 6 months"
+  expect figure(tab, "Next due") == "Jun 5, 2027"
   expect waiting_failures(tab).size == 1
 }
 
@@ -45,8 +45,8 @@ test "it isn't if the recheck calls for a shorter one, or comes after 21 days" {
     [lengthened_then([bolt_fitted, zeroed("2027-02-28", 0.2)])],
     address: "/gauges/PI-1",
   )
-  expect outlook(tab)
-    == ["Could be out by Jul 27, 2027 At risk", "Shorten the interval from 18 to 4 months"]
+  expect outlook(tab) == "Jul 27, 2027 At risk"
+  expect advice(tab) == "Shorten the interval from 18 to 4 months"
   tab.click("See the evidence")
   expect tab.texts(css(".findings strong"))
     == ["It may not last 18 months", "It should last 4 months"]
@@ -56,15 +56,16 @@ test "it isn't if the recheck calls for a shorter one, or comes after 21 days" {
     address: "/gauges/PI-1",
     browser: "other",
   )
-  expect outlook(later)
-    == ["Could be out by Over 10 years Holding", "Keep the interval at 18 months"]
+  expect outlook(later) == "Over 10 years Holding"
+  expect advice(later) == "Keep the interval at 18 months"
 }
 
 test "a unit with only a quick recheck is projected at its model's rate, if that's faster" {
   set_time_limit(120s)
   rechecked = gauge_of([zeroed("2027-01-01", 0), zeroed("2027-01-02", 0.01)])
   tab = open_with([rechecked, gauge_of(yearly([0, 2]), tag: "PI-2")], address: "/gauges/PI-1")
-  expect outlook(tab) == ["Could be out by Jul 3, 2027 At risk", "Keep the interval at 12 months"]
+  expect outlook(tab) == "Jul 3, 2027 At risk"
+  expect advice(tab) == "Keep the interval at 12 months"
   expect tab.has_text(
     css(".projection"),
     "It has no run of 21 days or more yet. At its model's rate, 2.00%/yr, it could be out",
@@ -79,7 +80,7 @@ fn beside_a_steady_acme(gauge: Gauge) -> BrowserTab {
 }
 
 fn expect_no_projection(tab: BrowserTab, why: Str) {
-  expect outlook(tab)[0] == "Could be out by — No projection"
+  expect outlook(tab) == "— No projection"
   expect tab.texts(css(".projection"))
     == ["{why}, so nothing is projected until it has a run of 21 days or more."]
   expect tab.count(css(".cone:not(.key), line.trend")) == 0
@@ -92,13 +93,13 @@ test "a gauge that has only ever failed has no projection, even once that's sign
   var gauge = gauge_of([zeroed("2027-01-15", 5)])
   if each(false, true) { gauge.sign_off(signed("Eve")) }
   tab = beside_a_steady_acme(gauge)
-  expect tab.texts(css(".stats dd"))[0] == "Jan 15, 2028"
+  expect figure(tab, "Next due") == "Jan 15, 2028"
   expect_no_projection(tab, "This unit was found out of tolerance")
 }
 
 test "one whose only check passed goes by its model" {
   tab = beside_a_steady_acme(gauge_of([zeroed("2027-01-15", 0.5)]))
-  expect outlook(tab)[0] == "Could be out by Jan 12, 2037 Holding"
+  expect outlook(tab) == "Jan 12, 2037 Holding"
   expect tab.count(css(".cone:not(.key)")) == 1
 }
 
@@ -119,7 +120,7 @@ fn last_checked(year: Int, day: Str, months: Months = 12) -> Gauge {
 test "a gauge whose date has passed is at risk, however long ago it was checked" {
   set_time_limit(120s)
   tab = open_with([last_checked(2015, "06-01")], address: "/gauges/PI-1")
-  expect outlook(tab)[0] == "Could be out by Jul 8, 2026 At risk"
+  expect outlook(tab) == "Jul 8, 2026 At risk"
   expect tab.has_text(
     css(".projection"),
     "by Jul 8, 2026. On its trend, it would reach a limit around Jul",
@@ -128,7 +129,7 @@ test "a gauge whose date has passed is at risk, however long ago it was checked"
   // The trend ends on its last whole day inside the limit, and doesn't run on to today.
   expect tab.attribute(css("line.trend"), "y2") == "10.01%"
   tab.click("Schedule")
-  expect tab.texts(css(".total"))[2] == "1 At risk before the next check"
+  expect tab.texts(css(".total")).has("1 At risk before the next check")
 }
 
 test "ten years are counted from today" {
@@ -138,5 +139,5 @@ test "ten years are counted from today" {
   )
 
   tab = open_with([gauge], address: "/gauges/PI-1")
-  expect outlook(tab)[0] == "Could be out by {expected} Holding"
+  expect outlook(tab) == "{expected} Holding"
 }

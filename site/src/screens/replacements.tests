@@ -5,7 +5,7 @@ import ../rules/examples {
   yearly, zeroed,
 }
 import ../rules/gauge { Gauge, Signature }
-import ./setup { open_with, rows, waiting_failures }
+import ./setup { figure, open_with, rows, waiting_failures }
 import ./steps {
   approve, correct_check, restore_in_another_browser, sign_as_eve, start_replacement, type_errors,
   type_readings,
@@ -56,7 +56,7 @@ test "a new unit keeps a lengthened interval until an engineer approves going ba
   start_replacement(tab, "Bolt", "2027-03-01")
   type_readings(tab, "1.2")
   tab.click("Save check")
-  expect tab.texts(css(".stats dt + dd"))[..2] == ["Sep 1, 2028", "18 months"]
+  expect figure(tab, "Next due") == "Sep 1, 2028" and figure(tab, "Interval") == "18 months"
   expect waiting_failures(tab) == ["PI-1 Pump discharge Mar 1, 2027 +1.20% Found out"]
 
   tab.click(css(".proposals .tag"))

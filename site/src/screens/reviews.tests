@@ -1,6 +1,6 @@
 import test_tabs { css, wait }
 import ../rules/examples { check_on, gauge_of, yearly, zeroed }
-import ./setup { open_with, rows, small_plant }
+import ./setup { figures, open_with, rows, small_plant }
 import ./steps { decline }
 
 with test_tabs
@@ -8,7 +8,13 @@ with test_tabs
 test "proposals are listed with the shorter first, and with what they'd do to the workload" {
   tab = open_with(small_plant())
   tab.click("2 Awaiting review")
-  expect tab.texts(css(".stats dd")) == ["1", "1", "1", "5.0", "5.7"]
+  expect figures(tab) == [
+    "Failures waiting 1",
+    "To shorten 1",
+    "To lengthen 1",
+    "Checks a year now 5.0",
+    "If all are approved 5.7",
+  ]
   expect tab.texts(css(".proposals tbody tr")) == [
     "PI-2 Pump discharge Bolt Shorter 12 → 6 months Jun 1, 2027 Dec 1, 2026",
     "PI-1 Pump discharge Acme Longer 12 → 18 months Jun 1, 2027 Dec 1, 2027",
@@ -23,7 +29,13 @@ test "a declined proposal moves to the register" {
   tab.click("PI-1")
   decline(tab)
   tab.back()
-  expect tab.texts(css(".stats dd")) == ["1", "1", "0", "5.0", "6.0"]
+  expect figures(tab) == [
+    "Failures waiting 1",
+    "To shorten 1",
+    "To lengthen 0",
+    "Checks a year now 5.0",
+    "If all are approved 6.0",
+  ]
   expect tab.texts(css(".proposals tbody .tag")) == ["PI-2"]
   tab.click("Decided")
   expect rows(tab) == ["PI-1 Pump discharge Mar 1, 2027 Declined 12 → 18 months Eve Reviewed"]

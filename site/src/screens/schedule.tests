@@ -1,6 +1,6 @@
 import test_tabs { css, wait }
 import ../rules/examples { check_on, gauge_of, yearly }
-import ./setup { open_with, rows, small_plant }
+import ./setup { figure, open_with, rows, small_plant }
 
 with test_tabs
 
@@ -65,5 +65,5 @@ test "a retired gauge is listed, but isn't counted as work" {
   expect tab.is_visible("3 gauges in service on Mar 1, 2027") and tab.is_visible("0 Overdue")
   expect rows(tab).size == 4
   tab.click("Reviews")
-  expect tab.texts(css(".stats dd"))[3] == "4.0"
+  expect figure(tab, "Checks a year now") == "4.0"
 }

@@ -1,4 +1,4 @@
-// Opens the page on a log that a test has made.
+// Opens the page on a log that a test has made, and reads what it shows.
 import json
 import test_tabs { BrowserTab, css, open_blank_tab }
 import ../rules/examples { gauge_of, yearly, zeroed }
@@ -18,11 +18,29 @@ pub fn open_with(gauges: [Gauge], address: Str = "/", browser: Str = "tab") -> B
 
 pub fn rows(tab: BrowserTab) -> List<Text> { tab.texts(css("tbody tr")) }
 
+// The figures at the top of a screen, each after its label, as in "Interval 12 months".
+pub fn figures(tab: BrowserTab) -> List<Text> {
+  tab.texts(css(".stats dt")).map(label => "{label} {figure(tab, label)}")
+}
+
+pub fn figure(tab: BrowserTab, label: Str) -> Text {
+  tab.texts(css(".stats dt + dd"))[place_of(tab, label)]
+}
+
+// A gauge's figure and the remark under it, as in "12 months As first set".
+pub fn figure_and_remark(tab: BrowserTab, label: Str) -> Text {
+  tab.texts(css(".stats > div"))[place_of(tab, label)][label.size + 1..]
+}
+
+fn place_of(tab: BrowserTab, label: Str) -> Size {
+  tab.texts(css(".stats dt")).find(label) else panic("no figure has that label")
+}
+
 // Goes to Reviews, and reads its list of failures, which has to agree with its count.
 pub fn waiting_failures(tab: BrowserTab) -> List<Text> {
   tab.click("Reviews")
   listed = tab.texts(css(".failures tbody tr:has(.tag)"))
-  expect tab.texts(css(".stats > div"))[0] == "Failures waiting {listed.size}"
+  expect figure(tab, "Failures waiting") == "{listed.size}"
   listed
 }
 

@@ -5,7 +5,7 @@ import ../rules/examples {
   check_on, date, gauge_of, revised, revising, signed, today, unread, yearly, zeroed,
 }
 import ../rules/gauge { Gauge, Signature }
-import ./setup { open_with, rows, waiting_failures }
+import ./setup { figure, figures, open_with, rows, waiting_failures }
 import ./steps {
   choose_from_menu, decline, download_backup, restore_in_another_browser, start_approval,
   start_check, start_correction, start_restore, type_signature,
@@ -32,13 +32,15 @@ fn change_to(tab: BrowserTab, tolerance: Str) {
   tab.click("Record change")
 }
 
-// The due date, the interval, the day that it could be out by and the average drift.
-fn facts(tab: BrowserTab) -> List<Text> { tab.texts(css(".stats dt + dd")) }
-
 fn changes(tab: BrowserTab) -> List<Text> { tab.texts(css(".tolerance-changes strong")) }
 
 fn expect_eves_change(tab: BrowserTab) {
-  expect facts(tab) == ["Jun 1, 2027", "12 months", "Sep 29, 2029", "0.60%/yr"]
+  expect figures(tab) == [
+    "Next due Jun 1, 2027",
+    "Interval 12 months",
+    "Could be out by Sep 29, 2029",
+    "Average drift 0.60%/yr",
+  ]
   for _ in ["screen", "sheet"] {
     expect tab.has_text(css("hgroup:has(h1)"), "Tolerance ±2.00% of span")
     expect tab.is_visible("Lengthen the interval from 12 to 18 months")
@@ -57,7 +59,12 @@ fn expect_eves_change(tab: BrowserTab) {
 test "a wider tolerance moves the projection and the proposal, after a reload or a restore too" {
   set_time_limit(120s)
   tab = open_with([four_years_at(0.6)], address: "/gauges/PI-1")
-  expect facts(tab) == ["Jun 1, 2027", "12 months", "Jan 30, 2028", "0.60%/yr"]
+  expect figures(tab) == [
+    "Next due Jun 1, 2027",
+    "Interval 12 months",
+    "Could be out by Jan 30, 2028",
+    "Average drift 0.60%/yr",
+  ]
   expect tab.is_visible("Keep the interval at 12 months") and changes(tab) == []
   change_to(tab, "2.00")
   expect_eves_change(tab)
@@ -75,7 +82,7 @@ test "a check that's logged after a change goes by the new tolerance" {
   start_check(tab, "1.5")
   expect tab.count(css("dialog :is(.out, .alert)")) == 0
   tab.click("Save check")
-  expect tab.texts(css(".result"))[0] == "In tolerance" and facts(tab)[0] == "Mar 1, 2028"
+  expect tab.texts(css(".result"))[0] == "In tolerance" and figure(tab, "Next due") == "Mar 1, 2028"
   expect waiting_failures(tab) == []
 }
 
@@ -84,11 +91,11 @@ test "a tighter tolerance makes failures of the checks that are outside it, and 
   tab = open_with([four_years_at(0.4)], address: "/gauges/PI-1")
   expect tab.is_visible("Lengthen the interval from 12 to 18 months")
   change_to(tab, "0.40")
-  expect facts(tab)[2] == "Jun 1, 2027"
+  expect figure(tab, "Could be out by") == "Jun 1, 2027"
   expect waiting_failures(tab) == [] and tab.is_visible("No proposal is waiting.")
 
   change_to(tab, "0.30")
-  expect facts(tab)[0] == "Jun 1, 2027"
+  expect figure(tab, "Next due") == "Jun 1, 2027"
     and tab.is_visible("Shorten the interval from 12 to 9 months")
   expect changes(tab) == ["±0.40 → ±0.30% of span", "±1.00 → ±0.40% of span"]
   expect waiting_failures(tab)
@@ -164,7 +171,7 @@ test "changes from two tabs are both kept, and stop an approval that's half made
 
   first.reload()
   expect changes(first) == ["±2.00 → ±3.00% of span", "±1.00 → ±2.00% of span"]
-  expect facts(first)[..2] == ["Jun 1, 2027", "12 months"]
+  expect figure(first, "Next due") == "Jun 1, 2027" and figure(first, "Interval") == "12 months"
 }
 
 test "a failure still shows on every screen under a wider tolerance, with the one that it broke" {
