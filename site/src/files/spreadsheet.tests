@@ -75,6 +75,25 @@ test "every bad line is named, and then nothing is imported" {
   }
 }
 
+test "the bad lines before one that isn't CSV are still named, and come first" {
+  text = """
+    tag,system,model,tolerance,months,date,found_1,found_2,found_3,left_1,left_2,left_3,new_model
+    ,S,Acme,1,12,2026-06-01,0,0,0,0,0,0,
+    B,S,Acme,0,12,2026-06-01,0,0,0,0,0,0,
+    C,S,Acme,1,12,2026-06-01,0,0,101,0,0,0,
+    D,S,Acme,1,12,2026-06-01,0,0,"0,0,0,0,
+    """
+
+  expect read(text, Map(), today) == Import {
+    problems: [
+      "Line 2: It has no tag.",
+      "Line 3: tolerance must be above 0, and at most 100.",
+      "Line 4: found_3 must be from -100 to 100.",
+      "This isn't CSV: a quote isn't closed, on line 5",
+    ],
+  }
+}
+
 test "any text is read without a panic" (text: Text) {
   expect read(heading + text, Map(), today).new_checks == 0
   expect read(text, Map(), today).new_checks == 0

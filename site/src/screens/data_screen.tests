@@ -187,3 +187,15 @@ test "notes with a semicolon or a tab on each line are imported, and so is their
     == ["This adds 0 checks and 0 gauges.", "It skips 2 checks that the log has already had."]
   expect preview_of(open_with([], address: "/data", browser: "other"), export) == [adds_both]
 }
+
+test "a preview counts every problem, lists the first ten, and then names the ignored columns" {
+  heading = "tag,date,found_0,shift,crew"
+  lines = List.filled_by(12, i => "A,June {i + 1},0,late,B")
+  expect preview_of(open_with([], address: "/data"), "{heading}\n{lines.join("\n")}")
+    == [
+      "Nothing can be imported until you fix 13 problems.",
+      `The column "found_0" can't be read. Use found_1 to found_9, left_1 to left_9 and new_model.`,
+    ]
+      + List.filled_by(9, i => "Line {i + 2}: date must be like 2026-03-31.")
+      + [`The columns "shift", "crew" are ignored.`]
+}

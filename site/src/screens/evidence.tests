@@ -1,6 +1,6 @@
 import test_tabs { css }
-import ../rules/examples { check_on, gauge_of, once_left_out, signed, yearly, zeroed }
-import ./setup { figures, open_with, small_plant }
+import ../rules/examples { check_on, gauge_of, once_left_out, signed, steady_gauge, yearly, zeroed }
+import ./setup { figure_and_remark, figures, open_with, small_plant }
 import ./steps { approve }
 
 with test_tabs
@@ -88,4 +88,23 @@ test "a gauge's average rate, its fastest and its model's are never mixed up" {
     "Could be out by Mar 31, 2029",
     "Average drift 0.20%/yr",
   ]
+}
+
+test "an interval that has just been approved has to be run before a longer one" {
+  set_time_limit(120s)
+  tab = open_with([steady_gauge()], address: "/reviews/PI-1")
+  approve(tab)
+  expect tab.texts(css(".findings li:not(.good)")) == [
+    "It has yet to run its present interval It hasn't been checked since its interval was changed.",
+  ]
+
+  tab.visit("/gauges/PI-1")
+  expect figure_and_remark(tab, "Interval") == "18 months Approved by Eve"
+}
+
+test "nothing is proposed beyond the longest step" {
+  checks = [2014, 2018, 2022, 2026].map(year => zeroed("{year}-06-01", 0))
+  tab = open_with([gauge_of(checks, months: 48)], address: "/reviews/PI-1")
+  expect tab.texts(css(".findings li:not(.good)"))
+    == ["There's no room for a longer interval No longer interval is ever proposed."]
 }

@@ -2,7 +2,7 @@
 import test_tabs { BrowserTab, css }
 import ../rules/examples { gauge_of, revised, signed, today, yearly, zeroed }
 import ../rules/gauge { Gauge }
-import ./setup { figure, open_with, waiting_failures }
+import ./setup { figure, figure_and_remark, open_with, waiting_failures }
 import ./steps { correct_check, import_csv, log_check, restore_backup, start_check }
 
 with test_tabs
@@ -88,4 +88,20 @@ test "the form goes by the tolerance of the date that's typed" {
   tab.type("Date", "2027-03-01")
   expect tab.texts(css("legend")) == ["Error in % of span, with a tolerance of ±3.00"]
   expect tab.count(css("dialog :is(.out, .alert)")) == 0
+}
+
+test "a late check that was left outside its day's tolerance waits, but calls for no repair" {
+  set_time_limit(120s)
+  tab = open_with([widened()], address: "/gauges/PI-1")
+  start_check(tab, "0.50", left: "1.20", day: "2026-06-01")
+  expect tab.texts(css("legend")) == ["Error in % of span, with a tolerance of ±1.00"]
+  expect tab.is_visible("This leaves the gauge out of tolerance.")
+  tab.click("Save check")
+  expect figure_and_remark(tab, "Could be out by") == "Jan 5, 2030 Holding"
+  expect tab.is_visible("Keep the interval at 12 months")
+
+  expect waiting_failures(tab) == ["PI-1 Pump discharge Jun 1, 2026 +1.20% Left out"]
+  tab.click("PI-1")
+  expect tab.texts(css(".failures :is(small, .badge)"))
+    == ["Its worst error was +1.20%.", "The tolerance on its day was ±1.00%.", "Left out"]
 }

@@ -2,7 +2,7 @@
 import test_tabs { BrowserTab, css }
 import ../rules/check { Deviation }
 import ../rules/examples {
-  gauge_of, lengthened_then, replacing, signed, steady_gauge, yearly, zeroed,
+  check_on, gauge_of, lengthened_then, replacing, signed, steady_gauge, steady_on, yearly, zeroed,
 }
 import ../rules/gauge { Gauge, Months }
 import ./setup { figure, figure_and_remark, open_with, rows, waiting_failures }
@@ -11,6 +11,8 @@ with test_tabs
 
 // The day that the gauge could be out by, and its outlook.
 fn outlook(tab: BrowserTab) -> Text { figure_and_remark(tab, "Could be out by") }
+
+fn under_chart(tab: BrowserTab) -> List<Text> { tab.texts(css(".projection")) }
 
 fn advice(tab: BrowserTab) -> Text { tab.texts(css(".card.row strong"))[0] }
 
@@ -60,6 +62,27 @@ test "it isn't if the recheck calls for a shorter one, or comes after 21 days" {
   expect advice(later) == "Keep the interval at 18 months"
 }
 
+test "the sheet blames the earlier unit only if the recheck alone wouldn't go back as far" {
+  set_time_limit(120s)
+  start = "It was left with an error of up to 0.00%. At 0.98%/yr, that grows to"
+  cases: List<(Deviation, List<Text>)> = [
+    (
+      0.05,
+      [
+        "Its longer interval was earned by an earlier unit The new unit has no run of 21 days or "
+          + "more yet, and the gauge's first interval was 12 months.",
+      ],
+    ),
+    (0.08, ["It may not last 18 months {start} 1.47%.", "It should last 12 months {start} 0.98%."]),
+  ]
+
+  (found, findings) = cases[each(0, 1)]
+  gauge = lengthened_then([bolt_fitted, zeroed("2027-02-28", found)])
+  tab = open_with([gauge], address: "/reviews/PI-1")
+  expect tab.is_visible("Shorten the interval from 18 to 12 months")
+  expect tab.texts(css(".findings li")) == findings
+}
+
 test "a unit with only a quick recheck is projected at its model's rate, if that's faster" {
   set_time_limit(120s)
   rechecked = gauge_of([zeroed("2027-01-01", 0), zeroed("2027-01-02", 0.01)])
@@ -81,7 +104,7 @@ fn beside_a_steady_acme(gauge: Gauge) -> BrowserTab {
 
 fn expect_no_projection(tab: BrowserTab, why: Str) {
   expect outlook(tab) == "— No projection"
-  expect tab.texts(css(".projection"))
+  expect under_chart(tab)
     == ["{why}, so nothing is projected until it has a run of 21 days or more."]
   expect tab.count(css(".cone:not(.key), line.trend")) == 0
   tab.click("Schedule")
@@ -101,6 +124,23 @@ test "one whose only check passed goes by its model" {
   tab = beside_a_steady_acme(gauge_of([zeroed("2027-01-15", 0.5)]))
   expect outlook(tab) == "Jan 12, 2037 Holding"
   expect tab.count(css(".cone:not(.key)")) == 1
+  expect under_chart(tab) == [
+    "It has had only one check. At its model's rate, 0.10%/yr, it could be out of tolerance by Jan 12, 2037.",
+  ]
+}
+
+test "a model's only unit has no projection until it has been checked again" {
+  set_time_limit(120s)
+  (checks, sentence) = each(
+    (List.filled(1, zeroed("2027-01-15", 0.5)), "A second check will show how it drifts."),
+    (
+      steady_on("06-01") + [replacing(zeroed("2027-01-15", 0.1), "Bolt")],
+      "Its next check will show how the new unit drifts.",
+    ),
+  )
+
+  tab = open_with([gauge_of(checks)], address: "/gauges/PI-1")
+  expect outlook(tab) == "— No projection" and under_chart(tab) == [sentence]
 }
 
 test "a quick recheck of a model's only unit gives no projection" {
@@ -140,4 +180,28 @@ test "ten years are counted from today" {
 
   tab = open_with([gauge], address: "/gauges/PI-1")
   expect outlook(tab) == "{expected} Holding"
+}
+
+test "a gauge that has never drifted would stay in tolerance" {
+  tab = open_with([gauge_of(yearly([0, 0]))], address: "/gauges/PI-1")
+  expect under_chart(tab) == [
+    "At its fastest recent rate, 0.00%/yr, it would stay in tolerance for over 10 years. "
+      + "On its trend, it would reach no limit in 10 years.",
+  ]
+}
+
+test "nothing is projected or proposed for a retired gauge" {
+  var gauge = gauge_of(yearly([0, 0]))
+  gauge.set_retired(true)
+  tab = open_with([gauge], address: "/gauges/PI-1")
+  expect under_chart(tab) == ["Nothing is projected for a retired gauge."]
+  tab.click("See the evidence")
+  expect tab.is_visible("Nothing is proposed for a retired gauge")
+  expect tab.count(css(".findings li")) == 0
+}
+
+test "a gauge that was left out of tolerance is said to be out already" {
+  checks = [zeroed("2025-06-01", 0), check_on("2026-06-01", [0, 0, 1.5], [0, 0, 1.5])]
+  tab = open_with([gauge_of(checks)], address: "/gauges/PI-1")
+  expect under_chart(tab) == ["It was already out of tolerance when it was last left."]
 }

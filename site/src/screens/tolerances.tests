@@ -2,7 +2,7 @@
 import test_tabs { BrowserTab, css, open_tab, role }
 import ../rules/check { Deviation, Tolerance }
 import ../rules/examples {
-  check_on, date, gauge_of, revised, revising, signed, today, unread, yearly, zeroed,
+  check_on, date, gauge_of, revised, revising, signed, steady_gauge, today, unread, yearly, zeroed,
 }
 import ../rules/gauge { Gauge, Signature }
 import ./setup { figure, figures, open_with, rows, waiting_failures }
@@ -149,6 +149,23 @@ test "the form refuses a tolerance that's out of range or unchanged, and a blank
   }
 
   tab.click("Cancel")
+  expect changes(tab) == [] and tab.is_visible("Cooling · Acme · Tolerance ±1.00% of span")
+}
+
+test "Escape asks before it throws away a tolerance that has been typed" {
+  set_time_limit(120s)
+  tab = open_with([steady_gauge()], address: "/gauges/PI-1")
+  choose_from_menu(tab, "Change tolerance")
+  field = "New tolerance, ± % of span"
+  tab.type(field, "2")
+  tab.press("escape")
+  expect tab.is_visible("Discard what you've entered?")
+  tab.click("Keep editing")
+  expect tab.value(field) == "2"
+
+  tab.press("escape")
+  tab.click("Discard")
+  expect tab.count(css("dialog")) == 0
   expect changes(tab) == [] and tab.is_visible("Cooling · Acme · Tolerance ±1.00% of span")
 }
 
