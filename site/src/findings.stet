@@ -1,5 +1,5 @@
 // The case for a gauge's interval, in sentences whose figures an engineer can check by hand.
-import ./rules/advice { Condition }
+import ./rules/advice { Cause, Condition }
 import ./rules/drift
 import ./rules/fleet { Outlook }
 import ./rules/gauge { Gauge, Months }
@@ -11,7 +11,7 @@ pub data Finding { key title: Text, detail: Text, is_good: Bool = false }
 pub fn headline(outlook: Outlook) -> Text {
   now = outlook.gauge.months()
   match outlook.advice {
-    :shorten(months) => "Shorten the interval from {now} to {words.months(months)}"
+    :shorten(months, _) => "Shorten the interval from {now} to {words.months(months)}"
     :lengthen(months) => "Lengthen the interval from {now} to {words.months(months)}"
     :keep if outlook.gauge.is_retired => "Nothing is proposed for a retired gauge"
     :keep => "Keep the interval at {words.months(now)}"
@@ -21,13 +21,7 @@ pub fn headline(outlook: Outlook) -> Text {
 
 pub fn all(outlook: Outlook) -> List<Finding> {
   match outlook.advice {
-    :shorten(months) if advice.shorter_interval(outlook.gauge) != months => [
-      Finding {
-        title: "Its longer interval was earned by an earlier unit",
-        detail: "The new unit has no {words.long_run} yet, and the gauge's first interval was {words.months(months)}.",
-      },
-    ]
-    :shorten(months) => for_shortening(outlook, months)
+    :shorten(months, cause) => for_shortening(outlook, months, cause)
     :keep if outlook.gauge.is_retired => []
     :lengthen(_) | :keep => Condition.all.map(condition => for_lengthening(outlook, condition))
     :repair => [
@@ -39,16 +33,28 @@ pub fn all(outlook: Outlook) -> List<Finding> {
   }
 }
 
-fn for_shortening(outlook: Outlook, months: Months) -> List<Finding> {
+fn for_shortening(outlook: Outlook, months: Months, cause: Cause) -> List<Finding> {
   gauge = outlook.gauge
-  forecasts: List<Finding> = [forecast(outlook, gauge.months()), forecast(outlook, months)]
-  if not advice.has_unanswered_failure(gauge) { return forecasts }
-
-  detail = "That was at its latest check, on {words.day(gauge.last_checked())}."
-  [Finding { title: "It was found out of tolerance", detail }] + forecasts
+  match cause {
+    :found_out => [
+      Finding {
+        title: "It was found out of tolerance",
+        detail: "That was at its latest check, on {words.day(gauge.last_checked())}.",
+      },
+      would_it_last(outlook, gauge.months()),
+      would_it_last(outlook, months),
+    ]
+    :fast_drift => [would_it_last(outlook, gauge.months()), would_it_last(outlook, months)]
+    :unearned => [
+      Finding {
+        title: "Its longer interval was earned by an earlier unit",
+        detail: "The new unit has no {words.long_run} yet, and the gauge's first interval was {words.months(months)}.",
+      },
+    ]
+  }
 }
 
-fn forecast(outlook: Outlook, months: Months) -> Finding {
+fn would_it_last(outlook: Outlook, months: Months) -> Finding {
   gauge = outlook.gauge
   error = advice.error_at(gauge, months) else panic("a shorter interval needs a run")
   is_good = error <= gauge.tolerance

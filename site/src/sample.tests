@@ -8,7 +8,7 @@ test "the sample plant has something of everything to show" {
   expect outlooks.any(it => it.health(today) == :at_risk)
   expect outlooks.any(it => it.stands_out())
   expect outlooks.any(it => it.advice is :lengthen(_))
-  expect outlooks.any(it => it.advice is :shorten(_))
+  expect outlooks.any(it => it.advice is :shorten(_, _))
   expect outlooks.any(it => it.gauge.last_approval() is not none)
 }
 
@@ -18,5 +18,5 @@ test "it has a few replacements, of each kind" {
   expect replaced.any(it => it.model() != it.description.model)
   expect replaced.any(it => it.history.checks.any(check => not check.was_read()))
   expect replaced.any(it => not it.history.is_just_replaced())
-  expect replaced.any(it => advice.advise(it, 0, today) == :shorten(it.first_months))
+  expect replaced.any(it => advice.advise(it, 0, today) == :shorten(it.first_months, :unearned))
 }

@@ -21,13 +21,20 @@ pub const least_runs = 3
 // A longer interval has to leave room for a check that's this much late.
 pub const grace_percent = 25
 
-pub type Advice = shorten(Months) | lengthen(Months) | keep | repair
+// Why an interval is too long. It's `unearned` if it was lengthened for an earlier unit.
+pub type Cause = found_out | fast_drift | unearned
+
+pub type Advice = shorten(Months, Cause) | lengthen(Months) | keep | repair
 
 pub fn Advice.proposed(self) -> Months? {
-  claim if self is :shorten(months) | :lengthen(months) { result == months } else { result is none }
+  claim if self is :shorten(months, _) | :lengthen(months) {
+    result == months
+  } else {
+    result is none
+  }
 
   match self {
-    :shorten(months) | :lengthen(months) => months
+    :shorten(months, _) | :lengthen(months) => months
     :keep | :repair => none
   }
 }
@@ -50,7 +57,7 @@ pub fn advise(gauge: Gauge, model_rate: Percent, today: Date) -> Advice {
     met_tolerances_of_the_day(gauge)
   }
 
-  claim if result is :shorten(months) { months < gauge.months() }
+  claim if result is :shorten(months, _) { months < gauge.months() }
   claim if result is :lengthen(months) { gauge.months() < months <= 2 * gauge.months() }
   claim if result is :lengthen(_) { checks.size >= 4 and has_three_long_runs(gauge) }
 
@@ -71,7 +78,7 @@ pub fn advise(gauge: Gauge, model_rate: Percent, today: Date) -> Advice {
   spec is_new = checks.last() is some(latest) and latest.new_model is not none
   claim if is_new and not is_left_out and not gauge.is_retired {
     if gauge.months() > gauge.first_months {
-      result == :shorten(gauge.first_months)
+      result == :shorten(gauge.first_months, :unearned)
     } else {
       result == :keep
     }
@@ -82,13 +89,13 @@ pub fn advise(gauge: Gauge, model_rate: Percent, today: Date) -> Advice {
     checks.any(it => it.new_model is not none) and not has_had_long_run(gauge.history)
   claim if is_untried and not is_left_out and not gauge.is_retired {
     gauge.months() <= gauge.first_months
-      or (result is :shorten(months) and months <= gauge.first_months)
+      or (result is :shorten(months, _) and months <= gauge.first_months)
   }
 
   // A gauge in service that has just failed keeps its interval only if its unit has no drift to go
   // by, if there's no shorter one, or if it would last one that was shortened for that failure.
   spec has_just_failed = checks.last() is some(latest) and latest.was_found_out(gauge.tolerance)
-  claim if has_just_failed and not gauge.is_retired and result is not (:shorten(_) | :repair) {
+  claim if has_just_failed and not gauge.is_retired and result is not (:shorten(_, _) | :repair) {
     not has_own_run(gauge.history)
       or gauge.months() == 1
       or (is_shortened_for_latest_failure(gauge)
@@ -101,7 +108,7 @@ pub fn advise(gauge: Gauge, model_rate: Percent, today: Date) -> Advice {
     would_last_at_latest_pace(gauge, gauge.months())
   }
 
-  claim if result is :shorten(months) and not is_new {
+  claim if result is :shorten(months, _) and not is_new {
     months == 1 or would_last_at_latest_pace(gauge, months)
   }
 
@@ -109,12 +116,14 @@ pub fn advise(gauge: Gauge, model_rate: Percent, today: Date) -> Advice {
   if gauge.is_retired { return :keep }
   if last.was_left_out(gauge.tolerance) { return :repair }
 
-  shorter = shorter_interval(gauge)
-  if has_unearned_interval(gauge) {
-    return :shorten(min(shorter else gauge.first_months, gauge.first_months))
+  is_unearned = has_unearned_interval(gauge)
+  if cause_to_shorten(gauge) is some(cause)
+      and shorter_interval(gauge) is some(months)
+      and (months <= gauge.first_months or not is_unearned) {
+    return :shorten(months, cause)
   }
 
-  if shorter is some(months) { return :shorten(months) }
+  if is_unearned { return :shorten(gauge.first_months, :unearned) }
 
   longer = next_longer(gauge.months()) else return :keep
   if Condition.all.all(condition => meets(gauge, condition, model_rate, today)) {
@@ -127,7 +136,7 @@ pub fn advise(gauge: Gauge, model_rate: Percent, today: Date) -> Advice {
 }
 
 // A lengthened interval was earned by an earlier unit, and the new one has yet to be tried.
-pub fn has_unearned_interval(gauge: Gauge) -> Bool {
+fn has_unearned_interval(gauge: Gauge) -> Bool {
   gauge.months() > gauge.first_months
     and gauge.history.last_replacement() is not none
     and not drift.has_long_run(gauge.history)
@@ -192,8 +201,15 @@ fn error_after(last: Check, rate: Percent, months: Months, percent_late: Size) -
   last.worst_left() + Percent.units((rate.units * months * (100 + percent_late)).ceil_div(1200))
 }
 
-// If the present unit's runs show that the interval is too long, this is the longest shorter one
-// that the gauge would last, or else the shortest that there is.
+// What the present unit's own checks have against its interval, if anything.
+pub fn cause_to_shorten(gauge: Gauge) -> Cause? {
+  // What a replacement found was the old unit's.
+  if gauge.history.checks.size < 2 or gauge.history.is_just_replaced() { return none }
+  if has_unanswered_failure(gauge) { return :found_out }
+  if lasts(gauge, gauge.months()) { none } else { :fast_drift }
+}
+
+// The longest shorter interval that the gauge would last, or else the shortest that there is.
 pub fn shorter_interval(gauge: Gauge) -> Months? {
   claim if result is some(months) {
     months < gauge.months() and ladder.has(months) and (months == 1 or lasts(gauge, months))
@@ -204,10 +220,6 @@ pub fn shorter_interval(gauge: Gauge) -> Months? {
       if months < step < gauge.months() { not lasts(gauge, step) }
     }
   }
-
-  // What a replacement found was the old unit's.
-  if gauge.history.checks.size < 2 or gauge.history.is_just_replaced() { return none }
-  if lasts(gauge, gauge.months()) and not has_unanswered_failure(gauge) { return none }
 
   shorter = ladder.filter(step => step < gauge.months())
   shorter.last_where(step => lasts(gauge, step)) else try shorter.first()

@@ -55,15 +55,15 @@ test "yearly checks are no evidence for going beyond two years" {
 
 test "a gauge that drifts too fast is proposed for the longest interval that it would last" {
   expect advise(gauge_of(yearly([0, 1])), 0, today) == :keep
-  expect advise(gauge_of(yearly([0, 0.7]), months: 24), 0, today) == :shorten(12)
-  expect advise(gauge_of(yearly([0, -2])), 0, today) == :shorten(6)
-  expect advise(gauge_of(yearly([0, 50])), 0, today) == :shorten(1)
+  expect advise(gauge_of(yearly([0, 0.7]), months: 24), 0, today) == :shorten(12, :fast_drift)
+  expect advise(gauge_of(yearly([0, -2])), 0, today) == :shorten(6, :found_out)
+  expect advise(gauge_of(yearly([0, 50])), 0, today) == :shorten(1, :found_out)
   expect advise(gauge_of(yearly([0, 50]), months: 1), 0, today) == :keep
 }
 
 test "a gauge that has just been found out is proposed for a shorter interval, even if it's slow" {
   checks = [check_on("2025-06-01", [0, 0, 0.9], [0, 0, 0.9]), zeroed("2026-06-01", 1.1)]
-  expect advise(gauge_of(checks), 0, today) == :shorten(9)
+  expect advise(gauge_of(checks), 0, today) == :shorten(9, :found_out)
 }
 
 test "a first check says nothing about the interval, even if it finds the gauge out" {
@@ -86,19 +86,19 @@ fn shortened_to_nine_months() -> Gauge {
 test "a check that's corrected into a failure isn't answered by an earlier approval" {
   var gauge = shortened_to_nine_months()
   gauge.correct(zeroed("2026-06-01", 0.5), zeroed("2026-06-01", 1.1), signed("Bo"))
-  expect advise(gauge, 0, today) == :shorten(6)
+  expect advise(gauge, 0, today) == :shorten(6, :found_out)
 }
 
 test "nor is a failure that's dated before a check that has since been struck out" {
   var gauge = shortened_to_nine_months()
   gauge.strike(zeroed("2026-06-01", 0.5), signed("Bo"))
   gauge.log(zeroed("2026-05-20", 1.1), today)
-  expect advise(gauge, 0, today) == :shorten(6)
+  expect advise(gauge, 0, today) == :shorten(6, :found_out)
 }
 
 test "a failure that was answered, and is then corrected, comes back only if it wouldn't last" {
   // At 1.33 a year, nine months use just under the whole tolerance.
-  cases: List<(Deviation, Advice)> = [(1.33, :keep), (1.34, :shorten(6))]
+  cases: List<(Deviation, Advice)> = [(1.33, :keep), (1.34, :shorten(6, :fast_drift))]
   for (found, expected) in cases {
     var gauge = gauge_of(yearly([0, 1.1]))
     gauge.approve(9, signed("Eve"), 0)
@@ -111,14 +111,14 @@ test "a new failure shortens an interval again, however slowly the gauge drifts"
   var gauge = shortened_to_nine_months()
   gauge.log(check_on("2026-09-01", [0, 0, 0], [0, 0, 1]), today)
   gauge.log(zeroed("2027-03-01", 1.01), today)
-  expect advise(gauge, 0, today) == :shorten(6)
+  expect advise(gauge, 0, today) == :shorten(6, :found_out)
 }
 
 test "a lengthened gauge is put up for a shorter interval if a correction shows a failure" {
   var gauge = gauge_of(yearly([0, 0, 0, 0]))
   gauge.approve(18, signed("Eve"), 0)
   gauge.correct(zeroed("2026-06-01", 0), zeroed("2026-06-01", 1.2), signed("Bo"))
-  expect advise(gauge, 0, today) == :shorten(9)
+  expect advise(gauge, 0, today) == :shorten(9, :found_out)
 }
 
 test "no interval suits a gauge that was left out of tolerance" {
@@ -161,7 +161,7 @@ test "an old unit's failure proposes nothing for the new one, but still bars a l
 
 test "a lengthened interval is proposed to go back to the first, and stays until that's approved" {
   var gauge = lengthened_then([replacing(zeroed("2027-03-01", 1.2), "Bolt")])
-  expect gauge.due() == date("2028-09-01") and advise(gauge, 0, today) == :shorten(12)
+  expect gauge.due() == date("2028-09-01") and advise(gauge, 0, today) == :shorten(12, :unearned)
   expect failures.waiting(gauge).size == 1
   gauge.approve(12, signed("Eve"), 0)
   expect gauge.due() == date("2028-03-01") and advise(gauge, 0, today) == :keep
@@ -178,7 +178,13 @@ test "it isn't once the new unit has a long run, or if the gauge is retired or n
 
 test "it goes back no further than the first, and no less far, unless a recheck calls for less" {
   // At 0.61 a year the gauge would last 18 months, at 0.98 it would last 12, and at 1.10 only 9.
-  cases: List<(Deviation, Months)> = [(0, 12), (0.05, 12), (0.08, 12), (0.09, 9)]
+  cases: List<(Deviation, Advice)> = [
+    (0, :shorten(12, :unearned)),
+    (0.05, :shorten(12, :unearned)),
+    (0.08, :shorten(12, :fast_drift)),
+    (0.09, :shorten(9, :fast_drift)),
+  ]
+
   for (found, expected) in cases {
     var gauge = gauge_of(List.filled_by(4, i => zeroed("{2019 + 2 * i}-12-01", 0)))
     for (months, day) in [(Months(18), "2026-01-01"), (24, "2026-02-01")] {
@@ -188,7 +194,7 @@ test "it goes back no further than the first, and no less far, unless a recheck 
 
     gauge.log(replacing(zeroed("2027-02-08", 0), "Bolt"), today)
     gauge.log(zeroed("2027-02-28", found), today)
-    expect advise(gauge, 0, today) == :shorten(expected)
+    expect advise(gauge, 0, today) == expected
   }
 }
 
@@ -201,7 +207,7 @@ test "a shortened interval isn't proposed to go back up for a new unit" {
 test "an approval doesn't answer a check that only a later tolerance made a failure" {
   // At 0.50 a year, nine months use 0.38, so the gauge would last them.
   var gauge = revised(shortened_to_nine_months(), [0.45])
-  expect advise(gauge, 0, today) == :shorten(6)
+  expect advise(gauge, 0, today) == :shorten(6, :found_out)
 
   gauge = revised(gauge_of(yearly([0, 0.5])), [0.45])
   gauge.approve(9, signed("Eve"), 0)
@@ -213,5 +219,5 @@ test "repair and a shorter interval go by the present tolerance" {
   expect advise(revised(left_out, [1.5]), 0, today) == :keep
   expect advise(revised(left_out, [2, 1.49]), 0, today) == :repair
   expect advise(revised(gauge_of(yearly([0, 1.2])), [1.2]), 0, today) == :keep
-  expect advise(revised(gauge_of(yearly([0, 1.2])), [1.19]), 0, today) == :shorten(9)
+  expect advise(revised(gauge_of(yearly([0, 1.2])), [1.19]), 0, today) == :shorten(9, :found_out)
 }

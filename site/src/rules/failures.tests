@@ -29,7 +29,7 @@ test "signing takes a name and a failure that waits, and doesn't earn a longer i
 test "signing leaves a proposal waiting, and the due date where it was" {
   var gauge = gauge_of(yearly([0, 1.1]))
   gauge.sign_off(signed("Eve"))
-  expect advice.advise(gauge, 0, today) == :shorten(9) and not gauge.has_declined(9)
+  expect advice.advise(gauge, 0, today) == :shorten(9, :found_out) and not gauge.has_declined(9)
   expect gauge.due() == date("2027-06-01")
 }
 

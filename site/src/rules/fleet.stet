@@ -51,7 +51,7 @@ pub type Outlook {
   claim @earliest_exit == earliest_exit(@gauge, @cautious_rate, @as_of)
   claim @likely_exit == projection.likely_exit(@gauge.history, @gauge.tolerance, @as_of)
   claim @waiting_failures == failures.waiting(@gauge)
-  claim if @advice is :shorten(months) { months < @gauge.months() }
+  claim if @advice is :shorten(months, _) { months < @gauge.months() }
   claim if @advice is :lengthen(months) {
     months > @gauge.months() and has_clean_recent_record(@gauge) and is_on_time(@gauge, @as_of)
   }

@@ -87,7 +87,7 @@ test "a declined proposal comes back if a correction shows a failure" {
   var gauge = gauge_of(checks, months: 18)
   gauge.decline(12, signed("Bo"), 0)
   gauge.correct(checks[0], zeroed("2025-06-01", 3), signed("Bo"))
-  expect advice.advise(gauge, 0, today) == :shorten(12) and not gauge.has_declined(12)
+  expect advice.advise(gauge, 0, today) == :shorten(12, :fast_drift) and not gauge.has_declined(12)
 }
 
 test "a declined proposal comes back if a correction shows that the gauge was left worse" {
@@ -95,7 +95,7 @@ test "a declined proposal comes back if a correction shows that the gauge was le
   var gauge = gauge_of(checks)
   gauge.decline(9, signed("Eve"), 0)
   gauge.correct(checks[1], check_on("2026-06-01", [0, 0, 1.05], [0, 0, 0.2]), signed("Bo"))
-  expect advice.advise(gauge, 0, today) == :shorten(9) and not gauge.has_declined(9)
+  expect advice.advise(gauge, 0, today) == :shorten(9, :found_out) and not gauge.has_declined(9)
 }
 
 test "mending the date of the latest check doesn't earn a second longer interval" {

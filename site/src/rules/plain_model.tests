@@ -210,7 +210,7 @@ fn Plain.advice(self) -> Advice {
   runs = @own_runs()
   is_new = @units(@visits.size).size > 1
   goes_back = is_new and not @has_long_run() and @months > @first_months
-  if goes_back and runs.is_empty() { return :shorten(@first_months) }
+  if goes_back and runs.is_empty() { return :shorten(@first_months, :unearned) }
 
   recent = @recent_runs()
   rate = recent.map(run => run.rate).max() else return :keep
@@ -221,13 +221,15 @@ fn Plain.advice(self) -> Advice {
     and change.latest_visit is some(seen)
     and seen.day == last.day
     and seen.was_found_out(change.tolerance)
-  if @months > 1
-      and (rate * @months > margin * 12 or (is_over(last.found, @tolerance) and not is_answered)) {
+  has_just_failed = is_over(last.found, @tolerance) and not is_answered
+  if @months > 1 and (rate * @months > margin * 12 or has_just_failed) {
     own = steps.last_where(step => step < @months and rate * step <= margin * 12) else 1
-    if not goes_back or own < @first_months { return :shorten(own) }
+    if not goes_back or own <= @first_months {
+      return :shorten(own, if has_just_failed { :found_out } else { :fast_drift })
+    }
   }
 
-  if goes_back { return :shorten(@first_months) }
+  if goes_back { return :shorten(@first_months, :unearned) }
   if not @recent_failures().is_empty() { return :keep }
   if @due() is some(due) and due < @now() { return :keep }
 

@@ -74,6 +74,7 @@ pub proof fn same_unit_has_same_advice(one: Gauge, other: Gauge, model_rate: Per
 
     prove every months: Months { advice.lasts(one, months) == advice.lasts(other, months) }
     prove advice.has_unanswered_failure(one) == advice.has_unanswered_failure(other)
+    prove advice.cause_to_shorten(one) == advice.cause_to_shorten(other)
     prove (advice.shorter_interval(one) is none) == (advice.shorter_interval(other) is none)
     prove advice.shorter_interval(one) == advice.shorter_interval(other)
     prove advice.counted_runs(one) == advice.counted_runs(other)

@@ -59,7 +59,7 @@ fn proposal_of(outlook: Outlook) -> Proposal? {
     has_clean_recent_record(outlook.gauge) and is_on_time(outlook.gauge, outlook.as_of)
   }
 
-  claim if result?.direction == :shorter { outlook.advice is :shorten(_) }
+  claim if result?.direction == :shorter { outlook.advice is :shorten(_, _) }
 
   gauge = outlook.gauge
   months = try outlook.waiting_proposal()
