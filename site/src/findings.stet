@@ -70,60 +70,50 @@ fn starting_error(gauge: Gauge) -> Text {
   "It was left with an error of up to {last.worst_left()}%."
 }
 
-fn title(gauge: Gauge, condition: Condition, is_met: Bool) -> Text {
-  if condition == :in_tolerance
-      and advice.recent_failure(gauge) is some(failure)
-      and not failure.was_found_out(gauge.limit_for(failure)) {
-    if not failure.was_read() { return "It was recently replaced without being read" }
-    return "It was recently left out of tolerance"
-  }
-
-  usual_title(condition, is_met)
-}
-
-table usual_title(condition: Condition, is_met: Bool) -> Str {
-  :in_tolerance   | true  => "It has had no recent failure"
-  :in_tolerance   | false => "It was recently found out of tolerance"
-  :on_time        | true  => "It isn't overdue"
-  :on_time        | false => "It's overdue"
-  :enough_runs    | true  => "It has enough history"
-  :enough_runs    | false => "It has too little history"
-  :interval_tried | true  => "It has run its present interval"
-  :interval_tried | false => "It has yet to run its present interval"
-  :room_to_drift  | true  => "It has room to drift for longer"
-  :room_to_drift  | false => "There's no room for a longer interval"
-}
-
 fn for_lengthening(outlook: Outlook, condition: Condition) -> Finding {
   gauge = outlook.gauge
   is_good = advice.meets(gauge, condition, outlook.model.rate_for_advice(), outlook.as_of)
-  detail = match condition {
-    :in_tolerance => failure_detail(gauge)
-    :on_time => due_detail(outlook)
-    :enough_runs => runs_detail(gauge)
-    :interval_tried => trial_detail(gauge)
-    :room_to_drift => room_detail(outlook)
+  (title, detail) = match condition {
+    :in_tolerance => about_failures(gauge)
+    :on_time => about_due_date(outlook, is_good)
+    :enough_runs if is_good => ("It has enough history", runs_detail(gauge))
+    :enough_runs => ("It has too little history", runs_detail(gauge))
+    :interval_tried if is_good => ("It has run its present interval", trial_detail(gauge))
+    :interval_tried => ("It has yet to run its present interval", trial_detail(gauge))
+    :room_to_drift if is_good => ("It has room to drift for longer", room_detail(outlook))
+    :room_to_drift => ("There's no room for a longer interval", room_detail(outlook))
   }
 
-  Finding { title: title(gauge, condition, is_good), detail, is_good }
+  Finding { title, detail, is_good }
 }
 
-fn failure_detail(gauge: Gauge) -> Text {
-  if advice.recent_failure(gauge) is some(failure) {
-    earlier = if words.earlier_tolerance(gauge, failure) is some(remark) { " {remark}" } else { "" }
-    "That was on {words.day(failure.day)}.{earlier} It takes three good checks, over more than two years, to clear."
-  } else {
-    "There was none at its last three checks, or in the two years up to the latest."
-  }
+fn about_failures(gauge: Gauge) -> (Str, Text) {
+  failure = advice.recent_failure(gauge) else return (
+    "It has had no recent failure",
+    "There was none at its last three checks, or in the two years up to the latest.",
+  )
+
+  earlier = if words.earlier_tolerance(gauge, failure) is some(remark) { " {remark}" } else { "" }
+  (
+    failure_title(failure.was_found_out(gauge.limit_for(failure)), failure.was_read()),
+    "That was on {words.day(failure.day)}.{earlier} It takes three good checks, over more than two years, to clear.",
+  )
+}
+
+table failure_title(was_found_out: Bool, was_read: Bool) -> Str {
+  true  | _     => "It was recently found out of tolerance"
+  false | true  => "It was recently left out of tolerance"
+  false | false => "It was recently replaced without being read"
+}
+
+fn about_due_date(outlook: Outlook, is_on_time: Bool) -> (Str, Text) {
+  if is_on_time { return ("It isn't overdue", due_detail(outlook)) }
+  ("It's overdue", "It was due on {words.day(outlook.gauge.due())}, and has to be checked first.")
 }
 
 fn due_detail(outlook: Outlook) -> Text {
-  due = outlook.gauge.due() else return "It has no due date until its first check."
-  if outlook.gauge.is_overdue(outlook.as_of) {
-    "It was due on {words.day(due)}, and has to be checked first."
-  } else {
-    "Its next check is due {words.countdown(outlook, outlook.as_of)}."
-  }
+  if outlook.gauge.due() is none { return "It has no due date until its first check." }
+  "Its next check is due {words.countdown(outlook, outlook.as_of)}."
 }
 
 fn runs_detail(gauge: Gauge) -> Text {
