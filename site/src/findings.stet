@@ -113,7 +113,7 @@ fn about_due_date(outlook: Outlook, is_on_time: Bool) -> (Str, Text) {
 
 fn due_detail(outlook: Outlook) -> Text {
   if outlook.gauge.due() is none { return "It has no due date until its first check." }
-  "Its next check is due {words.countdown(outlook, outlook.as_of)}."
+  "Its next check is due {words.countdown(outlook)}."
 }
 
 fn runs_detail(gauge: Gauge) -> Text {

@@ -78,16 +78,17 @@ pub fn particulars(outlook: Outlook) -> Text {
   dotted([gauge.description.system, outlook.model.name, "Tolerance ±{gauge.tolerance}% of span"])
 }
 
-pub fn countdown(outlook: Outlook, today: Date) -> Text {
-  due = outlook.gauge.due() else return timing(outlook.timing(today))
-  left = time.days_between(today, due)
+pub fn countdown(outlook: Outlook) -> Text {
+  due = outlook.gauge.due() else return timing(outlook.timing())
+  left = time.days_between(outlook.as_of, due)
   if left < 0 { "{days(-left)} overdue" } else if left == 0 { "today" } else { "in {days(left)}" }
 }
 
 pub fn earliest_exit(outlook: Outlook) -> Text {
+  forecast = outlook.forecast
   if outlook.gauge.is_retired { return "—" }
-  if outlook.earliest_exit is some(date) { return locale.date(date) }
-  if outlook.cautious_rate is none or outlook.gauge.due() is none { "—" } else { "Over 10 years" }
+  if forecast.earliest_exit is some(date) { return locale.date(date) }
+  if forecast.basis.rate() is none or outlook.gauge.due() is none { "—" } else { "Over 10 years" }
 }
 
 pub fn projection(outlook: Outlook) -> Text {
@@ -96,50 +97,31 @@ pub fn projection(outlook: Outlook) -> Text {
     return "It was already out of tolerance when it was last left."
   }
 
-  is_new = outlook.gauge.history.is_just_replaced()
-  cautious = outlook.cautious_rate else return why_unprojected(outlook)
-  fate = if outlook.earliest_exit is some(date) {
-    "could be out of tolerance by {day(date)}"
+  fate = if outlook.forecast.earliest_exit is some(date) {
+    "it could be out of tolerance by {day(date)}."
   } else {
-    "would stay in tolerance for over 10 years"
+    "it would stay in tolerance for over 10 years."
   }
 
-  if outlook.average_rate is none {
-    why = if is_new { "The new unit has no run yet." } else { "It has had only one check." }
-    return "{why} At its model's rate, {rate(cautious)}, it {fate}."
+  match outlook.forecast.basis {
+    :own_rate(own) => "At its fastest recent rate, {rate(own)}, {fate} {trend(outlook)}"
+    :faster_model(model) => "It has no {long_run} yet. {at_model(model)}, {fate} {trend(outlook)}"
+    :only_model(model, :original) => "It has had only one check. {at_model(model)}, {fate}"
+    :only_model(model, :replacement) => "The new unit has no run yet. {at_model(model)}, {fate}"
+    :no_runs(:original) => "A second check will show how it drifts."
+    :no_runs(:replacement) => "Its next check will show how the new unit drifts."
+    :found_out => "This unit was found out of tolerance, {so_unprojected}."
+    :untried_model => "Its model has had only quick rechecks, {so_unprojected}."
   }
-
-  likely = if outlook.likely_exit is some(date) {
-    "reach a limit around {locale.date(date, :month_and_year)}"
-  } else {
-    "reach no limit in 10 years"
-  }
-
-  basis = if cautious == outlook.own_rate {
-    "At its fastest recent rate"
-  } else {
-    "It has no {long_run} yet. At its model's rate"
-  }
-
-  "{basis}, {rate(cautious)}, it {fate}. On its trend, it would {likely}."
 }
 
-fn why_unprojected(outlook: Outlook) -> Text {
-  if outlook.model.run_count > 0 {
-    why = if outlook.gauge.was_unit_found_out() {
-      "This unit was found out of tolerance"
-    } else {
-      "Its model has had only quick rechecks"
-    }
+const so_unprojected: Text = "so nothing is projected until it has a {long_run}"
 
-    return "{why}, so nothing is projected until it has a {long_run}."
-  }
+fn at_model(a_year: Percent) -> Text { "At its model's rate, {rate(a_year)}" }
 
-  if outlook.gauge.history.is_just_replaced() {
-    return "Its next check will show how the new unit drifts."
-  }
-
-  "A second check will show how it drifts."
+fn trend(outlook: Outlook) -> Text {
+  exit = outlook.likely_exit else return "On its trend, it would reach no limit in 10 years."
+  "On its trend, it would reach a limit around {locale.date(exit, :month_and_year)}."
 }
 
 pub table timing(of: Timing) -> Str {

@@ -1,7 +1,6 @@
 // A gauge's error over the years, against its tolerance, and where it may go next.
 import locale
 import time { Date }
-import ../plant
 import ../rules/check { Check, Percent, is_outside }
 import ../rules/fleet { Outlook }
 import ../rules/gauge { Gauge }
@@ -14,7 +13,7 @@ pub view DriftChart(outlook: Outlook) {
   live history = outlook.gauge.history
   live point = @chosen else sawtooth.worst_point(@history)
 
-  frame = sawtooth.frame(outlook, plant.today) else return
+  frame = sawtooth.frame(outlook) else return
 
   <section class="chart">
     <header>
@@ -101,7 +100,7 @@ view Future(outlook: Outlook, frame: Frame, point: Size) {
   if frame.trend(outlook, point) is some(segment) { <Line segment={segment} class="trend"/> }
 
   // Each label has its own height, since the dates are often close together.
-  <DayMarker frame={frame} day={plant.today} label="Today" y={98} class="today"/>
+  <DayMarker frame={frame} day={outlook.as_of} label="Today" y={98} class="today"/>
   if outlook.gauge.due() is some(day) {
     <DayMarker frame={frame} day={day} label="Due" y={-2} class="due"/>
   }

@@ -15,7 +15,7 @@ pub data Frame { days: Scale, errors: Scale, last_day: Date }
 
 // The frame holds the whole history, today and the due date. It holds the earliest exit
 // too, unless that's so far off that it would squeeze the history.
-pub fn frame(outlook: Outlook, today: Date) -> Frame? {
+pub fn frame(outlook: Outlook) -> Frame? {
   gauge = outlook.gauge
   last = try gauge.last_checked()
   far = last.plus_months(2 * gauge.months()) else last
@@ -23,7 +23,7 @@ pub fn frame(outlook: Outlook, today: Date) -> Frame? {
   last_day = if gauge.is_retired {
     last
   } else {
-    max(max(today, planned), min(outlook.earliest_exit else far, far))
+    max(max(outlook.as_of, planned), min(outlook.forecast.earliest_exit else far, far))
   }
 
   frame_until(gauge, last_day)
@@ -89,7 +89,7 @@ pub fn Frame.trend(self, outlook: Outlook, point: Size) -> Segment? {
   gauge = outlook.gauge
   last = try gauge.history.checks.last()
   runs = projection.recent_runs(gauge.history)
-  if runs.is_empty() or outlook.cautious_rate is none { return none }
+  if runs.is_empty() or outlook.forecast.basis.rate() is none { return none }
   if last.was_left_out(gauge.tolerance) { return none }
 
   exit = projection.point_exit(last, runs, point, gauge.tolerance, outlook.as_of) else @last_day
@@ -100,9 +100,9 @@ pub fn Frame.trend(self, outlook: Outlook, point: Size) -> Segment? {
 // be out.
 pub fn Frame.cone(self, outlook: Outlook) -> [Point; 4]? {
   last = try outlook.gauge.history.checks.last()
-  rate = try outlook.cautious_rate
+  rate = try outlook.forecast.basis.rate()
   errors = last.readings.map(reading => reading.left)
-  end = min(outlook.earliest_exit else @last_day, @last_day)
+  end = min(outlook.forecast.earliest_exit else @last_day, @last_day)
   upper = @ray(last.day, try errors.max(), rate, end)
   lower = @ray(last.day, try errors.min(), -rate, end)
   [upper.from, upper.to, lower.to, lower.from]

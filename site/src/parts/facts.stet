@@ -1,5 +1,4 @@
 // The main things to know about one gauge.
-import ../plant
 import ../rules/fleet { Outlook }
 import ../words
 import ./badges { HealthStatus }
@@ -11,8 +10,8 @@ pub view Facts(outlook: Outlook) {
     <div>
       <dt>"Next due"</dt>
       <dd>{words.day(@gauge.due())}</dd>
-      <dd class.danger={outlook.timing(plant.today) == :overdue}>
-        {words.countdown(outlook, plant.today)}
+      <dd class.danger={outlook.timing() == :overdue}>
+        {words.countdown(outlook)}
       </dd>
     </div>
     <div>
@@ -29,7 +28,7 @@ pub view Facts(outlook: Outlook) {
     <div>
       <dt>"Could be out by"</dt>
       <dd>{words.earliest_exit(outlook)}</dd>
-      <dd><HealthStatus health={outlook.health(plant.today)}/></dd>
+      <dd><HealthStatus health={outlook.health()}/></dd>
     </div>
     <div>
       <dt>"Average drift"</dt>

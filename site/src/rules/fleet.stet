@@ -6,6 +6,7 @@ import ./assurances { has_clean_recent_record, has_had_long_run, has_unit_failed
 import ./check { Check, Percent }
 import ./drift
 import ./failures
+import ./forecast { Forecast }
 import ./gauge { Gauge, Months }
 import ./peers
 import ./projection
@@ -15,7 +16,6 @@ pub const soon_days = 30
 
 pub type Timing = overdue | due_soon | later | never_checked | retired
 
-// A gauge is at risk if it might leave its tolerance before anyone looks at it again.
 pub type Health = left_out | at_risk | holding | unknown
 
 pub data Model {
@@ -36,9 +36,7 @@ pub type Outlook {
   pub readonly as_of: Date,
   pub readonly average_rate: Percent?,
   pub readonly own_rate: Percent?,
-  // The rate that the gauge is projected at. It's none if there's no projection.
-  pub readonly cautious_rate: Percent?,
-  pub readonly earliest_exit: Date?,
+  pub readonly forecast: Forecast,
   pub readonly likely_exit: Date?,
   pub readonly advice: Advice,
   pub readonly waiting_failures: List<Check>,
@@ -46,9 +44,8 @@ pub type Outlook {
   // The screens read their advice from here, so the rules have to hold of it here too.
   claim @advice == advice.advise(@gauge, @model.rate_for_advice(), @as_of)
   claim @own_rate == projection.fastest_rate(@gauge.history)
-  claim @cautious_rate == cautious_rate(@gauge, @model, @as_of)
+  claim @forecast == forecast.of(@gauge, @model, @as_of)
   claim @average_rate == peers.average_rate(drift.runs(@gauge.history))
-  claim @earliest_exit == earliest_exit(@gauge, @cautious_rate, @as_of)
   claim @likely_exit == projection.likely_exit(@gauge.history, @gauge.tolerance, @as_of)
   claim @waiting_failures == failures.waiting(@gauge)
   claim if @advice is :shorten(months, _) { months < @gauge.months() }
@@ -148,82 +145,43 @@ fn summarize(family: [Unit]) -> Model {
 }
 
 fn outlook_of(gauge: Gauge, model: Model, today: Date) -> Outlook {
-  rate = cautious_rate(gauge, model, today)
   Outlook {
     gauge,
     model,
     as_of: today,
     average_rate: peers.average_rate(drift.runs(gauge.history)),
     own_rate: projection.fastest_rate(gauge.history),
-    cautious_rate: rate,
-    earliest_exit: earliest_exit(gauge, rate, today),
+    forecast: forecast.of(gauge, model, today),
     likely_exit: projection.likely_exit(gauge.history, gauge.tolerance, today),
     advice: advice.advise(gauge, model.rate_for_advice(), today),
     waiting_failures: failures.waiting(gauge),
   }
 }
 
-// The gauge's fastest recent rate. Until its unit has a long run, it's its model's if that's
-// faster. And if nothing speaks for such a unit, it's projected only to warn that it's at risk.
-fn cautious_rate(gauge: Gauge, model: Model, today: Date) -> Percent? {
-  spec own = projection.fastest_rate(gauge.history)
-  spec is_doubtful = has_unit_failed(gauge) or not model.has_long_run
-  claim if has_had_long_run(gauge.history) {
-    result == own
-  } else {
-    result == faster(own, model.high_rate) or (result is none and is_doubtful)
-  }
-
-  own_rate = projection.fastest_rate(gauge.history)
-  if drift.has_long_run(gauge.history) { return own_rate }
-
-  rate = faster(own_rate, model.high_rate)
-  if model.has_long_run and not gauge.was_unit_found_out() { return rate }
-  if gauge.due() is some(due) and not is_at_risk(earliest_exit(gauge, rate, today), due, today) {
-    return none
-  }
-
-  rate
-}
-
-// An overdue gauge won't be looked at before today.
-fn is_at_risk(exit: Date?, due: Date, today: Date) -> Bool {
-  exit is some(day) and day < max(due, today)
-}
-
-fn faster(one: Percent?, other: Percent?) -> Percent? {
-  max(one else return other, other else return one)
-}
-
-fn earliest_exit(gauge: Gauge, rate: Percent?, today: Date) -> Date? {
-  // With no rate to go by, there's a date only if the gauge was left out of tolerance.
-  projection.earliest_exit(try gauge.history.checks.last(), gauge.tolerance, rate else 0, today)
-}
-
 // A model with no runs has no gauge that could be lengthened, so its rate makes no difference.
 pub fn Model.rate_for_advice(self) -> Percent { @high_rate else 0 }
 
-pub fn Outlook.timing(self, today: Date) -> Timing {
+pub fn Outlook.timing(self) -> Timing {
   // A proposal that's waiting neither excuses a late check nor makes one late.
   claim (result == :overdue)
-    == (@gauge.due() is some(due) and due.day_number() < today.day_number())
+    == (@gauge.due() is some(due) and due.day_number() < @as_of.day_number())
 
   if @gauge.is_retired { return :retired }
-  days = time.days_between(today, @gauge.due() else return :never_checked)
+  days = time.days_between(@as_of, @gauge.due() else return :never_checked)
   if days < 0 { :overdue } else if days <= soon_days { :due_soon } else { :later }
 }
 
-pub fn Outlook.health(self, today: Date) -> Health {
+pub fn Outlook.health(self) -> Health {
   // Until it has had a long run, a unit is said to hold only if its model has had one, and it has
   // never been found out of tolerance.
-  claim if result == :holding and today == @as_of and not has_had_long_run(@gauge.history) {
+  claim if result == :holding and not has_had_long_run(@gauge.history) {
     @model.has_long_run and not has_unit_failed(@gauge)
   }
 
-  due = @gauge.due() else return :unknown
+  if @gauge.due() is none { return :unknown }
   if @advice == :repair { return :left_out }
-  if @cautious_rate is none { return :unknown }
-  if is_at_risk(@earliest_exit, due, today) { :at_risk } else { :holding }
+  if @forecast.basis.rate() is none { return :unknown }
+  if @forecast.is_at_risk { :at_risk } else { :holding }
 }
 
 pub fn Outlook.waiting_proposal(self) -> Months? {

@@ -24,8 +24,8 @@ test "a fast gauge holds back others of its model, however the name is typed, an
 
 test "a gauge with one check is projected at its model's rate" {
   fleet = survey([gauge_of(yearly([0]), tag: "A"), gauge_of(yearly([0, 2]), tag: "B")], today)
-  expect fleet.outlooks[0].earliest_exit == date("2026-11-30")
-  expect alone(gauge_of(yearly([0]))).health(today) == :unknown
+  expect fleet.outlooks[0].forecast.earliest_exit == date("2026-11-30")
+  expect alone(gauge_of(yearly([0]))).health() == :unknown
 }
 
 test "a unit that was found out is still at risk, and its predecessor's failure isn't its own" {
@@ -38,20 +38,20 @@ test "a unit that was found out is still at risk, and its predecessor's failure 
 
   for (check, model_rate, expected) in cases {
     fleet = survey([gauge_of([check]), gauge_of(yearly([0, model_rate]), tag: "PI-2")], today)
-    expect fleet.outlooks[0].health(today) == expected
+    expect fleet.outlooks[0].health() == expected
   }
 }
 
 test "a gauge is overdue from the day after it's due, and due soon for 30 days before" {
   days = ["2026-02-28", "2026-03-01", "2026-03-31", "2026-04-01"]
-  timings = days.map(day => alone(gauge_of([zeroed(day, 0)])).timing(today))
+  timings = days.map(day => alone(gauge_of([zeroed(day, 0)])).timing())
   expect timings == [:overdue, :due_soon, :due_soon, :later]
 }
 
 test "a gauge that would have lasted its interval is at risk once it's left too long" {
-  outlook = alone(gauge_of(yearly([0, 0.8])))
-  expect outlook.health(today) == :holding
-  expect outlook.health(date("2027-09-15")) == :at_risk
+  gauge = gauge_of(yearly([0, 0.8]))
+  expect alone(gauge).health() == :holding
+  expect survey([gauge], date("2027-09-15")).outlooks[0].health() == :at_risk
 }
 
 test "the median of an even number of gauges is halfway between the middle two" {
@@ -88,7 +88,7 @@ test "a burst unit counts against its own model, and reaches its successor only 
   expect models_of(acme) == ["Acme: 15.00, 1 of 5"]
   expect (alone(bolt).advice, alone(acme).advice) == (:lengthen(18), :keep)
   for outlook in [alone(bolt), alone(acme)] {
-    expect outlook.earliest_exit == date("2036-05-29") and outlook.likely_exit == date("2036-05-29")
+    expect outlook.forecast.earliest_exit == date("2036-05-29") and outlook.likely_exit == date("2036-05-29")
     expect outlook.average_rate == some(0.1) and outlook.waiting_failures == []
   }
 }
@@ -96,7 +96,7 @@ test "a burst unit counts against its own model, and reaches its successor only 
 test "a replacement that wasn't read is a check of neither model" {
   gauge = gauge_of(left_out_then_unread())
   expect models_of(gauge) == ["Acme: 3.00, 1 of 2", "Bolt: no rate, 0 of 0"]
-  expect alone(gauge).model.name == "Bolt" and alone(gauge).health(today) == :unknown
+  expect alone(gauge).model.name == "Bolt" and alone(gauge).health() == :unknown
 }
 
 test "a correction can add the mark of a replacement, and take it away" {
@@ -107,7 +107,7 @@ test "a correction can add the mark of a replacement, and take it away" {
   marked = replacing(checks[4], "Acme")
   gauge.correct(checks[4], marked, signed("Bo"))
   expect alone(gauge).advice == :keep and alone(gauge).average_rate is none
-  expect alone(gauge).earliest_exit == date("2036-05-29")
+  expect alone(gauge).forecast.earliest_exit == date("2036-05-29")
 
   left_out = replacing(check_on("2026-06-01", [0, 0, 0.1], [0, 0, 1.5]), "Acme")
   gauge.correct(marked, left_out, signed("Bo"))
@@ -123,7 +123,7 @@ test "a replacement that's entered late divides the checks by date, until it's s
   gauge.log(late, today)
   expect models_of(gauge) == ["Acme: 0.20, 0 of 2", "Bolt: 0.50, 0 of 1"]
   expect alone(gauge).model.name == "Bolt" and gauge.due() == date("2027-06-01")
-  expect alone(gauge).earliest_exit == date("2028-05-31")
+  expect alone(gauge).forecast.earliest_exit == date("2028-05-31")
 
   gauge.strike(late, signed("Bo"))
   expect models_of(gauge) == ["Acme: 0.30, 0 of 2"] and alone(gauge).model.run_count == 1
@@ -145,6 +145,6 @@ test "each projected date is given until it's ten years from today, however old 
   for days in [Int(days_before), 3652, 3653] {
     outlook = survey([gauge], exit.plus_days(-days) else panic("it's in range")).outlooks[0]
     expected: Date? = if days < 3653 { exit } else { none }
-    expect (outlook.earliest_exit, outlook.likely_exit) == (expected, expected)
+    expect (outlook.forecast.earliest_exit, outlook.likely_exit) == (expected, expected)
   }
 }

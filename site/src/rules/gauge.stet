@@ -229,16 +229,6 @@ pub fn Gauge.failure_count(self) -> Size {
   @history.checks.count(check => check.was_found_out(@limit_for(check)))
 }
 
-// What a replacement found was the old unit's.
-pub fn Gauge.was_unit_found_out(self) -> Bool {
-  claim result == assurances.has_unit_failed(self)
-
-  checks = @history.checks
-  failure =
-    checks.find_last_where(check => check.was_found_out(@limit_for(check))) else return false
-  not checks[failure..].any(check => check.is_replacement())
-}
-
 pub fn Gauge.describe(edit self, description: Description) { @description = description }
 
 pub fn Gauge.set_retired(edit self, is_retired: Bool) { @is_retired = is_retired }

@@ -465,8 +465,8 @@ test "a gauge's advice, due date, outlook and failures follow the plain method" 
     expect outlook.model.rate_for_advice().units == pair.plain.model_rate()
     expect (outlook.advice, outlook.gauge.due()) == (pair.plain.advice(), pair.plain.due())
     expect outlook.model.name == pair.plain.make().model
-    expect outlook.health(pair.plain.now()) == pair.plain.health()
-    projected = (outlook.cautious_rate?.units, outlook.earliest_exit)
+    expect outlook.health() == pair.plain.health()
+    projected = (outlook.forecast.basis.rate()?.units, outlook.forecast.earliest_exit)
     if pair.plain.due() is not none and pair.plain.health() == :unknown {
       expect projected == (none, none)
     } else {

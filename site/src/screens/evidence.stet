@@ -35,7 +35,7 @@ view Sheet(outlook: Outlook) {
         {words.dotted([
           @gauge.description.service,
           words.particulars(outlook),
-          "As of {words.day(plant.today)}",
+          "As of {words.day(outlook.as_of)}",
         ])}
       </p>
     </hgroup>

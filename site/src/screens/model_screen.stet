@@ -48,7 +48,7 @@ fn row_of(unit: Unit, model: Model, outlook: Outlook) -> Row {
     failures: unit.failure_count,
     rate: unit.average_rate(),
     stands_out: model.is_outlier(unit.average_rate()),
-    health: if is_present { outlook.health(plant.today) } else { none },
+    health: if is_present { outlook.health() } else { none },
     removed: unit.removed,
   }
 }

@@ -35,11 +35,11 @@ fn row_of(outlook: Outlook) -> Row {
   // A proposal is shown beside the interval and the due date that are in force, and not as them.
   claim result.tag == outlook.gauge.tag and result.proposed == outlook.waiting_proposal()
   claim result.months == outlook.gauge.months() and result.due == outlook.gauge.due()
-  claim result.timing == outlook.timing(outlook.as_of)
+  claim result.timing == outlook.timing()
   claim result.failures == outlook.waiting_failures.size
   claim if result.proposed is some(months) and months > result.months { result.timing != :overdue }
 
-  (gauge, today) = (outlook.gauge, outlook.as_of)
+  gauge = outlook.gauge
   Row {
     tag: gauge.tag,
     service: gauge.description.service,
@@ -48,11 +48,11 @@ fn row_of(outlook: Outlook) -> Row {
     months: gauge.months(),
     proposed: outlook.waiting_proposal(),
     due: gauge.due(),
-    timing: outlook.timing(today),
-    countdown: words.countdown(outlook, today),
-    exit: if gauge.is_retired { none } else { outlook.earliest_exit },
+    timing: outlook.timing(),
+    countdown: words.countdown(outlook),
+    exit: if gauge.is_retired { none } else { outlook.forecast.earliest_exit },
     exit_text: words.earliest_exit(outlook),
-    health: outlook.health(today),
+    health: outlook.health(),
     failures: outlook.waiting_failures.size,
   }
 }
