@@ -2,8 +2,9 @@
 import ./rules/advice { Cause, Condition }
 import ./rules/drift
 import ./rules/fleet { Outlook }
-import ./rules/gauge { Gauge, Months }
+import ./rules/gauge { Gauge }
 import ./rules/projection
+import ./rules/record { Months }
 import ./words
 
 pub data Finding { key title: Text, detail: Text, is_good: Bool = false }
@@ -88,10 +89,11 @@ fn for_lengthening(outlook: Outlook, condition: Condition) -> Finding {
 }
 
 fn about_failures(gauge: Gauge) -> (Str, Text) {
-  failure = advice.recent_failure(gauge) else return (
-    "It has had no recent failure",
-    "There was none at its last three checks, or in the two years up to the latest.",
-  )
+  failure = advice.recent_failure(gauge)
+    else return (
+      "It has had no recent failure",
+      "There was none at its last three checks, or in the two years up to the latest.",
+    )
 
   earlier = if words.earlier_tolerance(gauge, failure) is some(remark) { " {remark}" } else { "" }
   (

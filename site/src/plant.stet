@@ -6,9 +6,11 @@ import ./archive
 import ./files/spreadsheet { Import }
 import ./rules/assurances { is_on_time }
 import ./rules/check { Check, Percent, Tolerance }
+import ./rules/description { Description }
 import ./rules/fleet { Outlook }
-import ./rules/gauge { Description, Gauge, Months, Signature }
+import ./rules/gauge { Gauge }
 import ./rules/keeping { has_no_signatures, is_signed_throughout }
+import ./rules/record { Months, Signature }
 import ./sample
 
 // What another tab can do to a gauge while a form or a question is open.

@@ -4,9 +4,11 @@ import random { Rng }
 import time { Date }
 import ./rules/advice
 import ./rules/check { Check, Deviation, Percent, Reading, Tolerance }
+import ./rules/description { Description }
 import ./rules/fleet
-import ./rules/gauge { Description, Gauge, Months, Signature }
+import ./rules/gauge { Gauge }
 import ./rules/history { Pattern }
+import ./rules/record { Months, Signature }
 
 // `wear` is how much of its tolerance a typical gauge of this make drifts in a year.
 table Make | model: Str | count: Size | pattern: Pattern | limit: Tolerance | months: Months

@@ -1,7 +1,8 @@
 // The whole log in one file, with its decisions, its changes of tolerance and its struck entries.
 import json { Json }
 import time { Date }
-import ../rules/gauge { Gauge, read_tag }
+import ../rules/description { read_tag }
+import ../rules/gauge { Gauge }
 import ../rules/keeping { is_signed_throughout }
 
 data Backup { gauges: List<Gauge> }

@@ -3,9 +3,11 @@ import csv { Reader }
 import time { Date }
 import unicode
 import ../rules/check { Check, Deviation, Percent, Reading, Tolerance }
-import ../rules/gauge { Description, Gauge, Months, read_tag }
+import ../rules/description { Description, read_tag }
+import ../rules/gauge { Gauge }
 import ../rules/history { Pattern }
 import ../rules/keeping { only_adds_checks }
+import ../rules/record { Months }
 import ../words
 
 const most_points = Pattern.round_trip.count

@@ -4,7 +4,8 @@ import ../parts/saving
 import ../plant
 import ../rules/advice
 import ../rules/fleet { Outlook }
-import ../rules/gauge { Gauge, Months, Signature }
+import ../rules/gauge { Gauge }
+import ../rules/record { Months, Signature }
 import ../words
 import ./form_dialog { Incomplete, guard_entries, sign }
 

@@ -3,7 +3,7 @@ import router
 import unicode
 import widgets/dialog
 import ../plant
-import ../rules/gauge { Signature }
+import ../rules/record { Signature }
 
 pub data Incomplete { message: LogLine }
 

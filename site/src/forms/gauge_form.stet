@@ -5,8 +5,10 @@ import widgets/combobox { Combobox }
 import ../links
 import ../plant
 import ../rules/check { Tolerance }
-import ../rules/gauge { Description, Gauge, Months, read_tag }
+import ../rules/description { Description, read_tag }
+import ../rules/gauge { Gauge }
 import ../rules/history { Pattern }
+import ../rules/record { Months }
 import ./form_dialog { FormDialog, Incomplete, TextField, on_one_line }
 
 pub view NewGaugeForm(on.close) {

@@ -2,8 +2,9 @@
 import json
 import test_tabs { BrowserTab, css, role }
 import ../rules/check { Check }
+import ../rules/description { Description }
 import ../rules/examples { gauge_of, today, zeroed }
-import ../rules/gauge { Description, Gauge }
+import ../rules/gauge { Gauge }
 import ../screens/setup { open_with }
 import ../screens/steps { choose_from_menu, correct_check, import_csv, start_correction }
 

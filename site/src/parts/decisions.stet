@@ -1,4 +1,5 @@
-import ../rules/gauge { Decision, Gauge, Verdict }
+import ../rules/gauge { Gauge }
+import ../rules/record { Decision, Verdict }
 import ../words
 
 pub view Decisions(gauge: Gauge) {

@@ -10,9 +10,7 @@ pub view Facts(outlook: Outlook) {
     <div>
       <dt>"Next due"</dt>
       <dd>{words.day(@gauge.due())}</dd>
-      <dd class.danger={outlook.timing() == :overdue}>
-        {words.countdown(outlook)}
-      </dd>
+      <dd class.danger={outlook.timing() == :overdue}>{words.countdown(outlook)}</dd>
     </div>
     <div>
       <dt>"Interval"</dt>

@@ -9,8 +9,9 @@ import ./assurances {
 import ./check { Check, Percent }
 import ./drift
 import ./failures
-import ./gauge { Gauge, Months }
+import ./gauge { Gauge }
 import ./projection
+import ./record { Months }
 
 // The intervals that can be proposed, in months.
 pub const ladder: List<Months> = [1, 2, 3, 4, 6, 9, 12, 18, 24, 36, 48]

@@ -3,7 +3,7 @@ import ./examples {
   burst_then, check_on, date, gauge_of, lengthened_then, once_left_out, replacing, revised, signed,
   today, yearly, zeroed,
 }
-import ./gauge { Signature }
+import ./record { Signature }
 
 test "a steady gauge is proposed for the next longer interval, once it has three runs" {
   expect advise(gauge_of(yearly([0, 0.1, 0.1, 0.1])), 0.1, today) == :lengthen(18)

@@ -3,9 +3,10 @@
 import time { Date }
 import ./check { Check, Percent, Tolerance }
 import ./drift { Run }
-import ./gauge { Decision, Gauge, Months }
+import ./gauge { Gauge }
 import ./history { History }
 import ./projection
+import ./record { Decision, Months }
 
 // The check at this place is recent, and didn't read a point, or found or left one outside the
 // present tolerance, the one that it was logged under or the one of its day. This shares no code or

@@ -2,8 +2,10 @@
 import json
 import time { Date }
 import ./check { Check, Deviation, Reading, Tolerance }
-import ./gauge { Description, Gauge, Months, Signature }
+import ./description { Description }
+import ./gauge { Gauge }
 import ./history { History }
+import ./record { Months, Signature }
 
 // This is also the day on which a page test's clock starts.
 pub const today = Date { year: 2027, month: 3, day: 1 }

@@ -3,7 +3,8 @@
 import time { Date }
 import ./assurances { is_recent_failure, was_signed_for }
 import ./check { Check }
-import ./gauge { Decision, Gauge, Grounds, SignOff, Signature }
+import ./gauge { Gauge }
+import ./record { Decision, Grounds, SignOff, Signature }
 
 const recent_checks = 3
 const recent_days = 731

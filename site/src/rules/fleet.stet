@@ -7,9 +7,10 @@ import ./check { Check, Percent }
 import ./drift
 import ./failures
 import ./forecast { Forecast }
-import ./gauge { Gauge, Months }
+import ./gauge { Gauge }
 import ./peers
 import ./projection
+import ./record { Months }
 import ./units { Unit }
 
 pub const soon_days = 30

@@ -1,9 +1,9 @@
 import ./check { Deviation }
+import ./description { Description }
 import ./examples {
   burst_then, check_on, date, gauge_of, left_out_then_unread, replacing, signed, today, yearly,
   zeroed,
 }
-import ./gauge { Description }
 
 fn alone(gauge: Gauge) -> Outlook { survey([gauge], today).outlooks[0] }
 
@@ -88,7 +88,8 @@ test "a burst unit counts against its own model, and reaches its successor only 
   expect models_of(acme) == ["Acme: 15.00, 1 of 5"]
   expect (alone(bolt).advice, alone(acme).advice) == (:lengthen(18), :keep)
   for outlook in [alone(bolt), alone(acme)] {
-    expect outlook.forecast.earliest_exit == date("2036-05-29") and outlook.likely_exit == date("2036-05-29")
+    expect outlook.forecast.earliest_exit == date("2036-05-29")
+      and outlook.likely_exit == date("2036-05-29")
     expect outlook.average_rate == some(0.1) and outlook.waiting_failures == []
   }
 }

@@ -75,7 +75,11 @@ spec fn faster(one: Percent?, other: Percent?) -> Percent? {
 // The faster of the unit's own rate and this one.
 fn fastest_basis(history: History, model_rate: Percent?) -> Basis {
   if projection.fastest_rate(history) is some(own) {
-    return if model_rate is some(rate) and rate > own { :faster_model(rate) } else { :own_rate(own) }
+    return if model_rate is some(rate) and rate > own {
+      :faster_model(rate)
+    } else {
+      :own_rate(own)
+    }
   }
 
   origin: Origin = if history.is_just_replaced() { :replacement } else { :original }

@@ -1,68 +1,18 @@
-// A gauge and its record. Other files can't write its tolerance, its interval or its checks, so
-// they can only be changed by the methods here.
+// A gauge, and the changes that can be made to it. Other files can't write its tolerance, its
+// interval or its checks, so they can only be changed by the methods here.
 import json { Json }
 import time { Date }
-import unicode
 import ./advice
 import ./assurances
 import ./check { Check, Percent, Tolerance }
+import ./description { Description }
 import ./drift
 import ./failures
 import ./history { History, Pattern }
 import ./projection
-
-pub type Months = Int where 1 <= it <= 120, "must be from 1 to 120 months"
-
-// The model is that of the first unit to serve under the tag.
-pub data Description { service: Text, system: Text, model: Text }
-
-// Returns none if the system or the model is blank, since gauges are grouped by those.
-pub fn Description.tidied(self) -> Description? {
-  (system, model) = (unicode.trim(@system), unicode.trim(@model))
-  if system.is_empty() or model.is_empty() { return none }
-  Description { service: unicode.trim(@service), system, model }
+import ./record {
+  Decision, Grounds, Months, SignOff, Signature, StruckCheck, ToleranceChange, Verdict,
 }
-
-// A tag is kept in capitals, so that pi-1 and PI-1 are one gauge. It can't be blank, or only dots.
-pub fn read_tag(typed: Str) -> Text? {
-  tag = unicode.upper(unicode.trim(typed))
-  if tag.bytes.all(byte => byte == '.') { none } else { tag }
-}
-
-// Who did something to the record, when and why.
-pub data Signature { name: Text, day: Date, reason: Text = "" }
-
-pub fn Signature.is_named(self) -> Bool { not @name.is_blank() }
-
-// A mistaken entry no longer counts, but it stays in the record for a reviewer to see.
-pub data StruckCheck { check: Check, signature: Signature }
-
-// What the record showed when a decision was made, since later checks will change that.
-pub data Grounds {
-  checks: Size,
-  failures: Size,
-  last_checked: Date?,
-  own_rate: Percent?,
-  model_rate: Percent,
-  // How many entries had been struck out. Decisions that were saved without this read as 0.
-  struck: Size = 0,
-  revision: Size = 0,
-}
-
-pub type Verdict = approved | declined
-
-pub data Decision {
-  verdict: Verdict,
-  from: Months,
-  to: Months,
-  signature: Signature,
-  grounds: Grounds,
-  // The failures that were waiting. It's none if the decision was saved before these were listed.
-  signed_for: List<Check>? = none,
-}
-
-// An engineer's signature for some failures. `struck` is how many entries had been struck out then.
-pub data SignOff { signature: Signature, failures: List<Check>, struck: Size, revision: Size = 0 }
 
 pub table DecisionRefusal | message: LogLine {
   unsigned                | "A decision needs the name of the engineer who made it."
@@ -75,8 +25,6 @@ pub table DecisionRefusal | message: LogLine {
 pub DecisionRefusal is Shown {
   fn text(self) -> LogLine { @message }
 }
-
-pub data ToleranceChange { from: Tolerance, to: Tolerance, signature: Signature }
 
 pub table ToleranceRefusal | message: LogLine {
   unsigned                 | "A change of tolerance needs a name and a reason."

@@ -6,7 +6,8 @@ import ./check { Check, Percent, Reading }
 import ./examples { gauge_of, revising, signed, today, with_older_decisions, yearly }
 import ./failures
 import ./fleet { Health }
-import ./gauge { Gauge, Months, Signature }
+import ./gauge { Gauge }
+import ./record { Months, Signature }
 
 const first_day = Date { year: 1951, month: 1, day: 31 }
 const steps: List<Months> = [1, 2, 3, 4, 6, 9, 12, 18, 24, 36, 48]

@@ -5,9 +5,10 @@ import ./advice { Condition }
 import ./assurances { has_clean_recent_record }
 import ./check { Percent, Tolerance }
 import ./drift
-import ./gauge { Gauge, Months }
+import ./gauge { Gauge }
 import ./history { History }
 import ./projection
+import ./record { Months }
 
 // A unit went in on the same day in both, was left the same, and has had the same checks since.
 spec fn have_same_new_unit(one: History, other: History) -> Bool {

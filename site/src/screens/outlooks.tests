@@ -4,7 +4,8 @@ import ../rules/check { Deviation }
 import ../rules/examples {
   check_on, gauge_of, lengthened_then, replacing, signed, steady_gauge, steady_on, yearly, zeroed,
 }
-import ../rules/gauge { Gauge, Months }
+import ../rules/gauge { Gauge }
+import ../rules/record { Months }
 import ./setup { figure, figure_and_remark, open_with, rows, waiting_failures }
 
 with test_tabs

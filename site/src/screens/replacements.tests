@@ -4,7 +4,8 @@ import ../rules/examples {
   check_on, date, gauge_of, left_out_then_unread, lengthened_then, replacing, signed, today, unread,
   yearly, zeroed,
 }
-import ../rules/gauge { Gauge, Signature }
+import ../rules/gauge { Gauge }
+import ../rules/record { Signature }
 import ./setup { figure, open_with, rows, waiting_failures }
 import ./steps {
   approve, correct_check, restore_in_another_browser, sign_as_eve, start_replacement, type_errors,

@@ -11,7 +11,7 @@ import ../parts/failures_table { FailuresTable, failures_of }
 import ../plant
 import ../rules/assurances { has_clean_recent_record, is_on_time }
 import ../rules/fleet { Outlook }
-import ../rules/gauge { Signature }
+import ../rules/record { Signature }
 import ../words
 
 table Tab | label: Str {

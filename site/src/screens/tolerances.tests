@@ -4,7 +4,8 @@ import ../rules/check { Deviation, Tolerance }
 import ../rules/examples {
   check_on, date, gauge_of, revised, revising, signed, steady_gauge, today, unread, yearly, zeroed,
 }
-import ../rules/gauge { Gauge, Signature }
+import ../rules/gauge { Gauge }
+import ../rules/record { Signature }
 import ./setup { figure, figures, open_with, rows, waiting_failures }
 import ./steps {
   choose_from_menu, decline, download_backup, restore_in_another_browser, start_approval,
