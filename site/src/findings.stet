@@ -3,6 +3,7 @@ import ./rules/advice { Cause, Condition }
 import ./rules/drift
 import ./rules/fleet { Outlook }
 import ./rules/gauge { Gauge }
+import ./rules/limits
 import ./rules/projection
 import ./rules/record { Months }
 import ./words
@@ -97,7 +98,7 @@ fn about_failures(gauge: Gauge) -> (Str, Text) {
 
   earlier = if words.earlier_tolerance(gauge, failure) is some(remark) { " {remark}" } else { "" }
   (
-    failure_title(failure.was_found_out(gauge.limit_for(failure)), failure.was_read()),
+    failure_title(failure.was_found_out(limits.of_check(gauge, failure)), failure.was_read()),
     "That was on {words.day(failure.day)}.{earlier} It takes three good checks, over more than two years, to clear.",
   )
 }
@@ -124,7 +125,7 @@ fn runs_detail(gauge: Gauge) -> Text {
 }
 
 fn trial_detail(gauge: Gauge) -> Text {
-  if gauge.last_approval() is some(change) and gauge.is_unchecked_since(change) {
+  if advice.is_unchecked_since_approval(gauge) {
     return "It hasn't been checked since its interval was changed."
   }
 

@@ -5,6 +5,7 @@ import ./rules/check { Check, Percent, Tolerance, is_outside }
 import ./rules/drift { long_run_days }
 import ./rules/fleet { Health, Outlook, Timing }
 import ./rules/gauge { Gauge }
+import ./rules/limits
 
 pub fn months(count: Int) -> Text { count.with_noun("month", "months") }
 
@@ -29,21 +30,25 @@ pub fn waiting_failures(count: Int) -> Text { "{count.with_noun("failure", "fail
 // A signature's failures read as they did at its `revision`, whatever the tolerance is now.
 pub fn failures(checks: [Check], gauge: Gauge, revision: Size) -> Text {
   noun = if checks.size == 1 { "Failure" } else { "Failures" }
-  listed =
-    checks.map(check => "{day(check.day)} ({failure(check, gauge.limit_at(check, revision))})")
+  listed = checks.map(
+    check => "{day(check.day)} ({failure(check, limits.of_check_as_of(gauge, check, revision))})"
+  )
   "{noun} of {listed.join("; ")}"
 }
 
-fn failure(check: Check, tolerance: Tolerance) -> Text {
-  error = worst_error(check, tolerance) else return not_read
+fn failure(check: Check, limit: Tolerance) -> Text {
+  error = worst_error(check, limit) else return not_read
   if check.was_read() { error } else { "{not_read}, and left at {error}" }
 }
 
 // This explains a check that's out by a tighter tolerance than the one in its gauge's heading.
 pub fn earlier_tolerance(gauge: Gauge, check: Check) -> Text? {
-  limit = gauge.limit_for(check)
+  limit = limits.of_check(gauge, check)
   if limit == gauge.tolerance or not is_outside(check.worst_error(), limit) { return none }
-  if limit < gauge.tolerance_at(check.revision) { return "The tolerance on its day was ±{limit}%." }
+  if limit < limits.past_tolerance(gauge, check.revision) {
+    return "The tolerance on its day was ±{limit}%."
+  }
+
   "It was logged under a tolerance of ±{limit}%."
 }
 
@@ -60,8 +65,8 @@ pub fn signed_or_dash(value: Percent?) -> Text {
 }
 
 // A good new unit's errors say nothing of how wrong an unread one was, so that failure has none.
-pub fn worst_error(check: Check, tolerance: Tolerance) -> Text? {
-  if not check.was_read() and not check.was_left_out(tolerance) { return none }
+pub fn worst_error(check: Check, limit: Tolerance) -> Text? {
+  if not check.was_read() and not check.was_left_out(limit) { return none }
   "{signed(check.worst_error())}%"
 }
 

@@ -4,6 +4,7 @@ import time { Date }
 import ../rules/check { Check, Percent, is_outside }
 import ../rules/fleet { Outlook }
 import ../rules/gauge { Gauge }
+import ../rules/limits
 import ../words
 import ./sawtooth { Frame, Segment }
 import ./scale
@@ -145,7 +146,7 @@ view Visits(gauge: Gauge, frame: Frame, point: Size) {
       }
       <circle
         class="found"
-        class.out={is_outside(error, gauge.limit_for(check))}
+        class.out={is_outside(error, limits.of_check(gauge, check))}
         cx="{found.x}%"
         cy="{found.y}%"
         r="5.5"

@@ -1,6 +1,7 @@
 // A gauge's history in a table's cell: its worst test point, on a band that is its tolerance.
 import ../rules/check { is_outside }
 import ../rules/gauge { Gauge }
+import ../rules/limits
 import ./sawtooth
 
 pub view Sparkline(gauge: Gauge) {
@@ -20,7 +21,7 @@ pub view Sparkline(gauge: Gauge) {
     for i, check in gauge.history.checks key i {
       found = check.readings[point].found else continue
       <circle
-        class.out={is_outside(found, gauge.limit_for(check))}
+        class.out={is_outside(found, limits.of_check(gauge, check))}
         cx="{frame.x(check.day)}%"
         cy="{frame.y(found)}%"
         r="2"

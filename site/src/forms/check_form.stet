@@ -5,6 +5,7 @@ import ../parts/saving
 import ../plant
 import ../rules/check { Check }
 import ../rules/gauge { Gauge }
+import ../rules/limits
 import ../words
 import ./form_dialog { FormDialog, Incomplete, TextField }
 import ./gauge_form { Suggesting }
@@ -28,8 +29,7 @@ pub view CheckForm(gauge: Gauge, mistaken: Check? = none, on.close) {
 
   live previous = gauge.history.check_before(@day else plant.today, mistaken)
   live revision = mistaken?.revision else gauge.revision()
-  live tolerance =
-    gauge.limit_for(Check { day: @day else plant.today, readings: [], revision: @revision })
+  live limit = limits.of_unsaved_check(gauge, @day else plant.today, @revision)
   live models = plant.survey.models.map(model => model.name)
 
   fn save() {
@@ -72,12 +72,7 @@ pub view CheckForm(gauge: Gauge, mistaken: Check? = none, on.close) {
     if @entries.is_replacement {
       <Suggesting label="New unit's model" known={@models} text={edit @new_model}/>
     }
-    <ReadingsGrid
-      gauge={gauge}
-      tolerance={@tolerance}
-      previous={@previous}
-      entries={edit @entries}
-    />
+    <ReadingsGrid gauge={gauge} limit={@limit} previous={@previous} entries={edit @entries}/>
     <TextField label="Note" text={edit @note}/>
     if mistaken is not none {
       <SignatureFields name={edit @name} reason={edit @reason}/>

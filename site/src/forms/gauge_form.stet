@@ -24,10 +24,10 @@ pub view NewGaugeForm(on.close) {
       else fail Incomplete { message: "Give the gauge a tag, such as PI-101." }
     if plant.is_taken(tag) { fail Incomplete { message: "Another gauge has that tag." } }
     described = completed(@description)
-    limit = @tolerance else fail Incomplete { message: "Give the gauge's tolerance." }
+    allowed = @tolerance else fail Incomplete { message: "Give the gauge's tolerance." }
     interval = @months else fail Incomplete { message: "Give the gauge's present interval." }
 
-    plant.add(Gauge(tag, described, limit, @pattern, interval))
+    plant.add(Gauge(tag, described, allowed, @pattern, interval))
     on.close()
     router.push(links.gauge(tag))
   }

@@ -50,14 +50,14 @@ pub fn Entries.what_is_needed(self) -> LogLine {
   "Enter the new unit's error at every test point, and the old unit's at every one or at none."
 }
 
-pub view ReadingsGrid(gauge: Gauge, tolerance: Tolerance, previous: Check?, edit entries: Entries) {
+pub view ReadingsGrid(gauge: Gauge, limit: Tolerance, previous: Check?, edit entries: Entries) {
   live points = gauge.history.pattern.points()
   live left = List.filled_by(@points.size, point => @entries.left_at(point))
 
-  fn is_out(error: Deviation?) -> Bool { error is some(known) and is_outside(known, tolerance) }
+  fn is_out(error: Deviation?) -> Bool { error is some(known) and is_outside(known, limit) }
 
   <fieldset>
-    <legend>"Error in % of span, with a tolerance of ±{tolerance}"</legend>
+    <legend>"Error in % of span, with a tolerance of ±{limit}"</legend>
     // The grid fills by columns, so Tab goes through the readings in the order that they're taken.
     <div class="grid" style.grid-template-rows="repeat({@points.size + 1}, auto)">
       <small>"Point"</small>

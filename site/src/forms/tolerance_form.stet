@@ -13,8 +13,8 @@ pub view ToleranceForm(gauge: Gauge, on.close) {
   var problem: Text? = none
 
   fn save() {
-    limit = @tolerance else fail Incomplete { message: "Give the new tolerance." }
-    plant.change_tolerance(gauge.tag, limit, sign(@name, @reason))
+    typed = @tolerance else fail Incomplete { message: "Give the new tolerance." }
+    plant.change_tolerance(gauge.tag, typed, sign(@name, @reason))
     saving.announce("Tolerance changed for {gauge.tag}.")
     on.close()
   }

@@ -14,10 +14,10 @@ pub view HealthStatus(health: Health) {
 }
 
 // A check that didn't fail has none.
-pub view FailureBadges(check: Check, tolerance: Tolerance) {
+pub view FailureBadges(check: Check, limit: Tolerance) {
   if not check.was_read() { <span class="badge danger">{words.not_read}</span> }
-  if check.was_found_out(tolerance) { <span class="badge danger">"Found out"</span> }
-  if check.was_left_out(tolerance) { <span class="badge danger">"Left out"</span> }
+  if check.was_found_out(limit) { <span class="badge danger">"Found out"</span> }
+  if check.was_left_out(limit) { <span class="badge danger">"Left out"</span> }
 }
 
 // The first cell of a gauge's row in a table.

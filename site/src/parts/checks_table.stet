@@ -5,6 +5,7 @@ import extra/data_table { Column, Query, column }
 import ../rules/check { Check, Percent, Tolerance, is_outside }
 import ../rules/drift { Run }
 import ../rules/gauge { Gauge }
+import ../rules/limits
 import ../words
 import ./badges { FailureBadges }
 
@@ -71,13 +72,13 @@ pub view ChecksTable(gauge: Gauge, actions: view(Check)) {
       if field == "actions" {
         actions(row.check)
       } else {
-        <Cell row={row} field={field} tolerance={gauge.limit_for(row.check)}/>
+        <Cell row={row} field={field} limit={limits.of_check(gauge, row.check)}/>
       }
     }
   </data_table.Table>
 }
 
-view Cell(row: Row, field: Str, tolerance: Tolerance) {
+view Cell(row: Row, field: Str, limit: Tolerance) {
   match field {
     "day" => <div class="two-lines">
       <strong>{words.day(row.day)}</strong>
@@ -98,13 +99,13 @@ view Cell(row: Row, field: Str, tolerance: Tolerance) {
         if row.check.was_read() { "First check" } else { "—" }
       </span>
     }
-    "result" => <Result row={row} tolerance={tolerance}/>
+    "result" => <Result row={row} limit={limit}/>
     else => {
       point = field.to_int() else return
       reading = row.check.readings[point]
       <div class="readings">
-        <Error error={reading.found} tolerance={tolerance}/>
-        <Error error={reading.left} tolerance={tolerance}/>
+        <Error error={reading.found} limit={limit}/>
+        <Error error={reading.left} limit={limit}/>
         <span class="drift">
           if row.run is some(run) { {words.signed(run.drift[point])} } else { "—" }
         </span>
@@ -113,18 +114,18 @@ view Cell(row: Row, field: Str, tolerance: Tolerance) {
   }
 }
 
-view Error(error: Percent?, tolerance: Tolerance) {
-  <span class.out={error is some(known) and is_outside(known, tolerance)}>
+view Error(error: Percent?, limit: Tolerance) {
+  <span class.out={error is some(known) and is_outside(known, limit)}>
     {words.signed_or_dash(error)}
   </span>
 }
 
-view Result(row: Row, tolerance: Tolerance) {
+view Result(row: Row, limit: Tolerance) {
   check = row.check
 
   <div class="two-lines result">
-    <FailureBadges check={check} tolerance={tolerance}/>
-    if not check.has_failed(tolerance) {
+    <FailureBadges check={check} limit={limit}/>
+    if not check.has_failed(limit) {
       <span class="status success">"In tolerance"</span>
     }
     if row.earlier_tolerance is some(remark) { <small>{remark}</small> }

@@ -4,10 +4,11 @@ import extra/data_table { column }
 import ../links
 import ../rules/check { Check, Tolerance }
 import ../rules/fleet { Outlook }
+import ../rules/limits
 import ../words
 import ./badges { FailureBadges, GaugeLink }
 
-pub data Failure { tag: Text, service: Text, tolerance: Tolerance, check: Check }
+pub data Failure { tag: Text, service: Text, limit: Tolerance, check: Check }
 Failure is fields.Fields
 
 pub fn failures_of(outlooks: [Outlook]) -> List<Failure> {
@@ -27,7 +28,7 @@ fn rows_of(outlook: Outlook) -> List<Failure> {
   outlook.waiting_failures.map(check => Failure {
     tag: gauge.tag,
     service: gauge.description.service,
-    tolerance: gauge.limit_for(check),
+    limit: limits.of_check(gauge, check),
     check,
   })
 }
@@ -52,9 +53,9 @@ pub view FailuresTable(failures: List<Failure>) {
         match field {
           "tag" => <GaugeLink tag={row.tag} service={row.service} to={links.review(row.tag)}/>
           "check.day" => "{words.day(row.check.day)}"
-          "error" => "{words.worst_error(row.check, row.tolerance) else "—"}"
+          "error" => "{words.worst_error(row.check, row.limit) else "—"}"
           else => <div class="row">
-            <FailureBadges check={row.check} tolerance={row.tolerance}/>
+            <FailureBadges check={row.check} limit={row.limit}/>
           </div>
         }
       }

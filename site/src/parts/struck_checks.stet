@@ -1,6 +1,7 @@
 // The entries that were corrected or struck out. A failure among them is pointed out, since taking
 // one away may be what let a longer interval be proposed.
 import ../rules/gauge { Gauge }
+import ../rules/limits
 import ../words
 
 pub view StruckChecks(gauge: Gauge) {
@@ -23,7 +24,7 @@ pub view StruckChecks(gauge: Gauge) {
             <del>"{words.day(check.day)}: {found}; left {left}{replaced}"</del>
             <small>"{signature.name}, {words.day(signature.day)}: {signature.reason}"</small>
           </div>
-          if check.has_failed(gauge.limit_for(check)) {
+          if check.has_failed(limits.of_check(gauge, check)) {
             <span class="badge warning">"Showed a failure"</span>
           }
         </li>

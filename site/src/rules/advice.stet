@@ -10,8 +10,9 @@ import ./check { Check, Percent }
 import ./drift
 import ./failures
 import ./gauge { Gauge }
+import ./limits
 import ./projection
-import ./record { Months }
+import ./record { Decision, Months }
 
 // The intervals that can be proposed, in months.
 pub const ladder: List<Months> = [1, 2, 3, 4, 6, 9, 12, 18, 24, 36, 48]
@@ -169,8 +170,17 @@ pub fn counted_runs(gauge: Gauge) -> Size {
 pub fn trial_days(months: Months) -> Int { months * drift.days_a_year * 9 / (12 * 10) }
 
 fn has_tried_interval(gauge: Gauge) -> Bool {
-  if gauge.last_approval() is some(change) and gauge.is_unchecked_since(change) { return false }
+  if is_unchecked_since_approval(gauge) { return false }
   projection.recent_runs(gauge.history).any(run => run.days() >= trial_days(gauge.months()))
+}
+
+// A check that's entered late, or given a new date, doesn't count if it's dated before the
+// approval.
+pub fn is_unchecked_since_approval(gauge: Gauge) -> Bool {
+  approval = gauge.last_approval() else return false
+  latest = gauge.last_checked() else return true
+  if latest < approval.signature.day { return true }
+  approval.grounds.last_checked is some(seen) and latest <= seen
 }
 
 pub fn next_longer(months: Months) -> Months? { ladder.first_where(step => step > months) }
@@ -241,9 +251,27 @@ pub fn has_unanswered_failure(gauge: Gauge) -> Bool {
 
   if gauge.last_approval() is some(change)
       and change.to < change.from
-      and gauge.has_seen_latest_failure(change) {
+      and saw_latest_failure(gauge, change) {
     return false
   }
 
   gauge.history.checks.last() is some(last) and last.was_found_out(gauge.tolerance)
+}
+
+// Whether the latest check is the one that this decision went by, and showed a failure even then.
+fn saw_latest_failure(gauge: Gauge, decision: Decision) -> Bool {
+  latest = gauge.history.checks.last() else return false
+  grounds = decision.grounds
+  if grounds.last_checked != latest.day { return false }
+
+  // If that check has been corrected since, the first entry to be struck out is the one it saw.
+  for i, struck in gauge.struck {
+    if i >= grounds.struck and struck.check.day == latest.day {
+      return struck.check.was_found_out(
+        limits.of_check_as_of(gauge, struck.check, grounds.revision)
+      )
+    }
+  }
+
+  latest.was_found_out(limits.of_check_as_of(gauge, latest, grounds.revision))
 }

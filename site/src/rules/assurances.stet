@@ -5,6 +5,7 @@ import ./check { Check, Percent, Tolerance }
 import ./drift { Run }
 import ./gauge { Gauge }
 import ./history { History }
+import ./limits
 import ./projection
 import ./record { Decision, Months }
 
@@ -43,14 +44,15 @@ spec fn breaks(check: Check, limit: Int) -> Bool {
 // Of the first `count` changes, take the first that came after the check was made. This is the
 // tolerance from just before that.
 spec fn tolerance_of_day(gauge: Gauge, check: Check, count: Size) -> Tolerance {
-  later = range_list(0, count).find_where(place => not came_before(gauge, place, check))
+  later = range_list(0, count)
+    .find_where(place => not came_before(gauge, place, check.day, check.revision))
   tolerance_after(gauge, later else count)
 }
 
 // A change came before a check if it's dated earlier, or on the same day and was recorded first.
-pub spec fn came_before(gauge: Gauge, place: Int, check: Check) -> Bool {
+pub spec fn came_before(gauge: Gauge, place: Int, day: Date, logged_under: Size) -> Bool {
   change = gauge.tolerance_changes.get(place) else return false
-  change.signature.day < check.day or (change.signature.day == check.day and place < check.revision)
+  change.signature.day < day or (change.signature.day == day and place < logged_under)
 }
 
 // Each recent check met whichever tolerance was in force all through its day. This goes by dates
@@ -134,7 +136,7 @@ pub spec fn has_had_long_run(history: History) -> Bool {
 pub spec fn has_unit_failed(gauge: Gauge) -> Bool {
   checks = gauge.history.checks
   any place, check in checks {
-    check.was_found_out(gauge.limit_for(check))
+    check.was_found_out(limits.of_check(gauge, check))
       and every later in place..checks.size { checks[later].new_model is none }
   }
 }

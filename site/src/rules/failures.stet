@@ -4,6 +4,7 @@ import time { Date }
 import ./assurances { is_recent_failure, was_signed_for }
 import ./check { Check }
 import ./gauge { Gauge }
+import ./limits
 import ./record { Decision, Grounds, SignOff, Signature }
 
 const recent_checks = 3
@@ -20,7 +21,7 @@ pub fn recent(gauge: Gauge) -> List<Check> {
   latest = checks.last() else return []
   first_of_last_few = checks[max(checks.size - recent_checks, 0)]
   checks.filter(
-    check => check.has_failed(gauge.limit_for(check))
+    check => check.has_failed(limits.of_check(gauge, check))
       and (check.day >= first_of_last_few.day
         or time.days_between(check.day, latest.day) <= recent_days)
   )
@@ -70,29 +71,33 @@ pub proof fn change_clears_none(was: Gauge, now: Gauge) {
   require was.revision() <= now.revision()
   require was.tolerance_changes == now.tolerance_changes[..was.revision()]
   require every revision in 0..=was.revision() {
-    now.tolerance_at(revision) == was.tolerance_at(revision)
+    limits.past_tolerance(now, revision) == limits.past_tolerance(was, revision)
   }
 
   claim every failure in waiting(was) {
-    if failure.has_failed(was.limit_at(failure, failure.revision)) { waiting(now).has(failure) }
+    if failure.has_failed(limits.of_check_as_of(was, failure, failure.revision)) {
+      waiting(now).has(failure)
+    }
   }
 
   prove every failure in recent(was) {
     every revision in 0..=was.revision() {
-      now.limit_at(failure, revision) == was.limit_at(failure, revision)
+      limits.of_check_as_of(now, failure, revision) == limits.of_check_as_of(was, failure, revision)
     }
   } by {
     change_keeps_limits(was, now, failure)
   }
 
   prove every failure in recent(was) {
-    now.limit_for(failure) <= was.limit_at(failure, failure.revision)
+    limits.of_check(now, failure) <= limits.of_check_as_of(was, failure, failure.revision)
   } by {
     change_keeps_limits(was, now, failure)
   }
 
   prove every failure in recent(was) {
-    if failure.has_failed(was.limit_at(failure, failure.revision)) { recent(now).has(failure) }
+    if failure.has_failed(limits.of_check_as_of(was, failure, failure.revision)) {
+      recent(now).has(failure)
+    }
   }
 
   prove every failure in recent(was) { is_covered(now, failure) == is_covered(was, failure) }
@@ -103,14 +108,15 @@ pub proof fn change_clears_none(was: Gauge, now: Gauge) {
 proof fn change_keeps_limits(was: Gauge, now: Gauge, check: Check) {
   require check.revision <= was.revision() <= now.revision()
   require was.tolerance_changes == now.tolerance_changes[..was.revision()]
-  require now.tolerance_at(was.revision()) == was.tolerance
+  require limits.past_tolerance(now, was.revision()) == was.tolerance
   claim every revision in 0..=was.revision() {
-    now.limit_at(check, revision) == was.limit_at(check, revision)
+    limits.of_check_as_of(now, check, revision) == limits.of_check_as_of(was, check, revision)
   }
 
-  claim now.limit_for(check) <= was.limit_at(check, check.revision)
+  claim limits.of_check(now, check) <= limits.of_check_as_of(was, check, check.revision)
 
-  (before, after) = (was.revision_when_made(check), now.revision_when_made(check))
+  before = limits.revision_on(was, check.day, check.revision)
+  after = limits.revision_on(now, check.day, check.revision)
   prove before == min(after, was.revision())
 }
 
@@ -137,7 +143,7 @@ fn decision_covers(gauge: Gauge, decision: Decision, failure: Check) -> Bool {
 // The sheet of that time didn't call it one if the gauge was only left out of tolerance.
 fn went_by(gauge: Gauge, grounds: Grounds, failure: Check) -> Bool {
   latest = grounds.last_checked else return false
-  limit = gauge.limit_at(failure, grounds.revision)
+  limit = limits.of_check_as_of(gauge, failure, grounds.revision)
   if failure.day > latest or not failure.was_found_out(limit) { return false }
   if failure.day == latest { return true }
 

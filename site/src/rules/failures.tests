@@ -164,7 +164,7 @@ test "a late check goes by the tolerance of its day, even a mistyped one, and by
   change_on(edit gauge, "2027-02-01", 3)
   days = ["2026-11-30", "2026-12-01", "2026-12-31", "2027-01-01", "2027-01-31", "2027-02-01"]
   for day in days { gauge.log(zeroed(day, 2.5), today) }
-  expect gauge.history.checks.map(it => gauge.limit_for(it)) == [1, 0.1, 0.1, 2, 2, 3]
+  expect gauge.history.checks.map(it => limits.of_check(gauge, it)) == [1, 0.1, 0.1, 2, 2, 3]
   expect waiting(gauge).map(it => "{it.day}") == days[..5].map(day => "{day}")
 }
 

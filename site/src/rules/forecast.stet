@@ -6,6 +6,7 @@ import ./drift
 import ./fleet { Model }
 import ./gauge { Gauge }
 import ./history { History }
+import ./limits
 import ./projection
 
 // How the present unit came to be in place.
@@ -104,7 +105,7 @@ fn was_unit_found_out(gauge: Gauge) -> Bool {
   claim result == has_unit_failed(gauge)
 
   checks = gauge.history.checks
-  failure =
-    checks.find_last_where(check => check.was_found_out(gauge.limit_for(check))) else return false
+  failure = checks.find_last_where(check => check.was_found_out(limits.of_check(gauge, check)))
+    else return false
   not checks[failure..].any(check => check.is_replacement())
 }

@@ -9,6 +9,7 @@ import ./description { Description }
 import ./drift
 import ./failures
 import ./history { History, Pattern }
+import ./limits
 import ./projection
 import ./record {
   Decision, Grounds, Months, SignOff, Signature, StruckCheck, ToleranceChange, Verdict,
@@ -108,37 +109,6 @@ pub fn Gauge.months(self) -> Months {
 // was made under, since a date can't tell apart several changes in a day.
 pub fn Gauge.revision(self) -> Size { @tolerance_changes.size }
 
-pub fn Gauge.tolerance_at(self, revision: Size) -> Tolerance {
-  @tolerance_changes.get(revision)?.from else @tolerance
-}
-
-// The revision that was in force when a check was made. A change on its own day counts only if that
-// was recorded first.
-pub fn Gauge.revision_when_made(self, check: Check) -> Size {
-  claim result <= @tolerance_changes.size and not assurances.came_before(self, result, check)
-  claim every place in 0..result { assurances.came_before(self, place, check) }
-
-  for i, change in @tolerance_changes {
-    day = change.signature.day
-    if day > check.day or (day == check.day and i >= check.revision) { return i }
-  }
-
-  @revision()
-}
-
-// A check has to meet the present tolerance, the one that it was logged under and that of its day.
-pub fn Gauge.limit_for(self, check: Check) -> Tolerance { @limit_at(check, @revision()) }
-
-// The same, as it stood at an earlier revision.
-pub fn Gauge.limit_at(self, check: Check, revision: Size) -> Tolerance {
-  claim if revision <= @tolerance_changes.size {
-    result == assurances.limit_after(self, check, revision)
-  }
-
-  of_its_day = @tolerance_at(min(@revision_when_made(check), revision))
-  min(min(@tolerance_at(check.revision), of_its_day), @tolerance_at(revision))
-}
-
 // The model of the unit that's in place.
 pub fn Gauge.model(self) -> Text {
   @history.last_replacement()?.new_model else @description.model
@@ -174,7 +144,7 @@ pub fn Gauge.is_overdue(self, today: Date) -> Bool {
 }
 
 pub fn Gauge.failure_count(self) -> Size {
-  @history.checks.count(check => check.was_found_out(@limit_for(check)))
+  @history.checks.count(check => check.was_found_out(limits.of_check(self, check)))
 }
 
 pub fn Gauge.describe(edit self, description: Description) { @description = description }
@@ -199,11 +169,11 @@ pub fn Gauge.change_tolerance(edit self, tolerance: Tolerance, signature: Signat
 
   // The tolerance can't be widened to do away with a check that failed when it was logged.
   claim every check in @history.checks {
-    @tolerance_at(check.revision) == was.tolerance_at(check.revision)
+    limits.past_tolerance(self, check.revision) == limits.past_tolerance(was, check.revision)
   }
 
   claim every failure in failures.waiting(was) {
-    if failure.has_failed(was.limit_at(failure, failure.revision)) {
+    if failure.has_failed(limits.of_check_as_of(was, failure, failure.revision)) {
       failures.waiting(self).has(failure)
     }
   }
@@ -387,29 +357,6 @@ pub fn Gauge.has_declined(self, months: Months) -> Bool {
   seen = latest.grounds
   has_same_grounds = seen == Grounds { ..@grounds(seen.model_rate), own_rate: seen.own_rate }
   latest.verdict == :declined and latest.to == months and has_same_grounds
-}
-
-// Whether the latest check is the one that this decision went by, and showed a failure even then.
-pub fn Gauge.has_seen_latest_failure(self, decision: Decision) -> Bool {
-  latest = @history.checks.last() else return false
-  if decision.grounds.last_checked != latest.day { return false }
-
-  // If that check has been corrected since, the first entry to be struck out is the one it saw.
-  for i, struck in @struck {
-    if i >= decision.grounds.struck and struck.check.day == latest.day {
-      return struck.check.was_found_out(@limit_at(struck.check, decision.grounds.revision))
-    }
-  }
-
-  latest.was_found_out(@limit_at(latest, decision.grounds.revision))
-}
-
-// A check that's entered late, or given a new date, doesn't count if it's dated before the
-// decision.
-pub fn Gauge.is_unchecked_since(self, decision: Decision) -> Bool {
-  latest = @last_checked() else return true
-  if latest < decision.signature.day { return true }
-  decision.grounds.last_checked is some(seen) and latest <= seen
 }
 
 fn Gauge.grounds(self, model_rate: Percent) -> Grounds {

@@ -114,7 +114,8 @@ test "each change of tolerance is kept, and moves no reading or due date" {
   gauge = revised(gauge_of(checks), [100, 0.01, 1])
   expect gauge.tolerance_changes.map(it => "{it.from} {it.to} {it.signature.name}")
     == ["1.00 100.00 Eve", "100.00 0.01 Eve", "0.01 1.00 Eve"]
-  expect [0, 1, 2, 3].map(revision => gauge.tolerance_at(revision).units) == [100, 10_000, 1, 100]
+  expect [0, 1, 2, 3].map(revision => limits.past_tolerance(gauge, revision).units)
+    == [100, 10_000, 1, 100]
   expect gauge.history.checks == checks and gauge.due() == date("2027-06-01")
 }
 

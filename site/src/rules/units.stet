@@ -3,6 +3,7 @@ import time { Date }
 import ./check { Percent }
 import ./drift { Run }
 import ./gauge { Gauge }
+import ./limits
 import ./peers
 
 pub data Unit {
@@ -31,7 +32,7 @@ pub fn of(gauge: Gauge) -> List<Unit> {
   var earlier = List<Unit>(), unit = Unit { tag: gauge.tag, model: gauge.description.model }
   for place, check in gauge.history.checks {
     invariant earlier.sum(it => it.failure_count) + unit.failure_count
-      == checks[..place].count(it => it.was_found_out(gauge.limit_for(it)))
+      == checks[..place].count(it => it.was_found_out(limits.of_check(gauge, it)))
     invariant every done in earlier { done.ran_only_while_in_place() }
     invariant unit.removed is none and unit.ran_only_while_in_place()
     invariant if unit.fitted is some(day) {
@@ -44,7 +45,7 @@ pub fn of(gauge: Gauge) -> List<Unit> {
 
     // What a replacement found was the old unit's.
     if check.was_read() { unit.check_count += 1 }
-    if check.was_found_out(gauge.limit_for(check)) { unit.failure_count += 1 }
+    if check.was_found_out(limits.of_check(gauge, check)) { unit.failure_count += 1 }
     if drift.run_to(gauge.history, place) is some(run) { unit.runs.push(run) }
 
     if check.new_model is some(model) {

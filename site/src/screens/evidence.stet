@@ -14,6 +14,7 @@ import ../parts/tolerance_changes { ToleranceChanges }
 import ../plant
 import ../rules/check { Check, Tolerance }
 import ../rules/fleet { Outlook }
+import ../rules/limits
 import ../words
 
 view Evidence(tag: Text) at "/reviews/{tag}" in Layout {
@@ -74,7 +75,7 @@ view WaitingFailures(outlook: Outlook) {
     </hgroup>
     <ul class="list">
       for failure in outlook.waiting_failures key failure.day {
-        limit = outlook.gauge.limit_for(failure)
+        limit = limits.of_check(outlook.gauge, failure)
         <li>
           <div>
             <strong>{words.day(failure.day)}</strong>
@@ -83,16 +84,16 @@ view WaitingFailures(outlook: Outlook) {
               <small>{remark}</small>
             }
           </div>
-          <FailureBadges check={failure} tolerance={limit}/>
+          <FailureBadges check={failure} limit={limit}/>
         </li>
       }
     </ul>
   </div>
 }
 
-fn failure_detail(failure: Check, tolerance: Tolerance) -> Text {
+fn failure_detail(failure: Check, limit: Tolerance) -> Text {
   unread = "The old unit was replaced without being read, so it may have been wrong."
-  error = words.worst_error(failure, tolerance) else return unread
+  error = words.worst_error(failure, limit) else return unread
   if failure.was_read() { return "Its worst error was {error}." }
   "{unread} The new one was left at {error}."
 }
@@ -130,7 +131,7 @@ view Case(outlook: Outlook) {
         </li>
       }
     </ul>
-    if @gauge.struck.any(struck => struck.check.has_failed(@gauge.limit_for(struck.check))) {
+    if @gauge.struck.any(struck => struck.check.has_failed(limits.of_check(@gauge, struck.check))) {
       <p class="alert warning">
         "An entry that showed a failure was corrected or struck out. It's listed below."
       </p>
