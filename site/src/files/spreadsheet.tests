@@ -257,7 +257,7 @@ test "a new row gives the present tolerance or none, and has to meet that of its
 
   added =
     read("{heading}PI-1,,,{each("2.00", "")},,{readings}", log_of(gauge), today).changed.values()[0]
-  expect (added.history.checks.size, added.failure_count()) == (5, 1)
+  expect (added.history.checks.size, added.found_out_count()) == (5, 1)
   expect added.tolerance == 2 and added.tolerance_changes == gauge.tolerance_changes
 }
 

@@ -147,7 +147,7 @@ test "a wider tolerance leaves a failure waiting, and barring a longer interval"
   checks = each(yearly([0.1, 0.1, 0.1, 1.2]), once_left_out())
   var gauge = revised(gauge_of(checks), [100])
   expect waiting(gauge).size == 1 and waiting(gauge) == waiting(gauge_of(checks))
-  expect gauge.failure_count() == gauge_of(checks).failure_count()
+  expect gauge.found_out_count() == gauge_of(checks).found_out_count()
   gauge.sign_off(signed("Eve"))
   expect waiting(gauge) == [] and advice.advise(gauge, 0.1, today) == :keep
   expect gauge.approve(18, signed("Eve"), 0.1) fails :not_proposed

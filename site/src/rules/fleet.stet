@@ -21,11 +21,11 @@ pub type Health = left_out | at_risk | holding | unknown
 
 pub data Model {
   name: Text,
-  gauge_count: Size,
+  unit_count: Size,
   run_count: Size,
   has_long_run: Bool,
   check_count: Int,
-  failure_count: Int,
+  found_out_count: Int,
   median_rate: Percent?,
   high_rate: Percent?,
   outlier_limit: Percent?,
@@ -134,11 +134,11 @@ fn summarize(family: [Unit]) -> Model {
   averages = family.filter_map(unit => unit.average_rate())
   Model {
     name: family[0].model,
-    gauge_count: family.size,
+    unit_count: family.size,
     run_count: runs.size,
     has_long_run: runs.any(run => run.is_long()),
     check_count: family.sum(unit => unit.check_count),
-    failure_count: family.sum(unit => unit.failure_count),
+    found_out_count: family.sum(unit => unit.found_out_count),
     median_rate: peers.median(averages),
     high_rate: peers.model_rate(runs),
     outlier_limit: peers.outlier_limit(averages),
@@ -200,7 +200,7 @@ pub fn Outlook.waiting_proposal(self) -> Months? {
     and latest.grounds.struck == @gauge.struck.size
     and latest.grounds.revision == @gauge.tolerance_changes.size
     and latest.grounds.last_checked == @gauge.last_checked()
-    and latest.grounds.failures == @gauge.failure_count()
+    and latest.grounds.failures == @gauge.found_out_count()
   claim result == @advice.proposed() or (result is none and is_declined)
 
   months = try @advice.proposed()

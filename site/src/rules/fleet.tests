@@ -78,7 +78,7 @@ test "a median is the middle rate, counted from either end and rounded up" (unit
 fn models_of(gauge: Gauge) -> List<Text> {
   survey([gauge], today).models.map(model => {
     rate = if model.high_rate is some(known) { "{known}" } else { "no rate" }
-    "{model.name}: {rate}, {model.failure_count} of {model.check_count}"
+    "{model.name}: {rate}, {model.found_out_count} of {model.check_count}"
   })
 }
 

@@ -143,7 +143,7 @@ pub fn Gauge.is_overdue(self, today: Date) -> Bool {
   @due() is some(due) and time.days_between(today, due) < 0
 }
 
-pub fn Gauge.failure_count(self) -> Size {
+pub fn Gauge.found_out_count(self) -> Size {
   @history.checks.count(check => check.was_found_out(limits.of_check(self, check)))
 }
 
@@ -362,7 +362,7 @@ pub fn Gauge.has_declined(self, months: Months) -> Bool {
 fn Gauge.grounds(self, model_rate: Percent) -> Grounds {
   Grounds {
     checks: @history.checks.size,
-    failures: @failure_count(),
+    failures: @found_out_count(),
     last_checked: @last_checked(),
     own_rate: projection.fastest_rate(@history),
     model_rate,

@@ -476,7 +476,7 @@ test "a gauge's advice, due date, outlook and failures follow the plain method" 
 
     for make in Make.all {
       model = plant.models.first_where(it => it.name == make.model)
-      tally = (model?.run_count else 0, model?.check_count else 0, model?.failure_count else 0)
+      tally = (model?.run_count else 0, model?.check_count else 0, model?.found_out_count else 0)
       expect tally == pair.plain.tally(make)
     }
 

@@ -14,7 +14,7 @@ pub data Unit {
   removed: Date? = none,
   runs: List<Run> = [],
   check_count: Int = 0,
-  failure_count: Int = 0,
+  found_out_count: Int = 0,
 }
 
 // They're oldest first, so the last is the one in place.
@@ -24,14 +24,14 @@ pub fn of(gauge: Gauge) -> List<Unit> {
 
   // Every check that read a unit is counted once, and so is every one that found it out.
   claim result.sum(unit => unit.check_count) == checks.count(check => check.was_read())
-  claim result.sum(unit => unit.failure_count) == gauge.failure_count()
+  claim result.sum(unit => unit.found_out_count) == gauge.found_out_count()
 
   // A unit is credited with no run from before it went in, or after it came out.
   claim every unit in result { unit.ran_only_while_in_place() }
 
   var earlier = List<Unit>(), unit = Unit { tag: gauge.tag, model: gauge.description.model }
   for place, check in gauge.history.checks {
-    invariant earlier.sum(it => it.failure_count) + unit.failure_count
+    invariant earlier.sum(it => it.found_out_count) + unit.found_out_count
       == checks[..place].count(it => it.was_found_out(limits.of_check(gauge, it)))
     invariant every done in earlier { done.ran_only_while_in_place() }
     invariant unit.removed is none and unit.ran_only_while_in_place()
@@ -45,7 +45,7 @@ pub fn of(gauge: Gauge) -> List<Unit> {
 
     // What a replacement found was the old unit's.
     if check.was_read() { unit.check_count += 1 }
-    if check.was_found_out(limits.of_check(gauge, check)) { unit.failure_count += 1 }
+    if check.was_found_out(limits.of_check(gauge, check)) { unit.found_out_count += 1 }
     if drift.run_to(gauge.history, place) is some(run) { unit.runs.push(run) }
 
     if check.new_model is some(model) {

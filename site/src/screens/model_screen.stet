@@ -20,7 +20,7 @@ data Row {
   service: Text,
   months: Int?,
   checks: Int,
-  failures: Int,
+  found_out: Int,
   rate: Percent?,
   stands_out: Bool,
   health: Health?,
@@ -45,7 +45,7 @@ fn row_of(unit: Unit, model: Model, outlook: Outlook) -> Row {
     service: outlook.gauge.description.service,
     months: if is_present { outlook.gauge.months() } else { none },
     checks: unit.check_count,
-    failures: unit.failure_count,
+    found_out: unit.found_out_count,
     rate: unit.average_rate(),
     stands_out: model.is_outlier(unit.average_rate()),
     health: if is_present { outlook.health() } else { none },
@@ -65,7 +65,7 @@ view Comparison(model: Model) {
   live columns = [
     column("tag", "Gauge", also_shows: ["service"]),
     column("months", "Interval"),
-    column("failures", "Out of tolerance at"),
+    column("found_out", "Out of tolerance at"),
     column("rate", "Average drift"),
     column("health", "Outlook"),
   ]
@@ -74,7 +74,7 @@ view Comparison(model: Model) {
   <title>"{model.name} · Instrument Drift History"</title>
   <header><h1>{model.name}</h1></header>
   <dl class="stats">
-    <div><dt>"Gauges"</dt><dd>"{model.gauge_count}"</dd></div>
+    <div><dt>"Gauges"</dt><dd>"{model.unit_count}"</dd></div>
     <div><dt>"Runs measured"</dt><dd>"{model.run_count}"</dd></div>
     <div><dt>"Median drift"</dt><dd>{words.rate(model.median_rate)}</dd></div>
     <div><dt>"9 in 10 runs within"</dt><dd>{words.rate(model.high_rate)}</dd></div>
@@ -92,7 +92,7 @@ view Comparison(model: Model) {
         match field {
           "tag" => <GaugeLink tag={row.tag} service={row.service} to={links.gauge(row.tag)}/>
           "months" => if row.months is some(months) { {words.months(months)} } else { "—" }
-          "failures" => "{row.failures} of {words.checks(row.checks)}"
+          "found_out" => "{row.found_out} of {words.checks(row.checks)}"
           "rate" => <span>
             if row.stands_out { <span class="badge warning">"Stands out"</span> }
             " {words.rate(row.rate)}"

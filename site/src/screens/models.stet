@@ -19,11 +19,11 @@ view Models() at "/models" in Layout {
   live rows = plant.survey.models.map(model => Row { model })
   live columns = [
     column("model.name", "Model"),
-    column("model.gauge_count", "Gauges"),
+    column("model.unit_count", "Gauges"),
     column("spread", "Drift, 0 to {words.rate(@fastest)}", has_data: false),
     column("model.median_rate", "Median"),
     column("model.high_rate", "9 in 10 runs within"),
-    column("model.failure_count", "Out of tolerance at"),
+    column("model.found_out_count", "Out of tolerance at"),
   ]
   live table =
     data_table.table(@rows, row => row.model.name, @columns, default_sort: "-model.median_rate")
@@ -42,11 +42,11 @@ view Models() at "/models" in Layout {
       model = row.model
       match field {
         "model.name" => <a href={links.model(model.name)}><strong>{model.name}</strong></a>
-        "model.gauge_count" => "{model.gauge_count}"
+        "model.unit_count" => "{model.unit_count}"
         "spread" => <Strip model={model} fastest={@fastest}/>
         "model.median_rate" => "{words.rate(model.median_rate)}"
         "model.high_rate" => "{words.rate(model.high_rate)}"
-        else => "{model.failure_count} of {words.checks(model.check_count)}"
+        else => "{model.found_out_count} of {words.checks(model.check_count)}"
       }
     }
   </data_table.Table>
