@@ -7,8 +7,7 @@ import ../rules/check { Check }
 import ../rules/gauge { Gauge }
 import ../rules/limits
 import ../words
-import ./form_dialog { FormDialog, Incomplete, TextField }
-import ./gauge_form { Suggesting }
+import ./form_dialog { FormDialog, Incomplete, SignatureFields, Suggesting, TextField, sign }
 import ./readings_grid { Entries, ReadingsGrid }
 
 // With a `mistaken` check, the form starts from that and replaces it.
@@ -25,7 +24,6 @@ pub view CheckForm(gauge: Gauge, mistaken: Check? = none, on.close) {
 
   var name = ""
   var reason = ""
-  var problem: Text? = none
 
   live previous = gauge.history.check_before(@day else plant.today, mistaken)
   live revision = mistaken?.revision else gauge.revision()
@@ -44,7 +42,7 @@ pub view CheckForm(gauge: Gauge, mistaken: Check? = none, on.close) {
 
     if mistaken is some(original) {
       if check == original { fail Incomplete { message: "Nothing has been changed." } }
-      plant.correct(gauge.tag, original, check, form_dialog.sign(@name, @reason))
+      plant.correct(gauge.tag, original, check, sign(@name, @reason))
     } else {
       plant.log(gauge.tag, check)
     }
@@ -58,8 +56,7 @@ pub view CheckForm(gauge: Gauge, mistaken: Check? = none, on.close) {
   <FormDialog
     title="{verb} a check of {gauge.tag}"
     action_label="Save check"
-    problem={@problem}
-    on.save={save() catch refusal { @problem = "{refusal}" }}
+    save={save}
     on.close={on.close()}
   >
     <div class="pair">
@@ -83,18 +80,16 @@ pub view CheckForm(gauge: Gauge, mistaken: Check? = none, on.close) {
 pub view StrikeForm(gauge: Gauge, mistaken: Check, on.close) {
   var name = ""
   var reason = ""
-  var problem: Text? = none
 
   fn save() {
-    plant.strike(gauge.tag, mistaken, form_dialog.sign(@name, @reason))
+    plant.strike(gauge.tag, mistaken, sign(@name, @reason))
     on.close()
   }
 
   <FormDialog
     title="Strike out the check of {words.day(mistaken.day)}?"
     action_label="Strike it out"
-    problem={@problem}
-    on.save={save() catch refusal { @problem = "{refusal}" }}
+    save={save}
     on.close={on.close()}
   >
     <p>
@@ -103,11 +98,4 @@ pub view StrikeForm(gauge: Gauge, mistaken: Check, on.close) {
     </p>
     <SignatureFields name={edit @name} reason={edit @reason}/>
   </FormDialog>
-}
-
-pub view SignatureFields(edit name: Text, edit reason: Text) {
-  <div class="pair">
-    <label>"Your name" <input value={edit @name}/></label>
-    <label>"Reason" <input value={edit @reason}/></label>
-  </div>
 }

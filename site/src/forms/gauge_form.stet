@@ -1,7 +1,5 @@
 // The forms that add a gauge and change its description.
 import router
-import text_search
-import widgets/combobox { Combobox }
 import ../links
 import ../plant
 import ../rules/check { Tolerance }
@@ -9,7 +7,7 @@ import ../rules/description { Description, read_tag }
 import ../rules/gauge { Gauge }
 import ../rules/history { Pattern }
 import ../rules/record { Months }
-import ./form_dialog { FormDialog, Incomplete, TextField, on_one_line }
+import ./form_dialog { FormDialog, Incomplete, Suggesting, TextField }
 
 pub view NewGaugeForm(on.close) {
   var typed_tag = ""
@@ -17,7 +15,6 @@ pub view NewGaugeForm(on.close) {
   var tolerance: Tolerance? = none
   var months: Months? = none
   var pattern = Pattern.five
-  var problem: Text? = none
 
   fn save() {
     tag = read_tag(@typed_tag)
@@ -32,13 +29,7 @@ pub view NewGaugeForm(on.close) {
     router.push(links.gauge(tag))
   }
 
-  <FormDialog
-    title="Add a gauge"
-    action_label="Add gauge"
-    problem={@problem}
-    on.save={save() catch refusal { @problem = "{refusal}" }}
-    on.close={on.close()}
-  >
+  <FormDialog title="Add a gauge" action_label="Add gauge" save={save} on.close={on.close()}>
     <label>"Tag" <input autocomplete="off" value={edit @typed_tag}/></label>
     <DescriptionFields description={edit @description}/>
     <div class="pair">
@@ -61,20 +52,13 @@ pub view NewGaugeForm(on.close) {
 pub view DescriptionForm(gauge: Gauge, on.close) {
   var replaced = gauge.description
   var description = gauge.description
-  var problem: Text? = none
 
   fn save() {
     plant.describe(gauge.tag, @replaced, completed(@description))
     on.close()
   }
 
-  <FormDialog
-    title="Describe {gauge.tag}"
-    action_label="Save"
-    problem={@problem}
-    on.save={save() catch refusal { @problem = "{refusal}" }}
-    on.close={on.close()}
-  >
+  <FormDialog title="Describe {gauge.tag}" action_label="Save" save={save} on.close={on.close()}>
     <DescriptionFields description={edit @description}/>
     if gauge.history.last_replacement() is not none {
       <p class="muted">
@@ -97,21 +81,4 @@ view DescriptionFields(edit description: Description) {
     <Suggesting label="System" known={@systems} text={edit @description.system}/>
     <Suggesting label="Model" known={@models} text={edit @description.model}/>
   </div>
-}
-
-pub view Suggesting(label: Str, known: [Text], edit text: Text) {
-  live matches = Set.of(known.filter(name => text_search.contains(name, @text))).keys().sorted()
-
-  <label>
-    {label}
-    <Combobox
-      aria-label={label}
-      text={on_one_line(@text)}
-      options={@matches}
-      on.input={@text = value}
-      on.pick={@text = value}
-    >
-      view row(name) { {name} }
-    </Combobox>
-  </label>
 }

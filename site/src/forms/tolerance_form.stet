@@ -3,14 +3,12 @@ import ../parts/saving
 import ../plant
 import ../rules/check { Tolerance }
 import ../rules/gauge { Gauge }
-import ./check_form { SignatureFields }
-import ./form_dialog { FormDialog, Incomplete, sign }
+import ./form_dialog { FormDialog, Incomplete, SignatureFields, sign }
 
 pub view ToleranceForm(gauge: Gauge, on.close) {
   var tolerance: Tolerance? = none
   var name = ""
   var reason = ""
-  var problem: Text? = none
 
   fn save() {
     typed = @tolerance else fail Incomplete { message: "Give the new tolerance." }
@@ -22,8 +20,7 @@ pub view ToleranceForm(gauge: Gauge, on.close) {
   <FormDialog
     title="Change the tolerance of {gauge.tag}"
     action_label="Record change"
-    problem={@problem}
-    on.save={save() catch refusal { @problem = "{refusal}" }}
+    save={save}
     on.close={on.close()}
   >
     <p>
