@@ -1,5 +1,6 @@
 import ../rules/check { Check, Tolerance }
 import ../rules/fleet { Health }
+import ../rules/record { Verdict }
 import ../words
 
 table tone(health: Health) -> Literal {
@@ -26,4 +27,13 @@ pub view GaugeLink(tag: Str, service: Str, to: Href) {
     <a class="tag row-link" href={to}>{tag}</a>
     <small>{service}</small>
   </div>
+}
+
+pub view SignedBadge() { <span class="badge primary">"Signed"</span> }
+
+pub view VerdictBadge(verdict: Verdict) {
+  match verdict {
+    :approved => <span class="badge success">"Approved"</span>
+    :declined => <span class="badge">"Declined"</span>
+  }
 }

@@ -8,9 +8,7 @@ import ../layout { Layout, NotFound }
 import ../links
 import ../parts/badges { FailureBadges }
 import ../parts/checks_table { ChecksTable }
-import ../parts/decisions { Decisions, SignOffs }
-import ../parts/struck_checks { StruckChecks }
-import ../parts/tolerance_changes { ToleranceChanges }
+import ../parts/signed_entries { SignedEntries }
 import ../plant
 import ../rules/check { Check, Tolerance }
 import ../rules/fleet { Outlook }
@@ -60,10 +58,7 @@ view Sheet(outlook: Outlook) {
     <h2>"Checks"</h2>
     <ChecksTable gauge={@gauge}/>
   </section>
-  <StruckChecks gauge={@gauge}/>
-  <ToleranceChanges gauge={@gauge}/>
-  <Decisions gauge={@gauge}/>
-  <SignOffs gauge={@gauge}/>
+  <SignedEntries gauge={@gauge}/>
 }
 
 view WaitingFailures(outlook: Outlook) {

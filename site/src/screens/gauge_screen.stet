@@ -8,11 +8,9 @@ import ../forms/check_form { CheckForm, StrikeForm }
 import ../layout { Layout, NotFound }
 import ../links
 import ../parts/checks_table { ChecksTable }
-import ../parts/decisions { Decisions, SignOffs }
 import ../parts/facts { Facts }
 import ../parts/gauge_menu { GaugeMenu }
-import ../parts/struck_checks { StruckChecks }
-import ../parts/tolerance_changes { ToleranceChanges }
+import ../parts/signed_entries { SignedEntries }
 import ../plant
 import ../rules/check { Check }
 import ../rules/fleet { Outlook }
@@ -58,10 +56,7 @@ view Record(outlook: Outlook) {
   <Advice outlook={outlook}/>
   <DriftChart outlook={outlook}/>
   <Checks gauge={@gauge}/>
-  <StruckChecks gauge={@gauge}/>
-  <ToleranceChanges gauge={@gauge}/>
-  <Decisions gauge={@gauge}/>
-  <SignOffs gauge={@gauge}/>
+  <SignedEntries gauge={@gauge}/>
   <AmongPeers model={outlook.model} tag={@gauge.tag}/>
 }
 

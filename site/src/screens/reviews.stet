@@ -5,8 +5,7 @@ import extra/data_table { DataTable, FilterOption, Query, column }
 import widgets/tabs
 import ../layout { Layout }
 import ../links
-import ../parts/badges { GaugeLink }
-import ../parts/decisions { SignedBadge, VerdictBadge }
+import ../parts/badges { GaugeLink, SignedBadge, VerdictBadge }
 import ../parts/failures_table { FailuresTable, failures_of }
 import ../plant
 import ../rules/assurances { has_clean_recent_record, is_on_time }
