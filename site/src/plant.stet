@@ -3,7 +3,7 @@ import locale
 import storage
 import time { Date }
 import ./archive
-import ./files/spreadsheet { Import }
+import ./files/spreadsheet/importing { Import }
 import ./rules/assurances { is_on_time }
 import ./rules/check { Check, Percent, Tolerance }
 import ./rules/description { Description }
@@ -63,7 +63,7 @@ task greet_first_visit {
 pub fn is_taken(tag: Str) -> Bool { @gauges.has(tag) or @unreadable_tags.has(tag) }
 
 pub fn plan_import(text: Str) -> Import {
-  spreadsheet.read(text, @gauges, @today, unreadable: @unreadable_tags)
+  importing.read(text, @gauges, @today, unreadable: @unreadable_tags)
 }
 
 // The file is read again, so that it can't save over anything that has changed since its preview.

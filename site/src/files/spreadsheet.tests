@@ -1,9 +1,16 @@
+// Exports and imports whole files.
+import csv
 import json
+import ../rules/check { Check }
+import ../rules/description { Description }
 import ../rules/examples {
   burst_then, check_on, gauge_of, left_out_then_unread, replacing, revised, signed, today, unread,
   yearly, zeroed,
 }
+import ../rules/gauge { Gauge }
 import ../sample
+import ./spreadsheet/exporting { write }
+import ./spreadsheet/importing { Import, read }
 
 const heading =
   "Tag,system,model,tolerance,months,date,found_1,found_2,found_3,left_1,left_2,left_3\n"
@@ -217,7 +224,8 @@ test "a new gauge's first model can be on any row of that unit, but not on a lat
   ]
 
   expect read(rows.join("\n"), Map(), today).changed.values()[0].description.model == "Acme"
-  expect read(rows[..3].join("\n"), Map(), today).problems == ["Line 3: {undescribed}"]
+  expect read(rows[..3].join("\n"), Map(), today).problems
+    == ["Line 3: A new gauge needs a system and a model."]
 }
 
 type Kind = ordinary | by_acme | by_bolt | by_formula_unread

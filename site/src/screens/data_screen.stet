@@ -5,7 +5,7 @@ import uploads { DropZone, FileButton }
 import widgets/dialog
 import widgets/toasts
 import ../files/backup
-import ../files/spreadsheet
+import ../files/spreadsheet/exporting
 import ../layout { Layout }
 import ../parts/saving
 import ../plant
@@ -117,7 +117,7 @@ view Spreadsheets() {
     </DropZone>
     if @opened is some(text) { <Preview text={text} on.close={@opened = none}/> }
     <div class="row">
-      <button on.click={download(spreadsheet.write(plant.gauges.values()), "csv")}>
+      <button on.click={download(exporting.write(plant.gauges.values()), "csv")}>
         <Icon name={icons.download}/>"Export every check"
       </button>
     </div>
