@@ -116,9 +116,7 @@ pub fn Gauge.model(self) -> Text {
 
 // The model of the unit that was in place as a visit on this day began.
 pub fn Gauge.model_before(self, day: Date) -> Text {
-  fitting: read Check? =
-    @history.checks.last_where(check => check.is_replacement() and check.day < day)
-  fitting?.new_model else @description.model
+  @history.model_fitted_before(day) else @description.model
 }
 
 pub fn Gauge.last_checked(self) -> Date? { @history.checks.last()?.day }

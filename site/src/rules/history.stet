@@ -65,6 +65,12 @@ pub fn History.last_replacement(self) -> read Check? {
   @checks.last_where(check => check.is_replacement())
 }
 
+// The model of the unit that was in place as a visit on this day began, unless it was the first.
+pub fn History.model_fitted_before(self, day: Date) -> Text? {
+  fitting: read Check? = @checks.last_where(check => check.is_replacement() and check.day < day)
+  fitting?.new_model
+}
+
 // Whether a new unit has gone in, and hasn't been checked since.
 pub fn History.is_just_replaced(self) -> Bool {
   @checks.last() is some(latest) and latest.is_replacement()

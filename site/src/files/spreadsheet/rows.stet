@@ -3,8 +3,7 @@ import csv { Reader }
 import time { Date }
 import unicode
 import ../../rules/check { Check, Deviation, Percent, Reading, Tolerance }
-import ../../rules/description { Description }
-import ../../rules/gauge { Gauge }
+import ../../rules/description { read_tag }
 import ../../rules/history { Pattern }
 import ../../rules/record { Months }
 import ./columns { most_points }
@@ -13,22 +12,25 @@ pub data BadRow { message: Text }
 
 pub const undescribed = "A new gauge needs a system and a model."
 
-// Its model is left blank for `name_first_units`, since this row may be of a later unit.
-pub fn read_gauge(row: Reader, tag: Str, points: Size) -> Gauge {
-  description = Description {
-    service: cell(row, "service"),
-    system: cell(row, "system"),
-    model: "",
-  }
+// What a gauge that's new to the log takes from its first line. That doesn't include its model,
+// since the line may be of a later unit.
+pub data Setup {
+  service: Text,
+  system: Text,
+  tolerance: Tolerance,
+  months: Months,
+  pattern: Pattern,
+}
 
-  if description.system.is_empty() { fail BadRow { message: undescribed } }
+pub fn read_setup(row: Reader, points: Size) -> Setup {
+  system = filled(row, "system") else fail BadRow { message: undescribed }
   tolerance = Tolerance.of(percent(row, "tolerance"))
     else fail BadRow { message: "tolerance must be above 0, and at most 100." }
   months = Months.of(cell(row, "months").to_int() else 0)
     else fail BadRow { message: "months must be a whole number from 1 to 120." }
   pattern = Pattern.all.first_where(it => it.count == points)
     else fail BadRow { message: "A gauge has 3, 5 or 9 test points." }
-  Gauge(tag, description, tolerance, pattern, months)
+  Setup { service: cell(row, "service"), system, tolerance, months, pattern }
 }
 
 pub fn read_check(row: Reader) -> Check {
@@ -40,8 +42,7 @@ pub fn read_check(row: Reader) -> Check {
     if is_found or not cell(row, "left_{n}").is_empty() { count = n }
   }
 
-  model = cell(row, "new_model")
-  new_model: Text? = if model.is_empty() { none } else { model }
+  new_model = filled(row, "new_model")
   is_unread = new_model is not none and not has_found
   var readings = List<Reading>()
   for n in 1..=count {
@@ -61,6 +62,14 @@ pub fn percent(row: Reader, name: Str) -> Percent {
     else fail BadRow { message: "{name} must be a number with at most two decimals." }
 }
 
-pub fn cell(row: Reader, name: Str) -> Text {
+// Returns none if the cell is blank, or the file has no such column.
+pub fn filled(row: Reader, name: Str) -> Text? {
+  text = cell(row, name)
+  if text.is_empty() { none } else { text }
+}
+
+pub fn tag_of(row: Reader) -> Text? { read_tag(cell(row, "tag")) }
+
+fn cell(row: Reader, name: Str) -> Text {
   unicode.trim(csv.unescape_formula(row.get(name) else ""))
 }
