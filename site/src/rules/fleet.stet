@@ -53,6 +53,11 @@ pub type Outlook {
   claim if @advice is :lengthen(months) {
     months > @gauge.months() and has_clean_recent_record(@gauge) and is_on_time(@gauge, @as_of)
   }
+  // A unit that nothing speaks for is projected only to warn that it's at risk.
+  claim if not has_had_long_run(@gauge.history)
+      and (has_unit_failed(@gauge) or not @model.has_long_run) {
+        @forecast.basis.rate() is none or @forecast.is_at_risk or @gauge.due() is none
+      }
 
 // `units` has every unit that has served, under the key of its model's name.
 pub data Fleet { models: List<Model>, units: Map<Text, List<Unit>>, outlooks: List<Outlook> }

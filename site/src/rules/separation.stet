@@ -77,6 +77,14 @@ pub proof fn same_unit_has_same_advice(one: Gauge, other: Gauge, model_rate: Per
     prove advice.has_unanswered_failure(one) == advice.has_unanswered_failure(other)
     prove advice.cause_to_shorten(one) == advice.cause_to_shorten(other)
     prove (advice.shorter_interval(one) is none) == (advice.shorter_interval(other) is none)
+    if advice.shorter_interval(one) is some(our_step)
+        and advice.shorter_interval(other) is some(their_step) {
+      prove advice.lasts(one, their_step) == advice.lasts(other, their_step)
+      prove advice.lasts(one, our_step) == advice.lasts(other, our_step)
+      prove our_step >= their_step
+      prove our_step <= their_step
+    }
+
     prove advice.shorter_interval(one) == advice.shorter_interval(other)
     prove advice.counted_runs(one) == advice.counted_runs(other)
     prove every condition: Condition {
