@@ -252,9 +252,9 @@ The rules are in site/src/rules, and a replacement counts as a check in all of t
   unless it's the first or wasn't read.
 - **A gauge's own rate and trend use only its present unit's runs.** A run counts until four long
   ones have followed it, and until then the gauge is taken to drift at least that fast. An earlier
-  unit's readings reach the present one in just two ways, which are a recent failure and, if both are
-  of one model, that model's rate. The rate can change what's projected before the first long run,
-  and whether a longer interval is proposed.
+  unit's readings reach the present one in just two ways, which are a recent failure and, if both
+  are of one model, that model's rate. The rate can change what's projected before the first long
+  run, and whether a longer interval is proposed.
 - **A unit that was found out of tolerance isn't "Holding" until it has a long run.**
 - **A gauge that's overdue, or has a recent failure, is never proposed for a longer interval,** and
   can't be approved for one. A failure goes by all three tolerances, however late its check was
